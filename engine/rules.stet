@@ -1,0 +1,61 @@
+// The language that callers write rules in.
+
+// A named set of facts, each of which has `arity` values.
+pub data Relation { name: Text, arity: Size }
+
+// Within a rule, a variable stands for the same value wherever it appears. Each `anything` matches
+// any value, whatever the others match.
+pub type Term = variable(Text) | value(Text) | anything
+
+// A pattern for the facts of one relation, such as `split(parent, "P-7")`.
+pub data Atom { relation: Relation, terms: List<Term> }
+
+// The head is a fact whenever every atom in `present` matches a fact, and none in `absent` does.
+// The name is what derivations and refusals call the rule.
+pub data Rule { name: Text, head: Atom, present: List<Atom> = [], absent: List<Atom> = [] }
+
+pub fn Relation.new(name: Str, arity: Size) -> Relation { Relation { name, arity } }
+
+pub fn Relation.of(self, terms: [Term]) -> Atom { Atom { relation: self, terms } }
+
+pub fn Rule.new(name: Str, take head: Atom) -> Rule { Rule { name, head } }
+
+// Adds the condition that some fact matches the atom.
+pub fn Rule.when(take self, take atom: Atom) -> Rule {
+  @present.push(atom)
+  self
+}
+
+// Adds the condition that no fact matches the atom, once its relation is complete.
+pub fn Rule.unless(take self, take atom: Atom) -> Rule {
+  @absent.push(atom)
+  self
+}
+
+Term is Shown {
+  fn text(self) -> Text {
+    match self {
+      :variable(name) => name
+      :value(value) => quoted(value)
+      :anything => "_"
+    }
+  }
+}
+
+Atom is Shown {
+  fn text(self) -> Text {
+    "{@relation.name}({@terms.map(term => term.text()).join(", ")})"
+  }
+}
+
+Rule is Shown {
+  fn text(self) -> Text {
+    conditions = @present.map(atom => atom.text()) + @absent.map(atom => "not {atom}")
+    if conditions.is_empty() { @head.text() } else { "{@head} if {conditions.join(", ")}" }
+  }
+}
+
+// Escapes keep a value that has a quote or a line break from reading as several values or facts.
+fn quoted(value: Str) -> Text {
+  "\"{value.replace(`\`, `\\`).replace(`"`, `\"`).replace("\n", `\n`)}\""
+}
