@@ -13,3 +13,4 @@ pub type Rule = rules.Rule
 pub type Problem = problem.Problem
 pub type ArityMismatch = problem.ArityMismatch
 pub type UnboundTerm = problem.UnboundTerm
+pub type NegationCycle = problem.NegationCycle

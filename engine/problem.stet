@@ -1,6 +1,9 @@
 // The reasons that the package refuses rules, facts and questions.
 
-pub type Problem = wrong_arity(ArityMismatch) | unbound_term(UnboundTerm)
+pub type Problem =
+  | wrong_arity(ArityMismatch)
+  | unbound_term(UnboundTerm)
+  | negation_cycle(NegationCycle)
 
 // A relation was used with two different numbers of values.
 pub data ArityMismatch { relation: Text, expected: Size, found: Size }
@@ -9,12 +12,18 @@ pub data ArityMismatch { relation: Text, expected: Size, found: Size }
 // conditions gives a value to. The rule would then speak of every possible text.
 pub data UnboundTerm { rule: Text, term: Text }
 
+// A rule needs the first relation of `path` to be absent. Each relation there depends on the next,
+// and the last is the rule's own head.
+pub data NegationCycle { rule: Text, path: List<Text> }
+
 Problem is Shown {
   fn text(self) -> Text {
     match self {
       :wrong_arity(it) =>
         "{it.relation} takes {it.expected.with_noun("value", "values")}, not {it.found}"
       :unbound_term(it) => "in the rule \"{it.rule}\", no condition gives {it.term} a value"
+      :negation_cycle(it) =>
+        "the rule \"{it.rule}\" depends on its own negation, through {it.path.join(", ")}"
     }
   }
 }

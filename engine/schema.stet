@@ -1,0 +1,39 @@
+// Numbers relations from 0, and holds each name to one arity.
+
+import ./problem { Problem }
+import ./rules { Relation, Rule }
+import ./validation { check_arity }
+
+pub type Schema { pub readonly relations: List<Relation> = [], numbers: Map<Text, Size> = Map() }
+
+pub fn Schema.new() -> Schema { Schema {} }
+
+// Returns the relations that the rules mention.
+pub fn Schema.of(rules: [Rule]) -> Schema fails Problem {
+  var schema = Schema()
+  for rule in rules {
+    _ = schema.add(rule.head.relation)
+    for atom in rule.present { _ = schema.add(atom.relation) }
+    for atom in rule.absent { _ = schema.add(atom.relation) }
+  }
+
+  schema
+}
+
+// Returns the relation's number, which is the next one if the relation is new.
+pub fn Schema.add(edit self, relation: Relation) -> Size fails Problem {
+  if @find(relation) is some(number) { return number }
+  number = @relations.size
+  @numbers[relation.name] = number
+  @relations.push(relation)
+  number
+}
+
+pub fn Schema.find(self, relation: Relation) -> Size? fails Problem {
+  number = try @numbers.get(relation.name)
+  check_arity(@relations[number], relation.arity)
+  number
+}
+
+// Returns the number of a relation that has been added.
+pub fn Schema.number(self, relation: Relation) -> Size { @numbers[relation.name] }

@@ -1,0 +1,117 @@
+// Decides the order in which relations are completed.
+//
+// A stratum is a group of relations that all depend on each other, and so have to be derived
+// together. Strata are numbered in the order that they run.
+
+import graph { Components, Graph }
+
+import ./problem { NegationCycle, Problem }
+import ./rules { Atom, Relation, Rule }
+import ./schema { Schema }
+
+// The stratum of each relation, by its name.
+pub type Strata = Map<Text, Int>
+
+// Fails if a rule depends on its own negation, since no order could then complete a relation before
+// its absence is relied on.
+pub fn stratify(rules: [Rule], schema: Schema) -> Strata fails Problem {
+  claim if succeeds {
+    every rule in rules { runs_after_its_conditions(rule, result) }
+  }
+
+  needs = dependencies(rules, schema)
+  components = needs.strongly_connected_components()
+  refuse_negation_cycles(rules, schema, needs, components)
+
+  var strata = Map<Text, Int>()
+  for number, relation in schema.relations { strata[relation.name] = components.labels[number] }
+
+  // The library doesn't prove the order of its components, so it's checked here.
+  if not rules.all(rule => is_in_order(rule, strata)) { panic("the strata are out of order") }
+  strata
+}
+
+fn is_in_order(rule: Rule, strata: Strata) -> Bool {
+  own = stratum_of(rule.head, strata)
+  rule.present.all(atom => stratum_of(atom, strata) <= own)
+    and rule.absent.all(atom => stratum_of(atom, strata) < own)
+}
+
+pub fn stratum_of(atom: Atom, strata: Strata) -> Int { strata[atom.relation.name] }
+
+// Returns a graph with an edge from each rule's head to each relation in its conditions.
+fn dependencies(rules: [Rule], schema: Schema) -> Graph {
+  var needs = List.filled(schema.relations.size, List<Int>())
+  for rule in rules {
+    edit needed = needs[schema.number(rule.head.relation)]
+    for atom in rule.present { needed.push(schema.number(atom.relation)) }
+    for atom in rule.absent { needed.push(schema.number(atom.relation)) }
+  }
+
+  Graph.of_lists(needs)
+}
+
+fn refuse_negation_cycles(rules: [Rule], schema: Schema, needs: Graph, components: Components)
+    fails Problem {
+  for rule in rules {
+    head = schema.number(rule.head.relation)
+    for atom in rule.absent {
+      negated = schema.number(atom.relation)
+      if components.labels[negated] != components.labels[head] { continue }
+
+      path = path_between(needs, negated, head).map(number => schema.relations[number].name)
+      fail :negation_cycle(NegationCycle { rule: rule.name, path })
+    }
+  }
+}
+
+fn path_between(needs: Graph, start: Size, goal: Size) -> List<Int> {
+  if start == goal { return [start] }
+  needs.shortest_path(start, node => node == goal)
+    else panic("a component's members reach each other")
+}
+
+// Whether nothing that a rule reads is derived after it, and all that it needs to be absent is
+// complete before it.
+spec fn runs_after_its_conditions(rule: Rule, strata: Strata) -> Bool {
+  own = rank(rule.head, strata)
+  (every atom in rule.present { rank(atom, strata) <= own })
+    and every atom in rule.absent { rank(atom, strata) < own }
+}
+
+spec fn rank(atom: Atom, strata: Strata) -> Int { strata.get(atom.relation.name) else -1 }
+
+// The harm, stated without strata: a ring of rules, each of which reads the next one's head, until
+// the last needs the first one's head to be absent.
+spec fn is_negation_ring(ring: [Rule]) -> Bool {
+  ring.size > 0 and is_chain(ring) and mentions(ring[ring.size - 1].absent, ring[0].head.relation)
+}
+
+spec fn is_chain(chain: [Rule]) -> Bool {
+  every i in 1..chain.size {
+    mentions(chain[i - 1].present, chain[i].head.relation)
+      or mentions(chain[i - 1].absent, chain[i].head.relation)
+  }
+}
+
+spec fn mentions(atoms: [Atom], relation: Relation) -> Bool {
+  any atom in atoms { atom.relation.name == relation.name }
+}
+
+// No order suits such a ring. So by its claim, `stratify` never accepts rules that include one.
+pub proof fn negation_ring_has_no_order(ring: [Rule], strata: Strata) {
+  require is_negation_ring(ring)
+  claim not every rule in ring { runs_after_its_conditions(rule, strata) }
+
+  if every rule in ring { runs_after_its_conditions(rule, strata) } {
+    chain_never_rises(ring, strata, ring.size - 1)
+  }
+}
+
+proof fn chain_never_rises(chain: [Rule], strata: Strata, at: Int) {
+  require 0 <= at < chain.size, is_chain(chain)
+  require every rule in chain { runs_after_its_conditions(rule, strata) }
+  claim rank(chain[at].head, strata) <= rank(chain[0].head, strata)
+
+  if at > 0 { chain_never_rises(chain, strata, at - 1) }
+}
