@@ -4,6 +4,8 @@ pub type Problem =
   | wrong_arity(ArityMismatch)
   | unbound_term(UnboundTerm)
   | negation_cycle(NegationCycle)
+  // Facts and values are numbered in 32 bits.
+  | too_large
 
 // A relation was used with two different numbers of values.
 pub data ArityMismatch { relation: Text, expected: Size, found: Size }
@@ -24,6 +26,7 @@ Problem is Shown {
       :unbound_term(it) => "in the rule \"{it.rule}\", no condition gives {it.term} a value"
       :negation_cycle(it) =>
         "the rule \"{it.rule}\" depends on its own negation, through {it.path.join(", ")}"
+      :too_large => "there are too many facts or values to number in 32 bits"
     }
   }
 }
