@@ -70,6 +70,8 @@ pub inline fn Index.matches(self, run_number: Int, key: fn(Int) -> u32) -> Span 
 
 pub fn Index.entry(self, at: Int) -> [u32] { @entries.chunk(at, @arity + 1) }
 
+pub fn Index.row_at(self, at: Int) -> Int { @entries[at * (@arity + 1) + @arity] }
+
 fn Index.row_count(self) -> Int { @runs.last()?.rows.end else 0 }
 
 inline fn Index.first_at_least(self, span: Span, column: Size, value: Int) -> Int {

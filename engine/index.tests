@@ -14,7 +14,7 @@ fn rows_with(index: Index, key: [u32]) -> List<Int> {
   var rows = List<Int>()
   for run in 0..index.run_count() {
     span = index.matches(run, position => key[position])
-    for at in span.start..span.end { rows.push(index.entry(at)[index.arity]) }
+    for at in span.start..span.end { rows.push(index.row_at(at)) }
   }
 
   rows
@@ -34,7 +34,7 @@ test "an index finds the rows that a scan does, in order" (steps: List<Step>) {
 
   index.extend_to(table, table.size)
   rows = List.filled_by(table.size, row => row)
-  for at in rows { expect index.entry(at)[..3] == table.row(index.entry(at)[3]) }
+  for at in rows { expect index.entry(at)[..3] == table.row(index.row_at(at)) }
 
   var keys: List<List<u32>> = [[]]
   for _ in columns {
