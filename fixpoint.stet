@@ -2,9 +2,12 @@
 
 pub module
 
+import ./engine/evaluation
+import ./engine/facts
 import ./engine/problem
 import ./engine/program
 import ./engine/rules
+import ./engine/solution
 
 pub type Relation = rules.Relation
 pub type Term = rules.Term
@@ -12,6 +15,9 @@ pub type Atom = rules.Atom
 pub type Rule = rules.Rule
 
 pub type Program = program.Program
+pub type Facts = facts.Facts
+pub type Solution = solution.Solution
+pub type Work = evaluation.Work
 
 pub type Problem = problem.Problem
 pub type ArityMismatch = problem.ArityMismatch

@@ -1,7 +1,21 @@
 // A short way for tests to write rules, as in "path X Z if path X Y, edge Y Z, not closed Z".
 // A word that begins with a capital is a variable, and "_" is anything.
 
+import ./facts { Facts }
+import ./program { Program }
 import ./rules { Atom, Relation, Rule, Term }
+import ./solution { Solution }
+
+// Runs rules on facts such as "edge a b".
+pub fn solve(rules: [Str], given: [Str]) -> Solution {
+  var facts = Facts()
+  for text in given {
+    words = text.words().list()
+    facts.add(Relation(words[0], words.size - 1), words[1..])
+  }
+
+  Program(rules.map(rule)).run(facts)
+}
 
 // The rule is named by its text.
 pub fn rule(text: Str) -> Rule {

@@ -4,6 +4,9 @@ pub type Problem =
   | wrong_arity(ArityMismatch)
   | unbound_term(UnboundTerm)
   | negation_cycle(NegationCycle)
+  // A question named a relation that no rule or fact does. It's probably misspelled, and "no facts"
+  // would be a misleading answer.
+  | unknown_relation(Text)
   // Facts and values are numbered in 32 bits.
   | too_large
 
@@ -26,6 +29,7 @@ Problem is Shown {
       :unbound_term(it) => "in the rule \"{it.rule}\", no condition gives {it.term} a value"
       :negation_cycle(it) =>
         "the rule \"{it.rule}\" depends on its own negation, through {it.path.join(", ")}"
+      :unknown_relation(name) => "no rule or fact mentions {name}"
       :too_large => "there are too many facts or values to number in 32 bits"
     }
   }

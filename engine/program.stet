@@ -2,9 +2,12 @@
 
 import ./bytecode { IndexShape, Routine, Window }
 import ./compiler { Compiler }
+import ./evaluation { evaluate }
+import ./facts { Facts }
 import ./problem { Problem }
 import ./rules { Rule, Term }
 import ./schema { Schema }
+import ./solution { Solution }
 import ./strata { Strata, stratify, stratum_of }
 import ./validation { check_rule }
 
@@ -75,6 +78,10 @@ fn windows(is_recursive: [Bool], driver: Int) -> List<Window> {
     }
   })
 }
+
+// Derives everything that follows from the facts. It fails if they give one of the rules' relations
+// a different arity.
+pub fn Program.run(self, take facts: Facts) -> Solution fails Problem { evaluate(self, facts) }
 
 // Returns the bytecode as text, for a person to read.
 pub fn Program.listing(self) -> Text {

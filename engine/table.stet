@@ -42,12 +42,11 @@ pub fn Table.insert(edit self, values: [u32]) -> Bool fails Problem {
   @insert_in_room(values)
 }
 
-// Inserts a row from the start of each `width` cells of the batch, and passes the rest of those
-// cells to `on_new` if the row was new. It's faster than `insert`, as its cache misses overlap.
-pub fn Table.insert_batch(edit self, batch: [u32], width: Size, on_new: fn([u32])) fails Problem {
-  require width > 0, width >= @arity, batch.size % width == 0
-
-  count = batch.size / width
+// Inserts a row from the start of each of a batch's `count` equal parts, and passes the rest of the
+// part to `on_new` if the row was new. It's faster than `insert`, as its cache misses overlap.
+pub fn Table.insert_batch(edit self, batch: [u32], count: Size, on_new: fn([u32])) fails Problem {
+  if count == 0 { return }
+  width = batch.size / count
   @make_room(count)
   for at in 0..min(lookahead, count) { @prefetch(batch.chunk(at, width)[..@arity]) }
   for at in 0..count {

@@ -16,7 +16,7 @@ test "a table behaves like a list that skips what it already has" (rows: List<[S
 test "a batch reports its new rows alone, even if it repeats itself" {
   var table = Table(1), reported = List<u32>()
   _ = table.insert([7])
-  table.insert_batch([5, 100, 7, 101, 5, 102, 6, 103], 2, rest => reported.extend(rest))
+  table.insert_batch([5, 100, 7, 101, 5, 102, 6, 103], 4, rest => reported.extend(rest))
   expect table.cells == [7, 5, 6] and reported == [100, 103]
 }
 
@@ -24,10 +24,10 @@ test "every row is still found after the table has grown" {
   var table = Table(2), batch = List<u32>()
   for n in 0..5000 { batch.extend([u32(n % 71), u32(n / 71)]) }
   for part in batch.chunks(600) {
-    table.insert_batch(part, 2, _ => {})
+    table.insert_batch(part, part.size / 2, _ => {})
   }
 
-  table.insert_batch(batch, 2, _ => {})
+  table.insert_batch(batch, 5000, _ => {})
   expect table.size == 5000
   for n in 0..5000 { expect table.find([u32(n % 71), u32(n / 71)]) == n }
 }

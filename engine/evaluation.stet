@@ -1,0 +1,83 @@
+// Semi-naive evaluation: runs each stratum in rounds, until a round finds nothing new.
+
+import ./bytecode { Routine }
+import ./database { Database }
+import ./facts { Facts }
+import ./index { Span }
+import ./machine { Machine }
+import ./problem { Problem }
+import ./program { Program, Stratum }
+import ./solution { Solution }
+import ./table { Table }
+
+// What a run took. A match is one time that a rule's conditions were met, so if there are far more
+// matches than derived facts, the rules find the same facts in many ways.
+pub data Work { rounds: Int = 0, matches: Int = 0, derived: Int = 0 }
+
+type Evaluation { database: Database, machine: Machine, work: Work = Work {} }
+
+pub fn evaluate(program: Program, take facts: Facts) -> Solution fails Problem {
+  // The bytecode has the program's numbers for relations, so the given tables move to those.
+  var schema = copy program.schema
+  numbers = facts.schema.relations.map(relation => schema.add(relation))
+  var tables = schema.relations.map(relation => Table(relation.arity))
+  for given, number in numbers { swap(edit tables[number], edit facts.tables[given]) }
+
+  constants = program.constants.map(text => facts.symbols.intern(text))
+  var evaluation = Evaluation {
+    database: Database(tables, program.shapes),
+    machine: Machine(constants),
+  }
+
+  for stratum in program.strata { evaluation.complete(stratum) }
+
+  Solution {
+    schema,
+    symbols: take facts.symbols,
+    database: take evaluation.database,
+    work: evaluation.work,
+  }
+}
+
+fn Evaluation.complete(edit self, stratum: Stratum) fails Problem {
+  for routine in stratum.once { @run(routine, stratum) }
+
+  // To the first round, the given facts are as new as those that were just derived.
+  for relation in stratum.relations {
+    @database.latest[relation] = Span { start: 0, end: @database.tables[relation].size }
+  }
+
+  while stratum.each_round.any(routine => @has_input(routine)) {
+    for routine in stratum.each_round {
+      if @has_input(routine) { @run(routine, stratum) }
+    }
+
+    for relation in stratum.relations { @database.end_round(relation) }
+    @work.rounds += 1
+  }
+}
+
+fn Evaluation.has_input(self, routine: Routine) -> Bool {
+  latest = @database.latest[routine.driver else panic("a recursive routine has a driver")]
+  latest.start < latest.end
+}
+
+fn Evaluation.run(edit self, routine: Routine, stratum: Stratum) fails Problem {
+  for index in routine.indexes {
+    @database.prepare_index(
+      index,
+      is_complete: not stratum.relations.has(@database.shapes[index].relation),
+    )
+  }
+
+  size_before = @database.tables[routine.head].size
+  @machine.start(routine)
+  loop {
+    pause = @machine.resume(routine, @database)
+    @database.tables[routine.head].insert_batch(@machine.output, @machine.emitted, _ => {})
+    @work.matches += @machine.emitted
+    if pause == :halted { break }
+  }
+
+  @work.derived += @database.tables[routine.head].size - size_before
+}

@@ -1,0 +1,65 @@
+import ./notation { rule, solve }
+import ./rules { Relation }
+
+fn listed(solution: Solution, name: Str, arity: Size) -> List<Text> {
+  var lines = List<Text>()
+  solution.each(Relation(name, arity), values => lines.push(values.join(" ")))
+  lines.sorted()
+}
+
+// A chain of `length` edges.
+fn chain(length: Size) -> Facts {
+  var facts = Facts()
+  for n in 0..length { facts.add(Relation("edge", 2), ["{n}", "{n + 1}"]) }
+  facts
+}
+
+const linear: List<Text> = ["path X Y if edge X Y", "path X Z if path X Y, edge Y Z"]
+
+test "recursion ends on a cycle, and lists each fact once" {
+  solution = solve(
+    ["path X Y if edge X Y", "path X Z if path X Y, edge Y Z"],
+    ["edge a b", "edge b a", "edge a b", "edge b c"],
+  )
+  expect listed(solution, "path", 2) == ["a a", "a b", "a c", "b a", "b b", "b c"]
+  expect solution.count(Relation("edge", 2)) == 3
+}
+
+test "a negation waits for a recursive relation, even if its rule comes first" {
+  solution = solve(
+    ["far X if edge X _, not near X", "near Y if near X, edge X Y"],
+    ["near a", "edge a b", "edge b c", "edge c d", "edge x a"],
+  )
+
+  expect listed(solution, "far", 1) == ["x"]
+}
+
+test "two relations can be derived from each other" {
+  solution = solve(
+    ["odd Y if even X, edge X Y", "even Y if odd X, edge X Y", "even a"],
+    ["edge a b", "edge b c", "edge c d"],
+  )
+
+  expect listed(solution, "even", 1) == ["a", "c"] and listed(solution, "odd", 1) == ["b", "d"]
+}
+
+test "a relation can have no columns, and a rule can have no conditions" {
+  solution = solve(["quiet if not alarm", "open", "loud if alarm", "ok if quiet, open"], [])
+  expect solution.has(Relation("ok", 0), []) and not solution.has(Relation("loud", 0), [])
+}
+
+test "a round doesn't repeat the work of the rounds before it" {
+  work = Program(linear.map(text => rule(text))).run(chain(40)).work
+  expect work == Work { rounds: 40, matches: 40 * 41 / 2, derived: 40 * 41 / 2 }
+}
+
+// There's one match for each edge, and one for each choice of three of the 41 nodes.
+test "a rule with two recursive conditions joins each pair of facts once" {
+  work = Program([rule("path X Y if edge X Y"), rule("path X Z if path X Y, path Y Z")])
+    .run(chain(40)).work
+  expect work == Work { rounds: 7, matches: 40 + 41 * 40 * 39 / 6, derived: 40 * 41 / 2 }
+}
+
+test "facts can't give one of the rules' relations another arity" {
+  expect solve(["a X if b X"], ["b p q"]) fails :wrong_arity(_)
+}
