@@ -1,0 +1,58 @@
+// Checks the package's promises on random rules and facts, through its public calls.
+
+import fixpoint { NegationCycle, Program, Solution }
+import random
+
+import ./model
+import ./samples { relations, sample, values }
+
+// Returns the facts in a sorted list, where one that appeared twice would show.
+fn listed(solution: Solution) -> List<List<Text>> {
+  var facts = List<List<Text>>()
+  for relation in relations {
+    solution.each(
+      relation,
+      found => facts.push([relation.name].list() + found.map(value => Text(value))),
+    ) catch :unknown_relation(_) {}
+  }
+
+  facts.sorted()
+}
+
+test "the final facts are the model's, each once" (seed: u64) {
+  var rng = random.new(seed)
+  for _ in 0..5 {
+    it = sample(edit rng, any_negation: false)
+    expected = model.final_facts(it.rules, it.known(), values).keys().sorted()
+    expect listed(Program(it.rules).run(it.facts())) == expected
+  }
+}
+
+test "rules are refused exactly when one depends on its own negation" (seed: u64) {
+  var rng = random.new(seed)
+  for _ in 0..5 {
+    it = sample(edit rng, any_negation: true)
+    if it.rules.first_where(rule => model.depends_on_own_negation(it.rules, rule)) is some(rule) {
+      expect Program(it.rules) fails :negation_cycle(NegationCycle { rule: rule.name, .. })
+    } else {
+      expected = model.final_facts(it.rules, it.known(), values).keys().sorted()
+      expect listed(Program(it.rules).run(it.facts())) == expected
+    }
+  }
+}
+
+test "the order of rules, conditions and facts doesn't matter" (seed: u64) {
+  var rng = random.new(seed)
+  var it = sample(edit rng, any_negation: false)
+  expected = listed(Program(it.rules).run(it.facts()))
+  for _ in 0..5 {
+    rng.shuffle(edit it.rules)
+    rng.shuffle(edit it.given)
+    for edit rule in it.rules {
+      rng.shuffle(edit rule.present)
+      rng.shuffle(edit rule.absent)
+    }
+
+    expect listed(Program(it.rules).run(it.facts())) == expected
+  }
+}

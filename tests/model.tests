@@ -1,0 +1,93 @@
+// A slow and obvious evaluator, written from the spec. It tries every value for every variable, and
+// shares nothing with the package but the types that rules are written in.
+
+import fixpoint { Atom, Rule, Term }
+
+// A relation's name, and then the values.
+pub type Known = Set<List<Text>>
+
+// Returns the relations that one depends on, by any number of rules, including itself.
+fn sources(rules: [Rule], name: Str) -> Set<Text> {
+  var found = Set<Text>()
+  found.add(name)
+  for _ in rules {
+    for rule in rules {
+      if not found.has(rule.head.relation.name) { continue }
+      for atom in rule.present + rule.absent { found.add(atom.relation.name) }
+    }
+  }
+
+  found
+}
+
+pub fn depends_on_own_negation(rules: [Rule], rule: Rule) -> Bool {
+  rule.absent.any(atom => sources(rules, atom.relation.name).has(rule.head.relation.name))
+}
+
+// A relation that's negated has fewer sources than the head, so that count gives an order.
+pub fn final_facts(rules: [Rule], given: Known, values: [Text]) -> Known {
+  var known = copy given
+  for _, group in rules
+      .sorted_by(rule => source_count(rules, rule))
+      .group_by(rule => source_count(rules, rule)) {
+    loop {
+      size_before = known.size
+      for rule in group { known.extend(consequences(rule, known, values)) }
+      if known.size == size_before { break }
+    }
+  }
+
+  known
+}
+
+fn source_count(rules: [Rule], rule: Rule) -> Int { sources(rules, rule.head.relation.name).size }
+
+fn consequences(rule: Rule, known: Known, values: [Text]) -> List<List<Text>> {
+  assignments(rule, values).filter_map(assignment => {
+    if rule.present.all(atom => is_matched(atom, assignment, known))
+        and not rule.absent.any(atom => is_matched(atom, assignment, known)) {
+      [rule.head.relation.name].list()
+        + rule.head.terms.filter_map(term => value_of(term, assignment))
+    } else {
+      none
+    }
+  })
+}
+
+pub type Assignment = Map<Text, Text>
+
+pub fn assignments(rule: Rule, values: [Text]) -> List<Assignment> {
+  var all: List<Assignment> = [Map()]
+  for term in rule.present.flat_map(atom => atom.terms) {
+    :variable(name) = term else continue
+    if all[0].has(name) { continue }
+    all = all.flat_map(assignment => values.map(value => {
+      var extended = copy assignment
+      extended[name] = value
+      extended
+    }))
+  }
+
+  all
+}
+
+pub fn is_matched(atom: Atom, assignment: Assignment, known: Known) -> Bool {
+  known.any(fact => fits(atom, assignment, fact))
+}
+
+pub fn fits(atom: Atom, assignment: Assignment, fact: [Text]) -> Bool {
+  if fact[0] != atom.relation.name { return false }
+  for column, term in atom.terms {
+    if value_of(term, assignment) is some(value) and value != fact[column + 1] { return false }
+  }
+
+  true
+}
+
+pub fn value_of(term: Term, assignment: Assignment) -> Text? {
+  match term {
+    :variable(name) => assignment[name]
+    :value(value) => value
+    :anything => none
+  }
+}

@@ -1,0 +1,88 @@
+// Random rules and facts. There are few relations, variables and values, so that they often meet.
+
+import fixpoint { Atom, Facts, Relation, Rule, Term }
+import random { Rng }
+
+import ./model { Known }
+
+pub const values: List<Text> = ["p", "q", "r", "s"]
+
+pub const relations: List<Relation> = [
+  Relation("a", 2),
+  Relation("b", 1),
+  Relation("c", 2),
+  Relation("d", 3),
+  Relation("e", 0),
+  Relation("f", 2),
+]
+
+const variables: List<Term> = [:variable("X"), :variable("Y"), :variable("Z")]
+
+pub data Sample { rules: List<Rule>, given: List<List<Text>> }
+
+// Unless `any_negation` is set, a rule only reads relations that are no later in the list than its
+// head, and only negates earlier ones, so the rules are never refused.
+pub fn sample(edit rng: Rng, any_negation: Bool) -> Sample {
+  var rules = List<Rule>(), given = List<List<Text>>()
+  for _ in 0..rng.between(2, 7) { rules.push(random_rule(edit rng, any_negation)) }
+  for relation in relations {
+    for _ in 0..rng.below(2 + 2 * relation.arity) {
+      given.push(
+        [relation.name].list() + List.filled_by(relation.arity, _ => pick(edit rng, values))
+      )
+    }
+  }
+
+  for number, edit rule in rules { rule.name = "rule {number}" }
+  Sample { rules, given }
+}
+
+pub fn Sample.facts(self) -> Facts {
+  var facts = Facts()
+  for fact in @given {
+    facts.add(Relation(fact[0], fact.size - 1), fact[1..].map(value => value[..]))
+  }
+
+  facts
+}
+
+pub fn Sample.known(self) -> Known { Set.of(@given) }
+
+fn random_rule(edit rng: Rng, any_negation: Bool) -> Rule {
+  head = rng.below(relations.size)
+  readable = if any_negation { relations[..] } else { relations[..head + 1] }
+  negatable = if any_negation { relations[..] } else { relations[..head] }
+
+  present = List.filled_by(pick(edit rng, [0, 1, 2, 2, 2, 3, 3, 4]), _ => {
+    relation = if rng.chance(0.3) { relations[head] } else { pick(edit rng, readable) }
+    random_atom(edit rng, relation, variables, 0.1)
+  })
+
+  bound = present.flat_map(atom => atom.terms).filter(term => term is :variable(_))
+  absent_count = if negatable.is_empty() { 0 } else { pick(edit rng, [0, 0, 0, 0, 1, 1, 2]) }
+  absent = List.filled_by(absent_count, _ => {
+    relation = pick(edit rng, negatable)
+    random_atom(edit rng, relation, bound, 0.2)
+  })
+
+  Rule { name: "", head: random_atom(edit rng, relations[head], bound, 0.0), present, absent }
+}
+
+pub fn random_atom(
+  edit rng: Rng,
+  relation: Relation,
+  usable: [Term],
+  anything_chance: F64,
+) -> Atom {
+  relation.of(List.filled_by(relation.arity, _ => {
+    if rng.chance(anything_chance) {
+      Term.anything
+    } else if usable.is_empty() or rng.chance(0.1) {
+      Term.value(pick(edit rng, values))
+    } else {
+      pick(edit rng, usable)
+    }
+  }))
+}
+
+fn pick<T: Copy>(edit rng: Rng, items: [T]) -> T { items[rng.below(items.size)] }
