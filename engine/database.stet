@@ -23,7 +23,7 @@ pub fn Database.new(take tables: List<Table>, shapes: [IndexShape]) -> Database 
 }
 
 // Returns the index's number. It stays empty until it's prepared.
-pub fn Database.add_index(edit self, shape: IndexShape) -> Size {
+fn Database.add_index(edit self, shape: IndexShape) -> Size {
   @indexes.push(Index(@tables[shape.relation].arity, shape.columns))
   @shapes.push(shape)
   @indexes.size - 1
@@ -51,4 +51,24 @@ pub fn Database.rows(self, relation: Size, window: Window) -> Span {
     :earlier => Span { start: 0, end: latest.start }
     :all => Span { start: 0, end: latest.end }
   }
+}
+
+// Returns the rows of a complete relation that have the key in the shape's columns.
+pub fn Database.rows_with(edit self, shape: IndexShape, key: [u32]) -> List<Int> {
+  require key.size == shape.columns.size
+
+  if key.is_empty() {
+    return List.filled_by(@tables[shape.relation].size, row => row)
+  }
+
+  number = @shapes.find(shape) else @add_index(shape)
+  @prepare_index(number, is_complete: true)
+  index = @indexes[number]
+  var rows = List<Int>()
+  for run in 0..index.run_count() {
+    span = index.matches(run, position => key[position])
+    for at in span.start..span.end { rows.push(index.row_at(at)) }
+  }
+
+  rows
 }

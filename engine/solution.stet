@@ -1,9 +1,10 @@
 // The final facts of a run, and the questions that can be asked of them.
 
+import ./bytecode { IndexShape }
 import ./database { Database }
 import ./evaluation { Work }
 import ./problem { Problem }
-import ./rules { Relation }
+import ./rules { Atom, Relation, Term }
 import ./schema { Schema }
 import ./symbols { Symbols }
 import ./validation { check_arity }
@@ -23,6 +24,31 @@ pub fn Solution.count(self, relation: Relation) -> Size fails Problem {
 
 pub fn Solution.has(self, relation: Relation, values: [Str]) -> Bool fails Problem {
   @row_of(relation, values) is not none
+}
+
+// Returns the values of each fact that matches the pattern, sorted by their text.
+//
+// The first question that gives values for a set of columns builds an index on them, unless the
+// rules did. Later ones then take time in proportion to their answers.
+pub fn Solution.find(edit self, pattern: Atom) -> List<List<Text>> fails Problem {
+  relation = @number(pattern.relation)
+  check_arity(pattern.relation, pattern.terms.size)
+
+  var columns = List<Size>(), key = List<u32>()
+  for column, term in pattern.terms {
+    :value(value) = term else continue
+    symbol = @symbols.find(value) else return []
+    columns.push(column)
+    key.push(symbol)
+  }
+
+  var found = List<List<Text>>()
+  for row in @database.rows_with(IndexShape { relation, columns }, key) {
+    symbols = @database.tables[relation].row(row)
+    if repeats_agree(pattern.terms, symbols) { found.push(@texts(symbols)) }
+  }
+
+  found.sorted()
 }
 
 // Visits each of a relation's facts without copying its values, in no particular order.
@@ -46,4 +72,21 @@ fn Solution.row_of(self, relation: Relation, values: [Str]) -> Int? fails Proble
   var row = List<u32>()
   for value in values { row.push(try @symbols.find(value)) }
   table.find(row)
+}
+
+fn Solution.texts(self, symbols: [u32]) -> List<Text> {
+  symbols.map(symbol => Text(@symbols.text(symbol)))
+}
+
+// Whether each variable has one value in all of its columns.
+fn repeats_agree(terms: [Term], symbols: [u32]) -> Bool {
+  for column, term in terms {
+    if term is :variable(_)
+        and terms.find(term) is some(first)
+        and symbols[first] != symbols[column] {
+      return false
+    }
+  }
+
+  true
 }

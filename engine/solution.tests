@@ -1,4 +1,4 @@
-import ./notation { solve }
+import ./notation { atom, solve }
 
 test "a question tells a missing fact from a misspelled relation" {
   solution = solve(["a X if b X, not c X"], ["b p", "other q"])
@@ -8,6 +8,22 @@ test "a question tells a missing fact from a misspelled relation" {
   expect solution.count(Relation("d", 1)) fails :unknown_relation("d")
   expect solution.count(Relation("a", 2)) fails :wrong_arity(_)
   expect solution.has(Relation("a", 1), ["new", "p"]) fails :wrong_arity(_)
+}
+
+test "a pattern finds its facts, in the order of their text" {
+  var solution = solve([], ["edge c a", "edge b b", "edge a c", "edge a b"])
+  expect solution.find(atom("edge a _")) == [["a", "b"], ["a", "c"]]
+  expect solution.find(atom("edge X b")) == [["a", "b"], ["b", "b"]]
+  expect solution.find(atom("edge X X")) == [["b", "b"]]
+  expect solution.find(atom("edge _ _")).size == 4
+  expect solution.find(atom("edge new _")).is_empty()
+  expect solution.find(Relation("edge", 2).of([:anything])) fails :wrong_arity(_)
+}
+
+test "questions about the same columns share an index" {
+  var solution = solve([], ["edge a b", "edge b c"])
+  for text in ["edge a _", "edge b X", "edge _ c"] { expect solution.find(atom(text)).size == 1 }
+  expect solution.database.indexes.size == 2
 }
 
 data Stop {}

@@ -1,10 +1,10 @@
 // Checks the package's promises on random rules and facts, through its public calls.
 
-import fixpoint { NegationCycle, Program, Solution }
+import fixpoint { NegationCycle, Program, Rule, Solution }
 import random
 
 import ./model
-import ./samples { relations, sample, values }
+import ./samples { random_atom, relations, sample, values }
 
 // Returns the facts in a sorted list, where one that appeared twice would show.
 fn listed(solution: Solution) -> List<List<Text>> {
@@ -54,5 +54,26 @@ test "the order of rules, conditions and facts doesn't matter" (seed: u64) {
     }
 
     expect listed(Program(it.rules).run(it.facts())) == expected
+  }
+}
+
+test "a pattern finds the facts that the model matches" (seed: u64) {
+  var rng = random.new(seed)
+  it = sample(edit rng, any_negation: false)
+  var solution = Program(it.rules).run(it.facts())
+  facts = listed(solution)
+  for relation in it.rules
+      .flat_map(rule => [rule.head].list() + rule.present)
+      .map(atom => atom.relation) {
+    pattern = random_atom(
+      edit rng,
+      relation,
+      [:variable("X"), :variable("Y"), :value("p"), :value("q")],
+      0.2,
+    )
+    assignments = model.assignments(Rule("pattern", pattern).when(pattern), values)
+    matched =
+      facts.filter(fact => assignments.any(assignment => model.fits(pattern, assignment, fact)))
+    expect solution.find(pattern) == matched.map(fact => fact[1..].list())
   }
 }
