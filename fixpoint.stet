@@ -2,6 +2,7 @@
 
 pub module
 
+import ./engine/derivation
 import ./engine/evaluation
 import ./engine/facts
 import ./engine/problem
@@ -18,6 +19,12 @@ pub type Program = program.Program
 pub type Facts = facts.Facts
 pub type Solution = solution.Solution
 pub type Work = evaluation.Work
+
+pub type Derivation = derivation.Derivation
+pub type Step = derivation.Step
+pub type Fact = derivation.Fact
+pub type Reason = derivation.Reason
+pub type Inference = derivation.Inference
 
 pub type Problem = problem.Problem
 pub type ArityMismatch = problem.ArityMismatch

@@ -49,7 +49,8 @@ pub data Routine {
   code: List<Op>,
   indexes: List<Size>,
   register_count: Size,
-  cursor_count: Size,
+  // The number of `when` conditions. Each has a cursor, and gives each new fact a premise.
+  condition_count: Size,
 }
 
 // Returns a line for each instruction, with its address.

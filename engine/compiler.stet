@@ -68,7 +68,7 @@ pub fn Compiler.compile(edit self, rule: Rule, number: Size, windows: [Window]) 
     code: draft.code,
     indexes: draft.indexes,
     register_count: draft.register_count,
-    cursor_count: rule.present.size,
+    condition_count: rule.present.size,
   }
 }
 

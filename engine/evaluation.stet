@@ -8,13 +8,19 @@ import ./machine { Machine }
 import ./problem { Problem }
 import ./program { Program, Stratum }
 import ./solution { Solution }
+import ./supports { Supports }
 import ./table { Table }
 
 // What a run took. A match is one time that a rule's conditions were met, so if there are far more
 // matches than derived facts, the rules find the same facts in many ways.
 pub data Work { rounds: Int = 0, matches: Int = 0, derived: Int = 0 }
 
-type Evaluation { database: Database, machine: Machine, work: Work = Work {} }
+type Evaluation {
+  database: Database,
+  supports: List<Supports>,
+  machine: Machine,
+  work: Work = Work {},
+}
 
 pub fn evaluate(program: Program, take facts: Facts) -> Solution fails Problem {
   // The bytecode has the program's numbers for relations, so the given tables move to those.
@@ -26,15 +32,18 @@ pub fn evaluate(program: Program, take facts: Facts) -> Solution fails Problem {
   constants = program.constants.map(text => facts.symbols.intern(text))
   var evaluation = Evaluation {
     database: Database(tables, program.shapes),
+    supports: schema.relations.map(_ => Supports()),
     machine: Machine(constants),
   }
 
   for stratum in program.strata { evaluation.complete(stratum) }
 
   Solution {
+    rules: program.rules,
     schema,
     symbols: take facts.symbols,
     database: take evaluation.database,
+    supports: take evaluation.supports,
     work: evaluation.work,
   }
 }
@@ -71,10 +80,16 @@ fn Evaluation.run(edit self, routine: Routine, stratum: Stratum) fails Problem {
   }
 
   size_before = @database.tables[routine.head].size
+  edit supports = @supports[routine.head]
+  supports.begin(size_before, routine.rule, routine.condition_count)
   @machine.start(routine)
   loop {
     pause = @machine.resume(routine, @database)
-    @database.tables[routine.head].insert_batch(@machine.output, @machine.emitted, _ => {})
+    @database.tables[routine.head].insert_batch(
+      @machine.output,
+      @machine.emitted,
+      premises => supports.add(premises),
+    )
     @work.matches += @machine.emitted
     if pause == :halted { break }
   }

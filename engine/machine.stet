@@ -28,7 +28,7 @@ pub fn Machine.new(take constants: List<u32>) -> Machine { Machine { registers: 
 
 pub fn Machine.start(edit self, routine: Routine) {
   @registers.grow_to(routine.register_count, 0)
-  @cursors.grow_to(routine.cursor_count, Cursor {})
+  @cursors.grow_to(routine.condition_count, Cursor {})
   @address = start_address
 }
 

@@ -2,19 +2,23 @@
 
 import ./bytecode { IndexShape }
 import ./database { Database }
+import ./derivation { Derivation, Place, trace_back }
 import ./evaluation { Work }
 import ./problem { Problem }
-import ./rules { Atom, Relation, Term }
+import ./rules { Atom, Relation, Rule, Term }
 import ./schema { Schema }
+import ./supports { Supports }
 import ./symbols { Symbols }
 import ./validation { check_arity }
 
 // Every fact that was given or derived. A question fails if its relation is one that no rule or
 // fact mentions, or has the wrong arity.
 pub type Solution {
+  internal rules: List<Rule>,
   internal schema: Schema,
   internal symbols: Symbols,
   internal database: Database,
+  internal supports: List<Supports>,
   pub work: Work,
 }
 
@@ -51,6 +55,12 @@ pub fn Solution.find(edit self, pattern: Atom) -> List<List<Text>> fails Problem
   found.sorted()
 }
 
+// Returns one derivation of a fact, or none if it doesn't hold.
+pub fn Solution.why(self, relation: Relation, values: [Str]) -> Derivation? fails Problem {
+  row = try @row_of(relation, values)
+  trace_back(self, Place { relation: @number(relation), row })
+}
+
 // Visits each of a relation's facts without copying its values, in no particular order.
 pub fn Solution.each<E>(self, relation: Relation, visit: fn([Str]) fails E) fails Problem | E {
   table = @database.tables[@number(relation)]
@@ -74,7 +84,7 @@ fn Solution.row_of(self, relation: Relation, values: [Str]) -> Int? fails Proble
   table.find(row)
 }
 
-fn Solution.texts(self, symbols: [u32]) -> List<Text> {
+internal fn Solution.texts(self, symbols: [u32]) -> List<Text> {
   symbols.map(symbol => Text(@symbols.text(symbol)))
 }
 

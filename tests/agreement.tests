@@ -1,9 +1,9 @@
 // Checks the package's promises on random rules and facts, through its public calls.
 
-import fixpoint { NegationCycle, Program, Rule, Solution }
+import fixpoint { Fact, Inference, NegationCycle, Program, Relation, Rule, Solution, Step, Term }
 import random
 
-import ./model
+import ./model { Known }
 import ./samples { random_atom, relations, sample, values }
 
 // Returns the facts in a sorted list, where one that appeared twice would show.
@@ -75,5 +75,50 @@ test "a pattern finds the facts that the model matches" (seed: u64) {
     matched =
       facts.filter(fact => assignments.any(assignment => model.fits(pattern, assignment, fact)))
     expect solution.find(pattern) == matched.map(fact => fact[1..].list())
+  }
+}
+
+fn flattened(fact: Fact) -> List<Text> { [fact.relation.name].list() + fact.values }
+
+// Whether some values for the rule's variables turn it into this inference, given the final facts.
+fn follows(rule: Rule, fact: Fact, inference: Inference, earlier: [Step], known: Known) -> Bool {
+  if inference.premises.size != rule.present.size { return false }
+  model.assignments(rule, values).any(assignment => {
+    for at, atom in rule.present {
+      if not model.fits(atom, assignment, flattened(earlier[inference.premises[at]].fact)) {
+        return false
+      }
+    }
+
+    absent = rule.absent.map(atom => atom.relation.of(atom.terms.map(term => {
+      if model.value_of(term, assignment) is some(value) {
+        Term.value(value)
+      } else {
+        Term.anything
+      }
+    })))
+
+    model.fits(rule.head, assignment, flattened(fact))
+      and inference.absent == absent
+      and not absent.any(atom => model.is_matched(atom, assignment, known))
+  })
+}
+
+test "every fact has a derivation whose steps all check" (seed: u64) {
+  var rng = random.new(seed)
+  it = sample(edit rng, any_negation: false)
+  solution = Program(it.rules).run(it.facts())
+  known = model.final_facts(it.rules, it.known(), values)
+  for fact in known {
+    steps =
+      (try solution.why(Relation(fact[0], fact.size - 1), fact[1..].map(value => value[..]))).steps
+    expect flattened(steps[steps.size - 1].fact) == fact
+    expect Set.of(steps.map(step => flattened(step.fact))).size == steps.size
+    for at, step in steps {
+      expect (step.reason is :given) == it.given.has(flattened(step.fact))
+      :derived(inference) = step.reason else continue
+      rule = try it.rules.first_where(rule => rule.name == inference.rule)
+      expect follows(rule, step.fact, inference, steps[..at], known)
+    }
   }
 }

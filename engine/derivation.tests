@@ -1,0 +1,33 @@
+import ./facts { Facts }
+import ./notation { rule, solve }
+import ./program { Program }
+
+test "a derivation names its rules, its premises and what was absent" {
+  solution = solve(
+    ["near a", "near Y if near X, edge X Y, not shut X Y _"],
+    ["edge a b", "edge a c", "edge b c", "shut a c today"],
+  )
+
+  expect "{try solution.why(Relation("near", 1), ["c"])}" == """
+    1. near("a"): near a
+    2. edge("a", "b"): given
+    3. near("b"): near Y if near X, edge X Y, not shut X Y _, from 1 and 2 and no shut("a", "b", _)
+    4. edge("b", "c"): given
+    5. near("c"): near Y if near X, edge X Y, not shut X Y _, from 3 and 4 and no shut("b", "c", _)
+    """
+
+  expect solution.why(Relation("near", 1), ["today"]) is none
+}
+
+test "a fact that's both given and derivable is explained as given" {
+  solution = solve(["a X if b X"], ["a p", "b p"])
+  expect "{try solution.why(Relation("a", 1), ["p"])}" == `1. a("p"): given`
+}
+
+// As a tree, this derivation would have 2^20,000 leaves.
+test "a long derivation that uses each fact twice lists it once" {
+  var facts = Facts()
+  for n in 0..20_000 { facts.add(Relation("edge", 2), ["{n}", "{n + 1}"]) }
+  solution = Program([rule("near 0"), rule("near Y if near X, near X, edge X Y")]).run(facts)
+  expect (try solution.why(Relation("near", 1), ["20000"])).steps.size == 40_001
+}
