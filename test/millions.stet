@@ -1,0 +1,172 @@
+// Times the package on millions of facts, and checks each count against one that's worked out
+// separately. It fails if any count is wrong.
+
+import fixpoint { Facts, Program, Relation, Rule, Solution, Term }
+import random
+
+import ../demo/land
+
+const edge = Relation("edge", 2)
+const path = Relation("path", 2)
+const reached = Relation("reached", 1)
+
+const x = Term.variable("x")
+const y = Term.variable("y")
+const z = Term.variable("z")
+
+data WrongCount { what: Text, expected: Int, found: Int }
+
+fn main() {
+  registry(towns: 2500, generations: 14)
+  deep_chain(1_000_000)
+  doubling(chain_count: 40_000, length: 16)
+  dense(1000)
+}
+
+// In each generation, a town's parcels are each split in two, merged with a neighbor or left alone.
+fn registry(towns: Size, generations: Size) {
+  var history = History {}, rng = random.new(1)
+  for _ in 0..towns {
+    var parcels = List.filled_by(32, _ => history.add([]))
+    for _ in 0..generations { parcels = history.next_generation(parcels, edit rng) }
+  }
+
+  start = Clock.monotonic()
+  facts = history.facts()
+  Console.print("registry: loaded {history.parents.size.with_commas()} parcels in {since(start)}")
+  var solution = timed_run("registry", land.rules(), facts)
+
+  expected = history.counts()
+  check("descends", expected.descents, solution.count(land.descends))
+  check("present_heir", expected.heirs, solution.count(land.present_heir))
+  check("in_force", expected.notes, solution.count(land.in_force))
+
+  asked = Clock.monotonic()
+  var answers = 0
+  for number in 0..history.parents.size {
+    answers += solution.find(land.present_heir.of([:anything, :value("P-{number}")])).size
+  }
+
+  Console.print("registry: listed every parcel's present heirs in {since(asked)}")
+  check("answers", expected.heirs, answers)
+}
+
+// Parcels are numbered in the order that they were made, and every tenth has a note.
+type History { parents: List<List<Int>> = [] }
+data Counts { descents: Int = 0, heirs: Int = 0, notes: Int = 0 }
+
+fn History.add(edit self, take parents: List<Int>) -> Int {
+  @parents.push(parents)
+  @parents.size - 1
+}
+
+fn History.next_generation(edit self, parcels: [Int], edit rng: random.Rng) -> List<Int> {
+  var next = List<Int>(), at = 0
+  while at < parcels.size {
+    parcel = parcels[at]
+    at += 1
+    match rng.below(5) {
+      0 | 1 => next.extend([@add([parcel]), @add([parcel])])
+      2 | 3 if at < parcels.size => {
+        next.push(@add([parcel, parcels[at]]))
+        at += 1
+      }
+      else => next.push(parcel)
+    }
+  }
+
+  next
+}
+
+fn History.facts(self) -> Facts {
+  var facts = Facts()
+  for number, parents in @parents {
+    name = "P-{number}"
+    facts.add(land.parcel, [name])
+    if number % 10 == 0 { facts.add(land.noted, [name, "note {number}"]) }
+    for parent in parents {
+      facts.add(if parents.size == 1 { land.split } else { land.merged }, ["P-{parent}", name])
+    }
+  }
+
+  facts
+}
+
+// Walks back from each parcel, without the package.
+fn History.counts(self) -> Counts {
+  replaced = Set.of(@parents.flatten())
+  var counts = Counts {}, last_seen_from = List.filled(@parents.size, -1)
+  for number in 0..@parents.size {
+    is_present = not replaced.has(number)
+    var pending: List<Int> = [number]
+    while pending.pop() is some(ancestor) {
+      if last_seen_from[ancestor] == number { continue }
+      last_seen_from[ancestor] = number
+      pending.extend(@parents[ancestor])
+      counts.descents += Int(ancestor != number)
+      counts.heirs += Int(is_present and ancestor != number)
+      counts.notes += Int(is_present and ancestor % 10 == 0)
+    }
+  }
+
+  counts
+}
+
+// Each round finds one fact, and the last one's derivation is as long as the chain.
+fn deep_chain(length: Size) {
+  var facts = chains(1, length)
+  facts.add(reached, ["0/0"])
+  step = Rule("step", reached.of([y])).when(reached.of([x])).when(edge.of([x, y]))
+  solution = timed_run("deep chain", [step], facts)
+  check("reached", length + 1, solution.count(reached))
+
+  start = Clock.monotonic()
+  steps = solution.why(reached, ["0/{length}"])?.steps.size else 0
+  Console.print("deep chain: explained the last fact in {since(start)}")
+  check("steps", 2 * length + 1, steps)
+}
+
+// The rule reads its own relation twice, so that relation's indexes grow in every round.
+fn doubling(chain_count: Size, length: Size) {
+  join = Rule("join", path.of([x, z])).when(path.of([x, y])).when(path.of([y, z]))
+  solution = timed_run("doubling", [first_step(), join], chains(chain_count, length))
+  check("path", chain_count * length * (length + 1) / 2, solution.count(path))
+}
+
+// Every node reaches every other, and each path is found twenty times.
+fn dense(nodes: Size) {
+  var facts = Facts()
+  for node in 0..nodes {
+    for n in 1..=20 { facts.add(edge, ["{node}", "{(node + n * n) % nodes}"]) }
+  }
+
+  step = Rule("step", path.of([x, z])).when(path.of([x, y])).when(edge.of([y, z]))
+  check("path", nodes * nodes, timed_run("dense", [first_step(), step], facts).count(path))
+}
+
+fn first_step() -> Rule { Rule("first step", path.of([x, y])).when(edge.of([x, y])) }
+
+fn chains(count: Size, length: Size) -> Facts {
+  var facts = Facts()
+  for chain in 0..count {
+    for n in 0..length { facts.add(edge, ["{chain}/{n}", "{chain}/{n + 1}"]) }
+  }
+
+  facts
+}
+
+fn timed_run(name: Str, rules: [Rule], take facts: Facts) -> Solution {
+  start = Clock.monotonic()
+  solution = Program(rules).run(facts)
+  work = solution.work
+  Console.print(
+    "{name}: derived {work.derived.with_commas()} facts from {work.matches.with_commas()} matches in {work.rounds.with_commas()} rounds, in {since(start)}"
+  )
+  solution
+}
+
+fn since(start: MonotonicTime) -> Text { "{(Clock.monotonic() - start).ms()} ms" }
+
+fn check(what: Str, expected: Int, found: Int) {
+  if found != expected { fail WrongCount { what, expected, found } }
+}
