@@ -20,6 +20,8 @@ pub type Op =
   | halt
   // Points a cursor at a range of a table's rows.
   | scan(Loop)
+  // The same, but just at the part of those rows that this machine was dealt.
+  | scan_part(Loop)
   // Loads a scan's next row, or jumps if there's none.
   | next_row(Loop)
   // Points a cursor at the entries of an index that have a key.
@@ -46,6 +48,8 @@ pub data Routine {
   head: Size,
   // The relation whose latest facts the outer loop reads, if the rule is recursive.
   driver: Size?,
+  // The outer loop, if several machines can each take a part of its rows.
+  split: Loop?,
   code: List<Op>,
   indexes: List<Size>,
   register_count: Size,
@@ -62,6 +66,7 @@ fn describe(op: Op, schema: Schema, shapes: [IndexShape]) -> Text {
   match op {
     :halt => "halt"
     :scan(it) => "scan c{it.cursor} {it.window} {schema.relations[it.relation].name}"
+    :scan_part(it) => "scan c{it.cursor} part of {it.window} {schema.relations[it.relation].name}"
     :seek(it, lookup) => "seek c{it.cursor} {it.window} {describe_lookup(lookup, schema, shapes)}"
     :next_row(it) | :next_entry(it, _) => {
       last = it.into + schema.relations[it.relation].arity

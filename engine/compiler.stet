@@ -14,6 +14,7 @@ pub type Compiler {
 // A routine that's partly written.
 type Draft {
   code: List<Op> = [:halt],
+  split: Loop? = none,
   indexes: List<Size> = [],
   register_count: Size,
   // Where each variable's value is, once a loop has loaded it.
@@ -65,6 +66,7 @@ pub fn Compiler.compile(edit self, rule: Rule, number: Size, windows: [Window]) 
     rule: number,
     head: @schema.number(rule.head.relation),
     driver: windows.find(:latest).map(position => @schema.number(rule.present[position].relation)),
+    split: draft.split,
     code: draft.code,
     indexes: draft.indexes,
     register_count: draft.register_count,
@@ -134,6 +136,12 @@ fn Compiler.add_loop(
     draft.on_success = next
   } else if not loaded.any(name => draft.still_needs(rule, name)) {
     draft.on_failure = over.on_end
+  }
+
+  // An outer loop that stops at its first row isn't split, as every part would do the same work.
+  if is_outermost and draft.on_failure == next {
+    draft.code[next - 1] = :scan_part(over)
+    draft.split = over
   }
 
   into + atom.terms.size

@@ -1,10 +1,10 @@
 // Semi-naive evaluation: runs each stratum in rounds, until a round finds nothing new.
 
 import ./bytecode { Routine }
+import ./crew { Crew, Pace }
 import ./database { Database }
 import ./facts { Facts }
 import ./index { Span }
-import ./machine { Machine }
 import ./problem { Problem }
 import ./program { Program, Stratum }
 import ./solution { Solution }
@@ -15,14 +15,10 @@ import ./table { Table }
 // matches than derived facts, the rules find the same facts in many ways.
 pub data Work { rounds: Int = 0, matches: Int = 0, derived: Int = 0 }
 
-type Evaluation {
-  database: Database,
-  supports: List<Supports>,
-  machine: Machine,
-  work: Work = Work {},
-}
+type Evaluation { database: Database, supports: List<Supports>, crew: Crew, work: Work = Work {} }
 
-pub fn evaluate(program: Program, take facts: Facts) -> Solution fails Problem {
+pub fn evaluate(program: Program, take facts: Facts, pace: Pace = Pace {}) -> Solution
+    fails Problem {
   // The bytecode has the program's numbers for relations, so the given tables move to those.
   var schema = copy program.schema
   numbers = facts.schema.relations.map(relation => schema.add(relation))
@@ -33,7 +29,7 @@ pub fn evaluate(program: Program, take facts: Facts) -> Solution fails Problem {
   var evaluation = Evaluation {
     database: Database(tables, program.shapes),
     supports: schema.relations.map(_ => Supports()),
-    machine: Machine(constants),
+    crew: Crew(constants, pace),
   }
 
   for stratum in program.strata { evaluation.complete(stratum) }
@@ -82,17 +78,6 @@ fn Evaluation.run(edit self, routine: Routine, stratum: Stratum) fails Problem {
   size_before = @database.tables[routine.head].size
   edit supports = @supports[routine.head]
   supports.begin(size_before, routine.rule, routine.condition_count)
-  @machine.start(routine)
-  loop {
-    pause = @machine.resume(routine, @database)
-    @database.tables[routine.head].insert_batch(
-      @machine.output,
-      @machine.emitted,
-      premises => supports.add(premises),
-    )
-    @work.matches += @machine.emitted
-    if pause == :halted { break }
-  }
-
+  @work.matches += @crew.run(routine, edit @database, premises => supports.add(premises))
   @work.derived += @database.tables[routine.head].size - size_before
 }

@@ -3,39 +3,48 @@
 // It only reads the database. It pauses when it has a batch of facts, so that its caller can insert
 // them, and then carries on. So a rule that finds the same facts many times needs no more memory.
 
-import ./bytecode { Address, Lookup, Register, Routine, start_address }
+import ./batch { Batch }
+import ./bytecode { Address, Lookup, Register, Routine, halt_address, start_address }
 import ./database { Database }
 import ./index { Index, Span }
-
-// A batch stays in the processor's cache, and is long enough for its inserts to overlap.
-const batch_size = 512
 
 pub type Machine {
   registers: List<u32>,
   cursors: List<Cursor> = [],
-  address: Address = start_address,
-  // What the last call of `resume` emitted, and how many times.
-  pub readonly output: List<u32> = [],
-  pub readonly emitted: Size = 0,
+  address: Address = halt_address,
+  // The rows of the outer loop that this machine was dealt.
+  part: Span = Span { start: 0, end: 0 },
 }
 
 // A loop's place. A seek also has the next run to search, and the row where its window ends.
 type Cursor { at: Int = 0, end: Int = 0, next_run: Int = 0, row_limit: Int = 0 }
 
-pub type Pause = halted | batch_full
+pub fn Machine.new(constants: [u32]) -> Machine { Machine { registers: constants } }
 
-pub fn Machine.new(take constants: List<u32>) -> Machine { Machine { registers: constants } }
-
-pub fn Machine.start(edit self, routine: Routine) {
+pub fn Machine.start(edit self, routine: Routine, part: Span) {
   @registers.grow_to(routine.register_count, 0)
   @cursors.grow_to(routine.condition_count, Cursor {})
   @address = start_address
+  @part = part
+
+  // The spare room keeps another machine's registers and cursors off these cache lines.
+  @registers.reserve(64)
+  @cursors.reserve(8)
 }
 
-// Runs the routine that was started, whose indexes must have been prepared.
-pub fn Machine.resume(edit self, routine: Routine, database: Database) -> Pause {
-  @output.clear()
-  @emitted = 0
+pub fn Machine.has_halted(self) -> Bool { @address == halt_address }
+
+// Runs the routine that was started, until it halts or has put `batch_size` facts in the batch. Its
+// indexes must have been prepared.
+pub fn Machine.resume(
+  edit self,
+  routine: Routine,
+  database: Database,
+  edit batch: Batch,
+  batch_size: Size,
+) {
+  arity = database.tables[routine.head].arity
+  batch.reset(arity + routine.condition_count)
   edit registers = @registers[..]
   edit cursors = @cursors[..]
   code = routine.code[..]
@@ -44,11 +53,15 @@ pub fn Machine.resume(edit self, routine: Routine, database: Database) -> Pause 
     op = code[address]
     address += 1
     match op {
-      :halt => return :halted
+      :halt => {
+        @address = halt_address
+        return
+      }
       :scan(over) => {
         rows = database.rows(over.relation, over.window)
         cursors[over.cursor] = Cursor { at: rows.start, end: rows.end }
       }
+      :scan_part(over) => cursors[over.cursor] = Cursor { at: @part.start, end: @part.end }
       :next_row(over) => {
         edit cursor = cursors[over.cursor]
         if cursor.at < cursor.end {
@@ -74,23 +87,18 @@ pub fn Machine.resume(edit self, routine: Routine, database: Database) -> Pause 
       :check_equal(left, right, otherwise) => if registers[left] != registers[right] {
         address = otherwise
       }
-      :check_absent(lookup, otherwise) => if has_key(
-        database.indexes[lookup.index],
-        lookup,
-        registers,
-      ) {
-        address = otherwise
+      :check_absent(lookup, otherwise) => {
+        if has_key(database.indexes[lookup.index], lookup, registers) { address = otherwise }
       }
       :check_empty(relation, otherwise) => if database.tables[relation].size > 0 {
         address = otherwise
       }
       :emit(operands, then) => {
-        for register in operands { @output.push(registers[register]) }
-        @emitted += 1
+        batch.add(arity, at => registers[operands[at]])
         address = then
-        if @emitted == batch_size {
+        if batch.size == batch_size {
           @address = address
-          return :batch_full
+          return
         }
       }
     }

@@ -26,15 +26,18 @@ fn batches(
   }
 
   _ = database.tables[1].insert([2, 99])
-  var machine = Machine([]), found = List<List<u32>>()
-  machine.start(routine)
-  loop {
-    pause = machine.resume(routine, database)
-    found.push(machine.output)
-    if pause == :halted { return found }
+  outer = routine.split else panic("each rule here has an outer loop")
+  var machine = Machine([]), batch = Batch(), found = List<List<u32>>()
+  machine.start(routine, database.rows(outer.relation, outer.window))
+  while not machine.has_halted() {
+    machine.resume(routine, database, edit batch, batch_size)
+    found.push(batch.cells)
   }
+
+  found
 }
 
+const batch_size = 512
 const two_steps = "far X Z if edge X Y, edge Y Z"
 
 test "a join sees only its windows, and emits the rows that it matched" {

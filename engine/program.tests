@@ -13,14 +13,14 @@ test "strata are listed in the order that they run, whatever order the rules cam
       1 emit r0 then 0
     stratum 0, each round: near(Y) if near(X), edge(X, Y)
       0 halt
-      1 scan c0 latest near
+      1 scan c0 part of latest near
       2 next c0 into r1..r2 else 0
       3 seek c1 all edge(r1, _)
       4 next c1 into r3..r5 else 2
       5 emit r4 r2 r5 then 4
     stratum 1, once: far(X) if node(X), not near(X)
       0 halt
-      1 scan c0 all node
+      1 scan c0 part of all node
       2 next c0 into r1..r2 else 0
       3 absent near(r1) else 2
       4 emit r1 r2 then 2
@@ -31,10 +31,10 @@ test "a rule gets a routine for each of its recursive conditions" {
   program = Program([rule("path X Z if path X Y, open Y, path Y Z")])
   loops = program.listing().lines().filter(line => line.contains("scan") or line.contains("seek"))
   expect loops.map(line => line.trim()) == [
-    "1 scan c0 latest path",
+    "1 scan c0 part of latest path",
     "3 seek c1 all open(r1)",
     "5 seek c2 all path(r1, _)",
-    "1 scan c2 latest path",
+    "1 scan c2 part of latest path",
     "3 seek c1 all open(r0)",
     "5 seek c0 earlier path(_, r0)",
   ]

@@ -1,25 +1,29 @@
-// The facts of one relation, each kept once, in the order that they were found.
+// The facts of one relation, each kept once, in the order that they were added.
 //
 // A fact is a row of symbols. Rows are never moved or removed, so a row's number names its fact for
 // good, and the facts that one round found are just a range of rows.
 
+import ./batch { Batch, Candidates, hash, shard_count, shard_of, tag_of }
 import ./problem { Problem }
+import ./shard { Shard }
 
 // A slot keeps 32 bits of a hash, which can tell 2^32 slots apart, and a quarter of them stay
 // empty.
 const max_rows = 3 << 30
 
-// How many rows ahead of an insert its slot is fetched from memory.
-const lookahead = 16
+// No row has this number.
+const not_new: u32 = 0xffff_ffff
+
+// Fewer candidates than this aren't worth waking other cores for.
+const parallel_minimum = 2048
 
 pub type Table {
   pub readonly arity: Size,
   pub readonly size: Size = 0,
   pub readonly cells: List<u32> = [],
-  // A hash set with linear probing. A slot is 0, or has the top half of a row's hash above the
-  // row's number plus one. Its place comes from its top bits, so growing never has to read a row.
-  slots: List<u64> = List.filled(8, u64(0)),
-  shift: Int where 32 <= it < 64 = 61,
+  shards: List<Shard> = List.filled(shard_count, Shard()),
+  // Scratch space, for the row that each candidate becomes.
+  new_rows: List<u32> = [],
 }
 
 pub fn Table.new(arity: Size) -> Table { Table { arity } }
@@ -30,82 +34,73 @@ pub fn Table.row(self, number: Int) -> [u32] { @cells.chunk(number, @arity) }
 pub fn Table.find(self, values: [u32]) -> Int? {
   require values.size == @arity
 
-  slot = @slots[@probe(values, hash(values))]
-  if slot == 0 { none } else { row_of(slot) }
+  hashed = hash(@arity, column => values[column])
+  @shards[shard_of(hashed)].find(tag_of(hashed), row => @row(row) == values)
 }
 
 // Adds a row unless it's already here, and returns whether it was new.
 pub fn Table.insert(edit self, values: [u32]) -> Bool fails Problem {
   require values.size == @arity
 
-  @make_room(1)
-  @insert_in_room(values)
-}
-
-// Inserts a row from the start of each of a batch's `count` equal parts, and passes the rest of the
-// part to `on_new` if the row was new. It's faster than `insert`, as its cache misses overlap.
-pub fn Table.insert_batch(edit self, batch: [u32], count: Size, on_new: fn([u32])) fails Problem {
-  if count == 0 { return }
-  width = batch.size / count
-  @make_room(count)
-  for at in 0..min(lookahead, count) { @prefetch(batch.chunk(at, width)[..@arity]) }
-  for at in 0..count {
-    if at + lookahead < count { @prefetch(batch.chunk(at + lookahead, width)[..@arity]) }
-    entry = batch.chunk(at, width)
-    if @insert_in_room(entry[..@arity]) { on_new(entry[@arity..]) }
-  }
-}
-
-inline fn Table.prefetch(self, values: [u32]) { @slots.prefetch(Int(hash(values) >> @shift)) }
-
-inline fn Table.insert_in_room(edit self, values: [u32]) -> Bool {
-  hashed = hash(values)
-  at = @probe(values, hashed)
-  if @slots[at] != 0 { return false }
-
-  for value in values { @cells.push(value) }
+  if @find(values) is not none { return false }
+  @check_room(1)
+  hashed = hash(@arity, column => values[column])
+  @shards[shard_of(hashed)].add(tag_of(hashed), @size)
+  @cells.extend(values)
   @size += 1
-  @slots[at] = (hashed >> 32 << 32) | u64(@size)
   true
 }
 
-// Returns the place of the slot that has this row, or else of the empty one where it belongs.
-inline fn Table.probe(self, values: [u32], hashed: u64) -> Int {
-  var at = Int(hashed >> @shift)
-  loop {
-    slot = @slots[at]
-    if slot == 0 or (slot >> 32 == hashed >> 32 and @row(row_of(slot)) == values) { return at }
-    at = (at + 1) & (@slots.size - 1)
+// Inserts each candidate whose row is new, and gives its premises to `keep`.
+//
+// The shards say which are new, in parallel. But rows are added in the batches' order, since facts
+// that were found together are likely to be joined with neighboring entries in the next round.
+pub fn Table.insert_batches(edit self, batches: [Batch], keep: fn([u32])) fails Problem {
+  candidates = Candidates(batches)
+  @check_room(candidates.count())
+
+  is_large = candidates.count() >= parallel_minimum
+  (arity, size) = (@arity, @size)
+  cells = @cells[..]
+  each_shard(
+    edit @shards,
+    is_large,
+    (number, edit shard) => shard.stage(candidates, number, cells, arity, size),
+  )
+
+  @append_staged(candidates, keep)
+  new_rows = @new_rows[..]
+  each_shard(edit @shards, is_large, (_, edit shard) => shard.settle(new_rows))
+}
+
+// Adds a row for each candidate that a shard has staged, and notes its number in `new_rows`.
+fn Table.append_staged(edit self, candidates: Candidates, keep: fn([u32])) {
+  @new_rows.clear()
+  @new_rows.grow_to(candidates.count(), not_new)
+  for shard in @shards {
+    for staged in shard.staged { @new_rows[staged.candidate] = 0 }
+  }
+
+  for number, batch in candidates.batches {
+    for at, edit row in @new_rows[number * candidates.stride..][..batch.size] {
+      if row == not_new { continue }
+      candidate = batch.candidate(at)
+      for value in candidate[..@arity] { @cells.push(value) }
+      keep(candidate[@arity..])
+      row = u32(@size)
+      @size += 1
+    }
   }
 }
 
-fn Table.make_room(edit self, more: Size) fails Problem {
+inline fn each_shard(edit shards: [Shard], in_parallel: Bool, visit: pure fn(Int, edit Shard)) {
+  if in_parallel {
+    shards.parallel_each(visit)
+  } else {
+    for number, edit shard in shards { visit(number, edit shard) }
+  }
+}
+
+fn Table.check_room(self, more: Int) fails Problem {
   if @size + more > max_rows { fail :too_large }
-  while (@size + more) * 4 > @slots.size * 3 { @double_slots() }
-}
-
-fn Table.double_slots(edit self) {
-  var grown = List.filled(@slots.size * 2, u64(0))
-  @shift -= 1
-  for slot in @slots {
-    if slot == 0 { continue }
-    var at = Int(slot >> @shift)
-    while grown[at] != 0 { at = (at + 1) & (grown.size - 1) }
-    grown[at] = slot
-  }
-
-  @slots = grown
-}
-
-inline fn row_of(slot: u64) -> Int { Int(u32.wrap(slot)) - 1 }
-
-// Symbols are small consecutive numbers, so each step folds the high bits down and mixes again.
-inline fn hash(values: [u32]) -> u64 {
-  var hashed = u64(0)
-  for value in values {
-    hashed = (hashed ^ u64(value)) *% 0x9e37_79b9_7f4a_7c15
-    hashed ^= hashed >> 32
-  }
-
-  hashed *% 0xd6e8_feb8_6659_fd93
 }

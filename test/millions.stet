@@ -49,6 +49,29 @@ fn registry(towns: Size, generations: Size) {
 
   Console.print("registry: listed every parcel's present heirs in {since(asked)}")
   check("answers", expected.heirs, answers)
+  check_derivations(edit solution, history)
+}
+
+// Only a built program uses threads, so this checks that they keep each fact with its own premises.
+// The given facts in a descent's derivation have to be a line of parents that leads to the heir.
+fn check_derivations(edit solution: Solution, history: History) {
+  for ancestor in 0..history.parents.size by 97 {
+    for heir in solution.find(land.present_heir.of([:anything, :value("P-{ancestor}")])) {
+      derivation = solution.why(land.descends, [heir[0], heir[1]]) else panic("an heir descends")
+      var so_far = ancestor
+      for step in derivation.steps {
+        if step.reason is not :given { continue }
+        check("parent", so_far, number_of(step.fact.values[0]))
+        so_far = number_of(step.fact.values[1])
+      }
+
+      check("heir", number_of(heir[0]), so_far)
+    }
+  }
+}
+
+fn number_of(parcel: Str) -> Int {
+  parcel.trim_prefix("P-").to_int() else panic("a parcel has a number")
 }
 
 // Parcels are numbered in the order that they were made, and every tenth has a note.

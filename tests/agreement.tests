@@ -3,8 +3,16 @@
 import fixpoint { Fact, Inference, NegationCycle, Program, Relation, Rule, Solution, Step, Term }
 import random
 
+import ../engine/crew { Pace }
+import ../engine/evaluation { evaluate }
 import ./model { Known }
-import ./samples { random_atom, relations, sample, values }
+import ./samples { Sample, random_atom, relations, sample, values }
+
+// At the usual pace, these few facts would never be split among machines or fill a batch.
+fn solve_at_any_pace(it: Sample, edit rng: random.Rng) -> Solution {
+  pace = Pace { part_size: 1 + rng.below(4), batch_size: 1 + rng.below(4) }
+  evaluate(Program(it.rules), it.facts(), pace)
+}
 
 // Returns the facts in a sorted list, where one that appeared twice would show.
 fn listed(solution: Solution) -> List<List<Text>> {
@@ -25,6 +33,7 @@ test "the final facts are the model's, each once" (seed: u64) {
     it = sample(edit rng, any_negation: false)
     expected = model.final_facts(it.rules, it.known(), values).keys().sorted()
     expect listed(Program(it.rules).run(it.facts())) == expected
+    expect listed(solve_at_any_pace(it, edit rng)) == expected
   }
 }
 
@@ -107,7 +116,12 @@ fn follows(rule: Rule, fact: Fact, inference: Inference, earlier: [Step], known:
 test "every fact has a derivation whose steps all check" (seed: u64) {
   var rng = random.new(seed)
   it = sample(edit rng, any_negation: false)
-  solution = Program(it.rules).run(it.facts())
+  solution = if rng.chance(0.5) {
+    Program(it.rules).run(it.facts())
+  } else {
+    solve_at_any_pace(it, edit rng)
+  }
+
   known = model.final_facts(it.rules, it.known(), values)
   for fact in known {
     steps =
