@@ -3,6 +3,7 @@
 import ./bytecode { Address, IndexShape, Lookup, Loop, Op, Register, Routine, Window, halt_address }
 import ./rules { Atom, Rule, Term }
 import ./schema { Schema }
+import ./validation { is_bound }
 
 // What all of a program's routines share. The constants are in the first registers, in order.
 pub type Compiler {
@@ -45,6 +46,8 @@ pub fn Compiler.new(rules: [Rule], take schema: Schema) -> Compiler {
 // outer loop, so the work is in proportion to what the last round found.
 pub fn Compiler.compile(edit self, rule: Rule, number: Size, windows: [Window]) -> Routine {
   require windows.size == rule.present.size, windows.count(window => window == :latest) <= 1
+  require rule.head.terms.all(term => is_bound(rule, term))
+  require rule.absent.all(atom => atom.terms.all(term => term is :anything or is_bound(rule, term)))
 
   var draft = Draft {
     register_count: @constants.size,

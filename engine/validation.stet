@@ -26,13 +26,16 @@ pub fn check_rule(rule: Rule) fails Problem {
 }
 
 fn check_bound(rule: Rule, term: Term) fails Problem {
-  is_bound = match term {
+  if not is_bound(rule, term) {
+    fail :unbound_term(UnboundTerm { rule: rule.name, term: term.text() })
+  }
+}
+
+// Whether a term has one value once the rule's `when` conditions have matched.
+pub fn is_bound(rule: Rule, term: Term) -> Bool {
+  match term {
     :variable(_) => rule.present.any(atom => atom.terms.has(term))
     :value(_) => true
     :anything => false
-  }
-
-  if not is_bound {
-    fail :unbound_term(UnboundTerm { rule: rule.name, term: term.text() })
   }
 }
