@@ -30,6 +30,9 @@ internal data Stratum {
 
 // Fails if a rule is malformed, or depends on its own negation.
 pub fn Program.new(rules: [Rule]) -> Program fails Problem {
+  // The rules' order is always checked.
+  claim if succeeds { stratify(rules, _) returned _ }
+
   for rule in rules { check_rule(rule) }
   schema = Schema.of(rules)
   order = stratify(rules, schema)
