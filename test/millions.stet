@@ -21,6 +21,9 @@ fn main() {
   deep_chain(1_000_000)
   doubling(chain_count: 40_000, length: 16)
   dense(1000)
+  scattered(1_000_000)
+  any_walk(nodes: 2000, edges_each: 200)
+  tiny(10_000)
 }
 
 // In each generation, a town's parcels are each split in two, merged with a neighbor or left alone.
@@ -165,6 +168,56 @@ fn dense(nodes: Size) {
 
   step = Rule("step", path.of([x, z])).when(path.of([x, y])).when(edge.of([y, z]))
   check("path", nodes * nodes, timed_run("dense", [first_step(), step], facts).count(path))
+}
+
+// The names are long and say nothing of which nodes are near each other, and there's one search.
+fn scattered(nodes: Size) {
+  names = List.filled_by(nodes, n => "registry/parcel/{(u64(n) *% 0x9e37_79b9_7f4a_7c15).hex(16)}")
+  start = Clock.monotonic()
+  var facts = Facts()
+  facts.add(reached, [names[0]])
+  for node in 0..nodes {
+    for n in 1..=3 {
+      facts.add(edge, [names[node], names[(3 * node + n) % nodes]])
+    }
+  }
+
+  Console.print("scattered: loaded {(3 * nodes).with_commas()} edges in {since(start)}")
+  step = Rule("step", reached.of([y])).when(reached.of([x])).when(edge.of([x, y]))
+  check("reached", nodes, timed_run("scattered", [step], facts).count(reached))
+}
+
+// One walk from each node is enough, though there are millions.
+fn any_walk(nodes: Size, edges_each: Size) {
+  var facts = Facts()
+  for node in 0..nodes {
+    for n in 1..=edges_each { facts.add(edge, ["{node}", "{(node + n) % nodes}"]) }
+  }
+
+  walk = Rule("walk", reached.of([x]))
+    .when(edge.of([x, y]))
+    .when(edge.of([y, z]))
+    .when(edge.of([z, :variable("w")]))
+    .when(edge.of([:variable("w"), :anything]))
+  check("reached", nodes, timed_run("any walk", [walk], facts).count(reached))
+}
+
+// What a run costs when there's almost nothing to do.
+fn tiny(runs: Size) {
+  program = Program(land.rules())
+  start = Clock.monotonic()
+  for _ in 0..runs {
+    var facts = Facts()
+    for name in ["Farm", "Field", "Yard", "Wharf"] { facts.add(land.parcel, [name]) }
+    facts.add(land.split, ["Farm", "Field"])
+    facts.add(land.split, ["Farm", "Yard"])
+    facts.add(land.merged, ["Field", "Wharf"])
+    facts.add(land.noted, ["Farm", "right of way"])
+    var solution = program.run(facts)
+    check("in_force", 2, solution.find(land.in_force.of([:anything, :anything])).size)
+  }
+
+  Console.print("tiny: {runs.with_commas()} runs on 8 facts in {since(start)}")
 }
 
 fn first_step() -> Rule { Rule("first step", path.of([x, y])).when(edge.of([x, y])) }

@@ -1,31 +1,10 @@
 // Checks the package's promises on random rules and facts, through its public calls.
 
-import fixpoint { Fact, Inference, NegationCycle, Program, Relation, Rule, Solution, Step, Term }
+import fixpoint { Fact, Inference, NegationCycle, Program, Relation, Rule, Step, Term }
 import random
 
-import ../engine/crew { Pace }
-import ../engine/evaluation { evaluate }
 import ./model { Known }
-import ./samples { Sample, random_atom, relations, sample, values }
-
-// At the usual pace, these few facts would never be split among machines or fill a batch.
-fn solve_at_any_pace(it: Sample, edit rng: random.Rng) -> Solution {
-  pace = Pace { part_size: 1 + rng.below(4), batch_size: 1 + rng.below(4) }
-  evaluate(Program(it.rules), it.facts(), pace)
-}
-
-// Returns the facts in a sorted list, where one that appeared twice would show.
-fn listed(solution: Solution) -> List<List<Text>> {
-  var facts = List<List<Text>>()
-  for relation in relations {
-    solution.each(
-      relation,
-      found => facts.push([relation.name].list() + found.map(value => Text(value))),
-    ) catch :unknown_relation(_) {}
-  }
-
-  facts.sorted()
-}
+import ./samples { at_any_pace, listed, random_atom, relations, sample, values }
 
 test "the final facts are the model's, each once" (seed: u64) {
   var rng = random.new(seed)
@@ -33,7 +12,7 @@ test "the final facts are the model's, each once" (seed: u64) {
     it = sample(edit rng, any_negation: false)
     expected = model.final_facts(it.rules, it.known(), values).keys().sorted()
     expect listed(Program(it.rules).run(it.facts())) == expected
-    expect listed(solve_at_any_pace(it, edit rng)) == expected
+    expect listed(at_any_pace(it, edit rng)) == expected
   }
 }
 
@@ -119,7 +98,7 @@ test "every fact has a derivation whose steps all check" (seed: u64) {
   solution = if rng.chance(0.5) {
     Program(it.rules).run(it.facts())
   } else {
-    solve_at_any_pace(it, edit rng)
+    at_any_pace(it, edit rng)
   }
 
   known = model.final_facts(it.rules, it.known(), values)

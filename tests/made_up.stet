@@ -46,7 +46,9 @@ pub fn Registry.new(towns: Size, generations: Size, edit rng: Rng) -> Registry {
   }
 
   for note in 0..registry.parcels.size by 10 {
-    if rng.below(10) == 0 { registry.releases[note] = registry.later_parcel(note, edit rng) }
+    if rng.below(10) == 0 {
+      registry.releases[note] = registry.later_parcel(note, edit rng)
+    }
   }
 
   registry
@@ -100,7 +102,10 @@ pub fn Registry.shuffled_records(self, edit rng: Rng) -> List<Record> {
     own = u32(number)
     records.push(Record { kind: :parcel, first: own, second: 0 })
     records.push(Record { kind: :in_town, first: own, second: parcel.town })
-    if number % 10 == 0 { records.push(Record { kind: :noted, first: own, second: own }) }
+    if number % 10 == 0 {
+      records.push(Record { kind: :noted, first: own, second: own })
+    }
+
     kind: Kind = if parcel.parents.count == 1 { :split } else { :merged }
     for parent in parcel.parents.list() {
       records.push(Record { kind, first: u32(parent), second: own })

@@ -25,11 +25,16 @@ pub fn depends_on_own_negation(rules: [Rule], rule: Rule) -> Bool {
 }
 
 // A relation that's negated has fewer sources than the head, so that count gives an order.
+pub fn in_order(rules: [Rule]) -> List<List<Rule>> {
+  rules
+    .sorted_by(rule => source_count(rules, rule))
+    .group_by(rule => source_count(rules, rule))
+    .values()
+}
+
 pub fn final_facts(rules: [Rule], given: Known, values: [Text]) -> Known {
   var known = copy given
-  for _, group in rules
-      .sorted_by(rule => source_count(rules, rule))
-      .group_by(rule => source_count(rules, rule)) {
+  for group in in_order(rules) {
     loop {
       size_before = known.size
       for rule in group { known.extend(consequences(rule, known, values)) }

@@ -1,8 +1,10 @@
 // Random rules and facts. There are few relations, variables and values, so that they often meet.
 
-import fixpoint { Atom, Facts, Relation, Rule, Term }
+import fixpoint { Atom, Facts, Program, Relation, Rule, Solution, Term }
 import random { Rng }
 
+import ../engine/crew { Pace }
+import ../engine/evaluation { evaluate }
 import ./model { Known }
 
 pub const values: List<Text> = ["p", "q", "r", "s"]
@@ -47,6 +49,25 @@ pub fn Sample.facts(self) -> Facts {
 }
 
 pub fn Sample.known(self) -> Known { Set.of(@given) }
+
+// At the usual pace, these few facts would never be split among machines or fill a batch.
+pub fn at_any_pace(it: Sample, edit rng: Rng) -> Solution {
+  pace = Pace { part_size: 1 + rng.below(4), batch_size: 1 + rng.below(4) }
+  evaluate(Program(it.rules), it.facts(), pace)
+}
+
+// Returns the facts in a sorted list, where one that appeared twice would show.
+pub fn listed(solution: Solution, asked: [Relation] = relations) -> List<List<Text>> {
+  var facts = List<List<Text>>()
+  for relation in asked {
+    solution.each(
+      relation,
+      found => facts.push([relation.name].list() + found.map(value => Text(value))),
+    ) catch :unknown_relation(_) {}
+  }
+
+  facts.sorted()
+}
 
 fn random_rule(edit rng: Rng, any_negation: Bool) -> Rule {
   head = rng.below(relations.size)
