@@ -1,0 +1,14 @@
+// Decides when work is worth sharing among the cores. The answers are the same either way.
+
+// Fewer rows or texts than this aren't worth waking other cores for.
+const parallel_minimum = 4096
+
+// Visits each item. `work` is about how many rows or texts all the visits will handle.
+pub inline fn each_item<T: Any, E>(edit items: [T], work: Int, visit: pure fn(Int, edit T) fails E)
+    fails E {
+  if work >= parallel_minimum {
+    items.parallel_each(visit)
+  } else {
+    for number, edit item in items { visit(number, edit item) }
+  }
+}
