@@ -19,14 +19,14 @@ test "texts that differ only by zeros at their ends are told apart" {
 
 test "ids last as the tables grow" {
   var interner = Interner()
-  texts = List.filled_by(3000, n => "parcel {n}")
+  texts = List.filled_by(3000, n => "parcel {n}".repeat(1 + n % 3))
   ids = texts.chunks(70).list().flat_map(queue => ids_of(edit interner, queue))
   expect Set.of(ids).size == 3000 and ids_of(edit interner, texts) == ids
 }
 
-// No test could really fill a shard, so this one only says that it's full.
+// No test could really fill a shard, so this one lowers the limit.
 test "a text that can't be numbered is refused" {
   var interner = Interner()
-  for edit shard in interner.shards { shard.size = (1 << spelling.number_bits) - 1 }
-  expect ids_of(edit interner, ["one more"]) fails :too_large
+  for n in 0..=shard_count * 3 { _ = interner.enqueue("{n}") }
+  expect interner.settle(limit: 4) fails :too_large
 }

@@ -1,5 +1,7 @@
 // Decides when work is worth sharing among the cores. The answers are the same either way.
 
+import parallel
+
 // Fewer rows or texts than this aren't worth waking other cores for.
 const parallel_minimum = 4096
 
@@ -10,5 +12,18 @@ pub inline fn each_item<T: Any, E>(edit items: [T], work: Int, visit: pure fn(In
     items.parallel_each(visit)
   } else {
     for number, edit item in items { visit(number, edit item) }
+  }
+}
+
+// Returns what `make` gives for each number below `count`.
+pub inline fn map_numbers<T: Owned, E>(
+  count: Int,
+  work: Int,
+  make: pure fn(Int) -> T fails E,
+) -> List<T> fails E {
+  if work >= parallel_minimum {
+    parallel.filled_by(count, make)
+  } else {
+    List.filled_by(count, make)
   }
 }
