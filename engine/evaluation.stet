@@ -23,9 +23,14 @@ pub fn evaluate(program: Program, take facts: Facts, pace: Pace = Pace {}) -> So
   var schema = copy program.schema
   numbers = facts.schema.relations.map(relation => schema.add(relation))
   var tables = schema.relations.map(relation => Table(relation.arity))
-  for given, number in numbers { swap(edit tables[number], edit facts.tables[given]) }
+  (symbols, given) = facts.numbered(program.constants)
+  for at, number in numbers {
+    for rows in given[at] {
+      for row in 0..rows.size { _ = tables[number].insert(rows.row(row)) }
+    }
+  }
 
-  constants = program.constants.map(text => facts.symbols.intern(text))
+  constants = program.constants.map(text => symbols.find(text) else panic("it was numbered"))
   var evaluation = Evaluation {
     database: Database(tables, program.shapes),
     supports: schema.relations.map(_ => Supports()),
@@ -37,7 +42,7 @@ pub fn evaluate(program: Program, take facts: Facts, pace: Pace = Pace {}) -> So
   Solution {
     rules: program.rules,
     schema,
-    symbols: take facts.symbols,
+    symbols,
     database: take evaluation.database,
     supports: take evaluation.supports,
     work: evaluation.work,

@@ -1,25 +1,76 @@
-// The facts that a run starts from.
+// The facts that a run starts from. Repeats are kept until then, when sorting finds them for free.
 
+import ./interner { Interner }
 import ./problem { Problem }
+import ./rows { Rows }
 import ./rules { Relation }
 import ./schema { Schema }
+import ./sharing { each_item }
 import ./symbols { Symbols }
-import ./table { Table }
 import ./validation { check_arity }
+
+// About how many rows a core is given at once, when a run begins.
+const chunk_size = 1 << 15
 
 pub type Facts {
   internal schema: Schema = Schema(),
-  internal symbols: Symbols = Symbols(),
-  internal tables: List<Table> = [],
+  interner: Interner = Interner(),
+  given: List<Given> = [],
 }
+
+// One relation's facts. The last `queued` have the interner's tickets, and the rest have its ids.
+type Given { arity: Size, chunks: List<Rows> = [], tickets: List<u32> = [], queued: Size = 0 }
 
 pub fn Facts.new() -> Facts { Facts {} }
 
 // Adds a fact, unless it's already here. If the arity is wrong, it fails and changes nothing.
 pub fn Facts.add(edit self, relation: Relation, values: [Str]) fails Problem {
   check_arity(relation, values.size)
+  if @interner.is_full() { @settle() }
   number = @schema.add(relation)
-  if number == @tables.size { @tables.push(Table(relation.arity)) }
-  row = values.map(value => @symbols.intern(value))
-  _ = @tables[number].insert(row)
+  if number == @given.size { @given.push(Given { arity: relation.arity }) }
+  edit given = @given[number]
+  for value in values { given.tickets.push(@interner.enqueue(value)) }
+  given.queued += 1
+}
+
+// Returns symbols for all the values and for some more texts, and each relation's rows of them.
+internal fn Facts.numbered(take self, more: [Text]) -> (Symbols, List<List<Rows>>) fails Problem {
+  for text in more { _ = @interner.enqueue(text) }
+  @settle()
+  (symbols, symbol_of) = Symbols.of(take @interner)
+  var relations = List<List<Rows>>()
+  for given in take @given { relations.push(take given.chunks) }
+  for edit chunks in relations {
+    each_item(edit chunks, chunks.sum(chunk => chunk.size), (_, edit chunk) => {
+      for edit column in chunk.columns {
+        for edit value in column { value = symbol_of[value] }
+      }
+    })
+  }
+
+  (symbols, relations)
+}
+
+fn Facts.settle(edit self) fails Problem {
+  @interner.settle()
+  interner = @interner
+  each_item(edit @given, @given.sum(given => given.tickets.size), (_, edit given) => {
+    if given.queued > 0 { given.redeem_tickets(interner) }
+  })
+}
+
+fn Given.redeem_tickets(edit self, interner: Interner) {
+  if (@chunks.last()?.size else chunk_size) >= chunk_size { @chunks.push(Rows(@arity)) }
+  edit chunk = @chunks[@chunks.size - 1]
+  for number, edit column in chunk.columns {
+    column.grow_by(@queued, 0)
+    for row, edit id in column[chunk.size..] {
+      id = interner.id_of(@tickets[row * @arity + number])
+    }
+  }
+
+  chunk.size += @queued
+  @tickets.clear()
+  @queued = 0
 }

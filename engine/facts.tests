@@ -7,3 +7,23 @@ test "a fact with the wrong arity is refused, and changes nothing" {
   expect facts.add(Relation("note", 2), ["c"]) fails :wrong_arity(_)
   expect facts == before
 }
+
+test "facts keep their values across queues and chunks" {
+  var facts = Facts()
+  for n in 0..40_000 {
+    facts.add(Relation("pair", 2), ["{n % 300}", "{n / 300}"])
+    if n % 1000 == 0 { facts.add(Relation("open", 0), []) }
+  }
+
+  (symbols, relations) = facts.numbered(["constant"])
+  expect symbols.find("constant") is not none and relations[1].sum(rows => rows.size) == 40
+  var n = 0
+  for rows in relations[0] {
+    for row in 0..rows.size {
+      expect rows.row(row).map(symbol => symbols.text(symbol).to_int()) == [n % 300, n / 300]
+      n += 1
+    }
+  }
+
+  expect n == 40_000 and relations[0].size == 2
+}

@@ -73,12 +73,30 @@ pub inline fn Interner.id_of(self, ticket: u32) -> u32 {
   (@shards[shard].numbers[ticket >> shard_bits] << shard_bits) | shard
 }
 
+// Every id is below this.
+pub fn Interner.id_limit(self) -> Int {
+  var largest = 1
+  for shard in @shards { largest = max(largest, shard.spellings.size) }
+  largest << shard_bits
+}
+
 pub inline fn Interner.spelling(self, id: Int) -> read Spelling {
   @shards[id & (shard_count - 1)].spellings[id >> shard_bits]
 }
 
 pub inline fn Interner.bytes(self, id: Int) -> [u8] {
   bytes_of(@spelling(id), @shards[id & (shard_count - 1)].long_texts)
+}
+
+// Returns what's still needed once the spellings have been copied.
+pub fn Interner.into_parts(take self) -> (List<Slots>, List<List<u8>>) {
+  var slots = List<Slots>(), long_texts = List<List<u8>>()
+  for shard in take @shards {
+    slots.push(take shard.slots)
+    long_texts.push(take shard.long_texts)
+  }
+
+  (slots, long_texts)
 }
 
 fn Shard.settle(edit self, own_number: Int) {

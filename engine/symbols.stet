@@ -1,18 +1,52 @@
 // Numbers each distinct text from 0, so that the machine only ever handles small integers.
+//
+// Symbols are in the order of their texts. So facts that are sorted by symbol are ready to be
+// listed, and names that are alike, as a town's parcels usually are, lie near each other in memory.
 
-import ./problem { Problem }
+import ./alphabet { sorted_ids }
+import ./interner { Interner }
+import ./sharing { each_item, map_numbers }
+import ./slots { Slots }
+import ./spelling { Spelling, shard_bits, shard_of }
 
-pub type Symbols { texts: Set<Text> = Set() }
-
-pub fn Symbols.new() -> Symbols { Symbols {} }
-
-pub fn Symbols.intern(edit self, text: Str) -> u32 fails Problem {
-  if @find(text) is some(symbol) { return symbol }
-  symbol = u32.of(@texts.size) else fail :too_large
-  @texts.add(text)
-  symbol
+pub type Symbols {
+  spellings: List<Spelling>,
+  // Each shard has one of each of these.
+  slots: List<Slots>,
+  long_texts: List<List<u8>>,
 }
 
-pub fn Symbols.find(self, text: Str) -> u32? { u32(try @texts.position(text)) }
+// Also returns the symbol that each of the interner's ids became. Nothing may be queued.
+pub fn Symbols.of(take interner: Interner) -> (Symbols, List<u32>) {
+  ids = sorted_ids(interner)
+  var symbol_of = List.filled(interner.id_limit(), u32(0))
+  for symbol, id in ids { symbol_of[id] = u32(symbol) }
 
-pub fn Symbols.text(self, symbol: u32) -> Str { @texts.key_at(symbol) }
+  spellings = map_numbers(ids.size, ids.size, symbol => copy interner.spelling(ids[symbol]))
+  var (slots, long_texts) = interner.into_parts()
+  each_item(edit slots, ids.size, (shard, edit table) => {
+    table.renumber(u32(ids.size), number => symbol_of[(number << shard_bits) | shard])
+  })
+
+  (Symbols { spellings, slots, long_texts }, symbol_of)
+}
+
+pub fn Symbols.find(self, text: Str) -> u32? {
+  if text.size > spelling.longest_short {
+    hash = spelling.hash_of_long(text.bytes)
+    return u32(try @slots[shard_of(hash)].find(hash, symbol => @bytes(symbol) == text.bytes))
+  }
+
+  short = spelling.short(text.bytes)
+  hash = spelling.hash_of_short(short)
+  u32(try @slots[shard_of(hash)].find(hash, symbol => spelling.are_same(@spellings[symbol], short)))
+}
+
+pub inline fn Symbols.text(self, symbol: u32) -> Str {
+  @bytes(symbol).utf8() else panic("it came from a text")
+}
+
+inline fn Symbols.bytes(self, symbol: Int) -> [u8] {
+  spelled = @spellings[symbol]
+  spelling.bytes_of(@spellings[symbol], @long_texts[spelling.shard_in(spelled)])
+}
