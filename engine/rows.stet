@@ -1,9 +1,148 @@
-// Rows of symbols in no particular order, kept a column at a time so that loops over them are
-// simple.
+// Rows of symbols, kept a column at a time so that loops over them are simple.
+
+import sorted/numbers { sort_u32s, sort_u64s }
 
 // Each column has `size` values.
 pub data Rows { columns: List<List<u32>>, size: Size = 0 }
 
+// A range of rows or of values.
+pub data Span { start: Int, end: Int }
+
+// What some values take: each is `lowest` plus a number of this many bits.
+pub data Extent { lowest: u32, bits: Int where 0 <= it <= 32 }
+
+pub fn Span.size(self) -> Int { @end - @start }
+
 pub fn Rows.new(width: Size) -> Rows { Rows { columns: List.filled(width, List<u32>()) } }
 
 pub fn Rows.row(self, number: Int) -> List<u32> { @columns.map(column => column[number]) }
+
+pub fn Rows.clear(edit self) {
+  for edit column in @columns { column.clear() }
+  @size = 0
+}
+
+pub fn Rows.extend(edit self, other: Rows, rows: Span) {
+  for number, edit column in @columns { column.extend(other.columns[number][rows.start..rows.end]) }
+  @size += rows.size()
+}
+
+// Keeps the rows that have these numbers, in this order.
+pub fn Rows.pick(edit self, numbers: [u32]) {
+  var spare = List.filled(numbers.size, u32(0))
+  for edit column in @columns {
+    gather(column, numbers, edit spare)
+    column.truncate(numbers.size)
+    column.copy_from(spare)
+  }
+
+  @size = numbers.size
+}
+
+// Sorts by the first `key_count` columns. Rows that tie keep their order.
+//
+// As many columns as fit are squeezed into one number above the row's own, and those numbers are
+// sorted. If there are more columns, the last ones go first.
+pub fn Rows.sort(edit self, key_count: Size) {
+  if @size < 2 or compare_neighbors(self, key_count).all(order => order <= same) { return }
+  extents = @columns[..key_count].map(column => extent_of(column))
+  row_bits = (@size - 1).bit_width()
+  var end = key_count
+  while end > 0 {
+    var start = end, bits = row_bits
+    while start > 0 and bits + extents[start - 1].bits <= 64 {
+      start -= 1
+      bits += extents[start].bits
+    }
+
+    @pick(
+      if bits < 32 {
+        narrow_order(@columns[start..end], extents[start..end], row_bits)
+      } else {
+        wide_order(@columns[start..end], extents[start..end], row_bits)
+      }
+    )
+
+    end = start
+  }
+}
+
+// Keeps only the first of any neighbors that agree in their first `key_count` columns.
+pub fn Rows.drop_repeats(edit self, key_count: Size) {
+  if @size < 2 { return }
+  orders = compare_neighbors(self, key_count)
+  if not orders.has(same) { return }
+  var kept = List.filled(@size, u32(0)), count = 1
+  for row, order in orders {
+    kept[count] = u32(row + 1)
+    count += Int(order != same)
+  }
+
+  @pick(kept[..count])
+}
+
+const before: u8 = 0
+const same: u8 = 1
+const after: u8 = 2
+
+// Says how each row but the last compares with the next.
+simd fn compare_neighbors(rows: Rows, key_count: Size) -> List<u8> {
+  var orders = List.filled(rows.size - 1, same)
+  for column in reverse rows.columns[..key_count] {
+    (lefts, rights) = (column[..orders.size], column[1..][..orders.size])
+    for row, edit order in orders {
+      order = if lefts[row] < rights[row] {
+        before
+      } else if lefts[row] > rights[row] {
+        after
+      } else {
+        order
+      }
+    }
+  }
+
+  orders
+}
+
+simd fn narrow_order(columns: [List<u32>], extents: [Extent], row_bits: Int) -> List<u32> {
+  var items = List.filled_by(columns[0].size, row => u32.wrap(row)), shift = row_bits
+  for number, column in reverse columns {
+    (values, lowest, by) = (column[..items.size], extents[number].lowest, shift & 31)
+    for row, edit item in items { item |= (values[row] -% lowest) <<% by }
+    shift += extents[number].bits
+  }
+
+  sort_u32s(edit items)
+  mask = u32((1 << row_bits) - 1)
+  for edit item in items { item &= mask }
+  items
+}
+
+simd fn wide_order(columns: [List<u32>], extents: [Extent], row_bits: Int) -> List<u32> {
+  var items = List.filled_by(columns[0].size, row => u64(row)), shift = row_bits
+  for number, column in reverse columns {
+    (values, lowest, by) = (column[..items.size], extents[number].lowest, shift & 63)
+    for row, edit item in items { item |= u64(values[row] -% lowest) <<% by }
+    shift += extents[number].bits
+  }
+
+  sort_u64s(edit items)
+  mask = u32((1 << row_bits) - 1)
+  items.map(item => u32.wrap(item) & mask)
+}
+
+pub simd fn extent_of(values: [u32]) -> Extent {
+  var lowest = u32.max_value(), highest = u32(0)
+  for value in values {
+    (lowest, highest) = (min(lowest, value), max(highest, value))
+  }
+
+  if values.is_empty() { return Extent { lowest: 0, bits: 0 } }
+  Extent { lowest, bits: (highest - lowest).bit_width() }
+}
+
+pub fn gather(values: [u32], places: [u32], edit out: [u32]) {
+  require out.size == places.size
+
+  for at, place in places { out[at] = values[place] }
+}

@@ -1,0 +1,93 @@
+// A column that has stopped changing, in as few bits as the spread of its values needs.
+//
+// Values are dealt to eight lanes, and each lane's bits run down its own words. So eight values are
+// packed or unpacked by the same shifts, as one vector.
+
+import ./rows { Extent, Span, extent_of }
+
+const lanes = 8
+
+// There's a spare row of words at the end, so that a value's second word is always there.
+pub type Packed { extent: Extent, words: List<u32> }
+
+pub simd fn Packed.new(values: [u32]) -> Packed {
+  extent = extent_of(values)
+  if extent.bits == 0 { return Packed { extent, words: [] } }
+
+  whole = values.size / lanes
+  var words = List.filled((((whole * extent.bits) >> 5) + 2) * lanes, u32(0))
+  for group in 0..whole { pack(values.chunk(group, lanes), extent, group, edit words) }
+
+  var last = [extent.lowest; lanes]
+  last[..values.size % lanes].copy_from(values[whole * lanes..])
+  pack(last, extent, whole, edit words)
+  Packed { extent, words }
+}
+
+pub inline fn Packed.get(self, at: Int) -> u32 {
+  if @extent.bits == 0 { return @extent.lowest }
+  bit = (at >> 3) * @extent.bits
+  word = (bit >> 5) * lanes + (at & (lanes - 1))
+  joined = u64(@words[word]) | (u64(@words[word + lanes]) << 32)
+  @extent.lowest + u32((joined >> (bit & 31)) & ((1 << @extent.bits) - 1))
+}
+
+// Fills `out` with the values from `start` on.
+pub simd fn Packed.read(self, start: Size, edit out: [u32]) {
+  if @extent.bits == 0 { return out.fill(@extent.lowest) }
+  ragged = min(-start & (lanes - 1), out.size)
+  whole = (out.size - ragged) / lanes
+  for at in 0..ragged { out[at] = @get(start + at) }
+  for group in 0..whole {
+    unpack(
+      @words,
+      @extent,
+      (start + ragged) / lanes + group,
+      edit out[ragged..].chunk(group, lanes),
+    )
+  }
+
+  for at in ragged + whole * lanes..out.size { out[at] = @get(start + at) }
+}
+
+// Returns the first place in a sorted range whose value is at least this, or else the range's end.
+pub inline fn Packed.first_at_least(self, range: Span, value: Int) -> Int {
+  var low = range.start, size = range.size()
+  while size > 0 {
+    half = size >> 1
+    low += Int(@get(low + half) < value) * (size - half)
+    size = half
+  }
+
+  low
+}
+
+inline fn pack(values: [u32], extent: Extent, group: Int, edit words: [u32]) {
+  require values.size == lanes
+
+  bit = group * extent.bits
+  edit pair = words[(bit >> 5) * lanes..][..2 * lanes]
+  shift = bit & 31
+  var low = [u32(0); lanes], high = [u32(0); lanes]
+  for k in 0..lanes { low[k] = pair[k] | ((values[k] -% extent.lowest) <<% shift) }
+  for k in 0..lanes {
+    high[k] = ((values[k] -% extent.lowest) >> 1) >> (31 - shift)
+  }
+
+  for k in 0..lanes { pair[k] = low[k] }
+  for k in 0..lanes { pair[lanes + k] = high[k] }
+}
+
+inline fn unpack(words: [u32], extent: Extent, group: Int, edit out: [u32]) {
+  require out.size == lanes
+
+  bit = group * extent.bits
+  pair = words[(bit >> 5) * lanes..][..2 * lanes]
+  (shift, mask) = (bit & 31, u32((1 << extent.bits) - 1))
+  var values = [u32(0); lanes]
+  for k in 0..lanes {
+    values[k] = (pair[k] >> shift) | ((pair[lanes + k] <<% 1) <<% (31 - shift))
+  }
+
+  for k in 0..lanes { out[k] = (values[k] & mask) +% extent.lowest }
+}
