@@ -131,14 +131,20 @@ simd fn wide_order(columns: [List<u32>], extents: [Extent], row_bits: Int) -> Li
   items.map(item => u32.wrap(item) & mask)
 }
 
-pub simd fn extent_of(values: [u32]) -> Extent {
+pub fn extent_of(values: [u32]) -> Extent {
+  if values.is_empty() { return Extent { lowest: 0, bits: 0 } }
+  (lowest, highest) = ends_of(values)
+  Extent { lowest, bits: (highest - lowest).bit_width() }
+}
+
+// Returns the lowest value and the highest.
+pub simd fn ends_of(values: [u32]) -> (u32, u32) {
   var lowest = u32.max_value(), highest = u32(0)
   for value in values {
     (lowest, highest) = (min(lowest, value), max(highest, value))
   }
 
-  if values.is_empty() { return Extent { lowest: 0, bits: 0 } }
-  Extent { lowest, bits: (highest - lowest).bit_width() }
+  (lowest, highest)
 }
 
 pub fn gather(values: [u32], places: [u32], edit out: [u32]) {

@@ -1,0 +1,108 @@
+// Some sorted rows, packed. Since they're neighbors, each column's values are usually close.
+
+import ./directory { Buckets }
+import ./packed { Packed }
+import ./rows { Rows, Span }
+
+// The first column keeps only the low bits that a value's bucket doesn't give.
+pub type Block {
+  pub readonly size: Size,
+  pub readonly highest: u32,
+  buckets: Buckets,
+  starts: Packed,
+  columns: List<Packed>,
+}
+
+pub fn Block.new(rows: Rows) -> Block {
+  require rows.size > 0
+
+  leading = rows.columns[0][..]
+  highest = leading[rows.size - 1]
+  buckets = Buckets(leading[0], highest, 2 * rows.size)
+  var starts = List.filled(buckets.count + 1, u32(0))
+  buckets.find_starts(leading, 0, 0, edit starts)
+
+  columns = List.filled_by(rows.columns.size, number => {
+    if number > 0 { return Packed(rows.columns[number]) }
+    if buckets.shift == 0 { return Packed([0]) }
+    Packed(leading.map(value => u32(low_bits(buckets, value))))
+  })
+
+  Block { size: rows.size, highest, buckets, starts: Packed(starts), columns }
+}
+
+pub fn Block.lowest(self) -> u32 { @buckets.lowest }
+
+// Returns the rows whose first columns have these values.
+pub fn Block.rows_with(self, key: [u32]) -> Span {
+  if key.is_empty() { return Span { start: 0, end: @size } }
+  if not (@lowest() <= key[0] <= @highest) { return Span { start: 0, end: 0 } }
+
+  var rows = @bucket(@buckets.number(key[0]))
+  if @buckets.shift > 0 {
+    rows = narrowed(@columns[0], rows, low_bits(@buckets, key[0]))
+  }
+
+  for number in 1..key.size { rows = narrowed(@columns[number], rows, key[number]) }
+  rows
+}
+
+// Returns how many rows have a first value below this one.
+pub fn Block.count_below(self, value: Int) -> Int {
+  if value <= @lowest() { return 0 }
+  if value > @highest { return @size }
+  @columns[0].first_at_least(@bucket(@buckets.number(value)), low_bits(@buckets, value))
+}
+
+pub inline fn Block.value(self, row: Int, column: Size) -> u32 {
+  if column > 0 { @columns[column].get(row) } else { @first_value(row) }
+}
+
+// Fills `out` with a column's values from the row `start` on.
+pub fn Block.read(self, column: Size, start: Size, edit out: [u32]) {
+  if column > 0 { return @columns[column].read(start, edit out) }
+  if out.is_empty() { return }
+
+  // Each bucket's number is written where it starts, and then carried down over its rows.
+  first = @bucket_of(start)
+  var starts = List.filled(@bucket_of(start + out.size - 1) - first, u32(0))
+  @starts.read(first + 1, edit starts)
+  out.fill(0)
+  for number, at in starts { out[at - start] = u32(number + 1) }
+  var number = u32(0)
+  for edit value in out {
+    number = max(number, value)
+    value = number
+  }
+
+  var lows = List.filled(if @buckets.shift > 0 { out.size } else { 0 }, u32(0))
+  @columns[0].read(start, edit lows)
+  join_bits(u32(@lowest() + (first << @buckets.shift)), @buckets.shift, lows, edit out)
+}
+
+simd fn join_bits(base: u32, shift: Int, lows: [u32], edit numbers: [u32]) {
+  // A shift of 32 leaves one bucket, whose number is 0.
+  for edit value in numbers { value = base +% (value <<% (shift & 31)) }
+  for at, edit value in numbers[..lows.size] { value +%= lows[at] }
+}
+
+fn Block.first_value(self, row: Int) -> u32 {
+  u32(@lowest() + (@bucket_of(row) << @buckets.shift) + @columns[0].get(row))
+}
+
+fn Block.bucket_of(self, row: Int) -> Int {
+  @starts.first_at_least(Span { start: 1, end: @buckets.count }, row + 1) - 1
+}
+
+inline fn Block.bucket(self, number: Int) -> Span {
+  Span { start: @starts.get(number), end: @starts.get(number + 1) }
+}
+
+inline fn low_bits(buckets: Buckets, value: Int) -> Int {
+  (value - buckets.lowest) & ((1 << buckets.shift) - 1)
+}
+
+inline fn narrowed(column: Packed, rows: Span, value: Int) -> Span {
+  start = column.first_at_least(rows, value)
+  Span { start, end: column.first_at_least(Span { start, end: rows.end }, value + 1) }
+}

@@ -1,0 +1,161 @@
+// The facts of a complete relation, each kept once, sorted and packed.
+
+import ./block { Block }
+import ./directory { Buckets }
+import ./problem { Problem }
+import ./rows { Rows, Span, ends_of }
+import ./sharing { each_item, map_numbers }
+
+// An index numbers rows in 32 bits.
+pub const max_rows = 0xffff_ffff
+
+// Rows are dealt into blocks of about this many, which a core can sort in its cache.
+const block_size = 4096
+
+// How many rows a core deals at once, and the most piles that it deals them into.
+pub const chunk_size = 1 << 15
+const pile_limit = 1024
+
+// A row has the relation's columns in `order`, and then any others that its owner keeps. Rows that
+// have the same first value are in the same block.
+pub type SortedTable {
+  pub readonly order: List<Size>,
+  pub readonly blocks: List<Block>,
+  // Each block's first row, and then the number of rows.
+  pub readonly first_rows: List<Int>,
+  // Each block's highest first value.
+  highests: List<u32>,
+}
+
+// The blocks' first values mustn't overlap.
+pub fn SortedTable.new(
+  order: [Size],
+  take blocks: List<Block>,
+  limit: Size = max_rows,
+) -> SortedTable fails Problem {
+  var first_rows: List<Int> = [0]
+  for number, block in blocks { first_rows.push(first_rows[number] + block.size) }
+  if first_rows[blocks.size] > limit { fail :too_large }
+  SortedTable { order, highests: blocks.map(block => block.highest), blocks, first_rows }
+}
+
+// Sorts rows whose columns are already in `order`. Of those that repeat, it keeps the first.
+pub fn SortedTable.of(order: [Size], take chunks: List<Rows>) -> SortedTable fails Problem {
+  chunks.retain(chunk => chunk.size > 0)
+  size = chunks.sum(chunk => chunk.size)
+  if size == 0 { return SortedTable(order, []) }
+  if chunks.size == 1 and size <= block_size {
+    return SortedTable(order, [sorted_block(order, take chunks.remove(0))])
+  }
+
+  var lowest = u32.max_value(), highest = u32(0)
+  for (low, high) in map_numbers(chunks.size, size, at => ends_of(chunks[at].columns[0])) {
+    (lowest, highest) = (min(lowest, low), max(highest, high))
+  }
+
+  piles = Buckets(lowest, highest, min(size.ceil_div(block_size), pile_limit))
+  var dealt = List<Dealt>()
+  for rows in take chunks { dealt.push(Dealt { rows }) }
+  each_item(edit dealt, size, (_, edit chunk) => chunk.deal(piles))
+
+  var blocks = List<Block>()
+  for block in take map_numbers(piles.count, size, pile => block_of(order, dealt, pile)) {
+    if take block is some(it) { blocks.push(it) }
+  }
+
+  SortedTable(order, blocks)
+}
+
+pub fn SortedTable.size(self) -> Size { @first_rows[@blocks.size] }
+
+// Returns the only block that could have rows with this first value.
+pub inline fn SortedTable.block_for(self, value: u32) -> read Block? {
+  try @blocks.get(@highests.partition_point(highest => highest < value))
+}
+
+// Returns how many rows have a first value below this one.
+pub fn SortedTable.count_below(self, value: Int) -> Int {
+  number = @highests.partition_point(highest => highest < value)
+  @first_rows[number] + (@blocks.get(number)?.count_below(value) else 0)
+}
+
+pub fn SortedTable.value(self, row: Int, column: Size) -> u32 {
+  number = @block_with(row)
+  @blocks[number].value(row - @first_rows[number], column)
+}
+
+// Fills `out` with a column's values from the row `start` on.
+pub fn SortedTable.read(self, column: Size, start: Int, edit out: [u32]) {
+  var number = @block_with(start), done = 0
+  while done < out.size {
+    count = min(out.size - done, @first_rows[number + 1] - start - done)
+    @blocks[number].read(column, start + done - @first_rows[number], edit out[done..done + count])
+    done += count
+    number += 1
+  }
+}
+
+// Returns the same facts, sorted by their columns in another order, and with no other columns.
+pub fn SortedTable.reordered(self, order: [Size]) -> SortedTable fails Problem {
+  SortedTable.of(order, map_numbers(@size().ceil_div(chunk_size), @size(), number => {
+    size = min(chunk_size, @size() - number * chunk_size)
+    Rows {
+      size,
+      columns: order.map(column => {
+        var values = List.filled(size, u32(0))
+        @read(@place_of(column), number * chunk_size, edit values)
+        values
+      }),
+    }
+  }))
+}
+
+// Returns where a row has one of the relation's columns.
+pub fn SortedTable.place_of(self, column: Size) -> Size {
+  @order.find(column) else panic("an order has every column")
+}
+
+fn SortedTable.block_with(self, row: Int) -> Int {
+  @first_rows.partition_point(first => first <= row) - 1
+}
+
+// A chunk of rows, grouped by pile.
+type Dealt { rows: Rows, starts: List<u32> = [] }
+
+fn Dealt.deal(edit self, piles: Buckets) {
+  leading = @rows.columns[0][..]
+  var starts = List.filled(piles.count + 2, u32(0))
+  for value in leading { starts[piles.number(value) + 2] += 1 }
+  for pile in 2..starts.size { starts[pile] += starts[pile - 1] }
+
+  var order = List.filled(leading.size, u32(0))
+  for row, value in leading {
+    edit next = starts[piles.number(value) + 1]
+    order[next] = u32(row)
+    next += 1
+  }
+
+  @rows.pick(order)
+  @starts = starts
+}
+
+fn Dealt.pile(self, number: Int) -> Span {
+  Span { start: @starts[number], end: @starts[number + 1] }
+}
+
+fn block_of(order: [Size], dealt: [Dealt], pile: Int) -> Block? fails Problem {
+  size = dealt.sum(chunk => chunk.pile(pile).size())
+  if size == 0 { return none }
+  if size > max_rows { fail :too_large }
+
+  var rows = Rows(dealt[0].rows.columns.size)
+  for edit column in rows.columns { column.reserve_exact(size) }
+  for chunk in dealt { rows.extend(chunk.rows, chunk.pile(pile)) }
+  sorted_block(order, rows)
+}
+
+fn sorted_block(order: [Size], take rows: Rows) -> Block {
+  rows.sort(order.size)
+  rows.drop_repeats(order.size)
+  Block(rows)
+}
