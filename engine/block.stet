@@ -34,16 +34,30 @@ pub fn Block.new(rows: Rows) -> Block {
 pub fn Block.lowest(self) -> u32 { @buckets.lowest }
 
 // Returns the rows whose first columns have these values.
-pub fn Block.rows_with(self, key: [u32]) -> Span {
-  if key.is_empty() { return Span { start: 0, end: @size } }
-  if not (@lowest() <= key[0] <= @highest) { return Span { start: 0, end: 0 } }
+pub fn Block.rows_with(self, key: [u32]) -> Span { @rows_by(key.size, place => key[place]) }
 
-  var rows = @bucket(@buckets.number(key[0]))
-  if @buckets.shift > 0 {
-    rows = narrowed(@columns[0], rows, low_bits(@buckets, key[0]))
+// Returns the row that has a key, given that no two rows have the same.
+pub inline fn Block.find(self, key_size: Size, key: fn(Int) -> u32) -> Int? {
+  last = key_size - 1
+  rows = @rows_by(max(last, 1), key)
+  if last == 0 {
+    return if rows.size() > 0 { rows.start } else { none }
   }
 
-  for number in 1..key.size { rows = narrowed(@columns[number], rows, key[number]) }
+  row = @columns[last].first_at_least(rows, key(last))
+  if row < rows.end and @columns[last].get(row) == key(last) { row } else { none }
+}
+
+inline fn Block.rows_by(self, key_size: Size, key: fn(Int) -> u32) -> Span {
+  require key_size > 0
+
+  if not (@lowest() <= key(0) <= @highest) { return Span { start: 0, end: 0 } }
+  var rows = @bucket(@buckets.number(key(0)))
+  if @buckets.shift > 0 {
+    rows = narrowed(@columns[0], rows, low_bits(@buckets, key(0)))
+  }
+
+  for place in 1..key_size { rows = narrowed(@columns[place], rows, key(place)) }
   rows
 }
 

@@ -52,23 +52,3 @@ pub fn Database.rows(self, relation: Size, window: Window) -> Span {
     :all => Span { start: 0, end: latest.end }
   }
 }
-
-// Returns the rows of a complete relation that have the key in the shape's columns.
-pub fn Database.rows_with(edit self, shape: IndexShape, key: [u32]) -> List<Int> {
-  require key.size == shape.columns.size
-
-  if key.is_empty() {
-    return List.filled_by(@tables[shape.relation].size, row => row)
-  }
-
-  number = @shapes.find(shape) else @add_index(shape)
-  @prepare_index(number, is_complete: true)
-  index = @indexes[number]
-  var rows = List<Int>()
-  for run in 0..index.run_count() {
-    span = index.matches(run, position => key[position])
-    for at in span.start..span.end { rows.push(index.row_at(at)) }
-  }
-
-  rows
-}

@@ -1,7 +1,10 @@
 // Why a fact holds, as steps that a person can check one at a time.
 
-import ./rules { Atom, Relation, Rule, Term }
+import ./clause { Goal, Operand, given_origin }
+import ./rules { Atom, Relation, Term }
+import ./slots { Slots }
 import ./solution { Solution }
+import ./spelling { mix }
 
 // The last step is the fact that was asked about. It's a list and not a tree, since a fact may be
 // used many times, and a tree could then be exponentially larger.
@@ -19,65 +22,137 @@ pub data Inference {
   absent: List<Atom>,
 }
 
-// Where a fact is stored.
-internal data Place { relation: Size, row: Int }
+// The steps so far, and the facts whose premises are still being explained. It keeps its own stack,
+// since a chain of premises can be as long as the number of rounds.
+type Tracer {
+  steps: List<Step> = [],
+  // Finds a fact's step. Each step has a key, which is its relation and then its symbols.
+  slots: Slots = Slots(40),
+  keys: List<u32> = [],
+  key_starts: List<Size> = [0],
+  pending: List<Pending> = [],
+  // The values of the variables of each pending fact's clause.
+  bindings: List<u32> = [],
+}
 
-// Follows the recorded supports back from a fact. It keeps its own stack, since a chain of premises
-// can be as long as the number of rounds. It ends because a premise is older than what it supports.
-internal fn trace_back(solution: Solution, goal: Place) -> Derivation {
-  var steps = List<Step>(), positions = Map<Place, Size>(), pending: List<Place> = [goal]
-  while pending.last() is some(place) {
-    premises = premises_of(solution, place)
-    if premises.first_where(premise => not positions.has(premise)) is some(unexplained) {
-      pending.push(unexplained)
-      continue
-    }
+type Pending { relation: Size, clause: Size, first_binding: Size, premises: List<Size> }
 
-    reason: Reason = if rule_of(solution, place) is some(rule) {
-      :derived(inference(rule, premises.map(premise => positions[premise]), steps))
+// Follows the recorded witnesses back from a fact that holds. It ends because a premise is older
+// than what it supports.
+internal fn trace_back(solution: Solution, relation: Size, symbols: [u32]) -> Derivation {
+  var tracer = Tracer {}, key = List<u32>()
+  tracer.steps.reserve(32)
+  tracer.keys.reserve(96)
+  tracer.key_starts.reserve(32)
+  tracer.begin(solution, [u32(relation)].list() + symbols)
+  while tracer.pending.last() is some(top) {
+    clause = solution.book.clauses[top.relation][top.clause]
+    bindings = tracer.bindings[top.first_binding..]
+    if clause.present.get(top.premises.size) is some(premise) {
+      fill_in(premise, bindings, solution, edit key)
+      if tracer.step_for(key) is some(step) {
+        tracer.use(step)
+      } else {
+        tracer.begin(solution, key)
+      }
     } else {
-      :given
+      fill_in(clause.head, bindings, solution, edit key)
+      absent = clause.absent.map(goal => atom_for(goal, bindings, solution))
+      done = tracer.pending.pop() else panic("it was the last")
+      tracer.bindings.truncate(done.first_binding)
+      tracer.finish(solution, key, :derived(Inference {
+        rule: clause.name,
+        premises: take done.premises,
+        absent,
+      }))
     }
-
-    positions[place] = steps.size
-    steps.push(Step { fact: fact_at(solution, place), reason })
-    _ = pending.pop()
   }
 
-  Derivation { steps }
+  Derivation { steps: take tracer.steps }
 }
 
-fn rule_of(solution: Solution, place: Place) -> read Rule? {
-  solution.rules[(try solution.supports[place.relation].of(place.row)).rule]
+// Adds a given fact's step, or makes a derived one pending.
+fn Tracer.begin(edit self, solution: Solution, key: [u32]) {
+  (relation, symbols) = (Int(key[0]), key[1..])
+  clauses = solution.book.deriving(relation)
+  if clauses.is_empty() { return @finish(solution, key, :given) }
+
+  (block, row) = solution.catalog.main(relation).find(symbols) else panic("a premise holds")
+  origin = Int(block.value(row, symbols.size))
+  if origin == given_origin { return @finish(solution, key, :given) }
+
+  clause = clauses[origin - 1]
+  first_binding = @bindings.size
+  @bindings.grow_by(clause.variable_count, 0)
+  for column, operand in clause.head.operands {
+    if operand is :variable(it) { @bindings[first_binding + it] = symbols[column] }
+  }
+
+  for at, witness in clause.witnesses {
+    symbol = block.value(row, symbols.size + 1 + at)
+    solution.symbols.prefetch(symbol)
+    @bindings[first_binding + witness] = symbol
+  }
+
+  @pending.push(Pending { relation, clause: origin - 1, first_binding, premises: [] })
 }
 
-fn premises_of(solution: Solution, place: Place) -> List<Place> {
-  support = solution.supports[place.relation].of(place.row) else return []
-  conditions = solution.rules[support.rule].present
-  List.filled_by(conditions.size, at => Place {
-    relation: solution.schema.number(conditions[at].relation),
-    row: support.premises[at],
+fn Tracer.finish(edit self, solution: Solution, key: [u32], take reason: Reason) {
+  values = key[1..].map(symbol => Text(solution.symbols.text(symbol)))
+  @steps.push(Step { fact: Fact { relation: solution.schema.relations[key[0]], values }, reason })
+  @keys.extend(key)
+  @key_starts.push(@keys.size)
+
+  var first_unlisted = @steps.size - 1
+  if @steps.size > @slots.room { (@slots, first_unlisted) = (Slots(2 * @steps.size), 0) }
+  for step in first_unlisted..@steps.size {
+    _ = @slots.find_or_add(hash_of(@key(step)), step, _ => false)
+  }
+
+  @use(@steps.size - 1)
+}
+
+// Makes a step the next premise of the fact that's waiting for it, if any.
+fn Tracer.use(edit self, step: Size) {
+  if edit @pending.last() is some(waiting) { waiting.premises.push(step) }
+}
+
+fn Tracer.step_for(self, key: [u32]) -> Size? {
+  try @slots.find(hash_of(key), step => @key(step) == key)
+}
+
+fn Tracer.key(self, step: Int) -> [u32] { @keys[@key_starts[step]..@key_starts[step + 1]] }
+
+fn hash_of(key: [u32]) -> u64 {
+  var hash = u64(0)
+  for number in key { hash = mix(hash, number) }
+  hash
+}
+
+// Writes the key of the fact that a head or a `when` stands for.
+fn fill_in(goal: Goal, bindings: [u32], solution: Solution, edit key: List<u32>) {
+  key.clear()
+  key.push(u32(goal.relation))
+  for operand in goal.operands {
+    key.push(symbol_of(operand, bindings, solution) else panic("only an `unless` has a blank"))
+  }
+}
+
+fn atom_for(goal: Goal, bindings: [u32], solution: Solution) -> Atom {
+  terms = goal.operands.map(operand => {
+    symbol = symbol_of(operand, bindings, solution) else return Term.anything
+    Term.value(solution.symbols.text(symbol))
   })
+
+  Atom { relation: solution.schema.relations[goal.relation], terms }
 }
 
-fn fact_at(solution: Solution, place: Place) -> Fact {
-  symbols = solution.database.tables[place.relation].row(place.row)
-  Fact { relation: solution.schema.relations[place.relation], values: solution.texts(symbols) }
-}
-
-fn inference(rule: Rule, premises: [Size], steps: [Step]) -> Inference {
-  var values = Map<Text, Text>()
-  for at, atom in rule.present {
-    for column, term in atom.terms {
-      if term is :variable(name) { values[name] = steps[premises[at]].fact.values[column] }
-    }
+inline fn symbol_of(operand: Operand, bindings: [u32], solution: Solution) -> u32? {
+  match operand {
+    :variable(it) => bindings[it]
+    :constant(it) => solution.constants[it]
+    :anything => none
   }
-
-  absent = rule.absent.map(atom => atom.relation.of(atom.terms.map(term => {
-    if term is :variable(name) { Term.value(values[name]) } else { term }
-  })))
-
-  Inference { rule: rule.name, premises, absent }
 }
 
 Fact is Shown {

@@ -1,13 +1,17 @@
 // Semi-naive evaluation: runs each stratum in rounds, until a round finds nothing new.
 
 import ./bytecode { Routine }
+import ./catalog { Catalog, order_from }
+import ./clause { Clause }
 import ./crew { Crew, Pace }
 import ./database { Database }
 import ./facts { Facts }
 import ./index { Span }
 import ./problem { Problem }
 import ./program { Program, Stratum }
+import ./rows { Rows }
 import ./solution { Solution }
+import ./sorted_table { SortedTable, chunk_size }
 import ./supports { Supports }
 import ./table { Table }
 
@@ -40,13 +44,49 @@ pub fn evaluate(program: Program, take facts: Facts, pace: Pace = Pace {}) -> So
   for stratum in program.strata { evaluation.complete(stratum) }
 
   Solution {
-    rules: program.rules,
+    book: program.book,
+    constants: program.book.constants.map(text => symbols.find(text) else panic("it was numbered")),
+    catalog: Catalog(
+      List.filled_by(schema.relations.size, number => evaluation.sorted(program, number))
+    ),
     schema,
     symbols,
-    database: take evaluation.database,
-    supports: take evaluation.supports,
     work: evaluation.work,
   }
+}
+
+// Sorts a relation's rows, each with its origin and its witnesses, which its premises give.
+fn Evaluation.sorted(self, program: Program, relation: Size) -> SortedTable fails Problem {
+  table = @database.tables[relation]
+  width = table.arity + 1 + program.book.witness_count(relation)
+  var chunks = List<Rows>()
+  for number in 0..table.size {
+    var row = copy table.row(number)
+    if @supports[relation].of(number) is some(support) {
+      head = program.rules[support.rule].head.relation
+      position = program.rules[..support.rule].count(rule => rule.head.relation == head)
+      clause = program.book.clauses[relation][position]
+      row.push(u32(position + 1))
+      for witness in clause.witnesses { row.push(@value_of(witness, clause, support.premises)) }
+    }
+
+    row.grow_to(width, 0)
+    if number % chunk_size == 0 { chunks.push(Rows(width)) }
+    edit chunk = chunks[chunks.size - 1]
+    for column, value in row { chunk.columns[column].push(value) }
+    chunk.size += 1
+  }
+
+  SortedTable.of(order_from([], table.arity), chunks)
+}
+
+fn Evaluation.value_of(self, variable: Size, clause: Clause, premises: [u32]) -> u32 {
+  for at, goal in clause.present {
+    column = goal.operands.find(:variable(variable)) else continue
+    return @database.tables[goal.relation].row(premises[at])[column]
+  }
+
+  panic("some condition gives a witness its value")
 }
 
 fn Evaluation.complete(edit self, stratum: Stratum) fails Problem {

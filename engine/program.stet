@@ -1,6 +1,7 @@
 // Compiles a list of rules into routines, grouped in the order that they have to run.
 
 import ./bytecode { IndexShape, Routine, Window }
+import ./clause { Rulebook }
 import ./compiler { Compiler }
 import ./evaluation { evaluate }
 import ./facts { Facts }
@@ -14,6 +15,7 @@ import ./validation { check_rule }
 // Rules that have been checked and compiled. One program can be run on any number of sets of facts.
 pub type Program {
   internal rules: List<Rule>,
+  internal book: Frozen<Rulebook>,
   internal schema: Schema,
   internal constants: List<Text>,
   internal shapes: List<IndexShape>,
@@ -47,6 +49,7 @@ pub fn Program.new(rules: [Rule]) -> Program fails Problem {
   strata.retain(stratum => not stratum.relations.is_empty())
   Program {
     rules,
+    book: Frozen.of(Rulebook(rules, schema)),
     schema,
     constants: compiler.constants.keys(),
     shapes: compiler.shapes.keys(),

@@ -1,74 +1,85 @@
 // The final facts of a run, and the questions that can be asked of them.
 
-import ./bytecode { IndexShape }
-import ./database { Database }
-import ./derivation { Derivation, Place, trace_back }
+import ./block { Block }
+import ./catalog { Catalog, order_from }
+import ./clause { Rulebook }
+import ./derivation { Derivation, trace_back }
 import ./evaluation { Work }
 import ./problem { Problem }
-import ./rules { Atom, Relation, Rule, Term }
+import ./rows { Span }
+import ./rules { Atom, Relation, Term }
 import ./schema { Schema }
-import ./supports { Supports }
+import ./sharing { map_numbers }
+import ./sorted_table { SortedTable }
 import ./symbols { Symbols }
 import ./validation { check_arity }
+
+// How many rows `each` unpacks at once.
+const page_size = 1024
 
 // Every fact that was given or derived. A question fails if its relation is one that no rule or
 // fact mentions, or has the wrong arity.
 pub type Solution {
-  internal rules: List<Rule>,
+  internal book: Frozen<Rulebook>,
+  // The symbol of each of the book's constants.
+  internal constants: List<u32>,
   internal schema: Schema,
   internal symbols: Symbols,
-  internal database: Database,
-  internal supports: List<Supports>,
+  internal catalog: Catalog,
   pub work: Work,
 }
 
 pub fn Solution.count(self, relation: Relation) -> Size fails Problem {
-  @database.tables[@number(relation)].size
+  @catalog.main(@number(relation)).size()
 }
 
 pub fn Solution.has(self, relation: Relation, values: [Str]) -> Bool fails Problem {
-  @row_of(relation, values) is not none
+  @held_fact(relation, values) is not none
 }
 
 // Returns the values of each fact that matches the pattern, sorted by their text.
 //
-// The first question that gives values for a set of columns builds an index on them, unless the
-// rules did. Later ones then take time in proportion to their answers.
+// The first question that gives values for a set of columns sorts the relation by them, unless it
+// already is. Later ones then take time in proportion to their answers.
 pub fn Solution.find(edit self, pattern: Atom) -> List<List<Text>> fails Problem {
   relation = @number(pattern.relation)
   check_arity(pattern.relation, pattern.terms.size)
 
-  var columns = List<Size>(), key = List<u32>()
-  for column, term in pattern.terms {
-    :value(value) = term else continue
-    symbol = @symbols.find(value) else return []
-    columns.push(column)
-    key.push(symbol)
+  key_size = pattern.terms.count(term => term is :value(_))
+  sorted = @catalog.tables[relation].find_where(
+    table => suits(table.order, pattern.terms, key_size)
+  ) else @catalog.sort_by(relation, order_for(pattern.terms))
+  table = @catalog.tables[relation][sorted]
+  if key_size == 0 { return @find_in_all(table, pattern.terms) }
+
+  var key = List<u32>()
+  for column in table.order[..key_size] {
+    :value(value) = pattern.terms[column] else panic("the order suits the pattern")
+    key.push(@symbols.find(value) else return [])
   }
 
-  var found = List<List<Text>>()
-  for row in @database.rows_with(IndexShape { relation, columns }, key) {
-    symbols = @database.tables[relation].row(row)
-    if repeats_agree(pattern.terms, symbols) { found.push(@texts(symbols)) }
-  }
-
-  found.sorted()
+  block = table.block_for(key[0]) else return []
+  @find_in(table, block, block.rows_with(key), key, pattern.terms)
 }
 
 // Returns one derivation of a fact, or none if it doesn't hold.
 pub fn Solution.why(self, relation: Relation, values: [Str]) -> Derivation? fails Problem {
-  row = try @row_of(relation, values)
-  trace_back(self, Place { relation: @number(relation), row })
+  trace_back(self, @number(relation), try @held_fact(relation, values))
 }
 
 // Visits each of a relation's facts without copying its values, in no particular order.
 pub fn Solution.each<E>(self, relation: Relation, visit: fn([Str]) fails E) fails Problem | E {
-  table = @database.tables[@number(relation)]
+  table = @catalog.main(@number(relation))
   var values = List<Str>()
-  for row in 0..table.size {
-    values.clear()
-    for symbol in table.row(row) { values.push(@symbols.text(symbol)) }
-    visit(values)
+  var page = List.filled(relation.arity * min(page_size, table.size()), u32(0))
+  for start in 0..table.size() by page_size {
+    size = min(page_size, table.size() - start)
+    for place, column in table.order { table.read(place, start, edit page.chunk(column, size)) }
+    for row in 0..size {
+      values.clear()
+      for column in 0..relation.arity { values.push(@symbols.text(page[column * size + row])) }
+      visit(values)
+    }
   }
 }
 
@@ -76,27 +87,80 @@ fn Solution.number(self, relation: Relation) -> Size fails Problem {
   @schema.find(relation) else fail :unknown_relation(relation.name)
 }
 
-fn Solution.row_of(self, relation: Relation, values: [Str]) -> Int? fails Problem {
-  table = @database.tables[@number(relation)]
+// Returns a fact's symbols, if it holds.
+fn Solution.held_fact(self, relation: Relation, values: [Str]) -> List<u32>? fails Problem {
+  table = @catalog.main(@number(relation))
   check_arity(relation, values.size)
-  var row = List<u32>()
-  for value in values { row.push(try @symbols.find(value)) }
-  table.find(row)
+  var symbols = List<u32>()
+  for value in values { symbols.push(try @symbols.find(value)) }
+  if table.find(symbols) is none { none } else { symbols }
 }
 
-internal fn Solution.texts(self, symbols: [u32]) -> List<Text> {
-  symbols.map(symbol => Text(@symbols.text(symbol)))
+fn Solution.find_in_all(self, table: SortedTable, terms: [Term]) -> List<List<Text>> {
+  parts = map_numbers(table.blocks.size, table.size(), number => {
+    block = table.blocks[number]
+    @find_in(table, block, Span { start: 0, end: block.size }, [], terms)
+  })
+
+  var found = List<List<Text>>()
+  found.reserve_exact(parts.sum(part => part.size))
+  for part in take parts { found.append(part) }
+  found
 }
 
-// Whether each variable has one value in all of its columns.
-fn repeats_agree(terms: [Term], symbols: [u32]) -> Bool {
-  for column, term in terms {
-    if term is :variable(_)
-        and terms.find(term) is some(first)
-        and symbols[first] != symbols[column] {
-      return false
+// Spells out those of a block's rows that match, given that they begin with the key.
+fn Solution.find_in(
+  self,
+  table: SortedTable,
+  block: Block,
+  rows: Span,
+  key: [u32],
+  terms: [Term],
+) -> List<List<Text>> {
+  size = rows.size()
+  var cells = List.filled(terms.size * size, u32(0))
+  for place, column in table.order {
+    edit symbols = cells.chunk(column, size)
+    if place < key.size {
+      symbols.fill(key[place])
+    } else {
+      block.read(place, rows.start, edit symbols)
     }
   }
 
-  true
+  for symbol in cells { @symbols.prefetch(symbol) }
+  repeats = repeated_columns(terms)
+  var found = List<List<Text>>()
+  found.reserve_exact(if repeats.is_empty() { size } else { 0 })
+  for row in 0..size {
+    if repeats.all(((first, again)) => cells[first * size + row] == cells[again * size + row]) {
+      found.push(
+        List.filled_by(terms.size, column => Text(@symbols.text(cells[column * size + row])))
+      )
+    }
+  }
+
+  found
+}
+
+// Whether the facts that match lie together in this order, sorted by their columns in turn.
+fn suits(order: [Size], terms: [Term], key_size: Size) -> Bool {
+  order[..key_size].all(column => terms[column] is :value(_)) and order[key_size..].is_sorted()
+}
+
+fn order_for(terms: [Term]) -> List<Size> {
+  columns: List<Size> = List.filled_by(terms.size, column => column)
+  order_from(columns.filter(column => terms[column] is :value(_)), terms.size)
+}
+
+// Pairs each column whose variable has come before with the first that has it.
+fn repeated_columns(terms: [Term]) -> List<(Int, Int)> {
+  var repeats = List<(Int, Int)>()
+  for column, term in terms {
+    if term is :variable(_) and terms[..column].find(term) is some(first) {
+      repeats.push((first, column))
+    }
+  }
+
+  repeats
 }

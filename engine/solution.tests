@@ -23,7 +23,7 @@ test "a pattern finds its facts, in the order of their text" {
 test "questions about the same columns share an index" {
   var solution = solve([], ["edge a b", "edge b c"])
   for text in ["edge a _", "edge b X", "edge _ c"] { expect solution.find(atom(text)).size == 1 }
-  expect solution.database.indexes.size == 2
+  expect solution.catalog.tables[0].size == 2
 }
 
 data Stop {}

@@ -73,6 +73,13 @@ pub inline fn SortedTable.block_for(self, value: u32) -> read Block? {
   try @blocks.get(@highests.partition_point(highest => highest < value))
 }
 
+// Returns a fact's block, and its row there. The symbols are in the relation's own order.
+pub fn SortedTable.find(self, symbols: [u32]) -> (read Block, Int)? {
+  if symbols.is_empty() { return (try @blocks.first(), 0) }
+  block = try @block_for(symbols[@order[0]])
+  (block, try block.find(symbols.size, place => symbols[@order[place]]))
+}
+
 // Returns how many rows have a first value below this one.
 pub fn SortedTable.count_below(self, value: Int) -> Int {
   number = @highests.partition_point(highest => highest < value)

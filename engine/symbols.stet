@@ -46,6 +46,8 @@ pub inline fn Symbols.text(self, symbol: u32) -> Str {
   @bytes(symbol).utf8() else panic("it came from a text")
 }
 
+pub inline fn Symbols.prefetch(self, symbol: u32) { @spellings.prefetch(symbol) }
+
 inline fn Symbols.bytes(self, symbol: Int) -> [u8] {
   spelled = @spellings[symbol]
   spelling.bytes_of(@spellings[symbol], @long_texts[spelling.shard_in(spelled)])

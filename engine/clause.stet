@@ -1,0 +1,102 @@
+// Rules with numbers in place of their names, which is how the engine reads them.
+
+import ./rules { Atom, Rule }
+import ./schema { Schema }
+
+pub type Variable = Size
+
+// Only an `unless` has `anything`. In a `when`, each is a variable of its own.
+pub type Operand = variable(Variable) | constant(Size) | anything
+
+pub data Goal { relation: Size, operands: List<Operand> }
+
+pub data Clause {
+  name: Text,
+  head: Goal,
+  present: List<Goal>,
+  absent: List<Goal>,
+  variable_count: Size,
+  // The variables that aren't in the head. A fact keeps their values, and so its premises.
+  witnesses: List<Variable>,
+}
+
+pub data Rulebook {
+  // The clauses that derive each relation, in the order that they were given.
+  clauses: List<List<Clause>>,
+  constants: Set<Text> = Set(),
+}
+
+pub fn Rulebook.new(rules: [Rule], schema: Schema) -> Rulebook {
+  var book = Rulebook { clauses: List.filled(schema.relations.size, List<Clause>()) }
+  for rule in rules {
+    var numbering = Numbering {}
+    head = numbering.goal(rule.head, schema, edit book.constants, is_present: false)
+    head_count = numbering.count
+    present =
+      rule.present.map(atom => numbering.goal(atom, schema, edit book.constants, is_present: true))
+    absent =
+      rule.absent.map(atom => numbering.goal(atom, schema, edit book.constants, is_present: false))
+    witnesses: List<Variable> = List.filled_by(numbering.count - head_count, at => head_count + at)
+    book.clauses[head.relation].push(Clause {
+      name: rule.name,
+      head,
+      present,
+      absent,
+      variable_count: numbering.count,
+      witnesses,
+    })
+  }
+
+  book
+}
+
+// Returns no clauses for a relation that only the facts mention.
+pub fn Rulebook.deriving(self, relation: Size) -> [Clause] {
+  if relation < @clauses.size { @clauses[relation] } else { [] }
+}
+
+// After its values, a row of a derived relation has its origin and then its clause's witnesses. The
+// origin is this, or else the clause's position among the relation's plus one.
+pub const given_origin = 0
+
+// Returns how many witnesses the rows of a derived relation have room for.
+pub fn Rulebook.witness_count(self, relation: Size) -> Size {
+  @deriving(relation).map(clause => clause.witnesses.size).max() else 0
+}
+
+pub fn Goal.mentions(self, variable: Variable) -> Bool { @operands.has(:variable(variable)) }
+
+pub fn Goal.variables(self) -> List<Variable> {
+  @operands.filter_map(operand => if operand is :variable(it) { it } else { none })
+}
+
+type Numbering { named: Map<Text, Variable> = Map(), count: Size = 0 }
+
+fn Numbering.goal(
+  edit self,
+  atom: Atom,
+  schema: Schema,
+  edit constants: Set<Text>,
+  is_present: Bool,
+) -> Goal {
+  operands = atom.terms.map(term => match term {
+    :variable(name) => Operand.variable(@number(name))
+    :value(value) => {
+      constants.add(value)
+      Operand.constant(constants.position(value) else panic("it was just added"))
+    }
+    :anything => if is_present { Operand.variable(@fresh()) } else { Operand.anything }
+  })
+
+  Goal { relation: schema.number(atom.relation), operands }
+}
+
+fn Numbering.number(edit self, name: Str) -> Variable {
+  if not @named.has(name) { @named[name] = @fresh() }
+  @named[name]
+}
+
+fn Numbering.fresh(edit self) -> Variable {
+  @count += 1
+  @count - 1
+}

@@ -1,0 +1,12 @@
+import ./notation { rule }
+
+test "the variables that a head leaves out are its witnesses, with one for each blank" {
+  rules = [rule("a X north if b X Y _, b Y X _, not c Y _"), rule("a X X if c X south")]
+  book = Rulebook(rules, Schema.of(rules))
+  clause = book.deriving(0)[0]
+  expect clause.head.operands == [:variable(0), :constant(0)] and clause.witnesses == [1, 2, 3]
+  expect clause.present[1].operands == [:variable(1), :variable(0), :variable(3)]
+  expect clause.absent[0].operands == [:variable(1), :anything]
+  expect book.witness_count(0) == 3 and book.constants.keys() == ["north", "south"]
+  expect book.deriving(1).is_empty() and book.deriving(9).is_empty()
+}
