@@ -27,3 +27,12 @@ pub inline fn map_numbers<T: Owned, E>(
     List.filled_by(count, make)
   }
 }
+
+// Visits each chunk of a list, along with where it starts.
+pub inline fn each_chunk<T: Any>(edit items: [T], visit: pure fn(Int, edit [T])) {
+  if items.size > 2 * parallel_minimum {
+    items.parallel_chunks(2 * parallel_minimum, visit)
+  } else {
+    visit(0, edit items)
+  }
+}

@@ -66,6 +66,15 @@ pub fn SortedTable.of(order: [Size], take chunks: List<Rows>) -> SortedTable fai
   SortedTable(order, blocks)
 }
 
+// Copies some columns of a range of rows, in pieces for `SortedTable.of`.
+pub fn chunks_of(rows: Rows, range: Span, columns: [Size]) -> List<Rows> {
+  map_numbers(range.size().ceil_div(chunk_size), range.size(), number => {
+    start = range.start + number * chunk_size
+    size = min(chunk_size, range.end - start)
+    Rows { size, columns: columns.map(column => copy rows.columns[column][start..start + size]) }
+  })
+}
+
 pub fn SortedTable.size(self) -> Size { @first_rows[@blocks.size] }
 
 // Returns the only block that could have rows with this first value.

@@ -1,0 +1,95 @@
+// Sorted rows, unpacked for a rule's inner loops, which look up many keys at once.
+
+import ./directory { Buckets }
+import ./sharing { each_chunk }
+import ./sorted_table { SortedTable }
+
+pub type SortedIndex {
+  pub readonly size: Size,
+  // In the table's order. The first is left empty if the directory says all that a lookup needs.
+  pub readonly columns: List<List<u32>>,
+  buckets: Buckets = Buckets(0, 0, 1),
+  // It ends with an empty bucket, for the values that are outside all the others.
+  starts: List<u32> = [0, 0, 0],
+}
+
+// Only a keyed index can be searched. It has up to `buckets_per_row` times as many buckets as rows.
+pub fn SortedIndex.new(table: SortedTable, is_keyed: Bool, buckets_per_row: Size) -> SortedIndex {
+  var index = SortedIndex { size: table.size(), columns: [] }
+  if is_keyed and table.size() > 0 {
+    highest = table.blocks[table.blocks.size - 1].highest
+    index.buckets = Buckets(table.blocks[0].lowest(), highest, buckets_per_row * table.size())
+    index.starts = starts_of(table, index.buckets)
+  }
+
+  for place in 0..table.order.size {
+    is_implied = place == 0 and is_keyed and index.buckets.shift == 0
+    var values = List.filled(if is_implied { 0 } else { table.size() }, u32(0))
+    each_chunk(edit values, (start, edit chunk) => table.read(place, start, edit chunk))
+    index.columns.push(values)
+  }
+
+  index
+}
+
+// Finds the rows that begin with each key, where `key` gives a column of keys' values.
+pub inline fn SortedIndex.seek(
+  self,
+  key_size: Size,
+  key: fn(Int) -> [u32],
+  edit starts: [u32],
+  edit ends: [u32],
+) {
+  if key_size == 0 {
+    starts.fill(0)
+    return ends.fill(u32(@size))
+  }
+
+  @find_buckets(key(0), edit starts, edit ends)
+  for place in Int(@buckets.shift == 0)..key_size {
+    narrow(@columns[place], key(place), edit starts, edit ends)
+  }
+}
+
+fn SortedIndex.find_buckets(self, values: [u32], edit starts: [u32], edit ends: [u32]) {
+  require starts.size == values.size, ends.size == values.size
+
+  (lowest, shift, count) = (@buckets.lowest, @buckets.shift, @buckets.count)
+  directory = @starts[..count + 2]
+  for lane, value in values {
+    // A value below the lowest wraps to one above the highest.
+    bucket = min(Int(value -% lowest) >> shift, count)
+    (starts[lane], ends[lane]) = (directory[bucket], directory[bucket + 1])
+  }
+}
+
+// Narrows each range, which is sorted by the column, to the rows that have its value there.
+fn narrow(column: [u32], values: [u32], edit starts: [u32], edit ends: [u32]) {
+  require starts.size == values.size, ends.size == values.size
+
+  for lane, value in values {
+    (start, end) = (starts[lane], ends[lane])
+    if start == end { continue }
+    if end - start == 1 {
+      ends[lane] = start + u32(Int(column[start] == value))
+      continue
+    }
+
+    first = start + column[start..end].partition_point(it => it < value)
+    starts[lane] = u32(first)
+    ends[lane] = u32(first + column[first..end].partition_point(it => it == value))
+  }
+}
+
+fn starts_of(table: SortedTable, buckets: Buckets) -> List<u32> {
+  var starts = List.filled(buckets.count + 2, u32(0))
+  each_chunk(edit starts, (first, edit chunk) => {
+    start = table.count_below(buckets.lowest + (first << buckets.shift))
+    end = table.count_below(buckets.lowest + ((first + chunk.size) << buckets.shift))
+    var values = List.filled(end - start, u32(0))
+    table.read(0, start, edit values)
+    buckets.find_starts(values, start, first, edit chunk)
+  })
+
+  starts
+}

@@ -1,0 +1,30 @@
+import ./picks { Pick, all_keys, rows_of, symbols_of }
+
+test "an index finds the rows that a scan does" (picks: List<[Pick; 3]>, are_close: Bool) {
+  lists = symbols_of(picks).filter(row => not are_close or 1 <= row[0] <= 2)
+  index = SortedIndex(SortedTable.of([0, 1, 2], [rows_of(lists, 3)]), true, 4)
+  sorted = Set.of(lists).keys().sorted()
+  expect index.columns[2] == sorted.map(row => row[2])
+
+  key_size = each(0..=3)
+  keys = all_keys(key_size)
+  columns = rows_of(keys, key_size).columns
+  var starts = List.filled(keys.size, u32(0)), ends = List.filled(keys.size, u32(0))
+  index.seek(key_size, place => columns[place], edit starts, edit ends)
+  for lane, key in keys {
+    expect sorted[starts[lane]..ends[lane]] == sorted.filter(row => row.starts_with(key))
+  }
+}
+
+test "a large index is built in chunks" {
+  step = each(3, 1000)
+  lists = List.filled_by(20_000, n => [u32(n / 2 * step), u32(n)].list())
+  index = SortedIndex(SortedTable.of([0, 1], [rows_of(lists, 2)]), true, 4)
+  values = List.filled_by(20_000, n => u32(n / 2 * step + n % 2))
+  var starts = List.filled(values.size, u32(0)), ends = List.filled(values.size, u32(0))
+  index.seek(1, _ => values, edit starts, edit ends)
+  for n in 0..values.size by 2 {
+    expect index.columns[1][starts[n]..ends[n]] == [u32(n), u32(n + 1)]
+    expect starts[n + 1] == ends[n + 1]
+  }
+}
