@@ -1,8 +1,8 @@
 // The machine's instructions.
 //
-// A routine runs one rule, as a nest of loops with one for each `when` condition. A loop loads each
-// row's values and then its number into consecutive registers. Every jump goes back: to a loop, for
-// its next row, or to the `halt` at address 0.
+// A routine runs one rule, as a nest of loops with one for each `when` condition. A register holds
+// a column of values, and each instruction works on all of its lanes, so one pass of a loop handles
+// many rows. Every jump goes back: to a loop, for its next rows, or to the `halt` at address 0.
 
 import ./schema { Schema }
 
@@ -18,72 +18,106 @@ pub type Window = latest | earlier | all
 
 pub type Op =
   | halt
-  // Points a cursor at a range of a table's rows.
-  | scan(Loop)
-  // The same, but just at the part of those rows that this machine was dealt.
-  | scan_part(Loop)
-  // Loads a scan's next row, or jumps if there's none.
-  | next_row(Loop)
-  // Points a cursor at the entries of an index that have a key.
-  | seek(Loop, Lookup)
-  // Loads a seek's next entry, or jumps if there's none.
-  | next_entry(Loop, Lookup)
-  // Each of these three jumps to its address unless its test passes.
-  | check_equal(Register, Register, Address)
-  | check_absent(Lookup, Address)
-  | check_empty(Size, Address)
-  // Outputs the registers, which hold the head's values and then the row that each condition
-  // matched, and jumps.
-  | emit(List<Register>, Address)
+  | constant(Register, Size)
+  // Starts a loop for the present lanes.
+  | open(Loop)
+  // Fills a loop's registers with its next rows, or jumps if there are none.
+  | next(Loop)
+  | begin_search(Search)
+  // Drops the lanes that fail a test from the registers, and jumps if none is left.
+  | check(Test, List<Register>, Address)
+  // Outputs each lane's fact, and jumps.
+  | emit(Output, Address)
 
-pub data Loop { cursor: Size, relation: Size, window: Window, into: Register, on_end: Address }
-pub data Lookup { index: Size, key: List<Register> }
+pub type Test =
+  | equal(Register, Register)
+  | absent(Lookup)
+  // Passes the first lane to get here from each of the search's, which is then over.
+  | first(Search)
 
-// An index that some routine needs: a relation, sorted by some of its columns.
-pub data IndexShape { relation: Size, columns: List<Size> }
+// Some loops whose values nothing later uses, so that one match is as good as all of them. The
+// register says which of the lanes that began the search each lane came from.
+pub data Search { number: Size, register: Register }
+
+pub data Loop {
+  cursor: Size,
+  lookup: Lookup,
+  // Whether one row for each lane is enough.
+  takes_one: Bool,
+  // The searches that it's part of.
+  searches: List<Search>,
+  // A lane for each row gets these from the lane that found the row, and these from the row itself.
+  kept: List<Move>,
+  loaded: List<Move>,
+  on_end: Address,
+}
+
+// `from` is a register, or a place in a shape's order.
+pub data Move { into: Register, from: Size }
+
+pub data Lookup { shape: Size, window: Window, key: List<Register> }
+
+// A relation as some routine needs it, with its columns in an order. `member` is its position in
+// the stratum, if it's still being derived.
+pub data Shape { relation: Size, member: Size?, order: List<Size>, access: Access }
+
+// An outer loop scans. An inner one uses an index, and reads all of it if it has no key.
+pub type Access = scan | keyed | whole
+
+// The values are in the order that the stratum's member is stored in.
+pub data Output { member: Size, values: List<Register>, origin: u32, witnesses: List<Register> }
 
 pub data Routine {
   // The rule's position in the list that was compiled.
   rule: Size,
-  head: Size,
-  // The relation whose latest facts the outer loop reads, if the rule is recursive.
-  driver: Size?,
-  // The outer loop, if several machines can each take a part of its rows.
-  split: Loop?,
   code: List<Op>,
-  indexes: List<Size>,
+  // The shapes that it reads. The first is its outer loop's, if it has one.
+  shapes: List<Size>,
   register_count: Size,
-  // The number of `when` conditions. Each has a cursor, and gives each new fact a premise.
-  condition_count: Size,
+  // Each loop has a cursor, and there are no more searches than loops.
+  loop_count: Size,
 }
 
 // Returns a line for each instruction, with its address.
-pub fn Routine.listing(self, schema: Schema, shapes: [IndexShape]) -> List<Text> {
+pub fn Routine.listing(self, schema: Schema, shapes: [Shape]) -> List<Text> {
   List.filled_by(@code.size, address => "{address} {describe(@code[address], schema, shapes)}")
 }
 
-fn describe(op: Op, schema: Schema, shapes: [IndexShape]) -> Text {
+fn describe(op: Op, schema: Schema, shapes: [Shape]) -> Text {
   match op {
     :halt => "halt"
-    :scan(it) => "scan c{it.cursor} {it.window} {schema.relations[it.relation].name}"
-    :scan_part(it) => "scan c{it.cursor} part of {it.window} {schema.relations[it.relation].name}"
-    :seek(it, lookup) => "seek c{it.cursor} {it.window} {describe_lookup(lookup, schema, shapes)}"
-    :next_row(it) | :next_entry(it, _) => {
-      last = it.into + schema.relations[it.relation].arity
-      "next c{it.cursor} into r{it.into}..r{last} else {it.on_end}"
+    :constant(register, number) => "set r{register} to k{number}"
+    :open(it) => {
+      verb = if shapes[it.lookup.shape].access is :scan { "scan" } else { "seek" }
+      amount = if it.takes_one { "one of " } else { "" }
+      "{verb} c{it.cursor} {amount}{it.lookup.window} {describe_lookup(it.lookup, schema, shapes)}"
     }
-    :check_equal(left, right, otherwise) => "equal r{left} r{right} else {otherwise}"
-    :check_absent(lookup, otherwise) =>
-      "absent {describe_lookup(lookup, schema, shapes)} else {otherwise}"
-    :check_empty(relation, otherwise) => "empty {schema.relations[relation].name} else {otherwise}"
-    :emit(registers, then) => "emit {registers.map(number => "r{number} ").join("")}then {then}"
+    :next(it) => {
+      order = shapes[it.lookup.shape].order
+      kept = it.kept.map(move => "r{move.into}=r{move.from} ")
+      loaded = it.loaded.map(move => "r{move.into}=[{order[move.from]}] ")
+      "next c{it.cursor} {(kept + loaded).join("")}else {it.on_end}"
+    }
+    :begin_search(it) => "begin s{it.number} in r{it.register}"
+    :check(test, _, otherwise) => match test {
+      :equal(left, right) => "equal r{left} r{right} else {otherwise}"
+      :absent(lookup) => "absent {describe_lookup(lookup, schema, shapes)} else {otherwise}"
+      :first(it) => "first of s{it.number} in r{it.register} else {otherwise}"
+    }
+    :emit(it, then) => {
+      witnesses = if it.witnesses.is_empty() { "" } else { "by {names_of(it.witnesses)}" }
+      "emit {names_of(it.values)}{witnesses}then {then}"
+    }
   }
 }
 
-fn describe_lookup(lookup: Lookup, schema: Schema, shapes: [IndexShape]) -> Text {
-  shape = shapes[lookup.index]
+fn names_of(registers: [Register]) -> Text { registers.map(number => "r{number} ").join("") }
+
+fn describe_lookup(lookup: Lookup, schema: Schema, shapes: [Shape]) -> Text {
+  shape = shapes[lookup.shape]
   relation = schema.relations[shape.relation]
+  if shape.access is :scan { return relation.name }
   var columns = List<Text>.filled(relation.arity, "_")
-  for position, column in shape.columns { columns[column] = "r{lookup.key[position]}" }
+  for place, register in lookup.key { columns[shape.order[place]] = "r{register}" }
   "{relation.name}({columns.join(", ")})"
 }

@@ -12,6 +12,9 @@ pub data Goal { relation: Size, operands: List<Operand> }
 
 pub data Clause {
   name: Text,
+  // The rule's position in the list that was compiled, and the origin of the facts that it derives.
+  rule: Size,
+  origin: u32,
   head: Goal,
   present: List<Goal>,
   absent: List<Goal>,
@@ -28,7 +31,7 @@ pub data Rulebook {
 
 pub fn Rulebook.new(rules: [Rule], schema: Schema) -> Rulebook {
   var book = Rulebook { clauses: List.filled(schema.relations.size, List<Clause>()) }
-  for rule in rules {
+  for number, rule in rules {
     var numbering = Numbering {}
     head = numbering.goal(rule.head, schema, edit book.constants, is_present: false)
     head_count = numbering.count
@@ -39,6 +42,8 @@ pub fn Rulebook.new(rules: [Rule], schema: Schema) -> Rulebook {
     witnesses: List<Variable> = List.filled_by(numbering.count - head_count, at => head_count + at)
     book.clauses[head.relation].push(Clause {
       name: rule.name,
+      rule: number,
+      origin: u32(book.clauses[head.relation].size + 1),
       head,
       present,
       absent,
@@ -68,6 +73,18 @@ pub fn Goal.mentions(self, variable: Variable) -> Bool { @operands.has(:variable
 
 pub fn Goal.variables(self) -> List<Variable> {
   @operands.filter_map(operand => if operand is :variable(it) { it } else { none })
+}
+
+// Returns the columns that have a constant or a known variable.
+pub fn Goal.known_columns(self, is_known: fn(Variable) -> Bool) -> List<Size> {
+  var columns = List<Size>()
+  for column, operand in @operands {
+    if operand is :constant(_) or (operand is :variable(it) and is_known(it)) {
+      columns.push(column)
+    }
+  }
+
+  columns
 }
 
 type Numbering { named: Map<Text, Variable> = Map(), count: Size = 0 }

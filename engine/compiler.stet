@@ -1,209 +1,206 @@
 // Turns one rule into a routine of nested loops.
 
-import ./bytecode { Address, IndexShape, Lookup, Loop, Op, Register, Routine, Window, halt_address }
-import ./rules { Atom, Rule, Term }
-import ./schema { Schema }
-import ./validation { is_bound }
+import ./bytecode {
+  Access, Address, Lookup, Loop, Move, Op, Output, Register, Routine, Search, Shape, Test, Window,
+  halt_address,
+}
+import ./catalog { order_from }
+import ./clause { Clause, Goal, Operand, Variable }
+import ./nest { Level, levels_of }
 
-// What all of a program's routines share. The constants are in the first registers, in order.
+// What the routines of one stratum share.
 pub type Compiler {
-  pub readonly schema: Schema,
-  pub readonly constants: Set<Text>,
-  pub readonly shapes: Set<IndexShape> = Set(),
+  members: [Size],
+  // The order that each relation's columns are stored in.
+  orders: [List<Size>],
+  pub readonly shapes: Set<Shape> = Set(),
 }
 
 // A routine that's partly written.
 type Draft {
   code: List<Op> = [:halt],
-  split: Loop? = none,
-  indexes: List<Size> = [],
-  register_count: Size,
+  shapes: List<Size> = [],
+  register_count: Size = 0,
   // Where each variable's value is, once a loop has loaded it.
-  variables: Map<Text, Register> = Map(),
-  // The positions of the conditions that have no code yet.
-  present_left: List<Size>,
-  absent_left: List<Size>,
-  // Where to go when a condition fails: to the innermost loop whose next row could make it pass.
-  on_failure: Address = halt_address,
-  // Where to go after a fact is found: to the innermost loop whose next row could give another.
-  on_success: Address = halt_address,
+  variables: List<Register?>,
+  // The searches that have begun and not ended, each with the depth where it does.
+  searches: List<(Search, Size)> = [],
+  // Where to go for more lanes: to the innermost loop.
+  on_empty: Address = halt_address,
 }
 
-pub fn Compiler.new(rules: [Rule], take schema: Schema) -> Compiler {
-  var constants = Set<Text>()
-  for rule in rules {
-    for atom in [rule.head] + rule.present + rule.absent {
-      for term in atom.terms {
-        if term is :value(value) { constants.add(value) }
-      }
-    }
-  }
-
-  Compiler { schema, constants }
+pub fn Compiler.new(members: [Size], orders: [List<Size>]) -> Compiler {
+  Compiler { members, orders }
 }
 
-// Compiles a valid rule, with a window for each `when` condition. If one is `latest`, that's the
-// outer loop, so the work is in proportion to what the last round found.
-pub fn Compiler.compile(edit self, rule: Rule, number: Size, windows: [Window]) -> Routine {
-  require windows.size == rule.present.size, windows.count(window => window == :latest) <= 1
-  require rule.head.terms.all(term => is_bound(rule, term))
-  require rule.absent.all(atom => atom.terms.all(term => term is :anything or is_bound(rule, term)))
+// Compiles a valid rule, with a window for each `when` condition, and with its loops in `order`. If
+// one is `latest`, that's the outer loop, so the work is in proportion to what the last round
+// found.
+pub fn Compiler.compile(edit self, clause: Clause, windows: [Window], order: [Size]) -> Routine {
+  require windows.size == clause.present.size, order.size == windows.size
+  require order.all(position => windows[position] != :latest or position == order[0])
 
-  var draft = Draft {
-    register_count: @constants.size,
-    present_left: List.filled_by(rule.present.size, position => position),
-    absent_left: List.filled_by(rule.absent.size, position => position),
+  var draft = Draft { variables: List.filled(clause.variable_count, none) }
+  for goal in clause.absent {
+    if goal.variables().is_empty() { @add_absence(edit draft, goal) }
   }
 
-  var row_registers = List<Register>.filled(rule.present.size, 0)
-  @add_ready_absences(edit draft, rule)
-  while draft.next_condition(rule, windows) is some(position) {
-    row_registers[position] = @add_loop(edit draft, rule, position, windows[position])
+  for depth, level in levels_of(clause, order) {
+    @add_loop(edit draft, clause.present[level.condition], level, depth, windows[level.condition])
+    for position in level.absences { @add_absence(edit draft, clause.absent[position]) }
+    draft.end_search(depth)
   }
 
-  head_registers =
-    rule.head.terms.map(term => @register(draft, term) else panic("the head is bound"))
-  draft.code.push(:emit(head_registers + row_registers, draft.on_success))
+  head = clause.head
+  output = Output {
+    member: @members.find(head.relation) else panic("a rule's head is in its stratum"),
+    values: @orders[head.relation].map(column => draft.register_for(head.operands[column])),
+    origin: clause.origin,
+    witnesses: clause.witnesses.map(variable => draft.register_for(:variable(variable))),
+  }
 
+  draft.code.push(:emit(output, draft.on_empty))
   Routine {
-    rule: number,
-    head: @schema.number(rule.head.relation),
-    driver: windows.find(:latest).map(position => @schema.number(rule.present[position].relation)),
-    split: draft.split,
+    rule: clause.rule,
     code: draft.code,
-    indexes: draft.indexes,
+    shapes: draft.shapes,
     register_count: draft.register_count,
-    condition_count: rule.present.size,
+    loop_count: order.size,
   }
 }
 
-// Chooses the next loop. After the latest facts it prefers a mere test, then a join, and then an
-// atom with constants, and it leaves a cross product for last. Ties keep the rule's own order.
-fn Draft.next_condition(self, rule: Rule, windows: [Window]) -> Size? {
-  try @present_left.min_by(position => {
-    atom = rule.present[position]
-    is_join = variables_of(atom).any(name => @variables.has(name))
-    has_constant = atom.terms.any(term => term is :value(_))
-    (windows[position] != :latest, not @unloaded(atom).is_empty(), not is_join, not has_constant)
-  })
-}
-
-// Writes the loop for one condition, and the tests that its row makes possible. Returns the
-// register that gets the row's number.
+// Writes the loop for one condition, and the tests of the columns that weren't in its key.
 fn Compiler.add_loop(
   edit self,
   edit draft: Draft,
-  rule: Rule,
-  position: Size,
+  goal: Goal,
+  level: Level,
+  depth: Size,
   window: Window,
-) -> Register {
-  atom = rule.present[position]
-  loaded = draft.unloaded(atom)
-  is_outermost = draft.present_left.size == rule.present.size
-  draft.present_left.retain(other => other != position)
-
-  into = draft.register_count
-  draft.register_count += atom.terms.size + 1
-  over = Loop {
-    cursor: position,
-    relation: @schema.number(atom.relation),
-    window,
-    into,
-    on_end: draft.on_failure,
-  }
-
+) {
   // The outer loop runs only once, and one pass over its rows costs less than sorting them.
-  key_columns = if is_outermost { List<Size>() } else { @known_columns(draft, atom) }
-  if key_columns.is_empty() {
-    draft.code.extend([:scan(over), :next_row(over)])
+  lookup = if depth == 0 {
+    @scan(edit draft, goal, window)
   } else {
-    lookup = @lookup(edit draft, atom, key_columns)
-    draft.code.extend([:seek(over, lookup), :next_entry(over, lookup)])
+    @lookup(edit draft, goal, window)
   }
 
-  next = draft.code.size - 1
-  for column, term in atom.terms {
-    if key_columns.has(column) { continue }
-    if @register(draft, term) is some(known) {
-      draft.code.push(:check_equal(into + column, known, next))
-    } else if term is :variable(name) {
-      draft.variables[name] = into + column
+  order = copy @shapes.key_at(lookup.shape).order
+  has_tests = level.absences.size > 0 or lookup.key.size + level.loaded.size < order.size
+  takes_one =
+    level.needed_until == depth and (level.loaded.is_empty() and depth > 0 or not has_tests)
+  if not takes_one and level.needed_until is some(end) { draft.begin_search(depth, end) }
+
+  searches = draft.searches.map(((search, _)) => search)
+  kept = draft.keep_registers()
+  var loaded = List<Move>(), tested = List<(Register, Operand)>()
+  for place in lookup.key.size..order.size {
+    into = draft.new_register()
+    loaded.push(Move { into, from: place })
+    match goal.operands[order[place]] {
+      :variable(it) if draft.variables[it] is none => draft.variables[it] = into
+      operand => tested.push((into, operand))
     }
   }
 
-  draft.on_failure = next
-  @add_ready_absences(edit draft, rule)
-
-  // If nothing further uses this row's values, one row that passes is as good as all of them.
-  if loaded.any(name => mentions(rule.head, name)) {
-    draft.on_success = next
-  } else if not loaded.any(name => draft.still_needs(rule, name)) {
-    draft.on_failure = over.on_end
-  }
-
-  // An outer loop that stops at its first row isn't split, as every part would do the same work.
-  if is_outermost and draft.on_failure == next {
-    draft.code[next - 1] = :scan_part(over)
-    draft.split = over
-  }
-
-  into + atom.terms.size
-}
-
-// Writes the test for each `unless` condition whose variables have all been loaded.
-fn Compiler.add_ready_absences(edit self, edit draft: Draft, rule: Rule) {
-  ready = draft.absent_left.filter(position => draft.unloaded(rule.absent[position]).is_empty())
-  draft.absent_left.retain(position => not ready.has(position))
-  for position in ready {
-    atom = rule.absent[position]
-    columns = @known_columns(draft, atom)
-    op: Op = if columns.is_empty() {
-      :check_empty(@schema.number(atom.relation), draft.on_failure)
-    } else {
-      :check_absent(@lookup(edit draft, atom, columns), draft.on_failure)
-    }
-
-    draft.code.push(op)
+  over = Loop { cursor: depth, lookup, takes_one, searches, kept, loaded, on_end: draft.on_empty }
+  draft.code.extend([:open(over), :next(over)])
+  draft.on_empty = draft.code.size - 1
+  while tested.pop() is some((register, operand)) {
+    test = Test.equal(register, draft.register_for(operand))
+    draft.add_check(test, tested.map(((untested, _)) => untested))
   }
 }
 
-fn Compiler.lookup(edit self, edit draft: Draft, atom: Atom, columns: [Size]) -> Lookup {
-  shape = IndexShape { relation: @schema.number(atom.relation), columns }
+fn Compiler.add_absence(edit self, edit draft: Draft, goal: Goal) {
+  test = Test.absent(@lookup(edit draft, goal, :all))
+  draft.add_check(test, [])
+}
+
+fn Compiler.scan(edit self, edit draft: Draft, goal: Goal, window: Window) -> Lookup {
+  shape = @shape(goal.relation, @orders[goal.relation], :scan)
+  draft.shapes.insert(0, shape)
+  Lookup { shape, window, key: [] }
+}
+
+// Looks a goal up by all of its columns that have values so far.
+fn Compiler.lookup(edit self, edit draft: Draft, goal: Goal, window: Window) -> Lookup {
+  known = goal.known_columns(variable => draft.variables[variable] is not none)
+  stored = @orders[goal.relation]
+  order = if catalog.begins_with(stored, known) {
+    copy stored
+  } else {
+    order_from(known, stored.size)
+  }
+
+  shape = @shape(goal.relation, order, if known.is_empty() { :whole } else { :keyed })
+  draft.shapes.push_unique(shape)
+  Lookup {
+    shape,
+    window,
+    key: order[..known.size].map(column => draft.register_for(goal.operands[column])),
+  }
+}
+
+fn Compiler.shape(edit self, relation: Size, order: [Size], access: Access) -> Size {
+  shape = Shape { relation, member: @members.find(relation).map(at => Size(at)), order, access }
   @shapes.add(shape)
-  index = @shapes.position(shape) else panic("the shape was just added")
-  draft.indexes.push_unique(index)
-  Lookup { index, key: atom.terms.filter_map(term => @register(draft, term)) }
+  @shapes.position(shape) else panic("the shape was just added")
 }
 
-fn Compiler.known_columns(self, draft: Draft, atom: Atom) -> List<Size> {
-  var columns = List<Size>()
-  for column, term in atom.terms {
-    if @register(draft, term) is not none { columns.push(column) }
-  }
-
-  columns
+// A search that would end with the one around it adds nothing.
+fn Draft.begin_search(edit self, depth: Size, end: Size) {
+  if @searches.last()?.1 == end { return }
+  search = Search { number: depth, register: @new_register() }
+  @code.push(:begin_search(search))
+  @searches.push((search, end))
 }
 
-// Returns the register that has a term's value, if one does so far.
-fn Compiler.register(self, draft: Draft, term: Term) -> Register? {
-  match term {
-    :variable(name) => try draft.variables.get(name)
-    :value(value) => try @constants.position(value)
-    :anything => none
+fn Draft.end_search(edit self, depth: Size) {
+  if @searches.last()?.1 == depth and @searches.pop() is some((search, _)) {
+    @add_check(:first(search), [])
   }
 }
 
-fn Draft.unloaded(self, atom: Atom) -> List<Text> {
-  variables_of(atom).filter(name => not @variables.has(name))
+// A test drops lanes from the variables and the searches, and from any other registers given.
+fn Draft.add_check(edit self, take test: Test, others: [Register]) {
+  live =
+    @variables.filter_map(register => register) + @searches.map(((search, _)) => search.register)
+  @code.push(:check(test, live + others, @on_empty))
 }
 
-fn Draft.still_needs(self, rule: Rule, name: Str) -> Bool {
-  @present_left.any(position => mentions(rule.present[position], name))
-    or @absent_left.any(position => mentions(rule.absent[position], name))
+// Gives the variables and the searches new registers, since a new loop has lanes of its own.
+fn Draft.keep_registers(edit self) -> List<Move> {
+  var kept = List<Move>()
+  for edit register in @variables {
+    from = register else continue
+    register = @register_count + kept.size
+    kept.push(Move { into: @register_count + kept.size, from })
+  }
+
+  for edit entry in @searches {
+    kept.push(Move { into: @register_count + kept.size, from: entry.0.register })
+    entry.0.register = @register_count + kept.size - 1
+  }
+
+  @register_count += kept.size
+  kept
 }
 
-fn mentions(atom: Atom, name: Str) -> Bool { atom.terms.has(:variable(name)) }
+// A constant's register is only good until the next test or loop.
+fn Draft.register_for(edit self, operand: Operand) -> Register {
+  match operand {
+    :variable(it) => @variables[it] else panic("a valid rule gives each variable a value")
+    :constant(number) => {
+      register = @new_register()
+      @code.push(:constant(register, number))
+      register
+    }
+    :anything => panic("a valid rule's head has no blank")
+  }
+}
 
-fn variables_of(atom: Atom) -> List<Text> {
-  atom.terms.filter_map(term => if term is :variable(name) { name } else { none })
+fn Draft.new_register(edit self) -> Register {
+  @register_count += 1
+  @register_count - 1
 }

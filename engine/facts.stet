@@ -6,11 +6,9 @@ import ./rows { Rows }
 import ./rules { Relation }
 import ./schema { Schema }
 import ./sharing { each_item }
+import ./sorted_table { chunk_size }
 import ./symbols { Symbols }
 import ./validation { check_arity }
-
-// About how many rows a core is given at once, when a run begins.
-const chunk_size = 1 << 15
 
 pub type Facts {
   internal schema: Schema = Schema(),
@@ -39,9 +37,11 @@ internal fn Facts.numbered(take self, more: [Text]) -> (Symbols, List<List<Rows>
   for text in more { _ = @interner.enqueue(text) }
   @settle()
   (symbols, symbol_of) = Symbols.of(take @interner)
+  arities = @given.map(given => given.arity)
   var relations = List<List<Rows>>()
   for given in take @given { relations.push(take given.chunks) }
-  for edit chunks in relations {
+  for number, edit chunks in relations {
+    if arities[number] == 0 { continue }
     each_item(edit chunks, chunks.sum(chunk => chunk.size), (_, edit chunk) => {
       for edit column in chunk.columns {
         for edit value in column { value = symbol_of[value] }
@@ -61,10 +61,12 @@ fn Facts.settle(edit self) fails Problem {
 }
 
 fn Given.redeem_tickets(edit self, interner: Interner) {
-  if (@chunks.last()?.size else chunk_size) >= chunk_size { @chunks.push(Rows(@arity)) }
+  // A table's rows need a column, so a relation that has none gets one of zeros.
+  if (@chunks.last()?.size else chunk_size) >= chunk_size { @chunks.push(Rows(max(@arity, 1))) }
   edit chunk = @chunks[@chunks.size - 1]
   for number, edit column in chunk.columns {
     column.grow_by(@queued, 0)
+    if @arity == 0 { continue }
     for row, edit id in column[chunk.size..] {
       id = interner.id_of(@tickets[row * @arity + number])
     }

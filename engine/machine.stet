@@ -1,134 +1,225 @@
 // The register machine.
-//
-// It only reads the database. It pauses when it has a batch of facts, so that its caller can insert
-// them, and then carries on. So a rule that finds the same facts many times needs no more memory.
 
-import ./batch { Batch }
-import ./bytecode { Address, Lookup, Register, Routine, halt_address, start_address }
-import ./database { Database }
-import ./index { Index, Span }
+import ./bytecode { Loop, Output, Register, Routine, Search, Test, start_address }
+import ./cursor { Cursor, Picked, spare_lanes }
+import ./growing_table { Candidates }
+import ./problem { Problem }
+import ./rows { Span, gather }
+import ./sorted_index { SortedIndex }
+import ./workspace { Inputs, Workspace }
 
 pub type Machine {
-  registers: List<u32>,
-  cursors: List<Cursor> = [],
-  address: Address = halt_address,
-  // The rows of the outer loop that this machine was dealt.
-  part: Span = Span { start: 0, end: 0 },
+  // The most lanes that a loop fills at once, and how many the registers have now.
+  lane_limit: Size where it > 0,
+  count: Size = 0,
+  // A register may be longer than its lanes, and is only made longer when it has to be.
+  registers: List<List<u32>> = [],
+  spare: List<u32> = [],
+  // The rows that the outer loop has left.
+  scanned: Span = Span { start: 0, end: 0 },
+  loops: List<LoopState> = [],
+  picked: Picked = Picked {},
+  probe: Cursor = Cursor(),
 }
 
-// A loop's place. A seek also has the next run to search, and the row where its window ends.
-type Cursor { at: Int = 0, end: Int = 0, next_run: Int = 0, row_limit: Int = 0 }
-
-pub fn Machine.new(constants: [u32]) -> Machine { Machine { registers: constants } }
-
-pub fn Machine.start(edit self, routine: Routine, part: Span) {
-  @registers.grow_to(routine.register_count, 0)
-  @cursors.grow_to(routine.condition_count, Cursor {})
-  @address = start_address
-  @part = part
-
-  // The spare room keeps another machine's registers and cursors off these cache lines.
-  @registers.reserve(64)
-  @cursors.reserve(8)
+// `is_over` is for the search that begins with the loop, if any, and has an item for each lane.
+type LoopState {
+  lane_count: Size = 0,
+  run: Int = 0,
+  cursor: Cursor = Cursor(),
+  is_over: List<Bool> = [],
 }
 
-pub fn Machine.has_halted(self) -> Bool { @address == halt_address }
+pub fn Machine.new(lane_limit: Size) -> Machine {
+  require lane_limit > 0
 
-// Runs the routine that was started, until it halts or has put `batch_size` facts in the batch. Its
-// indexes must have been prepared.
-pub fn Machine.resume(
+  room = List.filled(lane_limit + spare_lanes, u32(0))
+  Machine { lane_limit, picked: Picked { lanes: room, rows: room } }
+}
+
+// Adds what a routine finds to the workspace, and returns the number of matches. Its outer loop
+// reads the rows `outer`, and its indexes must have been prepared.
+pub fn Machine.run(
   edit self,
   routine: Routine,
-  database: Database,
-  edit batch: Batch,
-  batch_size: Size,
-) {
-  arity = database.tables[routine.head].arity
-  batch.reset(arity + routine.condition_count)
-  edit registers = @registers[..]
-  edit cursors = @cursors[..]
-  code = routine.code[..]
-  var address = @address
+  outer: Span,
+  inputs: Inputs,
+  edit workspace: Workspace,
+) -> Int fails Problem {
+  @registers.grow_to(routine.register_count, [])
+  @loops.grow_to(routine.loop_count, LoopState {})
+  (@count, @scanned) = (1, outer)
+  var address = start_address, matches = 0
   loop {
-    op = code[address]
+    op = routine.code[address]
     address += 1
     match op {
-      :halt => {
-        @address = halt_address
-        return
-      }
-      :scan(over) => {
-        rows = database.rows(over.relation, over.window)
-        cursors[over.cursor] = Cursor { at: rows.start, end: rows.end }
-      }
-      :scan_part(over) => cursors[over.cursor] = Cursor { at: @part.start, end: @part.end }
-      :next_row(over) => {
-        edit cursor = cursors[over.cursor]
-        if cursor.at < cursor.end {
-          row = database.tables[over.relation].row(cursor.at)
-          load(edit registers, over.into, row)
-          registers[over.into + row.size] = u32(cursor.at)
-          cursor.at += 1
+      :halt => return matches
+      :constant(register, number) => @lanes_of(register).fill(inputs.constants[number])
+      :open(over) => @open(over)
+      :next(over) => {
+        if over.cursor == 0 {
+          @scan(over, inputs, workspace)
         } else {
-          address = over.on_end
+          @advance(over, inputs, workspace)
         }
+
+        if @count == 0 { address = over.on_end }
       }
-      :seek(over, _) => cursors[over.cursor] = Cursor {
-        row_limit: database.rows(over.relation, over.window).end,
+      :begin_search(search) => @begin_search(search)
+      :check(test, live, otherwise) => {
+        @keep(@passing(test, inputs, workspace), live)
+        if @count == 0 { address = otherwise }
       }
-      :next_entry(over, lookup) => {
-        index = database.indexes[lookup.index]
-        if cursors[over.cursor].advance(index, lookup, registers) is some(at) {
-          load(edit registers, over.into, index.entry(at))
-        } else {
-          address = over.on_end
-        }
-      }
-      :check_equal(left, right, otherwise) => if registers[left] != registers[right] {
-        address = otherwise
-      }
-      :check_absent(lookup, otherwise) => {
-        if has_key(database.indexes[lookup.index], lookup, registers) { address = otherwise }
-      }
-      :check_empty(relation, otherwise) => if database.tables[relation].size > 0 {
-        address = otherwise
-      }
-      :emit(operands, then) => {
-        batch.add(arity, at => registers[operands[at]])
+      :emit(output, then) => {
+        workspace.tables[output.member].insert(Candidates {
+          lists: @registers,
+          count: @count,
+          values: output.values,
+          origin: output.origin,
+          witnesses: output.witnesses,
+        })
+
+        matches += @count
         address = then
-        if batch.size == batch_size {
-          @address = address
-          return
-        }
       }
     }
   }
 }
 
-// Returns the place of the next entry that has the key and is in the cursor's window.
-inline fn Cursor.advance(edit self, index: Index, lookup: Lookup, registers: [u32]) -> Int? {
-  while @at == @end {
-    if @next_run == index.run_count() { return none }
-    span = index.matches(@next_run, position => registers[lookup.key[position]])
-    (@at, @end) = (span.start, span.end)
-    @next_run += 1
-  }
-
-  // A key's rows come in order, so the first that's past the window ends the loop.
-  if index.row_at(@at) >= @row_limit { return none }
-  @at += 1
-  @at - 1
+inline fn Machine.open(edit self, over: Loop) {
+  edit state = @loops[over.cursor]
+  (state.lane_count, state.run) = (@count, -1)
+  state.cursor.close()
 }
 
-inline fn has_key(index: Index, lookup: Lookup, registers: [u32]) -> Bool {
-  for run in 0..index.run_count() {
-    span = index.matches(run, position => registers[lookup.key[position]])
-    if span.start < span.end { return true }
-  }
+// The outer loop starts from one lane, so all that it keeps is the number of that lane.
+fn Machine.scan(edit self, over: Loop, inputs: Inputs, workspace: Workspace) {
+  start = @scanned.start
+  @count = min(@scanned.size(), if over.takes_one { 1 } else { @lane_limit })
+  if over.searches.any(search => @loops[search.number].is_over[0]) { @count = 0 }
+  if @count == 0 { return }
+  @scanned.start = if over.takes_one { @scanned.end } else { start + @count }
 
-  false
+  for move in over.kept { @lanes_of(move.into).fill(0) }
+  count = @count
+  for move in over.loaded {
+    edit lanes = @lanes_of(move.into)
+    if inputs.shapes[over.lookup.shape].member is some(member) {
+      lanes.copy_from(workspace.tables[member].rows.columns[move.from][start..start + count])
+    } else {
+      inputs.table(over.lookup.shape).read(move.from, start, edit lanes)
+    }
+  }
 }
 
-inline fn load(edit registers: [u32], into: Register, values: [u32]) {
-  for offset, value in values { registers[into + offset] = value }
+// Fills an inner loop's registers with its next rows, from the first run that has any left.
+fn Machine.advance(edit self, over: Loop, inputs: Inputs, workspace: Workspace) {
+  @count = if @loops[over.cursor].run < 0 { 0 } else { @pick(over) }
+  while @count == 0 {
+    edit state = @loops[over.cursor]
+    index = workspace.run_of(inputs, over.lookup, state.run + 1) else return
+    state.run += 1
+    seek(index, over.lookup.key, @registers, state.lane_count, edit state.cursor)
+    @count = @pick(over)
+  }
+
+  index = workspace.run_of(inputs, over.lookup, @loops[over.cursor].run) else panic("it has rows")
+  for move in over.kept { @copy_picked(move.from, move.into) }
+  for move in over.loaded {
+    edit register = @registers[move.into]
+    register.grow_to(@count, 0)
+    gather(index.columns[move.from], @picked.rows[..@count], edit register[..@count])
+  }
+}
+
+inline fn Machine.pick(edit self, over: Loop) -> Size {
+  if over.takes_one { return @loops[over.cursor].cursor.pick_firsts(edit @picked) }
+  if over.searches.is_empty() {
+    return @loops[over.cursor].cursor.pick_all(@lane_limit, edit @picked)
+  }
+
+  var cursor = replace(edit @loops[over.cursor].cursor, Cursor())
+  count = cursor.pick_some(
+    @lane_limit,
+    lane => over.searches.any(
+      search => @loops[search.number].is_over[@registers[search.register][lane]]
+    ),
+    edit @picked,
+  )
+
+  @loops[over.cursor].cursor = cursor
+  count
+}
+
+fn Machine.begin_search(edit self, search: Search) {
+  for lane, edit number in @lanes_of(search.register) { number = u32(lane) }
+  edit is_over = @loops[search.number].is_over
+  is_over.clear()
+  is_over.grow_to(@count, false)
+}
+
+// Picks the lanes that pass a test, and returns how many there are.
+fn Machine.passing(edit self, test: Test, inputs: Inputs, workspace: Workspace) -> Size {
+  match test {
+    :equal(left, right) => {
+      (lefts, rights) = (@registers[left][..@count], @registers[right][..@count])
+      select(@count, lane => lefts[lane] == rights[lane], edit @picked.lanes)
+    }
+    :absent(lookup) => {
+      index = workspace.run_of(inputs, lookup, 0) else panic("what's negated is complete")
+      seek(index, lookup.key, @registers, @count, edit @probe)
+      (starts, ends) = (@probe.starts[..@count], @probe.ends[..@count])
+      select(@count, lane => starts[lane] == ends[lane], edit @picked.lanes)
+    }
+    :first(search) => {
+      began = @registers[search.register][..@count]
+      edit is_over = @loops[search.number].is_over[..]
+      select(@count, lane => not replace(edit is_over[began[lane]], true), edit @picked.lanes)
+    }
+  }
+}
+
+// Leaves some registers with just the first `count` lanes that were picked.
+inline fn Machine.keep(edit self, count: Size, live: [Register]) {
+  if count == replace(edit @count, count) { return }
+  for register in live { @copy_picked(register, register) }
+}
+
+inline fn Machine.copy_picked(edit self, from: Register, into: Register) {
+  @spare.grow_to(@count, 0)
+  gather(@registers[from], @picked.lanes[..@count], edit @spare[..@count])
+  swap(edit @spare, edit @registers[into])
+}
+
+// Returns a register's lanes, to be filled.
+inline fn Machine.lanes_of(edit self, register: Register) -> edit [u32] {
+  @registers[register].grow_to(@count, 0)
+  @registers[register][..@count]
+}
+
+inline fn seek(
+  index: SortedIndex,
+  key: [Register],
+  registers: [List<u32>],
+  count: Size,
+  edit cursor: Cursor,
+) {
+  cursor.reset(count)
+  index.seek(
+    key.size,
+    place => registers[key[place]][..count],
+    edit cursor.starts,
+    edit cursor.ends,
+  )
+}
+
+inline fn select(count: Size, passes: fn(Int) -> Bool, edit lanes: [u32]) -> Size {
+  var kept = 0
+  for lane in 0..count {
+    lanes[kept] = u32(lane)
+    kept += Int(passes(lane))
+  }
+
+  kept
 }

@@ -7,23 +7,24 @@ test "strata are listed in the order that they run, whatever order the rules cam
     rule("near home"),
   ])
   expect program.listing() == """
-    r0 = "home"
+    k0 = "home"
     stratum 0, once: near("home")
       0 halt
-      1 emit r0 then 0
+      1 set r0 to k0
+      2 emit r0 then 0
     stratum 0, each round: near(Y) if near(X), edge(X, Y)
       0 halt
-      1 scan c0 part of latest near
-      2 next c0 into r1..r2 else 0
-      3 seek c1 all edge(r1, _)
-      4 next c1 into r3..r5 else 2
-      5 emit r4 r2 r5 then 4
+      1 scan c0 latest near
+      2 next c0 r0=[0] else 0
+      3 seek c1 all edge(r0, _)
+      4 next c1 r1=r0 r2=[1] else 2
+      5 emit r2 by r1 then 4
     stratum 1, once: far(X) if node(X), not near(X)
       0 halt
-      1 scan c0 part of all node
-      2 next c0 into r1..r2 else 0
-      3 absent near(r1) else 2
-      4 emit r1 r2 then 2
+      1 scan c0 all node
+      2 next c0 r0=[0] else 0
+      3 absent near(r0) else 2
+      4 emit r0 then 2
     """
 }
 
@@ -31,12 +32,12 @@ test "a rule gets a routine for each of its recursive conditions" {
   program = Program([rule("path X Z if path X Y, open Y, path Y Z")])
   loops = program.listing().lines().filter(line => line.contains("scan") or line.contains("seek"))
   expect loops.map(line => line.trim()) == [
-    "1 scan c0 part of latest path",
-    "3 seek c1 all open(r1)",
-    "5 seek c2 all path(r1, _)",
-    "1 scan c2 part of latest path",
-    "3 seek c1 all open(r0)",
-    "5 seek c0 earlier path(_, r0)",
+    "1 scan c0 latest path",
+    "3 seek c1 one of all open(r1)",
+    "5 seek c2 all path(r3, _)",
+    "1 scan c0 latest path",
+    "3 seek c1 one of all open(r0)",
+    "5 seek c2 earlier path(_, r3)",
   ]
 }
 

@@ -1,6 +1,7 @@
 // Sorted rows, unpacked for a rule's inner loops, which look up many keys at once.
 
 import ./directory { Buckets }
+import ./rows { Span }
 import ./sharing { each_chunk }
 import ./sorted_table { SortedTable }
 
@@ -86,9 +87,7 @@ fn starts_of(table: SortedTable, buckets: Buckets) -> List<u32> {
   each_chunk(edit starts, (first, edit chunk) => {
     start = table.count_below(buckets.lowest + (first << buckets.shift))
     end = table.count_below(buckets.lowest + ((first + chunk.size) << buckets.shift))
-    var values = List.filled(end - start, u32(0))
-    table.read(0, start, edit values)
-    buckets.find_starts(values, start, first, edit chunk)
+    buckets.find_starts(table.column(0, Span { start, end }), start, first, edit chunk)
   })
 
   starts

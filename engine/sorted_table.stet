@@ -41,12 +41,24 @@ pub fn SortedTable.new(
 
 // Sorts rows whose columns are already in `order`. Of those that repeat, it keeps the first.
 pub fn SortedTable.of(order: [Size], take chunks: List<Rows>) -> SortedTable fails Problem {
+  SortedTable(order, sorted_blocks(order.size, chunks))
+}
+
+// The same, for rows that will be just a part of a table. It may leave them in another order.
+pub fn blocks_of(edit rows: Rows, arity: Size) -> List<Block> fails Problem {
+  if rows.size == 0 { return [] }
+  if rows.size <= chunk_size { return [sorted_block(arity, edit rows)] }
+  columns: List<Size> = List.filled_by(rows.columns.size, column => column)
+  chunks = chunks_of(rows, Span { start: 0, end: rows.size }, columns)
+  rows = Rows(columns.size)
+  sorted_blocks(arity, chunks)
+}
+
+fn sorted_blocks(arity: Size, take chunks: List<Rows>) -> List<Block> fails Problem {
   chunks.retain(chunk => chunk.size > 0)
   size = chunks.sum(chunk => chunk.size)
-  if size == 0 { return SortedTable(order, []) }
-  if chunks.size == 1 and size <= block_size {
-    return SortedTable(order, [sorted_block(order, take chunks.remove(0))])
-  }
+  if size == 0 { return [] }
+  if chunks.size == 1 and size <= block_size { return [sorted_block(arity, edit chunks[0])] }
 
   var lowest = u32.max_value(), highest = u32(0)
   for (low, high) in map_numbers(chunks.size, size, at => ends_of(chunks[at].columns[0])) {
@@ -59,11 +71,11 @@ pub fn SortedTable.of(order: [Size], take chunks: List<Rows>) -> SortedTable fai
   each_item(edit dealt, size, (_, edit chunk) => chunk.deal(piles))
 
   var blocks = List<Block>()
-  for block in take map_numbers(piles.count, size, pile => block_of(order, dealt, pile)) {
+  for block in take map_numbers(piles.count, size, pile => block_of(arity, dealt, pile)) {
     if take block is some(it) { blocks.push(it) }
   }
 
-  SortedTable(order, blocks)
+  blocks
 }
 
 // Copies some columns of a range of rows, in pieces for `SortedTable.of`.
@@ -111,19 +123,20 @@ pub fn SortedTable.read(self, column: Size, start: Int, edit out: [u32]) {
   }
 }
 
+pub fn SortedTable.column(self, column: Size, rows: Span) -> List<u32> {
+  var values = List.filled(rows.size(), u32(0))
+  @read(column, rows.start, edit values)
+  values
+}
+
 // Returns the same facts, sorted by their columns in another order, and with no other columns.
 pub fn SortedTable.reordered(self, order: [Size]) -> SortedTable fails Problem {
-  SortedTable.of(order, map_numbers(@size().ceil_div(chunk_size), @size(), number => {
-    size = min(chunk_size, @size() - number * chunk_size)
-    Rows {
-      size,
-      columns: order.map(column => {
-        var values = List.filled(size, u32(0))
-        @read(@place_of(column), number * chunk_size, edit values)
-        values
-      }),
-    }
-  }))
+  chunks = map_numbers(@size().ceil_div(chunk_size), @size(), number => {
+    rows = Span { start: number * chunk_size, end: min((number + 1) * chunk_size, @size()) }
+    Rows { size: rows.size(), columns: order.map(column => @column(@place_of(column), rows)) }
+  })
+
+  SortedTable.of(order, chunks)
 }
 
 // Returns where a row has one of the relation's columns.
@@ -159,7 +172,7 @@ fn Dealt.pile(self, number: Int) -> Span {
   Span { start: @starts[number], end: @starts[number + 1] }
 }
 
-fn block_of(order: [Size], dealt: [Dealt], pile: Int) -> Block? fails Problem {
+fn block_of(arity: Size, dealt: [Dealt], pile: Int) -> Block? fails Problem {
   size = dealt.sum(chunk => chunk.pile(pile).size())
   if size == 0 { return none }
   if size > max_rows { fail :too_large }
@@ -167,11 +180,11 @@ fn block_of(order: [Size], dealt: [Dealt], pile: Int) -> Block? fails Problem {
   var rows = Rows(dealt[0].rows.columns.size)
   for edit column in rows.columns { column.reserve_exact(size) }
   for chunk in dealt { rows.extend(chunk.rows, chunk.pile(pile)) }
-  sorted_block(order, rows)
+  sorted_block(arity, edit rows)
 }
 
-fn sorted_block(order: [Size], take rows: Rows) -> Block {
-  rows.sort(order.size)
-  rows.drop_repeats(order.size)
+fn sorted_block(arity: Size, edit rows: Rows) -> Block {
+  rows.sort(arity)
+  rows.drop_repeats(arity)
   Block(rows)
 }

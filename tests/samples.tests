@@ -3,8 +3,7 @@
 import fixpoint { Atom, Facts, Program, Relation, Rule, Solution, Term }
 import random { Rng }
 
-import ../engine/crew { Pace }
-import ../engine/evaluation { evaluate }
+import ../engine/evaluation { Pace, evaluate }
 import ./model { Known }
 
 pub const values: List<Text> = ["p", "q", "r", "s"]
@@ -50,9 +49,9 @@ pub fn Sample.facts(self) -> Facts {
 
 pub fn Sample.known(self) -> Known { Set.of(@given) }
 
-// At the usual pace, these few facts would never be split among machines or fill a batch.
+// At the usual pace, these few facts would never fill the machine's lanes.
 pub fn at_any_pace(it: Sample, edit rng: Rng) -> Solution {
-  pace = Pace { part_size: 1 + rng.below(4), batch_size: 1 + rng.below(4) }
+  pace = Pace { lane_limit: 1 + rng.below(12) }
   evaluate(Program(it.rules), it.facts(), pace)
 }
 

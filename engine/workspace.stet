@@ -1,0 +1,63 @@
+// What the machine reads and writes, besides its registers.
+
+import ./bytecode { Lookup, Shape }
+import ./catalog { Catalog }
+import ./growing_index { GrowingIndex }
+import ./growing_table { GrowingTable }
+import ./plan { Plan }
+import ./problem { Problem }
+import ./sorted_index { SortedIndex }
+import ./sorted_table { SortedTable }
+
+// The relations that a stratum reads and that are complete. Each shape has its place in the
+// catalog.
+pub data Inputs { catalog: read Catalog, shapes: [Shape], places: [Size], constants: [u32] }
+
+// The relations that a stratum derives. It has a table for each member, and an index for each
+// shape.
+pub data Workspace { tables: List<GrowingTable>, indexes: List<GrowingIndex> }
+
+pub fn Inputs.table(self, shape: Size) -> read SortedTable {
+  @catalog.tables[@shapes[shape].relation][@places[shape]]
+}
+
+pub fn Workspace.new(plan: Plan) -> Workspace {
+  tables =
+    plan.members.map(it => GrowingTable(it.order.size, it.witness_count, plan.checks_repeats))
+  indexes = plan.shapes.map(shape => {
+    member = shape.member else return GrowingIndex([], false)
+    stored = plan.members[member].order
+    places: List<Size> =
+      shape.order.map(column => stored.find(column) else panic("an order has every column"))
+    GrowingIndex(places, shape.access is :keyed)
+  })
+
+  Workspace { tables, indexes }
+}
+
+// Brings a shape's index up to the end of the last round, if it's one that grows.
+pub inline fn Workspace.prepare(edit self, number: Size, shape: Shape) fails Problem {
+  if shape.member is some(member) and shape.access is not :scan {
+    @indexes[number].catch_up(@tables[member].rows, @tables[member].latest)
+  }
+}
+
+// Returns one of the sorted runs that a lookup sees. A complete relation has just one.
+pub inline fn Workspace.run_of(
+  self,
+  inputs: Inputs,
+  lookup: Lookup,
+  number: Int,
+) -> read SortedIndex? {
+  member = inputs.shapes[lookup.shape].member else {
+    return if number == 0 {
+      inputs.catalog.indexes[inputs.places[lookup.shape]].index
+    } else {
+      none
+    }
+  }
+
+  run = try @indexes[lookup.shape].runs.get(number)
+  if lookup.window is :earlier and run.rows.end > @tables[member].latest.start { return none }
+  run.index
+}
