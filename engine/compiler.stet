@@ -35,8 +35,14 @@ pub fn Compiler.new(members: [Size], orders: [List<Size>]) -> Compiler {
 
 // Compiles a valid rule, with a window for each `when` condition, and with its loops in `order`. If
 // one is `latest`, that's the outer loop, so the work is in proportion to what the last round
-// found.
-pub fn Compiler.compile(edit self, clause: Clause, windows: [Window], order: [Size]) -> Routine {
+// found. The outer loop reads its relation as it's stored, unless it's to be `sorted_by` a column.
+pub fn Compiler.compile(
+  edit self,
+  clause: Clause,
+  windows: [Window],
+  order: [Size],
+  sorted_by: Size? = none,
+) -> Routine {
   require windows.size == clause.present.size, order.size == windows.size
   require order.all(position => windows[position] != :latest or position == order[0])
 
@@ -46,7 +52,16 @@ pub fn Compiler.compile(edit self, clause: Clause, windows: [Window], order: [Si
   }
 
   for depth, level in levels_of(clause, order) {
-    @add_loop(edit draft, clause.present[level.condition], level, depth, windows[level.condition])
+    (goal, window) = (clause.present[level.condition], windows[level.condition])
+
+    // The outer loop runs only once, and one pass over its rows costs less than indexing them.
+    lookup = if depth == 0 {
+      @scan(edit draft, goal, window, sorted_by)
+    } else {
+      @lookup(edit draft, goal, window)
+    }
+
+    draft.add_loop(goal, level, depth, lookup, @shapes.key_at(lookup.shape).order)
     for position in level.absences { @add_absence(edit draft, clause.absent[position]) }
     draft.end_search(depth)
   }
@@ -69,56 +84,25 @@ pub fn Compiler.compile(edit self, clause: Clause, windows: [Window], order: [Si
   }
 }
 
-// Writes the loop for one condition, and the tests of the columns that weren't in its key.
-fn Compiler.add_loop(
-  edit self,
-  edit draft: Draft,
-  goal: Goal,
-  level: Level,
-  depth: Size,
-  window: Window,
-) {
-  // The outer loop runs only once, and one pass over its rows costs less than sorting them.
-  lookup = if depth == 0 {
-    @scan(edit draft, goal, window)
-  } else {
-    @lookup(edit draft, goal, window)
-  }
-
-  order = copy @shapes.key_at(lookup.shape).order
-  has_tests = level.absences.size > 0 or lookup.key.size + level.loaded.size < order.size
-  takes_one =
-    level.needed_until == depth and (level.loaded.is_empty() and depth > 0 or not has_tests)
-  if not takes_one and level.needed_until is some(end) { draft.begin_search(depth, end) }
-
-  searches = draft.searches.map(((search, _)) => search)
-  kept = draft.keep_registers()
-  var loaded = List<Move>(), tested = List<(Register, Operand)>()
-  for place in lookup.key.size..order.size {
-    into = draft.new_register()
-    loaded.push(Move { into, from: place })
-    match goal.operands[order[place]] {
-      :variable(it) if draft.variables[it] is none => draft.variables[it] = into
-      operand => tested.push((into, operand))
-    }
-  }
-
-  over = Loop { cursor: depth, lookup, takes_one, searches, kept, loaded, on_end: draft.on_empty }
-  draft.code.extend([:open(over), :next(over)])
-  draft.on_empty = draft.code.size - 1
-  while tested.pop() is some((register, operand)) {
-    test = Test.equal(register, draft.register_for(operand))
-    draft.add_check(test, tested.map(((untested, _)) => untested))
-  }
-}
-
 fn Compiler.add_absence(edit self, edit draft: Draft, goal: Goal) {
   test = Test.absent(@lookup(edit draft, goal, :all))
   draft.add_check(test, [])
 }
 
-fn Compiler.scan(edit self, edit draft: Draft, goal: Goal, window: Window) -> Lookup {
-  shape = @shape(goal.relation, @orders[goal.relation], :scan)
+fn Compiler.scan(
+  edit self,
+  edit draft: Draft,
+  goal: Goal,
+  window: Window,
+  sorted_by: Size?,
+) -> Lookup {
+  order = if sorted_by is some(column) {
+    order_from([column], goal.operands.size)
+  } else {
+    copy @orders[goal.relation]
+  }
+
+  shape = @shape(goal.relation, order, :scan)
   draft.shapes.insert(0, shape)
   Lookup { shape, window, key: [] }
 }
@@ -146,6 +130,33 @@ fn Compiler.shape(edit self, relation: Size, order: [Size], access: Access) -> S
   shape = Shape { relation, member: @members.find(relation).map(at => Size(at)), order, access }
   @shapes.add(shape)
   @shapes.position(shape) else panic("the shape was just added")
+}
+
+// Writes the loop for one condition, and the tests of the columns that weren't in its key.
+fn Draft.add_loop(edit self, goal: Goal, level: Level, depth: Size, lookup: Lookup, order: [Size]) {
+  has_tests = level.absences.size > 0 or lookup.key.size + level.loaded.size < order.size
+  takes_one = level.needed_until == depth and not has_tests
+  if not takes_one and level.needed_until is some(end) { @begin_search(depth, end) }
+
+  searches = @searches.map(((search, _)) => search)
+  kept = @keep_registers()
+  var loaded = List<Move>(), tested = List<(Register, Operand)>()
+  for place in lookup.key.size..order.size {
+    into = @new_register()
+    loaded.push(Move { into, from: place })
+    match goal.operands[order[place]] {
+      :variable(it) if @variables[it] is none => @variables[it] = into
+      operand => tested.push((into, operand))
+    }
+  }
+
+  over = Loop { cursor: depth, lookup, takes_one, searches, kept, loaded, on_end: @on_empty }
+  @code.extend([:open(over), :next(over)])
+  @on_empty = @code.size - 1
+  while tested.pop() is some((register, operand)) {
+    test = Test.equal(register, @register_for(operand))
+    @add_check(test, tested.map(((untested, _)) => untested))
+  }
 }
 
 // A search that would end with the one around it adds nothing.

@@ -1,22 +1,22 @@
 // Runs a program's strata in order, each to its end.
 
+import ./block { Block }
 import ./catalog { Catalog, order_from }
 import ./facts { Facts }
 import ./plan { Plan }
 import ./problem { Problem }
 import ./program { Program }
-import ./rows { Rows }
+import ./rows { Rows, Span }
+import ./sharing { map_numbers }
+import ./slicing { all_values, share_bounds }
 import ./solution { Solution }
 import ./sorted_table { SortedTable }
-import ./worker { Job, Worker }
+import ./worker { Job, Pace }
 import ./workspace { Inputs }
 
 // What a run took. A match is one time that a rule's conditions were met, so if there are far more
 // matches than derived facts, the rules find the same facts in many ways.
 pub data Work { rounds: Int = 0, matches: Int = 0, derived: Int = 0 }
-
-// How much is done at once. It's enough that starting costs little, and stays in a core's cache.
-pub data Pace { lane_limit: Size where it > 0 = 1024 }
 
 type Evaluation { catalog: Catalog, constants: List<u32>, pace: Pace, work: Work = Work {} }
 
@@ -58,15 +58,28 @@ fn Evaluation.complete(edit self, plan: Plan) fails Problem {
     plan.shapes.map(shape => if shape.member is none { @catalog.prepare(shape) } else { 0 })
   given = plan.members.map(member => @catalog.take_in_order(member.relation, member.order))
   inputs = Inputs { catalog: @catalog, shapes: plan.shapes, places, constants: @constants }
-  job = Job { plan, inputs, given, lane_limit: @pace.lane_limit }
-  var worker = Worker(job)
-  worker.derive(job)
+  job = Job { plan, inputs, given, pace: @pace }
+  bounds = if plan.is_sliced {
+    share_bounds(job.seeds(), @pace.first_step)
+  } else {
+    [all_values.start, all_values.end].list()
+  }
 
-  var harvest = take worker.harvest
-  @work.rounds += harvest.rounds
-  @work.matches += harvest.matches
+  // A share may derive any number of facts, so each counts as plenty of work.
+  var harvests = map_numbers(
+    bounds.size - 1,
+    sharing.parallel_minimum * (bounds.size - 2),
+    share => {
+      job.derive(Span { start: bounds[share], end: bounds[share + 1] })
+    },
+  )
+
+  @work.rounds += harvests.map(harvest => harvest.rounds).max() else 0
+  @work.matches += harvests.sum(harvest => harvest.matches)
   for number, member in plan.members {
-    table = SortedTable(member.order, harvest.blocks[number].take())
+    var blocks = List<Block>()
+    for edit harvest in harvests { blocks.append(harvest.blocks[number].take()) }
+    table = SortedTable(member.order, blocks)
     @work.derived += table.size() - given[number].size()
     @catalog.set_main(member.relation, table)
   }

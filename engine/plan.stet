@@ -1,13 +1,23 @@
 // Compiles the rules of one stratum into routines.
 
 import ./bytecode { Routine, Shape, Window }
+import ./catalog { order_from }
 import ./clause { Clause, Rulebook }
 import ./compiler { Compiler }
+import ./pivots { pivot_choices, pivot_of }
+import ./routes { Route, loop_order, route_from, sorting_cost }
+
+// How much slower a rule's loops are with no pivot, since they then get one core and miss its
+// cache. A recursive stratum loses that in all of its rounds, which aren't otherwise counted.
+const unsliced_penalty = 4.0
+const unsliced_recursion_penalty = 50.0
 
 // How a group of relations is derived. The routines in `once` read none of the group, and those in
 // `each_round` are driven by the group's latest facts.
 pub data Plan {
   members: List<Member>,
+  // Whether each member's first stored column is a pivot, which each outer loop is sorted by.
+  is_sliced: Bool = false,
   once: List<Routine> = [],
   each_round: List<Routine> = [],
   shapes: List<Shape> = [],
@@ -18,60 +28,128 @@ pub data Plan {
 // One of a stratum's relations, and the order that its columns will be stored in.
 pub data Member { relation: Size, order: List<Size>, witness_count: Size }
 
-// `orders` says how each relation's columns are stored.
-pub fn Plan.new(relations: [Size], book: Rulebook, orders: [List<Size>]) -> Plan {
-  var plan = Plan {
+// A column for each member, if the stratum is sliced.
+type Pivots = List<Size>?
+
+// A rule that runs once, with a route from each of its conditions.
+data Starter { member: Size, clause: read Clause, routes: List<Route> }
+
+// `orders` says how each relation's columns are stored, and is given the members' orders.
+pub fn Plan.new(
+  relations: [Size],
+  book: Rulebook,
+  edit orders: [List<Size>],
+  fanout: fn(Size, [Size]) -> F64,
+) -> Plan {
+  var starters = List<Starter>(), recursive = List<read Clause>()
+  for member, relation in relations {
+    for clause in book.deriving(relation) {
+      if clause.present.any(goal => relations.has(goal.relation)) {
+        recursive.push(clause)
+      } else {
+        routes =
+          List.filled_by(clause.present.size, outer => route_from(clause, outer, orders, fanout))
+        starters.push(Starter { member, clause, routes })
+      }
+    }
+  }
+
+  penalty = if recursive.is_empty() { unsliced_penalty } else { unsliced_recursion_penalty }
+  var choices: List<Pivots> = pivot_choices(relations, book).map(pivots => some(pivots))
+  choices.push(none)
+  pivots = choices.min_by(choice => {
+    starters.sum(it => it.best_start(choice, penalty, orders, fanout)?.cost else 0.0)
+  }) else panic("there's always the choice of no pivots")
+
+  for member, relation in relations {
+    orders[relation] = order_from(
+      if pivots is some(it) { it[member..member + 1] } else { [] },
+      orders[relation].size,
+    )
+  }
+
+  var compiler = Compiler(relations, orders), once = List<Routine>(), each_round = List<Routine>()
+  for it in starters {
+    all = List<Window>.filled(it.clause.present.size, :all)
+    once.push(
+      if it.best_start(pivots, penalty, orders, fanout) is some(start) {
+        compiler.compile(it.clause, all, it.routes[start.outer].order, start.sorted_by)
+      } else {
+        compiler.compile(it.clause, all, [])
+      }
+    )
+  }
+
+  for clause in recursive {
+    each_round.append(round_routines(edit compiler, clause, relations, fanout))
+  }
+
+  Plan {
     members: relations.map(relation => Member {
       relation,
       order: orders[relation],
       witness_count: book.witness_count(relation),
     }),
+    is_sliced: pivots is not none,
+    once,
+    each_round,
+    shapes: compiler.shapes.keys(),
+    checks_repeats: not recursive.is_empty()
+      or starters.any(it => not it.clause.witnesses.is_empty()),
+  }
+}
+
+// A rule's outer loop, and the column that its table has to be sorted by if it isn't already.
+data Start { outer: Size, sorted_by: Size?, cost: F64 }
+
+// With pivots, the outer loop has to have the head's, so that it can read just one slice. A rule
+// with no conditions has no start.
+fn Starter.best_start(
+  self,
+  pivots: Pivots,
+  penalty: F64,
+  orders: [List<Size>],
+  fanout: fn(Size, [Size]) -> F64,
+) -> Start? {
+  var starts = List<Start>()
+  for outer, route in @routes {
+    columns = pivots else {
+      starts.push(Start { outer, sorted_by: none, cost: route.loops * penalty + route.indexes })
+      continue
+    }
+
+    goal = @clause.present[outer]
+    pivot = pivot_of(@clause, columns[@member]) else panic("a pivot is a variable")
+    column = goal.operands.find(:variable(pivot)) else continue
+    var start = Start { outer, sorted_by: none, cost: route.loops + route.indexes }
+    if goal.operands[orders[goal.relation][0]] != :variable(pivot) {
+      start.sorted_by = column
+      start.cost += fanout(goal.relation, []) * sorting_cost
+    }
+
+    starts.push(start)
   }
 
-  var compiler = Compiler(relations, orders)
-  for relation in relations {
-    for clause in book.deriving(relation) { plan.add(edit compiler, clause, relations) }
-  }
-
-  plan.shapes = compiler.shapes.keys()
-  plan
+  try starts.min_by(start => start.cost)
 }
 
 // A recursive rule gets a routine for each condition that can match a new fact.
-fn Plan.add(edit self, edit compiler: Compiler, clause: Clause, relations: [Size]) {
+fn round_routines(
+  edit compiler: Compiler,
+  clause: Clause,
+  relations: [Size],
+  fanout: fn(Size, [Size]) -> F64,
+) -> List<Routine> {
   is_recursive = clause.present.map(goal => relations.has(goal.relation))
-  if is_recursive.has(true) or not clause.witnesses.is_empty() { @checks_repeats = true }
-  if not is_recursive.has(true) {
-    all = List<Window>.filled(clause.present.size, :all)
-    @once.push(compiler.compile(clause, all, loop_order(clause, none)))
-  }
-
+  var routines = List<Routine>()
   for driver in 0..is_recursive.size {
-    if is_recursive[driver] {
-      @each_round.push(
-        compiler.compile(clause, windows(is_recursive, driver), loop_order(clause, driver))
-      )
-    }
-  }
-}
-
-// After the latest facts it prefers a mere test, then a join, and then an atom with constants, and
-// it leaves a cross product for last. Ties keep the rule's own order.
-fn loop_order(clause: Clause, driver: Size?) -> List<Size> {
-  var left: List<Size> = List.filled_by(clause.present.size, position => position)
-  var order = List<Size>(), known = Set<Size>()
-  while left.find_min_by(position => {
-    goal = clause.present[position]
-    is_test = goal.variables().all(variable => known.has(variable))
-    is_join = goal.variables().any(variable => known.has(variable))
-    has_constant = goal.operands.any(operand => operand is :constant(_))
-    (driver != position, not is_test, not is_join, not has_constant)
-  }) is some(at) {
-    known.extend(clause.present[left[at]].variables())
-    order.push(left.remove(at))
+    if not is_recursive[driver] { continue }
+    routines.push(
+      compiler.compile(clause, windows(is_recursive, driver), loop_order(clause, driver, fanout))
+    )
   }
 
-  order
+  routines
 }
 
 // Returns each condition's window, in the routine whose outer loop is the condition at `driver`.

@@ -6,6 +6,7 @@ import ./evaluation { evaluate }
 import ./facts { Facts }
 import ./plan { Plan }
 import ./problem { Problem }
+import ./routes { guessed_fanout }
 import ./rules { Rule, Term }
 import ./schema { Schema }
 import ./solution { Solution }
@@ -41,8 +42,16 @@ pub fn Program.new(rules: [Rule]) -> Program fails Problem {
   strata.retain(relations => not relations.is_empty())
 
   book = Frozen.of(Rulebook(rules, schema))
-  orders = schema.relations.map(relation => order_from([], relation.arity))
-  plans = strata.map(relations => Plan(relations, book, orders))
+  var orders = schema.relations.map(relation => order_from([], relation.arity))
+  plans = strata.map(relations => {
+    Plan(
+      relations,
+      book,
+      edit orders,
+      (relation, key) => guessed_fanout(schema.relations[relation].arity, key.size),
+    )
+  })
+
   Program { rules, book, schema, last_read_by: last_reads(plans), plans }
 }
 

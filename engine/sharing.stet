@@ -3,7 +3,7 @@
 import parallel
 
 // Fewer rows or texts than this aren't worth waking other cores for.
-const parallel_minimum = 4096
+pub const parallel_minimum = 4096
 
 // Visits each item. `work` is about how many rows or texts all the visits will handle.
 pub inline fn each_item<T: Any, E>(edit items: [T], work: Int, visit: pure fn(Int, edit T) fails E)

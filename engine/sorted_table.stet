@@ -107,6 +107,11 @@ pub fn SortedTable.count_below(self, value: Int) -> Int {
   @first_rows[number] + (@blocks.get(number)?.count_below(value) else 0)
 }
 
+// Returns the rows whose first values are in a range.
+pub fn SortedTable.rows_in(self, values: Span) -> Span {
+  Span { start: @count_below(values.start), end: @count_below(values.end) }
+}
+
 pub fn SortedTable.value(self, row: Int, column: Size) -> u32 {
   number = @block_with(row)
   @blocks[number].value(row - @first_rows[number], column)

@@ -1,4 +1,7 @@
 // Semi-naive evaluation of one stratum, in rounds, until a round finds nothing new.
+//
+// A worker takes a slice through all of its rounds before it starts the next. A slice is small, so
+// its facts are checked for repeats, sorted and packed while they're in the core's cache.
 
 import ./block { Block }
 import ./bytecode { Routine }
@@ -8,46 +11,91 @@ import ./machine { Machine }
 import ./plan { Plan }
 import ./problem { Problem }
 import ./rows { Span }
+import ./slicing { first_slice }
 import ./sorted_table { SortedTable, blocks_of }
 import ./workspace { Inputs, Workspace }
 
-// What a worker has derived: the blocks of each of the stratum's members, in order.
-pub data Harvest { blocks: List<List<Block>>, rounds: Int = 0, matches: Int = 0 }
+// How much is done at once. It's enough that starting costs little, and stays in a core's cache.
+pub data Pace {
+  lane_limit: Size where it > 0 = 1024,
+  // About how many facts a slice should derive, and how many rows the first one starts from.
+  slice_size: Size where it > 0 = 4096,
+  first_step: Size where it > 0 = 256,
+}
 
-// `given` has each member's given facts, in the order that the plan stores it in.
 pub data Job {
   plan: read Plan,
   inputs: Inputs,
+  // Each member's given facts, in the order that the plan stores it in.
   given: [SortedTable],
-  lane_limit: Size where it > 0,
+  pace: Pace,
 }
 
-pub type Worker { machine: Machine, workspace: Workspace, pub harvest: Harvest }
+// What a worker has derived: the blocks of each of the stratum's members, in order. `rounds` is the
+// most that any slice took.
+pub data Harvest { blocks: List<List<Block>>, rounds: Int = 0, matches: Int = 0 }
 
-pub fn Worker.new(job: Job) -> Worker {
-  Worker {
-    machine: Machine(job.lane_limit),
-    workspace: Workspace(job.plan),
-    harvest: Harvest { blocks: job.plan.members.map(_ => List<Block>()) },
+type Worker { machine: Machine, workspace: Workspace, harvest: Harvest }
+
+// Returns the tables that a stratum starts from.
+pub fn Job.seeds(self) -> List<read SortedTable> {
+  var seeds = List<read SortedTable>()
+  for table in @given {
+    if table.size() > 0 { seeds.push(table) }
   }
+
+  for routine in @plan.once {
+    if routine.loop_count > 0 { seeds.push(@inputs.table(routine.shapes[0])) }
+  }
+
+  seeds
 }
 
-pub fn Worker.derive(edit self, job: Job) fails Problem {
+// Derives the facts whose pivots have these values. Without a pivot, that has to be all values.
+pub fn Job.derive(self, values: Span) -> Harvest fails Problem {
+  var worker = Worker {
+    machine: Machine(@pace.lane_limit),
+    workspace: Workspace(@plan),
+    harvest: Harvest { blocks: @plan.members.map(_ => List<Block>()) },
+  }
+
+  seeds = @seeds()
+  var left = copy values, step = @pace.first_step
+  while left.size() > 0 {
+    slice = if @plan.is_sliced { first_slice(seeds, left, step) } else { copy left }
+    found = worker.derive_slice(self, slice)
+    step = (step * @pace.slice_size / max(found, 1)).clamp(1, min(4 * step, 8 * @pace.slice_size))
+    left.start = slice.end
+  }
+
+  take worker.harvest
+}
+
+// Returns how many facts the slice has.
+fn Worker.derive_slice(edit self, job: Job, slice: Span) -> Int fails Problem {
   for member, table in job.given {
-    @add_given(member, table, Span { start: 0, end: table.size() }, job.lane_limit)
+    @add_given(member, table, table.rows_in(slice), job.pace.lane_limit)
   }
 
   for routine in job.plan.once {
-    size = if routine.loop_count > 0 { job.inputs.table(routine.shapes[0]).size() } else { 0 }
-    @run(routine, Span { start: 0, end: size }, job.inputs)
+    outer = if routine.loop_count > 0 {
+      job.inputs.table(routine.shapes[0]).rows_in(slice)
+    } else {
+      Span { start: 0, end: 0 }
+    }
+
+    @run(routine, outer, job.inputs)
   }
 
-  @harvest.rounds = @run_rounds(job)
+  @harvest.rounds = max(@harvest.rounds, @run_rounds(job))
+  found = @workspace.tables.sum(table => table.rows.size)
   for edit index in @workspace.indexes { index.clear() }
   for member, edit table in @workspace.tables {
     arity = job.plan.members[member].order.size
     @harvest.blocks[member].append(table.drain((edit rows) => blocks_of(edit rows, arity)))
   }
+
+  found
 }
 
 // To the first round, the given facts are as new as those that were just derived.

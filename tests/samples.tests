@@ -3,7 +3,8 @@
 import fixpoint { Atom, Facts, Program, Relation, Rule, Solution, Term }
 import random { Rng }
 
-import ../engine/evaluation { Pace, evaluate }
+import ../engine/evaluation { evaluate }
+import ../engine/worker { Pace }
 import ./model { Known }
 
 pub const values: List<Text> = ["p", "q", "r", "s"]
@@ -49,9 +50,14 @@ pub fn Sample.facts(self) -> Facts {
 
 pub fn Sample.known(self) -> Known { Set.of(@given) }
 
-// At the usual pace, these few facts would never fill the machine's lanes.
+// At the usual pace, these few facts would never be sliced, or fill the machine's lanes.
 pub fn at_any_pace(it: Sample, edit rng: Rng) -> Solution {
-  pace = Pace { lane_limit: 1 + rng.below(12) }
+  pace = Pace {
+    lane_limit: 1 + rng.below(12),
+    slice_size: 1 + rng.below(8),
+    first_step: 1 + rng.below(4),
+  }
+
   evaluate(Program(it.rules), it.facts(), pace)
 }
 

@@ -1,0 +1,99 @@
+// Chooses the order of a rule's loops, and estimates what it will cost.
+//
+// The estimates come from `fanout`, which says about how many of a relation's rows share their
+// values in some columns. With no columns, that's all of them.
+
+import ./catalog { begins_with }
+import ./clause { Clause, Variable }
+import ./nest { levels_of }
+
+// What it costs to index a row that's already in order, and to sort one, against 1 to visit it.
+const indexing_cost = 0.5
+pub const sorting_cost = 5.0
+
+// A search usually ends within this many rows of each loop.
+const search_fanout = 2.0
+
+// `order` has the positions of the `when` conditions, outermost first. `loops` is the cost of
+// running them, and `indexes` of building what the inner ones need.
+pub data Route { order: List<Size>, loops: F64, indexes: F64 }
+
+// After the outer loop, it always takes the condition that leaves the fewest rows. Ties keep the
+// rule's own order.
+pub fn loop_order(clause: Clause, outer: Size, fanout: fn(Size, [Size]) -> F64) -> List<Size> {
+  var left: List<Size> = List.filled_by(clause.present.size, position => position)
+  var order: List<Size> = [left.remove(outer)]
+  var known = Set.of(clause.present[outer].variables())
+  while left.size > 1 {
+    rows = left.map(position => {
+      goal = clause.present[position]
+      found = fanout(goal.relation, goal.known_columns(variable => known.has(variable)))
+      is_needed =
+        goal.variables().any(it => not known.has(it) and is_used_beyond(clause, position, it))
+      if is_needed { found } else { min(found, 0.5) }
+    })
+
+    at = rows.find_min_by(row_count => row_count) else panic("some conditions are left")
+    known.extend(clause.present[left[at]].variables())
+    order.push(left.remove(at))
+  }
+
+  order + left
+}
+
+// `orders` says how each relation's columns are stored.
+pub fn route_from(
+  clause: Clause,
+  outer: Size,
+  orders: [List<Size>],
+  fanout: fn(Size, [Size]) -> F64,
+) -> Route {
+  var route = Route { order: loop_order(clause, outer, fanout), loops: 0.0, indexes: 0.0 }
+  var known = Set<Variable>(), rows = 1.0, search_end = -1, rows_before_search = 0.0
+  for depth, level in levels_of(clause, route.order) {
+    goal = clause.present[level.condition]
+    key = goal.known_columns(variable => known.has(variable))
+    size = fanout(goal.relation, [])
+    if depth == 0 {
+      route.loops += size
+    } else {
+      route.indexes += size
+        * if begins_with(orders[goal.relation], key) { indexing_cost } else { sorting_cost }
+    }
+
+    if depth > search_end and level.needed_until is some(end) {
+      (search_end, rows_before_search) = (end, rows)
+    }
+
+    found = fanout(goal.relation, key)
+    rows *= if depth <= search_end { min(found, search_fanout) } else { found }
+    route.loops += rows
+    if depth == search_end { rows = min(rows, rows_before_search) }
+    known.extend(level.loaded)
+  }
+
+  route
+}
+
+// What's assumed of a relation whose rows aren't known.
+pub fn guessed_fanout(arity: Size, key_size: Size) -> F64 {
+  if key_size == arity {
+    1.0
+  } else if key_size == 0 {
+    1_000_000.0
+  } else {
+    16.0 / F64(key_size) + 1.0
+  }
+}
+
+fn is_used_beyond(clause: Clause, position: Size, variable: Variable) -> Bool {
+  if clause.head.mentions(variable) or clause.absent.any(goal => goal.mentions(variable)) {
+    return true
+  }
+
+  for other, goal in clause.present {
+    if other != position and goal.mentions(variable) { return true }
+  }
+
+  false
+}
