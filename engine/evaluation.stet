@@ -2,6 +2,8 @@
 
 import ./block { Block }
 import ./catalog { Catalog, order_from }
+import ./census { Census }
+import ./clause { Rulebook }
 import ./facts { Facts }
 import ./plan { Plan }
 import ./problem { Problem }
@@ -18,7 +20,13 @@ import ./workspace { Inputs }
 // matches than derived facts, the rules find the same facts in many ways.
 pub data Work { rounds: Int = 0, matches: Int = 0, derived: Int = 0 }
 
-type Evaluation { catalog: Catalog, constants: List<u32>, pace: Pace, work: Work = Work {} }
+type Evaluation {
+  catalog: Catalog,
+  census: Census = Census(),
+  constants: List<u32>,
+  pace: Pace,
+  work: Work = Work {},
+}
 
 pub fn evaluate(program: Program, take facts: Facts, pace: Pace = Pace {}) -> Solution
     fails Problem {
@@ -39,7 +47,12 @@ pub fn evaluate(program: Program, take facts: Facts, pace: Pace = Pace {}) -> So
   }
 
   for number, plan in program.plans {
-    evaluation.complete(plan)
+    if evaluation.is_small(plan) {
+      evaluation.complete(plan)
+    } else {
+      evaluation.complete(evaluation.replanned(plan, program.book))
+    }
+
     for relation in program.last_read_by[number] { evaluation.catalog.release(relation) }
   }
 
@@ -51,6 +64,23 @@ pub fn evaluate(program: Program, take facts: Facts, pace: Pace = Pace {}) -> So
     catalog: take evaluation.catalog,
     work: evaluation.work,
   }
+}
+
+// Whether a stratum reads so few facts that the program's own plan costs less than making another.
+fn Evaluation.is_small(self, plan: Plan) -> Bool {
+  plan.shapes.all(shape => @catalog.main(shape.relation).size() <= @pace.small_size)
+}
+
+// Plans a stratum again, now that the relations that it reads are known.
+fn Evaluation.replanned(edit self, plan: Plan, book: Rulebook) -> Plan {
+  relations = plan.members.map(member => member.relation)
+  var orders = @catalog.tables.map(tables => tables[0].order)
+  Plan(
+    relations,
+    book,
+    edit orders,
+    (relation, key) => @census.fanout(@catalog, relations, relation, key),
+  )
 }
 
 fn Evaluation.complete(edit self, plan: Plan) fails Problem {

@@ -1,5 +1,6 @@
 import ./notation { rule }
 import ./program { Program }
+import ./schema { Schema }
 
 const descent: List<Text> = [
   "descends C P if became P C",
@@ -22,4 +23,30 @@ test "a table that a slice starts from is sorted by the pivot" {
 
 test "a stratum with no pivot isn't sliced" {
   expect not Program([rule("path X Z if path X Y, path Y Z")]).plans[0].is_sliced
+}
+
+// The parcels of one town are neighbors, and each became the next.
+fn fanout_in_towns(relation: Size, key: [Size]) -> F64 {
+  if key.is_empty() { 1_000_000.0 } else if relation == 1 and key == [1] { 440.0 } else { 1.0 }
+}
+
+fn planned(text: Str, fanout: fn(Size, [Size]) -> F64) -> List<Text> {
+  rules = [rule(text)]
+  schema = Schema.of(rules)
+  var orders = schema.relations.map(relation => order_from([], relation.arity))
+  plan = Plan([0], Rulebook(rules, schema), edit orders, fanout)
+  plan.once[0].listing(schema, plan.shapes).filter(line => line.contains(" all "))
+}
+
+test "the parcels of a town aren't paired, though the rule would have them be" {
+  expect planned("kept T A B if town A T, town B T, became A B", fanout_in_towns)
+    == ["1 scan c0 all town", "3 seek c1 all became(r0, _)", "5 seek c2 one of all town(r4, r2)"]
+}
+
+test "a rule starts from a small relation, even if that leaves it no pivot" {
+  lines = planned("far Z if edge X Y, edge Y Z, start X", (relation, key) => {
+    if relation == 2 { 1.0 } else if key.is_empty() { 1_000_000.0 } else { 100.0 }
+  })
+
+  expect lines[0] == "1 scan c0 all start"
 }

@@ -69,7 +69,8 @@ fn last_reads(plans: [Plan]) -> List<List<Size>> {
 // a different arity.
 pub fn Program.run(self, take facts: Facts) -> Solution fails Problem { evaluate(self, facts) }
 
-// Returns the bytecode as text, for a person to read.
+// Returns the bytecode as text, for a person to read. A run on more than a few facts compiles each
+// stratum again, and may put its loops in another order.
 pub fn Program.listing(self) -> Text {
   var lines = List<Text>()
   for number, constant in @book.constants.keys() {

@@ -21,6 +21,8 @@ pub data Pace {
   // About how many facts a slice should derive, and how many rows the first one starts from.
   slice_size: Size where it > 0 = 4096,
   first_step: Size where it > 0 = 256,
+  // A stratum is planned for its facts if it reads a relation that has more than this many.
+  small_size: Size = 32,
 }
 
 pub data Job {

@@ -50,12 +50,14 @@ pub fn Sample.facts(self) -> Facts {
 
 pub fn Sample.known(self) -> Known { Set.of(@given) }
 
-// At the usual pace, these few facts would never be sliced, or fill the machine's lanes.
+// At the usual pace, these few facts would never be planned for, be sliced, or fill the machine's
+// lanes.
 pub fn at_any_pace(it: Sample, edit rng: Rng) -> Solution {
   pace = Pace {
     lane_limit: 1 + rng.below(12),
     slice_size: 1 + rng.below(8),
     first_step: 1 + rng.below(4),
+    small_size: rng.below(8),
   }
 
   evaluate(Program(it.rules), it.facts(), pace)
