@@ -17,7 +17,10 @@ fn main() {
   registry = Registry(towns: 2500, generations: 14, edit rng)
   facts = load(registry, edit rng, edit watch)
 
-  var solution = watch.time(() => Program(land.rules() + [clerks_rule()]).run(facts))
+  // A closure would be given a copy of the facts.
+  start = Clock.monotonic()
+  var solution = Program(land.rules() + [clerks_rule()]).run(facts)
+  watch.lap += Clock.monotonic() - start
   watch.report("derived {solution.work.derived.with_commas()} facts")
   check("kept_in_town", registry.change_count(), solution.count(kept_in_town))
 
