@@ -7,6 +7,7 @@ import ./rules { Relation }
 import ./schema { Schema }
 import ./sharing { each_item }
 import ./sorted_table { chunk_size }
+import ./spelling { Words }
 import ./symbols { Symbols }
 import ./validation { check_arity }
 
@@ -14,10 +15,18 @@ pub type Facts {
   internal schema: Schema = Schema(),
   interner: Interner = Interner(),
   given: List<Given> = [],
+  // The relation that last had each hash of a short name, which saves looking it up in the schema.
+  recent: [u8; 256] = [0; 256],
 }
 
 // One relation's facts. The last `queued` have the interner's tickets, and the rest have its ids.
-type Given { arity: Size, chunks: List<Rows> = [], tickets: List<u32> = [], queued: Size = 0 }
+type Given {
+  arity: Size,
+  short_name: Words?,
+  chunks: List<Rows> = [],
+  tickets: List<u32> = [],
+  queued: Size = 0,
+}
 
 pub fn Facts.new() -> Facts { Facts {} }
 
@@ -25,11 +34,38 @@ pub fn Facts.new() -> Facts { Facts {} }
 pub fn Facts.add(edit self, relation: Relation, values: [Str]) fails Problem {
   check_arity(relation, values.size)
   if @interner.is_full() { @settle() }
-  number = @schema.add(relation)
-  if number == @given.size { @given.push(Given { arity: relation.arity }) }
+  number = @recent_number(relation) else @number(relation)
   edit given = @given[number]
   for value in values { given.tickets.push(@interner.enqueue(value)) }
   given.queued += 1
+}
+
+inline fn Facts.recent_number(self, relation: Relation) -> Size? {
+  name = try short_name(relation)
+  number = @recent[u8.wrap(spelling.hash_of_short(name))]
+  given = try @given.get(number)
+  if given.short_name == name and given.arity == relation.arity { number } else { none }
+}
+
+fn Facts.number(edit self, relation: Relation) -> Size fails Problem {
+  number = @schema.add(relation)
+  if number == @given.size {
+    @given.push(Given { arity: relation.arity, short_name: short_name(relation) })
+  }
+
+  if short_name(relation) is some(name) and u8.of(number) is some(small) {
+    @recent[u8.wrap(spelling.hash_of_short(name))] = small
+  }
+
+  number
+}
+
+inline fn short_name(relation: Relation) -> Words? {
+  if relation.name.size > spelling.longest_short {
+    none
+  } else {
+    spelling.short(relation.name.bytes)
+  }
 }
 
 // Returns symbols for all the values and for some more texts, and each relation's rows of them.

@@ -27,3 +27,16 @@ test "facts keep their values across queues and chunks" {
 
   expect n == 40_000 and relations[0].size == 2
 }
+
+test "relations are told apart however many there are, and however long their names" {
+  relations = List.filled_by(600, n => Relation("{"r".repeat(n % 20)}{n}", 1))
+  var facts = Facts()
+  for round in 0..3 {
+    for number, relation in relations {
+      if number % 3 >= round { facts.add(relation, ["{round}"]) }
+    }
+  }
+
+  (_, given) = facts.numbered([])
+  expect given.map(chunks => chunks[0].size) == List.filled_by(600, number => 1 + number % 3)
+}

@@ -7,10 +7,12 @@
 import ./problem { Problem }
 import ./sharing { each_item }
 import ./slots { Slots }
-import ./spelling { Spelling, bytes_of, hash_of, is_long, shard_bits, shard_count, shard_of }
+import ./spelling {
+  Spelling, Words, are_same, bytes_of, shard_bits, shard_count, shard_of, words_of,
+}
 
 // Enough texts that waking the other cores costs little, and few enough to stay in their caches.
-const queue_limit = 1 << 15
+const queue_limit = 1 << 16
 
 // An id is a text's number in its shard, above the shard's own number.
 const shard_limit = 1 << (32 - shard_bits)
@@ -25,7 +27,7 @@ pub type Shard {
   pub readonly spellings: List<Spelling> = [],
   pub readonly long_texts: List<u8> = [],
   pub readonly slots: Slots = Slots.empty(),
-  queue: List<Spelling> = [],
+  queue: List<Words> = [],
   queued_long_texts: List<u8> = [],
   // The number that each text of the last queue turned out to have.
   numbers: List<u32> = [],
@@ -47,7 +49,7 @@ fn Interner.enqueue_long(edit self, text: Str) -> u32 {
   @push(shard, spelling.long(text.bytes, shard, edit @shards[shard].queued_long_texts))
 }
 
-inline fn Interner.push(edit self, shard: Int, text: Spelling) -> u32 {
+inline fn Interner.push(edit self, shard: Int, text: Words) -> u32 {
   edit queue = @shards[shard].queue
   queue.push(text)
   queue.prefetch(queue.size + 12)
@@ -101,9 +103,9 @@ pub fn Interner.into_parts(take self) -> (List<Slots>, List<List<u8>>) {
 
 fn Shard.settle(edit self, own_number: Int) {
   if @slots.room < @spellings.size + @queue.size { @grow() }
-  hashes = @queue.map(text => hash_of(text, @queued_long_texts))
-  @numbers.clear()
+  hashes = @queue.map(text => text.hash(@queued_long_texts))
   @numbers.grow_to(@queue.size, 0)
+  @numbers.truncate(@queue.size)
   for at in guess_numbers(@queue, hashes, @slots, @spellings, @long_texts, edit @numbers) {
     @numbers[at] = u32(@number_for(at, hashes[at], own_number))
   }
@@ -114,7 +116,7 @@ fn Shard.settle(edit self, own_number: Int) {
 
 // Fills in the numbers of most short texts that are known, and returns the places of the rest.
 simd fn guess_numbers(
-  queue: [Spelling],
+  queue: [Words],
   hashes: [u64],
   slots: Slots,
   spellings: [Spelling],
@@ -132,10 +134,10 @@ simd fn guess_numbers(
 
   var unsure = List.filled(queue.size, u32(0)), count = 0
   for at, text in queue {
-    guessed = spellings[numbers[at]]
-    if is_long(guessed) { long_texts.prefetch(spelling.start_of(guessed)) }
+    guessed = words_of(spellings[numbers[at]])
+    if guessed.is_long() { long_texts.prefetch(guessed.start()) }
     unsure[count] = u32(at)
-    count += Int(is_long(text) | (not spelling.are_same(text, guessed)))
+    count += Int(text.is_long() | (not are_same(text, guessed)))
   }
 
   unsure.truncate(count)
@@ -144,20 +146,20 @@ simd fn guess_numbers(
 
 // Returns the number of the text that's at a place in the queue, and keeps the text if it's new.
 inline fn Shard.number_for(edit self, at: Int, hash: u64, own_number: Int) -> Int {
-  bytes = bytes_of(@queue[at], @queued_long_texts)
-  fresh = @spellings.size
-  number =
-    @slots.find_or_add(hash, fresh, known => bytes_of(@spellings[known], @long_texts) == bytes)
-  if number == fresh {
-    @spellings.push(
-      if is_long(@queue[at]) {
-        spelling.long(bytes, own_number, edit @long_texts)
-      } else {
-        @queue[at]
-      }
-    )
+  (text, fresh) = (copy @queue[at], @spellings.size)
+  if text.is_long() {
+    bytes = text.long_bytes(@queued_long_texts)
+    number =
+      @slots.find_or_add(hash, fresh, known => bytes_of(@spellings[known], @long_texts) == bytes)
+    if number == fresh {
+      @spellings.push(spelling.long(bytes, own_number, edit @long_texts).spelling())
+    }
+
+    return number
   }
 
+  number = @slots.find_or_add(hash, fresh, known => are_same(words_of(@spellings[known]), text))
+  if number == fresh { @spellings.push(text.spelling()) }
   number
 }
 
@@ -165,7 +167,7 @@ fn Shard.grow(edit self) {
   @slots = Slots.empty()
   @slots = Slots(@spellings.size + @queue.size)
   for number, text in @spellings {
-    _ = @slots.find_or_add(hash_of(text, @long_texts), number, _ => false)
+    _ = @slots.find_or_add(words_of(text).hash(@long_texts), number, _ => false)
   }
 }
 

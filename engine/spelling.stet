@@ -14,49 +14,67 @@ const long_mark = 0xff
 pub const shard_bits = 4
 pub const shard_count = 1 << shard_bits
 
-pub inline fn short(bytes: [u8]) -> Spelling {
+// A spelling as two numbers, which is quicker to build and compare but can't lend its bytes.
+pub data Words { first: u64, second: u64 }
+
+pub inline fn short(bytes: [u8]) -> Words {
   require bytes.size <= longest_short
 
   size = u64(bytes.size) << 56
-  if bytes.size < 8 { return of_words(bytes.load_le64_padded(), size) }
+  if bytes.size < 8 {
+    return Words { first: bytes.load_le64_padded(), second: size }
+  }
+
   rest = (bytes.load_le64(bytes.size - 8) >> 8) >> (8 * (longest_short - bytes.size))
-  of_words(bytes.load_le64(0), rest | size)
+  Words { first: bytes.load_le64(0), second: rest | size }
 }
 
 // Adds a text to a shard's list of long ones.
-pub fn long(bytes: [u8], shard: Int, edit long_texts: List<u8>) -> Spelling {
+pub fn long(bytes: [u8], shard: Int, edit long_texts: List<u8>) -> Words {
   home = (long_texts.size << shard_bits) | shard
   long_texts.extend(bytes)
-  of_words(u64(home), u64(bytes.size) | (long_mark << 56))
+  Words { first: u64(home), second: u64(bytes.size) | (long_mark << 56) }
 }
 
-pub inline fn is_long(spelling: Spelling) -> Bool { spelling[15] == long_mark }
+pub inline fn Words.is_long(self) -> Bool { @second >> 56 == long_mark }
 
 // Returns the shard that has a long text.
-pub inline fn shard_in(spelling: Spelling) -> Int { Int(spelling.load_le64(0) & (shard_count - 1)) }
+pub inline fn Words.shard(self) -> Int { Int(@first & (shard_count - 1)) }
 
 // Returns where a long text starts in its shard's list.
-pub inline fn start_of(spelling: Spelling) -> Int { Int(spelling.load_le64(0) >> shard_bits) }
+pub inline fn Words.start(self) -> Int { Int(@first >> shard_bits) }
+
+pub inline fn Words.long_bytes(self, long_texts: [u8]) -> [u8] {
+  long_texts[@start()..][..Int(@second & ((1 << 56) - 1))]
+}
 
 pub inline fn bytes_of(spelling: read Spelling, long_texts: [u8]) -> [u8] {
-  if not is_long(spelling) { return spelling[..spelling[15]] }
-  long_texts[start_of(spelling)..][..Int(spelling.load_le64(8) & ((1 << 56) - 1))]
+  size = spelling[15]
+  if size <= longest_short { spelling[..size] } else { words_of(spelling).long_bytes(long_texts) }
 }
 
-pub inline fn are_same(left: Spelling, right: Spelling) -> Bool {
-  ((left.load_le64(0) ^ right.load_le64(0)) | (left.load_le64(8) ^ right.load_le64(8))) == 0
+pub inline fn words_of(spelling: Spelling) -> Words {
+  Words { first: spelling.load_le64(0), second: spelling.load_le64(8) }
 }
 
-pub inline fn hash_of(spelling: Spelling, long_texts: [u8]) -> u64 {
-  if is_long(spelling) {
-    hash_of_long(bytes_of(spelling, long_texts))
-  } else {
-    hash_of_short(spelling)
-  }
+pub inline fn Words.spelling(self) -> Spelling {
+  var spelling = [u8(0); 16]
+  spelling.store_le64(0, @first)
+  spelling.store_le64(8, @second)
+  spelling
 }
 
-pub inline fn hash_of_short(spelling: Spelling) -> u64 {
-  mix(mix(0, spelling.load_le64(0)), spelling.load_le64(8))
+pub inline fn are_same(left: Words, right: Words) -> Bool {
+  ((left.first ^ right.first) | (left.second ^ right.second)) == 0
+}
+
+pub inline fn Words.hash(self, long_texts: [u8]) -> u64 {
+  if @is_long() { hash_of_long(@long_bytes(long_texts)) } else { hash_of_short(self) }
+}
+
+// No text has the byte 0xff, so neither factor is ever 0.
+pub inline fn hash_of_short(words: Words) -> u64 {
+  folded_product(words.first ^ 0x2d35_8dff_aa6c_78a5, words.second ^ 0x8bb8_4bff_962e_acc9)
 }
 
 pub fn hash_of_long(bytes: [u8]) -> u64 {
@@ -69,15 +87,9 @@ pub fn hash_of_long(bytes: [u8]) -> u64 {
 
 pub inline fn shard_of(hash: u64) -> Int { Int(hash & (shard_count - 1)) }
 
-// Folds the two halves of a full product together, so that every bit of the word counts.
 pub inline fn mix(hash: u64, word: u64) -> u64 {
-  mixed = hash.rotate_left(23) ^ word ^ 0x2d35_8dcc_aa6c_78a5
-  (mixed *% 0x9e37_79b9_7f4a_7c15) ^ mixed.mul_high(0x9e37_79b9_7f4a_7c15)
+  folded_product(hash.rotate_left(23) ^ word ^ 0x2d35_8dcc_aa6c_78a5, 0x9e37_79b9_7f4a_7c15)
 }
 
-inline fn of_words(first: u64, second: u64) -> Spelling {
-  var spelling = [u8(0); 16]
-  spelling.store_le64(0, first)
-  spelling.store_le64(8, second)
-  spelling
-}
+// Folds the two halves of a full product together, so that every bit of each factor counts.
+inline fn folded_product(left: u64, right: u64) -> u64 { (left *% right) ^ left.mul_high(right) }

@@ -39,7 +39,12 @@ pub fn Symbols.find(self, text: Str) -> u32? {
 
   short = spelling.short(text.bytes)
   hash = spelling.hash_of_short(short)
-  u32(try @slots[shard_of(hash)].find(hash, symbol => spelling.are_same(@spellings[symbol], short)))
+  u32(
+    try @slots[shard_of(hash)].find(
+      hash,
+      symbol => spelling.are_same(spelling.words_of(@spellings[symbol]), short),
+    )
+  )
 }
 
 pub inline fn Symbols.text(self, symbol: u32) -> Str {
@@ -49,6 +54,6 @@ pub inline fn Symbols.text(self, symbol: u32) -> Str {
 pub inline fn Symbols.prefetch(self, symbol: u32) { @spellings.prefetch(symbol) }
 
 inline fn Symbols.bytes(self, symbol: Int) -> [u8] {
-  spelled = @spellings[symbol]
-  spelling.bytes_of(@spellings[symbol], @long_texts[spelling.shard_in(spelled)])
+  shard = spelling.words_of(@spellings[symbol]).shard()
+  spelling.bytes_of(@spellings[symbol], @long_texts[shard])
 }
