@@ -1,6 +1,6 @@
 // Some sorted rows, packed. Since they're neighbors, each column's values are usually close.
 
-import ./directory { Buckets }
+import ./directory { Buckets, Shift }
 import ./packed { Packed }
 import ./rows { Rows, Span }
 
@@ -94,9 +94,8 @@ pub fn Block.read(self, column: Size, start: Size, edit out: [u32]) {
   join_bits(u32(@lowest() + (first << @buckets.shift)), @buckets.shift, lows, edit out)
 }
 
-simd fn join_bits(base: u32, shift: Int, lows: [u32], edit numbers: [u32]) {
-  // A shift of 32 leaves one bucket, whose number is 0.
-  for edit value in numbers { value = base +% (value <<% (shift & 31)) }
+simd fn join_bits(base: u32, shift: Shift, lows: [u32], edit numbers: [u32]) {
+  for edit value in numbers { value = base +% (value <<% shift) }
   for at, edit value in numbers[..lows.size] { value +%= lows[at] }
 }
 

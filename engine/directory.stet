@@ -3,15 +3,17 @@
 // Values are put in buckets by their high bits, and a list of starts says where each bucket begins,
 // and then where the last one ends. With no shift, a bucket has only one value.
 
-pub data Buckets { lowest: u32, shift: Int where 0 <= it <= 32, count: Size }
+pub type Shift = Int where 0 <= it < 32
 
-// Makes at most `limit` buckets for the values from `lowest` to `highest`.
+pub data Buckets { lowest: u32, shift: Shift, count: Size }
+
+// Makes at most `limit` buckets, or else two, for the values from `lowest` to `highest`.
 pub fn Buckets.new(lowest: u32, highest: u32, limit: Int) -> Buckets {
   require lowest <= highest, limit > 0
 
   range = Int(highest - lowest)
   var shift = 0
-  while range >> shift >= limit { shift += 1 }
+  while range >> shift >= max(limit, 2) { shift += 1 }
   Buckets { lowest, shift, count: (range >> shift) + 1 }
 }
 
@@ -20,10 +22,14 @@ pub inline fn Buckets.number(self, value: Int) -> Int { (value - @lowest) >> @sh
 
 // Fills in the starts of the buckets from `first` on. All of the sorted values are in those
 // buckets, and they lie from `offset` on in their column.
-pub fn Buckets.find_starts(self, values: [u32], offset: Int, first: Int, edit starts: [u32]) {
+pub simd fn Buckets.find_starts(self, values: [u32], offset: Int, first: Int, edit starts: [u32]) {
   var next = u32(offset + values.size)
   starts.fill(next)
-  for at, value in reverse values { starts[@number(value) - first] = u32(offset + at) }
+  (base, shift) = (@lowest +% (u32.wrap(first) <<% @shift), @shift)
+  for at, value in reverse values {
+    starts[(value -% base) >> shift] = next -% u32.wrap(values.size - at)
+  }
+
   for edit start in reverse starts {
     next = min(next, start)
     start = next

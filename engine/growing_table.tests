@@ -1,6 +1,8 @@
 import random
 
 import ./picks { Pick, lists_of, rows_of, symbols_of }
+import ./row_set { tag_mask }
+import ./spelling { mix }
 
 // Each row has its values, and then one witness.
 fn GrowingTable.add(edit self, rows: [List<u32>], limit: Size = max_rows) {
@@ -31,8 +33,8 @@ test "a table behaves like a list that skips what it already has" (batches: List
 }
 
 test "every row is still found after the table has grown" {
-  arity = each(2, 3)
-  rows = List.filled_by(30_000, n => [u32(n % 71), u32(n / 71), 5, 5][..arity + 1].list())
+  (arity, spread) = each((2, 1), (2, 1000), (3, 1))
+  rows = List.filled_by(30_000, n => [u32(n % 71), u32(n / 71 * spread), 5, 5][..arity + 1].list())
   var table = GrowingTable(arity, 1, true)
   for batch in rows.chunks(600) { table.add(batch) }
   table.add(rows)

@@ -1,5 +1,6 @@
 // Rows of symbols, kept a column at a time so that loops over them are simple.
 
+import cpu/simd
 import sorted/numbers { sort_u32s, sort_u64s }
 
 // Each column has `size` values.
@@ -29,11 +30,12 @@ pub fn Rows.extend(edit self, other: Rows, rows: Span) {
 
 // Keeps the rows that have these numbers, in this order.
 pub fn Rows.pick(edit self, numbers: [u32]) {
-  var spare = List.filled(numbers.size, u32(0))
+  var spare = List<u32>()
   for edit column in @columns {
+    spare.grow_to(numbers.size, 0)
+    spare.truncate(numbers.size)
     gather(column, numbers, edit spare)
-    column.truncate(numbers.size)
-    column.copy_from(spare)
+    swap(edit column, edit spare)
   }
 
   @size = numbers.size
@@ -44,7 +46,7 @@ pub fn Rows.pick(edit self, numbers: [u32]) {
 // As many columns as fit are squeezed into one number above the row's own, and those numbers are
 // sorted. If there are more columns, the last ones go first.
 pub fn Rows.sort(edit self, key_count: Size) {
-  if @size < 2 or compare_neighbors(self, key_count).all(order => order <= same) { return }
+  if @size < 2 or not has_neighbors(self, key_count, after) { return }
   extents = @columns[..key_count].map(column => extent_of(column))
   row_bits = (@size - 1).bit_width()
   var end = key_count
@@ -69,10 +71,9 @@ pub fn Rows.sort(edit self, key_count: Size) {
 
 // Keeps only the first of any neighbors that agree in their first `key_count` columns.
 pub fn Rows.drop_repeats(edit self, key_count: Size) {
-  if @size < 2 { return }
-  orders = compare_neighbors(self, key_count)
-  if not orders.has(same) { return }
-  var kept = List.filled(@size, u32(0)), count = 1
+  if @size < 2 or not has_neighbors(self, key_count, same) { return }
+  var orders = List.filled(@size - 1, same), kept = List.filled(@size, u32(0)), count = 1
+  compare_neighbors(self, key_count, 0, edit orders)
   for row, order in orders {
     kept[count] = u32(row + 1)
     count += Int(order != same)
@@ -81,15 +82,32 @@ pub fn Rows.drop_repeats(edit self, key_count: Size) {
   @pick(kept[..count])
 }
 
-const before: u8 = 0
-const same: u8 = 1
-const after: u8 = 2
+const before: u32 = 0
+const same: u32 = 1
+const after: u32 = 2
 
-// Says how each row but the last compares with the next.
-simd fn compare_neighbors(rows: Rows, key_count: Size) -> List<u8> {
-  var orders = List.filled(rows.size - 1, same)
+// Whether any row compares with the next in this way.
+simd fn has_neighbors(rows: Rows, key_count: Size, wanted: u32) -> Bool {
+  var page = [same; 256]
+  for start in 0..rows.size - 1 by page.size {
+    edit orders = page[..min(page.size, rows.size - 1 - start)]
+    compare_neighbors(rows, key_count, start, edit orders)
+    var found = u32(0)
+    for order in orders {
+      found |= if order == wanted { 1 } else { 0 }
+    }
+
+    if found != 0 { return true }
+  }
+
+  false
+}
+
+// Says how each row from `start` on compares with the next.
+inline fn compare_neighbors(rows: Rows, key_count: Size, start: Int, edit orders: [u32]) {
+  for edit order in orders { order = same }
   for column in reverse rows.columns[..key_count] {
-    (lefts, rights) = (column[..orders.size], column[1..][..orders.size])
+    (lefts, rights) = (column[start..][..orders.size], column[start + 1..][..orders.size])
     for row, edit order in orders {
       order = if lefts[row] < rights[row] {
         before
@@ -100,8 +118,6 @@ simd fn compare_neighbors(rows: Rows, key_count: Size) -> List<u8> {
       }
     }
   }
-
-  orders
 }
 
 simd fn narrow_order(columns: [List<u32>], extents: [Extent], row_bits: Int) -> List<u32> {
@@ -147,8 +163,17 @@ pub simd fn ends_of(values: [u32]) -> (u32, u32) {
   (lowest, highest)
 }
 
-pub fn gather(values: [u32], places: [u32], edit out: [u32]) {
+pub simd fn gather(values: [u32], places: [u32], edit out: [u32]) {
   require out.size == places.size
 
-  for at, place in places { out[at] = values[place] }
+  simd.enable_gathers()
+  whole = places.size / 8
+  for group in 0..whole {
+    var at = [u32(0); 8], found = [u32(0); 8]
+    for k in 0..8 { at[k] = places.chunk(group, 8)[k] }
+    for k in 0..8 { found[k] = values[Int(at[k])] }
+    for k in 0..8 { out.chunk(group, 8)[k] = found[k] }
+  }
+
+  for lane in whole * 8..places.size { out[lane] = values[places[lane]] }
 }

@@ -1,5 +1,7 @@
 // Sorted rows, unpacked for a rule's inner loops, which look up many keys at once.
 
+import cpu/simd
+
 import ./directory { Buckets }
 import ./rows { Span }
 import ./sharing { each_chunk }
@@ -52,15 +54,30 @@ pub inline fn SortedIndex.seek(
   }
 }
 
-fn SortedIndex.find_buckets(self, values: [u32], edit starts: [u32], edit ends: [u32]) {
+simd fn SortedIndex.find_buckets(self, values: [u32], edit starts: [u32], edit ends: [u32]) {
   require starts.size == values.size, ends.size == values.size
 
-  (lowest, shift, count) = (@buckets.lowest, @buckets.shift, @buckets.count)
-  directory = @starts[..count + 2]
-  for lane, value in values {
-    // A value below the lowest wraps to one above the highest.
-    bucket = min(Int(value -% lowest) >> shift, count)
-    (starts[lane], ends[lane]) = (directory[bucket], directory[bucket + 1])
+  simd.enable_gathers()
+
+  // A value below the lowest wraps to one above the highest.
+  (lowest, shift, count) = (@buckets.lowest, @buckets.shift, u32(@buckets.count))
+  (firsts, lasts) = (@starts[..Int(count) + 1], @starts[1..Int(count) + 2])
+  whole = values.size / 8
+  for group in 0..whole {
+    var buckets = [u32(0); 8], found = [u32(0); 8]
+    for k in 0..8 {
+      buckets[k] = min((values.chunk(group, 8)[k] -% lowest) >> shift, count)
+    }
+
+    for k in 0..8 { found[k] = firsts[Int(buckets[k])] }
+    for k in 0..8 { starts.chunk(group, 8)[k] = found[k] }
+    for k in 0..8 { found[k] = lasts[Int(buckets[k])] }
+    for k in 0..8 { ends.chunk(group, 8)[k] = found[k] }
+  }
+
+  for lane in whole * 8..values.size {
+    bucket = min(Int(values[lane] -% lowest) >> shift, count)
+    (starts[lane], ends[lane]) = (firsts[bucket], lasts[bucket])
   }
 }
 
