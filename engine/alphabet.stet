@@ -6,7 +6,7 @@
 import sorted/numbers { sort_u64s }
 
 import ./interner { Interner }
-import ./sharing { map_numbers }
+import ./sharing { each_item, map_numbers }
 import ./spelling { shard_bits, shard_count }
 
 // About how many texts a core sorts at once. They then stay in its cache.
@@ -14,6 +14,11 @@ const part_size = 4096
 
 // How an item's bits are used. Between its bytes and its id, it says how many bytes were left.
 data Layout { id_bits: Int where 0 <= it <= 32, byte_count: Int where 0 < it < 7 }
+
+// The items whose first keys are from `low` up to `high`.
+data Keys { low: u64, high: u64 }
+
+data Part { number: Int, keys: Keys, is_large: Bool, ids: List<u32> = [] }
 
 // Items that are the same in their first `depth` bytes.
 data Tie { start: Int, end: Int, depth: Int }
@@ -29,11 +34,29 @@ pub fn sorted_ids(interner: Interner) -> List<u32> {
   step = part_size / shard_count
   for at in step..shards[0].size by step { bounds.push(layout.key(shards[0][at])) }
   bounds.push(u64.max_value())
-  parts = map_numbers(bounds.size - 1, size, part => {
-    sorted_part(interner, shards, layout, bounds[part], bounds[part + 1])
+
+  // A part is large if many texts begin alike. It goes first, so that it isn't left running alone.
+  var parts = List.filled_by(bounds.size - 1, number => {
+    keys = Keys { low: bounds[number], high: bounds[number + 1] }
+    Part { number, keys, is_large: keys.among(shards[0], layout).size > 4 * step }
   })
 
-  parts.flatten()
+  parts.sort_by(part => not part.is_large)
+  each_item(edit parts, size, (_, edit part) => {
+    part.ids = sorted_part(interner, shards, layout, part.keys)
+  })
+
+  parts.sort_by_int(part => part.number)
+
+  var ids = List<u32>()
+  ids.reserve_exact(size)
+  for part in take parts { ids.extend(part.ids) }
+  ids
+}
+
+fn Keys.among(self, items: [u64], layout: Layout) -> [u64] {
+  start = items.partition_point(item => layout.key(item) < @low)
+  items[start..items.partition_point(item => layout.key(item) < @high)]
 }
 
 fn Layout.of(interner: Interner) -> Layout {
@@ -60,20 +83,9 @@ fn first_items(interner: Interner, shard: Int, layout: Layout) -> List<u64> {
   items
 }
 
-// Returns the ids of the texts whose first keys are from `low` up to `high`, in order.
-fn sorted_part(
-  interner: Interner,
-  shards: [List<u64>],
-  layout: Layout,
-  low: u64,
-  high: u64,
-) -> List<u32> {
+fn sorted_part(interner: Interner, shards: [List<u64>], layout: Layout, keys: Keys) -> List<u32> {
   var items = List<u64>()
-  for shard in shards {
-    start = shard.partition_point(item => layout.key(item) < low)
-    items.extend(shard[start..shard.partition_point(item => layout.key(item) < high)])
-  }
-
+  for shard in shards { items.extend(keys.among(shard, layout)) }
   for item in items { interner.prefetch(layout.id(item)) }
   var ties = List<Tie>()
   sort_and_note_ties(edit items, Tie { start: 0, end: items.size, depth: 0 }, layout, edit ties)

@@ -26,10 +26,13 @@ pub simd fn Buckets.find_starts(self, values: [u32], offset: Int, first: Int, ed
   var next = u32(offset + values.size)
   starts.fill(next)
   (base, shift) = (@lowest +% (u32.wrap(first) <<% @shift), @shift)
-  for at, value in reverse values {
-    starts[(value -% base) >> shift] = next -% u32.wrap(values.size - at)
+  var row = next
+  for value in reverse values {
+    row -%= 1
+    starts[(value -% base) >> shift] = row
   }
 
+  // An empty bucket starts where the next one does.
   for edit start in reverse starts {
     next = min(next, start)
     start = next

@@ -2,7 +2,7 @@
 
 import ./interner { Interner }
 import ./problem { Problem }
-import ./rows { Rows }
+import ./rows { Rows, gather }
 import ./rules { Relation }
 import ./schema { Schema }
 import ./sharing { each_item }
@@ -79,8 +79,10 @@ internal fn Facts.numbered(take self, more: [Text]) -> (Symbols, List<List<Rows>
   for number, edit chunks in relations {
     if arities[number] == 0 { continue }
     each_item(edit chunks, chunks.sum(chunk => chunk.size), (_, edit chunk) => {
+      var spare = List.filled(chunk.size, u32(0))
       for edit column in chunk.columns {
-        for edit value in column { value = symbol_of[value] }
+        gather(symbol_of, column, edit spare)
+        swap(edit column, edit spare)
       }
     })
   }

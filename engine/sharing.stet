@@ -36,3 +36,11 @@ pub inline fn each_chunk<T: Any>(edit items: [T], visit: pure fn(Int, edit [T]))
     visit(0, edit items)
   }
 }
+
+pub inline fn both<A: Owned, B: Owned>(
+  work: Int,
+  first: pure fn() -> A,
+  second: pure fn() -> B,
+) -> (A, B) {
+  if work >= parallel_minimum { parallel.both_complete(first, second) } else { (first(), second()) }
+}

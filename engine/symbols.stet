@@ -5,7 +5,7 @@
 
 import ./alphabet { sorted_ids }
 import ./interner { Interner }
-import ./sharing { each_item, map_numbers }
+import ./sharing { each_chunk, each_item }
 import ./slots { Slots }
 import ./spelling { Spelling, shard_bits, shard_of }
 
@@ -19,16 +19,37 @@ pub type Symbols {
 // Also returns the symbol that each of the interner's ids became. Nothing may be queued.
 pub fn Symbols.of(take interner: Interner) -> (Symbols, List<u32>) {
   ids = sorted_ids(interner)
-  var symbol_of = List.filled(interner.id_limit(), u32(0))
-  for symbol, id in ids { symbol_of[id] = u32(symbol) }
+  (symbol_of, spellings) = sharing.both(
+    ids.size,
+    () => inverse_of(ids, interner.id_limit()),
+    () => spellings_of(ids, interner),
+  )
 
-  spellings = map_numbers(ids.size, ids.size, symbol => copy interner.spelling(ids[symbol]))
   var (slots, long_texts) = interner.into_parts()
   each_item(edit slots, ids.size, (shard, edit table) => {
     table.renumber(u32(ids.size), number => symbol_of[(number << shard_bits) | shard])
   })
 
   (Symbols { spellings, slots, long_texts }, symbol_of)
+}
+
+fn inverse_of(ids: [u32], id_limit: Int) -> List<u32> {
+  var symbol_of = List.filled(id_limit, u32(0))
+  for symbol, id in ids {
+    if ids.get(symbol + 16) is some(ahead) { symbol_of.prefetch(ahead) }
+    symbol_of[id] = u32(symbol)
+  }
+
+  symbol_of
+}
+
+fn spellings_of(ids: [u32], interner: Interner) -> List<Spelling> {
+  var spellings = List<Spelling>.filled(ids.size, [0; 16])
+  each_chunk(edit spellings, (start, edit chunk) => {
+    for at, edit spelled in chunk { spelled = interner.spelling(ids[start + at]) }
+  })
+
+  spellings
 }
 
 pub fn Symbols.find(self, text: Str) -> u32? {
