@@ -61,6 +61,13 @@ inline fn Block.rows_by(self, key_size: Size, key: fn(Int) -> u32) -> Span {
   rows
 }
 
+// Starts to fetch the first rows that have this first value from memory.
+pub fn Block.prefetch(self, value: u32) {
+  if not (@lowest() <= value <= @highest) { return }
+  row = @starts.get(@buckets.number(value))
+  for column in @columns { column.prefetch(row) }
+}
+
 // Returns how many rows have a first value below this one.
 pub fn Block.count_below(self, value: Int) -> Int {
   if value <= @lowest() { return 0 }

@@ -32,6 +32,12 @@ pub inline fn Packed.get(self, at: Int) -> u32 {
   @extent.lowest + u32((joined >> (bit & 31)) & ((1 << @extent.bits) - 1))
 }
 
+pub inline fn Packed.prefetch(self, at: Int) {
+  word = (((at >> 3) * @extent.bits) >> 5) * lanes
+  @words.prefetch(word)
+  @words.prefetch(word + 2 * lanes - 1)
+}
+
 // Fills `out` with the values from `start` on.
 pub simd fn Packed.read(self, start: Size, edit out: [u32]) {
   if @extent.bits == 0 { return out.fill(@extent.lowest) }

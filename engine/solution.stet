@@ -55,6 +55,7 @@ pub fn Solution.find(edit self, pattern: Atom) -> List<List<Text>> fails Problem
   var key = List<u32>()
   for column in table.order[..key_size] {
     :value(value) = pattern.terms[column] else panic("the order suits the pattern")
+    if key.is_empty() { @prefetch_rows(table, value) }
     key.push(@symbols.find(value) else return [])
   }
 
@@ -91,9 +92,16 @@ fn Solution.number(self, relation: Relation) -> Size fails Problem {
 fn Solution.held_fact(self, relation: Relation, values: [Str]) -> List<u32>? fails Problem {
   table = @catalog.main(@number(relation))
   check_arity(relation, values.size)
+  if table.order.first() is some(column) { @prefetch_rows(table, values[column]) }
   var symbols = List<u32>()
   for value in values { symbols.push(try @symbols.find(value)) }
   if table.find(symbols) is none { none } else { symbols }
+}
+
+// A question mostly waits for memory, so its rows are fetched while its first value is confirmed.
+inline fn Solution.prefetch_rows(self, table: SortedTable, value: Str) {
+  symbol = @symbols.guess(value) else return
+  if table.block_for(symbol) is some(block) { block.prefetch(symbol) }
 }
 
 fn Solution.find_in_all(self, table: SortedTable, terms: [Term]) -> List<List<Text>> {
@@ -128,7 +136,7 @@ fn Solution.find_in(
     }
   }
 
-  for symbol in cells { @symbols.prefetch(symbol) }
+  @symbols.prefetch_texts(cells)
   repeats = repeated_columns(terms)
   var found = List<List<Text>>()
   found.reserve_exact(if repeats.is_empty() { size } else { 0 })

@@ -72,7 +72,29 @@ pub inline fn Symbols.text(self, symbol: u32) -> Str {
   @bytes(symbol).utf8() else panic("it came from a text")
 }
 
+// Returns the symbol that a text probably has, without waiting for memory to confirm it.
+pub fn Symbols.guess(self, text: Str) -> u32? {
+  hash = if text.size > spelling.longest_short {
+    spelling.hash_of_long(text.bytes)
+  } else {
+    spelling.hash_of_short(spelling.short(text.bytes))
+  }
+
+  symbol = u32(try @slots[shard_of(hash)].find(hash, _ => true))
+  @prefetch(symbol)
+  symbol
+}
+
 pub inline fn Symbols.prefetch(self, symbol: u32) { @spellings.prefetch(symbol) }
+
+// Fetches these symbols' texts from memory all at once, and not one after another.
+pub fn Symbols.prefetch_texts(self, symbols: [u32]) {
+  for symbol in symbols { @prefetch(symbol) }
+  for symbol in symbols {
+    words = spelling.words_of(@spellings[symbol])
+    if words.is_long() { @long_texts[words.shard()].prefetch(words.start()) }
+  }
+}
 
 inline fn Symbols.bytes(self, symbol: Int) -> [u8] {
   shard = spelling.words_of(@spellings[symbol]).shard()
