@@ -1,7 +1,7 @@
 // Some sorted rows, packed. Since they're neighbors, each column's values are usually close.
 
 import ./directory { Buckets, Shift }
-import ./packed { Packed }
+import ./packed { Packed, Rising }
 import ./rows { Rows, Span }
 
 // The first column keeps only the low bits that a value's bucket doesn't give.
@@ -9,7 +9,7 @@ pub type Block {
   pub readonly size: Size,
   pub readonly highest: u32,
   buckets: Buckets,
-  starts: Packed,
+  starts: Rising,
   columns: List<Packed>,
 }
 
@@ -28,7 +28,7 @@ pub fn Block.new(rows: Rows) -> Block {
     Packed(leading.map(value => u32(low_bits(buckets, value))))
   })
 
-  Block { size: rows.size, highest, buckets, starts: Packed(starts), columns }
+  Block { size: rows.size, highest, buckets, starts: Rising(starts), columns }
 }
 
 pub fn Block.lowest(self) -> u32 { @buckets.lowest }

@@ -58,10 +58,45 @@ pub simd fn Packed.read(self, start: Size, edit out: [u32]) {
 
 // Returns the first place in a sorted range whose value is at least this, or else the range's end.
 pub inline fn Packed.first_at_least(self, range: Span, value: Int) -> Int {
+  first_where_not(range, at => @get(at) < value)
+}
+
+// Values that rise from 0. Only each one's distance from a straight line is packed.
+pub type Rising { slope: Int, distances: Packed }
+
+// A slope has this many bits of fraction.
+const slope_bits = 16
+
+// Distances wrap, so this keeps those just below the line beside those just above it.
+const halfway: u32 = 1 << 31
+
+pub fn Rising.new(take values: List<u32>) -> Rising {
+  require values.size > 1
+
+  slope = (Int(values[values.size - 1]) << slope_bits) / (values.size - 1)
+  for at, edit value in values { value -%= on_line(slope, at) }
+  Rising { slope, distances: Packed(values) }
+}
+
+pub inline fn Rising.get(self, at: Int) -> u32 { @distances.get(at) +% on_line(@slope, at) }
+
+pub fn Rising.read(self, start: Size, edit out: [u32]) {
+  @distances.read(start, edit out)
+  for at, edit value in out { value +%= on_line(@slope, start + at) }
+}
+
+pub fn Rising.first_at_least(self, range: Span, value: Int) -> Int {
+  first_where_not(range, at => @get(at) < value)
+}
+
+inline fn on_line(slope: Int, at: Int) -> u32 { u32.wrap((slope *% at) >> slope_bits) +% halfway }
+
+// A binary search with no branch on what it finds.
+inline fn first_where_not(range: Span, is_before: fn(Int) -> Bool) -> Int {
   var low = range.start, size = range.size()
   while size > 0 {
     half = size >> 1
-    low += Int(@get(low + half) < value) * (size - half)
+    low += Int(is_before(low + half)) * (size - half)
     size = half
   }
 

@@ -15,3 +15,20 @@ test "a search finds the first value that's large enough" (numbers: List<u8>, wa
   expect Packed(values).first_at_least(Span { start: 0, end: values.size }, wanted)
     == values.count(value => value < wanted)
 }
+
+test "rising values come back as they went in" (steps: List<u32>, from: u8) {
+  var values: List<u32> = [0, 0]
+  for step in steps {
+    values.push(values[values.size - 1].saturating_add(step >> (step % 32)))
+  }
+
+  rising = Rising(values)
+  start = from % values.size
+  var out = List.filled(values.size - start, u32(0))
+  rising.read(start, edit out)
+  expect out == values[start..] and rising.get(start) == values[start]
+  expect rising.first_at_least(Span { start: 0, end: values.size }, values[start])
+    == values.find(values[start])
+}
+
+expect Rising(List.filled_by(1000, n => u32(3 * n))).distances.words.is_empty()

@@ -17,6 +17,9 @@ import ./validation { check_arity }
 // How many rows `each` unpacks at once.
 const page_size = 1024
 
+// A whole relation is listed this many blocks at a time, so that it's never held twice.
+const blocks_at_once = 16
+
 // Every fact that was given or derived. A question fails if its relation is one that no rule or
 // fact mentions, or has the wrong arity.
 pub type Solution {
@@ -105,14 +108,16 @@ inline fn Solution.prefetch_rows(self, table: SortedTable, value: Str) {
 }
 
 fn Solution.find_in_all(self, table: SortedTable, terms: [Term]) -> List<List<Text>> {
-  parts = map_numbers(table.blocks.size, table.size(), number => {
-    block = table.blocks[number]
-    @find_in(table, block, Span { start: 0, end: block.size }, [], terms)
-  })
-
   var found = List<List<Text>>()
-  found.reserve_exact(parts.sum(part => part.size))
-  for part in take parts { found.append(part) }
+  if repeated_columns(terms).is_empty() { found.reserve_exact(table.size()) }
+  for blocks in table.blocks.chunks(blocks_at_once) {
+    parts = map_numbers(blocks.size, table.size(), number => {
+      @find_in(table, blocks[number], Span { start: 0, end: blocks[number].size }, [], terms)
+    })
+
+    for part in take parts { found.append(part) }
+  }
+
   found
 }
 
