@@ -22,6 +22,8 @@ pub data Work { rounds: Int = 0, matches: Int = 0, derived: Int = 0 }
 
 type Evaluation {
   catalog: Catalog,
+  // The order of each relation's main table.
+  orders: List<List<Size>>,
   census: Census = Census(),
   constants: List<u32>,
   pace: Pace,
@@ -38,10 +40,12 @@ pub fn evaluate(program: Program, take facts: Facts, pace: Pace = Pace {}) -> So
   var rows = List.filled(schema.relations.size, List<Rows>())
   for at, number in numbers { swap(edit rows[number], edit given[at]) }
 
+  orders = schema.relations.map(relation => order_from([], relation.arity))
   var evaluation = Evaluation {
-    catalog: Catalog(List.filled_by(rows.size, number => {
-      SortedTable.of(order_from([], schema.relations[number].arity), rows[number].take())
-    })),
+    catalog: Catalog(
+      List.filled_by(rows.size, number => SortedTable.of(orders[number], rows[number].take()))
+    ),
+    orders,
     constants: constants.map(text => symbols.find(text) else panic("it was numbered")),
     pace,
   }
@@ -74,11 +78,10 @@ fn Evaluation.is_small(self, plan: Plan) -> Bool {
 // Plans a stratum again, now that the relations that it reads are known.
 fn Evaluation.replanned(edit self, plan: Plan, book: Rulebook) -> Plan {
   relations = plan.members.map(member => member.relation)
-  var orders = @catalog.tables.map(tables => tables[0].order)
   Plan(
     relations,
     book,
-    edit orders,
+    edit @orders,
     (relation, key) => @census.fanout(@catalog, relations, relation, key),
   )
 }
@@ -111,6 +114,7 @@ fn Evaluation.complete(edit self, plan: Plan) fails Problem {
     for edit harvest in harvests { blocks.append(harvest.blocks[number].take()) }
     table = SortedTable(member.order, blocks)
     @work.derived += table.size() - given[number].size()
+    @orders[member.relation] = member.order
     @catalog.set_main(member.relation, table)
   }
 }

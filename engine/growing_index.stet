@@ -7,7 +7,7 @@
 import ./problem { Problem }
 import ./rows { Rows, Span }
 import ./sorted_index { SortedIndex }
-import ./sorted_table { SortedTable }
+import ./sorted_table { SortedTable, chunks_of }
 
 // A run is soon replaced, so its directory is kept quick to build.
 const buckets_per_row = 4
@@ -49,8 +49,13 @@ pub fn GrowingIndex.catch_up(edit self, rows: Rows, latest: Span) fails Problem 
 }
 
 fn GrowingIndex.add_run(edit self, rows: Rows, range: Span) fails Problem {
-  // A relation with no columns still needs one to be stored, and its rows have their origins.
-  places = if @places.is_empty() { [Size(0)].list() } else { copy @places }
-  table = SortedTable.of(@places, sorted_table.chunks_of(rows, range, places))
-  @runs.push(Run { rows: range, index: SortedIndex(table, @is_keyed, buckets_per_row) })
+  var chunks = chunks_of(rows, range, @places)
+  index = if chunks.size == 1 {
+    chunks[0].sort(@places.size)
+    SortedIndex.of_rows(chunks.remove(0), @is_keyed, buckets_per_row)
+  } else {
+    SortedIndex(SortedTable.of(@places, chunks), @is_keyed, buckets_per_row)
+  }
+
+  @runs.push(Run { rows: range, index })
 }

@@ -35,3 +35,10 @@ test "an index that grows a row at a time keeps few runs" {
 
   expect numbers_in(index.runs) == rows.columns[0]
 }
+
+test "a run may be of many chunks" {
+  rows = numbered_rows(40_000)
+  var index = GrowingIndex([1, 0], true)
+  index.catch_up(rows, Span { start: 0, end: rows.size })
+  expect index.runs[0].index.columns[1][..400] == List.filled_by(400, n => u32(100 * n))
+}

@@ -3,13 +3,14 @@
 import cpu/simd
 
 import ./directory { Buckets }
-import ./rows { Span }
+import ./rows { Rows, Span }
 import ./sharing { each_chunk }
 import ./sorted_table { SortedTable }
 
 pub type SortedIndex {
   pub readonly size: Size,
-  // In the table's order. The first is left empty if the directory says all that a lookup needs.
+  // In the table's order. The first may be left empty if the directory says all that a lookup
+  // needs.
   pub readonly columns: List<List<u32>>,
   buckets: Buckets = Buckets(0, 0, 1),
   // It ends with an empty bucket, for the values that are outside all the others.
@@ -33,6 +34,18 @@ pub fn SortedIndex.new(table: SortedTable, is_keyed: Bool, buckets_per_row: Size
   }
 
   index
+}
+
+// The same, for sorted rows that are too few to be worth packing first.
+pub fn SortedIndex.of_rows(take rows: Rows, is_keyed: Bool, buckets_per_row: Size) -> SortedIndex {
+  require rows.size > 0
+
+  size = rows.size
+  if not is_keyed { return SortedIndex { size, columns: take rows.columns } }
+  buckets = Buckets(rows.columns[0][0], rows.columns[0][size - 1], buckets_per_row * size)
+  var starts = List.filled(buckets.count + 2, u32(0))
+  buckets.find_starts(rows.columns[0], 0, 0, edit starts)
+  SortedIndex { size, columns: take rows.columns, buckets, starts }
 }
 
 // Finds the rows that begin with each key, where `key` gives a column of keys' values.

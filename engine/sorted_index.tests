@@ -2,8 +2,13 @@ import ./picks { Pick, all_keys, rows_of, symbols_of }
 
 test "an index finds the rows that a scan does" (picks: List<[Pick; 3]>, are_close: Bool) {
   lists = symbols_of(picks).filter(row => not are_close or 1 <= row[0] <= 2)
-  index = SortedIndex(SortedTable.of([0, 1, 2], [rows_of(lists, 3)]), true, 4)
   sorted = Set.of(lists).keys().sorted()
+  index = if each(true, false) or lists.is_empty() {
+    SortedIndex(SortedTable.of([0, 1, 2], [rows_of(lists, 3)]), true, 4)
+  } else {
+    SortedIndex.of_rows(rows_of(sorted, 3), true, 4)
+  }
+
   expect index.columns[2] == sorted.map(row => row[2])
 
   key_size = each(0..=3)
