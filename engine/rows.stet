@@ -58,7 +58,7 @@ pub fn Rows.sort(edit self, key_count: Size) {
     }
 
     @pick(
-      if bits < 32 {
+      if bits <= 32 {
         narrow_order(@columns[start..end], extents[start..end], row_bits)
       } else {
         wide_order(@columns[start..end], extents[start..end], row_bits)

@@ -10,7 +10,7 @@ import ./sharing { each_item, map_numbers }
 pub const max_rows = 0xffff_ffff
 
 // Rows are dealt into blocks of about this many, which a core can sort in its cache.
-const block_size = 4096
+const block_size = 1024
 
 // How many rows a core deals at once, and the most piles that it deals them into.
 pub const chunk_size = 1 << 15
