@@ -102,8 +102,8 @@ pub fn Block.read(self, column: Size, start: Size, edit out: [u32]) {
 }
 
 simd fn join_bits(base: u32, shift: Shift, lows: [u32], edit numbers: [u32]) {
-  for edit value in numbers { value = base +% (value <<% shift) }
-  for at, edit value in numbers[..lows.size] { value +%= lows[at] }
+  for edit value in numbers { value = base + (value << shift) }
+  for at, edit value in numbers[..lows.size] { value += lows[at] }
 }
 
 fn Block.first_value(self, row: Int) -> u32 {

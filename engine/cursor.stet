@@ -101,7 +101,8 @@ simd fn expand(
     start = starts[lane]
     size = Int(stops[lane]) - start
     if size <= spare_lanes and count + size <= limit {
-      for k in 0..spare_lanes { lanes[count + k] = u32.wrap(lane) }
+      // The rows past the lane's last may wrap, and are never read.
+      for k in 0..spare_lanes { lanes[count + k] = u32(lane) }
       for k in 0..spare_lanes { rows[count + k] = start +% u32(k) }
       starts[lane] = stops[lane]
       count += size
@@ -110,7 +111,7 @@ simd fn expand(
 
     taken = min(size, limit - count)
     lanes[count..count + taken].fill(u32(lane))
-    for k, edit row in rows[count..count + taken] { row = start +% u32.wrap(k) }
+    for k, edit row in rows[count..count + taken] { row = start + u32(k) }
     starts[lane] = start + u32(taken)
     count += taken
     if taken < size {

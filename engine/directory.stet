@@ -25,11 +25,11 @@ pub inline fn Buckets.number(self, value: Int) -> Int { (value - @lowest) >> @sh
 pub simd fn Buckets.find_starts(self, values: [u32], offset: Int, first: Int, edit starts: [u32]) {
   var next = u32(offset + values.size)
   starts.fill(next)
-  (base, shift) = (@lowest +% (u32.wrap(first) <<% @shift), @shift)
+  (base, shift) = (@lowest + (first << @shift), @shift)
   var row = next
   for value in reverse values {
-    row -%= 1
-    starts[(value -% base) >> shift] = row
+    row -= 1
+    starts[(value - base) >> shift] = row
   }
 
   // An empty bucket starts where the next one does.

@@ -14,7 +14,11 @@ const bits_per_pair = 128
 const most_bits = 31
 
 // The lowest and the highest value so far on one side, and how many bits tell those apart.
-data Side { lowest: u32 = u32.max_value(), highest: u32 = 0, bits: Int where 0 <= it <= 32 = 0 }
+data Side {
+  lowest: u32 = u32.max_value(),
+  highest: u32 = 0,
+  bits: Int where 0 <= it <= most_bits = 0,
+}
 
 pub type Grid { first: Side = Side {}, second: Side = Side {}, words: List<u64> = [0] }
 
@@ -41,7 +45,7 @@ pub simd fn Grid.claim(edit self, new: Pairs, edit fresh: [u32]) -> Size {
     (at, shift) = (places[lane] >> 6, places[lane] & 63)
     word = words[at]
     words[at] = word | (1 << shift)
-    places[count] = u32.wrap(lane)
+    places[count] = u32(lane)
     count += Int((~word >> shift) & 1)
   }
 
@@ -75,11 +79,11 @@ fn Grid.refit(edit self, known: Pairs) -> Bool {
 
 // Visits each pair's number and its bit's.
 inline fn each_place(pairs: Pairs, first: Side, second: Side, visit: fn(Int, u32)) {
-  (first_mask, second_mask) = (u32((1 << first.bits) - 1), u32((1 << second.bits) - 1))
-  shift = second.bits & 31
+  (mask, second_mask) = (u32((1 << (first.bits + second.bits)) - 1), u32((1 << second.bits) - 1))
+  shift = second.bits
   seconds = if pairs.seconds.is_empty() { pairs.firsts } else { pairs.seconds[..pairs.firsts.size] }
   for lane, value in pairs.firsts {
-    visit(lane, ((value & first_mask) <<% shift) | (seconds[lane] & second_mask))
+    visit(lane, ((value <<% shift) | (seconds[lane] & second_mask)) & mask)
   }
 }
 

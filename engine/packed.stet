@@ -89,7 +89,7 @@ pub fn Rising.first_at_least(self, range: Span, value: Int) -> Int {
   first_where_not(range, at => @get(at) < value)
 }
 
-inline fn on_line(slope: Int, at: Int) -> u32 { u32.wrap((slope *% at) >> slope_bits) +% halfway }
+inline fn on_line(slope: Int, at: Int) -> u32 { u32.wrap((slope * at) >> slope_bits) +% halfway }
 
 // A binary search with no branch on what it finds.
 inline fn first_where_not(range: Span, is_before: fn(Int) -> Bool) -> Int {
@@ -109,12 +109,10 @@ inline fn pack(values: [u32], extent: Extent, group: Int, edit words: [u32]) {
   bit = group * extent.bits
   edit pair = words[(bit >> 5) * lanes..][..2 * lanes]
   shift = bit & 31
-  var low = [u32(0); lanes], high = [u32(0); lanes]
-  for k in 0..lanes { low[k] = pair[k] | ((values[k] -% extent.lowest) <<% shift) }
-  for k in 0..lanes {
-    high[k] = ((values[k] -% extent.lowest) >> 1) >> (31 - shift)
-  }
-
+  var offsets = [u32(0); lanes], low = [u32(0); lanes], high = [u32(0); lanes]
+  for k in 0..lanes { offsets[k] = values[k] - extent.lowest }
+  for k in 0..lanes { low[k] = pair[k] | (offsets[k] <<% shift) }
+  for k in 0..lanes { high[k] = (offsets[k] >> 1) >> (31 - shift) }
   for k in 0..lanes { pair[k] = low[k] }
   for k in 0..lanes { pair[lanes + k] = high[k] }
 }
@@ -130,5 +128,5 @@ inline fn unpack(words: [u32], extent: Extent, group: Int, edit out: [u32]) {
     values[k] = (pair[k] >> shift) | ((pair[lanes + k] <<% 1) <<% (31 - shift))
   }
 
-  for k in 0..lanes { out[k] = (values[k] & mask) +% extent.lowest }
+  for k in 0..lanes { out[k] = (values[k] & mask) + extent.lowest }
 }

@@ -181,4 +181,4 @@ fn RowSet.make_room(edit self, size: Int, arity: Size) {
   @slots = grown
 }
 
-inline fn shift_for(slot_count: Int) -> Int { (64 - slot_count.trailing_zeros()) & 63 }
+inline fn shift_for(slot_count: Int) -> Int { 64 - slot_count.trailing_zeros() }

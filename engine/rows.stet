@@ -121,10 +121,11 @@ inline fn compare_neighbors(rows: Rows, key_count: Size, start: Int, edit orders
 }
 
 simd fn narrow_order(columns: [List<u32>], extents: [Extent], row_bits: Int) -> List<u32> {
-  var items = List.filled_by(columns[0].size, row => u32.wrap(row)), shift = row_bits
+  var items = List.filled_by(columns[0].size, row => u32(row)), shift = row_bits
   for number, column in reverse columns {
-    (values, lowest, by) = (column[..items.size], extents[number].lowest, shift & 31)
-    for row, edit item in items { item |= (values[row] -% lowest) <<% by }
+    if extents[number].bits == 0 { continue }
+    (values, lowest) = (column[..items.size], extents[number].lowest)
+    for row, edit item in items { item |= (values[row] - lowest) << shift }
     shift += extents[number].bits
   }
 
@@ -137,8 +138,16 @@ simd fn narrow_order(columns: [List<u32>], extents: [Extent], row_bits: Int) -> 
 simd fn wide_order(columns: [List<u32>], extents: [Extent], row_bits: Int) -> List<u32> {
   var items = List.filled_by(columns[0].size, row => u64(row)), shift = row_bits
   for number, column in reverse columns {
-    (values, lowest, by) = (column[..items.size], extents[number].lowest, shift & 63)
-    for row, edit item in items { item |= u64(values[row] -% lowest) <<% by }
+    if extents[number].bits == 0 { continue }
+    (values, lowest) = (column[..items.size], extents[number].lowest)
+
+    // Any 32 bits can be moved this far with no check, and that loop is vectorized.
+    if 0 <= shift <= 32 {
+      for row, edit item in items { item |= u64(values[row] - lowest) << shift }
+    } else {
+      for row, edit item in items { item |= u64(values[row] - lowest) << shift }
+    }
+
     shift += extents[number].bits
   }
 
