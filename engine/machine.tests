@@ -2,9 +2,10 @@ import ./bytecode { Window }
 import ./catalog { Catalog, order_from }
 import ./clause { Rulebook }
 import ./compiler { Compiler }
-import ./notation { rule }
+import ./notation { is_accepted, rule }
 import ./picks { lists_of, rows_of }
 import ./plan { Member, Plan }
+import ./rules { Relation }
 import ./schema { Schema }
 import ./sorted_table { SortedTable }
 
@@ -25,9 +26,15 @@ fn Workspace.add_edges(edit self, edges: Edges) {
 // rows `earlier` came before the rows `latest`, and the edge (2, 99) was found in the current
 // round. With no `latest`, the relation is complete.
 fn matches(text: Str, windows: [Window], earlier: Edges, latest: Edges = []) -> List<List<u32>> {
+  require is_accepted(text), rule(text).present.size == windows.size
+  require (rule(text).present + rule(text).absent).all(atom => atom.relation == Relation("edge", 2))
+  require rule(text).head.relation.name != "edge"
+
   rules = [rule(text)]
   schema = Schema.of(rules)
-  clause = copy Rulebook(rules, schema).deriving(0)[0]
+  book = Rulebook(rules, schema)
+  clause = book.deriving(0)[0]
+  constants = book.constants.map(_ => u32(0))
   orders = schema.relations.map(relation => order_from([], relation.arity))
   relations: List<Size> = if latest.is_empty() { [0] } else { [0, 1] }
   order: List<Size> = if windows.find(:latest) == 1 { [1, 0] } else { [0, 1, 2] }
@@ -60,7 +67,7 @@ fn matches(text: Str, windows: [Window], earlier: Edges, latest: Edges = []) -> 
   count = machine.run(
     routine,
     outer,
-    Inputs { catalog, shapes: plan.shapes, places, constants: [] },
+    Inputs { catalog, shapes: plan.shapes, places, constants },
     edit workspace,
   )
   expect count == workspace.tables[0].rows.size

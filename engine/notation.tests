@@ -33,6 +33,12 @@ pub fn rule(text: Str) -> Rule {
   built
 }
 
+// Whether `Program` would accept a rule. Tests that go around it have to check that themselves.
+pub fn is_accepted(text: Str) -> Bool {
+  _ = Program([rule(text)]) catch _ { return false }
+  true
+}
+
 pub fn atom(text: Str) -> Atom {
   words = text.words().list()
   Relation(words[0], words.size - 1).of(words[1..].map(term))

@@ -1,4 +1,4 @@
-import ./notation { rule }
+import ./notation { is_accepted, rule }
 import ./program { Program }
 import ./schema { Schema }
 
@@ -31,6 +31,9 @@ fn fanout_in_towns(relation: Size, key: [Size]) -> F64 {
 }
 
 fn planned(text: Str, fanout: fn(Size, [Size]) -> F64) -> List<Text> {
+  require is_accepted(text),
+    rule(text).present.all(atom => atom.relation != rule(text).head.relation)
+
   rules = [rule(text)]
   schema = Schema.of(rules)
   var orders = schema.relations.map(relation => order_from([], relation.arity))
@@ -49,4 +52,18 @@ test "a rule starts from a small relation, even if that leaves it no pivot" {
   })
 
   expect lines[0] == "1 scan c0 all start"
+}
+
+test "a rule starts from the far end of a search only if the search would soon succeed" {
+  (start_count, outer) = each((2000.0, "start"), (50_000.0, "edge"))
+  lines = planned(
+    "far W if start X, edge X Y, edge Y Z, edge Z W",
+    (relation, key) => match key.size {
+      0 => if relation == 1 { start_count } else { 2_000_000.0 }
+      1 if relation != 1 => 20.0
+      else => 1.0
+    },
+  )
+
+  expect lines[0] == "1 scan c0 all {outer}"
 }

@@ -4,15 +4,12 @@
 // values in some columns. With no columns, that's all of them.
 
 import ./catalog { begins_with }
-import ./clause { Clause, Variable }
-import ./nest { levels_of }
+import ./clause { Clause, Goal, Variable }
+import ./nest { Level, levels_of }
 
 // What it costs to index a row that's already in order, and to sort one, against 1 to visit it.
 const indexing_cost = 0.5
 pub const sorting_cost = 5.0
-
-// A search usually ends within this many rows of each loop.
-const search_fanout = 2.0
 
 // `order` has the positions of the `when` conditions, outermost first. `loops` is the cost of
 // running them, and `indexes` of building what the inner ones need.
@@ -49,11 +46,16 @@ pub fn route_from(
   fanout: fn(Size, [Size]) -> F64,
 ) -> Route {
   var route = Route { order: loop_order(clause, outer, fanout), loops: 0.0, indexes: 0.0 }
-  var known = Set<Variable>(), rows = 1.0, search_end = -1, rows_before_search = 0.0
-  for depth, level in levels_of(clause, route.order) {
+  levels = levels_of(clause, route.order)
+  var known = Set<Variable>(), rows = 1.0, search_end = -1
+
+  // How many rows a search would visit for one lane if it never stopped, and how many would match.
+  var visits = 0.0, matches = 0.0
+  for depth, level in levels {
     goal = clause.present[level.condition]
     key = goal.known_columns(variable => known.has(variable))
-    size = fanout(goal.relation, [])
+    (size, found) = (fanout(goal.relation, []), fanout(goal.relation, key))
+    known.extend(level.loaded)
     if depth == 0 {
       route.loops += size
     } else {
@@ -61,18 +63,49 @@ pub fn route_from(
         * if begins_with(orders[goal.relation], key) { indexing_cost } else { sorting_cost }
     }
 
-    if depth > search_end and level.needed_until is some(end) {
-      (search_end, rows_before_search) = (end, rows)
+    if depth <= search_end {
+      matches *= found * chance_of_match(clause, levels[..depth], goal, key, fanout)
+      visits += matches
+    } else if level.needed_until is some(end) {
+      (search_end, visits, matches) = (end, found, found)
+    } else {
+      rows *= found
+      route.loops += rows
     }
 
-    found = fanout(goal.relation, key)
-    rows *= if depth <= search_end { min(found, search_fanout) } else { found }
-    route.loops += rows
-    if depth == search_end { rows = min(rows, rows_before_search) }
-    known.extend(level.loaded)
+    if depth == search_end {
+      route.loops += rows * visits / max(matches, 1.0)
+      rows *= min(matches, 1.0)
+    }
   }
 
   route
+}
+
+// Estimates how often a lookup finds anything, from how many keys there are and how many distinct
+// values the loops around it supply.
+fn chance_of_match(
+  clause: Clause,
+  outer: [Level],
+  goal: Goal,
+  key: [Size],
+  fanout: fn(Size, [Size]) -> F64,
+) -> F64 {
+  var supplied = 1.0
+  for level in outer {
+    source = clause.present[level.condition]
+    for column, operand in source.operands {
+      if operand is :variable(it) and level.loaded.has(it) and goal.mentions(it) {
+        supplied = max(supplied, key_count(source.relation, [column], fanout))
+      }
+    }
+  }
+
+  min(key_count(goal.relation, key, fanout) / supplied, 1.0)
+}
+
+fn key_count(relation: Size, key: [Size], fanout: fn(Size, [Size]) -> F64) -> F64 {
+  fanout(relation, []) / max(fanout(relation, key), 1.0)
 }
 
 // What's assumed of a relation whose rows aren't known.

@@ -3,6 +3,8 @@ import ./notation { rule }
 import ./schema { Schema }
 
 fn guessed_order(text: Str) -> List<Size> {
+  require not rule(text).present.is_empty()
+
   rules = [rule(text)]
   schema = Schema.of(rules)
   loop_order(
