@@ -20,7 +20,7 @@
 - A relation is known by its name. Using one name with two arities is refused, in rules, facts and
   questions.
 - A relation may have both given and derived facts. A fact that's both is explained as given.
-- Giving a fact twice is the same as giving it once.
+- Giving a fact twice is the same as giving it once, though each copy takes memory until the run.
 - A relation that rules mention and nothing supplies is empty. A question about one that neither
   rules nor facts mention is refused, since it's probably misspelled.
 - Rules are refused by relation, not by value: `a("x") unless a("y")` depends on its own negation.
@@ -28,8 +28,10 @@
 - A rule's name is only a label, and two rules may share one.
 - If a fact has several derivations, which one is kept can depend on the order of rules and facts,
   but not on the number of cores. The same goes for the order in which `each` visits facts.
+- `work.matches` depends on how the loops were ordered, and so on the facts as well as the rules.
 - `find` sorts by the bytes of each value in turn, so "P-10" comes before "P-9".
-- A run has no limit but memory and 32-bit numbering: about 3.2 billion facts in a relation, and
-  2^32 distinct values. Past those it fails with `too_large`.
+- A run has no limit but memory and 32-bit numbering: about 4.2 billion facts in a relation, and as
+  many distinct values. Past those it fails with `too_large`. Values are numbered in batches, so
+  that failure may come from a later `add`, or from the run.
 - In the demo, a note passes to every piece of a split and to the result of a merger, and stops at a
   parcel that it's released from.

@@ -47,11 +47,11 @@ demo/ is a fuller registry, with notes that are inherited and released. Its rule
 | `Relation(name, arity).of(terms)` | Makes a pattern. A term is `:variable(name)`, `:value(text)` or `:anything`. |
 | `Rule(name, head).when(…).unless(…)` | Builds a rule, with any number of each kind of condition. |
 | `Program(rules)` | Checks and compiles rules. It refuses a rule that depends on its own negation, or whose head or `unless` has a variable that no `when` has. |
-| `program.listing()` | Returns the bytecode as text. |
+| `program.listing()` | Returns the bytecode as text. A run on more than a few facts may order the loops differently. |
 | `facts.add(relation, values)` | Adds a given fact. |
 | `program.run(facts)` | Derives everything that follows, and returns a Solution. |
 | `solution.has(relation, values)`, `count(relation)` | Tests for a fact, or counts a relation's. |
-| `solution.find(pattern)` | Returns the matching facts, sorted. The first question about a set of columns may build an index. |
+| `solution.find(pattern)` | Returns the matching facts, sorted. The first question about a set of columns may sort the relation by them. |
 | `solution.each(relation, visit)` | Visits a relation's facts without copying them. |
 | `solution.why(relation, values)` | Returns one derivation, as steps that you can print or inspect. |
 | `solution.work` | Counts the run's rounds, matches and derived facts. |
@@ -59,19 +59,35 @@ demo/ is a fuller registry, with notes that are inherited and released. Its rule
 A refusal is a `Problem`, which prints as a sentence.
 
 ## How it works
-The code is in engine/. Relations that depend on each other form a stratum, and strata run in order (strata.stet). Each rule becomes bytecode with a loop for each `when` (compiler.stet, bytecode.stet), which a register machine runs (machine.stet). A recursive rule's outer loop reads only the facts from the round before, and its inner loops seek in sorted indexes (index.stet). Several machines share the outer loop (crew.stet). A hash set drops repeats (table.stet), and each new fact keeps the row numbers of its premises (supports.stet).
-
-Loops are ordered by which variables have values, and not by the sizes of relations. Where that leaves a choice they follow your order, so write the most selective condition first.
+The code is in engine/.
+- **Loading.** Values are queued, and looked up on all cores (interner.stet). A run numbers them in the order of their texts (symbols.stet), so facts that are sorted by number are sorted by text too.
+- **Planning.** Relations that depend on each other form a stratum, and strata run in order (strata.stet). Just before one runs, its loops are ordered from a sample of the facts (census.stet, routes.stet, plan.stet), so you can write conditions in any order.
+- **Running.** Each rule becomes bytecode with a loop for each `when` (compiler.stet, bytecode.stet). A register machine runs it, with a column of values in each register (machine.stet). A recursive rule's outer loop reads only the facts from the round before (worker.stet), and its inner loops seek in sorted indexes (sorted_index.stet).
+- **Slices.** If recursion passes a column on unchanged, as descent does the ancestor, each range of its values is derived by itself, in one core's cache (pivots.stet, slicing.stet). Otherwise the stratum's rounds run on one core.
+- **Storing.** A complete relation is sorted, and packed into a few bytes a fact (sorted_table.stet, block.stet). Each fact keeps its rule and the values that the rule's head leaves out, and `why` finds its premises from those (derivation.stet).
 
 ## Speed
-test/millions.stet prints these, here for a four-core virtual machine. One core takes about twice as long.
+These are for a four-core virtual machine, and vary by a fifth from run to run. test/registry.stet times a whole registry of 1.1 million parcels:
+
+| Part | Time |
+|-|-|
+| Load 3.7 million facts, in no order | 175 ms |
+| Derive 24.6 million more | 205 ms |
+| Find the present heirs of 100,000 parcels | 75 ms |
+| Find the notes in force on 50,000 | 45 ms |
+| Explain 10,000 descents | 40 ms |
+| List all 309,000 notes in force | 10 ms |
+| All of it | 0.55 s, or 1.3 s on one core |
+
+Its peak is 192 MB, which includes its own records and the answers. test/millions.stet times some other shapes of work:
 
 | Workload | Facts derived | Time |
 |-|-|-|
-| The demo's rules on 1.1 million parcels | 23.4 million | 2.4 s, after 1.2 s to load, in about 1 GB |
-| A chain that takes a million rounds | 1 million | 0.4 s |
-| A rule that joins its own relation to itself | 5.4 million | 1.9 s |
-| A dense graph, where each fact is found 20 times | 1 million | 0.6 s |
+| A chain that takes a million rounds | 1 million | 0.2 s |
+| A rule that joins its own relation to itself | 5.4 million | 0.8 s |
+| A dense graph, where each fact is found 20 times | 1 million | 0.03 s |
+| One search among a million long, unrelated names | 1 million | 0.2 s, after 0.25 s to load |
+| The demo's rules on 8 facts | 18 | 17 µs |
 
 ## How sure it is
 **Checked each time that rules are compiled:** every relation that a rule needs to be absent is in an earlier stratum than the rule, and nothing that it reads is in a later one. It's proved that the check can't be skipped, and that rules which depend on their own negation can never pass it. That the strata then run in that order is only tested.
@@ -84,4 +100,6 @@ test/millions.stet prints these, here for a four-core virtual machine. One core 
 - Rules are refused for negation only if one does depend on its own.
 - Every fact has a derivation whose steps all check.
 
-test/millions.stet also checks the counts and a sample of derivations at full size, on real threads. Indexing and arithmetic inside the engine are checked at run time, so a bug there would panic.
+Larger inputs are compared with a plain evaluator. That slices can be derived separately, and that sorting and packing lose nothing, is only tested.
+
+test/registry.stet checks every answer that it asks for at full size, on real threads, and test/millions.stet checks counts and a sample of derivations. Indexing and arithmetic inside the engine are checked at run time, so a bug there would panic.
