@@ -87,7 +87,7 @@ Its peak is 192 MB, which includes its own records and the answers. test/million
 | A rule that joins its own relation to itself | 5.4 million | 0.8 s |
 | A dense graph, where each fact is found 20 times | 1 million | 0.03 s |
 | One search among a million long, unrelated names | 1 million | 0.2 s, after 0.25 s to load |
-| The demo's rules on 8 facts | 18 | 17 µs |
+| The demo's rules on 8 facts | 18 | 19 µs |
 
 ## How sure it is
 **Checked each time that rules are compiled:** every relation that a rule needs to be absent is in an earlier stratum than the rule, and nothing that it reads is in a later one. It's proved that the check can't be skipped, and that rules which depend on their own negation can never pass it. That the strata then run in that order is only tested.

@@ -16,7 +16,7 @@ import ./validation { check_rule }
 // Rules that have been checked and compiled. One program can be run on any number of sets of facts.
 pub type Program {
   rules: List<Rule>,
-  internal book: Frozen<Rulebook>,
+  internal book: Rulebook,
   internal schema: Schema,
   // One for each stratum.
   internal plans: List<Plan>,
@@ -41,7 +41,7 @@ pub fn Program.new(rules: [Rule]) -> Program fails Problem {
 
   strata.retain(relations => not relations.is_empty())
 
-  book = Frozen.of(Rulebook(rules, schema))
+  book = Rulebook(rules, schema)
   var orders = schema.relations.map(relation => order_from([], relation.arity))
   plans = strata.map(relations => {
     Plan(

@@ -23,7 +23,7 @@ const blocks_at_once = 16
 // Every fact that was given or derived. A question fails if its relation is one that no rule or
 // fact mentions, or has the wrong arity.
 pub type Solution {
-  internal book: Frozen<Rulebook>,
+  internal book: Rulebook,
   // The symbol of each of the book's constants.
   internal constants: List<u32>,
   internal schema: Schema,
