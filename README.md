@@ -67,7 +67,7 @@ The code is in engine/.
 - **Storing.** A complete relation is sorted, and packed into a few bytes a fact (sorted_table.stet, block.stet). Each fact keeps its rule and the values that the rule's head leaves out, and `why` finds its premises from those (derivation.stet).
 
 ## Speed
-These are for a four-core virtual machine, and vary by a fifth from run to run. test/registry.stet times a whole registry of 1.1 million parcels:
+These are for a four-core virtual machine, and can be a quarter longer when its host is busy. test/registry.stet times a whole registry of 1.1 million parcels:
 
 | Part | Time |
 |-|-|

@@ -69,6 +69,12 @@ pub fn Rulebook.witness_count(self, relation: Size) -> Size {
   @deriving(relation).map(clause => clause.witnesses.size).max() else 0
 }
 
+// Whether its `when` conditions give a value to all that needs one.
+pub fn Clause.is_valid(self) -> Bool {
+  needed = @head.variables() + @absent.flat_map(goal => goal.variables())
+  not @head.operands.has(:anything) and needed.all(it => @present.any(goal => goal.mentions(it)))
+}
+
 pub fn Goal.mentions(self, variable: Variable) -> Bool { @operands.has(:variable(variable)) }
 
 pub fn Goal.variables(self) -> List<Variable> {

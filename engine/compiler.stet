@@ -43,7 +43,7 @@ pub fn Compiler.compile(
   order: [Size],
   sorted_by: Size? = none,
 ) -> Routine {
-  require windows.size == clause.present.size, order.size == windows.size
+  require clause.is_valid(), windows.size == clause.present.size, order.size == windows.size
   require order.all(position => windows[position] != :latest or position == order[0])
 
   var draft = Draft { variables: List.filled(clause.variable_count, none) }
