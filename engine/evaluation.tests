@@ -1,5 +1,6 @@
 import ./notation { rule, solve }
 import ./rules { Relation }
+import ./sorted_table
 
 fn listed(solution: Solution, name: Str, arity: Size) -> List<Text> {
   var lines = List<Text>()
@@ -62,4 +63,10 @@ test "a rule with two recursive conditions joins each pair of facts once" {
 
 test "facts can't give one of the rules' relations another arity" {
   expect solve(["a X if b X"], ["b p q"]) fails :wrong_arity(_)
+}
+
+// Its rows begin with the rule that found them, and there are too many to be sorted as one block.
+test "a fact with no values appears once, however many rules find it" {
+  solution = Program(List.filled(sorted_table.chunk_size + 1, rule("open"))).run(Facts())
+  expect solution.count(Relation("open", 0)) == 1
 }

@@ -58,7 +58,11 @@ fn sorted_blocks(arity: Size, take chunks: List<Rows>) -> List<Block> fails Prob
   chunks.retain(chunk => chunk.size > 0)
   size = chunks.sum(chunk => chunk.size)
   if size == 0 { return [] }
-  if chunks.size == 1 and size <= block_size { return [sorted_block(arity, edit chunks[0])] }
+
+  // Rows that have no values all repeat the first, whatever their first column is used for.
+  if arity == 0 or (chunks.size == 1 and size <= block_size) {
+    return [sorted_block(arity, edit chunks[0])]
+  }
 
   var lowest = u32.max_value(), highest = u32(0)
   for (low, high) in map_numbers(chunks.size, size, at => ends_of(chunks[at].columns[0])) {
