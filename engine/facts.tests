@@ -28,6 +28,26 @@ test "facts keep their values across queues and chunks" {
   expect n == 40_000 and relations[0].size == 2
 }
 
+// No two columns of a fact have the same value, and the last queue goes to a chunk that's begun.
+test "each value stays in its own column, however wide the facts are" {
+  arity = each(1, 3, 4, 7)
+  size = 140_000 / arity
+  var facts = Facts()
+  for n in 0..size {
+    values = List.filled_by(arity, column => "{n % 1009 * arity + column}")
+    facts.add(Relation("deed", arity), values.map(value => value[..]))
+  }
+
+  (symbols, relations) = facts.numbered([])
+  for column in 0..arity {
+    found = relations[0].flat_map(rows => rows.columns[column])
+    expect found.size == size
+    for n, symbol in found {
+      expect symbols.text(symbol).to_int() == n % 1009 * arity + column
+    }
+  }
+}
+
 test "relations are told apart however many there are, and however long their names" {
   relations = List.filled_by(600, n => Relation("{"r".repeat(n % 20)}{n}", 1))
   var facts = Facts()
