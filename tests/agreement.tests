@@ -1,10 +1,12 @@
 // Checks the package's promises on random rules and facts, through its public calls.
 
-import fixpoint { Fact, Inference, NegationCycle, Program, Relation, Rule, Step, Term }
+import fixpoint { Fact, Inference, NegationCycle, Program, Relation, Rule, Solution, Step, Term }
 import random
 
 import ./model { Known }
-import ./samples { at_any_pace, listed, random_atom, relations, sample, values }
+import ./samples {
+  Sample, at_any_pace, entangled_sample, listed, random_atom, relations, sample, values,
+}
 
 test "the final facts are the model's, each once" (seed: u64) {
   var rng = random.new(seed)
@@ -13,6 +15,40 @@ test "the final facts are the model's, each once" (seed: u64) {
     expected = model.final_facts(it.rules, it.known(), values).keys().sorted()
     expect listed(Program(it.rules).run(it.facts())) == expected
     expect listed(at_any_pace(it, edit rng)) == expected
+  }
+}
+
+test "relations that are derived from each other have the model's facts, and derivations" (
+  seed: u64,
+) {
+  set_time_limit(120s)
+  var rng = random.new(seed)
+  for _ in 0..10 {
+    it = entangled_sample(edit rng)
+    known = model.final_facts(it.rules, it.known(), values)
+    expect listed(Program(it.rules).run(it.facts())) == known.keys().sorted()
+
+    solution = at_any_pace(it, edit rng)
+    expect listed(solution) == known.keys().sorted()
+    check_derivations(it, solution, known, rng.sample(known.keys(), min(known.size, 10)))
+  }
+}
+
+test "a fact that doesn't follow isn't held, counted or explained" (seed: u64) {
+  var rng = random.new(seed)
+  it = sample(edit rng, any_negation: false)
+  known = model.final_facts(it.rules, it.known(), values)
+  solution = at_any_pace(it, edit rng)
+  for relation in Set.of(known.map(fact => Relation(fact[0], fact.size - 1))) {
+    expect solution.count(relation) == known.count(fact => fact[0] == relation.name)
+    for number in 0..values.size.pow(relation.arity) {
+      fact =
+        List.filled_by(relation.arity, at => values[number / values.size.pow(at) % values.size])
+      asked = fact.map(value => value[..])
+      holds = known.has([relation.name].list() + fact)
+      expect solution.has(relation, asked) == holds
+      expect (solution.why(relation, asked) is not none) == holds
+    }
   }
 }
 
@@ -102,15 +138,19 @@ test "every fact has a derivation whose steps all check" (seed: u64) {
   }
 
   known = model.final_facts(it.rules, it.known(), values)
-  for fact in known {
-    steps =
-      (try solution.why(Relation(fact[0], fact.size - 1), fact[1..].map(value => value[..]))).steps
+  check_derivations(it, solution, known, known.keys())
+}
+
+fn check_derivations(it: Sample, solution: Solution, known: Known, facts: [List<Text>]) {
+  for fact in facts {
+    steps = solution.why(Relation(fact[0], fact.size - 1), fact[1..].map(value => value[..]))?.steps
+      else panic("it holds")
     expect flattened(steps[steps.size - 1].fact) == fact
     expect Set.of(steps.map(step => flattened(step.fact))).size == steps.size
     for at, step in steps {
       expect (step.reason is :given) == it.given.has(flattened(step.fact))
       :derived(inference) = step.reason else continue
-      rule = try it.rules.first_where(rule => rule.name == inference.rule)
+      rule = it.rules.first_where(rule => rule.name == inference.rule) else panic("no such rule")
       expect follows(rule, step.fact, inference, steps[..at], known)
     }
   }

@@ -16,6 +16,7 @@ pub const relations: List<Relation> = [
   Relation("d", 3),
   Relation("e", 0),
   Relation("f", 2),
+  Relation("g", 4),
 ]
 
 const variables: List<Term> = [:variable("X"), :variable("Y"), :variable("Z")]
@@ -37,6 +38,42 @@ pub fn sample(edit rng: Rng, any_negation: Bool) -> Sample {
 
   for number, edit rule in rules { rule.name = "rule {number}" }
   Sample { rules, given }
+}
+
+// Rules whose relations are all derived from each other. Nearly all pass one variable on unchanged,
+// in a column that differs by relation, so the stratum is often sliced, and often only just can't
+// be.
+pub fn entangled_sample(edit rng: Rng) -> Sample {
+  var it = sample(edit rng, any_negation: false)
+  members = rng.sample(relations.filter(relation => relation.arity > 1), rng.between(2, 3))
+  others = relations.filter(relation => not members.has(relation))
+  columns = members.map(member => rng.below(member.arity))
+  it.rules = List.filled_by(members.size + rng.below(4), number => {
+    // The first rules make a ring, and the rest may read no member.
+    var read = List.filled_by(rng.below(2), _ => rng.below(members.size))
+    if number < members.size { read.push((number + 1) % members.size) }
+
+    var present = read.map(at => passing_atom(edit rng, members[at], columns[at], variables))
+    present.push(random_atom(edit rng, pick(edit rng, others), variables, 0.1))
+    rng.shuffle(edit present)
+
+    bound = present.flat_map(atom => atom.terms).filter(term => term is :variable(_))
+    own = number % members.size
+    head = passing_atom(edit rng, members[own], columns[own], bound)
+    absent = List.filled_by(Int(rng.chance(0.2)), _ => {
+      random_atom(edit rng, pick(edit rng, others), bound, 0.2)
+    })
+
+    Rule { name: "rule {number}", head, present, absent }
+  })
+
+  it
+}
+
+fn passing_atom(edit rng: Rng, relation: Relation, column: Int, usable: [Term]) -> Atom {
+  var atom = random_atom(edit rng, relation, usable, 0.0)
+  if usable.has(variables[0]) and rng.chance(0.95) { atom.terms[column] = variables[0] }
+  atom
 }
 
 pub fn Sample.facts(self) -> Facts {
