@@ -8,9 +8,7 @@ import ./facts { Facts }
 import ./plan { Plan }
 import ./problem { Problem }
 import ./program { Program }
-import ./rows { Rows, Span }
-import ./sharing { map_numbers }
-import ./slicing { all_values, share_bounds }
+import ./rows { Rows }
 import ./solution { Solution }
 import ./sorted_table { SortedTable }
 import ./worker { Job, Pace }
@@ -91,22 +89,7 @@ fn Evaluation.complete(edit self, plan: Plan) fails Problem {
     plan.shapes.map(shape => if shape.member is none { @catalog.prepare(shape) } else { 0 })
   given = plan.members.map(member => @catalog.take_in_order(member.relation, member.order))
   inputs = Inputs { catalog: @catalog, shapes: plan.shapes, places, constants: @constants }
-  job = Job { plan, inputs, given, pace: @pace }
-  bounds = if plan.is_sliced {
-    share_bounds(job.seeds(), @pace.first_step)
-  } else {
-    [all_values.start, all_values.end].list()
-  }
-
-  // A share may derive any number of facts, so each counts as plenty of work.
-  var harvests = map_numbers(
-    bounds.size - 1,
-    sharing.parallel_minimum * (bounds.size - 2),
-    share => {
-      job.derive(Span { start: bounds[share], end: bounds[share + 1] })
-    },
-  )
-
+  var harvests = Job { plan, inputs, given, pace: @pace }.derive_all()
   @work.rounds += harvests.map(harvest => harvest.rounds).max() else 0
   @work.matches += harvests.sum(harvest => harvest.matches)
   for number, member in plan.members {

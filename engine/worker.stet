@@ -11,7 +11,8 @@ import ./machine { Machine }
 import ./plan { Plan }
 import ./problem { Problem }
 import ./rows { Span }
-import ./slicing { first_slice }
+import ./sharing { map_numbers }
+import ./slicing { all_values, divides, first_slice, share_bounds }
 import ./sorted_table { SortedTable, blocks_of }
 import ./workspace { Inputs, Workspace }
 
@@ -33,14 +34,19 @@ pub data Job {
   pace: Pace,
 }
 
-// What a worker has derived: the blocks of each of the stratum's members, in order. `rounds` is the
-// most that any slice took.
-pub data Harvest { blocks: List<List<Block>>, rounds: Int = 0, matches: Int = 0 }
+// What a worker has derived for some values of the pivot: the blocks of each of the stratum's
+// members, in order. `rounds` is the most that any slice took.
+pub data Harvest {
+  values: ProofOnly<Span>,
+  blocks: List<List<Block>>,
+  rounds: Int = 0,
+  matches: Int = 0,
+}
 
 type Worker { machine: Machine, workspace: Workspace, harvest: Harvest }
 
 // Returns the tables that a stratum starts from.
-pub fn Job.seeds(self) -> List<read SortedTable> {
+fn Job.seeds(self) -> List<read SortedTable> {
   var seeds = List<read SortedTable>()
   for table in @given {
     if table.size() > 0 { seeds.push(table) }
@@ -53,17 +59,76 @@ pub fn Job.seeds(self) -> List<read SortedTable> {
   seeds
 }
 
+// Derives the whole stratum, in shares that are each for one core.
+pub fn Job.derive_all(self) -> List<Harvest> fails Problem {
+  // The shares follow one another from the first value to the last.
+  claim if succeeds {
+    result.size > 0 and result[0].values.start == all_values.start
+  }
+
+  claim if succeeds {
+    every at, it in result {
+      next = if at + 1 < result.size { result[at + 1].values.start } else { all_values.end }
+      it.values.start < it.values.end and it.values.end == next
+    }
+  }
+
+  claim if succeeds and not @plan.is_sliced { result.size == 1 }
+
+  bounds = if @plan.is_sliced {
+    share_bounds(@seeds(), @pace.first_step)
+  } else {
+    [all_values.start, all_values.end].list()
+  }
+
+  // A share may derive any number of facts, so each counts as plenty of work.
+  harvests = map_numbers(bounds.size - 1, sharing.parallel_minimum * (bounds.size - 2), share => {
+    @derive(Span { start: bounds[share], end: bounds[share + 1] })
+  })
+
+  prove divides(all_values, bounds) and harvests.size == bounds.size - 1
+  prove every at, it in harvests {
+    it.values.start == bounds[at] and it.values.end == bounds[at + 1]
+  }
+
+  harvests
+}
+
 // Derives the facts whose pivots have these values. Without a pivot, that has to be all values.
-pub fn Job.derive(self, values: Span) -> Harvest fails Problem {
+fn Job.derive(self, values: Span) -> Harvest fails Problem {
+  claim if succeeds { result.values == values }
+
+  // Each of the values is in one slice, and the slices are taken in order.
+  claim if succeeds {
+    every value in values.start..values.end {
+      any Worker.derive_slice(_, _, slice) returned _ { slice.start <= value < slice.end }
+    }
+  }
+
+  claim before Worker.derive_slice(_, _, slice) {
+    values.start <= slice.start < slice.end <= values.end
+      and (@plan.is_sliced or slice == values)
+      and every Worker.derive_slice(_, _, earlier) returned _ { earlier.end <= slice.start }
+  }
+
   var worker = Worker {
     machine: Machine(@pace.lane_limit),
     workspace: Workspace(@plan),
-    harvest: Harvest { blocks: @plan.members.map(_ => List<Block>()) },
+    harvest: Harvest { values: proof_only(values), blocks: @plan.members.map(_ => List<Block>()) },
   }
 
   seeds = @seeds()
   var left = copy values, step = @pace.first_step
   while left.size() > 0 {
+    invariant values.start <= left.start
+      and left.end == values.end
+      and worker.harvest.values == values
+    invariant @plan.is_sliced or left.start == values.start or left.start == values.end
+    invariant every Worker.derive_slice(_, _, earlier) returned _ { earlier.end <= left.start }
+    invariant every value in values.start..left.start {
+      any Worker.derive_slice(_, _, slice) returned _ { slice.start <= value < slice.end }
+    }
+
     slice = if @plan.is_sliced { first_slice(seeds, left, step) } else { copy left }
     found = worker.derive_slice(self, slice)
     step = (step * @pace.slice_size / max(found, 1)).clamp(1, min(4 * step, 8 * @pace.slice_size))
@@ -94,7 +159,14 @@ fn Worker.derive_slice(edit self, job: Job, slice: Span) -> Int fails Problem {
   for edit index in @workspace.indexes { index.clear() }
   for member, edit table in @workspace.tables {
     arity = job.plan.members[member].order.size
-    @harvest.blocks[member].append(table.drain((edit rows) => blocks_of(edit rows, arity)))
+    blocks = table.drain((edit rows) => blocks_of(edit rows, arity))
+
+    // Such a fact would have missed the joins with those of its own slice.
+    if blocks.any(block => block.lowest() < slice.start or block.highest >= slice.end) {
+      panic("a fact was derived in another's slice")
+    }
+
+    @harvest.blocks[member].append(blocks)
   }
 
   found
