@@ -68,6 +68,8 @@ pub fn begins_with(order: [Size], columns: [Size]) -> Bool {
 
 // Returns the order that has some columns first, and then the rest as they are in the relation.
 pub fn order_from(first: [Size], arity: Size) -> List<Size> {
+  claim first.is_prefix_of(result)
+
   var order = copy first
   for column in 0..arity { order.push_unique(column) }
   order

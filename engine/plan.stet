@@ -4,7 +4,7 @@ import ./bytecode { Routine, Shape, Window }
 import ./catalog { order_from }
 import ./clause { Clause, Rulebook }
 import ./compiler { Compiler }
-import ./pivots { pivot_choices, pivot_of }
+import ./pivots { are_pivots, pivot_choices, pivot_of }
 import ./routes { Route, loop_order, route_from, sorting_cost }
 
 // How much slower a rule's loops are with no pivot, since they then get one core and miss its
@@ -41,6 +41,11 @@ pub fn Plan.new(
   edit orders: [List<Size>],
   fanout: fn(Size, [Size]) -> F64,
 ) -> Plan {
+  claim result.members.map(member => member.relation) == relations
+
+  // A stratum is only sliced by its pivots, and each member is stored with its pivot first.
+  claim if result.is_sliced { are_pivots(first_columns(result.members), relations, book) }
+
   var starters = List<Starter>(), recursive = List<read Clause>()
   for member, relation in relations {
     for clause in book.deriving(relation) {
@@ -61,12 +66,9 @@ pub fn Plan.new(
     starters.sum(it => it.best_start(choice, penalty, orders, fanout)?.cost else 0.0)
   }) else panic("there's always the choice of no pivots")
 
-  for member, relation in relations {
-    orders[relation] = order_from(
-      if pivots is some(it) { it[member..member + 1] } else { [] },
-      orders[relation].size,
-    )
-  }
+  prove if pivots is some(columns) { are_pivots(columns, relations, book) }
+  members = members_of(relations, pivots, book, orders)
+  for member in members { orders[member.relation] = member.order }
 
   var compiler = Compiler(relations, orders), once = List<Routine>(), each_round = List<Routine>()
   for it in starters {
@@ -85,11 +87,7 @@ pub fn Plan.new(
   }
 
   Plan {
-    members: relations.map(relation => Member {
-      relation,
-      order: orders[relation],
-      witness_count: book.witness_count(relation),
-    }),
+    members,
     is_sliced: pivots is not none,
     once,
     each_round,
@@ -97,6 +95,31 @@ pub fn Plan.new(
     checks_repeats: not recursive.is_empty()
       or starters.any(it => not it.clause.witnesses.is_empty()),
   }
+}
+
+fn members_of(
+  relations: [Size],
+  pivots: Pivots,
+  book: Rulebook,
+  orders: [List<Size>],
+) -> List<Member> {
+  claim result.map(member => member.relation) == relations
+  claim if pivots is some(columns) and columns.size == relations.size {
+    first_columns(result) == columns
+  }
+
+  List.filled_by(relations.size, at => Member {
+    relation: relations[at],
+    order: order_from(
+      if pivots is some(it) { it[at..at + 1] } else { [] },
+      orders[relations[at]].size,
+    ),
+    witness_count: book.witness_count(relations[at]),
+  })
+}
+
+spec fn first_columns(members: [Member]) -> [Size] {
+  members.map(member => member.order.first() else 0)
 }
 
 // A rule's outer loop, and the column that its table has to be sorted by if it isn't already.
