@@ -9,6 +9,7 @@ import ./plan { Plan }
 import ./problem { Problem }
 import ./program { Program }
 import ./rows { Rows }
+import ./schedule { derives, is_derived, waits_for }
 import ./solution { Solution }
 import ./sorted_table { SortedTable }
 import ./worker { Job, Pace }
@@ -30,6 +31,25 @@ type Evaluation {
 
 pub fn evaluate(program: Program, take facts: Facts, pace: Pace = Pace {}) -> Solution
     fails Problem {
+  // No stratum starts until all that it needs to be absent, or reads from another, has been
+  // derived.
+  claim before Evaluation.complete(_, next) {
+    every relation: Size {
+      if waits_for(next, relation, program.book) {
+        any Evaluation.complete(_, done) returned _ { derives(done, relation) }
+      }
+    }
+  }
+
+  // No stratum is left out.
+  claim if succeeds {
+    every relation: Size {
+      if program.book.deriving(relation).size > 0 {
+        any Evaluation.complete(_, done) returned _ { derives(done, relation) }
+      }
+    }
+  }
+
   // The bytecode has the program's numbers for relations, so the given rows move to those.
   var schema = copy program.schema
   numbers = facts.schema.relations.map(relation => schema.add(relation))
@@ -49,6 +69,12 @@ pub fn evaluate(program: Program, take facts: Facts, pace: Pace = Pace {}) -> So
   }
 
   for number, plan in program.plans {
+    invariant every relation: Size {
+      if is_derived(relation, program.plans, number) {
+        any Evaluation.complete(_, done) returned _ { derives(done, relation) }
+      }
+    }
+
     if evaluation.is_small(plan) {
       evaluation.complete(plan)
     } else {
@@ -75,6 +101,12 @@ fn Evaluation.is_small(self, plan: Plan) -> Bool {
 
 // Plans a stratum again, now that the relations that it reads are known.
 fn Evaluation.replanned(edit self, plan: Plan, book: Rulebook) -> Plan {
+  claim result.members.map(it => it.relation) == plan.members.map(it => it.relation)
+  claim every relation: Size { derives(result, relation) == derives(plan, relation) }
+  claim every relation: Size {
+    if waits_for(result, relation, book) { waits_for(plan, relation, book) }
+  }
+
   relations = plan.members.map(member => member.relation)
   Plan(
     relations,

@@ -8,6 +8,7 @@ import ./plan { Plan }
 import ./problem { Problem }
 import ./routes { guessed_fanout }
 import ./rules { Rule, Term }
+import ./schedule { can_run_in_order, is_schedule }
 import ./schema { Schema }
 import ./solution { Solution }
 import ./strata { stratify, stratum_of }
@@ -16,13 +17,14 @@ import ./validation { check_rule }
 // Rules that have been checked and compiled. One program can be run on any number of sets of facts.
 pub type Program {
   rules: List<Rule>,
-  internal book: Rulebook,
+  internal readonly book: Rulebook,
   internal schema: Schema,
   // One for each stratum.
-  internal plans: List<Plan>,
+  internal readonly plans: List<Plan>,
   // For each stratum, the relations that it reads and no later one does.
   internal last_read_by: List<List<Size>>,
 }
+  claim is_schedule(@plans, @book)
 
 // Fails if a rule is malformed, or depends on its own negation.
 pub fn Program.new(rules: [Rule]) -> Program fails Problem {
@@ -52,6 +54,7 @@ pub fn Program.new(rules: [Rule]) -> Program fails Problem {
     )
   })
 
+  if not can_run_in_order(plans, book) { panic("the plans are out of order") }
   Program { rules, book, schema, last_read_by: last_reads(plans), plans }
 }
 
