@@ -18,6 +18,10 @@ pub type GrowingIndex {
   is_keyed: Bool,
   pub readonly runs: List<Run> = [],
 }
+  // The runs follow one another from the first row, so no row is in two.
+  claim every at, run in @runs {
+    run.rows.start == end_of(@runs[..at]) and run.rows.start < run.rows.end
+  }
 
 pub data Run { rows: Span, index: SortedIndex }
 
@@ -29,13 +33,20 @@ pub fn GrowingIndex.clear(edit self) { @runs.clear() }
 
 // Brings the index up to the end of the last round's rows.
 pub fn GrowingIndex.catch_up(edit self, rows: Rows, latest: Span) fails Problem {
+  require 0 <= latest.start <= latest.end
+  require (@runs.last()?.rows.end else 0) <= latest.start or @runs.last()?.rows == latest
+  claim if succeeds { @is_up_to(latest) }
+
   covered = @runs.last()?.rows.end else 0
   if covered == latest.end { return }
 
   // The rows before the latest that have no run, or else the last run, may absorb some more runs.
-  var start = if covered < latest.start { covered } else { @runs.last()?.rows.start else 0 }
-  var kept = @runs.count(run => run.rows.end <= start)
+  var kept = if covered < latest.start { @runs.size } else { max(@runs.size - 1, 0) }
+  var start = @runs.get(kept)?.rows.start else covered
   while kept > 0 and @runs[kept - 1].rows.size() <= 2 * (latest.start - start) {
+    invariant 0 <= kept <= @runs.size and start == end_of(@runs[..kept])
+    invariant start < latest.start or @runs.size == 0
+
     kept -= 1
     start = @runs[kept].rows.start
   }
@@ -49,6 +60,9 @@ pub fn GrowingIndex.catch_up(edit self, rows: Rows, latest: Span) fails Problem 
 }
 
 fn GrowingIndex.add_run(edit self, rows: Rows, range: Span) fails Problem {
+  proved require range.start == end_of(@runs) and range.start < range.end
+  claim if succeeds { @runs.size > 0 and @runs[@runs.size - 1].rows == range }
+
   var chunks = chunks_of(rows, range, @places)
   index = if chunks.size == 1 {
     chunks[0].sort(@places.size)
@@ -58,4 +72,24 @@ fn GrowingIndex.add_run(edit self, rows: Rows, range: Span) fails Problem {
   }
 
   @runs.push(Run { rows: range, index })
+}
+
+// Whether the runs end with the last round's rows, which are in a run by themselves.
+pub spec fn GrowingIndex.is_up_to(self, latest: Span) -> Bool {
+  end_of(@runs) == latest.end and (latest.start == latest.end or @runs.last()?.rows == latest)
+}
+
+spec fn end_of(runs: [Run]) -> Int { runs.last()?.rows.end else 0 }
+
+// No run has rows from both before the last round and in it, and each row until its end has a run.
+pub proof fn runs_keep_rounds_apart(index: GrowingIndex, latest: Span) {
+  require index.is_up_to(latest)
+  claim every run in index.runs { run.rows.end <= latest.start or run.rows == latest }
+  claim every row in 0..latest.end {
+    any run in index.runs { run.rows.start <= row < run.rows.end }
+  }
+
+  claim every later, run in index.runs {
+    every at in 0..later { index.runs[at].rows.end <= run.rows.start }
+  }
 }

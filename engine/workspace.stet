@@ -2,10 +2,11 @@
 
 import ./bytecode { Lookup, Shape }
 import ./catalog { Catalog }
-import ./growing_index { GrowingIndex }
+import ./growing_index { GrowingIndex, runs_keep_rounds_apart }
 import ./growing_table { GrowingTable }
 import ./plan { Plan }
 import ./problem { Problem }
+
 import ./sorted_index { SortedIndex }
 import ./sorted_table { SortedTable }
 
@@ -37,6 +38,10 @@ pub fn Workspace.new(plan: Plan) -> Workspace {
 
 // Brings a shape's index up to the end of the last round, if it's one that grows.
 pub inline fn Workspace.prepare(edit self, number: Size, shape: Shape) fails Problem {
+  claim if succeeds and shape.member is some(member) and shape.access is not :scan {
+    @indexes[number].is_up_to(@tables[member].latest)
+  }
+
   if shape.member is some(member) and shape.access is not :scan {
     @indexes[number].catch_up(@tables[member].rows, @tables[member].latest)
   }
@@ -60,4 +65,34 @@ pub inline fn Workspace.run_of(
   run = try @indexes[lookup.shape].runs.get(number)
   if lookup.window is :earlier and run.rows.end > @tables[member].latest.start { return none }
   run.index
+}
+
+// An inner loop takes runs from number 0 until there's none. They have each row of its window, and
+// no other, so nothing that the current round has found.
+pub proof fn a_loop_sees_just_its_window(
+  workspace: Workspace,
+  inputs: Inputs,
+  lookup: Lookup,
+  member: Size,
+) {
+  require lookup.shape < inputs.shapes.size and inputs.shapes[lookup.shape].member == member
+  require lookup.shape < workspace.indexes.size and member < workspace.tables.size
+  require workspace.indexes[lookup.shape].is_up_to(workspace.tables[member].latest)
+  require lookup.window != :latest
+
+  spec runs = workspace.indexes[lookup.shape].runs
+  spec latest = workspace.tables[member].latest
+  spec end = if lookup.window == :earlier { latest.start } else { latest.end }
+
+  claim every number, run in runs {
+    if workspace.run_of(inputs, lookup, number) is some(index) {
+      identical(index, run.index) and run.rows.end <= end
+    } else {
+      run.rows.start >= end
+    }
+  }
+
+  claim workspace.run_of(inputs, lookup, runs.size) is none
+
+  runs_keep_rounds_apart(workspace.indexes[lookup.shape], latest)
 }
