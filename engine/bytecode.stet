@@ -78,6 +78,11 @@ pub data Routine {
   loop_count: Size,
 }
 
+// The window of each loop, outermost first.
+pub spec fn windows_in(code: [Op]) -> [Window] {
+  code.flat_map(op => if op is :next(it) { [it.lookup.window] } else { [] })
+}
+
 // Returns a line for each instruction, with its address.
 pub fn Routine.listing(self, schema: Schema, shapes: [Shape]) -> List<Text> {
   List.filled_by(@code.size, address => "{address} {describe(@code[address], schema, shapes)}")

@@ -2,7 +2,7 @@
 
 import ./bytecode {
   Access, Address, Lookup, Loop, Move, Op, Output, Register, Routine, Search, Shape, Test, Window,
-  halt_address,
+  halt_address, windows_in,
 }
 import ./catalog { order_from }
 import ./clause { Clause, Goal, Operand, Variable }
@@ -46,12 +46,19 @@ pub fn Compiler.compile(
   require clause.is_valid(), windows.size == clause.present.size, order.size == windows.size
   require order.all(position => windows[position] != :latest or position == order[0])
 
+  // There's a loop for each condition, and it has that condition's window.
+  claim windows_in(result.code) == order.map(position => windows[position])
+
   var draft = Draft { variables: List.filled(clause.variable_count, none) }
   for goal in clause.absent {
+    invariant windows_in(draft.code) == []
+
     if goal.variables().is_empty() { @add_absence(edit draft, goal) }
   }
 
   for depth, level in levels_of(clause, order) {
+    invariant windows_in(draft.code) == order[..depth].map(position => windows[position])
+
     (goal, window) = (clause.present[level.condition], windows[level.condition])
 
     // The outer loop runs only once, and one pass over its rows costs less than indexing them.
@@ -62,9 +69,27 @@ pub fn Compiler.compile(
     }
 
     draft.add_loop(goal, level, depth, lookup, @shapes.key_at(lookup.shape).order)
-    for position in level.absences { @add_absence(edit draft, clause.absent[position]) }
+    for position in level.absences {
+      invariant windows_in(draft.code) == order[..depth + 1].map(it => windows[it])
+
+      @add_absence(edit draft, clause.absent[position])
+    }
+
     draft.end_search(depth)
   }
+
+  @add_emit(edit draft, clause)
+  Routine {
+    rule: clause.rule,
+    code: draft.code,
+    shapes: draft.shapes,
+    register_count: draft.register_count,
+    loop_count: order.size,
+  }
+}
+
+fn Compiler.add_emit(self, edit draft: Draft, clause: Clause) {
+  claim windows_in(draft.code) == windows_in(old draft.code)
 
   head = clause.head
   output = Output {
@@ -75,16 +100,11 @@ pub fn Compiler.compile(
   }
 
   draft.code.push(:emit(output, draft.on_empty))
-  Routine {
-    rule: clause.rule,
-    code: draft.code,
-    shapes: draft.shapes,
-    register_count: draft.register_count,
-    loop_count: order.size,
-  }
 }
 
 fn Compiler.add_absence(edit self, edit draft: Draft, goal: Goal) {
+  claim windows_in(draft.code) == windows_in(old draft.code)
+
   test = Test.absent(@lookup(edit draft, goal, :all))
   draft.add_check(test, [])
 }
@@ -96,6 +116,9 @@ fn Compiler.scan(
   window: Window,
   sorted_by: Size?,
 ) -> Lookup {
+  claim result.window == window
+  claim windows_in(draft.code) == windows_in(old draft.code)
+
   order = if sorted_by is some(column) {
     order_from([column], goal.operands.size)
   } else {
@@ -109,6 +132,9 @@ fn Compiler.scan(
 
 // Looks a goal up by all of its columns that have values so far.
 fn Compiler.lookup(edit self, edit draft: Draft, goal: Goal, window: Window) -> Lookup {
+  claim result.window == window
+  claim windows_in(draft.code) == windows_in(old draft.code)
+
   known = goal.known_columns(variable => draft.variables[variable] is not none)
   stored = @orders[goal.relation]
   order = if catalog.begins_with(stored, known) {
@@ -134,6 +160,8 @@ fn Compiler.shape(edit self, relation: Size, order: [Size], access: Access) -> S
 
 // Writes the loop for one condition, and the tests of the columns that weren't in its key.
 fn Draft.add_loop(edit self, goal: Goal, level: Level, depth: Size, lookup: Lookup, order: [Size]) {
+  claim windows_in(@code) == windows_in(old @code) + [lookup.window]
+
   has_tests = level.absences.size > 0 or lookup.key.size + level.loaded.size < order.size
   takes_one = level.needed_until == depth and not has_tests
   if not takes_one and level.needed_until is some(end) { @begin_search(depth, end) }
@@ -154,6 +182,8 @@ fn Draft.add_loop(edit self, goal: Goal, level: Level, depth: Size, lookup: Look
   @code.extend([:open(over), :next(over)])
   @on_empty = @code.size - 1
   while tested.pop() is some((register, operand)) {
+    invariant windows_in(@code) == windows_in(old @code) + [lookup.window]
+
     test = Test.equal(register, @register_for(operand))
     @add_check(test, tested.map(((untested, _)) => untested))
   }
@@ -168,6 +198,8 @@ fn Draft.begin_search(edit self, depth: Size, end: Size) {
 }
 
 fn Draft.end_search(edit self, depth: Size) {
+  claim windows_in(@code) == windows_in(old @code)
+
   if @searches.last()?.1 == depth and @searches.pop() is some((search, _)) {
     @add_check(:first(search), [])
   }
@@ -175,6 +207,8 @@ fn Draft.end_search(edit self, depth: Size) {
 
 // A test drops lanes from the variables and the searches, and from any other registers given.
 fn Draft.add_check(edit self, take test: Test, others: [Register]) {
+  claim windows_in(@code) == windows_in(old @code)
+
   live =
     @variables.filter_map(register => register) + @searches.map(((search, _)) => search.register)
   @code.push(:check(test, live + others, @on_empty))
@@ -200,6 +234,8 @@ fn Draft.keep_registers(edit self) -> List<Move> {
 
 // A constant's register is only good until the next test or loop.
 fn Draft.register_for(edit self, operand: Operand) -> Register {
+  claim windows_in(@code) == windows_in(old @code)
+
   match operand {
     :variable(it) => @variables[it] else panic("a valid rule gives each variable a value")
     :constant(number) => {

@@ -15,6 +15,9 @@ pub data Level {
 
 // `order` has the positions of the `when` conditions, outermost first.
 pub fn levels_of(clause: Clause, order: [Size]) -> List<Level> {
+  claim result.size == order.size
+    and every depth, level in result { level.condition == order[depth] }
+
   // A variable that's in the head is used after the last loop.
   var loaded_at = List<Size?>.filled(clause.variable_count, none)
   var last_use = List.filled(clause.variable_count, 0)

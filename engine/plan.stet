@@ -163,9 +163,30 @@ fn round_routines(
   relations: [Size],
   fanout: fn(Size, [Size]) -> F64,
 ) -> List<Routine> {
+  spec recursive = clause.present.map(goal => relations.has(goal.relation))
+
+  // Each recursive condition drives one routine, with the windows that join each combination once.
+  claim result.size == recursive.count(it => it)
+  claim every driver in 0..recursive.size {
+    if recursive[driver] {
+      any Compiler.compile(_, _, chosen, _, _) returned routine {
+        chosen == windows(recursive, driver) and result.has(routine)
+      }
+    }
+  }
+
   is_recursive = clause.present.map(goal => relations.has(goal.relation))
   var routines = List<Routine>()
   for driver in 0..is_recursive.size {
+    invariant routines.size == recursive[..driver].count(it => it)
+    invariant every done in 0..driver {
+      if recursive[done] {
+        any Compiler.compile(_, _, chosen, _, _) returned routine {
+          chosen == windows(recursive, done) and routines.has(routine)
+        }
+      }
+    }
+
     if not is_recursive[driver] { continue }
     routines.push(
       compiler.compile(clause, windows(is_recursive, driver), loop_order(clause, driver, fanout))

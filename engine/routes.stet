@@ -18,10 +18,21 @@ pub data Route { order: List<Size>, loops: F64, indexes: F64 }
 // After the outer loop, it always takes the condition that leaves the fewest rows. Ties keep the
 // rule's own order.
 pub fn loop_order(clause: Clause, outer: Size, fanout: fn(Size, [Size]) -> F64) -> List<Size> {
+  // Each condition gets one loop.
+  claim result.size == clause.present.size and result[0] == outer
+  claim every position: Size {
+    if position < clause.present.size { result.has(position) }
+  }
+
   var left: List<Size> = List.filled_by(clause.present.size, position => position)
   var order: List<Size> = [left.remove(outer)]
   var known = Set.of(clause.present[outer].variables())
   while left.size > 1 {
+    invariant order.size + left.size == clause.present.size and order.size > 0 and order[0] == outer
+    invariant every position: Size {
+      if position < clause.present.size { order.has(position) or left.has(position) }
+    }
+
     rows = left.map(position => {
       goal = clause.present[position]
       found = fanout(goal.relation, goal.known_columns(variable => known.has(variable)))
