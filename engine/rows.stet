@@ -1,5 +1,7 @@
 // Rows of symbols, kept a column at a time so that loops over them are simple.
 
+part proofs/rows
+
 import cpu/simd
 import sorted/numbers { sort_u32s, sort_u64s }
 
@@ -18,6 +20,8 @@ pub fn Rows.new(width: Size) -> Rows { Rows { columns: List.filled(width, List<u
 
 pub fn Rows.row(self, number: Int) -> List<u32> { @columns.map(column => column[number]) }
 
+pub fn Rows.is_even(self) -> Bool { @columns.all(column => column.size == @size) }
+
 pub fn Rows.clear(edit self) {
   for edit column in @columns { column.clear() }
   @size = 0
@@ -30,8 +34,13 @@ pub fn Rows.extend(edit self, other: Rows, rows: Span) {
 
 // Keeps the rows that have these numbers, in this order.
 pub fn Rows.pick(edit self, numbers: [u32]) {
+  claim @is_even() and @size == numbers.size and @columns.size == old @columns.size
+  claim every at, number in numbers { is_copy(self, at, old self, number, @columns.size) }
+
   var spare = List<u32>()
-  for edit column in @columns {
+  for place, edit column in @columns {
+    invariant every done in 0..place { is_gathered(@columns[done], (old @columns)[done], numbers) }
+
     spare.grow_to(numbers.size, 0)
     spare.truncate(numbers.size)
     gather(column, numbers, edit spare)
@@ -46,58 +55,110 @@ pub fn Rows.pick(edit self, numbers: [u32]) {
 // As many columns as fit are squeezed into one number above the row's own, and those numbers are
 // sorted. If there are more columns, the last ones go first.
 pub fn Rows.sort(edit self, key_count: Size) {
+  require @is_even(), @size <= 1 << 32
+
+  // No row is lost or made up. That they're in order is checked when repeats are dropped.
+  claim @is_even() and @size == old @size and @columns.size == old @columns.size
+  claim has_all(self, old self, @columns.size) and has_all(old self, self, @columns.size)
+
   if @size < 2 or not has_neighbors(self, key_count, after) { return }
   extents = @columns[..key_count].map(column => extent_of(column))
   row_bits = (@size - 1).bit_width()
+  prove 0 <= row_bits <= 32 and @size <= 1 << row_bits
   var end = key_count
   while end > 0 {
+    invariant @is_even() and @size == old @size and @columns.size == old @columns.size
+    invariant has_all(self, old self, @columns.size) and has_all(old self, self, @columns.size)
+
     var start = end, bits = row_bits
     while start > 0 and bits + extents[start - 1].bits <= 64 {
+      invariant 0 <= start <= end and (start < end or bits == row_bits)
+
       start -= 1
       bits += extents[start].bits
     }
 
-    @pick(
-      if bits <= 32 {
-        narrow_order(@columns[start..end], extents[start..end], row_bits)
-      } else {
-        wide_order(@columns[start..end], extents[start..end], row_bits)
-      }
-    )
+    numbers = if bits <= 32 {
+      narrow_order(@columns[start..end], extents[start..end], row_bits)
+    } else {
+      wide_order(@columns[start..end], extents[start..end], row_bits)
+    }
 
+    prove start < end and is_shuffle(numbers, @size)
+    spec was = self
+    @pick(numbers)
+    prove has_all(was, self, @columns.size)
+    prove has_all(self, was, @columns.size)
     end = start
   }
 }
 
-// Keeps only the first of any neighbors that agree in their first `key_count` columns.
+// Keeps only the first of any neighbors that agree in their first `key_count` columns, which the
+// rows have to be sorted by.
 pub fn Rows.drop_repeats(edit self, key_count: Size) {
+  require @is_even(), key_count <= @columns.size
+  claim @is_even() and @columns.size == old @columns.size
+
+  // No key is left twice, none is lost, and no row is made up.
+  claim @is_ascending(key_count)
+  claim has_all(self, old self, key_count) and has_all(old self, self, @columns.size)
+
   if @size < 2 or not has_neighbors(self, key_count, same) { return }
   var orders = List.filled(@size - 1, same), kept = List.filled(@size, u32(0)), count = 1
   compare_neighbors(self, key_count, 0, edit orders)
+  if orders.has(after) { panic("the rows aren't sorted") }
   for row, order in orders {
+    invariant 1 <= count <= row + 1 and kept.size == @size
+    invariant every at in 0..count { kept[at] <= row }
+    invariant is_copy(self, kept[count - 1], self, row, key_count)
+    invariant every at in 1..count {
+      compared(self, kept[at - 1], kept[at], 0, key_count) == before
+    }
+
+    invariant every done in 0..=row {
+      any at in 0..count { is_copy(self, kept[at], self, done, key_count) }
+    }
+
+    proof same_keys_compare_alike(self, kept[count - 1], row + 1, self, row, row + 1, 0, key_count)
+    proof only_copies_are_same(self, row, row + 1, 0, key_count)
     kept[count] = u32(row + 1)
     count += Int(order != same)
   }
 
+  spec was = self
   @pick(kept[..count])
+  prove every at in 1..count { compared(self, at - 1, at, 0, key_count) == before } by {
+    same_keys_compare_alike(self, at - 1, at, was, kept[at - 1], kept[at], 0, key_count)
+  }
 }
 
 const before: u32 = 0
 const same: u32 = 1
 const after: u32 = 2
 
-// Whether any row compares with the next in this way.
-simd fn has_neighbors(rows: Rows, key_count: Size, wanted: u32) -> Bool {
+// Whether any row compares with the next in this way, or in a later one of the three.
+simd fn has_neighbors(rows: Rows, key_count: Size, least: u32) -> Bool {
+  claim result or every row in 1..rows.size { compared(rows, row - 1, row, 0, key_count) < least }
+
   var page = [same; 256]
   for start in 0..rows.size - 1 by page.size {
+    invariant every row in 1..min(start + 1, rows.size) {
+      compared(rows, row - 1, row, 0, key_count) < least
+    }
+
     edit orders = page[..min(page.size, rows.size - 1 - start)]
     compare_neighbors(rows, key_count, start, edit orders)
     var found = u32(0)
-    for order in orders {
-      found |= if order == wanted { 1 } else { 0 }
+    for at, order in orders {
+      invariant found != 0 or every done in 0..at { orders[done] < least }
+
+      found |= if order >= least { 1 } else { 0 }
     }
 
     if found != 0 { return true }
+    prove every row in start + 1..start + 1 + orders.size {
+      orders[row - start - 1] == compared(rows, row - 1, row, 0, key_count)
+    }
   }
 
   false
@@ -105,10 +166,28 @@ simd fn has_neighbors(rows: Rows, key_count: Size, wanted: u32) -> Bool {
 
 // Says how each row from `start` on compares with the next.
 inline fn compare_neighbors(rows: Rows, key_count: Size, start: Int, edit orders: [u32]) {
+  claim every at, order in orders {
+    order == compared(rows, start + at, start + at + 1, 0, key_count)
+  }
+
   for edit order in orders { order = same }
-  for column in reverse rows.columns[..key_count] {
+  for place, column in reverse rows.columns[..key_count] {
+    invariant every at, order in orders {
+      order == compared(rows, start + at, start + at + 1, place, key_count)
+    }
+
     (lefts, rights) = (column[start..][..orders.size], column[start + 1..][..orders.size])
     for row, edit order in orders {
+      invariant every at in 0..orders.size {
+        orders[at] == compared(
+          rows,
+          start + at,
+          start + at + 1,
+          if at < row { place } else { place + 1 },
+          key_count,
+        )
+      }
+
       order = if lefts[row] < rights[row] {
         before
       } else if lefts[row] > rights[row] {
@@ -121,38 +200,82 @@ inline fn compare_neighbors(rows: Rows, key_count: Size, start: Int, edit orders
 }
 
 simd fn narrow_order(columns: [List<u32>], extents: [Extent], row_bits: Int) -> List<u32> {
+  proved require 0 <= row_bits <= 32 and columns.size > 0 and columns[0].size <= 1 << row_bits
+  claim is_shuffle(result, columns[0].size)
+
   var items = List.filled_by(columns[0].size, row => u32(row)), shift = row_bits
+  prove every at, it in items { low_part(it, row_bits) == at } by { fits_low_part(it, row_bits) }
   for number, column in reverse columns {
+    invariant shift >= row_bits and items.size == columns[0].size
+    invariant every at, it in items { low_part(it, row_bits) == at }
+
     if extents[number].bits == 0 { continue }
     (values, lowest) = (column[..items.size], extents[number].lowest)
-    for row, edit item in items { item |= (values[row] - lowest) << shift }
-    shift += extents[number].bits
-  }
+    for row, edit item in items {
+      invariant every at, it in items { low_part(it, row_bits) == at }
 
-  sort_u32s(edit items)
-  mask = u32((1 << row_bits) - 1)
-  for edit item in items { item &= mask }
-  items
-}
-
-simd fn wide_order(columns: [List<u32>], extents: [Extent], row_bits: Int) -> List<u32> {
-  var items = List.filled_by(columns[0].size, row => u64(row)), shift = row_bits
-  for number, column in reverse columns {
-    if extents[number].bits == 0 { continue }
-    (values, lowest) = (column[..items.size], extents[number].lowest)
-
-    // Any 32 bits can be moved this far with no check, and that loop is vectorized.
-    if 0 <= shift <= 32 {
-      for row, edit item in items { item |= u64(values[row] - lowest) << shift }
-    } else {
-      for row, edit item in items { item |= u64(values[row] - lowest) << shift }
+      proof keeps_narrow_low_part(item, values[row] -% lowest, shift, row_bits)
+      item |= (values[row] - lowest) << shift
     }
 
     shift += extents[number].bits
   }
 
+  spec unsorted = items
+  sort_u32s(edit items)
+  mask = u32((1 << row_bits) - 1)
+  spec sorted = items
+  for row, edit item in items {
+    invariant every at in 0..row { items[at] == low_part(sorted[at], row_bits) }
+
+    item &= mask
+  }
+
+  prove every at in 0..items.size { sorted.has(unsorted[at]) and unsorted.has(sorted[at]) }
+  items
+}
+
+simd fn wide_order(columns: [List<u32>], extents: [Extent], row_bits: Int) -> List<u32> {
+  proved require 0 <= row_bits <= 32 and columns.size > 0 and columns[0].size <= 1 << row_bits
+  claim is_shuffle(result, columns[0].size)
+
+  var items = List.filled_by(columns[0].size, row => u64(row)), shift = row_bits
+  prove every at, it in items { low_part(it, row_bits) == at } by { fits_low_part(it, row_bits) }
+  for number, column in reverse columns {
+    invariant shift >= row_bits and items.size == columns[0].size
+    invariant every at, it in items { low_part(it, row_bits) == at }
+
+    if extents[number].bits == 0 { continue }
+    (values, lowest) = (column[..items.size], extents[number].lowest)
+
+    // Any 32 bits can be moved this far with no check, and that loop is vectorized.
+    if 0 <= shift <= 32 {
+      for row, edit item in items {
+        invariant every at, it in items { low_part(it, row_bits) == at }
+
+        proof keeps_wide_low_part(item, values[row] -% lowest, shift, row_bits)
+        item |= u64(values[row] - lowest) << shift
+      }
+    } else {
+      for row, edit item in items {
+        invariant every at, it in items { low_part(it, row_bits) == at }
+
+        proof keeps_wide_low_part(item, values[row] -% lowest, shift, row_bits)
+        item |= u64(values[row] - lowest) << shift
+      }
+    }
+
+    shift += extents[number].bits
+  }
+
+  spec unsorted = items
   sort_u64s(edit items)
   mask = u32((1 << row_bits) - 1)
+  prove every at in 0..items.size { items.has(unsorted[at]) and unsorted.has(items[at]) }
+  prove every it in items { u32.wrap(it) & mask == low_part(it, row_bits) } by {
+    narrow_low_part(it, row_bits)
+  }
+
   items.map(item => u32.wrap(item) & mask)
 }
 
@@ -164,8 +287,18 @@ pub fn extent_of(values: [u32]) -> Extent {
 
 // Returns the lowest value and the highest.
 pub simd fn ends_of(values: [u32]) -> (u32, u32) {
+  claim every value in values { result.0 <= value <= result.1 }
+  claim if values.size > 0 { values.has(result.0) and values.has(result.1) }
+
   var lowest = u32.max_value(), highest = u32(0)
-  for value in values {
+  for at, value in values {
+    invariant every done in values[..at] { lowest <= done <= highest }
+    invariant if at == 0 {
+      lowest == u32.max_value() and highest == 0
+    } else {
+      values.has(lowest) and values.has(highest)
+    }
+
     (lowest, highest) = (min(lowest, value), max(highest, value))
   }
 
@@ -174,6 +307,8 @@ pub simd fn ends_of(values: [u32]) -> (u32, u32) {
 
 pub simd fn gather(values: [u32], places: [u32], edit out: [u32]) {
   require out.size == places.size
+
+  claim is_gathered(out, values, places)
 
   simd.enable_gathers()
   whole = places.size / 8
@@ -185,4 +320,55 @@ pub simd fn gather(values: [u32], places: [u32], edit out: [u32]) {
   }
 
   for lane in whole * 8..places.size { out[lane] = values[places[lane]] }
+}
+
+pub spec fn Rows.at(self, row: Int, column: Int) -> u32 { @columns.get(column)?.get(row) else 0 }
+
+// Whether two rows have the same values in their first `width` columns.
+pub spec fn is_copy(rows: Rows, row: Int, others: Rows, other: Int, width: Int) -> Bool {
+  every column in 0..width { rows.at(row, column) == others.at(other, column) }
+}
+
+// Whether each of the wanted rows is among some rows, going by their first `width` columns.
+pub spec fn has_all(rows: Rows, wanted: Rows, width: Int) -> Bool {
+  every other in 0..wanted.size {
+    any row in 0..rows.size { is_copy(rows, row, wanted, other, width) }
+  }
+}
+
+// Whether each row is before the next, by its first `key_count` columns.
+pub spec fn Rows.is_ascending(self, key_count: Int) -> Bool {
+  every row in 1..@size { compared(self, row - 1, row, 0, key_count) == before }
+}
+
+// How two rows compare, by the columns from `start` up to `end`.
+spec fn compared(rows: Rows, left: Int, right: Int, start: Int, end: Int) -> u32 {
+  decreases end - start
+  claim result <= after
+
+  if start >= end { return same }
+  if rows.at(left, start) < rows.at(right, start) { return before }
+  if rows.at(left, start) > rows.at(right, start) { return after }
+  compared(rows, left, right, start + 1, end)
+}
+
+spec fn is_gathered(out: [u32], values: [u32], places: [u32]) -> Bool {
+  out.size == places.size
+    and every at, place in places { place < values.size and out[at] == values[place] }
+}
+
+// Whether these are the numbers below `size`, in any order.
+spec fn is_shuffle(numbers: [u32], size: Int) -> Bool {
+  numbers.size == size and (every number in numbers { number < size }) and every wanted in 0..size {
+    any number in numbers { number == wanted }
+  }
+}
+
+// The harm, which doesn't mention an order: no two rows have the same key, however far apart.
+pub proof fn ascending_rows_differ(rows: Rows, key_count: Int, first: Int, second: Int) {
+  require rows.is_ascending(key_count), 0 <= first < second < rows.size
+  claim not is_copy(rows, first, rows, second, key_count)
+
+  ascending_rows_are_before(rows, key_count, first, second)
+  only_copies_are_same(rows, first, second, 0, key_count)
 }

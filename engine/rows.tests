@@ -25,3 +25,10 @@ test "keys that just fill a narrow or a wide number are sorted" {
   rows.sort(2)
   expect lists_of(rows) == lists.sorted()
 }
+
+test "a repeat is found wherever it is, even between two pages of comparisons" {
+  repeated = each(0, 254, 255, 256, 257, 511, 512, 598)
+  var rows = rows_of(List.filled_by(600, n => [7, u32(n - Int(n > repeated))].list()), 2)
+  rows.drop_repeats(2)
+  expect rows.columns[1] == List.filled_by(599, n => u32(n))
+}
