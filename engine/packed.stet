@@ -3,6 +3,8 @@
 // Values are dealt to eight lanes, and each lane's bits run down its own words. So eight values are
 // packed or unpacked by the same shifts, as one vector.
 
+part proofs/packed
+
 import ./rows { Extent, Span, extent_of }
 
 const lanes = 8
@@ -11,20 +13,35 @@ const lanes = 8
 pub type Packed { extent: Extent, words: List<u32> }
 
 pub simd fn Packed.new(values: [u32]) -> Packed {
+  claim every at, value in values { result.at(at) == value }
+
   extent = extent_of(values)
   if extent.bits == 0 { return Packed { extent, words: [] } }
 
   whole = values.size / lanes
   var words = List.filled((((whole * extent.bits) >> 5) + 2) * lanes, u32(0))
-  for group in 0..whole { pack(values.chunk(group, lanes), extent, group, edit words) }
+  for group in 0..whole {
+    invariant is_clear_from(words, group * extent.bits)
+    invariant every at in 0..group * lanes { stored(words, extent, at) == values[at] }
+
+    pack(values.chunk(group, lanes), extent, group, edit words)
+  }
 
   var last = [extent.lowest; lanes]
   last[..values.size % lanes].copy_from(values[whole * lanes..])
+  prove every at in whole * lanes..values.size { last[at - whole * lanes] == values[at] }
   pack(last, extent, whole, edit words)
   Packed { extent, words }
 }
 
+// The value at a position, which every way of reading has to give.
+pub spec fn Packed.at(self, at: Int) -> Int {
+  if @extent.bits == 0 { @extent.lowest } else { stored(@words, @extent, at) }
+}
+
 pub inline fn Packed.get(self, at: Int) -> u32 {
+  claim result == @at(at)
+
   if @extent.bits == 0 { return @extent.lowest }
   bit = (at >> 3) * @extent.bits
   word = (bit >> 5) * lanes + (at & (lanes - 1))
@@ -40,11 +57,16 @@ pub inline fn Packed.prefetch(self, at: Int) {
 
 // Fills `out` with the values from `start` on.
 pub simd fn Packed.read(self, start: Size, edit out: [u32]) {
+  claim every at, value in out { value == @at(start + at) }
+
   if @extent.bits == 0 { return out.fill(@extent.lowest) }
   ragged = min(-start & (lanes - 1), out.size)
   whole = (out.size - ragged) / lanes
   for at in 0..ragged { out[at] = @get(start + at) }
+  prove whole == 0 or (start + ragged) % lanes == 0
   for group in 0..whole {
+    invariant every at in 0..ragged + group * lanes { out[at] == @at(start + at) }
+
     unpack(
       @words,
       @extent,
@@ -58,6 +80,10 @@ pub simd fn Packed.read(self, start: Size, edit out: [u32]) {
 
 // Returns the first place in a sorted range whose value is at least this, or else the range's end.
 pub inline fn Packed.first_at_least(self, range: Span, value: Int) -> Int {
+  claim every cut in range.start..=range.end {
+    if every at in range.start..range.end { (@at(at) < value) == (at < cut) } { result == cut }
+  }
+
   first_where_not(range, at => @get(at) < value)
 }
 
@@ -72,20 +98,35 @@ const halfway: u32 = 1 << 31
 
 pub fn Rising.new(take values: List<u32>) -> Rising {
   require values.size > 1
+  claim every at, value in old values { result.at(at) == value }
 
   slope = (Int(values[values.size - 1]) << slope_bits) / (values.size - 1)
   for at, edit value in values { value -%= on_line(slope, at) }
   Rising { slope, distances: Packed(values) }
 }
 
-pub inline fn Rising.get(self, at: Int) -> u32 { @distances.get(at) +% on_line(@slope, at) }
+pub spec fn Rising.at(self, at: Int) -> Int {
+  (@distances.at(at) + ((@slope * at) >> slope_bits) + halfway).floor_mod(1 << 32)
+}
+
+pub inline fn Rising.get(self, at: Int) -> u32 {
+  claim result == @at(at)
+
+  @distances.get(at) +% on_line(@slope, at)
+}
 
 pub fn Rising.read(self, start: Size, edit out: [u32]) {
+  claim every at, value in out { value == @at(start + at) }
+
   @distances.read(start, edit out)
   for at, edit value in out { value +%= on_line(@slope, start + at) }
 }
 
 pub fn Rising.first_at_least(self, range: Span, value: Int) -> Int {
+  claim every cut in range.start..=range.end {
+    if every at in range.start..range.end { (@at(at) < value) == (at < cut) } { result == cut }
+  }
+
   first_where_not(range, at => @get(at) < value)
 }
 
@@ -95,6 +136,16 @@ inline fn on_line(slope: Int, at: Int) -> u32 { u32.wrap((slope * at) >> slope_b
 inline fn first_where_not(range: Span, is_before: fn(Int) -> Bool) -> Int {
   var low = range.start, size = range.size()
   while size > 0 {
+    invariant every cut in range.start..=range.end {
+      if every at in range.start..range.end {
+        if is_before(at) returns it { it == (at < cut) }
+      } {
+        low <= cut <= low + size
+      }
+    }
+
+    invariant range.start <= low and low + size <= range.end
+
     half = size >> 1
     low += Int(is_before(low + half)) * (size - half)
     size = half
@@ -105,6 +156,13 @@ inline fn first_where_not(range: Span, is_before: fn(Int) -> Bool) -> Int {
 
 inline fn pack(values: [u32], extent: Extent, group: Int, edit words: [u32]) {
   require values.size == lanes
+  proved require group >= 0 and extent.bits > 0 and is_clear_from(words, group * extent.bits)
+  proved require every value in values { extent.holds(value) }
+  claim is_clear_from(words, (group + 1) * extent.bits)
+  claim every at in 0..group * lanes { stored(words, extent, at) == stored(old words, extent, at) }
+  claim every at in group * lanes..(group + 1) * lanes {
+    stored(words, extent, at) == values[at - group * lanes]
+  }
 
   bit = group * extent.bits
   edit pair = words[(bit >> 5) * lanes..][..2 * lanes]
@@ -115,10 +173,15 @@ inline fn pack(values: [u32], extent: Extent, group: Int, edit words: [u32]) {
   for k in 0..lanes { high[k] = (offsets[k] >> 1) >> (31 - shift) }
   for k in 0..lanes { pair[k] = low[k] }
   for k in 0..lanes { pair[lanes + k] = high[k] }
+  prove is_packing(old words, words, offsets, bit)
+  proof packing_keeps_values(old words, words, offsets, extent, group)
 }
 
 inline fn unpack(words: [u32], extent: Extent, group: Int, edit out: [u32]) {
   require out.size == lanes
+  claim every k, value in out {
+    if group >= 0 { value == stored(words, extent, group * lanes + k) }
+  }
 
   bit = group * extent.bits
   pair = words[(bit >> 5) * lanes..][..2 * lanes]
@@ -129,4 +192,23 @@ inline fn unpack(words: [u32], extent: Extent, group: Int, edit out: [u32]) {
   }
 
   for k in 0..lanes { out[k] = (values[k] & mask) + extent.lowest }
+  prove every k in 0..lanes {
+    values[k] & mask == field(pair[k], pair[lanes + k], shift, extent.bits)
+  } by {
+    halves_give_field(pair[k], pair[lanes + k], shift, extent.bits)
+  }
+}
+
+spec fn stored(words: [u32], extent: Extent, at: Int) -> Int {
+  bit = (at >> 3) * extent.bits
+  word = (bit >> 5) * lanes + (at & 7)
+  extent.lowest + field(word_at(words, word), word_at(words, word + lanes), bit & 31, extent.bits)
+}
+
+spec fn word_at(words: [u32], at: Int) -> u32 { words.get(at) else 0 }
+
+// Some bits of two words, from the bit `shift` of the first on.
+spec fn field(low: u32, high: u32, shift: Int, bits: Int) -> u64 {
+  if not (0 <= shift < 32 and 0 <= bits <= 32) { return 0 }
+  ((u64(low) | (u64(high) <<% 32)) >> shift) & u64((1 << bits) - 1)
 }

@@ -280,6 +280,8 @@ simd fn wide_order(columns: [List<u32>], extents: [Extent], row_bits: Int) -> Li
 }
 
 pub fn extent_of(values: [u32]) -> Extent {
+  claim every value in values { result.holds(value) }
+
   if values.is_empty() { return Extent { lowest: 0, bits: 0 } }
   (lowest, highest) = ends_of(values)
   Extent { lowest, bits: (highest - lowest).bit_width() }
@@ -321,6 +323,8 @@ pub simd fn gather(values: [u32], places: [u32], edit out: [u32]) {
 
   for lane in whole * 8..places.size { out[lane] = values[places[lane]] }
 }
+
+pub spec fn Extent.holds(self, value: u32) -> Bool { 0 <= value - @lowest < 1 << @bits }
 
 pub spec fn Rows.at(self, row: Int, column: Int) -> u32 { @columns.get(column)?.get(row) else 0 }
 
