@@ -1,8 +1,10 @@
 // Some sorted rows, packed. Since they're neighbors, each column's values are usually close.
 
-import ./directory { Buckets, Shift }
+part proofs/block
+
+import ./directory { Buckets, Shift, is_rising }
 import ./packed { Packed, Rising }
-import ./rows { Rows, Span }
+import ./rows { Rows, Span, column_rises, is_copy }
 
 // The first column keeps only the low bits that a value's bucket doesn't give.
 pub type Block {
@@ -11,12 +13,32 @@ pub type Block {
   buckets: Buckets,
   starts: Rising,
   columns: List<Packed>,
+  // The rows that it was made from, which every way of reading it has to give back.
+  pub readonly rows: ProofOnly<Rows>,
+  pub readonly key_count: Size,
 }
+  claim @size == @rows.size and @size > 0 and @rows.is_ascending(@key_count)
+  claim every row in 0..@size { @buckets.lowest <= @rows.at(row, 0) <= @highest }
+  claim @buckets.count == ((@highest - @buckets.lowest) >> @buckets.shift) + 1
+  claim @columns.size == @rows.columns.size and @columns.size > 0
+  claim every column in 1..@columns.size {
+    every row in 0..@size { @columns[column].at(row) == @rows.at(row, column) }
+  }
+  claim every row in 0..@size { @columns[0].at(row) == low_part(@buckets, @rows.at(row, 0)) }
+  claim every bucket in 0..=@buckets.count {
+    0 <= @starts.at(bucket) <= @size and every row in 0..@size {
+      (row < @starts.at(bucket)) == (high_part(@buckets, @rows.at(row, 0)) < bucket)
+    }
+  }
 
-pub fn Block.new(rows: Rows) -> Block {
-  require rows.size > 0
+// The rows have to be sorted by their first `key_count` columns, with no key twice.
+pub fn Block.new(rows: Rows, key_count: Size) -> Block {
+  require rows.size > 0, rows.is_even()
+  proved require rows.is_ascending(key_count)
+  claim identical(result.rows, rows) and result.key_count == key_count
 
   leading = rows.columns[0][..]
+  prove is_rising(leading) by { column_rises(rows, key_count, 0) }
   highest = leading[rows.size - 1]
   buckets = Buckets(leading[0], highest, 2 * rows.size)
   var starts = List.filled(buckets.count + 1, u32(0))
@@ -24,11 +46,25 @@ pub fn Block.new(rows: Rows) -> Block {
 
   columns = List.filled_by(rows.columns.size, number => {
     if number > 0 { return Packed(rows.columns[number]) }
-    if buckets.shift == 0 { return Packed([0]) }
-    Packed(leading.map(value => u32(low_bits(buckets, value))))
+    low_column(leading, buckets)
   })
 
-  Block { size: rows.size, highest, buckets, starts: Rising(starts), columns }
+  Block {
+    size: rows.size,
+    highest,
+    buckets,
+    starts: Rising(starts),
+    columns,
+    rows: proof_only(rows),
+    key_count,
+  }
+}
+
+fn low_column(values: [u32], buckets: Buckets) -> Packed {
+  claim every row, value in values { result.at(row) == low_part(buckets, value) }
+
+  if buckets.shift == 0 { return Packed([0]) }
+  Packed(values.map(value => u32(low_bits(buckets, value))))
 }
 
 pub fn Block.lowest(self) -> u32 { @buckets.lowest }
@@ -70,28 +106,56 @@ pub fn Block.prefetch(self, value: u32) {
 
 // Returns how many rows have a first value below this one.
 pub fn Block.count_below(self, value: Int) -> Int {
+  claim 0 <= result <= @size
+    and every row in 0..@size { (row < result) == (@rows.at(row, 0) < value) }
+
   if value <= @lowest() { return 0 }
   if value > @highest { return @size }
+  proof parts_keep_order(self, value)
   @columns[0].first_at_least(@bucket(@buckets.number(value)), low_bits(@buckets, value))
 }
 
 pub inline fn Block.value(self, row: Int, column: Size) -> u32 {
+  claim if 0 <= row < @size { result == @rows.at(row, column) }
+
   if column > 0 { @columns[column].get(row) } else { @first_value(row) }
 }
 
 // Fills `out` with a column's values from the row `start` on.
 pub fn Block.read(self, column: Size, start: Size, edit out: [u32]) {
+  require start + out.size <= @size
+  claim every at, value in out { value == @rows.at(start + at, column) }
+
   if column > 0 { return @columns[column].read(start, edit out) }
   if out.is_empty() { return }
 
   // Each bucket's number is written where it starts, and then carried down over its rows.
+  proof parts_keep_order(self, @lowest())
   first = @bucket_of(start)
   var starts = List.filled(@bucket_of(start + out.size - 1) - first, u32(0))
   @starts.read(first + 1, edit starts)
   out.fill(0)
-  for number, at in starts { out[at - start] = u32(number + 1) }
+  for number, at in starts {
+    invariant every row, mark in out {
+      mark <= @bucket_at(start + row) - first
+        and (row == 0
+          or @bucket_at(start + row) == @bucket_at(start + row - 1)
+          or @bucket_at(start + row) - first > number
+          or mark == @bucket_at(start + row) - first)
+    }
+
+    prove at == @starts.at(first + 1 + number)
+    out[at - start] = u32(number + 1)
+  }
+
+  spec marks = out
   var number = u32(0)
-  for edit value in out {
+  for row, edit value in out {
+    invariant number == if row == 0 { 0 } else { @bucket_at(start + row - 1) - first }
+    invariant every at in 0..out.size {
+      out[at] == if at < row { @bucket_at(start + at) - first } else { marks[at] }
+    }
+
     number = max(number, value)
     value = number
   }
@@ -102,15 +166,23 @@ pub fn Block.read(self, column: Size, start: Size, edit out: [u32]) {
 }
 
 simd fn join_bits(base: u32, shift: Shift, lows: [u32], edit numbers: [u32]) {
+  claim every at, value in numbers {
+    value == base + ((old numbers)[at] << shift) + (lows.get(at) else 0)
+  }
+
   for edit value in numbers { value = base + (value << shift) }
   for at, edit value in numbers[..lows.size] { value += lows[at] }
 }
 
 fn Block.first_value(self, row: Int) -> u32 {
+  claim if 0 <= row < @size { result == @rows.at(row, 0) }
+
   u32(@lowest() + (@bucket_of(row) << @buckets.shift) + @columns[0].get(row))
 }
 
 fn Block.bucket_of(self, row: Int) -> Int {
+  claim if 0 <= row < @size { result == high_part(@buckets, @rows.at(row, 0)) }
+
   @starts.first_at_least(Span { start: 1, end: @buckets.count }, row + 1) - 1
 }
 
@@ -126,3 +198,11 @@ inline fn narrowed(column: Packed, rows: Span, value: Int) -> Span {
   start = column.first_at_least(rows, value)
   Span { start, end: column.first_at_least(Span { start, end: rows.end }, value + 1) }
 }
+
+spec fn high_part(buckets: Buckets, value: Int) -> Int { (value - buckets.lowest) >> buckets.shift }
+
+spec fn low_part(buckets: Buckets, value: Int) -> Int {
+  (value - buckets.lowest) & ((1 << buckets.shift) - 1)
+}
+
+spec fn Block.bucket_at(self, row: Int) -> Int { high_part(@buckets, @rows.at(row, 0)) }

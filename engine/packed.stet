@@ -14,6 +14,9 @@ pub type Packed { extent: Extent, words: List<u32> }
 
 pub simd fn Packed.new(values: [u32]) -> Packed {
   claim every at, value in values { result.at(at) == value }
+  claim if values.size == 1 {
+    every at: Int { result.at(at) == values[0] }
+  }
 
   extent = extent_of(values)
   if extent.bits == 0 { return Packed { extent, words: [] } }
@@ -80,8 +83,13 @@ pub simd fn Packed.read(self, start: Size, edit out: [u32]) {
 
 // Returns the first place in a sorted range whose value is at least this, or else the range's end.
 pub inline fn Packed.first_at_least(self, range: Span, value: Int) -> Int {
-  claim every cut in range.start..=range.end {
-    if every at in range.start..range.end { (@at(at) < value) == (at < cut) } { result == cut }
+  claim if range.start <= range.end { range.start <= result <= range.end }
+  claim if every later in range.start..range.end {
+    every at in range.start..later {
+      if @at(later) < value { @at(at) < value }
+    }
+  } {
+    every at in range.start..range.end { (@at(at) < value) == (at < result) }
   }
 
   first_where_not(range, at => @get(at) < value)
@@ -123,8 +131,13 @@ pub fn Rising.read(self, start: Size, edit out: [u32]) {
 }
 
 pub fn Rising.first_at_least(self, range: Span, value: Int) -> Int {
-  claim every cut in range.start..=range.end {
-    if every at in range.start..range.end { (@at(at) < value) == (at < cut) } { result == cut }
+  claim if range.start <= range.end { range.start <= result <= range.end }
+  claim if every later in range.start..range.end {
+    every at in range.start..later {
+      if @at(later) < value { @at(at) < value }
+    }
+  } {
+    every at in range.start..range.end { (@at(at) < value) == (at < result) }
   }
 
   first_where_not(range, at => @get(at) < value)
@@ -135,19 +148,22 @@ inline fn on_line(slope: Int, at: Int) -> u32 { u32.wrap((slope * at) >> slope_b
 // A binary search with no branch on what it finds.
 inline fn first_where_not(range: Span, is_before: fn(Int) -> Bool) -> Int {
   var low = range.start, size = range.size()
-  while size > 0 {
-    invariant every cut in range.start..=range.end {
-      if every at in range.start..range.end {
-        if is_before(at) returns it { it == (at < cut) }
-      } {
-        low <= cut <= low + size
-      }
-    }
 
-    invariant range.start <= low and low + size <= range.end
+  // The last place that was found to be before, and the last that wasn't.
+  spec var yes = range.start - 1
+  spec var no = range.end
+  while size > 0 {
+    invariant range.start <= low
+      and low + size <= range.end
+      and (size >= 0 or range.end < range.start)
+    invariant yes >= low - 1 and (yes == range.start - 1 or (yes < range.end and is_before(yes)))
+    invariant no <= low + size and (no == range.end or (no >= range.start and not is_before(no)))
 
     half = size >> 1
-    low += Int(is_before(low + half)) * (size - half)
+    is_early = is_before(low + half)
+    spec yes = if is_early { low + half } else { yes }
+    spec no = if is_early { no } else { low + half }
+    low += Int(is_early) * (size - half)
     size = half
   }
 

@@ -376,3 +376,22 @@ pub proof fn ascending_rows_differ(rows: Rows, key_count: Int, first: Int, secon
   ascending_rows_are_before(rows, key_count, first, second)
   only_copies_are_same(rows, first, second, 0, key_count)
 }
+
+// Rows that agree before a column are sorted by it.
+pub proof fn column_rises(rows: Rows, key_count: Int, column: Int) {
+  require rows.is_ascending(key_count), column == 0 or 0 <= column < key_count
+  claim every later in 0..rows.size {
+    every row in 0..later {
+      if is_copy(rows, row, rows, later, column) { rows.at(row, column) <= rows.at(later, column) }
+    }
+  }
+
+  prove every later in 0..rows.size {
+    every row in 0..later {
+      if is_copy(rows, row, rows, later, column) { rows.at(row, column) <= rows.at(later, column) }
+    }
+  } by {
+    ascending_rows_are_before(rows, key_count, row, later)
+    equal_columns_are_skipped(rows, row, later, 0, column, key_count)
+  }
+}

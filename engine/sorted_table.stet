@@ -195,5 +195,5 @@ fn block_of(arity: Size, dealt: [Dealt], pile: Int) -> Block? fails Problem {
 fn sorted_block(arity: Size, edit rows: Rows) -> Block {
   rows.sort(arity)
   rows.drop_repeats(arity)
-  Block(rows)
+  Block(rows, arity)
 }

@@ -53,7 +53,7 @@ test "many rows are dealt into blocks, and can be sorted another way" {
 
 // No test could really fill a table, so this one lowers the limit.
 test "a table of too many rows is refused" {
-  block = Block(rows_of([[1], [2], [3]], 1))
+  block = Block(rows_of([[1], [2], [3]], 1), 1)
   expect SortedTable([0], [block], limit: 3).size() == 3
   expect SortedTable([0], [block], limit: 2) fails :too_large
 }

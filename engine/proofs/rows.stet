@@ -88,3 +88,20 @@ proof fn before_is_transitive(rows: Rows, a: Int, b: Int, c: Int, start: Int, en
 
   if start < end { before_is_transitive(rows, a, b, c, start + 1, end) }
 }
+
+proof fn equal_columns_are_skipped(
+  rows: Rows,
+  left: Int,
+  right: Int,
+  start: Int,
+  column: Int,
+  end: Int,
+) {
+  require 0 <= start <= column, is_copy(rows, left, rows, right, column)
+  decreases column - start
+  claim compared(rows, left, right, start, end) == compared(rows, left, right, column, end)
+
+  if start < column {
+    equal_columns_are_skipped(rows, left, right, start + 1, column, end)
+  }
+}

@@ -1,0 +1,45 @@
+// Why a block's first column can be searched by its buckets and then by its low bits.
+
+part of block
+
+// First values compare as their buckets do, and within a bucket as their low bits do.
+proof fn parts_keep_order(block: Block, value: Int) {
+  require block.buckets.lowest <= value <= block.highest
+  claim 0 <= high_part(block.buckets, value) < block.buckets.count
+  claim every row in 0..block.size { is_split_alike(block.buckets, block.rows.at(row, 0), value) }
+  claim every later in 0..block.size {
+    every row in 0..later {
+      block.bucket_at(row) <= block.bucket_at(later)
+        and (block.bucket_at(row) < block.bucket_at(later)
+          or block.columns[0].at(row) <= block.columns[0].at(later))
+    }
+  }
+
+  column_rises(block.rows, block.key_count, 0)
+  splits_alike(block.buckets, block.highest, value)
+  prove every row in 0..block.size {
+    is_split_alike(block.buckets, block.rows.at(row, 0), value)
+  } by {
+    splits_alike(block.buckets, block.rows.at(row, 0), value)
+  }
+
+  prove every later in 0..block.size {
+    every row in 0..later {
+      is_split_alike(block.buckets, block.rows.at(later, 0), block.rows.at(row, 0))
+    }
+  } by {
+    splits_alike(block.buckets, block.rows.at(later, 0), block.rows.at(row, 0))
+  }
+}
+
+spec fn is_split_alike(buckets: Buckets, a: Int, b: Int) -> Bool {
+  (high_a, high_b) = (high_part(buckets, a), high_part(buckets, b))
+  (low_a, low_b) = (low_part(buckets, a), low_part(buckets, b))
+  (a < b) == (high_a < high_b or (high_a == high_b and low_a < low_b))
+    and (a == b) == (high_a == high_b and low_a == low_b)
+}
+
+proof fn splits_alike(buckets: Buckets, a: Int, b: Int) {
+  require buckets.lowest <= a < 1 << 32, buckets.lowest <= b < 1 << 32
+  claim is_split_alike(buckets, a, b) by { cases buckets.shift }
+}
