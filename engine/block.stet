@@ -70,31 +70,78 @@ fn low_column(values: [u32], buckets: Buckets) -> Packed {
 pub fn Block.lowest(self) -> u32 { @buckets.lowest }
 
 // Returns the rows whose first columns have these values.
-pub fn Block.rows_with(self, key: [u32]) -> Span { @rows_by(key.size, place => key[place]) }
+pub fn Block.rows_with(self, key: [u32]) -> Span {
+  claim if key.size <= @key_count {
+    every row in 0..@size { (result.start <= row < result.end) == @begins_with(row, key) }
+  }
+
+  @rows_by(key.size, place => key[place])
+}
 
 // Returns the row that has a key, given that no two rows have the same.
 pub inline fn Block.find(self, key_size: Size, key: fn(Int) -> u32) -> Int? {
+  claim if 0 < key_size <= @key_count and result is some(row) {
+    0 <= row < @size and every place in 0..key_size { @rows.at(row, place) == key(place) }
+  }
+
+  claim if 0 < key_size <= @key_count and result is none {
+    every row in 0..@size {
+      any place in 0..key_size { @rows.at(row, place) != key(place) }
+    }
+  }
+
   last = key_size - 1
   rows = @rows_by(max(last, 1), key)
   if last == 0 {
     return if rows.size() > 0 { rows.start } else { none }
   }
 
+  proof next_column_rises(self, rows, last)
   row = @columns[last].first_at_least(rows, key(last))
   if row < rows.end and @columns[last].get(row) == key(last) { row } else { none }
 }
 
 inline fn Block.rows_by(self, key_size: Size, key: fn(Int) -> u32) -> Span {
   require key_size > 0
-
-  if not (@lowest() <= key(0) <= @highest) { return Span { start: 0, end: 0 } }
-  var rows = @bucket(@buckets.number(key(0)))
-  if @buckets.shift > 0 {
-    rows = narrowed(@columns[0], rows, low_bits(@buckets, key(0)))
+  claim if key_size <= @key_count {
+    0 <= result.start <= result.end <= @size and every row in 0..@size {
+      (result.start <= row < result.end)
+        == every place in 0..key_size { @rows.at(row, place) == key(place) }
+    }
   }
 
-  for place in 1..key_size { rows = narrowed(@columns[place], rows, key(place)) }
+  if not (@lowest() <= key(0) <= @highest) { return Span { start: 0, end: 0 } }
+  var rows = @rows_starting(key(0))
+  for place in 1..key_size {
+    invariant if key_size <= @key_count {
+      0 <= rows.start <= rows.end <= @size and every row in 0..@size {
+        (rows.start <= row < rows.end)
+          == every done in 0..place { @rows.at(row, done) == key(done) }
+      }
+    }
+
+    proof next_column_rises(self, rows, place)
+    rows = narrowed(@columns[place], rows, key(place))
+  }
+
   rows
+}
+
+inline fn Block.rows_starting(self, value: u32) -> Span {
+  proved require @lowest() <= value <= @highest
+  claim 0 <= result.start <= result.end <= @size
+  claim every row in 0..@size {
+    (result.start <= row < result.end) == (@rows.at(row, 0) == value)
+  }
+
+  proof parts_keep_order(self, value)
+  rows = @bucket(@buckets.number(value))
+  prove every row in 0..@size {
+    (rows.start <= row < rows.end) == (@bucket_at(row) == high_part(@buckets, value))
+  }
+
+  prove rows.start <= rows.end and is_rising_in(@columns[0], rows)
+  if @buckets.shift == 0 { rows } else { narrowed(@columns[0], rows, low_bits(@buckets, value)) }
 }
 
 // Starts to fetch the first rows that have this first value from memory.
@@ -195,6 +242,12 @@ inline fn low_bits(buckets: Buckets, value: Int) -> Int {
 }
 
 inline fn narrowed(column: Packed, rows: Span, value: Int) -> Span {
+  claim if rows.start <= rows.end and is_rising_in(column, rows) {
+    rows.start <= result.start <= result.end <= rows.end and every row in rows.start..rows.end {
+      (result.start <= row < result.end) == (column.at(row) == value)
+    }
+  }
+
   start = column.first_at_least(rows, value)
   Span { start, end: column.first_at_least(Span { start, end: rows.end }, value + 1) }
 }
@@ -206,3 +259,13 @@ spec fn low_part(buckets: Buckets, value: Int) -> Int {
 }
 
 spec fn Block.bucket_at(self, row: Int) -> Int { high_part(@buckets, @rows.at(row, 0)) }
+
+pub spec fn Block.begins_with(self, row: Int, key: [u32]) -> Bool {
+  every place, value in key { @rows.at(row, place) == value }
+}
+
+spec fn is_rising_in(column: Packed, rows: Span) -> Bool {
+  every later in rows.start..rows.end {
+    every row in rows.start..later { column.at(row) <= column.at(later) }
+  }
+}

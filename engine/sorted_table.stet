@@ -3,7 +3,9 @@
 import ./block { Block }
 import ./directory { Buckets }
 import ./problem { Problem }
-import ./rows { Rows, Span, ends_of }
+import ./rows {
+  Rows, Span, ascending_rows_differ, ends_of, has_all, has_all_is_transitive, is_copy,
+}
 import ./sharing { each_item, map_numbers }
 
 // An index numbers rows in 32 bits.
@@ -26,13 +28,32 @@ pub type SortedTable {
   // Each block's highest first value.
   highests: List<u32>,
 }
+  claim every block in @blocks { block.key_count == @order.size }
+  claim every later, block in @blocks {
+    every at in 0..later { @blocks[at].highest < block.lowest() }
+  }
+  claim @order.size > 0 or @blocks.size <= 1
+  claim @highests == @blocks.map(block => block.highest)
+  claim @first_rows.size == @blocks.size + 1 and @first_rows[0] == 0
+  claim every at, block in @blocks { @first_rows[at + 1] == @first_rows[at] + block.size }
 
-// The blocks' first values mustn't overlap.
+// The blocks' first values have to rise from each to the next, or a fact could be in two.
 pub fn SortedTable.new(
   order: [Size],
   take blocks: List<Block>,
   limit: Size = max_rows,
 ) -> SortedTable fails Problem {
+  require blocks.all(block => block.key_count == order.size), order.size > 0 or blocks.size <= 1
+  require every at in 1..blocks.size { blocks[at - 1].highest < blocks[at].lowest() }
+  claim if succeeds {
+    result.order == order and identical(result.blocks, old blocks)
+  }
+
+  prove every block in blocks { block.lowest() <= block.highest }
+  prove every later, block in blocks {
+    every at in 0..later { blocks[at].highest < block.lowest() }
+  }
+
   var first_rows: List<Int> = [0]
   for number, block in blocks { first_rows.push(first_rows[number] + block.size) }
   if first_rows[blocks.size] > limit { fail :too_large }
@@ -95,11 +116,45 @@ pub fn SortedTable.size(self) -> Size { @first_rows[@blocks.size] }
 
 // Returns the only block that could have rows with this first value.
 pub inline fn SortedTable.block_for(self, value: u32) -> read Block? {
+  claim if result is some(found) {
+    any block in @blocks { identical(block, found) }
+  }
+
+  claim every block in @blocks {
+    if block.lowest() <= value <= block.highest {
+      result is some(found) and identical(found, block)
+    }
+  }
+
+  prove every later in 0..@highests.size {
+    every at in 0..later { @highests[at] < @highests[later] }
+  }
+
   try @blocks.get(@highests.partition_point(highest => highest < value))
 }
 
 // Returns a fact's block, and its row there. The symbols are in the relation's own order.
 pub fn SortedTable.find(self, symbols: [u32]) -> (read Block, Int)? {
+  spec key = @in_order(symbols)
+  spec fits = symbols.size == @order.size and every column in @order { column < symbols.size }
+
+  // A fact is found if it's here, and otherwise it isn't.
+  claim if fits and result is some((block, row)) {
+    (any it in @blocks { identical(it, block) })
+      and 0 <= row < block.size
+      and block.begins_with(row, key)
+  }
+
+  claim if fits and result is none {
+    every block in @blocks {
+      every row in 0..block.size { not block.begins_with(row, key) }
+    }
+  }
+
+  prove if fits {
+    every place in 0..key.size { key[place] == symbols[@order[place]] }
+  }
+
   if symbols.is_empty() { return (try @blocks.first(), 0) }
   block = try @block_for(symbols[@order[0]])
   (block, try block.find(symbols.size, place => symbols[@order[place]]))
@@ -123,8 +178,13 @@ pub fn SortedTable.value(self, row: Int, column: Size) -> u32 {
 
 // Fills `out` with a column's values from the row `start` on.
 pub fn SortedTable.read(self, column: Size, start: Int, edit out: [u32]) {
+  claim every at, value in out { @has_value(start + at, column, value) }
+
   var number = @block_with(start), done = 0
   while done < out.size {
+    invariant 0 <= done <= out.size
+      and every at in 0..done { @has_value(start + at, column, out[at]) }
+
     count = min(out.size - done, @first_rows[number + 1] - start - done)
     @blocks[number].read(column, start + done - @first_rows[number], edit out[done..done + count])
     done += count
@@ -193,7 +253,57 @@ fn block_of(arity: Size, dealt: [Dealt], pile: Int) -> Block? fails Problem {
 }
 
 fn sorted_block(arity: Size, edit rows: Rows) -> Block {
+  // No fact is lost, and no row is made up.
+  claim has_all(result.rows, old rows, arity)
+    and has_all(old rows, result.rows, old rows.columns.size)
+
   rows.sort(arity)
+  spec sorted = rows
   rows.drop_repeats(arity)
+  prove has_all(sorted, old rows, arity)
+  proof has_all_is_transitive(rows, sorted, old rows, arity)
+  proof has_all_is_transitive(old rows, sorted, rows, rows.columns.size)
   Block(rows, arity)
+}
+
+// A fact's symbols, as the table stores them.
+pub spec fn SortedTable.in_order(self, symbols: [u32]) -> [u32] {
+  @order.map(column => symbols.get(column) else 0)
+}
+
+// No fact appears twice in a table, whether in one block or in two.
+pub proof fn no_fact_is_kept_twice(
+  table: SortedTable,
+  block: Size,
+  row: Size,
+  other_block: Size,
+  other_row: Size,
+) {
+  require block < table.blocks.size and row < table.blocks[block].size
+  require other_block < table.blocks.size and other_row < table.blocks[other_block].size
+  require (block, row) != (other_block, other_row)
+  claim not is_copy(
+    table.blocks[block].rows,
+    row,
+    table.blocks[other_block].rows,
+    other_row,
+    table.order.size,
+  )
+
+  if block == other_block {
+    ascending_rows_differ(
+      table.blocks[block].rows,
+      table.order.size,
+      min(row, other_row),
+      max(row, other_row),
+    )
+  }
+}
+
+// Whether a row of the table, counted through all of its blocks, has this value in a column.
+pub spec fn SortedTable.has_value(self, row: Int, column: Int, value: u32) -> Bool {
+  any at, block in @blocks {
+    0 <= row - @first_rows[at] < block.size
+      and block.rows.at(row - @first_rows[at], column) == value
+  }
 }

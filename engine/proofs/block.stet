@@ -43,3 +43,20 @@ proof fn splits_alike(buckets: Buckets, a: Int, b: Int) {
   require buckets.lowest <= a < 1 << 32, buckets.lowest <= b < 1 << 32
   claim is_split_alike(buckets, a, b) by { cases buckets.shift }
 }
+
+proof fn next_column_rises(block: Block, rows: Span, place: Int) {
+  spec agree = 0 <= rows.start and rows.end <= block.size and every row in rows.start..rows.end {
+    every done in 0..place { block.rows.at(row, done) == block.rows.at(rows.start, done) }
+  }
+
+  claim if 0 < place < min(block.key_count, block.columns.size) and agree {
+    is_rising_in(block.columns[place], rows)
+  }
+
+  if 0 < place < min(block.key_count, block.columns.size) and agree {
+    column_rises(block.rows, block.key_count, place)
+    prove every later in rows.start..rows.end {
+      every row in rows.start..later { is_copy(block.rows, row, block.rows, later, place) }
+    }
+  }
+}

@@ -105,3 +105,8 @@ proof fn equal_columns_are_skipped(
     equal_columns_are_skipped(rows, left, right, start + 1, column, end)
   }
 }
+
+pub proof fn has_all_is_transitive(a: Rows, b: Rows, c: Rows, width: Int) {
+  require has_all(a, b, width), has_all(b, c, width)
+  claim has_all(a, c, width)
+}
