@@ -3,7 +3,7 @@ test "a grid behaves like a set, each time that it's used" (
   base: u16,
 ) {
   has_seconds = each(true, false)
-  var grid = Grid()
+  var grid = Grid(if has_seconds { 2 } else { 1 })
   for batches in uses {
     var firsts = List<u32>(), seconds = List<u32>(), model = Set<(u8, u8)>()
     for batch in batches {
@@ -30,7 +30,7 @@ test "a grid behaves like a set, each time that it's used" (
 }
 
 test "pairs that are far apart are refused" {
-  var grid = Grid()
+  var grid = Grid(2)
   expect not grid.admit(
     Pairs { firsts: [0, 5000], seconds: [0, 5000] },
     Pairs { firsts: [], seconds: [] },

@@ -2,6 +2,7 @@
 //
 // Rows are never moved, so the facts that one round found are just a range of them.
 
+import ./keys { are_distinct, fresh_keys_are_enough, includes, with_fresh }
 import ./problem { Problem }
 import ./row_set { RowSet }
 import ./rows { Rows, Span, gather }
@@ -14,8 +15,13 @@ pub type GrowingTable {
   pub readonly latest: Span = Span { start: 0, end: 0 },
   // If not, repeats are left for sorting to drop.
   checks_repeats: Bool,
-  seen: RowSet = RowSet(),
+  seen: RowSet,
 }
+  claim @rows.is_even()
+  claim if @checks_repeats { @seen.holds(@rows.keys(@arity), @arity) }
+
+  // A fact is only ever new once, so no round does its work again.
+  claim if @checks_repeats { are_distinct(@rows.keys(@arity)) }
 
 // Rows that may be new. The lists that `values` and `witnesses` pick have at least `count` items.
 pub data Candidates {
@@ -27,7 +33,7 @@ pub data Candidates {
 }
 
 pub fn GrowingTable.new(arity: Size, witness_count: Size, checks_repeats: Bool) -> GrowingTable {
-  GrowingTable { arity, rows: Rows(arity + 1 + witness_count), checks_repeats }
+  GrowingTable { arity, rows: Rows(arity + 1 + witness_count), checks_repeats, seen: RowSet(arity) }
 }
 
 // Makes the rows that were added since the last call the latest.
@@ -37,17 +43,72 @@ pub fn GrowingTable.end_round(edit self) { @latest = Span { start: @latest.end, 
 pub inline fn GrowingTable.drain<T: Owned, E>(edit self, finish: fn(edit Rows) -> T fails E) -> T
     fails E {
   if @checks_repeats { @seen.clear(@rows, @arity) }
-  result = finish(edit @rows)
-  @rows.clear()
   @latest = Span { start: 0, end: 0 }
+  result = finish(edit @rows) catch problem {
+    @rows.clear()
+    fail problem
+  }
+
+  @rows.clear()
   result
 }
 
 // Adds each candidate whose values aren't here yet.
 pub fn GrowingTable.insert(edit self, new: Candidates, limit: Size = max_rows) fails Problem {
+  require new.values.size == @arity, @arity < @rows.columns.size, limit <= max_rows
+  spec known = old @rows.keys(@arity)
+
+  // No fact is dropped as a repeat unless it is one, and none is made up or moved.
+  claim if succeeds { includes(@rows.keys(@arity), new.keys()) }
+  claim includes(known + new.keys(), @rows.keys(@arity)) and known.is_prefix_of(@rows.keys(@arity))
+
   if @rows.size + new.count > limit { fail :too_large }
   count = if @checks_repeats { @seen.claim(new, @rows) } else { new.count }
-  for place, edit column in @rows.columns {
+  spec fresh = if @checks_repeats {
+    @seen.fresh[..count]
+  } else {
+    range_list(0, count).map(lane => u32(lane))
+  }
+
+  prove if count == new.count {
+    every at, lane in fresh { lane == at }
+  }
+
+  append(edit @rows, new, count, @seen.fresh, proof_only(fresh))
+  prove @rows.keys(@arity) == with_fresh(known, new.keys(), fresh)
+  proof if @checks_repeats { fresh_keys_are_enough(fresh, new.keys(), known) }
+  prove if not @checks_repeats {
+    fresh.map(lane => new.keys().get(lane) else []) == new.keys()
+  }
+}
+
+// Adds all the candidates if there are `count` of them, and otherwise the first that `fresh` lists.
+inline fn append(
+  edit rows: Rows,
+  new: Candidates,
+  count: Size,
+  fresh: [u32],
+  lanes: ProofOnly<List<u32>>,
+) {
+  proved require rows.is_even() and new.values.size < rows.columns.size and lanes.size == count
+  proved require every at, lane in lanes {
+    lane < new.count and if count == new.count { lane == at } else { fresh.get(at) == lane }
+  }
+
+  claim rows.is_even()
+  claim rows.keys(new.values.size)
+    == with_fresh((old rows).keys(new.values.size), new.keys(), lanes)
+
+  for place, edit column in rows.columns {
+    invariant every done in 0..place {
+      rows.columns[done].size == rows.size + count
+        and (old rows).columns[done].is_prefix_of(rows.columns[done])
+    }
+
+    invariant every done in 0..min(place, new.values.size) {
+      every at, lane in lanes { rows.columns[done][rows.size + at] == new.value(lane, done) }
+    }
+
     list = new.list_for(place) else {
       column.grow_by(count, new.origin)
       continue
@@ -58,11 +119,14 @@ pub fn GrowingTable.insert(edit self, new: Candidates, limit: Size = max_rows) f
       column.extend(values)
     } else {
       column.grow_by(count, 0)
-      gather(values, @seen.fresh[..count], edit column[@rows.size..])
+      gather(values, fresh[..count], edit column[rows.size..])
     }
   }
 
-  @rows.size += count
+  rows.size += count
+  spec width = new.values.size
+  prove every row in 0..old rows.size { rows.keys(width)[row] == (old rows).keys(width)[row] }
+  prove every at, lane in lanes { rows.keys(width)[old rows.size + at] == new.keys()[lane] }
 }
 
 // Returns the list that fills a column, or none if the origin does. A witness that the rule doesn't
@@ -70,4 +134,12 @@ pub fn GrowingTable.insert(edit self, new: Candidates, limit: Size = max_rows) f
 inline fn Candidates.list_for(self, place: Int) -> Size? {
   if place <= @values.size { return try @values.get(place) }
   @witnesses.get(place - @values.size - 1) else try @values.last()
+}
+
+pub spec fn Candidates.value(self, lane: Int, place: Int) -> u32 {
+  @lists.get(@values.get(place) else -1)?.get(lane) else 0
+}
+
+pub spec fn Candidates.keys(self) -> [[u32]] {
+  range_list(0, @count).map(lane => range_list(0, @values.size).map(place => @value(lane, place)))
 }

@@ -328,6 +328,11 @@ pub spec fn Extent.holds(self, value: u32) -> Bool { 0 <= value - @lowest < 1 <<
 
 pub spec fn Rows.at(self, row: Int, column: Int) -> u32 { @columns.get(column)?.get(row) else 0 }
 
+// Each row's first `width` values.
+pub spec fn Rows.keys(self, width: Int) -> [[u32]] {
+  range_list(0, @size).map(row => range_list(0, max(width, 0)).map(column => @at(row, column)))
+}
+
 // Whether two rows have the same values in their first `width` columns.
 pub spec fn is_copy(rows: Rows, row: Int, others: Rows, other: Int, width: Int) -> Bool {
   every column in 0..width { rows.at(row, column) == others.at(other, column) }
