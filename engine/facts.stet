@@ -27,6 +27,7 @@ type Given {
   tickets: List<u32> = [],
   queued: Size = 0,
 }
+  claim every chunk in @chunks { chunk.is_even() and chunk.columns.size == max(@arity, 1) }
 
 pub fn Facts.new() -> Facts { Facts {} }
 
@@ -101,16 +102,57 @@ fn Facts.settle(edit self) fails Problem {
 fn Given.redeem_tickets(edit self, interner: Interner) {
   // A table's rows need a column, so a relation that has none gets one of zeros.
   if (@chunks.last()?.size else chunk_size) >= chunk_size { @chunks.push(Rows(max(@arity, 1))) }
-  edit chunk = @chunks[@chunks.size - 1]
-  for number, edit column in chunk.columns {
-    column.grow_by(@queued, 0)
-    if @arity == 0 { continue }
-    for row, edit id in column[chunk.size..] {
-      id = interner.id_of(@tickets[row * @arity + number])
+  redeem_into(edit @chunks[@chunks.size - 1], @tickets, @queued, @arity, interner)
+  @tickets.clear()
+  @queued = 0
+}
+
+// Adds `count` rows, whose tickets are listed one row after another.
+fn redeem_into(edit chunk: Rows, tickets: [u32], count: Size, arity: Size, interner: Interner) {
+  proved require chunk.is_even() and chunk.columns.size == max(arity, 1)
+  claim chunk.is_even()
+    and chunk.columns.size == max(arity, 1)
+    and chunk.size == old chunk.size + count
+
+  // The earlier rows stay as they were, and each new value goes to its own row and column.
+  claim every number in 0..arity {
+    (old chunk).columns[number].is_prefix_of(chunk.columns[number]) and every row in 0..count {
+      chunk.columns[number][old chunk.size + row] == interner.id_of(tickets[row * arity + number])
     }
   }
 
-  chunk.size += @queued
-  @tickets.clear()
-  @queued = 0
+  for number, edit column in chunk.columns {
+    invariant every done in 0..number {
+      chunk.columns[done].size == chunk.size + count
+        and (old chunk).columns[done].is_prefix_of(chunk.columns[done])
+    }
+
+    invariant every later in number..chunk.columns.size {
+      chunk.columns[later] == (old chunk).columns[later]
+    }
+
+    invariant every done in 0..min(number, arity) {
+      every row in 0..count {
+        chunk.columns[done][chunk.size + row] == interner.id_of(tickets[row * arity + done])
+      }
+    }
+
+    column.grow_by(count, 0)
+    if arity == 0 { continue }
+    spec grown = chunk.columns
+    for row, edit id in column[chunk.size..] {
+      invariant every done in 0..row {
+        column[chunk.size + done] == interner.id_of(tickets[done * arity + number])
+      }
+
+      invariant column[..chunk.size] == grown[number][..chunk.size]
+      invariant every other in 0..grown.size {
+        other == number or chunk.columns[other] == grown[other]
+      }
+
+      id = interner.id_of(tickets[row * arity + number])
+    }
+  }
+
+  chunk.size += count
 }

@@ -42,6 +42,8 @@ pub inline fn Slots.guess(self, hash: u64) -> Int {
 }
 
 pub inline fn Slots.find(self, hash: u64, is_wanted: fn(Int) -> Bool) -> Int? {
+  claim if result is some(number) { is_wanted(number) }
+
   if @room == 0 { return none }
   slot = @slots[@probe(hash, is_wanted)]
   if slot == 0 { none } else { Int(slot & @mask) - 1 }

@@ -19,6 +19,9 @@ pub data Words { first: u64, second: u64 }
 
 pub inline fn short(bytes: [u8]) -> Words {
   require bytes.size <= longest_short
+  claim every spelled: Spelling {
+    if words_of(spelled) == result { spelled[15] == bytes.size and spelled[..bytes.size] == bytes }
+  }
 
   size = u64(bytes.size) << 56
   if bytes.size < 8 {

@@ -53,6 +53,9 @@ fn spellings_of(ids: [u32], interner: Interner) -> List<Spelling> {
 }
 
 pub fn Symbols.find(self, text: Str) -> u32? {
+  // A text is never taken for another.
+  claim if result is some(symbol) { @bytes(symbol) == text.bytes }
+
   if text.size > spelling.longest_short {
     hash = spelling.hash_of_long(text.bytes)
     return u32(try @slots[shard_of(hash)].find(hash, symbol => @bytes(symbol) == text.bytes))
@@ -60,12 +63,12 @@ pub fn Symbols.find(self, text: Str) -> u32? {
 
   short = spelling.short(text.bytes)
   hash = spelling.hash_of_short(short)
-  u32(
-    try @slots[shard_of(hash)].find(
-      hash,
-      symbol => spelling.are_same(spelling.words_of(@spellings[symbol]), short),
-    )
+  found = try @slots[shard_of(hash)].find(
+    hash,
+    symbol => spelling.are_same(spelling.words_of(@spellings[symbol]), short),
   )
+  prove spelling.words_of(@spellings[found]) == short
+  u32(found)
 }
 
 pub inline fn Symbols.text(self, symbol: u32) -> Str {
