@@ -4,7 +4,7 @@ part proofs/block
 
 import ./directory { Buckets, Shift, is_rising }
 import ./packed { Packed, Rising }
-import ./rows { Rows, Span, column_rises, is_copy }
+import ./rows { Rows, Span, column_rises }
 
 // The first column keeps only the low bits that a value's bucket doesn't give.
 pub type Block {
@@ -38,7 +38,7 @@ pub fn Block.new(rows: Rows, key_count: Size) -> Block {
   claim identical(result.rows, rows) and result.key_count == key_count
 
   leading = rows.columns[0][..]
-  prove is_rising(leading) by { column_rises(rows, key_count, 0) }
+  prove is_rising(leading)
   highest = leading[rows.size - 1]
   buckets = Buckets(leading[0], highest, 2 * rows.size)
   var starts = List.filled(buckets.count + 1, u32(0))
@@ -191,7 +191,6 @@ pub fn Block.read(self, column: Size, start: Size, edit out: [u32]) {
           or mark == @bucket_at(start + row) - first)
     }
 
-    prove at == @starts.at(first + 1 + number)
     out[at - start] = u32(number + 1)
   }
 

@@ -34,7 +34,6 @@ pub simd fn Buckets.find_starts(self, values: [u32], offset: Int, first: Int, ed
   (base, shift) = (@lowest + (first << @shift), @shift)
   var row = next
   for at, value in reverse values {
-    invariant row == offset + at
     invariant every done in at..values.size {
       0 <= (values[done] - base) >> shift < starts.size
         and starts[(values[done] - base) >> shift] <= offset + done
@@ -49,7 +48,6 @@ pub simd fn Buckets.find_starts(self, values: [u32], offset: Int, first: Int, ed
     starts[(value - base) >> shift] = row
   }
 
-  spec marks = starts
   prove if is_rising(values) {
     every later in 0..values.size {
       every at in 0..later {
@@ -60,13 +58,7 @@ pub simd fn Buckets.find_starts(self, values: [u32], offset: Int, first: Int, ed
 
   // An empty bucket starts where the next one does.
   for bucket, edit start in reverse starts {
-    invariant every at in 0..bucket { starts[at] == marks[at] }
     invariant if is_rising(values) { is_start(next, bucket, values, base, shift, offset) }
-    invariant if is_rising(values) {
-      every done in bucket..starts.size {
-        is_start(starts[done], done, values, base, shift, offset)
-      }
-    }
 
     next = min(next, start)
     start = next

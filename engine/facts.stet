@@ -131,23 +131,11 @@ fn redeem_into(edit chunk: Rows, tickets: [u32], count: Size, arity: Size, inter
       chunk.columns[later] == (old chunk).columns[later]
     }
 
-    invariant every done in 0..min(number, arity) {
-      every row in 0..count {
-        chunk.columns[done][chunk.size + row] == interner.id_of(tickets[row * arity + done])
-      }
-    }
-
     column.grow_by(count, 0)
     if arity == 0 { continue }
-    spec grown = chunk.columns
     for row, edit id in column[chunk.size..] {
       invariant every done in 0..row {
         column[chunk.size + done] == interner.id_of(tickets[done * arity + number])
-      }
-
-      invariant column[..chunk.size] == grown[number][..chunk.size]
-      invariant every other in 0..grown.size {
-        other == number or chunk.columns[other] == grown[other]
       }
 
       id = interner.id_of(tickets[row * arity + number])

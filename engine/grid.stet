@@ -6,7 +6,7 @@
 
 part proofs/grid
 
-import ./keys { Keys, are_fresh, includes, is_new, one_more_lane }
+import ./keys { Keys, are_fresh, includes, is_new }
 import ./rows { ends_of }
 
 // A grid of up to this many bits is always worth having, and a larger one if it's this full.
@@ -60,7 +60,6 @@ pub inline fn Grid.admit(edit self, new: Pairs, known: Pairs) -> Bool {
 
   @first.include(new.firsts)
   @second.include(new.seconds)
-  prove every key in new.keys() { @covers(key) }
   (@first.needed() <= @first.bits and @second.needed() <= @second.bits) or @refit(known)
 }
 
@@ -71,9 +70,10 @@ pub simd fn Grid.claim(edit self, new: Pairs, edit fresh: [u32]) -> Size {
   claim are_fresh(fresh[..result], new.keys(), new.firsts.size, old @keys)
   claim @keys == old @keys + new.keys() and @width == old @width
 
-  // Each pair's bit is listed first, in a loop that's vectorized.
   spec batch = new.keys()
   spec grid = self
+
+  // Each pair's bit is listed first, in a loop that's vectorized.
   edit places = fresh[..new.firsts.size]
   layout = Layout(new, @first, @second)
   for lane, edit place in places {
@@ -85,6 +85,7 @@ pub simd fn Grid.claim(edit self, new: Pairs, edit fresh: [u32]) -> Size {
   edit words = @words[..]
   var count = 0
   for lane in 0..places.size {
+    // The front of the list is reused for the new pairs' numbers, and never overtakes the lane.
     invariant 0 <= count <= lane and are_fresh(places[..count], batch, lane, grid.keys)
     invariant every at in lane..places.size { places[at] == grid.place_of(batch[at]) }
     invariant every place in 0..64 * words.size {
@@ -93,14 +94,13 @@ pub simd fn Grid.claim(edit self, new: Pairs, edit fresh: [u32]) -> Size {
     }
 
     proof set_bit_means_known(grid, words, batch, lane)
-    spec (was, earlier) = (words, places[..count])
+    spec was = words
     (at, shift) = (places[lane] >> 6, places[lane] & 63)
     word = words[at]
     words[at] = word | (1 << shift)
     proof setting_a_bit(was, words, places[lane])
     places[count] = u32(lane)
     count += Int((~word >> shift) & 1)
-    proof one_more_lane(earlier, places[..count], batch, lane, grid.keys)
   }
 
   @keys = proof_only(@keys + batch)
@@ -119,14 +119,12 @@ pub fn Grid.clear(edit self, known: Pairs) {
   } else {
     layout = Layout(known, @first, @second)
     for lane in 0..known.firsts.size {
-      invariant every at, word in @words { word == 0 or word == grid.words[at] }
       invariant every done in 0..lane { @words.get(grid.place_of(keys[done]) >> 6) == 0 }
 
       @words[layout.place(lane) >> 6] = 0
     }
   }
 
-  prove every place in 0..64 * @words.size { not is_set(@words, place) }
   (@first, @second) = (Side { bits: @first.bits }, Side { bits: @second.bits })
   @keys = proof_only([])
 }

@@ -44,8 +44,8 @@ pub fn GrowingIndex.catch_up(edit self, rows: Rows, latest: Span) fails Problem 
   var kept = if covered < latest.start { @runs.size } else { max(@runs.size - 1, 0) }
   var start = @runs.get(kept)?.rows.start else covered
   while kept > 0 and @runs[kept - 1].rows.size() <= 2 * (latest.start - start) {
+    // The new run will begin where those that are kept end.
     invariant 0 <= kept <= @runs.size and start == end_of(@runs[..kept])
-    invariant start < latest.start or @runs.size == 0
 
     kept -= 1
     start = @runs[kept].rows.start

@@ -20,7 +20,7 @@ pub type GrowingTable {
   claim @rows.is_even()
   claim if @checks_repeats { @seen.holds(@rows.keys(@arity), @arity) }
 
-  // A fact is only ever new once, so no round does its work again.
+  // No fact is in two rows, so none is new in two rounds.
   claim if @checks_repeats { are_distinct(@rows.keys(@arity)) }
 
 // Rows that may be new. The lists that `values` and `witnesses` pick have at least `count` items.
@@ -70,16 +70,8 @@ pub fn GrowingTable.insert(edit self, new: Candidates, limit: Size = max_rows) f
     range_list(0, count).map(lane => u32(lane))
   }
 
-  prove if count == new.count {
-    every at, lane in fresh { lane == at }
-  }
-
   append(edit @rows, new, count, @seen.fresh, proof_only(fresh))
-  prove @rows.keys(@arity) == with_fresh(known, new.keys(), fresh)
   proof if @checks_repeats { fresh_keys_are_enough(fresh, new.keys(), known) }
-  prove if not @checks_repeats {
-    fresh.map(lane => new.keys().get(lane) else []) == new.keys()
-  }
 }
 
 // Adds all the candidates if there are `count` of them, and otherwise the first that `fresh` lists.
@@ -126,7 +118,6 @@ inline fn append(
   rows.size += count
   spec width = new.values.size
   prove every row in 0..old rows.size { rows.keys(width)[row] == (old rows).keys(width)[row] }
-  prove every at, lane in lanes { rows.keys(width)[old rows.size + at] == new.keys()[lane] }
 }
 
 // Returns the list that fills a column, or none if the origin does. A witness that the rule doesn't

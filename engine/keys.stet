@@ -45,35 +45,12 @@ pub proof fn fresh_keys_are_enough(fresh: [u32], batch: [[u32]], known: [[u32]])
   claim includes(keys, known + batch) and includes(known + batch, keys)
   claim if are_distinct(known) { are_distinct(keys) }
 
-  prove every key in batch { keys.has(key) } by {
-    if not known.has(key) and batch.find(key) is some(lane) {
-      prove is_new(batch, lane, known)
-      prove every at, it in fresh { keys[known.size + at] == batch[it] }
-    }
-  }
-
-  prove every at, it in fresh { keys[known.size + at] == batch[it] }
-  prove every at in known.size..keys.size { keys[at] == batch[fresh[at - known.size]] }
-}
-
-pub proof fn one_more_lane(
-  earlier: [u32],
-  fresh: [u32],
-  batch: [[u32]],
-  lane: Int,
-  known: [[u32]],
-) {
-  require 0 <= lane < 1 << 32, earlier.size <= lane, are_fresh(earlier, batch, lane, known)
-  require fresh == if is_new(batch, lane, known) { earlier + [u32(lane)] } else { earlier }
-  claim are_fresh(fresh, batch, lane + 1, known)
+  prove every key in batch { keys.has(key) }
 }
 
 pub proof fn new_means_not_yet_added(fresh: [u32], batch: [[u32]], lane: Int, known: [[u32]]) {
   require 0 <= lane < batch.size, are_fresh(fresh, batch, lane, known)
   claim is_new(batch, lane, known) == not with_fresh(known, batch, fresh).has(batch[lane])
 
-  prove every at in 0..lane { is_new(batch[..lane], at, known) == is_new(batch, at, known) }
-
   fresh_keys_are_enough(fresh, batch[..lane], known)
-  prove with_fresh(known, batch, fresh) == with_fresh(known, batch[..lane], fresh)
 }

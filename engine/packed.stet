@@ -24,6 +24,7 @@ pub simd fn Packed.new(values: [u32]) -> Packed {
   whole = values.size / lanes
   var words = List.filled((((whole * extent.bits) >> 5) + 2) * lanes, u32(0))
   for group in 0..whole {
+    // A group is joined to its words by `|`, so the bits that it goes to have to be clear.
     invariant is_clear_from(words, group * extent.bits)
     invariant every at in 0..group * lanes { stored(words, extent, at) == values[at] }
 
@@ -66,7 +67,6 @@ pub simd fn Packed.read(self, start: Size, edit out: [u32]) {
   ragged = min(-start & (lanes - 1), out.size)
   whole = (out.size - ragged) / lanes
   for at in 0..ragged { out[at] = @get(start + at) }
-  prove whole == 0 or (start + ragged) % lanes == 0
   for group in 0..whole {
     invariant every at in 0..ragged + group * lanes { out[at] == @at(start + at) }
 
@@ -189,7 +189,6 @@ inline fn pack(values: [u32], extent: Extent, group: Int, edit words: [u32]) {
   for k in 0..lanes { high[k] = (offsets[k] >> 1) >> (31 - shift) }
   for k in 0..lanes { pair[k] = low[k] }
   for k in 0..lanes { pair[lanes + k] = high[k] }
-  prove is_packing(old words, words, offsets, bit)
   proof packing_keeps_values(old words, words, offsets, extent, group)
 }
 

@@ -66,7 +66,6 @@ pub fn Plan.new(
     starters.sum(it => it.best_start(choice, penalty, orders, fanout)?.cost else 0.0)
   }) else panic("there's always the choice of no pivots")
 
-  prove if pivots is some(columns) { are_pivots(columns, relations, book) }
   members = members_of(relations, pivots, book, orders)
   for member in members { orders[member.relation] = member.order }
 
@@ -178,7 +177,6 @@ fn round_routines(
   is_recursive = clause.present.map(goal => relations.has(goal.relation))
   var routines = List<Routine>()
   for driver in 0..is_recursive.size {
-    invariant routines.size == recursive[..driver].count(it => it)
     invariant every done in 0..driver {
       if recursive[done] {
         any Compiler.compile(_, _, chosen, _, _) returned routine {

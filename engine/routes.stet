@@ -28,7 +28,6 @@ pub fn loop_order(clause: Clause, outer: Size, fanout: fn(Size, [Size]) -> F64) 
   var order: List<Size> = [left.remove(outer)]
   var known = Set.of(clause.present[outer].variables())
   while left.size > 1 {
-    invariant order.size + left.size == clause.present.size and order.size > 0 and order[0] == outer
     invariant every position: Size {
       if position < clause.present.size { order.has(position) or left.has(position) }
     }

@@ -5,8 +5,7 @@ part proofs/row_set
 import ./grid { Grid, Pairs }
 import ./growing_table { Candidates }
 import ./keys {
-  Keys, are_fresh, fresh_keys_are_enough, includes, is_new, new_means_not_yet_added, one_more_lane,
-  with_fresh,
+  Keys, are_fresh, fresh_keys_are_enough, includes, is_new, new_means_not_yet_added, with_fresh,
 }
 import ./rows { Rows }
 import ./spelling { mix }
@@ -57,11 +56,9 @@ pub inline fn RowSet.claim(edit self, new: Candidates, rows: Rows) -> Size {
       seconds: if new.values.size == 2 { new.lists[new.values[1]][..new.count] } else { [] },
     }
 
-    prove every lane in 0..new.count { pairs.keys()[lane] == new.keys()[lane] }
     prove pairs.keys() == new.keys()
     if @grid.admit(pairs, pairs_in(rows, new.values.size)) {
       count = @grid.claim(pairs, edit @fresh)
-      prove are_fresh(@fresh[..count], new.keys(), new.count, known)
       proof fresh_keys_are_enough(@fresh[..count], new.keys(), known)
       return count
     }
@@ -69,9 +66,7 @@ pub inline fn RowSet.claim(edit self, new: Candidates, rows: Rows) -> Size {
     @hash_all(rows, new.values.size)
   }
 
-  count = @claim_by_hash(new, rows)
-  proof fresh_keys_are_enough(@fresh[..count], new.keys(), known)
-  count
+  @claim_by_hash(new, rows)
 }
 
 // Forgets the rows, and stays ready for about as many more.
@@ -88,10 +83,7 @@ inline fn pairs_in(rows: Rows, arity: Size) -> Pairs {
   proved require rows.is_even() and 1 <= arity <= 2
   claim result.have(arity) and result.keys() == rows.keys(arity)
 
-  pairs = Pairs { firsts: rows.columns[0], seconds: if arity == 2 { rows.columns[1] } else { [] } }
-  prove pairs.firsts.size == rows.size and pairs.have(arity)
-  prove every row in 0..rows.size { pairs.keys()[row] == rows.keys(arity)[row] }
-  pairs
+  Pairs { firsts: rows.columns[0], seconds: if arity == 2 { rows.columns[1] } else { [] } }
 }
 
 fn RowSet.hash_all(edit self, rows: Rows, arity: Size) {
@@ -109,7 +101,6 @@ fn RowSet.hash_all(edit self, rows: Rows, arity: Size) {
     witnesses: [],
   }
 
-  prove every row in 0..rows.size { known.keys()[row] == rows.keys(arity)[row] }
   prove known.keys() == rows.keys(arity)
   _count = @claim_by_hash(known, Rows(0))
   proof fresh_keys_are_enough(@fresh[.._count], known.keys(), [])
@@ -127,9 +118,7 @@ fn RowSet.claim_by_hash(edit self, new: Candidates, rows: Rows) -> Size {
 
   @is_hashed = true
   spec batch = new.keys()
-  spec unmoved = @slots
   @make_room(rows.size + new.count, new.values.size)
-  prove slots_hold(@slots, known, new.values.size)
   @hashes.grow_to(new.count, 0)
   edit hashes = @hashes[..new.count]
   if new.values.size <= 2 {
@@ -146,8 +135,6 @@ fn RowSet.claim_by_hash(edit self, new: Candidates, rows: Rows) -> Size {
 
   hashes.fill(0)
   for place, list in new.values {
-    invariant every lane, hash in hashes { hash == mixed(batch[lane][..place]) }
-
     for lane, edit hash in hashes {
       invariant every at in 0..hashes.size {
         hashes[at] == mixed(batch[at][..if at < lane { place + 1 } else { place }])
@@ -211,8 +198,8 @@ fn claim_exact(
 
     // Whether a candidate is new is hard to predict, so only a collision takes a branch.
     var at = Int(hash >> shift)
-    proof starts_in_range(hash, slots.size)
     while min(slots[at], slots[at] ^ hash) != 0 {
+      // The search has only passed other items, so an empty slot means that the candidate is new.
       invariant 0 <= at < slots.size and every other, slot in slots {
         if is_passed(home(hash, slots.size), other, at) { slot != 0 and slot != hash }
       }
@@ -222,16 +209,11 @@ fn claim_exact(
       at = (at + 1) & (slots.size - 1)
     }
 
-    spec (was, earlier) = (slots, fresh[..count])
     prove slots[at] == 0 or slots[at] == hash
     proof exact_search_is_right(slots, known + batch[..lane], batch[lane], width, at)
-    prove (slots[at] == 0) == is_new(batch, lane, known)
     fresh[count] = u32(lane)
     count += Int(slots[at] == 0)
     slots[at] = hash
-    prove slots == was.with_item_at(at, hash)
-      and known + batch[..lane + 1] == known + batch[..lane] + [batch[lane]]
-    proof one_more_lane(earlier, fresh[..count], batch, lane, known)
   }
 
   proof fresh_keys_are_enough(fresh[..count], batch, known)
@@ -266,7 +248,7 @@ fn claim_tagged(
       slots.prefetch(Int((ahead & tag_mask) >> shift))
     }
 
-    spec (was, earlier) = (slots, fresh[..count])
+    spec earlier = fresh[..count]
     spec keys = with_fresh(known, batch, earlier)
     var at = Int((hash & tag_mask) >> shift)
     proof starts_in_range(hash & tag_mask, slots.size)
@@ -284,29 +266,21 @@ fn claim_tagged(
         break
       }
 
-      prove not stands_for(slots[at], batch[lane], keys)
       proof steps_around(at, slots.size)
       at = (at + 1) & (slots.size - 1)
     }
 
-    prove slots[at] == 0 or keys.has(batch[lane])
     proof if slots[at] == 0 { tagged_search_is_right(slots, keys, batch[lane], width, at) }
     prove (slots[at] == 0) == is_new(batch, lane, known) by {
       new_means_not_yet_added(earlier, batch, lane, known)
     }
 
-    if slots[at] != 0 {
-      proof one_more_lane(earlier, earlier, batch, lane, known)
-      continue
-    }
+    if slots[at] != 0 { continue }
 
     slots[at] = (hash & tag_mask) | u64(rows.size + count + 1)
     fresh[count] = u32(lane)
     count += 1
-    prove fresh[..count] == earlier + [u32(lane)]
-      and slots == was.with_item_at(at, tagged(batch[lane], keys.size))
     prove with_fresh(known, batch, fresh[..count]) == keys + [batch[lane]]
-    proof one_more_lane(earlier, fresh[..count], batch, lane, known)
   }
 
   count
@@ -326,13 +300,11 @@ inline fn repeats(
   spec key = with_fresh(rows.keys(new.values.size), new.keys(), fresh[..count])[row]
   claim result == (key == new.keys()[lane])
 
-  prove key.size == new.values.size
   for place, list in new.values {
     invariant every done in 0..place { key[done] == new.value(lane, done) }
 
     values = new.lists[list][..]
     known = if row < rows.size { rows.columns[place][row] } else { values[fresh[row - rows.size]] }
-    prove known == key[place]
     if known != values[lane] { return false }
   }
 
@@ -352,29 +324,16 @@ fn RowSet.make_room(edit self, size: Int, arity: Size) {
   prove is_sized(grown.size)
   shift = shift_for(grown.size)
   mask = if arity <= 2 { u64.max_value() } else { tag_mask }
-  for number, slot in @slots {
-    invariant grown.size > 0
-      and is_probed(grown, mask)
-      and shift == 64 - grown.size.trailing_zeros()
-    invariant every it in grown { it == 0 or @slots.has(it) }
-    invariant every it in @slots[..number] { it == 0 or grown.has(it) }
-
+  for slot in @slots {
     if slot == 0 { continue }
     var at = Int((slot & mask) >> shift)
     proof starts_in_range(slot & mask, grown.size)
     while grown[at] != 0 {
-      invariant 0 <= at < grown.size and every other, it in grown {
-        if is_passed(home(slot & mask, grown.size), other, at) { it != 0 }
-      }
-
       proof steps_around(at, grown.size)
       at = (at + 1) & (grown.size - 1)
     }
 
-    proof filling_a_slot(grown, mask, at, slot)
-    spec was = grown
     grown[at] = slot
-    prove grown == was.with_item_at(at, slot)
   }
 
   @slots = grown

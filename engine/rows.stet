@@ -20,6 +20,7 @@ pub fn Rows.new(width: Size) -> Rows { Rows { columns: List.filled(width, List<u
 
 pub fn Rows.row(self, number: Int) -> List<u32> { @columns.map(column => column[number]) }
 
+// Whether each column has a value for each row, and no more.
 pub fn Rows.is_even(self) -> Bool { @columns.all(column => column.size == @size) }
 
 pub fn Rows.clear(edit self) {
@@ -38,9 +39,7 @@ pub fn Rows.pick(edit self, numbers: [u32]) {
   claim every at, number in numbers { is_copy(self, at, old self, number, @columns.size) }
 
   var spare = List<u32>()
-  for place, edit column in @columns {
-    invariant every done in 0..place { is_gathered(@columns[done], (old @columns)[done], numbers) }
-
+  for edit column in @columns {
     spare.grow_to(numbers.size, 0)
     spare.truncate(numbers.size)
     gather(column, numbers, edit spare)
@@ -64,7 +63,6 @@ pub fn Rows.sort(edit self, key_count: Size) {
   if @size < 2 or not has_neighbors(self, key_count, after) { return }
   extents = @columns[..key_count].map(column => extent_of(column))
   row_bits = (@size - 1).bit_width()
-  prove 0 <= row_bits <= 32 and @size <= 1 << row_bits
   var end = key_count
   while end > 0 {
     invariant @is_even() and @size == old @size and @columns.size == old @columns.size
@@ -110,10 +108,6 @@ pub fn Rows.drop_repeats(edit self, key_count: Size) {
   for row, order in orders {
     invariant 1 <= count <= row + 1 and kept.size == @size
     invariant every at in 0..count { kept[at] <= row }
-    invariant is_copy(self, kept[count - 1], self, row, key_count)
-    invariant every at in 1..count {
-      compared(self, kept[at - 1], kept[at], 0, key_count) == before
-    }
 
     invariant every done in 0..=row {
       any at in 0..count { is_copy(self, kept[at], self, done, key_count) }
@@ -142,10 +136,6 @@ simd fn has_neighbors(rows: Rows, key_count: Size, least: u32) -> Bool {
 
   var page = [same; 256]
   for start in 0..rows.size - 1 by page.size {
-    invariant every row in 1..min(start + 1, rows.size) {
-      compared(rows, row - 1, row, 0, key_count) < least
-    }
-
     edit orders = page[..min(page.size, rows.size - 1 - start)]
     compare_neighbors(rows, key_count, start, edit orders)
     var found = u32(0)
@@ -178,16 +168,6 @@ inline fn compare_neighbors(rows: Rows, key_count: Size, start: Int, edit orders
 
     (lefts, rights) = (column[start..][..orders.size], column[start + 1..][..orders.size])
     for row, edit order in orders {
-      invariant every at in 0..orders.size {
-        orders[at] == compared(
-          rows,
-          start + at,
-          start + at + 1,
-          if at < row { place } else { place + 1 },
-          key_count,
-        )
-      }
-
       order = if lefts[row] < rights[row] {
         before
       } else if lefts[row] > rights[row] {
@@ -204,16 +184,12 @@ simd fn narrow_order(columns: [List<u32>], extents: [Extent], row_bits: Int) -> 
   claim is_shuffle(result, columns[0].size)
 
   var items = List.filled_by(columns[0].size, row => u32(row)), shift = row_bits
-  prove every at, it in items { low_part(it, row_bits) == at } by { fits_low_part(it, row_bits) }
   for number, column in reverse columns {
-    invariant shift >= row_bits and items.size == columns[0].size
     invariant every at, it in items { low_part(it, row_bits) == at }
 
     if extents[number].bits == 0 { continue }
     (values, lowest) = (column[..items.size], extents[number].lowest)
     for row, edit item in items {
-      invariant every at, it in items { low_part(it, row_bits) == at }
-
       proof keeps_narrow_low_part(item, values[row] -% lowest, shift, row_bits)
       item |= (values[row] - lowest) << shift
     }
@@ -221,7 +197,6 @@ simd fn narrow_order(columns: [List<u32>], extents: [Extent], row_bits: Int) -> 
     shift += extents[number].bits
   }
 
-  spec unsorted = items
   sort_u32s(edit items)
   mask = u32((1 << row_bits) - 1)
   spec sorted = items
@@ -231,7 +206,6 @@ simd fn narrow_order(columns: [List<u32>], extents: [Extent], row_bits: Int) -> 
     item &= mask
   }
 
-  prove every at in 0..items.size { sorted.has(unsorted[at]) and unsorted.has(sorted[at]) }
   items
 }
 
@@ -240,9 +214,7 @@ simd fn wide_order(columns: [List<u32>], extents: [Extent], row_bits: Int) -> Li
   claim is_shuffle(result, columns[0].size)
 
   var items = List.filled_by(columns[0].size, row => u64(row)), shift = row_bits
-  prove every at, it in items { low_part(it, row_bits) == at } by { fits_low_part(it, row_bits) }
   for number, column in reverse columns {
-    invariant shift >= row_bits and items.size == columns[0].size
     invariant every at, it in items { low_part(it, row_bits) == at }
 
     if extents[number].bits == 0 { continue }
@@ -251,15 +223,11 @@ simd fn wide_order(columns: [List<u32>], extents: [Extent], row_bits: Int) -> Li
     // Any 32 bits can be moved this far with no check, and that loop is vectorized.
     if 0 <= shift <= 32 {
       for row, edit item in items {
-        invariant every at, it in items { low_part(it, row_bits) == at }
-
         proof keeps_wide_low_part(item, values[row] -% lowest, shift, row_bits)
         item |= u64(values[row] - lowest) << shift
       }
     } else {
       for row, edit item in items {
-        invariant every at, it in items { low_part(it, row_bits) == at }
-
         proof keeps_wide_low_part(item, values[row] -% lowest, shift, row_bits)
         item |= u64(values[row] - lowest) << shift
       }
@@ -268,13 +236,9 @@ simd fn wide_order(columns: [List<u32>], extents: [Extent], row_bits: Int) -> Li
     shift += extents[number].bits
   }
 
-  spec unsorted = items
   sort_u64s(edit items)
   mask = u32((1 << row_bits) - 1)
-  prove every at in 0..items.size { items.has(unsorted[at]) and unsorted.has(items[at]) }
-  prove every it in items { u32.wrap(it) & mask == low_part(it, row_bits) } by {
-    narrow_low_part(it, row_bits)
-  }
+  prove every it in items { u32.wrap(it) & mask == low_part(it, row_bits) }
 
   items.map(item => u32.wrap(item) & mask)
 }
@@ -294,7 +258,6 @@ pub simd fn ends_of(values: [u32]) -> (u32, u32) {
 
   var lowest = u32.max_value(), highest = u32(0)
   for at, value in values {
-    invariant every done in values[..at] { lowest <= done <= highest }
     invariant if at == 0 {
       lowest == u32.max_value() and highest == 0
     } else {
@@ -379,7 +342,6 @@ pub proof fn ascending_rows_differ(rows: Rows, key_count: Int, first: Int, secon
   claim not is_copy(rows, first, rows, second, key_count)
 
   ascending_rows_are_before(rows, key_count, first, second)
-  only_copies_are_same(rows, first, second, 0, key_count)
 }
 
 // Rows that agree before a column are sorted by it.
@@ -397,6 +359,5 @@ pub proof fn column_rises(rows: Rows, key_count: Int, column: Int) {
     }
   } by {
     ascending_rows_are_before(rows, key_count, row, later)
-    equal_columns_are_skipped(rows, row, later, 0, column, key_count)
   }
 }

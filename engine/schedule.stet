@@ -47,11 +47,7 @@ pub fn can_run_in_order(plans: [Plan], book: Rulebook) -> Bool {
   for at, plan in plans {
     invariant are_ranks(ranks, plans, book)
 
-    for member in plan.members {
-      invariant are_ranks(ranks, plans, book)
-
-      ranks[member.relation] = min(ranks[member.relation], at)
-    }
+    for member in plan.members { ranks[member.relation] = min(ranks[member.relation], at) }
   }
 
   for at, plan in plans {

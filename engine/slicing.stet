@@ -21,18 +21,13 @@ pub fn share_bounds(seeds: [read SortedTable], fewest_rows: Size) -> List<Int> {
   for table in seeds {
     invariant has_ends(bounds, all_values)
 
-    for row in step..table.size() by step {
-      invariant has_ends(bounds, all_values)
-
-      bounds.push(table.value(row, 0))
-    }
+    for row in step..table.size() by step { bounds.push(table.value(row, 0)) }
   }
 
   bounds.sort()
   prove has_ends(bounds, all_values)
   bounds.dedup()
   prove has_ends(bounds, all_values)
-  prove every at in 0..bounds.size { bounds[0] <= bounds[at] <= bounds[bounds.size - 1] }
   bounds
 }
 

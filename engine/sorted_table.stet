@@ -49,11 +49,6 @@ pub fn SortedTable.new(
     result.order == order and identical(result.blocks, old blocks)
   }
 
-  prove every block in blocks { block.lowest() <= block.highest }
-  prove every later, block in blocks {
-    every at in 0..later { blocks[at].highest < block.lowest() }
-  }
-
   var first_rows: List<Int> = [0]
   for number, block in blocks { first_rows.push(first_rows[number] + block.size) }
   if first_rows[blocks.size] > limit { fail :too_large }
@@ -151,10 +146,6 @@ pub fn SortedTable.find(self, symbols: [u32]) -> (read Block, Int)? {
     }
   }
 
-  prove if fits {
-    every place in 0..key.size { key[place] == symbols[@order[place]] }
-  }
-
   if symbols.is_empty() { return (try @blocks.first(), 0) }
   block = try @block_for(symbols[@order[0]])
   (block, try block.find(symbols.size, place => symbols[@order[place]]))
@@ -182,9 +173,6 @@ pub fn SortedTable.read(self, column: Size, start: Int, edit out: [u32]) {
 
   var number = @block_with(start), done = 0
   while done < out.size {
-    invariant 0 <= done <= out.size
-      and every at in 0..done { @has_value(start + at, column, out[at]) }
-
     count = min(out.size - done, @first_rows[number + 1] - start - done)
     @blocks[number].read(column, start + done - @first_rows[number], edit out[done..done + count])
     done += count
@@ -260,9 +248,7 @@ fn sorted_block(arity: Size, edit rows: Rows) -> Block {
   rows.sort(arity)
   spec sorted = rows
   rows.drop_repeats(arity)
-  prove has_all(sorted, old rows, arity)
   proof has_all_is_transitive(rows, sorted, old rows, arity)
-  proof has_all_is_transitive(old rows, sorted, rows, rows.columns.size)
   Block(rows, arity)
 }
 

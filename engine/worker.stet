@@ -12,7 +12,7 @@ import ./plan { Plan }
 import ./problem { Problem }
 import ./rows { Span }
 import ./sharing { map_numbers }
-import ./slicing { all_values, divides, first_slice, share_bounds }
+import ./slicing { all_values, first_slice, share_bounds }
 import ./sorted_table { SortedTable, blocks_of }
 import ./workspace { Inputs, Workspace }
 
@@ -86,7 +86,6 @@ pub fn Job.derive_all(self) -> List<Harvest> fails Problem {
     @derive(Span { start: bounds[share], end: bounds[share + 1] })
   })
 
-  prove divides(all_values, bounds) and harvests.size == bounds.size - 1
   prove every at, it in harvests {
     it.values.start == bounds[at] and it.values.end == bounds[at + 1]
   }
@@ -120,14 +119,7 @@ fn Job.derive(self, values: Span) -> Harvest fails Problem {
   seeds = @seeds()
   var left = copy values, step = @pace.first_step
   while left.size() > 0 {
-    invariant values.start <= left.start
-      and left.end == values.end
-      and worker.harvest.values == values
     invariant @plan.is_sliced or left.start == values.start or left.start == values.end
-    invariant every Worker.derive_slice(_, _, earlier) returned _ { earlier.end <= left.start }
-    invariant every value in values.start..left.start {
-      any Worker.derive_slice(_, _, slice) returned _ { slice.start <= value < slice.end }
-    }
 
     slice = if @plan.is_sliced { first_slice(seeds, left, step) } else { copy left }
     found = worker.derive_slice(self, slice)

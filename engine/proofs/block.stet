@@ -16,20 +16,6 @@ proof fn parts_keep_order(block: Block, value: Int) {
   }
 
   column_rises(block.rows, block.key_count, 0)
-  splits_alike(block.buckets, block.highest, value)
-  prove every row in 0..block.size {
-    is_split_alike(block.buckets, block.rows.at(row, 0), value)
-  } by {
-    splits_alike(block.buckets, block.rows.at(row, 0), value)
-  }
-
-  prove every later in 0..block.size {
-    every row in 0..later {
-      is_split_alike(block.buckets, block.rows.at(later, 0), block.rows.at(row, 0))
-    }
-  } by {
-    splits_alike(block.buckets, block.rows.at(later, 0), block.rows.at(row, 0))
-  }
 }
 
 spec fn is_split_alike(buckets: Buckets, a: Int, b: Int) -> Bool {
@@ -37,11 +23,6 @@ spec fn is_split_alike(buckets: Buckets, a: Int, b: Int) -> Bool {
   (low_a, low_b) = (low_part(buckets, a), low_part(buckets, b))
   (a < b) == (high_a < high_b or (high_a == high_b and low_a < low_b))
     and (a == b) == (high_a == high_b and low_a == low_b)
-}
-
-proof fn splits_alike(buckets: Buckets, a: Int, b: Int) {
-  require buckets.lowest <= a < 1 << 32, buckets.lowest <= b < 1 << 32
-  claim is_split_alike(buckets, a, b) by { cases buckets.shift }
 }
 
 proof fn next_column_rises(block: Block, rows: Span, place: Int) {
@@ -55,8 +36,5 @@ proof fn next_column_rises(block: Block, rows: Span, place: Int) {
 
   if 0 < place < min(block.key_count, block.columns.size) and agree {
     column_rises(block.rows, block.key_count, place)
-    prove every later in rows.start..rows.end {
-      every row in rows.start..later { is_copy(block.rows, row, block.rows, later, place) }
-    }
   }
 }

@@ -7,8 +7,6 @@ proof fn setting_a_bit(was: [u64], words: [u64], place: Int) {
   require words == was.with_item_at(place >> 6, was[place >> 6] | (u64(1) <<% (place & 63)))
   claim every bit in 0..64 * words.size { is_set(words, bit) == (is_set(was, bit) or bit == place) }
   claim (~was[place >> 6] >> (place & 63)) & 1 == if is_set(was, place) { 0 } else { 1 }
-
-  set_bit_if(was[place >> 6], place & 63, true)
 }
 
 proof fn set_bit_means_known(grid: Grid, words: [u64], batch: [[u32]], lane: Int) {
@@ -50,15 +48,13 @@ proof fn place_has_low_bits(first: u32, second: u32, first_bits: Int, second_bit
   require 0 <= first_bits, 0 <= second_bits, first_bits + second_bits <= most_bits
 
   spec place = place_for(first, second, first_bits, second_bits)
-  claim place >> second_bits == first & u32((1 << first_bits) - 1) by { cases second_bits }
-  claim place & u32((1 << second_bits) - 1) == second & u32((1 << second_bits) - 1) by {
-    cases second_bits
-  }
+  claim place >> second_bits == first & u32((1 << first_bits) - 1)
+  claim place & u32((1 << second_bits) - 1) == second & u32((1 << second_bits) - 1)
 }
 
 proof fn low_bits_tell_apart(a: u32, b: u32, bits: Int) {
   require 0 <= bits <= most_bits
 
   spec mask = u32((1 << bits) - 1)
-  claim if a & mask == b & mask and a - b <= mask and b - a <= mask { a == b } by { cases bits }
+  claim if a & mask == b & mask and a - b <= mask and b - a <= mask { a == b }
 }

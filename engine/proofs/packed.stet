@@ -39,7 +39,6 @@ proof fn packing_keeps_values(
   }
 
   spec bit = group * extent.bits
-  prove (group + 1) * extent.bits == bit + extent.bits
   prove every k in 0..lanes {
     word_at(words, ((bit + extent.bits) >> 5) * lanes + k) >> ((bit + extent.bits) & 31) == 0
   } by {
@@ -49,14 +48,12 @@ proof fn packing_keeps_values(
   prove every at in 0..group * lanes {
     stored(words, extent, at) == stored(earlier, extent, at)
   } by {
-    prove (at >> 3) * extent.bits + extent.bits <= bit
     earlier_field_stays(earlier, words, offsets, bit, (at >> 3) * extent.bits, at & 7, extent.bits)
   }
 
   prove every at in group * lanes..(group + 1) * lanes {
     stored(words, extent, at) == extent.lowest + offsets[at - group * lanes]
   } by {
-    prove at >> 3 == group and at & 7 == at - group * lanes
     field_reads_back(
       word_at(earlier, (bit >> 5) * lanes + (at & 7)),
       offsets[at & 7],

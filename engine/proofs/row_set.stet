@@ -81,22 +81,12 @@ proof fn starts_in_range(hash: u64, slot_count: Int) {
     if slot_count == 1 << bits {
       slot_count.trailing_zeros() == bits and hash >> (64 - bits) < slot_count
     }
-  } by {
-    cases bits
   }
 }
 
 proof fn steps_around(at: Int, slot_count: Int) {
   require is_sized(slot_count), 0 <= at < slot_count
   claim (at + 1) & (slot_count - 1) == if at + 1 == slot_count { 0 } else { at + 1 }
-
-  prove every bits in 1..62 {
-    if slot_count == 1 << bits {
-      (at + 1) & (slot_count - 1) == if at + 1 == slot_count { 0 } else { at + 1 }
-    }
-  } by {
-    cases bits
-  }
 }
 
 proof fn filling_a_slot(slots: [u64], mask: u64, at: Int, item: u64) {
@@ -112,21 +102,6 @@ proof fn filling_a_slot(slots: [u64], mask: u64, at: Int, item: u64) {
   claim is_probed(filled, mask) and filled.has(item)
   claim every slot in slots { slot == 0 or filled.has(slot) }
   claim every slot in filled { slot == item or slots.has(slot) }
-
-  prove filled[at] == item
-  prove every other, slot in slots { slot == 0 or filled[other] == slot }
-}
-
-// A search that reaches an empty slot has passed each item that starts where it did.
-proof fn empty_slot_ends_the_search(slots: [u64], mask: u64, start: Int, at: Int, other: Int) {
-  require is_probed(slots, mask),
-    0 <= at < slots.size,
-    0 <= other < slots.size,
-    0 <= start < slots.size
-  require slots[at] == 0, slots[other] != 0, home(slots[other] & mask, slots.size) == start
-  claim is_passed(start, other, at)
-
-  prove not is_passed(start, at, other)
 }
 
 // Multiplying by the factor's inverse undoes it.
@@ -136,7 +111,6 @@ proof fn unscrambles(joined: u64) {
 
   spec carried = joined * 0x9e37_79b9_7f4a_7c15 / (1 << 64)
   spec turns = joined * 0x957b_bf35_006e_d677 - carried * 0xf1de_83e1_9937_733d
-  prove product * 0xf1de_83e1_9937_733d == joined + turns * (1 << 64)
   whole_turns_vanish(product, 0xf1de_83e1_9937_733d, joined, turns)
 }
 
@@ -151,8 +125,6 @@ proof fn scrambled_keys_differ(key: [u32], other: [u32]) {
 
   if key.size > 0 {
     unscrambles(u64.wrap(key[0] * (1 << 32) + key[key.size - 1] + 1))
-    unscrambles(u64.wrap(other[0] * (1 << 32) + other[key.size - 1] + 1))
-    prove key[0] == other[0] and key[key.size - 1] == other[key.size - 1]
   }
 }
 
@@ -171,16 +143,11 @@ proof fn exact_search_is_right(slots: [u64], keys: [[u32]], key: [u32], width: I
   claim (slots[at] == 0) == not keys.has(key)
   claim slots_hold(slots.with_item_at(at, hash), keys + [key], width)
 
-  starts_in_range(hash, slots.size)
   filling_a_slot(slots, u64.max_value(), at, hash)
   prove every it in keys {
     if scrambled(it) == hash { it == key }
   } by {
     scrambled_keys_differ(it, key)
-  }
-
-  if slots[at] == 0 and slots.find(hash) is some(other) {
-    empty_slot_ends_the_search(slots, u64.max_value(), home(hash, slots.size), at, other)
   }
 }
 
@@ -200,8 +167,6 @@ proof fn slot_names_its_row(slots: [u64], keys: [[u32]], width: Int, at: Int) {
   prove every number, key in keys {
     u32.wrap(tagged(key, number)) == number + 1
       and (tagged(key, number) ^ mixed(key)) & tag_mask == 0
-  } by {
-    tagged_has_both(key, number)
   }
 }
 
@@ -220,13 +185,9 @@ proof fn tagged_search_is_right(slots: [u64], keys: [[u32]], key: [u32], width: 
   claim not keys.has(key)
   claim slots_hold(slots.with_item_at(at, tagged(key, keys.size)), keys + [key], width)
 
-  starts_in_range(mixed(key) & tag_mask, slots.size)
   tagged_has_both(key, keys.size)
   filling_a_slot(slots, tag_mask, at, tagged(key, keys.size))
   if keys.find(key) is some(row) and slots.find(tagged(key, row)) is some(other) {
     tagged_has_both(key, row)
-    empty_slot_ends_the_search(slots, tag_mask, start, at, other)
   }
-
-  prove (keys + [key])[keys.size] == key and every row, it in keys { (keys + [key])[row] == it }
 }

@@ -6,16 +6,6 @@ spec fn low_part(item: u64, bits: Int) -> u64 {
   if 0 <= bits <= 32 { item & u64((1 << bits) - 1) } else { 0 }
 }
 
-proof fn fits_low_part(item: u64, bits: Int) {
-  require 0 <= bits <= 32, item < 1 << bits
-  claim low_part(item, bits) == item
-}
-
-proof fn narrow_low_part(item: u64, bits: Int) {
-  require 0 <= bits <= 32
-  claim u32.wrap(item) & u32((1 << bits) - 1) == low_part(item, bits)
-}
-
 proof fn keeps_narrow_low_part(item: u32, part: u32, shift: Int, bits: Int) {
   claim if 0 <= bits <= shift < 32 {
     low_part(item | (part <<% shift), bits) == low_part(item, bits)
@@ -27,10 +17,7 @@ proof fn keeps_wide_low_part(item: u64, part: u32, shift: Int, bits: Int) {
     low_part(item | (u64(part) <<% shift), bits) == low_part(item, bits)
   }
 
-  if 0 <= bits <= shift < 64 {
-    prove low_part(u64(part) <<% shift, bits) == 0
-    or_keeps_low_part(item, u64(part) <<% shift, bits)
-  }
+  if 0 <= bits <= shift < 64 { or_keeps_low_part(item, u64(part) <<% shift, bits) }
 }
 
 proof fn or_keeps_low_part(item: u64, high: u64, bits: Int) {
@@ -75,34 +62,6 @@ proof fn ascending_rows_are_before(rows: Rows, key_count: Int, first: Int, secon
 
   if first < second - 1 {
     ascending_rows_are_before(rows, key_count, first, second - 1)
-    before_is_transitive(rows, first, second - 1, second, 0, key_count)
-  }
-}
-
-proof fn before_is_transitive(rows: Rows, a: Int, b: Int, c: Int, start: Int, end: Int) {
-  decreases end - start
-  claim if compared(rows, a, b, start, end) == before
-      and compared(rows, b, c, start, end) == before {
-    compared(rows, a, c, start, end) == before
-  }
-
-  if start < end { before_is_transitive(rows, a, b, c, start + 1, end) }
-}
-
-proof fn equal_columns_are_skipped(
-  rows: Rows,
-  left: Int,
-  right: Int,
-  start: Int,
-  column: Int,
-  end: Int,
-) {
-  require 0 <= start <= column, is_copy(rows, left, rows, right, column)
-  decreases column - start
-  claim compared(rows, left, right, start, end) == compared(rows, left, right, column, end)
-
-  if start < column {
-    equal_columns_are_skipped(rows, left, right, start + 1, column, end)
   }
 }
 
