@@ -1,3 +1,5 @@
+import random
+
 import ./picks { Pick, all_keys, rows_of, symbols_of }
 
 test "an index finds the rows that a scan does" (picks: List<[Pick; 3]>, are_close: Bool) {
@@ -32,4 +34,16 @@ test "a large index is built in chunks" {
     expect index.columns[1][starts[n]..ends[n]] == [u32(n), u32(n + 1)]
     expect starts[n + 1] == ends[n + 1]
   }
+}
+
+// The values are too far apart for a bucket each, and few buckets are empty.
+test "every row of a large index is found, wherever its bucket is" {
+  var rng = random.new(2)
+  values = Set.of(List.filled_by(40_000, _ => u32(rng.below(1 << 20)))).keys().sorted()
+  table = SortedTable.of([0], [Rows { columns: [values], size: values.size }])
+  index = SortedIndex(table, true, each(1, 4))
+  var starts = List.filled(values.size, u32(0)), ends = List.filled(values.size, u32(0))
+  index.seek(1, _ => values, edit starts, edit ends)
+  expect starts == List.filled_by(values.size, row => u32(row))
+  expect ends == starts.map(start => start + 1)
 }

@@ -39,7 +39,7 @@ fn twins(start: Str) -> (Text, Text) {
       spelling.hash_of_short(spelling.short(text.bytes))
     }
 
-    if seen.put(hash & 0xffff_fffe_0000_001f, text) is some(twin) { return (twin, text) }
+    if seen.put(hash & 0xffff_fffe_0000_003f, text) is some(twin) { return (twin, text) }
     number += 1
   }
 }

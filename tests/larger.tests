@@ -73,6 +73,20 @@ test "random rules on a few hundred facts give the plain evaluator's answers" (s
   check_against_plain(it, edit solution, relations)
 }
 
+test "long rules, and rules on many columns, give the plain evaluator's answers" (seed: u64) {
+  set_time_limit(120s)
+  var rng = random.new(seed)
+  for _ in 0..3 {
+    for (it, asked) in [
+      (samples.branching_sample(edit rng), relations[..]),
+      (samples.wide_sample(edit rng), samples.wide_relations[..]),
+    ] {
+      var solution = at_any_pace(it, edit rng)
+      check_against_plain(it, edit solution, asked)
+    }
+  }
+}
+
 test "a small registry gives the plain evaluator's answers" {
   set_time_limit(120s)
   var rng = random.new(7)

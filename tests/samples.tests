@@ -76,6 +76,50 @@ fn passing_atom(edit rng: Rng, relation: Relation, column: Int, usable: [Term]) 
   atom
 }
 
+// One long rule whose conditions branch like a tree from its head's variable, so that searches for
+// one match lie inside each other.
+pub fn branching_sample(edit rng: Rng) -> Sample {
+  edges = relations.filter(relation => relation.arity == 2)
+  var rule = Rule("branches", Relation("b", 1).of([:variable("0")])), path: List<Int> = [0]
+  for node in 1..=rng.between(4, 10) {
+    while path.size > 1 and rng.chance(0.35) { path.truncate(path.size - 1) }
+    terms: List<Term> = [:variable("{path[path.size - 1]}"), :variable("{node}")]
+    rule = rule.when(pick(edit rng, edges).of(terms))
+    path.push(node)
+  }
+
+  given = List.filled_by(rng.between(10, 24), _ => {
+    [pick(edit rng, edges).name, "{rng.below(5)}", "{rng.below(5)}"].list()
+  })
+
+  Sample { rules: [rule], given }
+}
+
+pub const wide_relations: List<Relation> = [Relation("u", 5), Relation("v", 7), Relation("w", 6)]
+
+// Rules on relations that have many columns. There are only two values, so that long keys match.
+pub fn wide_sample(edit rng: Rng) -> Sample {
+  usable = List.filled_by(6, number => Term.variable("V{number}"))
+  rules = List.filled_by(rng.between(2, 4), number => {
+    head = rng.between(1, 2)
+    present = List.filled_by(rng.between(1, 3), _ => {
+      random_atom(edit rng, pick(edit rng, wide_relations[..head + 1]), usable, 0.05)
+    })
+
+    bound = present.flat_map(atom => atom.terms).filter(term => term is :variable(_))
+    absent = List.filled_by(rng.below(2), _ => random_atom(edit rng, wide_relations[0], bound, 0.1))
+    head_atom = random_atom(edit rng, wide_relations[head], bound, 0.0)
+    Rule { name: "rule {number}", head: head_atom, present, absent }
+  })
+
+  given = List.filled_by(rng.between(30, 90), _ => {
+    relation = pick(edit rng, wide_relations)
+    [relation.name].list() + List.filled_by(relation.arity, _ => pick(edit rng, values[..2]))
+  })
+
+  Sample { rules, given }
+}
+
 pub fn Sample.facts(self) -> Facts {
   var facts = Facts()
   for fact in @given {
