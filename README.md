@@ -59,7 +59,7 @@ demo/ is a fuller registry, with notes that are inherited and released. Its rule
 A refusal is a `Problem`, which prints as a sentence.
 
 ## How it works
-The code is in engine/.
+The code is in engine/, and the lemmas for its longer proofs are in engine/proofs/.
 - **Loading.** Values are queued, and looked up on all cores (interner.stet). A run numbers them in the order of their texts (symbols.stet), so facts that are sorted by number are sorted by text too.
 - **Planning.** Relations that depend on each other form a stratum, and strata run in order (strata.stet). Just before one runs, its loops are ordered from a sample of the facts (census.stet, routes.stet, plan.stet), so you can write conditions in any order.
 - **Running.** Each rule becomes bytecode with a loop for each `when` (compiler.stet, bytecode.stet). A register machine runs it, with a column of values in each register (machine.stet). A recursive rule's outer loop reads only the facts from the round before (worker.stet), and its inner loops seek in sorted indexes (sorted_index.stet).
@@ -90,16 +90,40 @@ Its peak is 192 MB, which includes its own records and the answers. test/million
 | The demo's rules on 8 facts | 18 | 19 µs |
 
 ## How sure it is
-**Checked each time that rules are compiled:** every relation that a rule needs to be absent is in an earlier stratum than the rule, and nothing that it reads is in a later one. It's proved that the check can't be skipped, and that rules which depend on their own negation can never pass it. That the strata then run in that order is only tested.
+Parts of the engine are proved, and the whole is tested. That you get exactly the facts that follow isn't proved, since the machine, its indexes and most of the compiler have no claims. `stet prove --list-claims` lists the claims. They don't rule out a panic, or say that a run ends.
 
-**Proved:** the ranges of facts that are chosen for a recursive rule's loops cover each combination of facts exactly once if it includes a fact from the last round, and otherwise not at all. Finding which conditions are recursive, and keeping to those ranges, is only tested.
+### Proved
+| What's proved | Where that stops |
+|-|-|
+| **No fact is stored twice** in a complete relation. | It rests on the first two checks below. That no text gets two numbers, and that `count`, `each` and `find` go over each row once, is only tested. |
+| **While a relation is derived, a fact is dropped as a repeat only if it is one,** whether the grid or the hash set is asked. If they're used, no fact is new twice. | That they're used for every recursive stratum, and that each fact keeps the right rule and witnesses, is only tested. |
+| **Sorting a block and dropping its repeats loses no fact,** and makes none up. | Dealing rows into blocks, and that a given fact wins over a derived copy, is only tested. |
+| **Packing changes no value,** whether it's read alone or in a range. Looking a fact up in a table finds it exactly if it's stored. | Seeking in an inner loop's index, and turning rows into a question's answer, is only tested. |
+| **Looking a name up never gives another name's number,** whatever its size. Each loaded value's number goes to its own row and column. | Giving out those numbers, sorting them by text, finding every known name, and how a question uses the number, is only tested. |
+| **The slices cover each value once.** A stratum is only sliced by a column that all its recursive conditions share with their heads, so a slice needs no fact from another. | That a slice starts from all of its own rows, and that the slices' facts are all collected, is only tested. |
+| **No stratum starts before the relations that it needs to be absent have been derived,** or those that it reads from another, and none is left out. | It rests on the third check below. That a stratum's rounds go on until nothing is new is only tested. |
+| **Rules that depend on their own negation are never accepted.** | It rests on the third check too. That they get a `Problem` and not a panic, and that other rules are accepted, is only tested. |
+| **A recursive rule's windows join each combination of facts exactly once** if it includes a fact from the last round, and otherwise not at all. Each recursive condition drives a routine, whose loops carry those windows. An inner loop is handed the index runs for just its window's rows. | That the worker runs each routine on the last round's facts with its indexes up to date, that a run's index has those rows, and that the machine follows the bytecode, is only tested. |
 
-**Tested,** on random rules and facts against a brute-force model (tests/):
-- The final facts are exactly those that follow, and none appears twice.
+### Checked at run time
+A check that failed would panic, and not give a wrong answer.
+1. Each block's rows are in order once they've been sorted.
+2. A table's blocks don't overlap.
+3. When rules are compiled, the order of the strata is checked, both on the rules and on their plans.
+4. Each fact that a slice derives lies inside that slice.
+
+Indexing and arithmetic are checked too, wherever the compiler can't prove them safe.
+
+### Tested
+On random rules and facts, against a brute-force model (tests/agreement.tests):
+- The final facts are exactly those that follow, and none appears twice. A fact that doesn't follow isn't held or explained.
 - They're the same in any order of rules, conditions and facts.
 - Rules are refused for negation only if one does depend on its own.
 - Every fact has a derivation whose steps all check.
 
-Larger inputs are compared with a plain evaluator. That slices can be derived separately, and that sorting and packing lose nothing, is only tested.
+Larger inputs, long rules and relations of up to seven columns are compared with a plain evaluator. The limits near 2^32 are only tested with lowered limits.
 
-test/registry.stet checks every answer that it asks for at full size, on real threads, and test/millions.stet checks counts and a sample of derivations. Indexing and arithmetic inside the engine are checked at run time, so a bug there would panic.
+The scripts in test/ run at full size, on real threads:
+- registry.stet checks every answer that it asks for, and millions.stet checks counts and a sample of derivations.
+- deeds.stet checks each of 500,000 facts of four values and all that follows from them, and asks for as many long names that aren't there.
+- cores.stet checks that the work, the order of `each` and a sample of derivations are the same on one, two, three and all cores. It's skipped on a machine that has only one.

@@ -1,5 +1,5 @@
-// Loads, runs and questions a whole registry, as TICKET.md describes, and prints what each part
-// took. It fails if an answer differs from one that's worked out without the package.
+// Loads, runs and questions a whole registry, and prints what each part took. It fails if an answer
+// differs from one that's worked out without the package.
 
 import fixpoint { Facts, Program, Solution }
 import random { Rng }
