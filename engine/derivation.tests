@@ -1,6 +1,7 @@
 import ./facts { Facts }
 import ./notation { rule, solve }
 import ./program { Program }
+import ./rules { Rule }
 
 test "a derivation names its rules, its premises and what was absent" {
   solution = solve(
@@ -30,4 +31,14 @@ test "a long derivation that uses each fact twice lists it once" {
   for n in 0..20_000 { facts.add(Relation("edge", 2), ["{n}", "{n + 1}"]) }
   solution = Program([rule("near 0"), rule("near Y if near X, near X, edge X Y")]).run(facts)
   expect (try solution.why(Relation("near", 1), ["20000"])).steps.size == 40_001
+}
+
+// Such a value is what's left of a line that ended in CR LF and was split at the LF.
+test "a carriage return in a value, or a line break in a rule's name, stays inside its step" {
+  var facts = Facts()
+  facts.add(Relation("split", 2), ["Farm", "Field\r"])
+  gone = Rule { ..rule("gone X if split X _"), name: "by a split\nor a merger" }
+  solution = Program([gone]).run(facts)
+  expect "{try solution.why(Relation("gone", 1), ["Farm"])}".lines()
+    == [`1. split("Farm", "Field\r"): given`, `2. gone("Farm"): by a split\nor a merger, from 1`]
 }
