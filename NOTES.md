@@ -30,6 +30,8 @@
   but not on the number of cores. The same goes for the order in which `each` visits facts.
 - `work.matches` depends on how the loops were ordered, and so on the facts as well as the rules.
 - `find` sorts by the bytes of each value in turn, so "P-10" comes before "P-9".
+- In anything that's printed, line breaks, other control characters and marks that reorder text are
+  escaped, as `\r` or `\u{1b}`. The values that questions return are as they were given.
 - A run has no limit but memory and 32-bit numbering: about 4.2 billion facts in a relation, and as
   many distinct values. Past those it fails with `too_large`. Values are numbered in batches, so
   that failure may come from a later `add`, or from the run.

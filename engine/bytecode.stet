@@ -4,6 +4,7 @@
 // a column of values, and each instruction works on all of its lanes, so one pass of a loop handles
 // many rows. Every jump goes back: to a loop, for its next rows, or to the `halt` at address 0.
 
+import ./printing { on_one_line }
 import ./schema { Schema }
 
 pub type Register = Size
@@ -85,7 +86,9 @@ pub spec fn windows_in(code: [Op]) -> [Window] {
 
 // Returns a line for each instruction, with its address.
 pub fn Routine.listing(self, schema: Schema, shapes: [Shape]) -> List<Text> {
-  List.filled_by(@code.size, address => "{address} {describe(@code[address], schema, shapes)}")
+  List.filled_by(@code.size, address => {
+    on_one_line("{address} {describe(@code[address], schema, shapes)}")
+  })
 }
 
 fn describe(op: Op, schema: Schema, shapes: [Shape]) -> Text {

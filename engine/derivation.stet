@@ -1,6 +1,7 @@
 // Why a fact holds, as steps that a person can check one at a time.
 
 import ./clause { Goal, Operand, given_origin }
+import ./printing { on_one_line }
 import ./rules { Atom, Relation, Term }
 import ./slots { Slots }
 import ./solution { Solution }
@@ -171,5 +172,6 @@ Derivation is Shown {
 fn describe(reason: Reason) -> Text {
   :derived(inference) = reason else return "given"
   grounds = inference.premises.map(at => "{at + 1}") + inference.absent.map(atom => "no {atom}")
-  if grounds.is_empty() { inference.rule } else { "{inference.rule}, from {grounds.join(" and ")}" }
+  rule = on_one_line(inference.rule)
+  if grounds.is_empty() { rule } else { "{rule}, from {grounds.join(" and ")}" }
 }

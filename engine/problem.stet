@@ -1,5 +1,7 @@
 // The reasons that the package refuses rules, facts and questions.
 
+import ./printing { on_one_line }
+
 pub type Problem =
   | wrong_arity(ArityMismatch)
   | unbound_term(UnboundTerm)
@@ -23,7 +25,7 @@ pub data NegationCycle { rule: Text, path: List<Text> }
 
 Problem is Shown {
   fn text(self) -> Text {
-    match self {
+    sentence: Text = match self {
       :wrong_arity(it) =>
         "{it.relation} takes {it.expected.with_noun("value", "values")}, not {it.found}"
       :unbound_term(it) => "in the rule \"{it.rule}\", no condition gives {it.term} a value"
@@ -32,5 +34,7 @@ Problem is Shown {
       :unknown_relation(name) => "no rule or fact mentions {name}"
       :too_large => "there are too many facts or values to number in 32 bits"
     }
+
+    on_one_line(sentence)
   }
 }

@@ -1,5 +1,7 @@
 // The language that callers write rules in.
 
+import ./printing { on_one_line, quoted }
+
 // A named set of facts, each of which has `arity` values.
 pub data Relation { name: Text, arity: Size }
 
@@ -35,7 +37,7 @@ pub fn Rule.unless(take self, take atom: Atom) -> Rule {
 Term is Shown {
   fn text(self) -> Text {
     match self {
-      :variable(name) => name
+      :variable(name) => on_one_line(name)
       :value(value) => quoted(value)
       :anything => "_"
     }
@@ -44,7 +46,7 @@ Term is Shown {
 
 Atom is Shown {
   fn text(self) -> Text {
-    "{@relation.name}({@terms.map(term => term.text()).join(", ")})"
+    "{on_one_line(@relation.name)}({@terms.map(term => term.text()).join(", ")})"
   }
 }
 
@@ -53,9 +55,4 @@ Rule is Shown {
     conditions = @present.map(atom => atom.text()) + @absent.map(atom => "not {atom}")
     if conditions.is_empty() { @head.text() } else { "{@head} if {conditions.join(", ")}" }
   }
-}
-
-// Escapes keep a value that has a quote or a line break from reading as several values or facts.
-fn quoted(value: Str) -> Text {
-  "\"{value.replace(`\`, `\\`).replace(`"`, `\"`).replace("\n", `\n`)}\""
 }

@@ -10,3 +10,7 @@ test "a rule prints as its head and its conditions" {
 test "a value can't print as two values or two lines" {
   expect Term.value("a\", \"b\\\n").text() == `"a\", \"b\\\n"`
 }
+
+test "a character that can't be printed is given by its number" {
+  expect Term.value("é\u{1b}\t").text() == `"é\u{1b}\t"`
+}
