@@ -28,7 +28,8 @@
 - A rule's name is only a label, and two rules may share one.
 - If a fact has several derivations, which one is kept can depend on the order of rules and facts,
   but not on the number of cores. The same goes for the order in which `each` visits facts.
-- `work.matches` depends on how the loops were ordered, and so on the facts as well as the rules.
+- `work.matches` and `work.visits` depend on how the loops were ordered, and so on the facts as well
+  as the rules.
 - `find` sorts by the bytes of each value in turn, so "P-10" comes before "P-9".
 - In anything that's printed, line breaks, other control characters and marks that reorder text are
   escaped, as `\r` or `\u{1b}`. The values that questions return are as they were given.

@@ -54,7 +54,7 @@ demo/ is a fuller registry, with notes that are inherited and released. Its rule
 | `solution.find(pattern)` | Returns the matching facts, sorted. The first question about a set of columns may sort the relation by them. |
 | `solution.each(relation, visit)` | Visits a relation's facts without copying them. |
 | `solution.why(relation, values)` | Returns one derivation, as steps that you can print or inspect. |
-| `solution.work` | Counts the run's rounds, matches and derived facts. |
+| `solution.work` | Counts the run's rounds, the rows that its loops visited, its matches and its derived facts. |
 
 A refusal is a `Problem`, which prints as a sentence.
 

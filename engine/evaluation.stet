@@ -16,8 +16,9 @@ import ./worker { Job, Pace }
 import ./workspace { Inputs }
 
 // What a run took. A match is one time that a rule's conditions were met, so if there are far more
-// matches than derived facts, the rules find the same facts in many ways.
-pub data Work { rounds: Int = 0, matches: Int = 0, derived: Int = 0 }
+// matches than derived facts, the rules find the same facts in many ways. A visit is one row that a
+// loop read, whether or not it led to a match.
+pub data Work { rounds: Int = 0, matches: Int = 0, derived: Int = 0, visits: Int = 0 }
 
 type Evaluation {
   catalog: Catalog,
@@ -123,6 +124,7 @@ fn Evaluation.complete(edit self, plan: Plan) fails Problem {
   inputs = Inputs { catalog: @catalog, shapes: plan.shapes, places, constants: @constants }
   var harvests = Job { plan, inputs, given, pace: @pace }.derive_all()
   @work.rounds += harvests.map(harvest => harvest.rounds).max() else 0
+  @work.visits += harvests.sum(harvest => harvest.visits)
   @work.matches += harvests.sum(harvest => harvest.matches)
   for number, member in plan.members {
     var blocks = List<Block>()

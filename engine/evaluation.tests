@@ -51,14 +51,19 @@ test "a relation can have no columns, and a rule can have no conditions" {
 
 test "a round doesn't repeat the work of the rounds before it" {
   work = Program(linear.map(text => rule(text))).run(chain(40)).work
-  expect work == Work { rounds: 40, matches: 40 * 41 / 2, derived: 40 * 41 / 2 }
+
+  // Each path is read once, and so is the edge that it was found by.
+  expect work == Work { rounds: 40, matches: 40 * 41 / 2, derived: 40 * 41 / 2, visits: 40 * 41 }
 }
 
 // There's one match for each edge, and one for each choice of three of the 41 nodes.
 test "a rule with two recursive conditions joins each pair of facts once" {
   work = Program([rule("path X Y if edge X Y"), rule("path X Z if path X Y, path Y Z")])
     .run(chain(40)).work
-  expect work == Work { rounds: 7, matches: 40 + 41 * 40 * 39 / 6, derived: 40 * 41 / 2 }
+  (matches, derived) = (40 + 41 * 40 * 39 / 6, 40 * 41 / 2)
+
+  // Each path drives both of the rule's routines.
+  expect work == Work { rounds: 7, matches, derived, visits: matches + 2 * derived }
 }
 
 test "facts can't give one of the rules' relations another arity" {

@@ -20,6 +20,8 @@ pub type Machine {
   loops: List<LoopState> = [],
   picked: Picked = Picked {},
   probe: Cursor = Cursor(),
+  // How many rows its loops have read, in all the routines that it has run.
+  pub readonly visits: Int = 0,
 }
 
 // `is_over` is for the search that begins with the loop, if any, and has an item for each lane.
@@ -64,6 +66,7 @@ pub fn Machine.run(
           @advance(over, inputs, workspace)
         }
 
+        @visits += @count
         if @count == 0 { address = over.on_end }
       }
       :begin_search(search) => @begin_search(search)

@@ -40,6 +40,7 @@ pub data Harvest {
   values: ProofOnly<Span>,
   blocks: List<List<Block>>,
   rounds: Int = 0,
+  visits: Int = 0,
   matches: Int = 0,
 }
 
@@ -127,6 +128,7 @@ fn Job.derive(self, values: Span) -> Harvest fails Problem {
     left.start = slice.end
   }
 
+  worker.harvest.visits = worker.machine.visits
   take worker.harvest
 }
 
