@@ -1,0 +1,30 @@
+// Checks that a run's work is in proportion to its facts, by counting the rows that it visits.
+
+import fixpoint { Program, Relation, Solution }
+
+import ../engine/notation { rule }
+import ./samples { Sample }
+
+// Parcels that are dealt between two towns, and some more facts about each.
+fn two_towns(parcel_count: Size, more: fn(Int) -> List<Text>) -> List<List<Text>> {
+  lines = List.filled_by(parcel_count, n => ["town p{n} t{n % 2}"].list() + more(n)).flatten()
+  lines.map(line => line.words().map(word => Text(word)))
+}
+
+fn solved(text: Str, given: [List<Text>]) -> Solution {
+  Program([rule(text)]).run(Sample { rules: [], given }.facts())
+}
+
+test "a town isn't searched again for each of its parcels" {
+  given = two_towns(2000, n => if n % 2 == 0 { ["disputed p{n}"] } else { [] })
+  solution = solved("at_risk X if town X T, town Y T, disputed Y", given)
+  expect solution.count(Relation("at_risk", 1)) == 1000
+  expect solution.work.visits <= 5 * given.size
+}
+
+test "a town's parcels aren't listed again for each one that a round found there" {
+  given = two_towns(2000, n => if n == 0 { ["flooded p0"] } else { [] })
+  solution = solved("flooded Y if flooded X, town X T, town Y T", given)
+  expect solution.count(Relation("flooded", 1)) == 1000
+  expect solution.work.visits <= 5 * given.size
+}
