@@ -1,9 +1,10 @@
 // Checks that a run's work is in proportion to its facts, by counting the rows that it visits.
 
 import fixpoint { Program, Relation, Solution }
+import random
 
 import ../engine/notation { rule }
-import ./samples { Sample }
+import ./samples { Sample, hub_facts, tree_rule }
 
 // Parcels that are dealt between two towns, and some more facts about each.
 fn two_towns(parcel_count: Size, more: fn(Int) -> List<Text>) -> List<List<Text>> {
@@ -27,4 +28,14 @@ test "a town's parcels aren't listed again for each one that a round found there
   solution = solved("flooded Y if flooded X, town X T, town Y T", given)
   expect solution.count(Relation("flooded", 1)) == 1000
   expect solution.work.visits <= 5 * given.size
+}
+
+test "a rule whose conditions make a tree reads each fact only a few times for each" (seed: u64) {
+  set_time_limit(120s)
+  var rng = random.new(seed)
+  for _ in 0..5 {
+    it = Sample { rules: [tree_rule(edit rng)], given: hub_facts(300, edit rng) }
+    work = Program(it.rules).run(it.facts()).work
+    expect work.visits <= 3 * it.rules[0].present.size * (it.given.size + work.derived)
+  }
 }

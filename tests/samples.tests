@@ -95,6 +95,48 @@ pub fn branching_sample(edit rng: Rng) -> Sample {
   Sample { rules: [rule], given }
 }
 
+// A rule whose conditions make one or more trees, and whose head has the variables of one of them.
+// So it can't derive many more facts than it's given. It's often recursive.
+pub fn tree_rule(edit rng: Rng) -> Rule {
+  (a, b, c, f) = (relations[0], relations[1], relations[2], relations[5])
+  var present = List<Atom>(), absent = List<Atom>(), nodes: List<Term> = [:variable("0")]
+  for number in 1..=rng.between(2, 5) {
+    node = Term.variable("{number}")
+    other = if rng.chance(0.85) { pick(edit rng, nodes) } else { Term.variable("root {number}") }
+    var terms: List<Term> = [node, other]
+    rng.shuffle(edit terms)
+    present.push(pick(edit rng, [a, c, f]).of(terms))
+    nodes.extend(terms)
+    match rng.below(6) {
+      0 => present.push(b.of([node]))
+      1 => absent.push(a.of([node, pick(edit rng, [other, Term.anything])]))
+      2 => absent.push(a.of([:anything, node]))
+      else => {}
+    }
+  }
+
+  terms = pick(edit rng, present).terms
+  head = if terms.size == 2 and rng.chance(0.5) { f.of(terms) } else { b.of([terms[0]]) }
+  rng.shuffle(edit present)
+  Rule { name: "tree", head, present, absent }
+}
+
+// Facts for `tree_rule`. Each has one of a few hubs, as a parcel has its town.
+pub fn hub_facts(parcel_count: Size, edit rng: Rng) -> List<List<Text>> {
+  var given = List<List<Text>>()
+  for relation in relations.filter(relation => 1 <= relation.arity <= 2) {
+    (share, hub_count, reversed) = (rng.float(), rng.between(1, 3), pick(edit rng, [0.0, 0.5, 1.0]))
+    for parcel in 0..parcel_count {
+      if not rng.chance(share) { continue }
+      var pair: List<Text> = ["p{parcel}", "hub {rng.below(hub_count)}"]
+      if rng.chance(reversed) { pair.reverse() }
+      given.push([relation.name].list() + pair[..relation.arity])
+    }
+  }
+
+  given
+}
+
 pub const wide_relations: List<Relation> = [Relation("u", 5), Relation("v", 7), Relation("w", 6)]
 
 // Rules on relations that have many columns. There are only two values, so that long keys match.
