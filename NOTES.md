@@ -29,7 +29,8 @@
 - If a fact has several derivations, which one is kept can depend on the order of rules and facts,
   but not on the number of cores. The same goes for the order in which `each` visits facts.
 - `work.matches` and `work.visits` depend on how the loops were ordered, and so on the facts as well
-  as the rules.
+  as the rules. They and `work.rounds` include the work of a rule's helpers, which the listing shows.
+  `work.derived` doesn't, and no question or derivation has a helper's facts.
 - `find` sorts by the bytes of each value in turn, so "P-10" comes before "P-9".
 - In anything that's printed, line breaks, other control characters and marks that reorder text are
   escaped, as `\r` or `\u{1b}`. The values that questions return are as they were given.

@@ -69,8 +69,9 @@ pub type Access = scan | keyed | whole
 pub data Output { member: Size, values: List<Register>, origin: u32, witnesses: List<Register> }
 
 pub data Routine {
-  // The rule's position in the list that was compiled.
+  // The rule's position in the list that was compiled, and the relation that this derives for it.
   rule: Size,
+  head: Size,
   code: List<Op>,
   // The shapes that it reads. The first is its outer loop's, if it has one.
   shapes: List<Size>,

@@ -27,10 +27,15 @@ pub data Rulebook {
   // The clauses that derive each relation, in the order that they were given.
   clauses: List<List<Clause>>,
   constants: Set<Text> = Set(),
+  // The relations from this one on are helpers, each with one clause that was split from a rule.
+  first_helper: Size,
+  // The clause that each such rule had at first, by the rule's position.
+  written: Map<Size, Clause> = Map(),
 }
 
 pub fn Rulebook.new(rules: [Rule], schema: Schema) -> Rulebook {
-  var book = Rulebook { clauses: List.filled(schema.relations.size, List<Clause>()) }
+  count = schema.relations.size
+  var book = Rulebook { clauses: List.filled(count, List<Clause>()), first_helper: count }
   for number, rule in rules {
     var numbering = Numbering {}
     head = numbering.goal(rule.head, schema, edit book.constants, is_present: false)
@@ -58,6 +63,15 @@ pub fn Rulebook.new(rules: [Rule], schema: Schema) -> Rulebook {
 // Returns no clauses for a relation that only the facts mention.
 pub fn Rulebook.deriving(self, relation: Size) -> [Clause] {
   if relation < @clauses.size { @clauses[relation] } else { [] }
+}
+
+pub fn Rulebook.is_helper(self, relation: Size) -> Bool {
+  @first_helper <= relation < @clauses.size
+}
+
+// Returns one of a relation's clauses with its rule's own conditions, and no helpers.
+pub fn Rulebook.as_written(self, relation: Size, at: Size) -> read Clause {
+  @written.get(@clauses[relation][at].rule) else @clauses[relation][at]
 }
 
 // After its values, a row of a derived relation has its origin and then its clause's witnesses. The

@@ -81,6 +81,7 @@ pub fn Compiler.compile(
   @add_emit(edit draft, clause)
   Routine {
     rule: clause.rule,
+    head: clause.head.relation,
     code: draft.code,
     shapes: draft.shapes,
     register_count: draft.register_count,

@@ -1,6 +1,7 @@
 // Why a fact holds, as steps that a person can check one at a time.
 
-import ./clause { Goal, Operand, given_origin }
+import ./block { Block }
+import ./clause { Clause, Goal, Operand, given_origin }
 import ./printing { on_one_line }
 import ./rules { Atom, Relation, Term }
 import ./slots { Slots }
@@ -47,7 +48,7 @@ internal fn trace_back(solution: Solution, relation: Size, symbols: [u32]) -> De
   tracer.key_starts.reserve(32)
   tracer.begin(solution, [u32(relation)].list() + symbols)
   while tracer.pending.last() is some(top) {
-    clause = solution.book.clauses[top.relation][top.clause]
+    clause = solution.book.as_written(top.relation, top.clause)
     bindings = tracer.bindings[top.first_binding..]
     if clause.present.get(top.premises.size) is some(premise) {
       fill_in(premise, bindings, solution, edit key)
@@ -89,13 +90,32 @@ fn Tracer.begin(edit self, solution: Solution, key: [u32]) {
     if operand is :variable(it) { @bindings[first_binding + it] = symbols[column] }
   }
 
+  bind_witnesses(solution, clause, block, row, edit @bindings[first_binding..])
+  @pending.push(Pending { relation, clause: origin - 1, first_binding, premises: [] })
+}
+
+// A fact's row has some of its rule's witnesses, and the helpers' facts that it rests on have the
+// rest.
+fn bind_witnesses(
+  solution: Solution,
+  clause: Clause,
+  block: Block,
+  row: Int,
+  edit bindings: [u32],
+) {
   for at, witness in clause.witnesses {
-    symbol = block.value(row, symbols.size + 1 + at)
-    solution.symbols.prefetch(symbol)
-    @bindings[first_binding + witness] = symbol
+    bindings[witness] = block.value(row, clause.head.operands.size + 1 + at)
+    solution.symbols.prefetch(bindings[witness])
   }
 
-  @pending.push(Pending { relation, clause: origin - 1, first_binding, premises: [] })
+  for goal in clause.present {
+    if not solution.book.is_helper(goal.relation) { continue }
+    symbols = goal.variables().map(it => bindings[it])
+    (home, at) = solution.catalog.main(goal.relation).find(symbols) else panic("a premise holds")
+
+    // allow(may-not-terminate): a helper only reads those that were split from its rule before it.
+    bind_witnesses(solution, solution.book.clauses[goal.relation][0], home, at, edit bindings)
+  }
 }
 
 fn Tracer.finish(edit self, solution: Solution, key: [u32], take reason: Reason) {

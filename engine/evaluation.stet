@@ -26,6 +26,8 @@ type Evaluation {
   orders: List<List<Size>>,
   census: Census = Census(),
   constants: List<u32>,
+  // Helpers' facts aren't counted as derived, since no question finds them.
+  first_helper: Size,
   pace: Pace,
   work: Work = Work {},
 }
@@ -66,6 +68,7 @@ pub fn evaluate(program: Program, take facts: Facts, pace: Pace = Pace {}) -> So
     ),
     orders,
     constants: constants.map(text => symbols.find(text) else panic("it was numbered")),
+    first_helper: program.book.first_helper,
     pace,
   }
 
@@ -130,7 +133,7 @@ fn Evaluation.complete(edit self, plan: Plan) fails Problem {
     var blocks = List<Block>()
     for edit harvest in harvests { blocks.append(harvest.blocks[number].take()) }
     table = SortedTable(member.order, blocks)
-    @work.derived += table.size() - given[number].size()
+    if member.relation < @first_helper { @work.derived += table.size() - given[number].size() }
     @orders[member.relation] = member.order
     @catalog.set_main(member.relation, table)
   }

@@ -4,6 +4,7 @@ import ./catalog { order_from }
 import ./clause { Rulebook }
 import ./evaluation { evaluate }
 import ./facts { Facts }
+import ./helpers { with_helpers }
 import ./plan { Plan }
 import ./problem { Problem }
 import ./routes { guessed_fanout }
@@ -31,8 +32,15 @@ pub fn Program.new(rules: [Rule]) -> Program fails Problem {
   // The rules' order is always checked.
   claim if succeeds { stratify(rules, _) returned _ }
 
+  compiled(rules, has_helpers: true)
+}
+
+// Without helpers the facts are the same, and tests can reach deeper nests of loops.
+pub fn compiled(rules: [Rule], has_helpers: Bool) -> Program fails Problem {
+  claim if succeeds { stratify(rules, _) returned _ }
+
   for rule in rules { check_rule(rule) }
-  schema = Schema.of(rules)
+  var schema = Schema.of(rules)
   order = stratify(rules, schema)
 
   // There can't be more strata than relations.
@@ -43,7 +51,11 @@ pub fn Program.new(rules: [Rule]) -> Program fails Problem {
 
   strata.retain(relations => not relations.is_empty())
 
-  book = Rulebook(rules, schema)
+  var book = Rulebook(rules, schema)
+  if has_helpers {
+    strata = strata.flat_map(relations => with_helpers(relations, edit book, edit schema))
+  }
+
   var orders = schema.relations.map(relation => order_from([], relation.arity))
   plans = strata.map(relations => {
     Plan(
@@ -83,7 +95,9 @@ pub fn Program.listing(self) -> Text {
   for number, plan in @plans {
     for (when, routines) in [("once", plan.once[..]), ("each round", plan.each_round[..])] {
       for routine in routines {
-        lines.push("stratum {number}, {when}: {@rules[routine.rule]}")
+        head = @schema.relations[routine.head].name
+        part = if @book.is_helper(routine.head) { "{head} of " } else { "" }
+        lines.push("stratum {number}, {when}: {part}{@rules[routine.rule]}")
         lines.append(routine.listing(@schema, plan.shapes).map(line => "  {line}"))
       }
     }

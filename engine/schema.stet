@@ -29,6 +29,9 @@ pub fn Schema.add(edit self, relation: Relation) -> Size fails Problem {
   number
 }
 
+// Gives the next number to a relation that no name finds, so no fact or question can reach it.
+pub fn Schema.add_hidden(edit self, take relation: Relation) { @relations.push(relation) }
+
 pub fn Schema.find(self, relation: Relation) -> Size? fails Problem {
   number = try @numbers.get(relation.name)
   check_arity(@relations[number], relation.arity)

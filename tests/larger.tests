@@ -76,7 +76,7 @@ test "random rules on a few hundred facts give the plain evaluator's answers" (s
 test "long rules, and rules on many columns, give the plain evaluator's answers" (seed: u64) {
   set_time_limit(120s)
   var rng = random.new(seed)
-  for _ in 0..3 {
+  for _ in 0..6 {
     for (it, asked) in [
       (samples.branching_sample(edit rng), relations[..]),
       (samples.wide_sample(edit rng), samples.wide_relations[..]),

@@ -1,9 +1,10 @@
 // Random rules and facts. There are few relations, variables and values, so that they often meet.
 
-import fixpoint { Atom, Facts, Program, Relation, Rule, Solution, Term }
+import fixpoint { Atom, Facts, Relation, Rule, Solution, Term }
 import random { Rng }
 
 import ../engine/evaluation { evaluate }
+import ../engine/program { compiled }
 import ../engine/worker { Pace }
 import ./model { Known }
 
@@ -174,7 +175,7 @@ pub fn Sample.facts(self) -> Facts {
 pub fn Sample.known(self) -> Known { Set.of(@given) }
 
 // At the usual pace, these few facts would never be planned for, be sliced, or fill the machine's
-// lanes.
+// lanes. Half the time no rule is split, which keeps its searches inside each other.
 pub fn at_any_pace(it: Sample, edit rng: Rng) -> Solution {
   pace = Pace {
     lane_limit: 1 + rng.below(12),
@@ -183,7 +184,7 @@ pub fn at_any_pace(it: Sample, edit rng: Rng) -> Solution {
     small_size: rng.below(8),
   }
 
-  evaluate(Program(it.rules), it.facts(), pace)
+  evaluate(compiled(it.rules, has_helpers: rng.chance(0.5)), it.facts(), pace)
 }
 
 // Returns the facts in a sorted list, where one that appeared twice would show.
