@@ -39,3 +39,16 @@ test "a rule whose conditions make a tree reads each fact only a few times for e
     expect work.visits <= 3 * it.rules[0].present.size * (it.given.size + work.derived)
   }
 }
+
+// So many parcels drain to the river that a lookup seems to cost more than listing the low ones.
+test "a round's facts aren't paired with a whole relation, when a lookup would do" {
+  given = two_towns(2000, n => {
+    var more: List<Text> = ["drains river p{n}", "drains p{n} p{n + 2}"]
+    if n % 4 == 0 { more.push("low p{n}") }
+    more
+  })
+
+  solution = solved("wet Y if wet X, drains X Y, low Y", given + [["wet", "river"]])
+  expect solution.count(Relation("wet", 1)) == 501
+  expect solution.work.visits <= 5 * given.size
+}
