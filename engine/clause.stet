@@ -89,6 +89,11 @@ pub fn Clause.is_valid(self) -> Bool {
   not @head.operands.has(:anything) and needed.all(it => @present.any(goal => goal.mentions(it)))
 }
 
+// Whether a goal has all of the clause's variables.
+pub fn Clause.is_covered_by(self, goal: Goal) -> Bool { @present.all(other => goal.covers(other)) }
+
+pub fn Goal.covers(self, other: Goal) -> Bool { other.variables().all(it => @mentions(it)) }
+
 pub fn Goal.mentions(self, variable: Variable) -> Bool { @operands.has(:variable(variable)) }
 
 pub fn Goal.variables(self) -> List<Variable> {

@@ -38,11 +38,11 @@ pub fn with_helpers(stratum: [Size], edit book: Rulebook, edit schema: Schema) -
 // of the conditions that use them. So their helper has no more facts than that one's relation.
 // If one has all of the rule's variables, a pass over its rows is already enough.
 fn local_variables(clause: Clause) -> List<Variable>? {
-  conditions = clause.present + clause.absent
-  if clause.present.any(widest => conditions.all(goal => covers(widest, goal))) { return none }
+  if clause.present.any(goal => clause.is_covered_by(goal)) { return none }
 
+  conditions = clause.present + clause.absent
   for widest in clause.present {
-    outside = conditions.filter(goal => not covers(widest, goal))
+    outside = conditions.filter(goal => not widest.covers(goal))
     locals = clause.witnesses.filter(it => {
       widest.mentions(it) and not outside.any(goal => goal.mentions(it))
     })
@@ -80,5 +80,3 @@ fn split(clause: Clause, locals: [Variable], number: Size) -> (Clause, Clause) {
 }
 
 fn uses_any(goal: Goal, variables: [Variable]) -> Bool { variables.any(it => goal.mentions(it)) }
-
-fn covers(goal: Goal, other: Goal) -> Bool { other.variables().all(it => goal.mentions(it)) }

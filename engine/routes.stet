@@ -15,8 +15,8 @@ pub const sorting_cost = 5.0
 // running them, and `indexes` of building what the inner ones need.
 pub data Route { order: List<Size>, loops: F64, indexes: F64 }
 
-// After the outer loop, it always takes the condition that leaves the fewest rows. Ties keep the
-// rule's own order.
+// After the outer loop, it always takes the condition that leaves the fewest rows, or one that has
+// all the variables. Ties keep the rule's own order.
 pub fn loop_order(clause: Clause, outer: Size, fanout: fn(Size, [Size]) -> F64) -> List<Size> {
   // Each condition gets one loop.
   claim result.size == clause.present.size and result[0] == outer
@@ -37,7 +37,10 @@ pub fn loop_order(clause: Clause, outer: Size, fanout: fn(Size, [Size]) -> F64) 
       found = fanout(goal.relation, goal.known_columns(variable => known.has(variable)))
       is_needed =
         goal.variables().any(it => not known.has(it) and is_used_beyond(clause, position, it))
-      if is_needed { found } else { min(found, 0.5) }
+      if not is_needed { return min(found, 0.5) }
+
+      // No two lanes can then find the same row, however many rows one of them finds.
+      if clause.is_covered_by(goal) { min(found, 1.0) } else { found }
     })
 
     at = rows.find_min_by(row_count => row_count) else panic("some conditions are left")
