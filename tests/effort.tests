@@ -52,3 +52,10 @@ test "a round's facts aren't paired with a whole relation, when a lookup would d
   expect solution.count(Relation("wet", 1)) == 501
   expect solution.work.visits <= 5 * given.size
 }
+
+test "a town's parcels aren't paired before an `unless` drops nearly all of one side" {
+  given = two_towns(2000, n => if n > 0 { ["owned p{n}"] } else { [] })
+  solution = solved("may_claim X Y if town X T, town Y T, not owned Y", given)
+  expect solution.count(Relation("may_claim", 2)) == 1000
+  expect solution.work.visits <= 5 * given.size
+}
