@@ -59,3 +59,20 @@ test "a town's parcels aren't paired before an `unless` drops nearly all of one 
   expect solution.count(Relation("may_claim", 2)) == 1000
   expect solution.work.visits <= 5 * given.size
 }
+
+// Each way of writing it leaves just the first parcel, for one side of the pair.
+test "a test that drops most of one side is made before the pairing, in any order" {
+  side = each("town Y T, not owned Y", "town Y T, free Y", "use Y T none", "heir Y Y T")
+  other = each("town X T", "owned X")
+  head = each("pair X Y", "pair Y X")
+  given = two_towns(600, n => {
+    if n == 0 { return ["free p0", "use p0 t0 none", "heir p0 p0 t0"] }
+    ["owned p{n}", "use p{n} t{n % 2} farm", "heir p{n} p{n - 1} t{n % 2}"]
+  })
+
+  for conditions in ["{side}, {other}", "{other}, {side}"] {
+    work = solved("{head} if {conditions}", given).work
+    expect work.derived == if other == "owned X" { 599 } else { 300 }
+    expect work.visits <= 2 * given.size
+  }
+}
