@@ -11,6 +11,10 @@ import ./nest { Level, levels_of }
 const indexing_cost = 0.5
 pub const sorting_cost = 5.0
 
+// The share of rows that's assumed to pass a loop's tests. It's a guess, but any share below 1 has
+// them made as far out as they can be.
+const pass_rate = 0.25
+
 // `order` has the positions of the `when` conditions, outermost first. `loops` is the cost of
 // running them, and `indexes` of building what the inner ones need.
 pub data Route { order: List<Size>, loops: F64, indexes: F64 }
@@ -84,6 +88,8 @@ pub fn route_from(
     } else {
       rows *= found
       route.loops += rows
+      has_repeats = key.size + level.loaded.size < goal.operands.size
+      if has_repeats or level.absences.size > 0 { rows *= pass_rate }
     }
 
     if depth == search_end {
