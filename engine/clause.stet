@@ -97,6 +97,8 @@ pub fn Goal.covers(self, other: Goal) -> Bool { other.variables().all(it => @men
 pub fn Goal.mentions(self, variable: Variable) -> Bool { @operands.has(:variable(variable)) }
 
 pub fn Goal.variables(self) -> List<Variable> {
+  claim every it: Variable { result.has(it) == @mentions(it) }
+
   @operands.filter_map(operand => if operand is :variable(it) { it } else { none })
 }
 

@@ -43,9 +43,7 @@ fn local_variables(clause: Clause) -> List<Variable>? {
   conditions = clause.present + clause.absent
   for widest in clause.present {
     outside = conditions.filter(goal => not widest.covers(goal))
-    locals = clause.witnesses.filter(it => {
-      widest.mentions(it) and not outside.any(goal => goal.mentions(it))
-    })
+    locals = clause.witnesses.filter(it => { widest.mentions(it) and not is_used(it, outside) })
 
     if not locals.is_empty() { return locals }
   }
@@ -56,27 +54,58 @@ fn local_variables(clause: Clause) -> List<Variable>? {
 // Returns a clause for the relation `number`, which has the conditions that use some witnesses, and
 // what's left of the clause. Both keep its numbers for variables.
 fn split(clause: Clause, locals: [Variable], number: Size) -> (Clause, Clause) {
-  present = clause.present.filter(goal => uses_any(goal, locals))
-  shared =
-    Set.of(present.flat_map(goal => goal.variables())).keys().filter(it => not locals.has(it))
-  head = Goal { relation: number, operands: shared.map(it => Operand.variable(it)) }
-  helper = Clause {
-    ..clause,
-    origin: 1,
-    head,
-    present,
-    absent: clause.absent.filter(goal => uses_any(goal, locals)),
-    witnesses: locals,
+  // No condition is lost or made up, but for the one that reads the helper.
+  claim result.1.head == clause.head and result.1.present.first() == result.0.head
+  claim is_divided(clause.present, result.0.present, result.1.present[1..])
+  claim is_divided(clause.absent, result.0.absent, result.1.absent)
+
+  // The helper passes on each variable that both parts use, so they can't give it different values.
+  claim every it: Variable {
+    if is_used(it, result.0.present)
+        and is_used(it, [clause.head].list() + result.1.present[1..] + result.1.absent) {
+      result.0.head.mentions(it)
+    }
   }
 
+  (present, present_left) = divided(clause.present, locals)
+  (absent, absent_left) = divided(clause.absent, locals)
+  head = head_for(number, present, [clause.head].list() + present_left + absent_left)
+  helper = Clause { ..clause, origin: 1, head, present, absent, witnesses: locals }
   rest = Clause {
     ..clause,
-    present: [head].list() + clause.present.filter(goal => not uses_any(goal, locals)),
-    absent: clause.absent.filter(goal => not uses_any(goal, locals)),
+    present: [head].list() + present_left,
+    absent: absent_left,
     witnesses: clause.witnesses.filter(it => not locals.has(it)),
   }
 
   (helper, rest)
 }
 
-fn uses_any(goal: Goal, variables: [Variable]) -> Bool { variables.any(it => goal.mentions(it)) }
+// Returns the goals that use any of these variables, and the rest.
+fn divided(goals: [Goal], variables: [Variable]) -> (List<Goal>, List<Goal>) {
+  (
+    goals.filter(goal => variables.any(it => goal.mentions(it))),
+    goals.filter(goal => not variables.any(it => goal.mentions(it))),
+  )
+}
+
+fn head_for(relation: Size, own: [Goal], others: [Goal]) -> Goal {
+  claim every it: Variable {
+    result.mentions(it) == (is_used(it, own) and is_used(it, others))
+  }
+
+  variables = own.flat_map(goal => goal.variables())
+  prove every it: Variable { variables.has(it) == is_used(it, own) }
+  shared = Set.of(variables).keys().filter(it => is_used(it, others))
+  prove every it: Variable {
+    shared.has(it) == (variables.has(it) and is_used(it, others))
+  }
+
+  Goal { relation, operands: shared.map(it => Operand.variable(it)) }
+}
+
+fn is_used(variable: Variable, goals: [Goal]) -> Bool { goals.any(goal => goal.mentions(variable)) }
+
+spec fn is_divided(whole: [Goal], part: [Goal], rest: [Goal]) -> Bool {
+  every goal: Goal { whole.has(goal) == (part.has(goal) or rest.has(goal)) }
+}
