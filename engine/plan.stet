@@ -46,9 +46,38 @@ pub fn Plan.new(
   // A stratum is only sliced by its pivots, and each member is stored with its pivot first.
   claim if result.is_sliced { are_pivots(first_columns(result.members), relations, book) }
 
+  // Each recursive rule's routines are all in the plan.
+  claim every relation in relations {
+    every clause in book.deriving(relation) {
+      if is_recursive_in(clause, relations) {
+        any round_routines(_, compiled, group, _) returned routines {
+          compiled == clause
+            and group == relations
+            and every it in routines { result.each_round.has(it) }
+        }
+      }
+    }
+  }
+
   var starters = List<Starter>(), recursive = List<read Clause>()
   for member, relation in relations {
-    for clause in book.deriving(relation) {
+    invariant every done in relations[..member] {
+      every clause in book.deriving(done) {
+        if is_recursive_in(clause, relations) { recursive.has(clause) }
+      }
+    }
+
+    for at, clause in book.deriving(relation) {
+      invariant every done in relations[..member] {
+        every other in book.deriving(done) {
+          if is_recursive_in(other, relations) { recursive.has(other) }
+        }
+      }
+
+      invariant every other in book.deriving(relation)[..at] {
+        if is_recursive_in(other, relations) { recursive.has(other) }
+      }
+
       if clause.present.any(goal => relations.has(goal.relation)) {
         recursive.push(clause)
       } else {
@@ -81,7 +110,15 @@ pub fn Plan.new(
     )
   }
 
-  for clause in recursive {
+  for at, clause in recursive {
+    invariant every done in 0..at {
+      any round_routines(_, compiled, group, _) returned routines {
+        compiled == recursive[done]
+          and group == relations
+          and every it in routines { each_round.has(it) }
+      }
+    }
+
     each_round.append(round_routines(edit compiler, clause, relations, fanout))
   }
 
@@ -115,6 +152,10 @@ fn members_of(
     ),
     witness_count: book.witness_count(relations[at]),
   })
+}
+
+spec fn is_recursive_in(clause: Clause, relations: [Size]) -> Bool {
+  any goal in clause.present { relations.has(goal.relation) }
 }
 
 spec fn first_columns(members: [Member]) -> [Size] {

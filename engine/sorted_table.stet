@@ -163,6 +163,8 @@ pub fn SortedTable.rows_in(self, values: Span) -> Span {
 }
 
 pub fn SortedTable.value(self, row: Int, column: Size) -> u32 {
+  claim if 0 <= row < @size() { @has_value(row, column, result) }
+
   number = @block_with(row)
   @blocks[number].value(row - @first_rows[number], column)
 }
