@@ -88,6 +88,7 @@ Its peak is 192 MB, which includes its own records and the answers. test/million
 | A rule that joins its own relation to itself | 5.4 million | 0.8 s |
 | A dense graph, where each fact is found 20 times | 1 million | 0.03 s |
 | One search among a million long, unrelated names | 1 million | 0.2 s, after 0.25 s to load |
+| Which of a million parcels are in a city that has a dispute | 250,000 | 0.03 s |
 | The demo's rules on 8 facts | 18 | 19 µs |
 
 ## How sure it is

@@ -34,13 +34,17 @@ fn main() {
   }
 }
 
-// The registry's rules are all derived in slices, and these can't be.
+// The registry's rules are all derived in slices, and kin can't be. The last rule has helpers.
 fn rules() -> List<Rule> {
   (a, b) = (Term.variable("a"), Term.variable("b"))
   land.rules() + [
     clerks_rule(),
     Rule("heirs are kin", kin.of([a, b])).when(land.present_heir.of([a, b])),
     Rule("kin both ways", kin.of([b, a])).when(kin.of([a, b])),
+    Rule("in a town with a note", Relation("near_a_note", 1).of([a]))
+      .when(made_up.in_town.of([a, :variable("town")]))
+      .when(made_up.in_town.of([b, :variable("town")]))
+      .when(land.bears.of([b, :anything])),
   ]
 }
 

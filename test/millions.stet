@@ -23,6 +23,7 @@ fn main() {
   dense(1000)
   scattered(1_000_000)
   any_walk(nodes: 2000, edges_each: 200)
+  cities(1_000_000)
   tiny(10_000)
 }
 
@@ -200,6 +201,25 @@ fn any_walk(nodes: Size, edges_each: Size) {
     .when(edge.of([z, :variable("w")]))
     .when(edge.of([:variable("w"), :anything]))
   check("reached", nodes, timed_run("any walk", [walk], facts).count(reached))
+}
+
+// Each parcel is in one of four cities, and only the last parcel is disputed.
+fn cities(parcels: Size) {
+  (in_city, disputed) = (Relation("in_city", 2), Relation("disputed", 1))
+  var facts = Facts()
+  for number in 0..parcels { facts.add(in_city, ["P-{number}", "city {number % 4}"]) }
+  facts.add(disputed, ["P-{parcels - 1}"])
+
+  at_risk = Rule("at risk", reached.of([x]))
+    .when(in_city.of([x, z]))
+    .when(in_city.of([y, z]))
+    .when(disputed.of([y]))
+  solution = timed_run("cities", [at_risk], facts)
+  check("reached", parcels / 4, solution.count(reached))
+  for number in 3..parcels by 4000 {
+    derivation = solution.why(reached, ["P-{number}"]) else panic("its city has a dispute")
+    check("neighbor", parcels - 1, number_of(derivation.steps[1].fact.values[0]))
+  }
 }
 
 // What a run costs when there's almost nothing to do.
