@@ -6,6 +6,9 @@
   and "p-7" are different parcels. Should rules be able to compare dates?
 - SPEC.md doesn't say whether facts arrive after a run. Here a run starts from the given facts and
   finishes, so a new split means a new run.
+- SPEC.md wants millions of facts quickly, and doesn't say from which rules. Nested loops still take
+  time in the square of the facts for the kinds that README.md lists under Speed, and the caller has
+  to rewrite those. Should the package plan again between rounds, and split more kinds of rule?
 
 ## Rules that must always hold
 1. I get every fact that follows from my facts and rules, and no other.
@@ -35,7 +38,7 @@
 - In anything that's printed, line breaks, other control characters and marks that reorder text are
   escaped, as `\r` or `\u{1b}`. The values that questions return are as they were given.
 - A run has no limit but memory and 32-bit numbering: about 4.2 billion facts in a relation, and as
-  many distinct values. Past those it fails with `too_large`. Values are numbered in batches, so
-  that failure may come from a later `add`, or from the run.
+  many distinct values. Past those counts it fails with `too_large`, if memory lasts that long.
+  Values are numbered in batches, so that failure may come from a later `add`, or from the run.
 - In the demo, a note passes to every piece of a split and to the result of a merger, and stops at a
   parcel that it's released from.

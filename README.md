@@ -62,7 +62,7 @@ A refusal is a `Problem`, which prints as a sentence.
 The code is in engine/, and the lemmas for its longer proofs are in engine/proofs/.
 - **Loading.** Values are queued, and looked up on all cores (interner.stet). A run numbers them in the order of their texts (symbols.stet), so facts that are sorted by number are sorted by text too.
 - **Planning.** Relations that depend on each other form a stratum, and strata run in order (strata.stet). Just before one runs, its loops are ordered from a sample of the facts (census.stet, routes.stet, plan.stet), so you can write conditions in any order.
-- **Helpers.** Conditions that use a variable which the rest of their rule doesn't are split off, and derived first as a hidden relation (helpers.stet). So "in a town that has a disputed parcel" is worked out once for each town, and not for each of its parcels.
+- **Helpers.** If some conditions use a variable that the rest of their rule doesn't, and one of them has all their variables, they're split off and derived as a hidden relation (helpers.stet). So "in a town that has a disputed parcel" is worked out once for each town, and not for each of its parcels.
 - **Running.** Each rule becomes bytecode with a loop for each `when` (compiler.stet, bytecode.stet). A register machine runs it, with a column of values in each register (machine.stet). A recursive rule's outer loop reads only the facts from the round before (worker.stet), and its inner loops seek in sorted indexes (sorted_index.stet).
 - **Slices.** If recursion passes a column on unchanged, as descent does the ancestor, each range of its values is derived by itself, in one core's cache (pivots.stet, slicing.stet). Otherwise the stratum's rounds run on one core.
 - **Storing.** A complete relation is sorted, and packed into a few bytes a fact (sorted_table.stet, block.stet). Each fact keeps its rule and the values that the rule's head leaves out, and `why` finds its premises from those (derivation.stet).
@@ -91,6 +91,11 @@ Its peak is 192 MB, which includes its own records and the answers. test/million
 | Which of a million parcels are in a city that has a dispute | 250,000 | 0.03 s |
 | The demo's rules on 8 facts | 18 | 19 µs |
 
+Some rules still take time in the square of their facts. If `work.visits` is far above the number of facts, give part of the rule a relation of its own. The usual causes are:
+- A head whose variables come from opposite ends of a join on a value that many facts share, as in "these two notes are in the same town". Derive each town's notes first.
+- Conditions that make a ring, or a lookup in the rule's own relation by a value that many of its facts share. The planner has to guess how many a growing relation has.
+- Thousands of rules that each pick a constant from one large relation, which is read once for each, or thousands of relations that all depend on each other.
+
 ## How sure it is
 Parts of the engine are proved, and the whole is tested. That you get exactly the facts that follow isn't proved, since the machine, its indexes and most of the compiler have no claims. `stet prove --list-claims` lists the claims. They don't rule out a panic, or say that a run ends.
 
@@ -99,13 +104,14 @@ Parts of the engine are proved, and the whole is tested. That you get exactly th
 |-|-|
 | **No fact is stored twice** in a complete relation. | It rests on the first two checks below. That no text gets two numbers, and that `count`, `each` and `find` go over each row once, is only tested. |
 | **While a relation is derived, a fact is dropped as a repeat only if it is one,** whether the grid or the hash set is asked. If they're used, no fact is new twice. | That they're used for every recursive stratum, and that each fact keeps the right rule and witnesses, is only tested. |
-| **Sorting a block and dropping its repeats loses no fact,** and makes none up. | Dealing rows into blocks, and that a given fact wins over a derived copy, is only tested. |
+| **Sorting a block and dropping its repeats loses no fact,** and makes none up. | Dealing rows into blocks, copying a table into another order, and that a given fact wins over a derived copy, is only tested. |
 | **Packing changes no value,** whether it's read alone or in a range. Looking a fact up in a table finds it exactly if it's stored. | Seeking in an inner loop's index, and turning rows into a question's answer, is only tested. |
-| **Looking a name up never gives another name's number,** whatever its size. Each loaded value's number goes to its own row and column. | Giving out those numbers, sorting them by text, finding every known name, and how a question uses the number, is only tested. |
+| **A name in a question or a rule is never given another name's number,** whatever its size. When a queue of loaded values is stored, each goes to the row and column that it was queued for. | Queuing a fact's values, numbering them as they're loaded, sorting the numbers by text, finding every known name, and how a question uses the number, is only tested. |
 | **The slices cover each value once.** A stratum is only sliced by a column that all its recursive conditions share with their heads, so a slice needs no fact from another. | That a slice starts from all of its own rows, and that the slices' facts are all collected, is only tested. |
-| **No stratum starts before the relations that it needs to be absent have been derived,** or those that it reads from another, and none is left out. | It rests on the third check below. That a stratum's rounds go on until nothing is new is only tested. |
+| **No stratum starts before the relations that it needs to be absent have been derived,** or those that it reads from another, and none is left out. | It rests on the third check below. That a rule keeps all its conditions when its names become numbers, and that a stratum's rounds go on until nothing is new, is only tested. |
+| **Splitting a helper from a rule loses no condition,** and the helper passes on each variable that its `when` conditions share with the rest. | That the two parts replace the rule, that its derivations are put back together, and that it saves work, is only tested. |
 | **Rules that depend on their own negation are never accepted.** | It rests on the third check too. That they get a `Problem` and not a panic, and that other rules are accepted, is only tested. |
-| **A recursive rule's windows join each combination of facts exactly once** if it includes a fact from the last round, and otherwise not at all. Each recursive condition drives a routine, whose loops carry those windows. An inner loop is handed the index runs for just its window's rows. | That the worker runs each routine on the last round's facts with its indexes up to date, that a run's index has those rows, and that the machine follows the bytecode, is only tested. |
+| **A recursive rule's windows join each combination of facts exactly once** if it includes a fact from the last round, and otherwise not at all. Each recursive condition drives a routine that's in its stratum's plan, and whose loops carry those windows. An inner loop is handed the index runs for just its window's rows. | That each loop reads its own condition, that the worker runs each routine on the last round's facts with its indexes up to date, that a run's index has those rows, and that the machine follows the bytecode, is only tested. |
 
 ### Checked at run time
 A check that failed would panic, and not give a wrong answer.
@@ -122,6 +128,8 @@ On random rules and facts, against a brute-force model (tests/agreement.tests):
 - They're the same in any order of rules, conditions and facts.
 - Rules are refused for negation only if one does depend on its own.
 - Every fact has a derivation whose steps all check.
+
+tests/effort.tests limits the rows visited by random rules whose conditions make a tree, and whose head's variables are all in one of them. tests/printing.tests checks that no name or value adds a line to what's printed.
 
 Larger inputs, long rules and relations of up to seven columns are compared with a plain evaluator. The limits near 2^32 are only tested with lowered limits.
 
