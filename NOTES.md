@@ -1,14 +1,7 @@
 # Notes
 
 ## Open questions
-- SPEC.md doesn't say what a fact holds. Here every value is a text, and values are only ever
-  compared for equality, byte by byte. So there's no arithmetic and no "earlier than", and "P-07"
-  and "p-7" are different parcels. Should rules be able to compare dates?
-- SPEC.md doesn't say whether facts arrive after a run. Here a run starts from the given facts and
-  finishes, so a new split means a new run.
-- SPEC.md wants millions of facts quickly, and doesn't say from which rules. Nested loops still take
-  time in the square of the facts for the kinds that README.md lists under Speed, and the caller has
-  to rewrite those. Should the package plan again between rounds, and split more kinds of rule?
+None.
 
 ## Rules that must always hold
 1. I get every fact that follows from my facts and rules, and no other.
@@ -16,10 +9,23 @@
 3. No fact appears twice.
 4. A rule that needs something to be absent runs only after that relation is complete.
 5. Rules that depend on their own negation are refused, and other recursive rules aren't.
-6. Every fact has a derivation that I can check by hand, which ends in facts that I gave.
+6. Every fact has a derivation that I can check by hand, which ends in facts that I gave. Each
+   comparison that it shows is true.
 7. Each round starts only from the facts that the round before found, so millions come quickly.
+8. A comparison's result depends only on its two values and its way of comparing, never on the other
+   facts or the order that anything was given in.
+9. Adding a comparison to a question only drops answers, and drops exactly those that a rule with
+   that comparison would.
 
 ## Other rules
+- Every value is a text, and facts are the same only if their bytes are. So "P-07" and "p-7" are
+  different parcels, and "010.0" and "10" are different values, though they're equal as numbers.
+- Dates are compared as text. There's no calendar and no arithmetic.
+- Facts don't arrive after a run, so a new entry means a new run.
+- A comparison never gives a variable its value, even with `=`, and has no part in which rules are
+  refused for negation.
+- A question's comparisons are checked even if its pattern matches nothing.
+- A printed rule has its comparisons last, in the order written.
 - A relation is known by its name. Using one name with two arities is refused, in rules, facts and
   questions.
 - A relation may have both given and derived facts. A fact that's both is explained as given.
