@@ -2,6 +2,7 @@
 
 pub module
 
+import ./engine/comparing
 import ./engine/derivation
 import ./engine/evaluation
 import ./engine/facts
@@ -14,6 +15,9 @@ pub type Relation = rules.Relation
 pub type Term = rules.Term
 pub type Atom = rules.Atom
 pub type Rule = rules.Rule
+pub type Comparison = rules.Comparison
+pub type Operator = comparing.Operator
+pub type Way = comparing.Way
 
 pub type Program = program.Program
 pub type Facts = facts.Facts
@@ -29,4 +33,6 @@ pub type Inference = derivation.Inference
 pub type Problem = problem.Problem
 pub type ArityMismatch = problem.ArityMismatch
 pub type UnboundTerm = problem.UnboundTerm
+pub type BadComparison = problem.BadComparison
+pub type Fault = problem.Fault
 pub type NegationCycle = problem.NegationCycle

@@ -1,9 +1,11 @@
 // A short way for tests to write rules, as in "path X Z if path X Y, edge Y Z, not closed Z".
-// A word that begins with a capital is a variable, and "_" is anything.
+// A word that begins with a capital is a variable, and "_" is anything. A comparison is
+// written as "X < 10", or as "X < 10 as numbers".
 
+import ./comparing { Operator }
 import ./facts { Facts }
 import ./program { Program }
-import ./rules { Atom, Relation, Rule, Term }
+import ./rules { Atom, Comparison, Relation, Rule, Term }
 import ./solution { Solution }
 
 // Runs rules on facts such as "edge a b".
@@ -42,6 +44,17 @@ pub fn is_accepted(text: Str) -> Bool {
 pub fn atom(text: Str) -> Atom {
   words = text.words().list()
   Relation(words[0], words.size - 1).of(words[1..].map(term))
+}
+
+pub fn comparison(text: Str) -> Comparison {
+  words = text.words().list()
+  operator = Operator.all.first_where(it => it.sign == words[1]) else panic("there's no such sign")
+  Comparison(
+    term(words[0]),
+    operator,
+    term(words[2]),
+    if words.size > 3 { :as_numbers } else { :as_text },
+  )
 }
 
 fn term(word: Str) -> Term {

@@ -5,6 +5,7 @@ import ./printing { on_one_line }
 pub type Problem =
   | wrong_arity(ArityMismatch)
   | unbound_term(UnboundTerm)
+  | bad_comparison(BadComparison)
   | negation_cycle(NegationCycle)
   // A question named a relation that no rule or fact does. It's probably misspelled, and "no facts"
   // would be a misleading answer.
@@ -19,6 +20,11 @@ pub data ArityMismatch { relation: Text, expected: Size, found: Size }
 // conditions gives a value to. The rule would then speak of every possible text.
 pub data UnboundTerm { rule: Text, term: Text }
 
+// One side of a comparison could never have a value to compare. A question's has no rule.
+pub data BadComparison { rule: Text?, term: Text, fault: Fault }
+
+pub type Fault = anything | unbound | not_a_number
+
 // A rule needs the first relation of `path` to be absent. Each relation there depends on the next,
 // and the last is the rule's own head.
 pub data NegationCycle { rule: Text, path: List<Text> }
@@ -29,6 +35,7 @@ Problem is Shown {
       :wrong_arity(it) =>
         "{it.relation} takes {it.expected.with_noun("value", "values")}, not {it.found}"
       :unbound_term(it) => "in the rule \"{it.rule}\", no condition gives {it.term} a value"
+      :bad_comparison(it) => it.sentence()
       :negation_cycle(it) =>
         "the rule \"{it.rule}\" depends on its own negation, through {it.path.join(", ")}"
       :unknown_relation(name) => "no rule or fact mentions {name}"
@@ -37,4 +44,20 @@ Problem is Shown {
 
     on_one_line(sentence)
   }
+}
+
+fn BadComparison.sentence(self) -> Text {
+  (place, source) = if @rule is some(name) {
+    ("the rule \"{name}\"", "no `when` condition")
+  } else {
+    (Text("a question"), "nothing in the pattern")
+  }
+
+  reason: Text = match @fault {
+    :anything => "stands for any value"
+    :unbound => "{source} gives a value to"
+    :not_a_number => "isn't a number"
+  }
+
+  "in {place}, a comparison has {@term}, which {reason}"
 }

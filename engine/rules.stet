@@ -1,5 +1,6 @@
 // The language that callers write rules in.
 
+import ./comparing { Operator, Way }
 import ./printing { on_one_line, quoted }
 
 // A named set of facts, each of which has `arity` values.
@@ -12,6 +13,9 @@ pub type Term = variable(Text) | value(Text) | anything
 // A pattern for the facts of one relation, such as `split(parent, "P-7")`.
 pub data Atom { relation: Relation, terms: List<Term> }
 
+// A test of two values, such as `date < "1990-05-01"`. It never gives a variable its value.
+pub data Comparison { left: Term, operator: Operator, right: Term, way: Way }
+
 // The head is a fact whenever every atom in `present` matches a fact, and none in `absent` does.
 // The name is what derivations and refusals call the rule.
 pub data Rule { name: Text, head: Atom, present: List<Atom> = [], absent: List<Atom> = [] }
@@ -19,6 +23,15 @@ pub data Rule { name: Text, head: Atom, present: List<Atom> = [], absent: List<A
 pub fn Relation.new(name: Str, arity: Size) -> Relation { Relation { name, arity } }
 
 pub fn Relation.of(self, terms: [Term]) -> Atom { Atom { relation: self, terms } }
+
+pub fn Comparison.new(
+  take left: Term,
+  operator: Operator,
+  take right: Term,
+  way: Way = :as_text,
+) -> Comparison {
+  Comparison { left, operator, right, way }
+}
 
 pub fn Rule.new(name: Str, take head: Atom) -> Rule { Rule { name, head } }
 
@@ -48,6 +61,10 @@ Atom is Shown {
   fn text(self) -> Text {
     "{on_one_line(@relation.name)}({@terms.map(term => term.text()).join(", ")})"
   }
+}
+
+Comparison is Shown {
+  fn text(self) -> Text { @operator.between(@left.text(), @right.text(), @way) }
 }
 
 Rule is Shown {

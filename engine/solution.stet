@@ -7,12 +7,12 @@ import ./derivation { Derivation, trace_back }
 import ./evaluation { Work }
 import ./problem { Problem }
 import ./rows { Span }
-import ./rules { Atom, Relation, Term }
+import ./rules { Atom, Comparison, Relation, Term }
 import ./schema { Schema }
 import ./sharing { map_numbers }
 import ./sorted_table { SortedTable }
 import ./symbols { Symbols }
-import ./validation { check_arity }
+import ./validation { check_arity, check_comparison }
 
 // How many rows `each` unpacks at once.
 const page_size = 1024
@@ -40,20 +40,23 @@ pub fn Solution.has(self, relation: Relation, values: [Str]) -> Bool fails Probl
   @held_fact(relation, values) is not none
 }
 
-// Returns the values of each fact that matches the pattern, sorted by their text.
+// Returns the values of each fact that matches the pattern and meets the comparisons, sorted by
+// their text.
 //
 // The first question that gives values for a set of columns sorts the relation by them, unless it
-// already is. Later ones then take time in proportion to their answers.
-pub fn Solution.find(edit self, pattern: Atom) -> List<List<Text>> fails Problem {
+// already is. Later ones then take time in proportion to the facts that match their pattern.
+pub fn Solution.find(edit self, pattern: Atom, comparisons: [Comparison] = []) -> List<List<Text>>
+    fails Problem {
   relation = @number(pattern.relation)
   check_arity(pattern.relation, pattern.terms.size)
+  for comparison in comparisons { check_comparison(comparison, [pattern], none) }
 
   key_size = pattern.terms.count(term => term is :value(_))
   sorted = @catalog.tables[relation].find_where(
     table => suits(table.order, pattern.terms, key_size)
   ) else @catalog.sort_by(relation, order_for(pattern.terms))
   table = @catalog.tables[relation][sorted]
-  if key_size == 0 { return @find_in_all(table, pattern.terms) }
+  if key_size == 0 { return @find_in_all(table, pattern.terms, comparisons) }
 
   var key = List<u32>()
   for column in table.order[..key_size] {
@@ -63,7 +66,7 @@ pub fn Solution.find(edit self, pattern: Atom) -> List<List<Text>> fails Problem
   }
 
   block = table.block_for(key[0]) else return []
-  @find_in(table, block, block.rows_with(key), key, pattern.terms)
+  @find_in(table, block, block.rows_with(key), key, pattern.terms, comparisons)
 }
 
 // Returns one derivation of a fact, or none if it doesn't hold.
@@ -107,12 +110,21 @@ inline fn Solution.prefetch_rows(self, table: SortedTable, value: Str) {
   if table.block_for(symbol) is some(block) { block.prefetch(symbol) }
 }
 
-fn Solution.find_in_all(self, table: SortedTable, terms: [Term]) -> List<List<Text>> {
+fn Solution.find_in_all(
+  self,
+  table: SortedTable,
+  terms: [Term],
+  comparisons: [Comparison],
+) -> List<List<Text>> {
   var found = List<List<Text>>()
-  if repeated_columns(terms).is_empty() { found.reserve_exact(table.size()) }
+  if repeated_columns(terms).is_empty() and comparisons.is_empty() {
+    found.reserve_exact(table.size())
+  }
+
   for blocks in table.blocks.chunks(blocks_at_once) {
     parts = map_numbers(blocks.size, table.size(), number => {
-      @find_in(table, blocks[number], Span { start: 0, end: blocks[number].size }, [], terms)
+      rows = Span { start: 0, end: blocks[number].size }
+      @find_in(table, blocks[number], rows, [], terms, comparisons)
     })
 
     for part in take parts { found.append(part) }
@@ -129,6 +141,7 @@ fn Solution.find_in(
   rows: Span,
   key: [u32],
   terms: [Term],
+  comparisons: [Comparison],
 ) -> List<List<Text>> {
   size = rows.size()
   var cells = List.filled(terms.size * size, u32(0))
@@ -144,9 +157,10 @@ fn Solution.find_in(
   @symbols.prefetch_texts(cells)
   repeats = repeated_columns(terms)
   var found = List<List<Text>>()
-  found.reserve_exact(if repeats.is_empty() { size } else { 0 })
+  found.reserve_exact(if repeats.is_empty() and comparisons.is_empty() { size } else { 0 })
   for row in 0..size {
-    if repeats.all(((first, again)) => cells[first * size + row] == cells[again * size + row]) {
+    if repeats.all(((first, again)) => cells[first * size + row] == cells[again * size + row])
+        and comparisons.all(it => @meets(it, terms, column => cells[column * size + row])) {
       found.push(
         List.filled_by(terms.size, column => Text(@symbols.text(cells[column * size + row])))
       )
@@ -154,6 +168,17 @@ fn Solution.find_in(
   }
 
   found
+}
+
+// Whether a comparison holds of a fact that matches the terms.
+fn Solution.meets(self, comparison: Comparison, terms: [Term], symbol_in: fn(Int) -> u32) -> Bool {
+  left = @text_of(comparison.left, terms, symbol_in)
+  comparison.operator.holds(left, @text_of(comparison.right, terms, symbol_in), comparison.way)
+}
+
+fn Solution.text_of(self, side: Term, terms: [Term], symbol_in: fn(Int) -> u32) -> Str {
+  if side is :value(value) { return value }
+  @symbols.text(symbol_in(terms.find(side) else panic("the pattern has the variable")))
 }
 
 // Whether the facts that match lie together in this order, sorted by their columns in turn.

@@ -1,7 +1,8 @@
-// The checks that can be made on one rule, without looking at the others.
+// The checks that can be made on one rule or question, without looking at the others.
 
-import ./problem { ArityMismatch, Problem, UnboundTerm }
-import ./rules { Atom, Relation, Rule, Term }
+import ./number { Number }
+import ./problem { ArityMismatch, BadComparison, Fault, Problem, UnboundTerm }
+import ./rules { Atom, Comparison, Relation, Rule, Term }
 
 pub fn check_arity(relation: Relation, found: Size) fails Problem {
   claim fails == (found != relation.arity)
@@ -37,5 +38,20 @@ pub fn is_bound(rule: Rule, term: Term) -> Bool {
     :variable(_) => rule.present.any(atom => atom.terms.has(term))
     :value(_) => true
     :anything => false
+  }
+}
+
+// `sources` are the atoms that give values to variables: a rule's `when` conditions, or a
+// question's pattern.
+pub fn check_comparison(comparison: Comparison, sources: [Atom], rule: Str?) fails Problem {
+  for term in [comparison.left, comparison.right] {
+    fault: Fault = match term {
+      :anything => :anything
+      :variable(_) if not sources.any(atom => atom.terms.has(term)) => :unbound
+      :value(value) if comparison.way is :as_numbers and Number.of(value) is none => :not_a_number
+      else => continue
+    }
+
+    fail :bad_comparison(BadComparison { rule, term: term.text(), fault })
   }
 }

@@ -1,7 +1,7 @@
 // A slow and obvious evaluator, written from the spec. It tries every value for every variable, and
 // shares nothing with the package but the types that rules are written in.
 
-import fixpoint { Atom, Rule, Term }
+import fixpoint { Atom, Comparison, Rule, Term }
 
 // A relation's name, and then the values.
 pub type Known = Set<List<Text>>
@@ -95,4 +95,45 @@ pub fn value_of(term: Term, assignment: Assignment) -> Text? {
     :value(value) => value
     :anything => none
   }
+}
+
+pub fn holds(comparison: Comparison, assignment: Assignment) -> Bool {
+  var left = value_of(comparison.left, assignment) else panic("a side has a value")
+  var right = value_of(comparison.right, assignment) else panic("a side has a value")
+  if comparison.way is :as_text {
+    return is_so(comparison, left.bytes.map(byte => Int(byte)), right.bytes.map(byte => Int(byte)))
+  }
+
+  width = left.size + right.size
+  is_number(left)
+    and is_number(right)
+    and is_so(comparison, signed_digits(left, width), signed_digits(right, width))
+}
+
+fn is_so(comparison: Comparison, left: List<Int>, right: List<Int>) -> Bool {
+  match comparison.operator {
+    :equal => left == right
+    :unequal => left != right
+    :less => left < right
+    :at_most => left <= right
+    :greater => left > right
+    :at_least => left >= right
+  }
+}
+
+// With each run of digits as one 9, a number has one of four shapes.
+pub fn is_number(value: Str) -> Bool {
+  var shape = value.bytes.map(byte => if '0' <= byte <= '9' { u8('9') } else { byte })
+  shape = shape
+    .chunks_by(byte => byte)
+    .flat_map(run => if run[0] == '9' { run[..1].list() } else { run.list() })
+  ["9", "-9", "9.9", "-9.9"].any(it => it.bytes == shape)
+}
+
+// Pads a number to `width` digits on each side of its point, and gives each digit the number's
+// sign.
+fn signed_digits(number: Str, width: Size) -> List<Int> {
+  (whole, fraction) = number.trim_prefix("-").cut('.')
+  padded = whole.pad_start(width, '0') + (fraction else "").pad_end(width, '0')
+  padded.bytes.map(digit => (Int(digit) - 48) * if number.starts_with("-") { -1 } else { 1 })
 }

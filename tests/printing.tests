@@ -1,6 +1,6 @@
 // Whatever is in the names and values, what's printed has to read as what it stands for.
 
-import fixpoint { Facts, Program, Relation, Rule, Term }
+import fixpoint { Comparison, Facts, Program, Relation, Rule, Term }
 
 const awkward: List<Text> = [
   "\n",
@@ -30,12 +30,17 @@ fn printed(name: Str) -> List<Text> {
   var facts = Facts()
   facts.add(given, [name])
   program = Program([rule])
-  solution = program.run(facts)
+  var solution = program.run(facts)
   derivation = solution.why(derived, [name]) else panic("it follows")
 
   var texts: List<Text> = ["{rule}", program.listing(), "{derivation}"]
   _ = solution.count(Relation("unknown {name}", 1)) catch problem { texts.push("{problem}") }
   _ = solution.has(given, []) catch problem { texts.push("{problem}") }
+  for side in [variable, Term.value("not {name}")] {
+    comparison = Comparison(side, :less, :value("1"), :as_numbers)
+    _ = solution.find(given.of([value]), [comparison]) catch problem { texts.push("{problem}") }
+  }
+
   for refused in [Rule(name, rule.head), rule.unless(rule.head)] {
     _ = Program([refused]) catch problem { texts.push("{problem}") }
   }

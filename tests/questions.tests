@@ -1,7 +1,7 @@
 // Asks about a relation that fills many pages, blocks and chunks, and that's stored with its
 // columns in another order, and compares each answer with a plain list's.
 
-import fixpoint { Facts, Program, Relation, Rule, Solution, Term }
+import fixpoint { Comparison, Facts, Program, Relation, Rule, Solution, Term }
 import random
 
 import ./samples { listed }
@@ -52,5 +52,21 @@ test "each fact of a large relation is visited once, and found by any pattern th
   for number in 0..27 {
     terms = [choices[number % 3], choices[number / 3 % 3], choices[number / 9]]
     expect solution.find(deed.of(terms)) == expected.filter(values => matches(terms, values))
+  }
+}
+
+test "a comparison drops the same facts from a large relation, however it's stored" {
+  set_time_limit(120s)
+  deeds = random_deeds()
+  var solution = stored_by(each(0, 1, 2), deeds)
+  (a, c) = (Term.variable("a"), Term.variable("c"))
+  comparisons = [Comparison(a, :less, c, :as_numbers), Comparison(c, :at_most, :value("4-"))]
+  for middle in [Term.anything, Term.value("7")] {
+    pattern = deed.of([a, middle, c])
+    expected = solution.find(pattern).filter(values => {
+      (values[0].to_int() else 0) < (values[2].to_int() else 0) and values[2] <= "4-"
+    })
+
+    expect solution.find(pattern, comparisons) == expected and expected.size > 0
   }
 }

@@ -1,6 +1,6 @@
 // Random rules and facts. There are few relations, variables and values, so that they often meet.
 
-import fixpoint { Atom, Facts, Relation, Rule, Solution, Term }
+import fixpoint { Atom, Comparison, Facts, Operator, Relation, Rule, Solution, Term, Way }
 import random { Rng }
 
 import ../engine/evaluation { evaluate }
@@ -235,6 +235,25 @@ pub fn random_atom(
       pick(edit rng, usable)
     }
   }))
+}
+
+// Two of the first four are the same number, and another is none. The rest are in no fact.
+pub const compared_values: List<Text> = ["10", "9", "010.0", "p", "-1", "9.5", "", "11", "z"]
+
+// `usable` has the variables that have values.
+pub fn random_comparison(edit rng: Rng, usable: [Term]) -> Comparison {
+  way: Way = if rng.chance(0.3) { :as_numbers } else { :as_text }
+  written = compared_values.filter(value => way is :as_text or model.is_number(value))
+  var sides = List.filled_by(2, side => {
+    if usable.is_empty() or rng.chance([0.05, 0.4][side]) {
+      Term.value(pick(edit rng, written))
+    } else {
+      pick(edit rng, usable)
+    }
+  })
+
+  rng.shuffle(edit sides)
+  Comparison(sides[0], pick(edit rng, Operator.all), sides[1], way)
 }
 
 fn pick<T: Copy>(edit rng: Rng, items: [T]) -> T { items[rng.below(items.size)] }
