@@ -4,6 +4,7 @@
 // a column of values, and each instruction works on all of its lanes, so one pass of a loop handles
 // many rows. Every jump goes back: to a loop, for its next rows, or to the `halt` at address 0.
 
+import ./comparing { Operator, Way }
 import ./printing { on_one_line }
 import ./schema { Schema }
 
@@ -32,6 +33,7 @@ pub type Op =
 
 pub type Test =
   | equal(Register, Register)
+  | compare(Register, Operator, Register, Way)
   | absent(Lookup)
   // Passes the first lane to get here from each of the search's, which is then over.
   | first(Search)
@@ -110,6 +112,8 @@ fn describe(op: Op, schema: Schema, shapes: [Shape]) -> Text {
     :begin_search(it) => "begin s{it.number} in r{it.register}"
     :check(test, _, otherwise) => match test {
       :equal(left, right) => "equal r{left} r{right} else {otherwise}"
+      :compare(left, operator, right, way) =>
+        "compare {operator.between("r{left}", "r{right}", way)} else {otherwise}"
       :absent(lookup) => "absent {describe_lookup(lookup, schema, shapes)} else {otherwise}"
       :first(it) => "first of s{it.number} in r{it.register} else {otherwise}"
     }

@@ -1,6 +1,7 @@
 // Rules with numbers in place of their names, which is how the engine reads them.
 
-import ./rules { Atom, Rule }
+import ./comparing { Operator, Way }
+import ./rules { Atom, Rule, Term }
 import ./schema { Schema }
 
 pub type Variable = Size
@@ -10,6 +11,8 @@ pub type Operand = variable(Variable) | constant(Size) | anything
 
 pub data Goal { relation: Size, operands: List<Operand> }
 
+pub data Constraint { left: Operand, operator: Operator, right: Operand, way: Way }
+
 pub data Clause {
   name: Text,
   // The rule's position in the list that was compiled, and the origin of the facts that it derives.
@@ -18,6 +21,7 @@ pub data Clause {
   head: Goal,
   present: List<Goal>,
   absent: List<Goal>,
+  constraints: List<Constraint>,
   variable_count: Size,
   // The variables that aren't in the head. A fact keeps their values, and so its premises.
   witnesses: List<Variable>,
@@ -44,6 +48,13 @@ pub fn Rulebook.new(rules: [Rule], schema: Schema) -> Rulebook {
       rule.present.map(atom => numbering.goal(atom, schema, edit book.constants, is_present: true))
     absent =
       rule.absent.map(atom => numbering.goal(atom, schema, edit book.constants, is_present: false))
+    constraints = rule.comparisons.map(it => Constraint {
+      left: numbering.operand(it.left, edit book.constants, is_present: false),
+      operator: it.operator,
+      right: numbering.operand(it.right, edit book.constants, is_present: false),
+      way: it.way,
+    })
+
     witnesses: List<Variable> = List.filled_by(numbering.count - head_count, at => head_count + at)
     book.clauses[head.relation].push(Clause {
       name: rule.name,
@@ -52,6 +63,7 @@ pub fn Rulebook.new(rules: [Rule], schema: Schema) -> Rulebook {
       head,
       present,
       absent,
+      constraints,
       variable_count: numbering.count,
       witnesses,
     })
@@ -85,7 +97,9 @@ pub fn Rulebook.witness_count(self, relation: Size) -> Size {
 
 // Whether its `when` conditions give a value to all that needs one.
 pub fn Clause.is_valid(self) -> Bool {
-  needed = @head.variables() + @absent.flat_map(goal => goal.variables())
+  needed = @head.variables()
+    + @absent.flat_map(goal => goal.variables())
+    + @constraints.flat_map(it => it.variables())
   not @head.operands.has(:anything) and needed.all(it => @present.any(goal => goal.mentions(it)))
 }
 
@@ -114,6 +128,14 @@ pub fn Goal.known_columns(self, is_known: fn(Variable) -> Bool) -> List<Size> {
   columns
 }
 
+pub fn Constraint.mentions(self, variable: Variable) -> Bool {
+  @left == :variable(variable) or @right == :variable(variable)
+}
+
+pub fn Constraint.variables(self) -> List<Variable> {
+  [@left, @right].filter_map(operand => if operand is :variable(it) { it } else { none })
+}
+
 type Numbering { named: Map<Text, Variable> = Map(), count: Size = 0 }
 
 fn Numbering.goal(
@@ -123,16 +145,24 @@ fn Numbering.goal(
   edit constants: Set<Text>,
   is_present: Bool,
 ) -> Goal {
-  operands = atom.terms.map(term => match term {
+  operands = atom.terms.map(term => @operand(term, edit constants, is_present))
+  Goal { relation: schema.number(atom.relation), operands }
+}
+
+fn Numbering.operand(
+  edit self,
+  term: Term,
+  edit constants: Set<Text>,
+  is_present: Bool,
+) -> Operand {
+  match term {
     :variable(name) => Operand.variable(@number(name))
     :value(value) => {
       constants.add(value)
       Operand.constant(constants.position(value) else panic("it was just added"))
     }
     :anything => if is_present { Operand.variable(@fresh()) } else { Operand.anything }
-  })
-
-  Goal { relation: schema.number(atom.relation), operands }
+  }
 }
 
 fn Numbering.number(edit self, name: Str) -> Variable {

@@ -1,6 +1,8 @@
 // What it means for a comparison of two values to hold.
 
+import ./cursor { select }
 import ./number { Number }
+import ./symbols { Symbols }
 
 // Each says whether it holds when the left side is below the right, level with it, or above it.
 pub table Operator | sign: Str | if_below: Bool | if_level: Bool | if_above: Bool {
@@ -14,11 +16,43 @@ pub table Operator | sign: Str | if_below: Bool | if_level: Bool | if_above: Boo
 
 pub type Way = as_text | as_numbers
 
-pub fn Operator.holds(self, left: Str, right: Str, way: Way) -> Bool {
+internal fn Operator.holds(self, left: Str, right: Str, way: Way) -> Bool {
   match way {
     :as_text => @holds_if(is_below: left < right, is_level: left == right)
     :as_numbers => @holds_for_numbers(Number.of(left), Number.of(right))
   }
+}
+
+// The same, for two columns of symbols. It lists the lanes where it holds, and returns how many.
+internal fn Operator.passing(
+  self,
+  lefts: [u32],
+  rights: [u32],
+  way: Way,
+  symbols: Symbols,
+  edit lanes: [u32],
+) -> Size {
+  require rights.size == lefts.size
+
+  // Symbols are in the order of their texts.
+  if way is :as_text {
+    return select(
+      lefts.size,
+      lane => @holds_if(lefts[lane] < rights[lane], lefts[lane] == rights[lane]),
+      edit lanes,
+    )
+  }
+
+  // A side is often the same in every lane, and a number may be long, so it isn't read again.
+  var left: Number? = none, right: Number? = none
+  select(lefts.size, lane => {
+    if lane == 0 or lefts[lane] != lefts[lane - 1] { left = Number.of(symbols.text(lefts[lane])) }
+    if lane == 0 or rights[lane] != rights[lane - 1] {
+      right = Number.of(symbols.text(rights[lane]))
+    }
+
+    @holds_for_numbers(left, right)
+  }, edit lanes)
 }
 
 // Nothing holds of a value that isn't a number, not even `unequal`.
@@ -32,6 +66,6 @@ inline fn Operator.holds_if(self, is_below: Bool, is_level: Bool) -> Bool {
   if is_below { @if_below } else if is_level { @if_level } else { @if_above }
 }
 
-pub fn Operator.between(self, left: Str, right: Str, way: Way) -> Text {
+internal fn Operator.between(self, left: Str, right: Str, way: Way) -> Text {
   "{left} {@sign} {right}{if way is :as_numbers { " as numbers" } else { "" }}"
 }

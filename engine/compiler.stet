@@ -5,7 +5,7 @@ import ./bytecode {
   halt_address, windows_in,
 }
 import ./catalog { order_from }
-import ./clause { Clause, Goal, Operand, Variable }
+import ./clause { Clause, Constraint, Goal, Operand, Variable }
 import ./nest { Level, levels_of }
 
 // What the routines of one stratum share.
@@ -50,6 +50,7 @@ pub fn Compiler.compile(
   claim windows_in(result.code) == order.map(position => windows[position])
 
   var draft = Draft { variables: List.filled(clause.variable_count, none) }
+  draft.add_comparisons(clause.constraints.filter(it => it.variables().is_empty()))
   for goal in clause.absent {
     invariant windows_in(draft.code) == []
 
@@ -69,6 +70,7 @@ pub fn Compiler.compile(
     }
 
     draft.add_loop(goal, level, depth, lookup, @shapes.key_at(lookup.shape).order)
+    draft.add_comparisons(level.constraints.map(position => clause.constraints[position]))
     for position in level.absences {
       invariant windows_in(draft.code) == order[..depth + 1].map(it => windows[it])
 
@@ -163,7 +165,8 @@ fn Compiler.shape(edit self, relation: Size, order: [Size], access: Access) -> S
 fn Draft.add_loop(edit self, goal: Goal, level: Level, depth: Size, lookup: Lookup, order: [Size]) {
   claim windows_in(@code) == windows_in(old @code) + [lookup.window]
 
-  has_tests = level.absences.size > 0 or lookup.key.size + level.loaded.size < order.size
+  has_tests = level.absences.size + level.constraints.size > 0
+    or lookup.key.size + level.loaded.size < order.size
   takes_one = level.needed_until == depth and not has_tests
   if not takes_one and level.needed_until is some(end) { @begin_search(depth, end) }
 
@@ -187,6 +190,17 @@ fn Draft.add_loop(edit self, goal: Goal, level: Level, depth: Size, lookup: Look
 
     test = Test.equal(register, @register_for(operand))
     @add_check(test, tested.map(((untested, _)) => untested))
+  }
+}
+
+fn Draft.add_comparisons(edit self, constraints: [Constraint]) {
+  claim windows_in(@code) == windows_in(old @code)
+
+  for it in constraints {
+    invariant windows_in(@code) == windows_in(old @code)
+
+    test = Test.compare(@register_for(it.left), it.operator, @register_for(it.right), it.way)
+    @add_check(test, [])
   }
 }
 

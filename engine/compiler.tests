@@ -75,3 +75,20 @@ test "an outer loop may stop at its first row" {
     "5 emit r2 by r1 then 4",
   ]
 }
+
+test "a comparison is made as soon as its variables have values" {
+  expect listing("a X if b X, c Y, X < Y as numbers, 1 != 2", [:all, :all]) == [
+    "0 halt",
+    "1 set r0 to k0",
+    "2 set r1 to k1",
+    "3 compare r0 != r1 else 0",
+    "4 scan c0 all b",
+    "5 next c0 r2=[0] else 0",
+    "6 begin s1 in r3",
+    "7 seek c1 all c(_)",
+    "8 next c1 r4=r2 r5=r3 r6=[0] else 5",
+    "9 compare r4 < r6 as numbers else 8",
+    "10 first of s1 in r5 else 8",
+    "11 emit r4 by r6 then 8",
+  ]
+}

@@ -3,7 +3,7 @@
 import ./block { Block }
 import ./clause { Clause, Goal, Operand, given_origin }
 import ./printing { on_one_line }
-import ./rules { Atom, Relation, Term }
+import ./rules { Atom, Comparison, Relation, Term }
 import ./slots { Slots }
 import ./solution { Solution }
 import ./spelling { mix }
@@ -22,6 +22,8 @@ pub data Inference {
   premises: List<Size>,
   // The rule's `unless` conditions with their variables filled in. No fact matches any of them.
   absent: List<Atom>,
+  // The rule's comparisons with their variables filled in, in the order written. They all hold.
+  comparisons: List<Comparison> = [],
 }
 
 // The steps so far, and the facts whose premises are still being explained. It keeps its own stack,
@@ -60,12 +62,18 @@ internal fn trace_back(solution: Solution, relation: Size, symbols: [u32]) -> De
     } else {
       fill_in(clause.head, bindings, solution, edit key)
       absent = clause.absent.map(goal => atom_for(goal, bindings, solution))
+      comparisons = clause.constraints.map(it => {
+        left = term_for(it.left, bindings, solution)
+        Comparison(left, it.operator, term_for(it.right, bindings, solution), it.way)
+      })
+
       done = tracer.pending.pop() else panic("it was the last")
       tracer.bindings.truncate(done.first_binding)
       tracer.finish(solution, key, :derived(Inference {
         rule: clause.name,
         premises: take done.premises,
         absent,
+        comparisons,
       }))
     }
   }
@@ -160,12 +168,13 @@ fn fill_in(goal: Goal, bindings: [u32], solution: Solution, edit key: List<u32>)
 }
 
 fn atom_for(goal: Goal, bindings: [u32], solution: Solution) -> Atom {
-  terms = goal.operands.map(operand => {
-    symbol = symbol_of(operand, bindings, solution) else return Term.anything
-    Term.value(solution.symbols.text(symbol))
-  })
-
+  terms = goal.operands.map(operand => term_for(operand, bindings, solution))
   Atom { relation: solution.schema.relations[goal.relation], terms }
+}
+
+fn term_for(operand: Operand, bindings: [u32], solution: Solution) -> Term {
+  symbol = symbol_of(operand, bindings, solution) else return :anything
+  :value(solution.symbols.text(symbol))
 }
 
 inline fn symbol_of(operand: Operand, bindings: [u32], solution: Solution) -> u32? {
@@ -191,7 +200,9 @@ Derivation is Shown {
 
 fn describe(reason: Reason) -> Text {
   :derived(inference) = reason else return "given"
-  grounds = inference.premises.map(at => "{at + 1}") + inference.absent.map(atom => "no {atom}")
+  grounds = inference.premises.map(at => "{at + 1}")
+    + inference.absent.map(atom => "no {atom}")
+    + inference.comparisons.map(it => it.text())
   rule = on_one_line(inference.rule)
   if grounds.is_empty() { rule } else { "{rule}, from {grounds.join(" and ")}" }
 }

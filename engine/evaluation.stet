@@ -12,6 +12,7 @@ import ./rows { Rows }
 import ./schedule { derives, is_derived, waits_for }
 import ./solution { Solution }
 import ./sorted_table { SortedTable }
+import ./symbols { Symbols }
 import ./worker { Job, Pace }
 import ./workspace { Inputs }
 
@@ -26,6 +27,7 @@ type Evaluation {
   orders: List<List<Size>>,
   census: Census = Census(),
   constants: List<u32>,
+  symbols: Symbols,
   // Helpers' facts aren't counted as derived, since no question finds them.
   first_helper: Size,
   pace: Pace,
@@ -68,6 +70,7 @@ pub fn evaluate(program: Program, take facts: Facts, pace: Pace = Pace {}) -> So
     ),
     orders,
     constants: constants.map(text => symbols.find(text) else panic("it was numbered")),
+    symbols,
     first_helper: program.book.first_helper,
     pace,
   }
@@ -92,7 +95,7 @@ pub fn evaluate(program: Program, take facts: Facts, pace: Pace = Pace {}) -> So
     book: program.book,
     constants: take evaluation.constants,
     schema,
-    symbols,
+    symbols: take evaluation.symbols,
     catalog: take evaluation.catalog,
     work: evaluation.work,
   }
@@ -124,7 +127,14 @@ fn Evaluation.complete(edit self, plan: Plan) fails Problem {
   places: List<Size> =
     plan.shapes.map(shape => if shape.member is none { @catalog.prepare(shape) } else { 0 })
   given = plan.members.map(member => @catalog.take_in_order(member.relation, member.order))
-  inputs = Inputs { catalog: @catalog, shapes: plan.shapes, places, constants: @constants }
+  inputs = Inputs {
+    catalog: @catalog,
+    shapes: plan.shapes,
+    places,
+    constants: @constants,
+    symbols: @symbols,
+  }
+
   var harvests = Job { plan, inputs, given, pace: @pace }.derive_all()
   @work.rounds += harvests.map(harvest => harvest.rounds).max() else 0
   @work.visits += harvests.sum(harvest => harvest.visits)

@@ -4,7 +4,7 @@
 // town. But only the last two conditions use `y`, so they become `helper(t)`, which is derived like
 // any relation, and the rule reads that in their place.
 
-import ./clause { Clause, Goal, Operand, Rulebook, Variable }
+import ./clause { Clause, Constraint, Goal, Operand, Rulebook, Variable }
 import ./rules { Relation }
 import ./schema { Schema }
 
@@ -43,7 +43,9 @@ fn local_variables(clause: Clause) -> List<Variable>? {
   conditions = clause.present + clause.absent
   for widest in clause.present {
     outside = conditions.filter(goal => not widest.covers(goal))
-    locals = clause.witnesses.filter(it => { widest.mentions(it) and not is_used(it, outside) })
+    locals = clause.witnesses.filter(it => {
+      widest.mentions(it) and not is_used(it, outside) and not is_compared(it, clause.constraints)
+    })
 
     if not locals.is_empty() { return locals }
   }
@@ -58,19 +60,22 @@ fn split(clause: Clause, locals: [Variable], number: Size) -> (Clause, Clause) {
   claim result.1.head == clause.head and result.1.present.first() == result.0.head
   claim is_divided(clause.present, result.0.present, result.1.present[1..])
   claim is_divided(clause.absent, result.0.absent, result.1.absent)
+  claim result.1.constraints == clause.constraints and result.0.constraints.is_empty()
 
   // The helper passes on each variable that both parts use, so they can't give it different values.
   claim every it: Variable {
     if is_used(it, result.0.present)
-        and is_used(it, [clause.head].list() + result.1.present[1..] + result.1.absent) {
+        and (is_used(it, [clause.head].list() + result.1.present[1..] + result.1.absent)
+          or is_compared(it, result.1.constraints)) {
       result.0.head.mentions(it)
     }
   }
 
   (present, present_left) = divided(clause.present, locals)
   (absent, absent_left) = divided(clause.absent, locals)
-  head = head_for(number, present, [clause.head].list() + present_left + absent_left)
-  helper = Clause { ..clause, origin: 1, head, present, absent, witnesses: locals }
+  head =
+    head_for(number, present, [clause.head].list() + present_left + absent_left, clause.constraints)
+  helper = Clause { ..clause, origin: 1, head, present, absent, constraints: [], witnesses: locals }
   rest = Clause {
     ..clause,
     present: [head].list() + present_left,
@@ -89,22 +94,28 @@ fn divided(goals: [Goal], variables: [Variable]) -> (List<Goal>, List<Goal>) {
   )
 }
 
-fn head_for(relation: Size, own: [Goal], others: [Goal]) -> Goal {
+fn head_for(relation: Size, own: [Goal], others: [Goal], constraints: [Constraint]) -> Goal {
   claim every it: Variable {
-    result.mentions(it) == (is_used(it, own) and is_used(it, others))
+    result.mentions(it)
+      == (is_used(it, own) and (is_used(it, others) or is_compared(it, constraints)))
   }
 
   variables = own.flat_map(goal => goal.variables())
   prove every it: Variable { variables.has(it) == is_used(it, own) }
-  shared = Set.of(variables).keys().filter(it => is_used(it, others))
+  shared =
+    Set.of(variables).keys().filter(it => is_used(it, others) or is_compared(it, constraints))
   prove every it: Variable {
-    shared.has(it) == (variables.has(it) and is_used(it, others))
+    shared.has(it) == (variables.has(it) and (is_used(it, others) or is_compared(it, constraints)))
   }
 
   Goal { relation, operands: shared.map(it => Operand.variable(it)) }
 }
 
 fn is_used(variable: Variable, goals: [Goal]) -> Bool { goals.any(goal => goal.mentions(variable)) }
+
+fn is_compared(variable: Variable, constraints: [Constraint]) -> Bool {
+  constraints.any(it => it.mentions(variable))
+}
 
 spec fn is_divided(whole: [Goal], part: [Goal], rest: [Goal]) -> Bool {
   every goal: Goal { whole.has(goal) == (part.has(goal) or rest.has(goal)) }

@@ -1,7 +1,7 @@
 // The register machine.
 
 import ./bytecode { Loop, Output, Register, Routine, Search, Test, start_address }
-import ./cursor { Cursor, Picked, spare_lanes }
+import ./cursor { Cursor, Picked, select, spare_lanes }
 import ./growing_table { Candidates }
 import ./problem { Problem }
 import ./rows { Span, gather }
@@ -169,6 +169,10 @@ fn Machine.passing(edit self, test: Test, inputs: Inputs, workspace: Workspace) 
       (lefts, rights) = (@registers[left][..@count], @registers[right][..@count])
       select(@count, lane => lefts[lane] == rights[lane], edit @picked.lanes)
     }
+    :compare(left, operator, right, way) => {
+      (lefts, rights) = (@registers[left][..@count], @registers[right][..@count])
+      operator.passing(lefts, rights, way, inputs.symbols, edit @picked.lanes)
+    }
     :absent(lookup) => {
       index = workspace.run_of(inputs, lookup, 0) else panic("what's negated is complete")
       seek(index, lookup.key, @registers, @count, edit @probe)
@@ -215,14 +219,4 @@ inline fn seek(
     edit cursor.starts,
     edit cursor.ends,
   )
-}
-
-inline fn select(count: Size, passes: fn(Int) -> Bool, edit lanes: [u32]) -> Size {
-  var kept = 0
-  for lane in 0..count {
-    lanes[kept] = u32(lane)
-    kept += Int(passes(lane))
-  }
-
-  kept
 }

@@ -2,12 +2,14 @@ import ./bytecode { Window }
 import ./catalog { Catalog, order_from }
 import ./clause { Rulebook }
 import ./compiler { Compiler }
+import ./interner { Interner }
 import ./notation { is_accepted, rule }
 import ./picks { lists_of, rows_of }
 import ./plan { Member, Plan }
 import ./rules { Relation }
 import ./schema { Schema }
 import ./sorted_table { SortedTable }
+import ./symbols { Symbols }
 
 type Edges = List<List<u32>>
 
@@ -63,11 +65,12 @@ fn matches(text: Str, windows: [Window], earlier: Edges, latest: Edges = []) -> 
   var catalog = Catalog([SortedTable(orders[0], []), SortedTable.of([0, 1], [rows_of(earlier, 2)])])
   places: List<Size> =
     plan.shapes.map(shape => if shape.member is none { catalog.prepare(shape) } else { 0 })
+  (symbols, _) = Symbols.of(Interner())
   var machine = Machine(each(1, 7, 512))
   count = machine.run(
     routine,
     outer,
-    Inputs { catalog, shapes: plan.shapes, places, constants },
+    Inputs { catalog, shapes: plan.shapes, places, constants, symbols },
     edit workspace,
   )
   expect count == workspace.tables[0].rows.size

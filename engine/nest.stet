@@ -9,6 +9,8 @@ pub data Level {
   loaded: List<Variable>,
   // The positions of the `unless` conditions that can first be tested here.
   absences: List<Size>,
+  // The same, for the constraints.
+  constraints: List<Size> = [],
   // The first depth, if any, after which nothing uses what's been loaded from here on.
   needed_until: Size? = none,
 }
@@ -37,10 +39,13 @@ pub fn levels_of(clause: Clause, order: [Size]) -> List<Level> {
   }
 
   for position, goal in clause.absent {
-    variables = goal.variables()
-    depth = variables.filter_map(variable => loaded_at[variable]).max() else continue
+    depth = place_test(goal.variables(), loaded_at, edit last_use) else continue
     levels[depth].absences.push(position)
-    for variable in variables { last_use[variable] = max(last_use[variable], depth) }
+  }
+
+  for position, constraint in clause.constraints {
+    depth = place_test(constraint.variables(), loaded_at, edit last_use) else continue
+    levels[depth].constraints.push(position)
   }
 
   for depth in 0..levels.size {
@@ -48,6 +53,14 @@ pub fn levels_of(clause: Clause, order: [Size]) -> List<Level> {
   }
 
   levels
+}
+
+// Returns the first depth at which some variables all have values, and notes that they're used
+// there.
+fn place_test(variables: [Variable], loaded_at: [Size?], edit last_use: [Int]) -> Size? {
+  depth = try variables.filter_map(variable => loaded_at[variable]).max()
+  for variable in variables { last_use[variable] = max(last_use[variable], depth) }
+  depth
 }
 
 fn end_of_need(levels: [Level], start: Size, last_use: [Int]) -> Size? {

@@ -27,6 +27,8 @@ pub fn rule(text: Str) -> Rule {
   for condition in conditions.split(',') {
     built = if condition.trim().strip_prefix("not ") is some(negated) {
       built.unless(atom(negated))
+    } else if Operator.all.any(it => condition.contains(" {it.sign} ")) {
+      built.provided(comparison(condition))
     } else {
       built.when(atom(condition))
     }

@@ -48,7 +48,7 @@ Problem is Shown {
 
 fn BadComparison.sentence(self) -> Text {
   (place, source) = if @rule is some(name) {
-    ("the rule \"{name}\"", "no `when` condition")
+    ("the rule \"{name}\"", "no condition that needs a fact")
   } else {
     (Text("a question"), "nothing in the pattern")
   }

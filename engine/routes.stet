@@ -89,7 +89,7 @@ pub fn route_from(
       rows *= found
       route.loops += rows
       has_repeats = key.size + level.loaded.size < goal.operands.size
-      if has_repeats or level.absences.size > 0 { rows *= pass_rate }
+      if has_repeats or level.absences.size + level.constraints.size > 0 { rows *= pass_rate }
     }
 
     if depth == search_end {
@@ -139,7 +139,9 @@ pub fn guessed_fanout(arity: Size, key_size: Size) -> F64 {
 }
 
 fn is_used_beyond(clause: Clause, position: Size, variable: Variable) -> Bool {
-  if clause.head.mentions(variable) or clause.absent.any(goal => goal.mentions(variable)) {
+  if clause.head.mentions(variable)
+      or clause.absent.any(goal => goal.mentions(variable))
+      or clause.constraints.any(it => it.mentions(variable)) {
     return true
   }
 

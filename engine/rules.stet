@@ -16,9 +16,15 @@ pub data Atom { relation: Relation, terms: List<Term> }
 // A test of two values, such as `date < "1990-05-01"`. It never gives a variable its value.
 pub data Comparison { left: Term, operator: Operator, right: Term, way: Way }
 
-// The head is a fact whenever every atom in `present` matches a fact, and none in `absent` does.
-// The name is what derivations and refusals call the rule.
-pub data Rule { name: Text, head: Atom, present: List<Atom> = [], absent: List<Atom> = [] }
+// The head is a fact whenever every atom in `present` matches a fact, none in `absent` does, and
+// all the comparisons hold. The name is what derivations and refusals call the rule.
+pub data Rule {
+  name: Text,
+  head: Atom,
+  present: List<Atom> = [],
+  absent: List<Atom> = [],
+  comparisons: List<Comparison> = [],
+}
 
 pub fn Relation.new(name: Str, arity: Size) -> Relation { Relation { name, arity } }
 
@@ -47,6 +53,12 @@ pub fn Rule.unless(take self, take atom: Atom) -> Rule {
   self
 }
 
+// Adds the condition that the comparison holds.
+pub fn Rule.provided(take self, take comparison: Comparison) -> Rule {
+  @comparisons.push(comparison)
+  self
+}
+
 Term is Shown {
   fn text(self) -> Text {
     match self {
@@ -69,7 +81,9 @@ Comparison is Shown {
 
 Rule is Shown {
   fn text(self) -> Text {
-    conditions = @present.map(atom => atom.text()) + @absent.map(atom => "not {atom}")
+    conditions = @present.map(atom => atom.text())
+      + @absent.map(atom => "not {atom}")
+      + @comparisons.map(it => it.text())
     if conditions.is_empty() { @head.text() } else { "{@head} if {conditions.join(", ")}" }
   }
 }

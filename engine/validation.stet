@@ -24,6 +24,8 @@ pub fn check_rule(rule: Rule) fails Problem {
       if term is not :anything { check_bound(rule, term) }
     }
   }
+
+  for comparison in rule.comparisons { check_comparison(comparison, rule.present, rule.name) }
 }
 
 fn check_bound(rule: Rule, term: Term) fails Problem {

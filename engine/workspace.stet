@@ -9,10 +9,17 @@ import ./problem { Problem }
 
 import ./sorted_index { SortedIndex }
 import ./sorted_table { SortedTable }
+import ./symbols { Symbols }
 
 // The relations that a stratum reads and that are complete. Each shape has its place in the
 // catalog.
-pub data Inputs { catalog: read Catalog, shapes: [Shape], places: [Size], constants: [u32] }
+pub data Inputs {
+  catalog: read Catalog,
+  shapes: [Shape],
+  places: [Size],
+  constants: [u32],
+  symbols: read Symbols,
+}
 
 // The relations that a stratum derives. It has a table for each member, and an index for each
 // shape.

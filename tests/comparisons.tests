@@ -1,9 +1,11 @@
 // Comparisons as clerks use them, with answers that were worked out by hand.
 
-import fixpoint { BadComparison, Comparison, Facts, Fault, Program, Relation, Rule, Solution, Term }
+import fixpoint {
+  BadComparison, Comparison, Facts, Fault, Operator, Program, Relation, Rule, Solution, Term,
+}
 import random
 
-import ../engine/notation { atom, comparison, solve }
+import ../engine/notation { atom, comparison, rule, solve }
 import ./samples { Sample, compared_values, random_comparison }
 import ./model
 
@@ -14,10 +16,13 @@ fn areas(values: [Text]) -> Facts {
   Sample { rules: [], given: values.map(value => ["area", value].list()) }.facts()
 }
 
-// Returns the areas that a comparison leaves.
+// Returns the areas that a comparison leaves, which have to be the same in a question and a rule.
 fn kept(values: [Text], it: Comparison) -> List<Text> {
-  var solution = Program([]).run(areas(values))
-  solution.find(area.of([x]), [it]).flatten()
+  head = Relation("kept", 1).of([x])
+  var solution = Program([Rule("kept", head).when(area.of([x])).provided(it)]).run(areas(values))
+  found = solution.find(area.of([x]), [it])
+  expect solution.find(head) == found
+  found.flatten()
 }
 
 test "values are compared as numbers or as text" {
@@ -76,4 +81,125 @@ test "a question is refused if a side could have no value, even if nothing match
   expect refusal_of_question("b X", "X < ten as numbers")
     == `in a question, a comparison has "ten", which isn't a number`
   expect refusal_of_question("b X", "X < ten") == "accepted"
+}
+
+test "a rule is refused if a side could have no value" {
+  (text, term, fault) = each(
+    ("a X if b X, X < Y", "Y", Fault.unbound),
+    ("a X if b X, Y = X", "Y", Fault.unbound),
+    ("a X if b X _, X != _", "_", Fault.anything),
+    ("a X if b X, X < ten as numbers", `"ten"`, Fault.not_a_number),
+  )
+
+  expect Program([rule(text)]) fails :bad_comparison(BadComparison { rule: text, term, fault })
+}
+
+fn refusal_of_rule(text: Str) -> Text {
+  _ = Program([Rule { ..rule(text), name: "late" }]) catch problem { return "{problem}" }
+  "accepted"
+}
+
+test "a refusal names the rule and the term" {
+  expect refusal_of_rule("a X if b X, X < Y")
+    == `in the rule "late", a comparison has Y, which no condition that needs a fact gives a value to`
+  expect refusal_of_rule(each("a Y if b X, Y = X", "a X if b X, not c Y, Y = X"))
+    == `in the rule "late", no condition gives Y a value`
+}
+
+test "a rule may compare two written values, and have nothing else" {
+  (yes, text) = (Relation("a", 1), "a yes if 9 < 10")
+  expect solve([text], []).count(yes) == 0
+  expect "{try solve(["{text} as numbers"], []).why(yes, ["yes"])}"
+    == `1. a("yes"): a yes if 9 < 10 as numbers, from "9" < "10" as numbers`
+}
+
+fn farm(sign: Str) -> Solution {
+  rules = [
+    Rule { ..rule("bears P N D if noted P N D"), name: "own" },
+    Rule { ..rule("bears C N E if bears P N D, cut P C E, D {sign} E"), name: "passed" },
+  ]
+
+  lines = [
+    "cut Farm Plot 1990-05-01",
+    "cut Plot Garden 2001-07-01",
+    "noted Farm way 1985-02-11",
+    "noted Farm lease 1990-05-01",
+    "noted Farm mortgage 1995-03-01",
+    "noted Plot drain 1999-01-01",
+  ]
+
+  Program(rules)
+    .run(Sample { rules, given: lines.map(line => line.words().map(it => Text(it))) }.facts())
+}
+
+fn found(edit solution: Solution, pattern: Str, comparisons: [Str] = []) -> List<Text> {
+  solution.find(atom(pattern), comparisons.map(comparison)).map(values => values.join(" "))
+}
+
+const borne: List<Text> = [
+  "Farm lease 1990-05-01",
+  "Farm mortgage 1995-03-01",
+  "Farm way 1985-02-11",
+  "Garden drain 2001-07-01",
+  "Garden way 2001-07-01",
+  "Plot drain 1999-01-01",
+  "Plot way 1990-05-01",
+]
+
+test "a plot bears only the notes from before it was cut off" {
+  var before = farm("<"), until = farm("<=")
+  expect found(edit before, "bears _ _ _") == borne
+  expect found(edit until, "bears _ _ _")
+    == (borne + ["Garden lease 2001-07-01", "Plot lease 1990-05-01"]).sorted()
+  expect "{try before.why(Relation("bears", 3), ["Plot", "way", "1990-05-01"])}" == """
+    1. noted("Farm", "way", "1985-02-11"): given
+    2. bears("Farm", "way", "1985-02-11"): own, from 1
+    3. cut("Farm", "Plot", "1990-05-01"): given
+    4. bears("Plot", "way", "1990-05-01"): passed, from 2 and 3 and "1985-02-11" < "1990-05-01"
+    """
+}
+
+test "a question can ask as of a date that no fact has" {
+  var solution = farm("<")
+  early: List<Text> = ["Farm lease 1990-05-01", "Farm way 1985-02-11", "Plot way 1990-05-01"]
+  expect found(edit solution, "bears P N D", ["D <= 1994-12-31"]) == early
+  expect found(edit solution, "bears P N D", ["D > 1994-12-31"])
+    == borne.filter(it => not early.has(it))
+  expect found(edit solution, "bears P N D", ["D = 1994-12-31"]) == []
+  expect found(edit solution, "bears P N D", ["D != 1994-12-31"]) == borne
+}
+
+test "a piece isn't its own sibling" {
+  (sign, pairs) = each(("!=", "B C, C B"), ("<", "B C"))
+  var solution = solve(
+    ["sibling X Y if split P X, split P Y, X {sign} Y"],
+    ["split A B", "split A C", "split D E"],
+  )
+  expect found(edit solution, "sibling _ _").join(", ") == pairs
+}
+
+test "charges of the same day are both first" {
+  rules = [
+    "outranked P N if charge P N D, charge P _ E, E < D",
+    "first P N if charge P N _, not outranked P N",
+  ]
+  var solution = solve(each(rules.list(), rules.reversed()), [
+    "charge P bank 2001-01-05",
+    "charge P aunt 2001-01-05",
+    "charge P fund 2003-09-09",
+    "charge Q fund 2004-01-01",
+  ])
+
+  expect found(edit solution, "first _ _") == ["P aunt", "P bank", "Q fund"]
+  derivation = try solution.why(Relation("outranked", 2), ["P", "fund"])
+  expect "{derivation}".ends_with(`"2001-01-05" < "2003-09-09"`)
+}
+
+test "comparisons are shown last, in the order written" {
+  it = Rule { ..rule("a X if X < 10 as numbers, not c X, b X Y, 1985 < Y"), name: "late" }
+  expect "{it}" == `a(X) if b(X, Y), not c(X), X < "10" as numbers, "1985" < Y`
+
+  solution = Program([it]).run(Sample { rules: [], given: [["b", "9", "1990"]] }.facts())
+  expect "{try solution.why(Relation("a", 1), ["9"])}".lines()[1]
+    == `2. a("9"): late, from 1 and no c("9") and "9" < "10" as numbers and "1985" < "1990"`
 }

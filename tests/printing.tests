@@ -26,6 +26,7 @@ fn printed(name: Str) -> List<Text> {
     .when(given.of([variable]))
     .when(given.of([value]))
     .unless(Relation(name, 1).of([value]))
+    .provided(Comparison(variable, :at_most, value))
 
   var facts = Facts()
   facts.add(given, [name])
@@ -41,7 +42,11 @@ fn printed(name: Str) -> List<Text> {
     _ = solution.find(given.of([value]), [comparison]) catch problem { texts.push("{problem}") }
   }
 
-  for refused in [Rule(name, rule.head), rule.unless(rule.head)] {
+  for refused in [
+    Rule(name, rule.head),
+    rule.unless(rule.head),
+    rule.provided(Comparison(value, :less, :anything)),
+  ] {
     _ = Program([refused]) catch problem { texts.push("{problem}") }
   }
 
