@@ -5,7 +5,8 @@ import random
 
 import ./model { Known }
 import ./samples {
-  Sample, at_any_pace, entangled_sample, listed, random_atom, relations, sample, values,
+  Sample, at_any_pace, compared_values, entangled_sample, listed, random_atom, random_comparison,
+  relations, sample, values, with_comparisons,
 }
 
 test "the final facts are the model's, each once" (seed: u64) {
@@ -107,7 +108,8 @@ fn flattened(fact: Fact) -> List<Text> { [fact.relation.name].list() + fact.valu
 // Whether some values for the rule's variables turn it into this inference, given the final facts.
 fn follows(rule: Rule, fact: Fact, inference: Inference, earlier: [Step], known: Known) -> Bool {
   if inference.premises.size != rule.present.size { return false }
-  model.assignments(rule, values).any(assignment => {
+  in_use = Set.of(inference.premises.flat_map(at => earlier[at].fact.values)).keys()
+  model.assignments(rule, in_use).any(assignment => {
     for at, atom in rule.present {
       if not model.fits(atom, assignment, flattened(earlier[inference.premises[at]].fact)) {
         return false
@@ -124,6 +126,8 @@ fn follows(rule: Rule, fact: Fact, inference: Inference, earlier: [Step], known:
 
     model.fits(rule.head, assignment, flattened(fact))
       and inference.absent == absent
+      and inference.comparisons == model.filled_in(rule, assignment)
+      and inference.comparisons.all(it => model.holds(it, assignment))
       and not absent.any(atom => model.is_matched(atom, assignment, known))
   })
 }
@@ -153,5 +157,64 @@ fn check_derivations(it: Sample, solution: Solution, known: Known, facts: [List<
       rule = it.rules.first_where(rule => rule.name == inference.rule) else panic("no such rule")
       expect follows(rule, step.fact, inference, steps[..at], known)
     }
+  }
+}
+
+test "rules with comparisons have the model's facts, and derivations that check" (seed: u64) {
+  set_time_limit(120s)
+  var rng = random.new(seed)
+  for _ in 0..5 {
+    plain = if rng.chance(0.5) {
+      sample(edit rng, any_negation: false)
+    } else {
+      entangled_sample(edit rng)
+    }
+
+    var it = with_comparisons(plain, edit rng)
+    known = model.final_facts(it.rules, it.known(), compared_values[..values.size])
+    expect listed(Program(it.rules).run(it.facts())) == known.keys().sorted()
+
+    rng.shuffle(edit it.rules)
+    rng.shuffle(edit it.given)
+    for edit rule in it.rules {
+      rng.shuffle(edit rule.present)
+      rng.shuffle(edit rule.comparisons)
+    }
+
+    solution = at_any_pace(it, edit rng)
+    expect listed(solution) == known.keys().sorted()
+    check_derivations(it, solution, known, rng.sample(known.keys(), min(known.size, 20)))
+  }
+}
+
+fn refusal(rules: [Rule]) -> Text {
+  _ = Program(rules) catch problem { return "{problem}" }
+  "accepted"
+}
+
+test "comparisons don't change which rules are refused for negation" (seed: u64) {
+  var rng = random.new(seed)
+  it = sample(edit rng, any_negation: true)
+  expect refusal(with_comparisons(it, edit rng).rules) == refusal(it.rules)
+}
+
+test "a question's comparisons drop just the answers that a rule's would" (seed: u64) {
+  var rng = random.new(seed)
+  it = with_comparisons(sample(edit rng, any_negation: false), edit rng)
+  for relation in it.rules.map(rule => rule.head.relation) {
+    pattern = random_atom(
+      edit rng,
+      relation,
+      [:variable("X"), :variable("Y"), :variable("Z"), :value("9")],
+      0.0,
+    )
+    usable = pattern.terms.filter(term => term is :variable(_))
+    comparisons = List.filled_by(rng.between(1, 2), _ => random_comparison(edit rng, usable))
+    head = Relation("asked", relation.arity).of(pattern.terms)
+    asked = Rule { name: "asked", head, present: [pattern], comparisons }
+    var solution = at_any_pace(Sample { ..it, rules: it.rules + [asked] }, edit rng)
+    kept = solution.find(head)
+    expect solution.find(pattern, comparisons) == kept
+    expect solution.find(pattern).filter(answer => kept.has(answer)) == kept
   }
 }

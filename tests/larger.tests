@@ -7,7 +7,7 @@ import ../demo/land
 import ./made_up { Registry, clerks_rule }
 import ./model { Assignment, Known }
 import ./plain
-import ./samples { Sample, at_any_pace, listed, relations, sample }
+import ./samples { Sample, at_any_pace, listed, relations, sample, with_comparisons }
 
 // Some are the start of others, some are long, and some aren't ASCII.
 fn any_value(edit rng: Rng) -> Text {
@@ -51,6 +51,8 @@ fn check_derivation(it: Sample, solution: Solution, goal: [Text], known: Known) 
 
     expect model.fits(rule.head, assignment, facts[at])
     expect not rule.absent.any(atom => model.is_matched(atom, assignment, known))
+    expect inference.comparisons == model.filled_in(rule, assignment)
+    expect inference.comparisons.all(comparison => model.holds(comparison, assignment))
   }
 }
 
@@ -84,6 +86,34 @@ test "long rules, and rules on many columns, give the plain evaluator's answers"
       var solution = at_any_pace(it, edit rng)
       check_against_plain(it, edit solution, asked)
     }
+  }
+}
+
+test "long rules, and rules on many columns, give its answers with comparisons too" (seed: u64) {
+  set_time_limit(120s)
+  var rng = random.new(seed)
+  for _ in 0..3 {
+    tree = Sample { rules: [samples.tree_rule(edit rng)], given: samples.hub_facts(6, edit rng) }
+    for (plain_sample, asked) in [
+      (samples.branching_sample(edit rng), relations[..]),
+      (samples.wide_sample(edit rng), samples.wide_relations[..]),
+      (tree, relations[..]),
+    ] {
+      it = with_comparisons(plain_sample, edit rng)
+      var solution = at_any_pace(it, edit rng)
+      check_against_plain(it, edit solution, asked)
+    }
+  }
+}
+
+// Few rules above compare variables of different conditions, and fewer on more than a few values.
+test "conditions that are joined by comparisons give the plain evaluator's answers" (seed: u64) {
+  set_time_limit(120s)
+  var rng = random.new(seed)
+  for _ in 0..8 {
+    it = samples.ranging_sample(edit rng)
+    var solution = at_any_pace(it, edit rng)
+    check_against_plain(it, edit solution, relations)
   }
 }
 

@@ -50,7 +50,8 @@ fn source_count(rules: [Rule], rule: Rule) -> Int { sources(rules, rule.head.rel
 fn consequences(rule: Rule, known: Known, values: [Text]) -> List<List<Text>> {
   assignments(rule, values).filter_map(assignment => {
     if rule.present.all(atom => is_matched(atom, assignment, known))
-        and not rule.absent.any(atom => is_matched(atom, assignment, known)) {
+        and not rule.absent.any(atom => is_matched(atom, assignment, known))
+        and rule.comparisons.all(it => holds(it, assignment)) {
       [rule.head.relation.name].list()
         + rule.head.terms.filter_map(term => value_of(term, assignment))
     } else {
@@ -108,6 +109,15 @@ pub fn holds(comparison: Comparison, assignment: Assignment) -> Bool {
   is_number(left)
     and is_number(right)
     and is_so(comparison, signed_digits(left, width), signed_digits(right, width))
+}
+
+// Returns a rule's comparisons as a derivation has to show them.
+pub fn filled_in(rule: Rule, assignment: Assignment) -> List<Comparison> {
+  rule.comparisons.map(it => Comparison {
+    ..it,
+    left: :value(value_of(it.left, assignment) else panic("a side has a value")),
+    right: :value(value_of(it.right, assignment) else panic("a side has a value")),
+  })
 }
 
 fn is_so(comparison: Comparison, left: List<Int>, right: List<Int>) -> Bool {

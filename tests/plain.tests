@@ -41,6 +41,7 @@ fn consequences(rule: Rule, filed: Filed) -> List<List<Text>> {
   }
 
   matches.retain(it => rule.absent.all(atom => filed.extensions(atom, it).is_empty()))
+  matches.retain(it => rule.comparisons.all(comparison => model.holds(comparison, it)))
   matches.map(it => {
     [rule.head.relation.name].list() + rule.head.terms.filter_map(term => model.value_of(term, it))
   })

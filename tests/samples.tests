@@ -240,6 +240,70 @@ pub fn random_atom(
 // Two of the first four are the same number, and another is none. The rest are in no fact.
 pub const compared_values: List<Text> = ["10", "9", "010.0", "p", "-1", "9.5", "", "11", "z"]
 
+// Gives most rules some comparisons, and puts the first of `compared_values` in place of `values`.
+pub fn with_comparisons(take it: Sample, edit rng: Rng) -> Sample {
+  for edit fact in it.given {
+    for edit value in fact[1..] { value = renamed(value) }
+  }
+
+  for edit rule in it.rules {
+    rename_values(edit rule.head)
+    for edit atom in rule.present { rename_values(edit atom) }
+    for edit atom in rule.absent { rename_values(edit atom) }
+    bound = rule.present.flat_map(atom => atom.terms).filter(term => term is :variable(_))
+    rule.comparisons =
+      List.filled_by(pick(edit rng, [0, 1, 1, 1, 2, 2, 3]), _ => random_comparison(edit rng, bound))
+  }
+
+  it
+}
+
+fn renamed(value: Text) -> Text {
+  if values.find(value) is some(at) { compared_values[at] } else { value }
+}
+
+fn rename_values(edit atom: Atom) {
+  for edit term in atom.terms {
+    if term is :value(value) { term = :value(renamed(value)) }
+  }
+}
+
+// Rules whose conditions share few variables and are mostly joined by comparisons. They're often
+// recursive.
+pub fn ranging_sample(edit rng: Rng) -> Sample {
+  usable = List.filled_by(7, number => Term.variable("V{number}"))
+  rules = List.filled_by(rng.between(1, 2), number => {
+    present = List.filled_by(rng.between(2, 3), _ => {
+      random_atom(edit rng, pick(edit rng, relations[..4]), usable, 0.05)
+    })
+
+    variables_of = present.map(atom => atom.terms.filter(term => term is :variable(_)))
+    bound = variables_of.flatten()
+    comparisons = List.filled_by(rng.between(1, 3), _ => {
+      var it = random_comparison(edit rng, bound)
+      sides = rng.sample(variables_of, 2)
+      if rng.chance(0.7) and sides.all(side => side.size > 0) {
+        (it.left, it.right) = (pick(edit rng, sides[0]), pick(edit rng, sides[1]))
+      }
+
+      it
+    })
+
+    absent =
+      List.filled_by(Int(rng.chance(0.2)), _ => random_atom(edit rng, relations[5], bound, 0.2))
+    head = random_atom(edit rng, pick(edit rng, relations[..3]), bound, 0.0)
+    Rule { name: "rule {number}", head, present, absent, comparisons }
+  })
+
+  in_use = rng.sample(compared_values, rng.between(3, 6))
+  given = List.filled_by(rng.between(15, 40), _ => {
+    relation = pick(edit rng, relations[..6])
+    [relation.name].list() + List.filled_by(relation.arity, _ => pick(edit rng, in_use))
+  })
+
+  Sample { rules, given }
+}
+
 // `usable` has the variables that have values.
 pub fn random_comparison(edit rng: Rng, usable: [Term]) -> Comparison {
   way: Way = if rng.chance(0.3) { :as_numbers } else { :as_text }
