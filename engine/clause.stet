@@ -1,7 +1,7 @@
 // Rules with numbers in place of their names, which is how the engine reads them.
 
 import ./comparing { Operator, Way }
-import ./rules { Atom, Rule, Term }
+import ./rules { Atom, Comparison, Rule, Term }
 import ./schema { Schema }
 
 pub type Variable = Size
@@ -41,7 +41,7 @@ pub fn Rulebook.new(rules: [Rule], schema: Schema) -> Rulebook {
   count = schema.relations.size
   var book = Rulebook { clauses: List.filled(count, List<Clause>()), first_helper: count }
   for number, rule in rules {
-    var numbering = Numbering {}
+    var numbering = Numbering { aliases: aliases_in(rule.comparisons) }
     head = numbering.goal(rule.head, schema, edit book.constants, is_present: false)
     head_count = numbering.count
     present =
@@ -136,7 +136,24 @@ pub fn Constraint.variables(self) -> List<Variable> {
   [@left, @right].filter_map(operand => if operand is :variable(it) { it } else { none })
 }
 
-type Numbering { named: Map<Text, Variable> = Map(), count: Size = 0 }
+// Variables that are equal as text are one variable, so their conditions are joined like any
+// others. Returns the name that stands for each of them.
+fn aliases_in(comparisons: [Comparison]) -> Map<Text, Text> {
+  var aliases = Map<Text, Text>()
+  for it in comparisons {
+    if it.operator != :equal or it.way != :as_text { continue }
+    (:variable(left), :variable(right)) = (it.left, it.right) else continue
+    kept = copy aliases.get_or_insert(left, left)
+    merged = copy aliases.get_or_insert(right, right)
+    for _, edit alias in aliases {
+      if alias == merged { alias = kept }
+    }
+  }
+
+  aliases
+}
+
+type Numbering { aliases: Map<Text, Text>, named: Map<Text, Variable> = Map(), count: Size = 0 }
 
 fn Numbering.goal(
   edit self,
@@ -165,7 +182,8 @@ fn Numbering.operand(
   }
 }
 
-fn Numbering.number(edit self, name: Str) -> Variable {
+fn Numbering.number(edit self, written: Str) -> Variable {
+  name = Text(@aliases.get(written) else written)
   if not @named.has(name) { @named[name] = @fresh() }
   @named[name]
 }

@@ -10,3 +10,9 @@ test "the variables that a head leaves out are its witnesses, with one for each 
   expect book.witness_count(0) == 3 and book.constants.keys() == ["north", "south"]
   expect book.deriving(1).is_empty() and book.deriving(9).is_empty()
 }
+
+test "variables that are equal as text get one number, and those that are equal as numbers don't" {
+  rules = [rule("a W if b W X Y Z V, W = X, Y = Z, Z = X, V = W as numbers")]
+  clause = Rulebook(rules, Schema.of(rules)).deriving(0)[0]
+  expect clause.present[0].variables() == [0, 0, 0, 0, 1]
+}

@@ -76,3 +76,10 @@ test "a test that drops most of one side is made before the pairing, in any orde
     expect work.visits <= 2 * given.size
   }
 }
+
+test "two conditions that `=` joins are as quick as two that share a variable" {
+  given = two_towns(2000, n => ["owner p{n} o{n}"])
+  solution = solved("lives O T if town X T, owner Y O, X = Y", given)
+  expect solution.count(Relation("lives", 2)) == 2000
+  expect solution.work.visits <= 5 * given.size
+}
