@@ -9,7 +9,8 @@ pub type Variable = Size
 // Only an `unless` has `anything`. In a `when`, each is a variable of its own.
 pub type Operand = variable(Variable) | constant(Size) | anything
 
-pub data Goal { relation: Size, operands: List<Operand> }
+// The filters of a `when` are the comparisons that can be made on its facts alone.
+pub data Goal { relation: Size, operands: List<Operand>, filters: List<Constraint> = [] }
 
 pub data Constraint { left: Operand, operator: Operator, right: Operand, way: Way }
 
@@ -21,6 +22,7 @@ pub data Clause {
   head: Goal,
   present: List<Goal>,
   absent: List<Goal>,
+  // The comparisons that are no condition's filter.
   constraints: List<Constraint>,
   variable_count: Size,
   // The variables that aren't in the head. A fact keeps their values, and so its premises.
@@ -31,6 +33,8 @@ pub data Rulebook {
   // The clauses that derive each relation, in the order that they were given.
   clauses: List<List<Clause>>,
   constants: Set<Text> = Set(),
+  // Each rule's comparisons, in the order written.
+  comparisons: List<List<Constraint>> = [],
   // The relations from this one on are helpers, each with one clause that was split from a rule.
   first_helper: Size,
   // The clause that each such rule had at first, by the rule's position.
@@ -44,17 +48,19 @@ pub fn Rulebook.new(rules: [Rule], schema: Schema) -> Rulebook {
     var numbering = Numbering { aliases: aliases_in(rule.comparisons) }
     head = numbering.goal(rule.head, schema, edit book.constants, is_present: false)
     head_count = numbering.count
-    present =
+    var present =
       rule.present.map(atom => numbering.goal(atom, schema, edit book.constants, is_present: true))
     absent =
       rule.absent.map(atom => numbering.goal(atom, schema, edit book.constants, is_present: false))
-    constraints = rule.comparisons.map(it => Constraint {
+    comparisons = rule.comparisons.map(it => Constraint {
       left: numbering.operand(it.left, edit book.constants, is_present: false),
       operator: it.operator,
       right: numbering.operand(it.right, edit book.constants, is_present: false),
       way: it.way,
     })
 
+    constraints = share_out(comparisons, edit present)
+    book.comparisons.push(comparisons)
     witnesses: List<Variable> = List.filled_by(numbering.count - head_count, at => head_count + at)
     book.clauses[head.relation].push(Clause {
       name: rule.name,
@@ -70,6 +76,23 @@ pub fn Rulebook.new(rules: [Rule], schema: Schema) -> Rulebook {
   }
 
   book
+}
+
+// Makes each comparison a filter of all the goals that have its variables, and returns the rest.
+fn share_out(comparisons: [Constraint], edit goals: [Goal]) -> List<Constraint> {
+  // The joins already see to these.
+  needed = comparisons.filter(it => not it.is_identity())
+  for edit goal in goals { goal.filters = needed.filter(it => goal.can_filter_by(it)) }
+  needed.filter(it => not goals.any(goal => goal.can_filter_by(it)))
+}
+
+fn Goal.can_filter_by(self, constraint: Constraint) -> Bool {
+  variables = constraint.variables()
+  variables.size > 0 and variables.all(it => @mentions(it))
+}
+
+fn Constraint.is_identity(self) -> Bool {
+  @operator == :equal and @way == :as_text and @left == @right
 }
 
 // Returns no clauses for a relation that only the facts mention.

@@ -16,3 +16,11 @@ test "variables that are equal as text get one number, and those that are equal 
   clause = Rulebook(rules, Schema.of(rules)).deriving(0)[0]
   expect clause.present[0].variables() == [0, 0, 0, 0, 1]
 }
+
+test "a comparison is a filter of each condition that has its variables" {
+  rules = [rule("a X if b X Y, c Y Z, Y < 5, X < Y, X < Z, 1 < 2")]
+  book = Rulebook(rules, Schema.of(rules))
+  (clause, written) = (book.deriving(0)[0], book.comparisons[0])
+  expect clause.present[0].filters == written[..2] and clause.present[1].filters == written[..1]
+  expect clause.constraints == written[2..]
+}

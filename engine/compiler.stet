@@ -70,7 +70,9 @@ pub fn Compiler.compile(
     }
 
     draft.add_loop(goal, level, depth, lookup, @shapes.key_at(lookup.shape).order)
-    draft.add_comparisons(level.constraints.map(position => clause.constraints[position]))
+    draft.add_comparisons(
+      goal.filters + level.constraints.map(position => clause.constraints[position])
+    )
     for position in level.absences {
       invariant windows_in(draft.code) == order[..depth + 1].map(it => windows[it])
 
@@ -165,7 +167,7 @@ fn Compiler.shape(edit self, relation: Size, order: [Size], access: Access) -> S
 fn Draft.add_loop(edit self, goal: Goal, level: Level, depth: Size, lookup: Lookup, order: [Size]) {
   claim windows_in(@code) == windows_in(old @code) + [lookup.window]
 
-  has_tests = level.absences.size + level.constraints.size > 0
+  has_tests = goal.filters.size + level.absences.size + level.constraints.size > 0
     or lookup.key.size + level.loaded.size < order.size
   takes_one = level.needed_until == depth and not has_tests
   if not takes_one and level.needed_until is some(end) { @begin_search(depth, end) }

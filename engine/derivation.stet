@@ -62,7 +62,7 @@ internal fn trace_back(solution: Solution, relation: Size, symbols: [u32]) -> De
     } else {
       fill_in(clause.head, bindings, solution, edit key)
       absent = clause.absent.map(goal => atom_for(goal, bindings, solution))
-      comparisons = clause.constraints.map(it => {
+      comparisons = solution.book.comparisons[clause.rule].map(it => {
         left = term_for(it.left, bindings, solution)
         Comparison(left, it.operator, term_for(it.right, bindings, solution), it.way)
       })

@@ -83,3 +83,11 @@ test "two conditions that `=` joins are as quick as two that share a variable" {
   expect solution.count(Relation("lives", 2)) == 2000
   expect solution.work.visits <= 5 * given.size
 }
+
+test "a comparison goes into the helper that has its variable" {
+  (since, count) = each(("2020-01-01", 1000), ("2019-01-01", 2000))
+  given = two_towns(2000, n => ["disputed p{n} 2019-06-01"]) + [["disputed", "p1998", "2021-06-01"]]
+  solution = solved("at_risk X if town X T, town Y U, disputed Y D, D >= {since}, T = U", given)
+  expect solution.count(Relation("at_risk", 1)) == count
+  expect solution.work.visits <= 5 * given.size
+}
