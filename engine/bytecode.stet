@@ -4,9 +4,11 @@
 // a column of values, and each instruction works on all of its lanes, so one pass of a loop handles
 // many rows. Every jump goes back: to a loop, for its next rows, or to the `halt` at address 0.
 
+import ./clause { Constraint, Operand }
 import ./comparing { Operator, Way }
 import ./printing { on_one_line }
 import ./schema { Schema }
+import ./selection { Selection }
 
 pub type Register = Size
 pub type Address = Size
@@ -61,8 +63,17 @@ pub data Move { into: Register, from: Size }
 pub data Lookup { shape: Size, window: Window, key: List<Register> }
 
 // A relation as some routine needs it, with its columns in an order. `member` is its position in
-// the stratum, if it's still being derived.
-pub data Shape { relation: Size, member: Size?, order: List<Size>, access: Access }
+// the stratum, if it's still being derived. If it isn't, the shape has only the facts that pass its
+// filters.
+pub data Shape {
+  relation: Size,
+  member: Size?,
+  order: List<Size>,
+  access: Access,
+  filters: List<Constraint> = [],
+}
+
+pub fn Shape.selection(self) -> Selection { Selection { relation: @relation, filters: @filters } }
 
 // An outer loop scans. An inner one uses an index, and reads all of it if it has no key.
 pub type Access = scan | keyed | whole
@@ -129,8 +140,20 @@ fn names_of(registers: [Register]) -> Text { registers.map(number => "r{number} 
 fn describe_lookup(lookup: Lookup, schema: Schema, shapes: [Shape]) -> Text {
   shape = shapes[lookup.shape]
   relation = schema.relations[shape.relation]
-  if shape.access is :scan { return relation.name }
+  tests = shape.filters.map(
+    it => it.operator.between(describe_side(it.left), describe_side(it.right), it.way)
+  )
+  limits = if tests.is_empty() { "" } else { " where {tests.join(" and ")}" }
+  if shape.access is :scan { return "{relation.name}{limits}" }
   var columns = List<Text>.filled(relation.arity, "_")
   for place, register in lookup.key { columns[shape.order[place]] = "r{register}" }
-  "{relation.name}({columns.join(", ")})"
+  "{relation.name}({columns.join(", ")}){limits}"
+}
+
+fn describe_side(operand: Operand) -> Text {
+  match operand {
+    :variable(column) => "[{column}]"
+    :constant(number) => "k{number}"
+    :anything => "_"
+  }
 }

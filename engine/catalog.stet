@@ -2,8 +2,10 @@
 
 import ./bytecode { Shape }
 import ./problem { Problem }
+import ./selection { Selection }
 import ./sorted_index { SortedIndex }
 import ./sorted_table { SortedTable }
+import ./symbols { Symbols }
 
 // An index is searched millions of times, so it's worth a bucket for each value if they're this
 // close.
@@ -13,6 +15,8 @@ pub type Catalog {
   // A relation's first table is its main one, which also says how each fact was derived.
   pub readonly tables: List<List<SortedTable>>,
   pub readonly indexes: List<Indexed> = [],
+  // While a stratum runs, its filtered copies follow the relations in `tables`, in this order.
+  selections: Set<Selection> = Set(),
 }
 
 pub data Indexed { shape: Shape, index: SortedIndex }
@@ -33,12 +37,43 @@ pub fn Catalog.sort_by(edit self, relation: Size, order: [Size]) -> Size fails P
   @tables[relation].size - 1
 }
 
-// Builds what a shape needs, and returns its position among the relation's tables or the indexes.
+// Copies the facts that pass some filters, if there are any and that hasn't been done.
+pub fn Catalog.select(edit self, selection: Selection, constants: [u32], symbols: Symbols)
+    fails Problem {
+  if selection.filters.is_empty() or @selections.has(selection) { return }
+  relation = selection.relation
+  order = copy @main(relation).order
+  sorted = if selection.narrow_column(@main(relation), constants) is some(column) {
+    @sort_by(relation, order_from([column], order.size))
+  } else {
+    0
+  }
+
+  table = selection.copy_from(@tables[relation][sorted], order, constants, symbols)
+  @tables.push([table])
+  @selections.add(selection)
+}
+
+// Returns the number that a selection's tables have, as if it were a relation.
+pub fn Catalog.number_of(self, selection: Selection) -> Size {
+  if selection.filters.is_empty() { return selection.relation }
+  @tables.size - @selections.size + (@selections.position(selection) else panic("it was selected"))
+}
+
+pub fn Catalog.release_selections(edit self) {
+  if @selections.is_empty() { return }
+  @tables.truncate(@tables.size - @selections.size)
+  @selections.clear()
+  @indexes.retain(it => it.shape.filters.is_empty())
+}
+
+// Builds what a shape needs, and returns its position among its selection's tables or the indexes.
 pub fn Catalog.prepare(edit self, shape: Shape) -> Size fails Problem {
   if @indexes.find_where(it => it.shape == shape) is some(found) { return found }
-  sorted = @sort_by(shape.relation, shape.order)
+  number = @number_of(shape.selection())
+  sorted = @sort_by(number, shape.order)
   if shape.access is :scan { return sorted }
-  index = SortedIndex(@tables[shape.relation][sorted], shape.access is :keyed, buckets_per_row)
+  index = SortedIndex(@tables[number][sorted], shape.access is :keyed, buckets_per_row)
   @indexes.push(Indexed { shape, index })
   @indexes.size - 1
 }

@@ -1,7 +1,8 @@
 // Estimates from a sample how many of a relation's rows share a key.
 
 import ./catalog { Catalog }
-import ./routes { guessed_fanout }
+import ./routes { Probe, guessed_fanout }
+import ./selection { Selection }
 import ./sharing { map_numbers }
 import ./sorted_table { SortedTable }
 import ./spelling { mix }
@@ -10,28 +11,22 @@ import ./spelling { mix }
 const sample_limit = 2048
 
 // The estimates so far. A relation is only counted once it's complete, so they stay true.
-pub type Census { fanouts: Map<(Size, List<Size>), F64> = Map() }
+pub type Census { fanouts: Map<(Selection, List<Size>), F64> = Map() }
 
 pub fn Census.new() -> Census { Census {} }
 
 // `growing` has the relations that are about to be derived.
-pub fn Census.fanout(
-  edit self,
-  catalog: Catalog,
-  growing: [Size],
-  relation: Size,
-  key: [Size],
-) -> F64 {
-  table = catalog.main(relation)
-  if growing.has(relation) { return guessed_fanout(table.order.size, key.size) }
+pub fn Census.fanout(edit self, catalog: Catalog, growing: [Size], probe: Probe) -> F64 {
+  if growing.has(probe.goal.relation) { return guessed_fanout(probe) }
+  (selection, key) = (Selection.of(probe.goal), probe.key)
+  table = catalog.main(catalog.number_of(selection))
   if key.is_empty() or table.size() < 2 { return F64(table.size()) }
   if key.size == table.order.size { return 1.0 }
-  @fanouts.get_or_insert_by((relation, key.list()), () => sampled_fanout(table, key))
+  @fanouts.get_or_insert_by((selection, key.list()), () => sampled_fanout(table, key))
 }
 
-// Returns how many rows share the key of a typical row. That's more than the rows of a typical key
-// if a few keys have most of them, and those are the keys that a join mostly meets.
-fn sampled_fanout(table: SortedTable, key: [Size]) -> F64 {
+// Returns the numbers of some rows, in order. They depend only on the table's size.
+pub fn sample_of(table: SortedTable) -> List<Int> {
   size = table.size()
   var rows = List.filled_by(
     min(4 * size.isqrt(), sample_limit),
@@ -39,6 +34,13 @@ fn sampled_fanout(table: SortedTable, key: [Size]) -> F64 {
   )
   rows.sort()
   rows.dedup()
+  rows
+}
+
+// Returns how many rows share the key of a typical row. That's more than the rows of a typical key
+// if a few keys have most of them, and those are the keys that a join mostly meets.
+fn sampled_fanout(table: SortedTable, key: [Size]) -> F64 {
+  (size, rows) = (table.size(), sample_of(table))
   if rows.size < 2 { return 1.0 }
 
   // A row is likely to be far out in memory, so it counts as several.

@@ -155,6 +155,12 @@ pub fn Constraint.mentions(self, variable: Variable) -> Bool {
   @left == :variable(variable) or @right == :variable(variable)
 }
 
+// Returns the operator and the other side, as they'd be with the variable on the left.
+pub fn Constraint.seen_from(self, variable: Variable) -> (Operator, Operand)? {
+  if @left == :variable(variable) { return (@operator, @right) }
+  if @right == :variable(variable) { (@operator.flipped(), @left) } else { none }
+}
+
 pub fn Constraint.variables(self) -> List<Variable> {
   [@left, @right].filter_map(operand => if operand is :variable(it) { it } else { none })
 }

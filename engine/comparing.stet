@@ -2,6 +2,8 @@
 
 import ./cursor { select }
 import ./number { Number }
+import ./rows { Span }
+import ./slicing { all_values }
 import ./symbols { Symbols }
 
 // Each says whether it holds when the left side is below the right, level with it, or above it.
@@ -64,6 +66,26 @@ fn Operator.holds_for_numbers(self, left: Number?, right: Number?) -> Bool {
 
 inline fn Operator.holds_if(self, is_below: Bool, is_level: Bool) -> Bool {
   if is_below { @if_below } else if is_level { @if_level } else { @if_above }
+}
+
+// Returns the operator that says the same with its sides swapped.
+internal fn Operator.flipped(self) -> Operator {
+  match self {
+    :equal | :unequal => self
+    :less => :greater
+    :at_most => :at_least
+    :greater => :less
+    :at_least => :at_most
+  }
+}
+
+// Returns a range that has each symbol that passes on the left of this one, as text. It has no
+// others, unless the operator is `unequal`.
+internal inline fn Operator.range_for(self, right: u32) -> Span {
+  Span {
+    start: if @if_below { all_values.start } else { Int(right) + Int(not @if_level) },
+    end: if @if_above { all_values.end } else { Int(right) + Int(@if_level) },
+  }
 }
 
 internal fn Operator.between(self, left: Str, right: Str, way: Way) -> Text {

@@ -7,6 +7,7 @@ import ./bytecode {
 import ./catalog { order_from }
 import ./clause { Clause, Constraint, Goal, Operand, Variable }
 import ./nest { Level, levels_of }
+import ./selection { Selection }
 
 // What the routines of one stratum share.
 pub type Compiler {
@@ -69,10 +70,12 @@ pub fn Compiler.compile(
       @lookup(edit draft, goal, window)
     }
 
-    draft.add_loop(goal, level, depth, lookup, @shapes.key_at(lookup.shape).order)
-    draft.add_comparisons(
-      goal.filters + level.constraints.map(position => clause.constraints[position])
-    )
+    // A complete relation's shape has already been filtered.
+    shape = @shapes.key_at(lookup.shape)
+    var tests = level.constraints.map(position => clause.constraints[position])
+    if shape.member is not none { tests.extend(goal.filters) }
+    draft.add_loop(goal, level, depth, lookup, shape.order, is_compared: tests.size > 0)
+    draft.add_comparisons(tests)
     for position in level.absences {
       invariant windows_in(draft.code) == order[..depth + 1].map(it => windows[it])
 
@@ -130,7 +133,7 @@ fn Compiler.scan(
     copy @orders[goal.relation]
   }
 
-  shape = @shape(goal.relation, order, :scan)
+  shape = @shape(goal, order, :scan)
   draft.shapes.insert(0, shape)
   Lookup { shape, window, key: [] }
 }
@@ -148,7 +151,7 @@ fn Compiler.lookup(edit self, edit draft: Draft, goal: Goal, window: Window) -> 
     order_from(known, stored.size)
   }
 
-  shape = @shape(goal.relation, order, if known.is_empty() { :whole } else { :keyed })
+  shape = @shape(goal, order, if known.is_empty() { :whole } else { :keyed })
   draft.shapes.push_unique(shape)
   Lookup {
     shape,
@@ -157,18 +160,28 @@ fn Compiler.lookup(edit self, edit draft: Draft, goal: Goal, window: Window) -> 
   }
 }
 
-fn Compiler.shape(edit self, relation: Size, order: [Size], access: Access) -> Size {
-  shape = Shape { relation, member: @members.find(relation).map(at => Size(at)), order, access }
+fn Compiler.shape(edit self, goal: Goal, order: [Size], access: Access) -> Size {
+  member = @members.find(goal.relation).map(at => Size(at))
+  var shape = Shape { relation: goal.relation, member, order, access }
+  if member is none { shape.filters = Selection.of(goal).filters }
   @shapes.add(shape)
   @shapes.position(shape) else panic("the shape was just added")
 }
 
 // Writes the loop for one condition, and the tests of the columns that weren't in its key.
-fn Draft.add_loop(edit self, goal: Goal, level: Level, depth: Size, lookup: Lookup, order: [Size]) {
+fn Draft.add_loop(
+  edit self,
+  goal: Goal,
+  level: Level,
+  depth: Size,
+  lookup: Lookup,
+  order: [Size],
+  is_compared: Bool,
+) {
   claim windows_in(@code) == windows_in(old @code) + [lookup.window]
 
-  has_tests = goal.filters.size + level.absences.size + level.constraints.size > 0
-    or lookup.key.size + level.loaded.size < order.size
+  has_tests =
+    is_compared or level.absences.size > 0 or lookup.key.size + level.loaded.size < order.size
   takes_one = level.needed_until == depth and not has_tests
   if not takes_one and level.needed_until is some(end) { @begin_search(depth, end) }
 

@@ -92,3 +92,16 @@ test "a comparison is made as soon as its variables have values" {
     "11 emit r4 by r6 then 8",
   ]
 }
+
+test "a complete relation is filtered before its loop, and one that's being derived inside it" {
+  expect listing("a Y if a X, b X Y, 5 <= X, X != Y as numbers", [:latest, :all]) == [
+    "0 halt",
+    "1 scan c0 latest a",
+    "2 next c0 r0=[0] else 0",
+    "3 set r1 to k0",
+    "4 compare r1 <= r0 else 2",
+    "5 seek c1 all b(r0, _) where k0 <= [0] and [0] != [1] as numbers",
+    "6 next c1 r2=r0 r3=[1] else 2",
+    "7 emit r3 by r2 then 6",
+  ]
+}

@@ -82,12 +82,14 @@ pub fn evaluate(program: Program, take facts: Facts, pace: Pace = Pace {}) -> So
       }
     }
 
+    evaluation.select(plan)
     if evaluation.is_small(plan) {
       evaluation.complete(plan)
     } else {
       evaluation.complete(evaluation.replanned(plan, program.book))
     }
 
+    evaluation.catalog.release_selections()
     for relation in program.last_read_by[number] { evaluation.catalog.release(relation) }
   }
 
@@ -99,6 +101,11 @@ pub fn evaluate(program: Program, take facts: Facts, pace: Pace = Pace {}) -> So
     catalog: take evaluation.catalog,
     work: evaluation.work,
   }
+}
+
+// Any plan for the same stratum has the same selections.
+fn Evaluation.select(edit self, plan: Plan) fails Problem {
+  for shape in plan.shapes { @catalog.select(shape.selection(), @constants, @symbols) }
 }
 
 // Whether a stratum reads so few facts that the program's own plan costs less than making another.
@@ -115,12 +122,7 @@ fn Evaluation.replanned(edit self, plan: Plan, book: Rulebook) -> Plan {
   }
 
   relations = plan.members.map(member => member.relation)
-  Plan(
-    relations,
-    book,
-    edit @orders,
-    (relation, key) => @census.fanout(@catalog, relations, relation, key),
-  )
+  Plan(relations, book, edit @orders, probe => @census.fanout(@catalog, relations, probe))
 }
 
 fn Evaluation.complete(edit self, plan: Plan) fails Problem {

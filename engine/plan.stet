@@ -5,7 +5,7 @@ import ./catalog { order_from }
 import ./clause { Clause, Rulebook }
 import ./compiler { Compiler }
 import ./pivots { are_pivots, pivot_choices, pivot_of }
-import ./routes { Route, loop_order, route_from, sorting_cost }
+import ./routes { Probe, Route, loop_order, route_from, sorting_cost }
 
 // How much slower a rule's loops are with no pivot, since they then get one core and miss its
 // cache. A recursive stratum loses that in all of its rounds, which aren't otherwise counted.
@@ -39,7 +39,7 @@ pub fn Plan.new(
   relations: [Size],
   book: Rulebook,
   edit orders: [List<Size>],
-  fanout: fn(Size, [Size]) -> F64,
+  fanout: fn(Probe) -> F64,
 ) -> Plan {
   claim result.members.map(member => member.relation) == relations
 
@@ -172,7 +172,7 @@ fn Starter.best_start(
   pivots: Pivots,
   penalty: F64,
   orders: [List<Size>],
-  fanout: fn(Size, [Size]) -> F64,
+  fanout: fn(Probe) -> F64,
 ) -> Start? {
   var starts = List<Start>()
   for outer, route in @routes {
@@ -187,7 +187,7 @@ fn Starter.best_start(
     var start = Start { outer, sorted_by: none, cost: route.loops + route.indexes }
     if goal.operands[orders[goal.relation][0]] != :variable(pivot) {
       start.sorted_by = column
-      start.cost += fanout(goal.relation, []) * sorting_cost
+      start.cost += fanout(Probe { goal }) * sorting_cost
     }
 
     starts.push(start)
@@ -201,7 +201,7 @@ fn round_routines(
   edit compiler: Compiler,
   clause: Clause,
   relations: [Size],
-  fanout: fn(Size, [Size]) -> F64,
+  fanout: fn(Probe) -> F64,
 ) -> List<Routine> {
   spec recursive = clause.present.map(goal => relations.has(goal.relation))
 

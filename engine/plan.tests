@@ -37,7 +37,8 @@ fn planned(text: Str, fanout: fn(Size, [Size]) -> F64) -> List<Text> {
   rules = [rule(text)]
   schema = Schema.of(rules)
   var orders = schema.relations.map(relation => order_from([], relation.arity))
-  plan = Plan([0], Rulebook(rules, schema), edit orders, fanout)
+  plan =
+    Plan([0], Rulebook(rules, schema), edit orders, probe => fanout(probe.goal.relation, probe.key))
   plan.once[0].listing(schema, plan.shapes).filter(line => line.contains(" all "))
 }
 

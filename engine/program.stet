@@ -57,14 +57,7 @@ pub fn compiled(rules: [Rule], has_helpers: Bool) -> Program fails Problem {
   }
 
   var orders = schema.relations.map(relation => order_from([], relation.arity))
-  plans = strata.map(relations => {
-    Plan(
-      relations,
-      book,
-      edit orders,
-      (relation, key) => guessed_fanout(schema.relations[relation].arity, key.size),
-    )
-  })
+  plans = strata.map(relations => Plan(relations, book, edit orders, guessed_fanout))
 
   if not can_run_in_order(plans, book) { panic("the plans are out of order") }
   Program { rules, book, schema, last_read_by: last_reads(plans), plans }

@@ -1,7 +1,6 @@
 // Chooses the order of a rule's loops, and estimates what it will cost.
 //
-// The estimates come from `fanout`, which says about how many of a relation's rows share their
-// values in some columns. With no columns, that's all of them.
+// The estimates come from `fanout`, which says about how many of a condition's rows a probe finds.
 
 import ./catalog { begins_with }
 import ./clause { Clause, Goal, Variable }
@@ -15,13 +14,17 @@ pub const sorting_cost = 5.0
 // them made as far out as they can be.
 const pass_rate = 0.25
 
+// A lookup of the rows that share their values in some columns. With no columns, that's all of
+// them.
+pub data Probe { goal: read Goal, key: [Size] = [] }
+
 // `order` has the positions of the `when` conditions, outermost first. `loops` is the cost of
 // running them, and `indexes` of building what the inner ones need.
 pub data Route { order: List<Size>, loops: F64, indexes: F64 }
 
 // After the outer loop, it always takes the condition that leaves the fewest rows, or one that has
 // all the variables. Ties keep the rule's own order.
-pub fn loop_order(clause: Clause, outer: Size, fanout: fn(Size, [Size]) -> F64) -> List<Size> {
+pub fn loop_order(clause: Clause, outer: Size, fanout: fn(Probe) -> F64) -> List<Size> {
   // Each condition gets one loop.
   claim result.size == clause.present.size and result[0] == outer
   claim every position: Size {
@@ -38,7 +41,8 @@ pub fn loop_order(clause: Clause, outer: Size, fanout: fn(Size, [Size]) -> F64) 
 
     rows = left.map(position => {
       goal = clause.present[position]
-      found = fanout(goal.relation, goal.known_columns(variable => known.has(variable)))
+      key = goal.known_columns(variable => known.has(variable))
+      found = fanout(Probe { goal, key })
       is_needed =
         goal.variables().any(it => not known.has(it) and is_used_beyond(clause, position, it))
       if not is_needed { return min(found, 0.5) }
@@ -60,7 +64,7 @@ pub fn route_from(
   clause: Clause,
   outer: Size,
   orders: [List<Size>],
-  fanout: fn(Size, [Size]) -> F64,
+  fanout: fn(Probe) -> F64,
 ) -> Route {
   var route = Route { order: loop_order(clause, outer, fanout), loops: 0.0, indexes: 0.0 }
   levels = levels_of(clause, route.order)
@@ -71,7 +75,7 @@ pub fn route_from(
   for depth, level in levels {
     goal = clause.present[level.condition]
     key = goal.known_columns(variable => known.has(variable))
-    (size, found) = (fanout(goal.relation, []), fanout(goal.relation, key))
+    (size, found) = (fanout(Probe { goal }), fanout(Probe { goal, key }))
     known.extend(level.loaded)
     if depth == 0 {
       route.loops += size
@@ -108,28 +112,29 @@ fn chance_of_match(
   outer: [Level],
   goal: Goal,
   key: [Size],
-  fanout: fn(Size, [Size]) -> F64,
+  fanout: fn(Probe) -> F64,
 ) -> F64 {
   var supplied = 1.0
   for level in outer {
     source = clause.present[level.condition]
     for column, operand in source.operands {
       if operand is :variable(it) and level.loaded.has(it) and goal.mentions(it) {
-        supplied = max(supplied, key_count(source.relation, [column], fanout))
+        supplied = max(supplied, key_count(source, [column], fanout))
       }
     }
   }
 
-  min(key_count(goal.relation, key, fanout) / supplied, 1.0)
+  min(key_count(goal, key, fanout) / supplied, 1.0)
 }
 
-fn key_count(relation: Size, key: [Size], fanout: fn(Size, [Size]) -> F64) -> F64 {
-  fanout(relation, []) / max(fanout(relation, key), 1.0)
+fn key_count(goal: Goal, key: [Size], fanout: fn(Probe) -> F64) -> F64 {
+  fanout(Probe { goal }) / max(fanout(Probe { goal, key }), 1.0)
 }
 
 // What's assumed of a relation whose rows aren't known.
-pub fn guessed_fanout(arity: Size, key_size: Size) -> F64 {
-  if key_size == arity {
+pub fn guessed_fanout(probe: Probe) -> F64 {
+  key_size = probe.key.size
+  if key_size == probe.goal.operands.size {
     1.0
   } else if key_size == 0 {
     1_000_000.0

@@ -7,11 +7,7 @@ fn guessed_order(text: Str) -> List<Size> {
 
   rules = [rule(text)]
   schema = Schema.of(rules)
-  loop_order(
-    Rulebook(rules, schema).deriving(0)[0],
-    0,
-    (relation, key) => guessed_fanout(schema.relations[relation].arity, key.size),
-  )
+  loop_order(Rulebook(rules, schema).deriving(0)[0], 0, guessed_fanout)
 }
 
 test "a test goes before a join, and a join before a cross product" {

@@ -26,7 +26,7 @@ pub data Inputs {
 pub data Workspace { tables: List<GrowingTable>, indexes: List<GrowingIndex> }
 
 pub fn Inputs.table(self, shape: Size) -> read SortedTable {
-  @catalog.tables[@shapes[shape].relation][@places[shape]]
+  @catalog.tables[@catalog.number_of(@shapes[shape].selection())][@places[shape]]
 }
 
 pub fn Workspace.new(plan: Plan) -> Workspace {

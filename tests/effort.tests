@@ -91,3 +91,29 @@ test "a comparison goes into the helper that has its variable" {
   expect solution.count(Relation("at_risk", 1)) == count
   expect solution.work.visits <= 5 * given.size
 }
+
+// Each parcel has its own number, and a date that falls as that rises.
+fn dated_parcels(count: Size) -> List<List<Text>> {
+  two_towns(count, n => ["dated p{n} d{(count - n).zero_pad(4)} {n}", "next p{n} p{n + 1}"])
+}
+
+test "the rows outside a written range aren't visited" {
+  (text, derived) = each(
+    ("a P if dated P D _, D < d0011", 10),
+    ("a P if dated P D _, d1000 < D, D <= d1010", 10),
+    ("a P if dated P D _, D > d1010, D < d1000", 0),
+    ("a P if dated P _ N, N < 10 as numbers", 10),
+    ("a P T if town P T, dated P D _, D <= d0010", 10),
+    ("a if dated _ D _, D > d1000", 1),
+    ("a Q if next P Q, dated P D _, D = d0500", 1),
+  )
+
+  work = solved(text, dated_parcels(2000)).work
+  expect work.derived == derived and work.visits <= 4 * max(derived, 1)
+}
+
+test "a recursive relation starts from just the rows in range" {
+  rules = [rule("late P D if dated P D _, D < d0005"), rule("late Q D if late P D, next P Q")]
+  work = Program(rules).run(Sample { rules, given: dated_parcels(2000) }.facts()).work
+  expect work.derived == 2 + 3 + 4 + 5 and work.visits <= 3 * work.derived
+}
