@@ -60,7 +60,13 @@ pub data Loop {
 // `from` is a register, or a place in a shape's order.
 pub data Move { into: Register, from: Size }
 
-pub data Lookup { shape: Size, window: Window, key: List<Register> }
+// The limits are on the column that follows the key, which goes on the left of each operator.
+pub data Lookup {
+  shape: Size,
+  window: Window,
+  key: List<Register>,
+  limits: List<(Operator, Register)> = [],
+}
 
 // A relation as some routine needs it, with its columns in an order. `member` is its position in
 // the stratum, if it's still being derived. If it isn't, the shape has only the facts that pass its
@@ -140,14 +146,18 @@ fn names_of(registers: [Register]) -> Text { registers.map(number => "r{number} 
 fn describe_lookup(lookup: Lookup, schema: Schema, shapes: [Shape]) -> Text {
   shape = shapes[lookup.shape]
   relation = schema.relations[shape.relation]
-  tests = shape.filters.map(
+  var tests = shape.filters.map(
     it => it.operator.between(describe_side(it.left), describe_side(it.right), it.way)
   )
-  limits = if tests.is_empty() { "" } else { " where {tests.join(" and ")}" }
-  if shape.access is :scan { return "{relation.name}{limits}" }
+  for (operator, register) in lookup.limits {
+    tests.push(operator.between("[{shape.order[lookup.key.size]}]", "r{register}", :as_text))
+  }
+
+  suffix = if tests.is_empty() { "" } else { " where {tests.join(" and ")}" }
+  if shape.access is :scan { return "{relation.name}{suffix}" }
   var columns = List<Text>.filled(relation.arity, "_")
   for place, register in lookup.key { columns[shape.order[place]] = "r{register}" }
-  "{relation.name}({columns.join(", ")}){limits}"
+  "{relation.name}({columns.join(", ")}){suffix}"
 }
 
 fn describe_side(operand: Operand) -> Text {

@@ -91,6 +91,9 @@ fn Goal.can_filter_by(self, constraint: Constraint) -> Bool {
   variables.size > 0 and variables.all(it => @mentions(it))
 }
 
+// Whether it holds of just a range of symbols on one side, given the other.
+pub fn Constraint.is_range(self) -> Bool { @way == :as_text and @operator != :unequal }
+
 fn Constraint.is_identity(self) -> Bool {
   @operator == :equal and @way == :as_text and @left == @right
 }

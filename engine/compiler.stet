@@ -6,7 +6,7 @@ import ./bytecode {
 }
 import ./catalog { order_from }
 import ./clause { Clause, Constraint, Goal, Operand, Variable }
-import ./nest { Level, levels_of }
+import ./nest { Bound, Level, levels_of }
 import ./selection { Selection }
 
 // What the routines of one stratum share.
@@ -67,7 +67,7 @@ pub fn Compiler.compile(
     lookup = if depth == 0 {
       @scan(edit draft, goal, window, sorted_by)
     } else {
-      @lookup(edit draft, goal, window)
+      @lookup(edit draft, goal, window, level.bounds)
     }
 
     // A complete relation's shape has already been filtered.
@@ -113,7 +113,7 @@ fn Compiler.add_emit(self, edit draft: Draft, clause: Clause) {
 fn Compiler.add_absence(edit self, edit draft: Draft, goal: Goal) {
   claim windows_in(draft.code) == windows_in(old draft.code)
 
-  test = Test.absent(@lookup(edit draft, goal, :all))
+  test = Test.absent(@lookup(edit draft, goal, :all, []))
   draft.add_check(test, [])
 }
 
@@ -138,17 +138,24 @@ fn Compiler.scan(
   Lookup { shape, window, key: [] }
 }
 
-// Looks a goal up by all of its columns that have values so far.
-fn Compiler.lookup(edit self, edit draft: Draft, goal: Goal, window: Window) -> Lookup {
+// Looks a goal up by all of its columns that have values so far, and by any bounds on one more.
+fn Compiler.lookup(
+  edit self,
+  edit draft: Draft,
+  goal: Goal,
+  window: Window,
+  bounds: [Bound],
+) -> Lookup {
   claim result.window == window
   claim windows_in(draft.code) == windows_in(old draft.code)
 
   known = goal.known_columns(variable => draft.variables[variable] is not none)
   stored = @orders[goal.relation]
-  order = if catalog.begins_with(stored, known) {
+  bounded = bounds.first_items(1).map(bound => bound.column)
+  order = if catalog.begins_with(stored, known) and stored[known.size..].starts_with(bounded) {
     copy stored
   } else {
-    order_from(known, stored.size)
+    order_from(known + bounded, stored.size)
   }
 
   shape = @shape(goal, order, if known.is_empty() { :whole } else { :keyed })
@@ -157,6 +164,7 @@ fn Compiler.lookup(edit self, edit draft: Draft, goal: Goal, window: Window) -> 
     shape,
     window,
     key: order[..known.size].map(column => draft.register_for(goal.operands[column])),
+    limits: bounds.map(it => (it.operator, draft.register_for(:variable(it.variable)))),
   }
 }
 

@@ -105,3 +105,14 @@ test "a complete relation is filtered before its loop, and one that's being deri
     "7 emit r3 by r2 then 6",
   ]
 }
+
+test "a loop seeks the range of a column that's bounded on both sides, and tests any other" {
+  expect listing("a K if b K L H, c X Y K, X < H, L <= Y, H > Y", [:all, :all])[3..] == [
+    "3 begin s1 in r3",
+    "4 seek c1 all c(_, _, r0) where [1] >= r1 and [1] < r2",
+    "5 next c1 r4=r0 r5=r1 r6=r2 r7=r3 r8=[1] r9=[0] else 2",
+    "6 compare r9 < r6 else 5",
+    "7 first of s1 in r7 else 5",
+    "8 emit r4 by r5 r6 r9 r8 then 5",
+  ]
+}

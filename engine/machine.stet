@@ -1,11 +1,11 @@
 // The register machine.
 
-import ./bytecode { Loop, Output, Register, Routine, Search, Test, start_address }
+import ./bytecode { Lookup, Loop, Output, Register, Routine, Search, Test, start_address }
 import ./cursor { Cursor, Picked, select, spare_lanes }
 import ./growing_table { Candidates }
 import ./problem { Problem }
 import ./rows { Span, gather }
-import ./sorted_index { SortedIndex }
+import ./sorted_index { SortedIndex, limit }
 import ./workspace { Inputs, Workspace }
 
 pub type Machine {
@@ -123,7 +123,7 @@ fn Machine.advance(edit self, over: Loop, inputs: Inputs, workspace: Workspace) 
     edit state = @loops[over.cursor]
     index = workspace.run_of(inputs, over.lookup, state.run + 1) else return
     state.run += 1
-    seek(index, over.lookup.key, @registers, state.lane_count, edit state.cursor)
+    seek(index, over.lookup, @registers, state.lane_count, edit state.cursor)
     @count = @pick(over)
   }
 
@@ -175,7 +175,7 @@ fn Machine.passing(edit self, test: Test, inputs: Inputs, workspace: Workspace) 
     }
     :absent(lookup) => {
       index = workspace.run_of(inputs, lookup, 0) else panic("what's negated is complete")
-      seek(index, lookup.key, @registers, @count, edit @probe)
+      seek(index, lookup, @registers, @count, edit @probe)
       (starts, ends) = (@probe.starts[..@count], @probe.ends[..@count])
       select(@count, lane => starts[lane] == ends[lane], edit @picked.lanes)
     }
@@ -207,11 +207,12 @@ inline fn Machine.lanes_of(edit self, register: Register) -> edit [u32] {
 
 inline fn seek(
   index: SortedIndex,
-  key: [Register],
+  lookup: Lookup,
   registers: [List<u32>],
   count: Size,
   edit cursor: Cursor,
 ) {
+  key = lookup.key[..]
   cursor.reset(count)
   index.seek(
     key.size,
@@ -219,4 +220,14 @@ inline fn seek(
     edit cursor.starts,
     edit cursor.ends,
   )
+
+  for (operator, register) in lookup.limits {
+    limit(
+      index.columns[key.size],
+      operator,
+      registers[register][..count],
+      edit cursor.starts,
+      edit cursor.ends,
+    )
+  }
 }

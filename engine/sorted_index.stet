@@ -2,6 +2,7 @@
 
 import cpu/simd
 
+import ./comparing { Operator }
 import ./directory { Buckets }
 import ./rows { Rows, Span }
 import ./sharing { each_chunk }
@@ -110,6 +111,37 @@ fn narrow(column: [u32], values: [u32], edit starts: [u32], edit ends: [u32]) {
     starts[lane] = u32(first)
     ends[lane] = u32(first + column[first..end].partition_point(it => it == value))
   }
+}
+
+// The same, for the rows that pass as text with the lane's value on their right.
+pub fn limit(
+  column: [u32],
+  operator: Operator,
+  values: [u32],
+  edit starts: [u32],
+  edit ends: [u32],
+) {
+  require starts.size == values.size, ends.size == values.size, operator != :unequal
+
+  for lane, value in values {
+    rows =
+      rows_within(column, Span { start: starts[lane], end: ends[lane] }, operator.range_for(value))
+    (starts[lane], ends[lane]) = (u32(rows.start), u32(rows.end))
+  }
+}
+
+// Most ranges are open at one end, so each end is looked at before it's searched for.
+inline fn rows_within(column: [u32], rows: Span, values: Span) -> Span {
+  var (start, end) = (rows.start, rows.end)
+  if start < end and column[start] < values.start {
+    start += column[start..end].partition_point(it => it < values.start)
+  }
+
+  if start < end and column[end - 1] >= values.end {
+    end = start + column[start..end].partition_point(it => it < values.end)
+  }
+
+  Span { start, end }
 }
 
 fn starts_of(table: SortedTable, buckets: Buckets) -> List<u32> {

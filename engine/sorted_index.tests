@@ -47,3 +47,22 @@ test "every row of a large index is found, wherever its bucket is" {
   expect starts == List.filled_by(values.size, row => u32(row))
   expect ends == starts.map(start => start + 1)
 }
+
+test "a limit leaves the rows of a key that pass a comparison" (picks: List<[Pick; 3]>) {
+  sorted = Set.of(symbols_of(picks)).keys().sorted()
+  key_size = each(0..=2)
+  index = SortedIndex(SortedTable.of([0, 1, 2], [rows_of(sorted, 3)]), key_size > 0, 4)
+  keys = all_keys(key_size + 1)
+  columns = rows_of(keys, key_size + 1).columns
+  for operator in Operator.all.filter(it => it != :unequal) {
+    var starts = List.filled(keys.size, u32(0)), ends = List.filled(keys.size, u32(0))
+    index.seek(key_size, place => columns[place], edit starts, edit ends)
+    limit(index.columns[key_size], operator, columns[key_size], edit starts, edit ends)
+    for lane, key in keys {
+      expect sorted[starts[lane]..ends[lane]] == sorted.filter(row => {
+        row.starts_with(key[..key_size])
+          and operator.holds("{row[key_size]}", "{key[key_size]}", :as_numbers)
+      })
+    }
+  }
+}

@@ -117,3 +117,37 @@ test "a recursive relation starts from just the rows in range" {
   work = Program(rules).run(Sample { rules, given: dated_parcels(2000) }.facts()).work
   expect work.derived == 2 + 3 + 4 + 5 and work.visits <= 3 * work.derived
 }
+
+fn entry(number: Int) -> Text { "E{number.zero_pad(7)}" }
+
+// Entries that are dealt to four offices, and filed in volumes of a hundred.
+fn entries(count: Size) -> List<List<Text>> {
+  var given = List<List<Text>>()
+  for n in 0..count {
+    given.extend([["entry", entry(n)], ["lodged", "office {n % 4}", entry(n)]])
+    if n % 100 == 0 {
+      given.push(["volume", "V{n / 100}", entry(n), entry(n + 99)])
+    }
+  }
+
+  given
+}
+
+// Returns the most rows that a rule visits, with its `when` conditions in either order.
+fn most_visits(text: Str, given: [List<Text>], derived: Int) -> Int {
+  var it = rule(text), most = 0
+  for _ in 0..2 {
+    work = Program([it]).run(Sample { rules: [], given }.facts()).work
+    expect work.derived == derived
+    most = max(most, work.visits)
+    it.present.reverse()
+    it.comparisons.reverse()
+  }
+
+  most
+}
+
+test "a search for a later or an earlier entry stops at the first" {
+  text = "overtaken E if lodged T E, lodged T F, E {each("<", ">")} F"
+  expect most_visits(text, entries(2000), derived: 1996) == 2000 + 1996
+}
