@@ -4,7 +4,7 @@
 
 import ./catalog { begins_with }
 import ./clause { Clause, Goal, Variable }
-import ./nest { Level, levels_of }
+import ./nest { Bound, Level, bounds_on, levels_of, side_count }
 
 // What it costs to index a row that's already in order, and to sort one, against 1 to visit it.
 const indexing_cost = 0.5
@@ -16,7 +16,8 @@ const pass_rate = 0.25
 
 // A lookup of the rows that share their values in some columns. With no columns, that's all of
 // them.
-pub data Probe { goal: read Goal, key: [Size] = [] }
+// It may also have bounds, whose variables get their values from some of the `sources`.
+pub data Probe { goal: read Goal, key: [Size] = [], bounds: [Bound] = [], sources: [Goal] = [] }
 
 // `order` has the positions of the `when` conditions, outermost first. `loops` is the cost of
 // running them, and `indexes` of building what the inner ones need.
@@ -42,9 +43,10 @@ pub fn loop_order(clause: Clause, outer: Size, fanout: fn(Probe) -> F64) -> List
     rows = left.map(position => {
       goal = clause.present[position]
       key = goal.known_columns(variable => known.has(variable))
-      found = fanout(Probe { goal, key })
-      is_needed =
-        goal.variables().any(it => not known.has(it) and is_used_beyond(clause, position, it))
+      bounds = bounds_on(goal, clause, variable => known.has(variable))
+      found = fanout(Probe { goal, key, bounds, sources: clause.present })
+      is_needed = goal.variables()
+        .any(it => not known.has(it) and is_used_beyond(clause, position, it, bounds))
       if not is_needed { return min(found, 0.5) }
 
       // No two lanes can then find the same row, however many rows one of them finds.
@@ -68,27 +70,29 @@ pub fn route_from(
 ) -> Route {
   var route = Route { order: loop_order(clause, outer, fanout), loops: 0.0, indexes: 0.0 }
   levels = levels_of(clause, route.order)
-  var known = Set<Variable>(), rows = 1.0, search_end = -1
+  var known = Set<Variable>(), rows = 1.0, search_start = 0, search_end = -1
 
   // How many rows a search would visit for one lane if it never stopped, and how many would match.
   var visits = 0.0, matches = 0.0
   for depth, level in levels {
     goal = clause.present[level.condition]
     key = goal.known_columns(variable => known.has(variable))
-    (size, found) = (fanout(Probe { goal }), fanout(Probe { goal, key }))
+    size = fanout(Probe { goal })
+    found = fanout(Probe { goal, key, bounds: level.bounds, sources: clause.present })
     known.extend(level.loaded)
     if depth == 0 {
       route.loops += size
     } else {
-      route.indexes += size
-        * if begins_with(orders[goal.relation], key) { indexing_cost } else { sorting_cost }
+      // A sort for a range isn't counted, or reading all the rows would often be chosen over it.
+      needs_sort = level.bounds.is_empty() and not begins_with(orders[goal.relation], key)
+      route.indexes += size * if needs_sort { sorting_cost } else { indexing_cost }
     }
 
     if depth <= search_end {
       matches *= found * chance_of_match(clause, levels[..depth], goal, key, fanout)
       visits += matches
     } else if level.needed_until is some(end) {
-      (search_end, visits, matches) = (end, found, found)
+      (search_start, search_end, visits, matches) = (depth, end, found, found)
     } else {
       rows *= found
       route.loops += rows
@@ -97,12 +101,19 @@ pub fn route_from(
     }
 
     if depth == search_end {
-      route.loops += rows * visits / max(matches, 1.0)
+      may_be_late = levels[search_start..=depth].any(it => tests_an_order(it, clause))
+      route.loops += rows * visits
+        / if may_be_late { matches.clamp(1.0, 1.0 / pass_rate) } else { max(matches, 1.0) }
       rows *= min(matches, 1.0)
     }
   }
 
   route
+}
+
+// The rows that fail such a test tend to lie together, so a search can't count on an early match.
+fn tests_an_order(level: Level, clause: Clause) -> Bool {
+  level.constraints.any(position => clause.constraints[position].operator != :unequal)
 }
 
 // Estimates how often a lookup finds anything, from how many keys there are and how many distinct
@@ -134,20 +145,27 @@ fn key_count(goal: Goal, key: [Size], fanout: fn(Probe) -> F64) -> F64 {
 // What's assumed of a relation whose rows aren't known.
 pub fn guessed_fanout(probe: Probe) -> F64 {
   key_size = probe.key.size
-  if key_size == probe.goal.operands.size {
+  rows = if key_size == probe.goal.operands.size {
     1.0
   } else if key_size == 0 {
     1_000_000.0
   } else {
     16.0 / F64(key_size) + 1.0
   }
+
+  rows * guessed_share(probe.bounds)
 }
 
-fn is_used_beyond(clause: Clause, position: Size, variable: Variable) -> Bool {
-  if clause.head.mentions(variable)
-      or clause.absent.any(goal => goal.mentions(variable))
-      or clause.constraints.any(it => it.mentions(variable)) {
+// What's assumed of the rows that are within some bounds.
+pub fn guessed_share(bounds: [Bound]) -> F64 { pass_rate.powi(side_count(bounds)) }
+
+fn is_used_beyond(clause: Clause, position: Size, variable: Variable, bounds: [Bound]) -> Bool {
+  if clause.head.mentions(variable) or clause.absent.any(goal => goal.mentions(variable)) {
     return true
+  }
+
+  for at, it in clause.constraints {
+    if it.mentions(variable) and not bounds.any(bound => bound.constraint == at) { return true }
   }
 
   for other, goal in clause.present {

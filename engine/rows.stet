@@ -16,6 +16,11 @@ pub data Extent { lowest: u32, bits: Int where 0 <= it <= 32 }
 
 pub fn Span.size(self) -> Int { @end - @start }
 
+pub fn Span.overlap(self, other: Span) -> Span {
+  start = max(@start, other.start)
+  Span { start, end: max(start, min(@end, other.end)) }
+}
+
 pub fn Rows.new(width: Size) -> Rows { Rows { columns: List.filled(width, List<u32>()) } }
 
 pub fn Rows.row(self, number: Int) -> List<u32> { @columns.map(column => column[number]) }

@@ -96,11 +96,9 @@ fn Selection.values_in(self, column: Size, constants: [u32]) -> Span {
   var values = copy all_values
   for it in @filters {
     if it.way is :as_text and it.seen_from(column) is some((operator, :constant(number))) {
-      allowed = operator.range_for(constants[number])
-      values.start = max(values.start, allowed.start)
-      values.end = min(values.end, allowed.end)
+      values = values.overlap(operator.range_for(constants[number]))
     }
   }
 
-  Span { start: values.start, end: max(values.start, values.end) }
+  values
 }

@@ -130,8 +130,9 @@ pub fn limit(
   }
 }
 
-// Most ranges are open at one end, so each end is looked at before it's searched for.
-inline fn rows_within(column: [u32], rows: Span, values: Span) -> Span {
+// Returns those of some sorted rows whose values are in a range. Most ranges are open at one end,
+// so each end is looked at before it's searched for.
+pub inline fn rows_within(column: [u32], rows: Span, values: Span) -> Span {
   var (start, end) = (rows.start, rows.end)
   if start < end and column[start] < values.start {
     start += column[start..end].partition_point(it => it < values.start)

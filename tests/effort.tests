@@ -151,3 +151,32 @@ test "a search for a later or an earlier entry stops at the first" {
   text = "overtaken E if lodged T E, lodged T F, E {each("<", ">")} F"
   expect most_visits(text, entries(2000), derived: 1996) == 2000 + 1996
 }
+
+test "a volume reads just its own entries, whichever condition comes first" {
+  (head, source, derived) = each(
+    ("filed E V", "entry E", 5000),
+    ("filed E", "entry E", 5000),
+    ("filed E V T", "lodged T E", 5000),
+    ("used V", "entry E", 50),
+  )
+
+  text = "{head} if volume V L H, {source}, L <= E, E <= H"
+  expect most_visits(text, entries(5000), derived) <= 2 * 50 + derived
+}
+
+test "a range that a fact gives is sought, even if its relation has to be sorted for that" {
+  given = entries(5000) + [["since", entry(4990)]]
+  expect most_visits("recent E T if since S, lodged T E, E >= S", given, derived: 10) == 1 + 10
+}
+
+// A town has a thousand parcels, and a parcel has one next.
+test "a range goes before a join only if it leaves fewer rows" {
+  (join, width, derived) = each(("town P T", 1, 2000), ("next Q P", 5000, 1999))
+  asked = List.filled_by(2000, n => {
+    (low, high) = (max(2000 - n - width, 0), 2000 - n + width)
+    ["asked", "p{n}", "t{n % 2}", "d{low.zero_pad(4)}", "d{high.zero_pad(4)}"].list()
+  })
+
+  text = "hit Q T P N if asked Q T L H, {join}, dated P D N, L <= D, D <= H"
+  expect most_visits(text, dated_parcels(2000) + asked, derived) <= 5 * 2000
+}
