@@ -43,14 +43,27 @@ fn local_variables(clause: Clause) -> List<Variable>? {
   conditions = clause.present + clause.absent
   for widest in clause.present {
     outside = conditions.filter(goal => not widest.covers(goal))
-    locals = clause.witnesses.filter(it => {
-      widest.mentions(it) and not is_used(it, outside) and not is_compared(it, clause.constraints)
-    })
-
-    if not locals.is_empty() { return locals }
+    own = widest.variables().filter(it => not is_used(it, outside))
+    locals = clause.witnesses.filter(it => own.has(it))
+    if is_worth_splitting(clause, own, locals) { return locals }
   }
 
   none
+}
+
+// `own` has the variables that only one goal and those that it covers use, and `locals` has those
+// that are witnesses.
+fn is_worth_splitting(clause: Clause, own: [Variable], locals: [Variable]) -> Bool {
+  compared = locals.filter(it => is_compared(it, clause.constraints))
+
+  // A search for a value to compare would step over the rows that fail the other conditions.
+  if compared.size > 0 and divided(clause.present + clause.absent, locals).0.size > 1 {
+    return true
+  }
+
+  // A helper would read all the rows, where a loop can seek just those in range.
+  ranges = clause.constraints.filter(it => it.is_range())
+  locals.size > compared.size and not own.any(it => is_compared(it, ranges))
 }
 
 // Returns a clause for the relation `number`, which has the conditions that use some witnesses, and
@@ -75,12 +88,13 @@ fn split(clause: Clause, locals: [Variable], number: Size) -> (Clause, Clause) {
   (absent, absent_left) = divided(clause.absent, locals)
   head =
     head_for(number, present, [clause.head].list() + present_left + absent_left, clause.constraints)
-  helper = Clause { ..clause, origin: 1, head, present, absent, constraints: [], witnesses: locals }
+  witnesses = locals.filter(it => not head.mentions(it))
+  helper = Clause { ..clause, origin: 1, head, present, absent, constraints: [], witnesses }
   rest = Clause {
     ..clause,
     present: [head].list() + present_left,
     absent: absent_left,
-    witnesses: clause.witnesses.filter(it => not locals.has(it)),
+    witnesses: clause.witnesses.filter(it => not witnesses.has(it)),
   }
 
   (helper, rest)

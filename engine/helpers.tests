@@ -57,3 +57,9 @@ test "a helper's facts can't be given, asked about or counted" {
   expect solution.count(namesake) fails :unknown_relation(_)
   expect solution.work.derived == 1
 }
+
+test "a condition whose rows are sought by a range is only split off along with another" {
+  expect strata_of("late X if cut X D, noted _ E, D < E") == [1]
+  expect strata_of("late X if cut X D, noted _ E, D != E") == [1, 1]
+  expect strata_of("late X if cut X D, noted N E, urgent N, D < E") == [1, 1]
+}

@@ -1,6 +1,6 @@
 // A short way for tests to write rules, as in "path X Z if path X Y, edge Y Z, not closed Z".
 // A word that begins with a capital is a variable, and "_" is anything. A comparison is
-// written as "X < 10", or as "X < 10 as numbers".
+// written as "X < 10", or as "X < 10 as numbers". 'E1 is the value E1.
 
 import ./comparing { Operator }
 import ./facts { Facts }
@@ -65,6 +65,6 @@ fn term(word: Str) -> Term {
   } else if word[0] is 'A'..='Z' {
     :variable(word)
   } else {
-    :value(word)
+    :value(word.trim_prefix("'"))
   }
 }

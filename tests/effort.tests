@@ -1,6 +1,6 @@
 // Checks that a run's work is in proportion to its facts, by counting the rows that it visits.
 
-import fixpoint { Program, Relation, Solution }
+import fixpoint { Comparison, Operator, Program, Relation, Solution, Way }
 import random
 
 import ../engine/notation { rule }
@@ -179,4 +179,49 @@ test "a range goes before a join only if it leaves fewer rows" {
 
   text = "hit Q T P N if asked Q T L H, {join}, dated P D N, L <= D, D <= H"
   expect most_visits(text, dated_parcels(2000) + asked, derived) <= 5 * 2000
+}
+
+test "a range is sought in a relation whose other columns the rule leaves out" {
+  given = entries(5000) + [["since", entry(4990)], ["office", "office 2"]]
+  expect most_visits("recent E if since S, lodged _ E, E >= S", given, derived: 10) == 1 + 10
+  expect most_visits("recent E if since S, lodged T E, office T, E >= S", given, derived: 3) <= 20
+}
+
+// Only the first half of the entries pass, so a search that tried the rest would be in vain.
+test "a search doesn't step over the rows that fail another condition" {
+  more = each(
+    "F < 'E0001000",
+    "size F N, N < 1000 as numbers",
+    "size F N, N < 1000 as numbers, N != x",
+    "not late F",
+  )
+  given = entries(2000)
+    + List.filled_by(2000, n => ["size", entry(n), "{n}"].list())
+    + List.filled_by(1000, n => ["late", entry(1000 + n)].list())
+  text = "overtaken E if lodged T E, lodged T F, E < F, {more}"
+  expect most_visits(text, given, derived: 996) <= 4 * 2000
+}
+
+test "a rule whose conditions make a tree stays quick when its variables are compared with values" (
+  seed: u64,
+) {
+  set_time_limit(120s)
+  var rng = random.new(seed)
+  for _ in 0..5 {
+    var it = Sample { rules: [tree_rule(edit rng)], given: hub_facts(300, edit rng) }
+    for edit fact in it.given {
+      for edit value in fact[1..] { value = value.trim_prefix("p").replace("hub ", "15") }
+    }
+
+    variables = it.rules[0].present.flat_map(atom => atom.terms)
+    for _ in 0..rng.between(1, 3) {
+      (variable, value) = (variables[rng.below(variables.size)], "{rng.below(300)}")
+      it.rules[0].comparisons.push(
+        Comparison(variable, Operator.all[rng.below(6)], :value(value), Way.all[rng.below(2)])
+      )
+    }
+
+    work = Program(it.rules).run(it.facts()).work
+    expect work.visits <= 3 * it.rules[0].present.size * (it.given.size + work.derived)
+  }
 }
