@@ -34,9 +34,9 @@ pub fn Census.fanout(edit self, catalog: Catalog, growing: [Size], probe: Probe)
 
   sources = probe.bounds.map(bound => source_of(bound, probe))
   if sources.any(goal => growing.has(goal.relation)) { return rows * guessed_share(probe.bounds) }
-  rows * @shares.get_or_insert_by((probe.goal, probe.bounds.list(), sources), () => {
-    sampled_share(catalog, probe.goal, probe.bounds, sources)
-  })
+  key = (copy probe.goal, probe.bounds.list(), copy sources)
+  rows
+    * @shares.get_or_insert_by(key, () => sampled_share(catalog, probe.goal, probe.bounds, sources))
 }
 
 fn table_for(goal: Goal, catalog: Catalog) -> read SortedTable {

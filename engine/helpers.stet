@@ -5,6 +5,7 @@
 // any relation, and the rule reads that in their place.
 
 import ./clause { Clause, Constraint, Goal, Operand, Rulebook, Variable }
+import ./nest { bounds_on }
 import ./rules { Relation }
 import ./schema { Schema }
 
@@ -14,7 +15,7 @@ pub fn with_helpers(stratum: [Size], edit book: Rulebook, edit schema: Schema) -
   var earlier = List<List<Size>>(), members = Set.of(stratum)
   for relation in stratum {
     for at in 0..book.clauses[relation].size {
-      while local_variables(book.clauses[relation][at]) is some(locals) {
+      while local_variables(book.clauses[relation][at], members) is some(locals) {
         number = book.clauses.size
         (helper, rest) = split(book.clauses[relation][at], locals, number)
         if helper.present.any(goal => members.has(goal.relation)) {
@@ -37,7 +38,7 @@ pub fn with_helpers(stratum: [Size], edit book: Rulebook, edit schema: Schema) -
 // Returns some witnesses that can be dealt with by themselves: one condition has all the variables
 // of the conditions that use them. So their helper has no more facts than that one's relation.
 // If one has all of the rule's variables, a pass over its rows is already enough.
-fn local_variables(clause: Clause) -> List<Variable>? {
+fn local_variables(clause: Clause, stratum: Set<Size>) -> List<Variable>? {
   if clause.present.any(goal => clause.is_covered_by(goal)) { return none }
 
   conditions = clause.present + clause.absent
@@ -48,7 +49,32 @@ fn local_variables(clause: Clause) -> List<Variable>? {
     if is_worth_splitting(clause, own, locals) { return locals }
   }
 
+  // In `a(x) if b(x), c(y), d(z), x < y, y < z`, a search for `y` would step over each that has no
+  // `z`. So the last link of such a chain becomes a helper, with the condition that it hangs from.
+  for widest in clause.present {
+    for last in clause.present.filter(goal => not stratum.has(goal.relation)) {
+      if not is_one_seek(last, widest, clause) { continue }
+      outside = conditions.filter(goal => goal != last and not widest.covers(goal))
+      locals = clause.witnesses.filter(
+        it => (widest.mentions(it) or last.mentions(it)) and not is_used(it, outside)
+      )
+      (inside, left) = divided(clause.present, locals)
+      if inside.has(widest) and left.size > 0 { return locals }
+    }
+  }
+
   none
+}
+
+// Whether one seek says if a goal has a row for a row of another, and nothing else needs that row:
+// its other variables are witnesses that only it has, and just one of them is compared, by a range.
+fn is_one_seek(goal: Goal, from: Goal, clause: Clause) -> Bool {
+  own = goal.variables().filter(it => not from.mentions(it))
+  bounds = bounds_on(goal, clause, it => from.mentions(it))
+  bounds.size > 0
+    and bounds.size == clause.constraints.count(it => own.any(variable => it.mentions(variable)))
+    and own.all(it => clause.witnesses.has(it))
+    and divided(clause.present + clause.absent, own).0.size == 1
 }
 
 // `own` has the variables that only one goal and those that it covers use, and `locals` has those
@@ -73,7 +99,7 @@ fn split(clause: Clause, locals: [Variable], number: Size) -> (Clause, Clause) {
   claim result.1.head == clause.head and result.1.present.first() == result.0.head
   claim is_divided(clause.present, result.0.present, result.1.present[1..])
   claim is_divided(clause.absent, result.0.absent, result.1.absent)
-  claim result.1.constraints == clause.constraints and result.0.constraints.is_empty()
+  claim is_divided(clause.constraints, result.0.constraints, result.1.constraints)
 
   // The helper passes on each variable that both parts use, so they can't give it different values.
   claim every it: Variable {
@@ -86,14 +112,17 @@ fn split(clause: Clause, locals: [Variable], number: Size) -> (Clause, Clause) {
 
   (present, present_left) = divided(clause.present, locals)
   (absent, absent_left) = divided(clause.absent, locals)
+  constraints = clause.constraints.filter(it => is_within(it, present))
+  constraints_left = clause.constraints.filter(it => not is_within(it, present))
   head =
-    head_for(number, present, [clause.head].list() + present_left + absent_left, clause.constraints)
+    head_for(number, present, [clause.head].list() + present_left + absent_left, constraints_left)
   witnesses = locals.filter(it => not head.mentions(it))
-  helper = Clause { ..clause, origin: 1, head, present, absent, constraints: [], witnesses }
+  helper = Clause { ..clause, origin: 1, head, present, absent, constraints, witnesses }
   rest = Clause {
     ..clause,
     present: [head].list() + present_left,
     absent: absent_left,
+    constraints: constraints_left,
     witnesses: clause.witnesses.filter(it => not witnesses.has(it)),
   }
 
@@ -131,6 +160,10 @@ fn is_compared(variable: Variable, constraints: [Constraint]) -> Bool {
   constraints.any(it => it.mentions(variable))
 }
 
-spec fn is_divided(whole: [Goal], part: [Goal], rest: [Goal]) -> Bool {
-  every goal: Goal { whole.has(goal) == (part.has(goal) or rest.has(goal)) }
+fn is_within(constraint: Constraint, goals: [Goal]) -> Bool {
+  constraint.variables().all(it => is_used(it, goals))
+}
+
+spec fn is_divided<T: Equal + Copy>(whole: [T], part: [T], rest: [T]) -> Bool {
+  every it: T { whole.has(it) == (part.has(it) or rest.has(it)) }
 }

@@ -63,3 +63,9 @@ test "a condition whose rows are sought by a range is only split off along with 
   expect strata_of("late X if cut X D, noted _ E, D != E") == [1, 1]
   expect strata_of("late X if cut X D, noted N E, urgent N, D < E") == [1, 1]
 }
+
+test "a chain of comparisons is split from its far end, while each link is one seek" {
+  expect strata_of("a X if b X, c Y, d Z, e W, X < Y, Y < Z, Z < W") == [1, 1, 1]
+  expect strata_of("a X if b X, c Y, d Z, X < Y, Y < Z as numbers") == [1]
+  expect strata_of("a X if b X, c Y, a Z, X < Y, Y < Z") == [1]
+}

@@ -49,7 +49,7 @@ pub fn Solution.find(edit self, pattern: Atom, comparisons: [Comparison] = []) -
     fails Problem {
   relation = @number(pattern.relation)
   check_arity(pattern.relation, pattern.terms.size)
-  for comparison in comparisons { check_comparison(comparison, [pattern], none) }
+  for comparison in comparisons { check_comparison(comparison, [copy pattern], none) }
 
   key_size = pattern.terms.count(term => term is :value(_))
   sorted = @catalog.tables[relation].find_where(

@@ -225,3 +225,8 @@ test "a rule whose conditions make a tree stays quick when its variables are com
     expect work.visits <= 3 * it.rules[0].present.size * (it.given.size + work.derived)
   }
 }
+
+test "a chain of comparisons stays quick when its far end is compared with a value" {
+  text = "twice E if lodged T E, lodged T F, lodged T G, E < F, F < G, G < 'E0001000"
+  expect most_visits(text, entries(2000), derived: 992) <= 4 * 2000
+}
