@@ -2,7 +2,7 @@
 // see differs: the work, the order in which facts are visited, or the derivations that are kept.
 
 import cores
-import fixpoint { Facts, Program, Relation, Rule, Solution, Term }
+import fixpoint { Comparison, Facts, Program, Relation, Rule, Solution, Term }
 import io
 import random
 import sha256 { Sha256 }
@@ -34,7 +34,8 @@ fn main() {
   }
 }
 
-// The registry's rules are all derived in slices, and kin can't be. The last rule has helpers.
+// The registry's rules are all derived in slices, and kin can't be. The last two have helpers, and
+// the last has a filter and a range.
 fn rules() -> List<Rule> {
   (a, b) = (Term.variable("a"), Term.variable("b"))
   land.rules() + [
@@ -45,6 +46,12 @@ fn rules() -> List<Rule> {
       .when(made_up.in_town.of([a, :variable("town")]))
       .when(made_up.in_town.of([b, :variable("town")]))
       .when(land.bears.of([b, :anything])),
+    Rule("before an early note", Relation("before_a_note", 1).of([a]))
+      .when(made_up.in_town.of([a, :variable("town")]))
+      .when(made_up.in_town.of([b, :variable("town")]))
+      .when(land.bears.of([b, :variable("note")]))
+      .provided(Comparison(a, :less, b))
+      .provided(Comparison(:variable("note"), :less, :value("right of way/0020000"))),
   ]
 }
 
