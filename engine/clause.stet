@@ -80,10 +80,24 @@ pub fn Rulebook.new(rules: [Rule], schema: Schema) -> Rulebook {
 
 // Makes each comparison a filter of all the goals that have its variables, and returns the rest.
 fn share_out(comparisons: [Constraint], edit goals: [Goal]) -> List<Constraint> {
+  // None is lost, unless it says that something equals itself as text, and none is made up.
+  claim every it: Constraint {
+    (result.has(it) or any goal in goals { goal.filters.has(it) })
+      == (comparisons.has(it)
+        and not (it.operator == :equal and it.way == :as_text and it.left == it.right))
+  }
+
   // The joins already see to these.
   needed = comparisons.filter(it => not it.is_identity())
-  for edit goal in goals { goal.filters = needed.filter(it => goal.can_filter_by(it)) }
-  needed.filter(it => not goals.any(goal => goal.can_filter_by(it)))
+  for at, edit goal in goals {
+    invariant every done in 0..at {
+      every it in goals[done].filters { needed.has(it) }
+    }
+
+    goal.filters = needed.filter(it => goal.can_filter_by(it))
+  }
+
+  needed.filter(it => not goals.any(goal => goal.filters.has(it)))
 }
 
 fn Goal.can_filter_by(self, constraint: Constraint) -> Bool {

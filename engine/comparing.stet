@@ -1,7 +1,7 @@
 // What it means for a comparison of two values to hold.
 
 import ./cursor { select }
-import ./number { Number }
+import ./number { Number, is_number, numbers_compare_by_value, value_of }
 import ./rows { Span }
 import ./slicing { all_values }
 import ./symbols { Symbols }
@@ -19,6 +19,20 @@ pub table Operator | sign: Str | if_below: Bool | if_level: Bool | if_above: Boo
 pub type Way = as_text | as_numbers
 
 internal fn Operator.holds(self, left: Str, right: Str, way: Way) -> Bool {
+  spec places = left.size + right.size
+
+  claim if way == :as_text { result == @means(left < right, right < left) }
+  claim if way == :as_numbers {
+    result
+      == (is_number(left.bytes)
+        and is_number(right.bytes)
+        and @relates(value_of(left.bytes, places), value_of(right.bytes, places)))
+  }
+
+  proof if Number.of(left) is some(first) and Number.of(right) is some(second) {
+    numbers_compare_by_value(first, second, places)
+  }
+
   match way {
     :as_text => @holds_if(is_below: left < right, is_level: left == right)
     :as_numbers => @holds_for_numbers(Number.of(left), Number.of(right))
@@ -70,6 +84,10 @@ inline fn Operator.holds_if(self, is_below: Bool, is_level: Bool) -> Bool {
 
 // Returns the operator that says the same with its sides swapped.
 internal fn Operator.flipped(self) -> Operator {
+  claim every left: Int {
+    every right: Int { result.relates(right, left) == @relates(left, right) }
+  }
+
   match self {
     :equal | :unequal => self
     :less => :greater
@@ -82,6 +100,10 @@ internal fn Operator.flipped(self) -> Operator {
 // Returns a range that has each symbol that passes on the left of this one, as text. It has no
 // others, unless the operator is `unequal`.
 internal inline fn Operator.range_for(self, right: u32) -> Span {
+  claim every left: u32 {
+    (result.start <= left < result.end) == (self == :unequal or @relates(left, right))
+  }
+
   Span {
     start: if @if_below { all_values.start } else { Int(right) + Int(not @if_level) },
     end: if @if_above { all_values.end } else { Int(right) + Int(@if_level) },
@@ -90,4 +112,20 @@ internal inline fn Operator.range_for(self, right: u32) -> Span {
 
 internal fn Operator.between(self, left: Str, right: Str, way: Way) -> Text {
   "{left} {@sign} {right}{if way is :as_numbers { " as numbers" } else { "" }}"
+}
+
+internal spec fn Operator.relates(self, left: Int, right: Int) -> Bool {
+  @means(left < right, right < left)
+}
+
+// What each operator means, stated without its table.
+spec fn Operator.means(self, is_less: Bool, is_greater: Bool) -> Bool {
+  match self {
+    :equal => not is_less and not is_greater
+    :unequal => is_less or is_greater
+    :less => is_less
+    :at_most => not is_greater
+    :greater => is_greater
+    :at_least => not is_less
+  }
 }

@@ -3,7 +3,7 @@
 import cpu/simd
 
 import ./comparing { Operator }
-import ./directory { Buckets }
+import ./directory { Buckets, is_rising }
 import ./rows { Rows, Span }
 import ./sharing { each_chunk }
 import ./sorted_table { SortedTable }
@@ -133,6 +133,12 @@ pub fn limit(
 // Returns those of some sorted rows whose values are in a range. Most ranges are open at one end,
 // so each end is looked at before it's searched for.
 pub inline fn rows_within(column: [u32], rows: Span, values: Span) -> Span {
+  claim if 0 <= rows.start <= rows.end <= column.size and is_rising(column[rows.start..rows.end]) {
+    rows.start <= result.start <= result.end <= rows.end and every row in rows.start..rows.end {
+      (result.start <= row < result.end) == (values.start <= column[row] < values.end)
+    }
+  }
+
   var (start, end) = (rows.start, rows.end)
   if start < end and column[start] < values.start {
     start += column[start..end].partition_point(it => it < values.start)

@@ -1,6 +1,7 @@
 // The checks that can be made on one rule or question, without looking at the others.
 
-import ./number { Number }
+import ./comparing { Way }
+import ./number { Number, is_number }
 import ./problem { ArityMismatch, BadComparison, Fault, Problem, UnboundTerm }
 import ./rules { Atom, Comparison, Relation, Rule, Term }
 
@@ -46,6 +47,10 @@ pub fn is_bound(rule: Rule, term: Term) -> Bool {
 // `sources` are the atoms that give values to variables: a rule's `when` conditions, or a
 // question's pattern.
 pub fn check_comparison(comparison: Comparison, sources: [Atom], rule: Str?) fails Problem {
+  claim succeeds
+    == (can_be_compared(comparison.left, comparison.way, sources)
+      and can_be_compared(comparison.right, comparison.way, sources))
+
   for term in [comparison.left, comparison.right] {
     fault: Fault = match term {
       :anything => :anything
@@ -55,5 +60,13 @@ pub fn check_comparison(comparison: Comparison, sources: [Atom], rule: Str?) fai
     }
 
     fail :bad_comparison(BadComparison { rule, term: term.text(), fault })
+  }
+}
+
+spec fn can_be_compared(term: Term, way: Way, sources: [Atom]) -> Bool {
+  match term {
+    :variable(_) => any atom in sources { atom.terms.has(term) }
+    :value(value) => way == :as_text or is_number(value.bytes)
+    :anything => false
   }
 }
