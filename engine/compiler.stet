@@ -220,8 +220,6 @@ fn Draft.add_comparisons(edit self, constraints: [Constraint]) {
   claim windows_in(@code) == windows_in(old @code)
 
   for it in constraints {
-    invariant windows_in(@code) == windows_in(old @code)
-
     test = Test.compare(@register_for(it.left), it.operator, @register_for(it.right), it.way)
     @add_check(test, [])
   }

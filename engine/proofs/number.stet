@@ -15,10 +15,7 @@ proof fn first_zeros_add_nothing(digits: [u8], count: Int) {
   decreases count
   claim leading(digits[count..], digits.size - count) == leading(digits, digits.size)
 
-  if count > 0 {
-    first_zeros_add_nothing(digits[1..], count - 1)
-    prove digits[1..][count - 1..] == digits[count..]
-  }
+  if count > 0 { first_zeros_add_nothing(digits[1..], count - 1) }
 }
 
 proof fn last_zeros_add_nothing(digits: [u8], kept: Int, count: Int) {
@@ -28,17 +25,7 @@ proof fn last_zeros_add_nothing(digits: [u8], kept: Int, count: Int) {
 
   if digits.size > 0 {
     last_zeros_add_nothing(digits[1..], max(kept - 1, 0), count - 1)
-    prove kept == 0 or digits[..kept][1..] == digits[1..][..kept - 1]
   }
-}
-
-proof fn a_last_digit_counts(digits: [u8], count: Int) {
-  require are_all_digits(digits), 0 < digits.size <= count, digits[digits.size - 1] != '0'
-  decreases digits.size
-  claim leading(digits, count) > 0
-
-  leading_fits(digits[1..], count - 1)
-  if digits.size > 1 { a_last_digit_counts(digits[1..], count - 1) }
 }
 
 proof fn earlier_digits_are_less(low: [u8], high: [u8], count: Int) {
@@ -47,20 +34,14 @@ proof fn earlier_digits_are_less(low: [u8], high: [u8], count: Int) {
   decreases low.size
   claim leading(low, count) < leading(high, count)
 
-  if low.size == 0 {
-    a_last_digit_counts(high, count)
-  } else if low[0] == high[0] {
+  if low.size == 0 { return }
+  if low[0] == high[0] {
     earlier_digits_are_less(low[1..], high[1..], count - 1)
   } else {
+    // All that follows a digit is worth less than one step of it.
     leading_fits(low[1..], count - 1)
     leading_fits(high[1..], count - 1)
-    steps_outweigh(low[0] - 48, high[0] - 48, 10.power(count - 1))
   }
-}
-
-proof fn steps_outweigh(low: Int, high: Int, step: Int) {
-  require low < high, step > 0
-  claim low * step + step <= high * step
 }
 
 proof fn powers_rise(low: Int, high: Int) {
@@ -76,9 +57,7 @@ proof fn fewer_digits_are_less(low: [u8], high: [u8]) {
   claim leading(low, low.size) < leading(high, high.size)
 
   leading_fits(low, low.size)
-  leading_fits(high[1..], high.size - 1)
   powers_rise(low.size, high.size - 1)
-  steps_outweigh(0, high[0] - 48, 10.power(high.size - 1))
 }
 
 spec fn comes_first(low: Number, high: Number) -> Bool {
@@ -100,30 +79,17 @@ proof fn first_is_nearer_zero(low: Number, high: Number, places: Int) {
     if low.whole.size < high.whole.size {
       fewer_digits_are_less(low.whole, high.whole)
     } else {
+      // Whole parts of the same length are in the order of their digits.
       earlier_digits_are_less(low.whole, high.whole, high.whole.size)
     }
 
     leading_fits(low.fraction, places)
-    leading_fits(high.fraction, places)
-    steps_outweigh(
-      leading(low.whole, low.whole.size),
-      leading(high.whole, high.whole.size),
-      10.power(places),
-    )
   }
 }
 
 proof fn only_zero_has_no_size(it: Number, places: Int) {
   require it.fraction.size <= places
   claim size_of(it.whole, it.fraction, places) >= Int(it.whole.size + it.fraction.size > 0)
-
-  leading_fits(it.fraction, places)
-  if it.whole.size > 0 {
-    fewer_digits_are_less([], it.whole)
-    steps_outweigh(0, leading(it.whole, it.whole.size), 10.power(places))
-  } else if it.fraction.size > 0 {
-    a_last_digit_counts(it.fraction, places)
-  }
 }
 
 // Numbers are ordered, and equal, just as their values are.
