@@ -1,7 +1,9 @@
 # Notes
 
 ## Open questions
-None.
+- Should a quick rule stay quick under a comparison with a value even if it's one of the slow kinds,
+  and was only quick because its search met an example early? Here it needn't. A search through a
+  ring of conditions, say, may then take time in the square of its facts. README.md lists those kinds.
 
 ## Rules that must always hold
 1. I get every fact that follows from my facts and rules, and no other.
@@ -25,6 +27,8 @@ None.
 - A comparison never gives a variable its value, even with `=`, and has no part in which rules are
   refused for negation.
 - A question's comparisons are checked even if its pattern matches nothing.
+- A rule whose head or `unless` has an unbound variable is refused for that, before its comparisons
+  are looked at.
 - A printed rule has its comparisons last, in the order written.
 - A relation is known by its name. Using one name with two arities is refused, in rules, facts and
   questions.
@@ -40,6 +44,7 @@ None.
 - `work.matches` and `work.visits` depend on how the loops were ordered, and so on the facts as well
   as the rules. They and `work.rounds` include the work of a rule's helpers, which the listing shows.
   `work.derived` doesn't, and no question or derivation has a helper's facts.
+- `work.visits` leaves out sorting, indexing and filtering a complete relation.
 - `find` sorts by the bytes of each value in turn, so "P-10" comes before "P-9".
 - In anything that's printed, line breaks, other control characters and marks that reorder text are
   escaped, as `\r` or `\u{1b}`. The values that questions return are as they were given.

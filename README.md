@@ -41,17 +41,78 @@ Yard
 
 demo/ is a fuller registry, with notes that are inherited and released. Its rules are in demo/land.stet. Build it with `stet build demo/main.stet -o tmp/demo`, and run `tmp/demo`.
 
+## Comparisons
+A rule or a question may compare two variables or values, by `:equal`, `:unequal`, `:less`, `:at_most`, `:greater` or `:at_least`. Each comparison is made in one of two ways:
+- **As text,** which is the default. That's the byte order that answers are sorted in, and it suits dates such as 1990-05-01. There's no calendar, and "10" is less than "9".
+- **As numbers.** A number is an optional `-`, some digits, and optionally a point and some more. It may have any length, and is compared exactly. "010.0" equals "10", though they stay different values in facts. If either side isn't a number, the comparison doesn't hold, not even `:unequal`.
+
+So a value such as "1,200" silently fails every comparison as numbers. To list those, use the fact that only a number equals itself as one, as the last two rules do here:
+
+```stet
+import registry/fixpoint { Comparison, Facts, Program, Relation, Rule, Term }
+
+const noted = Relation("noted", 3)
+const cut = Relation("cut", 3)
+const bears = Relation("bears", 3)
+const area = Relation("area", 2)
+const number = Relation("number", 1)
+const misread = Relation("misread", 2)
+
+fn main() {
+  (p, c, n) = (Term.variable("p"), Term.variable("c"), Term.variable("n"))
+  (d, e, a) = (Term.variable("d"), Term.variable("e"), Term.variable("a"))
+  program = Program([
+    Rule("own", bears.of([p, n, d])).when(noted.of([p, n, d])),
+    Rule("passed", bears.of([c, n, e]))
+      .when(bears.of([p, n, d]))
+      .when(cut.of([p, c, e]))
+      .provided(Comparison(d, :less, e)),
+    Rule("a number", number.of([a]))
+      .when(area.of([:anything, a]))
+      .provided(Comparison(a, :equal, a, :as_numbers)),
+    Rule("not a number", misread.of([p, a])).when(area.of([p, a])).unless(number.of([a])),
+  ])
+
+  var facts = Facts()
+  facts.add(noted, ["Farm", "way", "1985-02-11"])
+  facts.add(noted, ["Farm", "mortgage", "1995-03-01"])
+  facts.add(cut, ["Farm", "Plot", "1990-05-01"])
+  facts.add(area, ["Farm", "1,200"])
+  facts.add(area, ["Plot", "9.5"])
+
+  var solution = program.run(facts)
+  as_of = Comparison(d, :at_most, :value("1994-12-31"))
+  for found in solution.find(bears.of([p, n, d]), [as_of]) { Console.print(found.join(" ")) }
+  for found in solution.find(misread.of([p, a])) { Console.print("not a number: {found[1]}") }
+  if solution.why(bears, ["Plot", "way", "1990-05-01"]) is some(derivation) {
+    Console.print("{derivation}")
+  }
+}
+```
+```text
+Farm way 1985-02-11
+Plot way 1990-05-01
+not a number: 1,200
+1. noted("Farm", "way", "1985-02-11"): given
+2. bears("Farm", "way", "1985-02-11"): own, from 1
+3. cut("Farm", "Plot", "1990-05-01"): given
+4. bears("Plot", "way", "1990-05-01"): passed, from 2 and 3 and "1985-02-11" < "1990-05-01"
+```
+
+A comparison is refused if it has `:anything`, a variable that no `when` or pattern gives a value to, or a written value that isn't a number when it compares numbers. A step's `Inference` has its `comparisons` with their values filled in.
+
 ## Calls
 | Call | What it does |
 |-|-|
 | `Relation(name, arity).of(terms)` | Makes a pattern. A term is `:variable(name)`, `:value(text)` or `:anything`. |
-| `Rule(name, head).when(…).unless(…)` | Builds a rule, with any number of each kind of condition. |
-| `Program(rules)` | Checks and compiles rules. It refuses a rule that depends on its own negation, or whose head or `unless` has a variable that no `when` has. |
+| `Comparison(left, operator, right, way)` | Makes a comparison of two terms. The way is `:as_text` or `:as_numbers`, and may be left out. |
+| `Rule(name, head).when(…).unless(…).provided(…)` | Builds a rule, with any number of each kind of condition. |
+| `Program(rules)` | Checks and compiles rules. It refuses a rule that depends on its own negation, or whose head, `unless` or comparison has a variable that no `when` has. |
 | `program.listing()` | Returns the bytecode as text. A run on more than a few facts may order the loops differently. |
 | `facts.add(relation, values)` | Adds a given fact. |
 | `program.run(facts)` | Derives everything that follows, and returns a Solution. |
 | `solution.has(relation, values)`, `count(relation)` | Tests for a fact, or counts a relation's. |
-| `solution.find(pattern)` | Returns the matching facts, sorted. The first question about a set of columns may sort the relation by them. |
+| `solution.find(pattern, comparisons)` | Returns the matching facts, sorted. The comparisons may be left out. The first question about a set of columns may sort the relation by them. |
 | `solution.each(relation, visit)` | Visits a relation's facts without copying them. |
 | `solution.why(relation, values)` | Returns one derivation, as steps that you can print or inspect. |
 | `solution.work` | Counts the run's rounds, the rows that its loops visited, its matches and its derived facts. |
@@ -64,6 +125,7 @@ The code is in engine/, and the lemmas for its longer proofs are in engine/proof
 - **Planning.** Relations that depend on each other form a stratum, and strata run in order (strata.stet). Just before one runs, its loops are ordered from a sample of the facts (census.stet, routes.stet, plan.stet), so you can write conditions in any order.
 - **Helpers.** If some conditions use a variable that the rest of their rule doesn't, and one of them has all their variables, they're split off and derived as a hidden relation (helpers.stet). So "in a town that has a disputed parcel" is worked out once for each town, and not for each of its parcels.
 - **Running.** Each rule becomes bytecode with a loop for each `when` (compiler.stet, bytecode.stet). A register machine runs it, with a column of values in each register (machine.stet). A recursive rule's outer loop reads only the facts from the round before (worker.stet), and its inner loops seek in sorted indexes (sorted_index.stet).
+- **Comparing.** A comparison within one condition is its filter, and a complete relation's facts that pass are copied before any loop reads them (selection.stet). As text, `=` between variables is a join, and `<`, `<=`, `>` or `>=` between conditions is a seek for a range in an inner loop's index (nest.stet). Any other is a test in the loop (comparing.stet, number.stet).
 - **Slices.** If recursion passes a column on unchanged, as descent does the ancestor, each range of its values is derived by itself, in one core's cache (pivots.stet, slicing.stet). Otherwise the stratum's rounds run on one core.
 - **Storing.** A complete relation is sorted, and packed into a few bytes a fact (sorted_table.stet, block.stet). Each fact keeps its rule and the values that the rule's head leaves out, and `why` finds its premises from those (derivation.stet).
 
@@ -96,6 +158,25 @@ Some rules still take time in the square of their facts. If `work.visits` is far
 - Conditions that make a ring, or a lookup in the rule's own relation by a value that many of its facts share. The planner has to guess how many a growing relation has.
 - Thousands of rules that each pick a constant from one large relation, which is read once for each, or thousands of relations that all depend on each other.
 
+test/comparisons.stet times rules that compare:
+
+| Workload | Rows visited | Time |
+|-|-|-|
+| File a million entries in 10,000 volumes, by their ranges | 1.01 million | 0.04 s |
+| Which of a million entries has a later one in its office | 2 million | 0.05 s |
+| Which of 160,000 parcels are in a town with a recent dispute | 200,000 | 0.01 s |
+| Which of a million areas are below a limit, as numbers | 10,001 | 0.06 s |
+
+A comparison with a written value costs a complete relation one pass or one sort, and a copy of the facts that pass. Like an index, that isn't counted in `work.visits`. These comparisons are still slow:
+- One as numbers, or `!=`, between the variables of two conditions. It's tried on each pair of rows that the other conditions allow, unless an example ends the search. To seek numbers by a range, pad them to one width and compare them as text.
+- Bounds on two columns of one condition, since a loop seeks only one and tests the other. Finding each entry's volume is quick because the volumes go first, and they can't if the entries are in the rule's own recursion.
+- A search for one example through a ring of conditions, through several comparisons that aren't a chain of ranges, or in the rule's own recursive relation. It's only quick while examples turn up early, which any added condition or comparison can change.
+- A range in which many rows differ only in columns that the rule leaves out, since each is visited. Derive a relation without those columns first.
+- Hundreds of rules for one relation that each keep most of a large one by a different comparison, since each gets a copy.
+- A question's comparisons, which are tried on every fact that matches its pattern.
+
+A helper reads all the rows that pass its filters, even if the rest of its rule needs only a range of them.
+
 ## How sure it is
 Parts of the engine are proved, and the whole is tested. That you get exactly the facts that follow isn't proved, since the machine, its indexes and most of the compiler have no claims. `stet prove --list-claims` lists the claims. They don't rule out a panic, or say that a run ends.
 
@@ -109,7 +190,10 @@ Parts of the engine are proved, and the whole is tested. That you get exactly th
 | **A name in a question or a rule is never given another name's number,** whatever its size. When a queue of loaded values is stored, each goes to the row and column that it was queued for. | Queuing a fact's values, numbering them as they're loaded, sorting the numbers by text, finding every known name, and how a question uses the number, is only tested. |
 | **The slices cover each value once.** A stratum is only sliced by a column that all its recursive conditions share with their heads, so a slice needs no fact from another. | That a slice starts from all of its own rows, and that the slices' facts are all collected, is only tested. |
 | **No stratum starts before the relations that it needs to be absent have been derived,** or those that it reads from another, and none is left out. | It rests on the third check below. That a rule keeps all its conditions when its names become numbers, and that a stratum's rounds go on until nothing is new, is only tested. |
-| **Splitting a helper from a rule loses no condition,** and the helper passes on each variable that its `when` conditions share with the rest. | That the two parts replace the rule, that its derivations are put back together, and that it saves work, is only tested. |
+| **Splitting a helper from a rule loses no condition or comparison,** and the helper passes on each variable that its `when` conditions share with the rest. | That the two parts replace the rule, that its derivations are put back together, and that it saves work, is only tested. |
+| **Comparing two values gives the right answer from those two alone:** by their bytes as text, and as numbers by their exact values, however long, or else not at all if either isn't a number. | That's the function that questions call. That a question gives it the right values, and that rules get the same answers from columns of numbered values, is only tested. |
+| **A comparison is refused exactly if a side is `:anything`, has no value, or is a written value that should be a number and isn't.** | That each rule's and question's comparisons go through that check, and the sentence, is only tested. |
+| **Sharing a rule's comparisons among its conditions loses none,** but for one that says that something equals itself as text. **Narrowing sorted rows by `<`, `<=`, `>` or `>=` leaves just those that pass.** | That variables that are equal as text become one, that each comparison is then applied to the right columns, and that a derivation shows the right values, is only tested. |
 | **Rules that depend on their own negation are never accepted.** | It rests on the third check too. That they get a `Problem` and not a panic, and that other rules are accepted, is only tested. |
 | **A recursive rule's windows join each combination of facts exactly once** if it includes a fact from the last round, and otherwise not at all. Each recursive condition drives a routine that's in its stratum's plan, and whose loops carry those windows. An inner loop is handed the index runs for just its window's rows. | That each loop reads its own condition, that the worker runs each routine on the last round's facts with its indexes up to date, that a run's index has those rows, and that the machine follows the bytecode, is only tested. |
 
@@ -128,12 +212,14 @@ On random rules and facts, against a brute-force model (tests/agreement.tests):
 - They're the same in any order of rules, conditions and facts.
 - Rules are refused for negation only if one does depend on its own.
 - Every fact has a derivation whose steps all check.
+- All of that holds with comparisons, which the model makes in its own way. Each that a derivation shows is true, and a question's drop just the answers that a rule's would.
 
-tests/effort.tests limits the rows visited by random rules whose conditions make a tree, and whose head's variables are all in one of them. tests/printing.tests checks that no name or value adds a line to what's printed.
+tests/effort.tests limits the rows visited by random rules whose conditions make a tree, and whose head's variables are all in one of them, with and without comparisons with values. It also limits them for some ranges and searches. tests/printing.tests checks that no name or value adds a line to what's printed.
 
 Larger inputs, long rules and relations of up to seven columns are compared with a plain evaluator. The limits near 2^32 are only tested with lowered limits.
 
 The scripts in test/ run at full size, on real threads:
 - registry.stet checks every answer that it asks for, and millions.stet checks counts and a sample of derivations.
 - deeds.stet checks each of 500,000 facts of four values and all that follows from them, and asks for as many long names that aren't there.
+- comparisons.stet checks counts and rows visited, with the conditions in every order.
 - cores.stet checks that the work, the order of `each` and a sample of derivations are the same on one, two, three and all cores. It's skipped on a machine that has only one.
