@@ -15,8 +15,7 @@ pub const sorting_cost = 5.0
 const pass_rate = 0.25
 
 // A lookup of the rows that share their values in some columns. With no columns, that's all of
-// them.
-// It may also have bounds, whose variables get their values from some of the `sources`.
+// them. It may also have bounds, whose variables get their values from some of the `sources`.
 pub data Probe { goal: read Goal, key: [Size] = [], bounds: [Bound] = [], sources: [Goal] = [] }
 
 // `order` has the positions of the `when` conditions, outermost first. `loops` is the cost of

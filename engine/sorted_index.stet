@@ -122,8 +122,27 @@ pub fn limit(
   edit ends: [u32],
 ) {
   require starts.size == values.size, ends.size == values.size, operator != :unequal
+  claim every lane, value in values {
+    is_limited(
+      span_at(starts, ends, lane),
+      span_at(old starts, old ends, lane),
+      column,
+      operator,
+      value,
+    )
+  }
 
   for lane, value in values {
+    invariant every done in 0..lane {
+      is_limited(
+        span_at(starts, ends, done),
+        span_at(old starts, old ends, done),
+        column,
+        operator,
+        values[done],
+      )
+    }
+
     rows =
       rows_within(column, Span { start: starts[lane], end: ends[lane] }, operator.range_for(value))
     (starts[lane], ends[lane]) = (u32(rows.start), u32(rows.end))
@@ -160,4 +179,16 @@ fn starts_of(table: SortedTable, buckets: Buckets) -> List<u32> {
   })
 
   starts
+}
+
+spec fn span_at(starts: [u32], ends: [u32], lane: Int) -> Span {
+  Span { start: starts.get(lane) else 0, end: ends.get(lane) else 0 }
+}
+
+// Whether `kept` has just those of some rows that pass, if they're sorted.
+spec fn is_limited(kept: Span, rows: Span, column: [u32], operator: Operator, value: u32) -> Bool {
+  not (0 <= rows.start <= rows.end <= column.size and is_rising(column[rows.start..rows.end]))
+    or (rows.start <= kept.start <= kept.end <= rows.end and every row in rows.start..rows.end {
+      (kept.start <= row < kept.end) == operator.relates(column[row], value)
+    })
 }
