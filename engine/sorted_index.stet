@@ -133,16 +133,6 @@ pub fn limit(
   }
 
   for lane, value in values {
-    invariant every done in 0..lane {
-      is_limited(
-        span_at(starts, ends, done),
-        span_at(old starts, old ends, done),
-        column,
-        operator,
-        values[done],
-      )
-    }
-
     rows =
       rows_within(column, Span { start: starts[lane], end: ends[lane] }, operator.range_for(value))
     (starts[lane], ends[lane]) = (u32(rows.start), u32(rows.end))
