@@ -1,9 +1,11 @@
 # Notes
 
 ## Open questions
-- Should a quick rule stay quick under a comparison with a value even if it's one of the slow kinds,
-  and was only quick because its search met an example early? Here it needn't. A search through a
-  ring of conditions, say, may then take time in the square of its facts. README.md lists those kinds.
+- What should a choice mean when its rule's own results could bring a better value, as in
+  `best(y, n) if best(x, n), edge(x, y)` with the least n for each y? The ticket doesn't say. Keeping
+  a value needs a better one to be absent, so such a rule depends on its own negation, and may have
+  no consistent answer, or several. Here it's refused, to keep rules 1, 2, 4 and 5. Other recursive
+  rules may have a choice, and README.md says which.
 
 ## Rules that must always hold
 1. I get every fact that follows from my facts and rules, and no other.
@@ -12,12 +14,15 @@
 4. A rule that needs something to be absent runs only after that relation is complete.
 5. Rules that depend on their own negation are refused, and other recursive rules aren't.
 6. Every fact has a derivation that I can check by hand, which ends in facts that I gave. Each
-   comparison that it shows is true.
+   comparison and choice that it shows is true.
 7. Each round starts only from the facts that the round before found, so millions come quickly.
 8. A comparison's result depends only on its two values and its way of comparing, never on the other
    facts or the order that anything was given in.
 9. Adding a comparison to a question only drops answers, and drops exactly those that a rule with
    that comparison would.
+10. A choice passes a value over only for a strictly better one with the same listed values, or
+    because it isn't a number when it has to be.
+11. Rules without a choice keep their answers, derivations and speed.
 
 ## Other rules
 - Every value is a text, and facts are the same only if their bytes are. So "P-07" and "p-7" are
@@ -29,7 +34,15 @@
 - A question's comparisons are checked even if its pattern matches nothing.
 - A rule whose head or `unless` has an unbound variable is refused for that, before its comparisons
   are looked at.
-- A printed rule has its comparisons last, in the order written.
+- A printed rule has its comparisons after its other conditions, in the order written, and then its
+  choice, as in `d is greatest for p`.
+- A choice's listed values agree only if their bytes do, even when it chooses as numbers.
+- A choice may list a variable twice, or list the one that it chooses by, and then all its ways tie.
+- A rule's choices are checked after its comparisons. Two are refused even if they're the same, and
+  before their terms are looked at. Rules that depend on their own negation through an `unless` are
+  refused for that, before any is for a choice that it could change.
+- A rule of one of README.md's slow kinds that was quick only by luck needn't stay quick when a
+  comparison is added.
 - A relation is known by its name. Using one name with two arities is refused, in rules, facts and
   questions.
 - A relation may have both given and derived facts. A fact that's both is explained as given.
@@ -44,7 +57,8 @@
 - `work.matches` and `work.visits` depend on how the loops were ordered, and so on the facts as well
   as the rules. They and `work.rounds` include the work of a rule's helpers, which the listing shows.
   `work.derived` doesn't, and no question or derivation has a helper's facts.
-- `work.visits` leaves out sorting, indexing and filtering a complete relation.
+- `work.visits` leaves out sorting, indexing, filtering a complete relation, and the pass in which a
+  choice compares its values. A rule with a choice always has a helper, which finds those values.
 - `find` sorts by the bytes of each value in turn, so "P-10" comes before "P-9".
 - In anything that's printed, line breaks, other control characters and marks that reorder text are
   escaped, as `\r` or `\u{1b}`. The values that questions return are as they were given.
