@@ -52,6 +52,8 @@ fn spellings_of(ids: [u32], interner: Interner) -> List<Spelling> {
   spellings
 }
 
+pub fn Symbols.size(self) -> Size { @spellings.size }
+
 pub fn Symbols.find(self, text: Str) -> u32? {
   // A text is never taken for another.
   claim if result is some(symbol) { @bytes(symbol) == text.bytes }
@@ -99,7 +101,7 @@ pub fn Symbols.prefetch_texts(self, symbols: [u32]) {
   }
 }
 
-inline fn Symbols.bytes(self, symbol: Int) -> [u8] {
+pub inline fn Symbols.bytes(self, symbol: Int) -> [u8] {
   shard = spelling.words_of(@spellings[symbol]).shard()
   spelling.bytes_of(@spellings[symbol], @long_texts[shard])
 }
