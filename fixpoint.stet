@@ -3,6 +3,7 @@
 pub module
 
 import ./engine/comparing
+import ./engine/contest
 import ./engine/derivation
 import ./engine/evaluation
 import ./engine/facts
@@ -18,6 +19,8 @@ pub type Rule = rules.Rule
 pub type Comparison = rules.Comparison
 pub type Operator = comparing.Operator
 pub type Way = comparing.Way
+pub type Choice = rules.Choice
+pub type Extreme = contest.Extreme
 
 pub type Program = program.Program
 pub type Facts = facts.Facts
@@ -35,4 +38,5 @@ pub type ArityMismatch = problem.ArityMismatch
 pub type UnboundTerm = problem.UnboundTerm
 pub type BadComparison = problem.BadComparison
 pub type Fault = problem.Fault
+pub type BadChoice = problem.BadChoice
 pub type NegationCycle = problem.NegationCycle

@@ -6,6 +6,7 @@
 
 import ./clause { Constraint, Operand }
 import ./comparing { Operator, Way }
+import ./contest { Contest }
 import ./printing { on_one_line }
 import ./schema { Schema }
 import ./selection { Selection }
@@ -70,16 +71,19 @@ pub data Lookup {
 
 // A relation as some routine needs it, with its columns in an order. `member` is its position in
 // the stratum, if it's still being derived. If it isn't, the shape has only the facts that pass its
-// filters.
+// filters. With a contest, a scan reads only the winners.
 pub data Shape {
   relation: Size,
   member: Size?,
   order: List<Size>,
   access: Access,
   filters: List<Constraint> = [],
+  contest: Contest? = none,
 }
 
-pub fn Shape.selection(self) -> Selection { Selection { relation: @relation, filters: @filters } }
+pub fn Shape.selection(self) -> Selection {
+  Selection { relation: @relation, filters: @filters, contest: @contest }
+}
 
 // An outer loop scans. An inner one uses an index, and reads all of it if it has no key.
 pub type Access = scan | keyed | whole
@@ -151,6 +155,11 @@ fn describe_lookup(lookup: Lookup, schema: Schema, shapes: [Shape]) -> Text {
   )
   for (operator, register) in lookup.limits {
     tests.push(operator.between("[{shape.order[lookup.key.size]}]", "r{register}", :as_text))
+  }
+
+  if shape.contest is some(it) {
+    group = List.filled_by(it.group_size, column => "[{column}]")
+    tests.push(it.extreme.among("[{it.group_size}]", group, it.way))
   }
 
   suffix = if tests.is_empty() { "" } else { " where {tests.join(" and ")}" }

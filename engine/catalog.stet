@@ -1,8 +1,9 @@
 // Each complete relation's table, and the copies and indexes of it that have been needed.
 
 import ./bytecode { Shape }
+import ./numerals { Numerals }
 import ./problem { Problem }
-import ./selection { Selection }
+import ./selection { Selection, winners_in }
 import ./sorted_index { SortedIndex }
 import ./sorted_table { SortedTable }
 import ./symbols { Symbols }
@@ -37,10 +38,26 @@ pub fn Catalog.sort_by(edit self, relation: Size, order: [Size]) -> Size fails P
   @tables[relation].size - 1
 }
 
-// Copies the facts that pass some filters, if there are any and that hasn't been done.
-pub fn Catalog.select(edit self, selection: Selection, constants: [u32], symbols: Symbols)
+// Copies the facts that a selection keeps, if it drops any and that hasn't been done.
+pub fn Catalog.select(edit self, selection: Selection, constants: [u32], numerals: Numerals)
     fails Problem {
-  if selection.filters.is_empty() or @selections.has(selection) { return }
+  if selection.is_whole() or @selections.has(selection) { return }
+  table = if selection.contest is some(contest) {
+    winners_in(@main(selection.relation), contest, numerals)
+  } else {
+    @filtered(selection, constants, numerals.symbols)
+  }
+
+  @tables.push([table])
+  @selections.add(selection)
+}
+
+fn Catalog.filtered(
+  edit self,
+  selection: Selection,
+  constants: [u32],
+  symbols: Symbols,
+) -> SortedTable fails Problem {
   relation = selection.relation
   order = copy @main(relation).order
   sorted = if selection.narrow_column(@main(relation), constants) is some(column) {
@@ -49,14 +66,12 @@ pub fn Catalog.select(edit self, selection: Selection, constants: [u32], symbols
     0
   }
 
-  table = selection.copy_from(@tables[relation][sorted], order, constants, symbols)
-  @tables.push([table])
-  @selections.add(selection)
+  selection.copy_from(@tables[relation][sorted], order, constants, symbols)
 }
 
 // Returns the number that a selection's tables have, as if it were a relation.
 pub fn Catalog.number_of(self, selection: Selection) -> Size {
-  if selection.filters.is_empty() { return selection.relation }
+  if selection.is_whole() { return selection.relation }
   @tables.size - @selections.size + (@selections.position(selection) else panic("it was selected"))
 }
 
@@ -64,7 +79,7 @@ pub fn Catalog.release_selections(edit self) {
   if @selections.is_empty() { return }
   @tables.truncate(@tables.size - @selections.size)
   @selections.clear()
-  @indexes.retain(it => it.shape.filters.is_empty())
+  @indexes.retain(it => it.shape.selection().is_whole())
 }
 
 // Builds what a shape needs, and returns its position among its selection's tables or the indexes.

@@ -1,6 +1,7 @@
 // Rules with numbers in place of their names, which is how the engine reads them.
 
 import ./comparing { Operator, Way }
+import ./contest { Contest }
 import ./rules { Atom, Comparison, Rule, Term }
 import ./schema { Schema }
 
@@ -9,10 +10,19 @@ pub type Variable = Size
 // Only an `unless` has `anything`. In a `when`, each is a variable of its own.
 pub type Operand = variable(Variable) | constant(Size) | anything
 
-// The filters of a `when` are the comparisons that can be made on its facts alone.
-pub data Goal { relation: Size, operands: List<Operand>, filters: List<Constraint> = [] }
+pub data Goal {
+  relation: Size,
+  operands: List<Operand>,
+  // The filters of a `when` are the comparisons that can be made on its facts alone.
+  filters: List<Constraint> = [],
+  // With a contest, it matches only the facts that win.
+  contest: Contest? = none,
+}
 
 pub data Constraint { left: Operand, operator: Operator, right: Operand, way: Way }
+
+// A rule's choice. The operands are its listed variables, and then the one that it chooses by.
+pub data Criterion { contest: Contest, operands: List<Operand> }
 
 pub data Clause {
   name: Text,
@@ -35,6 +45,8 @@ pub data Rulebook {
   constants: Set<Text> = Set(),
   // Each rule's comparisons, in the order written.
   comparisons: List<List<Constraint>> = [],
+  // The choice of each rule that has one, by the rule's position.
+  criteria: Map<Size, Criterion> = Map(),
   // The relations from this one on are helpers, each with one clause that was split from a rule.
   first_helper: Size,
   // The clause that each such rule had at first, by the rule's position.
@@ -58,6 +70,15 @@ pub fn Rulebook.new(rules: [Rule], schema: Schema) -> Rulebook {
       right: numbering.operand(it.right, edit book.constants, is_present: false),
       way: it.way,
     })
+
+    if rule.choices.first() is some(it) {
+      book.criteria[number] = Criterion {
+        contest: Contest { extreme: it.extreme, way: it.way, group_size: it.for_each.size },
+        operands: (it.for_each + [it.term]).map(
+          term => numbering.operand(term, edit book.constants, is_present: false)
+        ),
+      }
+    }
 
     constraints = share_out(comparisons, edit present)
     book.comparisons.push(comparisons)

@@ -111,7 +111,11 @@ internal inline fn Operator.range_for(self, right: u32) -> Span {
 }
 
 internal fn Operator.between(self, left: Str, right: Str, way: Way) -> Text {
-  "{left} {@sign} {right}{if way is :as_numbers { " as numbers" } else { "" }}"
+  "{left} {@sign} {right}{way.suffix()}"
+}
+
+internal fn Way.suffix(self) -> Str {
+  if self is :as_numbers { " as numbers" } else { "" }
 }
 
 internal spec fn Operator.relates(self, left: Int, right: Int) -> Bool {

@@ -170,7 +170,7 @@ fn Compiler.lookup(
 
 fn Compiler.shape(edit self, goal: Goal, order: [Size], access: Access) -> Size {
   member = @members.find(goal.relation).map(at => Size(at))
-  var shape = Shape { relation: goal.relation, member, order, access }
+  var shape = Shape { relation: goal.relation, member, order, access, contest: goal.contest }
   if member is none { shape.filters = Selection.of(goal).filters }
   @shapes.add(shape)
   @shapes.position(shape) else panic("the shape was just added")

@@ -10,6 +10,11 @@ pub type Extreme = greatest | least
 // Rows that agree in their first `group_size` columns are a group, and compete by the next column.
 pub data Contest { extreme: Extreme, way: Way, group_size: Size }
 
+internal fn Extreme.among(self, value: Str, listed: [Text], way: Way) -> Text {
+  group = if listed.is_empty() { "" } else { " for {listed.join(", ")}" }
+  "{value} is {@name}{way.suffix()}{group}"
+}
+
 // A value that takes part. It has a number if the contest is as numbers.
 type Entry { symbol: u32, number: Number? }
 

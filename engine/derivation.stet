@@ -121,7 +121,7 @@ fn bind_witnesses(
     symbols = goal.variables().map(it => bindings[it])
     (home, at) = solution.catalog.main(goal.relation).find(symbols) else panic("a premise holds")
 
-    // allow(may-not-terminate): a helper only reads those that were split from its rule before it.
+    // allow(may-not-terminate): a rule's helpers make a tree.
     bind_witnesses(solution, solution.book.clauses[goal.relation][0], home, at, edit bindings)
   }
 }

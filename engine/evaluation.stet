@@ -5,6 +5,7 @@ import ./catalog { Catalog, order_from }
 import ./census { Census }
 import ./clause { Rulebook }
 import ./facts { Facts }
+import ./numerals { Numerals }
 import ./plan { Plan }
 import ./problem { Problem }
 import ./program { Program }
@@ -12,7 +13,6 @@ import ./rows { Rows }
 import ./schedule { derives, is_derived, waits_for }
 import ./solution { Solution }
 import ./sorted_table { SortedTable }
-import ./symbols { Symbols }
 import ./worker { Job, Pace }
 import ./workspace { Inputs }
 
@@ -27,7 +27,7 @@ type Evaluation {
   orders: List<List<Size>>,
   census: Census = Census(),
   constants: List<u32>,
-  symbols: Symbols,
+  numerals: Numerals,
   // Helpers' facts aren't counted as derived, since no question finds them.
   first_helper: Size,
   pace: Pace,
@@ -64,13 +64,14 @@ pub fn evaluate(program: Program, take facts: Facts, pace: Pace = Pace {}) -> So
   for at, number in numbers { swap(edit rows[number], edit given[at]) }
 
   orders = schema.relations.map(relation => order_from([], relation.arity))
+  chooses_numbers = program.book.criteria.any((_, it) => it.contest.way is :as_numbers)
   var evaluation = Evaluation {
     catalog: Catalog(
       List.filled_by(rows.size, number => SortedTable.of(orders[number], rows[number].take()))
     ),
     orders,
     constants: constants.map(text => symbols.find(text) else panic("it was numbered")),
-    symbols,
+    numerals: if chooses_numbers { Numerals(symbols) } else { Numerals.unread(symbols) },
     first_helper: program.book.first_helper,
     pace,
   }
@@ -97,15 +98,15 @@ pub fn evaluate(program: Program, take facts: Facts, pace: Pace = Pace {}) -> So
     book: program.book,
     constants: take evaluation.constants,
     schema,
-    symbols: take evaluation.symbols,
     catalog: take evaluation.catalog,
     work: evaluation.work,
+    symbols: take symbols,
   }
 }
 
 // Any plan for the same stratum has the same selections.
 fn Evaluation.select(edit self, plan: Plan) fails Problem {
-  for shape in plan.shapes { @catalog.select(shape.selection(), @constants, @symbols) }
+  for shape in plan.shapes { @catalog.select(shape.selection(), @constants, @numerals) }
 }
 
 // Whether a stratum reads so few facts that the program's own plan costs less than making another.
@@ -134,7 +135,7 @@ fn Evaluation.complete(edit self, plan: Plan) fails Problem {
     shapes: plan.shapes,
     places,
     constants: @constants,
-    symbols: @symbols,
+    symbols: @numerals.symbols,
   }
 
   var harvests = Job { plan, inputs, given, pace: @pace }.derive_all()

@@ -3,8 +3,11 @@
 // In `at_risk(x) if town(x, t), town(y, t), disputed(y)`, any order of loops pairs the parcels of a
 // town. But only the last two conditions use `y`, so they become `helper(t)`, which is derived like
 // any relation, and the rule reads that in their place.
+//
+// A rule with a choice is split too. Its helper has all of its conditions, and the choice's
+// variables in its head, and the rule reads just those of the helper's facts that win.
 
-import ./clause { Clause, Constraint, Goal, Operand, Rulebook, Variable }
+import ./clause { Clause, Constraint, Criterion, Goal, Operand, Rulebook, Variable }
 import ./nest { bounds_on }
 import ./rules { Relation }
 import ./schema { Schema }
@@ -16,23 +19,69 @@ pub fn with_helpers(stratum: [Size], edit book: Rulebook, edit schema: Schema) -
   for relation in stratum {
     for at in 0..book.clauses[relation].size {
       while local_variables(book.clauses[relation][at], members) is some(locals) {
-        number = book.clauses.size
-        (helper, rest) = split(book.clauses[relation][at], locals, number)
-        if helper.present.any(goal => members.has(goal.relation)) {
-          members.add(number)
-        } else {
-          earlier.push([number])
-        }
-
-        schema.add_hidden(Relation("helper {number}", helper.head.operands.size))
-        whole = replace(edit book.clauses[relation][at], rest)
-        if not book.written.has(whole.rule) { book.written[whole.rule] = whole }
-        book.clauses.push([helper])
+        (helper, rest) = split(book.clauses[relation][at], locals, book.clauses.size)
+        place(helper, edit members, edit earlier)
+        install(helper, rest, edit book, edit schema)
       }
     }
   }
 
   earlier + [members.keys()]
+}
+
+// The same, for just the helpers that choices need.
+pub fn with_contests(
+  stratum: [Size],
+  edit book: Rulebook,
+  edit schema: Schema,
+) -> List<List<Size>> {
+  var earlier = List<List<Size>>(), members = Set.of(stratum)
+  for relation in stratum {
+    for at in 0..book.clauses[relation].size {
+      clause = book.clauses[relation][at]
+      criterion = book.criteria.get(clause.rule) else continue
+      (helper, rest) = split_for_contest(clause, criterion, book.clauses.size)
+      place(helper, edit members, edit earlier)
+      install(helper, rest, edit book, edit schema)
+    }
+  }
+
+  earlier + [members.keys()]
+}
+
+fn place(helper: Clause, edit members: Set<Size>, edit earlier: List<List<Size>>) {
+  if helper.present.any(goal => members.has(goal.relation)) {
+    members.add(helper.head.relation)
+  } else {
+    earlier.push([helper.head.relation])
+  }
+}
+
+// Puts a helper and the rest of a clause in that clause's place.
+fn install(take helper: Clause, take rest: Clause, edit book: Rulebook, edit schema: Schema) {
+  schema.add_hidden(Relation("helper {helper.head.relation}", helper.head.operands.size))
+  (relation, at) = (rest.head.relation, Int(rest.origin) - 1)
+  whole = replace(edit book.clauses[relation][at], rest)
+  if not book.written.has(whole.rule) { book.written[whole.rule] = whole }
+  book.clauses.push([helper])
+}
+
+// Returns a clause for the relation `number`, whose facts are the entries in a rule's contest, and
+// one that derives the rule's head from the winners.
+fn split_for_contest(clause: Clause, criterion: Criterion, number: Size) -> (Clause, Clause) {
+  var head = Goal { relation: number, operands: criterion.operands }
+  for it in clause.head.variables() { head.operands.push_unique(:variable(it)) }
+
+  witnesses = clause.witnesses.filter(it => not head.mentions(it))
+  rest = Clause {
+    ..clause,
+    present: [Goal { ..head, contest: criterion.contest }],
+    absent: [],
+    constraints: [],
+    witnesses: clause.witnesses.filter(it => head.mentions(it)),
+  }
+
+  (Clause { ..clause, origin: 1, head, witnesses }, rest)
 }
 
 // Returns some witnesses that can be dealt with by themselves: one condition has all the variables

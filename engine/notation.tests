@@ -1,8 +1,10 @@
 // A short way for tests to write rules, as in "path X Z if path X Y, edge Y Z, not closed Z".
 // A word that begins with a capital is a variable, and "_" is anything. A comparison is
-// written as "X < 10", or as "X < 10 as numbers". 'E1 is the value E1.
+// written as "X < 10", or as "X < 10 as numbers". 'E1 is the value E1. A choice is written as
+// "D is greatest for P Q", or as "D is least as numbers".
 
 import ./comparing { Operator }
+import ./contest { Extreme }
 import ./facts { Facts }
 import ./program { Program }
 import ./rules { Atom, Comparison, Relation, Rule, Term }
@@ -29,6 +31,8 @@ pub fn rule(text: Str) -> Rule {
       built.unless(atom(negated))
     } else if Operator.all.any(it => condition.contains(" {it.sign} ")) {
       built.provided(comparison(condition))
+    } else if condition.contains(" is ") {
+      with_choice(built, condition)
     } else {
       built.when(atom(condition))
     }
@@ -55,6 +59,17 @@ pub fn comparison(text: Str) -> Comparison {
     term(words[0]),
     operator,
     term(words[2]),
+    if words.size > 3 { :as_numbers } else { :as_text },
+  )
+}
+
+fn with_choice(take built: Rule, text: Str) -> Rule {
+  (chosen, listed) = text.cut_text(" for ")
+  words = chosen.words().list()
+  built.choosing(
+    Extreme.from_name(words[2]) else panic("there's no such extreme"),
+    term(words[0]),
+    for_each: (listed else "").words().map(term),
     if words.size > 3 { :as_numbers } else { :as_text },
   )
 }

@@ -7,7 +7,7 @@ import ./symbols { Symbols }
 const longest_reread = 40
 
 // A long number may be in a million rows, so it's read just once.
-pub type Numerals { pub readonly symbols: read Symbols, long: Map<u32, Number> }
+pub type Numerals { pub readonly symbols: read Symbols, long: Map<u32, Number>? }
 
 pub fn Numerals.new(symbols: read Symbols) -> Numerals {
   var long = Map<u32, Number>()
@@ -19,7 +19,14 @@ pub fn Numerals.new(symbols: read Symbols) -> Numerals {
   Numerals { symbols, long }
 }
 
+// For a run that reads no symbol as a number, and so needn't pay for a pass over them.
+pub fn Numerals.unread(symbols: read Symbols) -> Numerals { Numerals { symbols, long: none } }
+
 pub inline fn Numerals.number(self, symbol: u32) -> Number? {
   text = @symbols.bytes(symbol)
-  if text.size > longest_reread { try @long.get(symbol) } else { Number.of(text) }
+  if text.size > longest_reread and @long is some(long) {
+    try long.get(symbol)
+  } else {
+    Number.of(text)
+  }
 }

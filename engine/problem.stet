@@ -6,7 +6,12 @@ pub type Problem =
   | wrong_arity(ArityMismatch)
   | unbound_term(UnboundTerm)
   | bad_comparison(BadComparison)
+  // The rule with this name has more than one choice.
+  | two_choices(Text)
+  | bad_choice(BadChoice)
   | negation_cycle(NegationCycle)
+  // A rule's own results could bring a better value than the one that it chose.
+  | choice_cycle(NegationCycle)
   // A question named a relation that no rule or fact does. It's probably misspelled, and "no facts"
   // would be a misleading answer.
   | unknown_relation(Text)
@@ -25,8 +30,11 @@ pub data BadComparison { rule: Text?, term: Text, fault: Fault }
 
 pub type Fault = anything | unbound | not_a_number
 
-// A rule needs the first relation of `path` to be absent. Each relation there depends on the next,
-// and the last is the rule's own head.
+// A rule's choice has a term that isn't a variable of one of its `when` conditions.
+pub data BadChoice { rule: Text, term: Text }
+
+// A rule needs the first relation of `path` to be absent, or to have no better value for its
+// choice. Each relation there depends on the next, and the last is the rule's own head.
 pub data NegationCycle { rule: Text, path: List<Text> }
 
 Problem is Shown {
@@ -36,8 +44,11 @@ Problem is Shown {
         "{it.relation} takes {it.expected.with_noun("value", "values")}, not {it.found}"
       :unbound_term(it) => "in the rule \"{it.rule}\", no condition gives {it.term} a value"
       :bad_comparison(it) => it.sentence()
+      :two_choices(rule) => "the rule \"{rule}\" has more than one choice"
+      :bad_choice(it) => "in the rule \"{it.rule}\", the choice has {it.term}, which isn't a variable that a condition needing a fact gives a value to"
       :negation_cycle(it) =>
         "the rule \"{it.rule}\" depends on its own negation, through {it.path.join(", ")}"
+      :choice_cycle(it) => "the rule \"{it.rule}\" could change its own choice, and so depends on its own negation, through {it.path.join(", ")}"
       :unknown_relation(name) => "no rule or fact mentions {name}"
       :too_large => "there are too many facts or values to number in 32 bits"
     }

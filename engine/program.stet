@@ -4,7 +4,7 @@ import ./catalog { order_from }
 import ./clause { Rulebook }
 import ./evaluation { evaluate }
 import ./facts { Facts }
-import ./helpers { with_helpers }
+import ./helpers { with_contests, with_helpers }
 import ./plan { Plan }
 import ./problem { Problem }
 import ./routes { guessed_fanout }
@@ -35,7 +35,8 @@ pub fn Program.new(rules: [Rule]) -> Program fails Problem {
   compiled(rules, has_helpers: true)
 }
 
-// Without helpers the facts are the same, and tests can reach deeper nests of loops.
+// Without the helpers that save work, the facts are the same, and tests can reach deeper nests of
+// loops.
 pub fn compiled(rules: [Rule], has_helpers: Bool) -> Program fails Problem {
   claim if succeeds { stratify(rules, _) returned _ }
 
@@ -52,6 +53,7 @@ pub fn compiled(rules: [Rule], has_helpers: Bool) -> Program fails Problem {
   strata.retain(relations => not relations.is_empty())
 
   var book = Rulebook(rules, schema)
+  strata = strata.flat_map(relations => with_contests(relations, edit book, edit schema))
   if has_helpers {
     strata = strata.flat_map(relations => with_helpers(relations, edit book, edit schema))
   }

@@ -1,6 +1,7 @@
 // The language that callers write rules in.
 
 import ./comparing { Operator, Way }
+import ./contest { Extreme }
 import ./printing { on_one_line, quoted }
 
 // A named set of facts, each of which has `arity` values.
@@ -16,14 +17,21 @@ pub data Atom { relation: Relation, terms: List<Term> }
 // A test of two values, such as `date < "1990-05-01"`. It never gives a variable its value.
 pub data Comparison { left: Term, operator: Operator, right: Term, way: Way }
 
-// The head is a fact whenever every atom in `present` matches a fact, none in `absent` does, and
-// all the comparisons hold. The name is what derivations and refusals call the rule.
+// Of the ways to meet a rule that agree on the terms in `for_each`, this keeps all those that have
+// the greatest or the least value of `term`.
+pub data Choice { extreme: Extreme, term: Term, for_each: List<Term>, way: Way }
+
+// The head is a fact whenever every atom in `present` matches a fact, none in `absent` does, all
+// the comparisons hold, and any choice keeps it. The name is what derivations and refusals call the
+// rule.
 pub data Rule {
   name: Text,
   head: Atom,
   present: List<Atom> = [],
   absent: List<Atom> = [],
   comparisons: List<Comparison> = [],
+  // A rule that has more than one is refused.
+  choices: List<Choice> = [],
 }
 
 pub fn Relation.new(name: Str, arity: Size) -> Relation { Relation { name, arity } }
@@ -59,6 +67,19 @@ pub fn Rule.provided(take self, take comparison: Comparison) -> Rule {
   self
 }
 
+// Keeps only the ways of meeting the rule that have the greatest or the least value of a variable,
+// for each combination of some others. As numbers, a value that isn't one takes no part.
+pub fn Rule.choosing(
+  take self,
+  extreme: Extreme,
+  take term: Term,
+  for_each: [Term],
+  way: Way = :as_text,
+) -> Rule {
+  @choices.push(Choice { extreme, term, for_each, way })
+  self
+}
+
 Term is Shown {
   fn text(self) -> Text {
     match self {
@@ -79,11 +100,18 @@ Comparison is Shown {
   fn text(self) -> Text { @operator.between(@left.text(), @right.text(), @way) }
 }
 
+Choice is Shown {
+  fn text(self) -> Text {
+    @extreme.among(@term.text(), @for_each.map(it => it.text()), @way)
+  }
+}
+
 Rule is Shown {
   fn text(self) -> Text {
     conditions = @present.map(atom => atom.text())
       + @absent.map(atom => "not {atom}")
       + @comparisons.map(it => it.text())
+      + @choices.map(it => it.text())
     if conditions.is_empty() { @head.text() } else { "{@head} if {conditions.join(", ")}" }
   }
 }

@@ -1,10 +1,13 @@
-// Copies the facts of a complete relation that pass a condition's filters.
+// Copies the facts of a complete relation that pass a condition's filters, or win its contest.
 //
 // The condition's loops read that copy, and are planned by its size. So a filter is the same to a
 // rule as having fewer facts, and no search has to step over rows that fail one.
 
+import ./catalog { begins_with, order_from }
 import ./census { sample_of }
 import ./clause { Constraint, Goal, Operand }
+import ./contest { Contest }
+import ./numerals { Numerals }
 import ./problem { Problem }
 import ./rows { Rows, Span }
 import ./sharing { map_numbers }
@@ -16,7 +19,8 @@ import ./symbols { Symbols }
 const narrow_ratio = 8
 
 // A variable in these filters is the number of a column, so conditions that are alike share a copy.
-pub data Selection { relation: Size, filters: List<Constraint> = [] }
+// One that has a contest has no filters.
+pub data Selection { relation: Size, filters: List<Constraint> = [], contest: Contest? = none }
 
 pub fn Selection.of(goal: Goal) -> Selection {
   filters = goal.filters.map(it => Constraint {
@@ -25,8 +29,11 @@ pub fn Selection.of(goal: Goal) -> Selection {
     right: column_for(it.right, goal),
   })
 
-  Selection { relation: goal.relation, filters }
+  Selection { relation: goal.relation, filters, contest: goal.contest }
 }
+
+// Whether it's the relation itself, and needs no copy.
+pub inline fn Selection.is_whole(self) -> Bool { @filters.is_empty() and @contest is none }
 
 fn column_for(operand: Operand, goal: Goal) -> Operand {
   if operand is not :variable(_) { return operand }
@@ -81,6 +88,39 @@ pub fn Selection.copy_from(
   })
 
   SortedTable.of(order, chunks)
+}
+
+// Returns the facts that win a contest, stored in the table's order.
+pub fn winners_in(table: SortedTable, contest: Contest, numerals: Numerals) -> SortedTable
+    fails Problem {
+  columns = order_from([], table.order.size)
+  chunks = if begins_with(table.order, columns[..contest.group_size]) {
+    winners_by_block(table, contest, numerals, table.order)
+  } else {
+    winners_by_block(table.reordered(columns), contest, numerals, table.order)
+  }
+
+  SortedTable.of(table.order, chunks)
+}
+
+// The table begins with the group's columns, so no group is in two blocks, unless there are none.
+fn winners_by_block(
+  table: SortedTable,
+  contest: Contest,
+  numerals: Numerals,
+  order: [Size],
+) -> List<Rows> {
+  bounds: List<Int> = if contest.group_size > 0 { table.first_rows } else { [0, table.size()] }
+  map_numbers(bounds.size - 1, table.size(), number => {
+    span = Span { start: bounds[number], end: bounds[number + 1] }
+    var rows = Rows {
+      size: span.size(),
+      columns: List.filled_by(order.size, column => table.column(table.place_of(column), span)),
+    }
+
+    rows.pick(contest.winners(rows, numerals))
+    Rows { size: rows.size, columns: order.map(column => rows.columns[column].take()) }
+  })
 }
 
 fn side_of(operand: Operand, rows: Rows, order: [Size], constants: [u32]) -> List<u32> {

@@ -13,7 +13,7 @@ import ./schema { Schema }
 pub type Strata = Map<Text, Int>
 
 // Fails if a rule depends on its own negation, since no order could then complete a relation before
-// its absence is relied on.
+// its absence is relied on. A choice relies on the absence of a better value.
 pub fn stratify(rules: [Rule], schema: Schema) -> Strata fails Problem {
   claim if succeeds {
     every rule in rules { runs_after_its_conditions(rule, result) }
@@ -21,7 +21,13 @@ pub fn stratify(rules: [Rule], schema: Schema) -> Strata fails Problem {
 
   needs = dependencies(rules, schema)
   components = needs.strongly_connected_components()
-  refuse_negation_cycles(rules, schema, needs, components)
+  if first_cycle(rules, schema, needs, components, rule => rule.absent) is some(cycle) {
+    fail :negation_cycle(cycle)
+  }
+
+  if first_cycle(rules, schema, needs, components, rivals_of) is some(cycle) {
+    fail :choice_cycle(cycle)
+  }
 
   var strata = Map<Text, Int>()
   for number, relation in schema.relations { strata[relation.name] = components.labels[number] }
@@ -35,6 +41,7 @@ fn is_in_order(rule: Rule, strata: Strata) -> Bool {
   own = stratum_of(rule.head, strata)
   rule.present.all(atom => stratum_of(atom, strata) <= own)
     and rule.absent.all(atom => stratum_of(atom, strata) < own)
+    and rivals_of(rule).all(atom => stratum_of(atom, strata) < own)
 }
 
 pub fn stratum_of(atom: Atom, strata: Strata) -> Int { strata[atom.relation.name] }
@@ -51,18 +58,32 @@ fn dependencies(rules: [Rule], schema: Schema) -> Graph {
   Graph.of_lists(needs)
 }
 
-fn refuse_negation_cycles(rules: [Rule], schema: Schema, needs: Graph, components: Components)
-    fails Problem {
+// Returns the first rule that needs one of its `awaited` conditions to be complete, though that
+// depends on the rule's own head.
+fn first_cycle(
+  rules: [Rule],
+  schema: Schema,
+  needs: Graph,
+  components: Components,
+  awaited: fn(Rule) -> List<Atom>,
+) -> NegationCycle? {
   for rule in rules {
     head = schema.number(rule.head.relation)
-    for atom in rule.absent {
-      negated = schema.number(atom.relation)
-      if components.labels[negated] != components.labels[head] { continue }
+    for atom in awaited(rule) {
+      start = schema.number(atom.relation)
+      if components.labels[start] != components.labels[head] { continue }
 
-      path = path_between(needs, negated, head).map(number => schema.relations[number].name)
-      fail :negation_cycle(NegationCycle { rule: rule.name, path })
+      path = path_between(needs, start, head).map(number => schema.relations[number].name)
+      return NegationCycle { rule: rule.name, path }
     }
   }
+
+  none
+}
+
+// Returns the `when` conditions where one more fact could bring a better value for a rule's choice.
+fn rivals_of(rule: Rule) -> List<Atom> {
+  if rule.choices.is_empty() { [] } else { rule.present }
 }
 
 fn path_between(needs: Graph, start: Size, goal: Size) -> List<Int> {

@@ -2,7 +2,7 @@
 
 import ./comparing { Way }
 import ./number { Number, is_number }
-import ./problem { ArityMismatch, BadComparison, Fault, Problem, UnboundTerm }
+import ./problem { ArityMismatch, BadChoice, BadComparison, Fault, Problem, UnboundTerm }
 import ./rules { Atom, Comparison, Relation, Rule, Term }
 
 pub fn check_arity(relation: Relation, found: Size) fails Problem {
@@ -27,6 +27,17 @@ pub fn check_rule(rule: Rule) fails Problem {
   }
 
   for comparison in rule.comparisons { check_comparison(comparison, rule.present, rule.name) }
+  check_choices(rule)
+}
+
+fn check_choices(rule: Rule) fails Problem {
+  if rule.choices.size > 1 { fail :two_choices(rule.name) }
+  choice = rule.choices.first() else return
+  for term in [choice.term].list() + choice.for_each {
+    if term is not :variable(_) or not is_bound(rule, term) {
+      fail :bad_choice(BadChoice { rule: rule.name, term: term.text() })
+    }
+  }
 }
 
 fn check_bound(rule: Rule, term: Term) fails Problem {

@@ -1,0 +1,134 @@
+// Choices as clerks use them, with answers that were worked out by hand.
+
+import fixpoint { BadChoice, NegationCycle, Program, Relation, Rule, Solution }
+
+import ../engine/notation { atom, rule }
+import ./samples { Sample }
+
+const transfers: List<Text> = [
+  "transfer P Ann 1990-05-01",
+  "transfer P Bo 2003-09-09",
+  "transfer P Cy 2003-09-09",
+  "transfer Q Ann 1985-02-11",
+]
+
+const areas: List<Text> = [
+  "area D1 A 9", "area D1 B 10", "area D1 C 010.0", "area D1 D 1,200", "area D2 E unknown",
+]
+
+fn latest(more: Str) -> Rule {
+  Rule { ..rule("owner P O if transfer P O D, {more}"), name: "latest" }
+}
+
+fn largest(choice: Str) -> Rule { rule("largest T P if area T P A, A is {choice}") }
+
+fn solved(rules: [Rule], lines: [Text]) -> Solution {
+  given = lines.map(line => line.words().map(word => Text(word)))
+  Program(rules).run(Sample { rules, given }.facts())
+}
+
+// Returns the facts of the first rule's relation.
+fn derived(rules: [Rule], lines: [Text]) -> Text {
+  var solution = solved(rules, lines)
+  relation = rules[0].head.relation
+  found = solution.find(relation.of(List.filled(relation.arity, :anything)))
+  found.map(values => values.join(" ")).join(", ")
+}
+
+test "the present owners are all those of a parcel's latest transfer" {
+  expect derived([latest("D is greatest for P")], transfers) == "P Bo, P Cy, Q Ann"
+  expect derived([latest("D is least for P")], transfers) == "P Ann, Q Ann"
+  expect derived([latest("D is greatest")], transfers) == "P Bo, P Cy"
+}
+
+test "a transfer that's too late or void takes no part" {
+  condition = each("D <= 2000-12-31", "not void P D")
+  expect derived([latest("{condition}, D is greatest for P")], transfers + ["void P 2003-09-09"])
+    == "P Ann, Q Ann"
+}
+
+test "the largest parcel is found as numbers or as text" {
+  expect derived([largest("greatest as numbers for T")], areas) == "D1 B, D1 C"
+  expect derived([largest("greatest for T")], areas) == "D1 A, D2 E"
+  expect derived([largest("least as numbers")], areas) == "D1 A"
+}
+
+test "given facts and other rules aren't part of a choice" {
+  rules = [latest("D is greatest for P"), rule("owner P O if heir P O")]
+  expect derived(each(rules.list(), rules.reversed()), transfers + ["owner P Di", "heir Q Ed"])
+    == "P Bo, P Cy, P Di, Q Ann, Q Ed"
+}
+
+test "a relation's other rules may be recursive, or have choices of their own" {
+  rules = [
+    latest("D is greatest for P"),
+    rule("owner P O if transfer P O D, D is least"),
+    rule("owner C O if owner P O, cut P C"),
+  ]
+
+  expect derived(rules, transfers + ["cut P R"]) == "P Bo, P Cy, Q Ann, R Bo, R Cy"
+}
+
+test "a choice's variables needn't be in the head, and may repeat" {
+  (text, expected) = each(
+    ("a O if transfer P O D, D is least for P", "Ann"),
+    ("a D if transfer _ O D, D is least for O O", "1985-02-11, 2003-09-09"),
+    ("a yes if transfer _ _ D, D is least", "yes"),
+    ("a yes if transfer _ _ D, D is least as numbers", ""),
+    ("a yes if nothing D, D is least", ""),
+    ("a P if area _ P A, A is greatest as numbers for A", "A, B, C"),
+    ("a P if area T P A, area U _ B, T = U, A = B, B is least for U", "C, E"),
+  )
+
+  expect derived([rule(text)], transfers + areas) == expected
+}
+
+test "listed values that are equal only as numbers are different groups" {
+  expect derived([rule("a N if b G N, N is greatest as numbers for G")], ["b 10 1", "b 010.0 2"])
+    == "1, 2"
+}
+
+test "a printed rule shows its choice last, and a listing shows where it's made" {
+  it = rule("a X if A is greatest as numbers for T X, b X T A, A != 7")
+  expect "{it}" == `a(X) if b(X, T, A), A != "7", A is greatest as numbers for T, X`
+  expect "{latest("D is least")}" == "owner(P, O) if transfer(P, O, D), D is least"
+  expect Program([it])
+    .listing()
+    .contains("scan c0 all helper 2 where [2] is greatest as numbers for [0], [1]")
+}
+
+fn refusal(text: Str) -> Text {
+  _ = Program([Rule { ..rule(text), name: "best" }]) catch problem { return "{problem}" }
+  "accepted"
+}
+
+test "a choice is refused if a term isn't a variable that has a value" {
+  (choice, term) = each(
+    ("Z is greatest for X", "Z"),
+    ("Y is greatest for Z", "Z"),
+    ("_ is greatest", "_"),
+    ("Y is greatest for 'P", `"P"`),
+    ("5 is greatest as numbers", `"5"`),
+    ("Y is greatest for X _", "_"),
+  )
+
+  text = "a X if b X Y{each("", ", c _ 5 'P")}, {choice}"
+  expect Program([rule(text)]) fails :bad_choice(BadChoice { rule: text, term })
+  expect refusal(text)
+    == "in the rule \"best\", the choice has {term}, which isn't a variable that a condition needing a fact gives a value to"
+}
+
+test "a rule with two choices is refused" {
+  expect refusal("a X if b X Y, Y is greatest, {each("X is least", "Y is greatest")}")
+    == `the rule "best" has more than one choice`
+}
+
+test "a rule is refused if its own results could bring a better value" {
+  expect refusal("mark Y N if mark X N, edge X Y, N is least for Y")
+    == `the rule "best" could change its own choice, and so depends on its own negation, through mark`
+
+  best = "best X if bid X, X is greatest"
+  expect Program([rule("bid Y if best X, raise X Y"), rule(best)]) fails :choice_cycle(
+    NegationCycle { rule: best, path: ["bid", "best"] }
+  )
+}
