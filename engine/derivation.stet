@@ -1,9 +1,9 @@
 // Why a fact holds, as steps that a person can check one at a time.
 
 import ./block { Block }
-import ./clause { Clause, Goal, Operand, given_origin }
+import ./clause { Clause, Criterion, Goal, Operand, given_origin }
 import ./printing { on_one_line }
-import ./rules { Atom, Comparison, Relation, Term }
+import ./rules { Atom, Choice, Comparison, Relation, Term }
 import ./slots { Slots }
 import ./solution { Solution }
 import ./spelling { mix }
@@ -24,6 +24,8 @@ pub data Inference {
   absent: List<Atom>,
   // The rule's comparisons with their variables filled in, in the order written. They all hold.
   comparisons: List<Comparison> = [],
+  // The rule's choice with its variables filled in. No way of meeting the rule has a better value.
+  choice: Choice? = none,
 }
 
 // The steps so far, and the facts whose premises are still being explained. It keeps its own stack,
@@ -67,6 +69,7 @@ internal fn trace_back(solution: Solution, relation: Size, symbols: [u32]) -> De
         Comparison(left, it.operator, term_for(it.right, bindings, solution), it.way)
       })
 
+      choice = solution.book.criteria.get(clause.rule).map(it => choice_for(it, bindings, solution))
       done = tracer.pending.pop() else panic("it was the last")
       tracer.bindings.truncate(done.first_binding)
       tracer.finish(solution, key, :derived(Inference {
@@ -74,6 +77,7 @@ internal fn trace_back(solution: Solution, relation: Size, symbols: [u32]) -> De
         premises: take done.premises,
         absent,
         comparisons,
+        choice,
       }))
     }
   }
@@ -172,6 +176,12 @@ fn atom_for(goal: Goal, bindings: [u32], solution: Solution) -> Atom {
   Atom { relation: solution.schema.relations[goal.relation], terms }
 }
 
+fn choice_for(criterion: Criterion, bindings: [u32], solution: Solution) -> Choice {
+  var terms = criterion.operands.map(operand => term_for(operand, bindings, solution))
+  term = terms.remove(criterion.contest.group_size)
+  Choice { extreme: criterion.contest.extreme, term, for_each: terms, way: criterion.contest.way }
+}
+
 fn term_for(operand: Operand, bindings: [u32], solution: Solution) -> Term {
   symbol = symbol_of(operand, bindings, solution) else return :anything
   :value(solution.symbols.text(symbol))
@@ -200,9 +210,10 @@ Derivation is Shown {
 
 fn describe(reason: Reason) -> Text {
   :derived(inference) = reason else return "given"
-  grounds = inference.premises.map(at => "{at + 1}")
+  var grounds = inference.premises.map(at => "{at + 1}")
     + inference.absent.map(atom => "no {atom}")
     + inference.comparisons.map(it => it.text())
+  if inference.choice is some(choice) { grounds.push(choice.text()) }
   rule = on_one_line(inference.rule)
   if grounds.is_empty() { rule } else { "{rule}, from {grounds.join(" and ")}" }
 }

@@ -1,6 +1,6 @@
 // Choices as clerks use them, with answers that were worked out by hand.
 
-import fixpoint { BadChoice, NegationCycle, Program, Relation, Rule, Solution }
+import fixpoint { BadChoice, Choice, NegationCycle, Program, Relation, Rule, Solution }
 
 import ../engine/notation { atom, rule }
 import ./samples { Sample }
@@ -95,6 +95,46 @@ test "a printed rule shows its choice last, and a listing shows where it's made"
   expect Program([it])
     .listing()
     .contains("scan c0 all helper 2 where [2] is greatest as numbers for [0], [1]")
+}
+
+fn last_step(it: Rule, lines: [Text], values: [Str]) -> Text {
+  derivation = solved([copy it], lines).why(it.head.relation, values) else panic("it holds")
+  "{derivation}".cut_last('\n').1 else panic("it has a premise")
+}
+
+test "a derivation shows a choice with its values, and a caller can inspect it" {
+  solution = solved([latest("D is greatest for P")], transfers)
+  derivation = try solution.why(Relation("owner", 2), ["P", "Bo"])
+  expect "{derivation}" == """
+    1. transfer("P", "Bo", "2003-09-09"): given
+    2. owner("P", "Bo"): latest, from 1 and "2003-09-09" is greatest for "P"
+    """
+
+  :derived(inference) = derivation.steps[1].reason else panic("it isn't given")
+  expect inference.choice == Choice {
+    extreme: :greatest,
+    term: :value("2003-09-09"),
+    for_each: [:value("P")],
+    way: :as_text,
+  }
+}
+
+test "a step shows its choice last, and leaves out what it doesn't have" {
+  expect last_step(latest("D is greatest for P, D <= 2000-12-31"), transfers, ["P", "Ann"])
+    .ends_with(`from 1 and "1990-05-01" <= "2000-12-31" and "1990-05-01" is greatest for "P"`)
+  expect last_step(largest("greatest as numbers for T"), areas, ["D1", "C"])
+    .ends_with(`from 1 and "010.0" is greatest as numbers for "D1"`)
+  expect last_step(largest("least as numbers"), areas, ["D1", "A"])
+    .ends_with(`from 1 and "9" is least as numbers`)
+  expect last_step(rule("a if b T U N, N is greatest as numbers for T U"), ["b D1 way 10"], [])
+    .ends_with(`from 1 and "10" is greatest as numbers for "D1", "way"`)
+}
+
+test "a fact is explained by a way that was chosen, and not by one that was passed over" {
+  (extreme, date) = each(("greatest", "2010-01-01"), ("least", "1990-05-01"))
+  lines = transfers + ["transfer P Ann 2010-01-01", "transfer P Ann 2000-01-01"]
+  solution = solved([latest("D is {extreme} for P")], lines)
+  expect (try solution.why(Relation("owner", 2), ["P", "Ann"])).steps[0].fact.values[2] == date
 }
 
 fn refusal(text: Str) -> Text {

@@ -27,6 +27,7 @@ fn printed(name: Str) -> List<Text> {
     .when(given.of([value]))
     .unless(Relation(name, 1).of([value]))
     .provided(Comparison(variable, :at_most, value))
+    .choosing(:least, variable, for_each: [variable])
 
   var facts = Facts()
   facts.add(given, [name])
@@ -46,6 +47,9 @@ fn printed(name: Str) -> List<Text> {
     Rule(name, rule.head),
     rule.unless(rule.head),
     rule.provided(Comparison(value, :less, :anything)),
+    rule.choosing(:least, variable, for_each: []),
+    Rule { ..rule, choices: [] }.choosing(:least, value, for_each: []),
+    Rule { ..rule, choices: [] }.when(rule.head).choosing(:least, variable, for_each: []),
   ] {
     _ = Program([refused]) catch problem { texts.push("{problem}") }
   }
