@@ -6,7 +6,7 @@ import random
 import ./model { Known }
 import ./samples {
   Sample, at_any_pace, compared_values, entangled_sample, listed, random_atom, random_comparison,
-  relations, sample, values, with_comparisons,
+  relations, sample, values, with_choices, with_comparisons,
 }
 
 test "the final facts are the model's, each once" (seed: u64) {
@@ -129,6 +129,9 @@ fn follows(rule: Rule, fact: Fact, inference: Inference, earlier: [Step], known:
       and inference.comparisons == model.filled_in(rule, assignment)
       and inference.comparisons.all(it => model.holds(it, assignment))
       and not absent.any(atom => model.is_matched(atom, assignment, known))
+      and inference.choice == model.shown_choice(rule, assignment)
+      and (rule.choices.is_empty()
+        or model.is_kept(rule, assignment, model.ways(rule, known, compared_values[..values.size])))
   })
 }
 
@@ -164,13 +167,7 @@ test "rules with comparisons have the model's facts, and derivations that check"
   set_time_limit(120s)
   var rng = random.new(seed)
   for _ in 0..5 {
-    plain = if rng.chance(0.5) {
-      sample(edit rng, any_negation: false)
-    } else {
-      entangled_sample(edit rng)
-    }
-
-    var it = with_comparisons(plain, edit rng)
+    var it = any_sample(edit rng)
     known = model.final_facts(it.rules, it.known(), compared_values[..values.size])
     expect listed(Program(it.rules).run(it.facts())) == known.keys().sorted()
 
@@ -216,5 +213,46 @@ test "a question's comparisons drop just the answers that a rule's would" (seed:
     kept = solution.find(head)
     expect solution.find(pattern, comparisons) == kept
     expect solution.find(pattern).filter(answer => kept.has(answer)) == kept
+  }
+}
+
+fn any_sample(edit rng: random.Rng) -> Sample {
+  plain = if rng.chance(0.5) {
+    sample(edit rng, any_negation: false)
+  } else {
+    entangled_sample(edit rng)
+  }
+
+  with_comparisons(plain, edit rng)
+}
+
+test "rules with choices have the model's facts in any order, and derivations that check" (
+  seed: u64,
+) {
+  set_time_limit(120s)
+  var rng = random.new(seed)
+  for _ in 0..5 {
+    var it = with_choices(any_sample(edit rng), edit rng)
+    known = model.final_facts(it.rules, it.known(), compared_values[..values.size])
+    expect listed(Program(it.rules).run(it.facts())) == known.keys().sorted()
+
+    rng.shuffle(edit it.rules)
+    rng.shuffle(edit it.given)
+    for edit rule in it.rules { rng.shuffle(edit rule.present) }
+    solution = at_any_pace(it, edit rng)
+    expect listed(solution) == known.keys().sorted()
+    check_derivations(it, solution, known, rng.sample(known.keys(), min(known.size, 20)))
+  }
+}
+
+test "a choice is refused exactly when its rule could change it" (seed: u64) {
+  var rng = random.new(seed)
+  for _ in 0..5 {
+    rules = with_choices(any_sample(edit rng), edit rng, any_recursion: true).rules
+    if rules.first_where(rule => model.could_change_own_choice(rules, rule)) is some(rule) {
+      expect Program(rules) fails :choice_cycle(NegationCycle { rule: rule.name, .. })
+    } else {
+      expect Program(rules) succeeds
+    }
   }
 }

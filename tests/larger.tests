@@ -4,10 +4,11 @@ import fixpoint { Facts, Program, Relation, Rule, Solution }
 import random { Rng }
 
 import ../demo/land
+import ../engine/notation
 import ./made_up { Registry, clerks_rule }
 import ./model { Assignment, Known }
 import ./plain
-import ./samples { Sample, at_any_pace, listed, relations, sample, with_comparisons }
+import ./samples { Sample, at_any_pace, listed, relations, sample, with_choices, with_comparisons }
 
 // Some are the start of others, some are long, and some aren't ASCII.
 fn any_value(edit rng: Rng) -> Text {
@@ -53,6 +54,8 @@ fn check_derivation(it: Sample, solution: Solution, goal: [Text], known: Known) 
     expect not rule.absent.any(atom => model.is_matched(atom, assignment, known))
     expect inference.comparisons == model.filled_in(rule, assignment)
     expect inference.comparisons.all(comparison => model.holds(comparison, assignment))
+    expect inference.choice == model.shown_choice(rule, assignment)
+    expect rule.choices.is_empty() or plain.kept_ways(rule, known).has(assignment)
   }
 }
 
@@ -115,6 +118,34 @@ test "conditions that are joined by comparisons give the plain evaluator's answe
     var solution = at_any_pace(it, edit rng)
     check_against_plain(it, edit solution, relations)
   }
+}
+
+test "long rules, and rules on many columns, give its answers with choices too" (seed: u64) {
+  set_time_limit(120s)
+  var rng = random.new(seed)
+  tree = Sample { rules: [samples.tree_rule(edit rng)], given: samples.hub_facts(6, edit rng) }
+  for (plain_sample, asked) in [
+    (with_comparisons(samples.branching_sample(edit rng), edit rng), relations[..]),
+    (with_comparisons(samples.wide_sample(edit rng), edit rng), samples.wide_relations[..]),
+    (tree, relations[..]),
+    (samples.ranging_sample(edit rng), relations[..]),
+  ] {
+    it = with_choices(plain_sample, edit rng)
+    var solution = at_any_pace(it, edit rng)
+    check_against_plain(it, edit solution, asked)
+  }
+}
+
+// There are enough that they fill several blocks, and are shared among the cores.
+test "a choice among thousands of facts gives its answers, whichever column they're sorted by" {
+  set_time_limit(120s)
+  var rng = random.new(3)
+  given = List.filled_by(5000, n => ["area", "p{n}", "t{rng.below(700)}", "{rng.below(12)}"].list())
+  choice = "A is {each("greatest as numbers for T", "least for T", "greatest as numbers", "least for A T")}"
+  it = Sample { rules: [notation.rule("top P if area P T A, {choice}")], given }
+  asked = [Relation("area", 3), Relation("top", 1)]
+  expect listed(Program(it.rules).run(it.facts()), asked)
+    == plain.final_facts(it.rules, it.known()).keys().sorted()
 }
 
 test "a small registry gives the plain evaluator's answers" {

@@ -1,7 +1,7 @@
 // A slow and obvious evaluator, written from the spec. It tries every value for every variable, and
 // shares nothing with the package but the types that rules are written in.
 
-import fixpoint { Atom, Comparison, Rule, Term }
+import fixpoint { Atom, Choice, Comparison, Operator, Rule, Term }
 
 // A relation's name, and then the values.
 pub type Known = Set<List<Text>>
@@ -22,6 +22,11 @@ fn sources(rules: [Rule], name: Str) -> Set<Text> {
 
 pub fn depends_on_own_negation(rules: [Rule], rule: Rule) -> Bool {
   rule.absent.any(atom => sources(rules, atom.relation.name).has(rule.head.relation.name))
+}
+
+pub fn could_change_own_choice(rules: [Rule], rule: Rule) -> Bool {
+  rule.choices.size > 0
+    and rule.present.any(atom => sources(rules, atom.relation.name).has(rule.head.relation.name))
 }
 
 // A relation that's negated has fewer sources than the head, so that count gives an order.
@@ -48,16 +53,43 @@ pub fn final_facts(rules: [Rule], given: Known, values: [Text]) -> Known {
 fn source_count(rules: [Rule], rule: Rule) -> Int { sources(rules, rule.head.relation.name).size }
 
 fn consequences(rule: Rule, known: Known, values: [Text]) -> List<List<Text>> {
-  assignments(rule, values).filter_map(assignment => {
-    if rule.present.all(atom => is_matched(atom, assignment, known))
-        and not rule.absent.any(atom => is_matched(atom, assignment, known))
-        and rule.comparisons.all(it => holds(it, assignment)) {
-      [rule.head.relation.name].list()
-        + rule.head.terms.filter_map(term => value_of(term, assignment))
-    } else {
-      none
-    }
+  all = ways(rule, known, values)
+  all.filter(way => is_kept(rule, way, all)).map(way => {
+    [rule.head.relation.name].list() + rule.head.terms.filter_map(term => value_of(term, way))
   })
+}
+
+// Returns all the ways of meeting a rule's conditions, absences and comparisons.
+pub fn ways(rule: Rule, known: Known, values: [Text]) -> List<Assignment> {
+  assignments(rule, values).filter(assignment => {
+    rule.present.all(atom => is_matched(atom, assignment, known))
+      and not rule.absent.any(atom => is_matched(atom, assignment, known))
+      and rule.comparisons.all(it => holds(it, assignment))
+  })
+}
+
+// Whether a rule's choice, if it has one, keeps one of all the ways of meeting it.
+pub fn is_kept(rule: Rule, way: Assignment, all: [Assignment]) -> Bool {
+  choice = rule.choices.first() else return true
+  own = value_of(choice.term, way) else panic("it has a value")
+  if choice.way is :as_numbers and not is_number(own) { return false }
+
+  operator: Operator = if choice.extreme is :greatest { :greater } else { :less }
+  is_better = Comparison(choice.term, operator, :value(own), choice.way)
+  not all.any(other => {
+    choice.for_each.all(term => value_of(term, other) == value_of(term, way))
+      and holds(is_better, other)
+  })
+}
+
+// Returns a rule's choice as a derivation has to show it.
+pub fn shown_choice(rule: Rule, assignment: Assignment) -> Choice? {
+  choice = try rule.choices.first()
+  Choice {
+    ..choice,
+    term: :value(try value_of(choice.term, assignment)),
+    for_each: choice.for_each.filter_map(term => value_of(term, assignment)).map(it => :value(it)),
+  }
 }
 
 pub type Assignment = Map<Text, Text>

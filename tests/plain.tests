@@ -35,6 +35,30 @@ fn Filed.of(known: Known) -> Filed {
 }
 
 fn consequences(rule: Rule, filed: Filed) -> List<List<Text>> {
+  chosen(rule, filed).map(it => {
+    [rule.head.relation.name].list() + rule.head.terms.filter_map(term => model.value_of(term, it))
+  })
+}
+
+// Returns the ways of meeting a rule that its choice keeps, given all the facts.
+pub fn kept_ways(rule: Rule, known: Known) -> List<Assignment> { chosen(rule, Filed.of(known)) }
+
+fn chosen(rule: Rule, filed: Filed) -> List<Assignment> {
+  matches = ways(rule, filed)
+  choice = rule.choices.first() else return matches
+  var kept = List<Assignment>()
+  for _, group in matches.group_by(
+    it => choice.for_each.filter_map(term => model.value_of(term, it))
+  ) {
+    // One way for each value is enough to compare with.
+    rivals = Map.of(group, it => (model.value_of(choice.term, it) else "", copy it)).values()
+    kept.append(group.filter(it => model.is_kept(rule, it, rivals)))
+  }
+
+  kept
+}
+
+fn ways(rule: Rule, filed: Filed) -> List<Assignment> {
   var matches: List<Assignment> = [Map()]
   for atom in rule.present {
     matches = matches.flat_map(so_far => filed.extensions(atom, so_far))
@@ -42,9 +66,7 @@ fn consequences(rule: Rule, filed: Filed) -> List<List<Text>> {
 
   matches.retain(it => rule.absent.all(atom => filed.extensions(atom, it).is_empty()))
   matches.retain(it => rule.comparisons.all(comparison => model.holds(comparison, it)))
-  matches.map(it => {
-    [rule.head.relation.name].list() + rule.head.terms.filter_map(term => model.value_of(term, it))
-  })
+  matches
 }
 
 // Returns each way to extend an assignment so that the atom matches a fact.

@@ -1,6 +1,8 @@
 // Random rules and facts. There are few relations, variables and values, so that they often meet.
 
-import fixpoint { Atom, Comparison, Facts, Operator, Relation, Rule, Solution, Term, Way }
+import fixpoint {
+  Atom, Choice, Comparison, Extreme, Facts, Operator, Relation, Rule, Solution, Term, Way,
+}
 import random { Rng }
 
 import ../engine/evaluation { evaluate }
@@ -253,6 +255,27 @@ pub fn with_comparisons(take it: Sample, edit rng: Rng) -> Sample {
     bound = rule.present.flat_map(atom => atom.terms).filter(term => term is :variable(_))
     rule.comparisons =
       List.filled_by(pick(edit rng, [0, 1, 1, 1, 2, 2, 3]), _ => random_comparison(edit rng, bound))
+  }
+
+  it
+}
+
+// Gives most rules a choice, and keeps a few of their comparisons. Unless `any_recursion` is set,
+// the choices are never refused.
+pub fn with_choices(take it: Sample, edit rng: Rng, any_recursion: Bool = false) -> Sample {
+  rules = copy it.rules
+  for edit rule in it.rules {
+    rule.comparisons.retain(_ => rng.chance(0.4))
+    bound = rule.present.flat_map(atom => atom.terms).filter(term => term is :variable(_))
+    if bound.is_empty() or rng.chance(0.2) { continue }
+    rule.choices.push(Choice {
+      extreme: pick(edit rng, Extreme.all),
+      term: pick(edit rng, bound),
+      for_each: List.filled_by(rng.below(4), _ => pick(edit rng, bound)),
+      way: pick(edit rng, Way.all),
+    })
+
+    if not any_recursion and model.could_change_own_choice(rules, rule) { rule.choices.clear() }
   }
 
   it
