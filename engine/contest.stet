@@ -18,8 +18,14 @@ internal fn Extreme.among(self, value: Str, listed: [Text], way: Way) -> Text {
 // A value that takes part. It has a number if the contest is as numbers.
 type Entry { symbol: u32, number: Number? }
 
-// Returns the rows that no other in their group beats. A group's rows have to be together.
-pub fn Contest.winners(self, rows: Rows, numerals: Numerals) -> List<u32> {
+// Returns the rows that win, with their columns in `order`. A group's rows have to be together.
+internal fn Contest.winning_rows(self, take rows: Rows, order: [Size], numerals: Numerals) -> Rows {
+  rows.pick(@winners(rows, numerals))
+  Rows { size: rows.size, columns: order.map(column => rows.columns[column].take()) }
+}
+
+// Returns the positions of the rows that no other in their group beats.
+fn Contest.winners(self, rows: Rows, numerals: Numerals) -> List<u32> {
   var winners = List<u32>(), start = 0
   while start < rows.size {
     end = group_end(rows, start, @group_size)

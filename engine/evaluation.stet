@@ -106,7 +106,9 @@ pub fn evaluate(program: Program, take facts: Facts, pace: Pace = Pace {}) -> So
 
 // Any plan for the same stratum has the same selections.
 fn Evaluation.select(edit self, plan: Plan) fails Problem {
-  for shape in plan.shapes { @catalog.select(shape.selection(), @constants, @numerals) }
+  for shape in plan.shapes {
+    if shape.member is none { @catalog.select(shape.selection(), @constants, @numerals) }
+  }
 }
 
 // Whether a stratum reads so few facts that the program's own plan costs less than making another.
@@ -135,7 +137,7 @@ fn Evaluation.complete(edit self, plan: Plan) fails Problem {
     shapes: plan.shapes,
     places,
     constants: @constants,
-    symbols: @numerals.symbols,
+    numerals: @numerals,
   }
 
   var harvests = Job { plan, inputs, given, pace: @pace }.derive_all()

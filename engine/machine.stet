@@ -106,10 +106,12 @@ fn Machine.scan(edit self, over: Loop, inputs: Inputs, workspace: Workspace) {
 
   for move in over.kept { @lanes_of(move.into).fill(0) }
   count = @count
+  shape = inputs.shapes[over.lookup.shape]
   for move in over.loaded {
     edit lanes = @lanes_of(move.into)
-    if inputs.shapes[over.lookup.shape].member is some(member) {
-      lanes.copy_from(workspace.tables[member].rows.columns[move.from][start..start + count])
+    if shape.member is some(member) {
+      rows = if shape.contest is none { workspace.tables[member].rows } else { workspace.winners }
+      lanes.copy_from(rows.columns[move.from][start..start + count])
     } else {
       inputs.table(over.lookup.shape).read(move.from, start, edit lanes)
     }
@@ -171,7 +173,7 @@ fn Machine.passing(edit self, test: Test, inputs: Inputs, workspace: Workspace) 
     }
     :compare(left, operator, right, way) => {
       (lefts, rights) = (@registers[left][..@count], @registers[right][..@count])
-      operator.passing(lefts, rights, way, inputs.symbols, edit @picked.lanes)
+      operator.passing(lefts, rights, way, inputs.numerals.symbols, edit @picked.lanes)
     }
     :absent(lookup) => {
       index = workspace.run_of(inputs, lookup, 0) else panic("what's negated is complete")

@@ -113,13 +113,8 @@ fn winners_by_block(
   bounds: List<Int> = if contest.group_size > 0 { table.first_rows } else { [0, table.size()] }
   map_numbers(bounds.size - 1, table.size(), number => {
     span = Span { start: bounds[number], end: bounds[number + 1] }
-    var rows = Rows {
-      size: span.size(),
-      columns: List.filled_by(order.size, column => table.column(table.place_of(column), span)),
-    }
-
-    rows.pick(contest.winners(rows, numerals))
-    Rows { size: rows.size, columns: order.map(column => rows.columns[column].take()) }
+    columns = List.filled_by(order.size, column => table.column(table.place_of(column), span))
+    contest.winning_rows(Rows { size: span.size(), columns }, order, numerals)
   })
 }
 

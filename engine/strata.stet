@@ -82,8 +82,22 @@ fn first_cycle(
 }
 
 // Returns the `when` conditions where one more fact could bring a better value for a rule's choice.
+// Those have the chosen variable, or one that's linked to it by variables that aren't listed. Any
+// other condition treats all of a group's values alike, so it may be recursive.
 fn rivals_of(rule: Rule) -> List<Atom> {
-  if rule.choices.is_empty() { [] } else { rule.present }
+  choice = rule.choices.first() else return []
+  if choice.for_each.has(choice.term) { return [] }
+
+  links = (rule.present + rule.absent).map(atom => atom.terms)
+    + rule.comparisons.map(it => [it.left, it.right].list())
+  var linked = Set.of([choice.term]), followed = 0
+  while followed < linked.size {
+    terms = links.filter(link => link.has(linked.key_at(followed))).flatten()
+    linked.extend(terms.filter(term => term is :variable(_) and not choice.for_each.has(term)))
+    followed += 1
+  }
+
+  rule.present.filter(atom => atom.terms.any(term => linked.has(term)))
 }
 
 fn path_between(needs: Graph, start: Size, goal: Size) -> List<Int> {

@@ -173,10 +173,15 @@ fn Worker.run_rounds(edit self, job: Job) -> Int fails Problem {
     for edit table in @workspace.tables { table.end_round() }
     var had_input = false
     for routine in job.plan.each_round {
-      driver = job.plan.shapes[routine.shapes[0]].member else panic("a member drives the routine")
-      latest = copy @workspace.tables[driver].latest
+      shape = job.plan.shapes[routine.shapes[0]]
+      driver = shape.member else panic("a member drives the routine")
+      var latest = copy @workspace.tables[driver].latest
       if latest.size() == 0 { continue }
       had_input = true
+      if shape.contest is some(contest) {
+        latest = @workspace.hold_contest(contest, driver, shape.order, job.inputs.numerals)
+      }
+
       @run(routine, latest, job.inputs)
     }
 

@@ -172,3 +172,43 @@ test "a rule is refused if its own results could bring a better value" {
     NegationCycle { rule: best, path: ["bid", "best"] }
   )
 }
+
+test "a recursive rule may choose among facts that its recursion only selects" {
+  (text, expected) = each(
+    ("held Y N if held X N, sold X Y D, D is greatest for X", "a way, c way, d way, e way"),
+    ("held Y N if held X N, sold X Y D, D is least for X N", "a way, b way, f way"),
+    (
+      "held Y N if held X N, held X _, sold X Y D, D is least for X Y",
+      "a way, b way, c way, d way, e way, f way",
+    ),
+  )
+
+  sales: List<Text> = [
+    "sold a b 1", "sold a c 2", "sold b f 3", "sold c d 4", "sold c e 4", "sold d a 5",
+  ]
+  expect derived([rule(text)], sales + ["held a way"]) == expected
+}
+
+test "a chain of title can go from each transfer to the next" {
+  next = Rule {
+    ..rule("title P E if title P D, transfer P _ E, D < E, E is least for P D"),
+    name: "next",
+  }
+
+  lines = transfers + ["title P 1900-01-01", "transfer P Di 2010-01-01"]
+  expect "{try solved([next], lines).why(Relation("title", 2), ["P", "2003-09-09"])}" == """
+    1. title("P", "1900-01-01"): given
+    2. transfer("P", "Ann", "1990-05-01"): given
+    3. title("P", "1990-05-01"): next, from 1 and 2 and "1900-01-01" < "1990-05-01" and "1990-05-01" is least for "P", "1900-01-01"
+    4. transfer("P", "Bo", "2003-09-09"): given
+    5. title("P", "2003-09-09"): next, from 3 and 4 and "1990-05-01" < "2003-09-09" and "2003-09-09" is least for "P", "1990-05-01"
+    """
+}
+
+test "a recursive condition can't be linked to the chosen value by a variable that isn't listed" {
+  link =
+    each("sold X Y D", "sold X Z _, sold Z Y D", "sold Z Y D, X < Z", "sold Y _ D, not void X D")
+  text = "held Y if held X, {link}, D is greatest for Y"
+  expect Program([rule(text)]) fails :choice_cycle(_)
+  expect Program([rule("{text} X")]) succeeds
+}

@@ -136,6 +136,17 @@ test "long rules, and rules on many columns, give its answers with choices too" 
   }
 }
 
+// A derivation's choice is checked against the final facts, so one that was made too early shows.
+test "a recursive rule with a choice gives the plain evaluator's answers" (seed: u64) {
+  set_time_limit(120s)
+  var rng = random.new(seed)
+  for _ in 0..4 {
+    it = samples.recursive_choice_sample(edit rng)
+    var solution = at_any_pace(it, edit rng)
+    check_against_plain(it, edit solution, relations)
+  }
+}
+
 // There are enough that they fill several blocks, and are shared among the cores.
 test "a choice among thousands of facts gives its answers, whichever column they're sorted by" {
   set_time_limit(120s)

@@ -24,9 +24,24 @@ pub fn depends_on_own_negation(rules: [Rule], rule: Rule) -> Bool {
   rule.absent.any(atom => sources(rules, atom.relation.name).has(rule.head.relation.name))
 }
 
+// Whether a recursive condition has a variable whose value could tell two rival ways apart.
 pub fn could_change_own_choice(rules: [Rule], rule: Rule) -> Bool {
-  rule.choices.size > 0
-    and rule.present.any(atom => sources(rules, atom.relation.name).has(rule.head.relation.name))
+  choice = rule.choices.first() else return false
+  var conditions = (rule.present + rule.absent).map(atom => atom.terms)
+  for it in rule.comparisons { conditions.push([it.left, it.right]) }
+  for edit terms in conditions {
+    terms.retain(term => term is :variable(_) and not choice.for_each.has(term))
+  }
+
+  var telling: List<Term> = [choice.term]
+  for _ in conditions {
+    telling = conditions.filter(terms => terms.any(term => telling.has(term))).flatten()
+  }
+
+  rule.present.any(atom => {
+    atom.terms.any(term => telling.has(term))
+      and sources(rules, atom.relation.name).has(rule.head.relation.name)
+  })
 }
 
 // A relation that's negated has fewer sources than the head, so that count gives an order.

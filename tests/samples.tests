@@ -140,6 +140,38 @@ pub fn hub_facts(parcel_count: Size, edit rng: Rng) -> List<List<Text>> {
   given
 }
 
+// A recursive rule with a choice, whose other conditions hang from listed variables or from
+// nothing. Its facts make chains, so that a group is often reached again in a later round.
+pub fn recursive_choice_sample(edit rng: Rng) -> Sample {
+  (a, c, d, f) = (relations[0], relations[2], relations[3], relations[5])
+  usable = List.filled_by(6, number => Term.variable("V{number}"))
+  var present = List.filled_by(rng.between(1, 2), _ => f.of(rng.sample(usable[..4], 2)))
+  for _ in 0..rng.between(1, 3) {
+    relation = pick(edit rng, [a, c, d])
+    present.push(relation.of(rng.sample(usable, relation.arity)))
+  }
+
+  bound = present.flat_map(atom => atom.terms)
+  var rule = Rule { name: "chain", head: f.of(rng.sample(Set.of(bound).keys(), 2)), present }
+  if rng.chance(0.3) { rule = rule.provided(random_comparison(edit rng, bound)) }
+  if rng.chance(0.2) { rule = rule.unless(random_atom(edit rng, a, bound, 0.0)) }
+  rule =
+    rule.choosing(pick(edit rng, Extreme.all), bound[bound.size - 1], [], pick(edit rng, Way.all))
+  while model.could_change_own_choice([rule], rule) {
+    rule.choices[0].for_each.push(pick(edit rng, bound[..bound.size - 1]))
+  }
+
+  var given = List<List<Text>>()
+  for (relation, count) in [(a, 10), (c, 10), (d, 16), (f, 3)] {
+    for _ in 0..count {
+      fact = List.filled_by(relation.arity, _ => pick(edit rng, compared_values[..6]))
+      given.push([relation.name].list() + fact)
+    }
+  }
+
+  Sample { rules: [rule], given }
+}
+
 pub const wide_relations: List<Relation> = [Relation("u", 5), Relation("v", 7), Relation("w", 6)]
 
 // Rules on relations that have many columns. There are only two values, so that long keys match.
