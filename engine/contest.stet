@@ -1,8 +1,7 @@
 // Finds the rows that have the greatest or the least value in their group.
 
 import ./comparing { Way }
-import ./number { Number }
-import ./numerals { Numerals }
+import ./numerals { Numeral, Numerals }
 import ./rows { Rows }
 
 pub type Extreme = greatest | least
@@ -15,8 +14,8 @@ internal fn Extreme.among(self, value: Str, listed: [Text], way: Way) -> Text {
   "{value} is {@name}{way.suffix()}{group}"
 }
 
-// A value that takes part. It has a number if the contest is as numbers.
-type Entry { symbol: u32, number: Number? }
+// A value that takes part. It has a numeral if the contest is as numbers.
+type Entry { symbol: u32, numeral: Numeral? }
 
 // Returns the rows that win, with their columns in `order`. A group's rows have to be together.
 internal fn Contest.winning_rows(self, take rows: Rows, order: [Size], numerals: Numerals) -> Rows {
@@ -59,18 +58,18 @@ fn Contest.add_best(self, values: [u32], start: Size, numerals: Numerals, edit w
 }
 
 inline fn Contest.entry(self, symbol: u32, numerals: Numerals) -> Entry? {
-  if @way is :as_text { return Entry { symbol, number: none } }
-  Entry { symbol, number: try numerals.number(symbol) }
+  if @way is :as_text { return Entry { symbol, numeral: none } }
+  Entry { symbol, numeral: try numerals.get(symbol) }
 }
 
 inline fn Contest.beats(self, entry: Entry, other: Entry) -> Bool {
   if @extreme is :greatest { other.is_below(entry) } else { entry.is_below(other) }
 }
 
-// Symbols are in the order of their texts. A number isn't compared with itself, as it may be long.
+// Symbols are in the order of their texts.
 inline fn Entry.is_below(self, other: Entry) -> Bool {
-  if @number is some(own) and other.number is some(number) {
-    @symbol != other.symbol and own.is_below(number)
+  if @numeral is some(own) and other.numeral is some(numeral) {
+    own.is_below(numeral)
   } else {
     @symbol < other.symbol
   }

@@ -47,7 +47,7 @@ test "a row wins unless a comparison would put it behind another of its group" (
   seed: u64,
 ) {
   var rng = random.new(seed)
-  pieces: List<Text> = ["0", "1", "9", ".", "-", "0".repeat(38)]
+  pieces: List<Text> = ["0", "1", "9", ".", "-", "0".repeat(98)]
   entries = List
     .filled_by(rng.below(30), _ => {
       ("{rng.below(4)}", List.filled_by(rng.below(5), _ => pieces[rng.below(6)]).join(""))
@@ -61,4 +61,22 @@ test "a row wins unless a comparison would put it behind another of its group" (
   })
 
   expect winning(Contest { extreme, way, group_size: 1 }, entries) == expected
+}
+
+test "long numbers tie and differ as their values do, whatever order their texts are in" {
+  zeros = "0".repeat(200)
+  entries: List<(Text, Text)> = [
+    ("a", "1.{zeros}1"),
+    ("a", "01.{zeros}2"),
+    ("a", "1.{zeros}20"),
+    ("a", "1"),
+    ("b", "-{zeros}5"),
+    ("b", "-5"),
+    ("b", "-4.{zeros}"),
+    ("b", "9{zeros}x"),
+  ]
+
+  (extreme, expected) = each((Extreme.greatest, [1, 2, 6]), (Extreme.least, [3, 4, 5]))
+  expect winning(Contest { extreme, way: :as_numbers, group_size: 1 }, entries)
+    == expected.map(row => entries[row])
 }
