@@ -11,6 +11,7 @@ import ../demo/land
 import ../tests/made_up { Registry, clerks_rule }
 
 const kin = Relation("kin", 2)
+const eldest = Relation("eldest", 2)
 
 data Differs { what: Text, cores: Int }
 
@@ -34,8 +35,8 @@ fn main() {
   }
 }
 
-// The registry's rules are all derived in slices, and kin can't be. The last two have helpers, and
-// the last has a filter and a range.
+// The registry's rules are all derived in slices, and kin can't be. Of those with helpers, one
+// has a filter and a range, and two have choices, of which one is made in each round.
 fn rules() -> List<Rule> {
   (a, b) = (Term.variable("a"), Term.variable("b"))
   land.rules() + [
@@ -52,6 +53,14 @@ fn rules() -> List<Rule> {
       .when(land.bears.of([b, :variable("note")]))
       .provided(Comparison(a, :less, b))
       .provided(Comparison(:variable("note"), :less, :value("right of way/0020000"))),
+    Rule("last heir", Relation("last_heir", 1).of([a]))
+      .when(land.descends.of([a, b]))
+      .choosing(:greatest, a, for_each: [b]),
+    Rule("heads a line", eldest.of([a, a])).when(land.noted.of([a, :anything])),
+    Rule("eldest line", eldest.of([b, :variable("first")]))
+      .when(eldest.of([a, :variable("first")]))
+      .when(land.became.of([a, b]))
+      .choosing(:least, b, for_each: [a]),
   ]
 }
 

@@ -1,6 +1,6 @@
 // Checks that a run's work is in proportion to its facts, by counting the rows that it visits.
 
-import fixpoint { Comparison, Operator, Program, Relation, Solution, Way }
+import fixpoint { Comparison, Extreme, Operator, Program, Relation, Rule, Solution, Way }
 import random
 
 import ../engine/notation { rule }
@@ -229,4 +229,22 @@ test "a rule whose conditions make a tree stays quick when its variables are com
 test "a chain of comparisons stays quick when its far end is compared with a value" {
   text = "twice E if lodged T E, lodged T F, lodged T G, E < F, F < G, G < 'E0001000"
   expect most_visits(text, entries(2000), derived: 992) <= 4 * 2000
+}
+
+test "a choice visits about as many rows as having its variables in the head would" (seed: u64) {
+  set_time_limit(120s)
+  var rng = random.new(seed)
+  it = Sample { rules: [tree_rule(edit rng)], given: hub_facts(12, edit rng) }
+  variables = it.rules[0].present.flat_map(atom => atom.terms)
+  (chosen, listed) = (variables[rng.below(variables.size)], rng.sample(variables, rng.below(3)))
+  terms = listed + [chosen] + it.rules[0].head.terms
+  plain = Rule { ..it.rules[0], head: Relation("wider", terms.size).of(terms) }
+  choosing = Rule {
+    ..plain,
+    head: Relation("best", it.rules[0].head.terms.size).of(it.rules[0].head.terms),
+  }.choosing(Extreme.all[rng.below(2)], chosen, listed)
+
+  // The winners are read once more.
+  work = Program([plain]).run(it.facts()).work
+  expect Program([choosing]).run(it.facts()).work.visits <= work.visits + work.derived
 }
