@@ -1,8 +1,9 @@
 // Finds the rows that have the greatest or the least value in their group.
 
 import ./comparing { Way }
-import ./numerals { Numeral, Numerals }
-import ./rows { Rows }
+import ./number { is_number }
+import ./numerals { Numeral, Numerals, numerals_compare_by_value }
+import ./rows { Rows, is_copy }
 
 pub type Extreme = greatest | least
 
@@ -25,8 +26,32 @@ internal fn Contest.winning_rows(self, take rows: Rows, order: [Size], numerals:
 
 // Returns the positions of the rows that no other in their group beats.
 fn Contest.winners(self, rows: Rows, numerals: Numerals) -> List<u32> {
+  require rows.is_even(), @group_size < rows.columns.size
+
+  // A row is passed over only for a strictly better one in its group, or for not being a number.
+  claim every row: u32 {
+    if row < rows.size and @should_win(rows, row, numerals) { result.has(row) }
+  }
+
+  // And then it always is.
+  claim if are_grouped(rows, @group_size) {
+    every row in result { row < rows.size and @should_win(rows, row, numerals) }
+  }
+
   var winners = List<u32>(), start = 0
   while start < rows.size {
+    invariant 0 <= start <= rows.size
+    invariant start == 0
+      or start == rows.size
+      or not is_copy(rows, start - 1, rows, start, @group_size)
+    invariant every row: u32 {
+      if row < start and @should_win(rows, row, numerals) { winners.has(row) }
+    }
+
+    invariant if are_grouped(rows, @group_size) {
+      every row in winners { row < start and @should_win(rows, row, numerals) }
+    }
+
     end = group_end(rows, start, @group_size)
     @add_best(rows.columns[@group_size][..end], start, numerals, edit winners)
     start = end
@@ -36,18 +61,49 @@ fn Contest.winners(self, rows: Rows, numerals: Numerals) -> List<u32> {
 }
 
 fn group_end(rows: Rows, start: Size, group_size: Size) -> Size {
+  proved require rows.is_even(), group_size <= rows.columns.size, start < rows.size
+  claim start < result <= rows.size
+  claim every row in start..result { is_copy(rows, start, rows, row, group_size) }
+  claim result == rows.size or not is_copy(rows, start, rows, result, group_size)
+
   var end = start + 1
-  while end < rows.size and rows.columns[..group_size].all(it => it[end] == it[start]) { end += 1 }
+  while end < rows.size and rows.columns[..group_size].all(it => it[end] == it[start]) {
+    invariant start < end <= rows.size
+    invariant every row in start..end { is_copy(rows, start, rows, row, group_size) }
+
+    end += 1
+  }
+
   end
 }
 
 // Adds the positions of the best values from `start` on.
 fn Contest.add_best(self, values: [u32], start: Size, numerals: Numerals, edit winners: List<u32>) {
+  claim every row: u32 {
+    winners.has(row)
+      == ((old winners).has(row) or @is_best(values, start, values.size, row, numerals))
+  }
+
   earlier = winners.size
   var best: Entry? = none
   for row in start..values.size {
+    invariant earlier <= winners.size and winners[..earlier] == old winners
+    invariant every it: u32 {
+      winners[earlier..].has(it) == @is_best(values, start, row, it, numerals)
+    }
+
+    invariant if best is some(leader) {
+      @is_entry(leader, numerals) and any it in start..row {
+        values[it] == leader.symbol and @is_best(values, start, row, it, numerals)
+      }
+    } else {
+      every it in start..row { not @takes_part(values[it], numerals) }
+    }
+
     entry = @entry(values[row], numerals) else continue
     if best is some(leader) {
+      proof entries_compare_by_merit(self, leader, entry, numerals)
+      proof entries_compare_by_merit(self, entry, leader, numerals)
       if @beats(leader, entry) { continue }
       if @beats(entry, leader) { winners.truncate(earlier) }
     }
@@ -58,6 +114,9 @@ fn Contest.add_best(self, values: [u32], start: Size, numerals: Numerals, edit w
 }
 
 inline fn Contest.entry(self, symbol: u32, numerals: Numerals) -> Entry? {
+  claim (result is not none) == @takes_part(symbol, numerals)
+  claim if result is some(it) { it.symbol == symbol and @is_entry(it, numerals) }
+
   if @way is :as_text { return Entry { symbol, numeral: none } }
   Entry { symbol, numeral: try numerals.get(symbol) }
 }
@@ -72,5 +131,76 @@ inline fn Entry.is_below(self, other: Entry) -> Bool {
     own.is_below(numeral)
   } else {
     @symbol < other.symbol
+  }
+}
+
+// Whether a row takes part, and none with the same listed values has a strictly better one.
+spec fn Contest.should_win(self, rows: Rows, row: Int, numerals: Numerals) -> Bool {
+  own = rows.at(row, @group_size)
+  @takes_part(own, numerals) and every other in 0..rows.size {
+    if is_copy(rows, row, rows, other, @group_size) {
+      not @is_better(rows.at(other, @group_size), own, numerals)
+    }
+  }
+}
+
+spec fn Contest.is_best(
+  self,
+  values: [u32],
+  start: Int,
+  end: Int,
+  row: Int,
+  numerals: Numerals,
+) -> Bool {
+  0 <= start <= row < end <= values.size
+    and @takes_part(values[row], numerals)
+    and every other in start..end { not @is_better(values[other], values[row], numerals) }
+}
+
+spec fn Contest.takes_part(self, symbol: u32, numerals: Numerals) -> Bool {
+  @way == :as_text or is_number(numerals.symbols.spelled(symbol))
+}
+
+spec fn Contest.is_better(self, symbol: u32, other: u32, numerals: Numerals) -> Bool {
+  gain = if @way == :as_text {
+    Int(symbol) - other
+  } else {
+    numerals.value(symbol) - numerals.value(other)
+  }
+
+  @takes_part(symbol, numerals) and if @extreme == :greatest { gain > 0 } else { gain < 0 }
+}
+
+// Whether no row of one group lies between two of another.
+spec fn are_grouped(rows: Rows, group_size: Int) -> Bool {
+  every last in 0..rows.size {
+    every first in 0..last {
+      if is_copy(rows, first, rows, last, group_size) {
+        every row in first..last { is_copy(rows, first, rows, row, group_size) }
+      }
+    }
+  }
+}
+
+spec fn Contest.is_entry(self, entry: Entry, numerals: Numerals) -> Bool {
+  if entry.numeral is some(it) {
+    @way == :as_numbers and numerals.is_numeral_for(entry.symbol, it)
+  } else {
+    @way == :as_text
+  }
+}
+
+proof fn entries_compare_by_merit(
+  contest: Contest,
+  entry: Entry,
+  other: Entry,
+  numerals: Numerals,
+) {
+  require contest.is_entry(entry, numerals), contest.is_entry(other, numerals)
+  claim contest.beats(entry, other) == contest.is_better(entry.symbol, other.symbol, numerals)
+
+  if entry.numeral is some(left) and other.numeral is some(right) {
+    numerals_compare_by_value(numerals, entry.symbol, left, other.symbol, right)
+    numerals_compare_by_value(numerals, other.symbol, right, entry.symbol, left)
   }
 }

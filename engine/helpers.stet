@@ -69,6 +69,17 @@ fn install(take helper: Clause, take rest: Clause, edit book: Rulebook, edit sch
 // Returns a clause for the relation `number`, whose facts are the entries in a rule's contest, and
 // one that derives the rule's head from the winners.
 fn split_for_contest(clause: Clause, criterion: Criterion, number: Size) -> (Clause, Clause) {
+  // The entries meet all of the rule's conditions, and only the winners derive its head.
+  claim result.0.present == clause.present and result.0.absent == clause.absent
+  claim result.0.constraints == clause.constraints and result.1.head == clause.head
+  claim result.1.present == [Goal { ..result.0.head, contest: criterion.contest }]
+
+  // An entry begins with its group and its value, and has all that the head needs.
+  claim criterion.operands.is_prefix_of(result.0.head.operands)
+  claim every it: Variable {
+    if clause.head.mentions(it) { result.0.head.mentions(it) }
+  }
+
   var head = Goal { relation: number, operands: criterion.operands }
   for it in clause.head.variables() { head.operands.push_unique(:variable(it)) }
 

@@ -56,7 +56,7 @@ pub fn Symbols.size(self) -> Size { @spellings.size }
 
 pub fn Symbols.find(self, text: Str) -> u32? {
   // A text is never taken for another.
-  claim if result is some(symbol) { @bytes(symbol) == text.bytes }
+  claim if result is some(symbol) { symbol < @size() and @spelled(symbol) == text.bytes }
 
   if text.size > spelling.longest_short {
     hash = spelling.hash_of_long(text.bytes)
@@ -102,6 +102,17 @@ pub fn Symbols.prefetch_texts(self, symbols: [u32]) {
 }
 
 pub inline fn Symbols.bytes(self, symbol: Int) -> [u8] {
+  claim result == @spelled(symbol)
+
   shard = spelling.words_of(@spellings[symbol]).shard()
   spelling.bytes_of(@spellings[symbol], @long_texts[shard])
+}
+
+// A symbol's bytes, for claims, which can't call what might panic.
+pub spec fn Symbols.spelled(self, symbol: Int) -> [u8] {
+  spelled = @spellings.get(symbol) else return []
+  if spelled[15] <= spelling.longest_short { return spelled[..spelled[15]] }
+  words = spelling.words_of(spelled)
+  size = Int(words.second & ((1 << 56) - 1))
+  @long_texts.get(words.shard())?.slice(words.start(), words.start() + size) else []
 }

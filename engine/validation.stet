@@ -31,6 +31,12 @@ pub fn check_rule(rule: Rule) fails Problem {
 }
 
 fn check_choices(rule: Rule) fails Problem {
+  claim succeeds
+    == (rule.choices.size <= 1 and every choice in rule.choices {
+      is_supplied(choice.term, rule.present)
+        and every term in choice.for_each { is_supplied(term, rule.present) }
+    })
+
   if rule.choices.size > 1 { fail :two_choices(rule.name) }
   choice = rule.choices.first() else return
   for term in [choice.term].list() + choice.for_each {
@@ -80,4 +86,8 @@ spec fn can_be_compared(term: Term, way: Way, sources: [Atom]) -> Bool {
     :value(value) => way == :as_text or is_number(value.bytes)
     :anything => false
   }
+}
+
+spec fn is_supplied(term: Term, sources: [Atom]) -> Bool {
+  term is :variable(_) and any atom in sources { atom.terms.has(term) }
 }
