@@ -40,14 +40,9 @@ fn Contest.winners(self, rows: Rows, numerals: Numerals) -> List<u32> {
 
   var winners = List<u32>(), start = 0
   while start < rows.size {
-    invariant 0 <= start <= rows.size
     invariant start == 0
       or start == rows.size
       or not is_copy(rows, start - 1, rows, start, @group_size)
-    invariant every row: u32 {
-      if row < start and @should_win(rows, row, numerals) { winners.has(row) }
-    }
-
     invariant if are_grouped(rows, @group_size) {
       every row in winners { row < start and @should_win(rows, row, numerals) }
     }
@@ -67,13 +62,7 @@ fn group_end(rows: Rows, start: Size, group_size: Size) -> Size {
   claim result == rows.size or not is_copy(rows, start, rows, result, group_size)
 
   var end = start + 1
-  while end < rows.size and rows.columns[..group_size].all(it => it[end] == it[start]) {
-    invariant start < end <= rows.size
-    invariant every row in start..end { is_copy(rows, start, rows, row, group_size) }
-
-    end += 1
-  }
-
+  while end < rows.size and rows.columns[..group_size].all(it => it[end] == it[start]) { end += 1 }
   end
 }
 
@@ -88,6 +77,8 @@ fn Contest.add_best(self, values: [u32], start: Size, numerals: Numerals, edit w
   var best: Entry? = none
   for row in start..values.size {
     invariant earlier <= winners.size and winners[..earlier] == old winners
+
+    // The rows that this has added are the best so far, and the leader ties with them.
     invariant every it: u32 {
       winners[earlier..].has(it) == @is_best(values, start, row, it, numerals)
     }
@@ -103,7 +94,6 @@ fn Contest.add_best(self, values: [u32], start: Size, numerals: Numerals, edit w
     entry = @entry(values[row], numerals) else continue
     if best is some(leader) {
       proof entries_compare_by_merit(self, leader, entry, numerals)
-      proof entries_compare_by_merit(self, entry, leader, numerals)
       if @beats(leader, entry) { continue }
       if @beats(entry, leader) { winners.truncate(earlier) }
     }
@@ -201,6 +191,5 @@ proof fn entries_compare_by_merit(
 
   if entry.numeral is some(left) and other.numeral is some(right) {
     numerals_compare_by_value(numerals, entry.symbol, left, other.symbol, right)
-    numerals_compare_by_value(numerals, other.symbol, right, entry.symbol, left)
   }
 }

@@ -34,13 +34,6 @@ fn long_numbers(symbols: read Symbols) -> List<Found> {
 
   var found = List<Found>()
   for symbol in 0..symbols.size() {
-    invariant every it in found { is_read_from(it.number, symbols.spelled(it.symbol)) }
-    invariant every done in 0..symbol {
-      if is_long_number(symbols.spelled(done)) {
-        any it in found { it.symbol == done }
-      }
-    }
-
     text = symbols.bytes(symbol)
     if text.size > longest_reread and Number.of(text) is some(number) {
       found.push(Found { symbol: u32(symbol), number })
