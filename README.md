@@ -101,13 +101,69 @@ not a number: 1,200
 
 A comparison is refused if it has `:anything`, a variable that no `when` or pattern gives a value to, or a written value that isn't a number when it compares numbers. A step's `Inference` has its `comparisons` with their values filled in.
 
+## Choices
+A rule may keep only the greatest or the least value of a variable, for each combination of some others. It compares as text or as numbers, just as a comparison does:
+
+```stet
+import registry/fixpoint { Facts, Program, Relation, Rule, Term }
+
+const transfer = Relation("transfer", 3)
+const owner = Relation("owner", 2)
+const area = Relation("area", 2)
+const largest = Relation("largest", 1)
+
+fn main() {
+  (p, o) = (Term.variable("p"), Term.variable("o"))
+  (d, a) = (Term.variable("d"), Term.variable("a"))
+  program = Program([
+    Rule("latest", owner.of([p, o]))
+      .when(transfer.of([p, o, d]))
+      .choosing(:greatest, d, for_each: [p]),
+    Rule("largest", largest.of([p]))
+      .when(area.of([p, a]))
+      .choosing(:greatest, a, for_each: [], :as_numbers),
+  ])
+
+  var facts = Facts()
+  facts.add(transfer, ["Farm", "Ann", "1990-05-01"])
+  facts.add(transfer, ["Farm", "Bo", "2003-09-09"])
+  facts.add(transfer, ["Farm", "Cy", "2003-09-09"])
+  facts.add(transfer, ["Plot", "Ann", "1985-02-11"])
+  facts.add(area, ["Farm", "10"])
+  facts.add(area, ["Plot", "9"])
+
+  var solution = program.run(facts)
+  for found in solution.find(owner.of([p, o])) { Console.print(found.join(" ")) }
+  for found in solution.find(largest.of([p])) { Console.print("largest: {found[0]}") }
+  if solution.why(owner, ["Farm", "Bo"]) is some(derivation) { Console.print("{derivation}") }
+}
+```
+```text
+Farm Bo
+Farm Cy
+Plot Ann
+largest: Farm
+1. transfer("Farm", "Bo", "2003-09-09"): given
+2. owner("Farm", "Bo"): latest, from 1 and "2003-09-09" is greatest for "Farm"
+```
+
+- The choice is among the ways of meeting all of the rule's conditions, absences and comparisons. So adding `d <= "2000-12-31"` gives the owners as of that date. Given facts and the relation's other rules aren't part of it.
+- All that tie are kept, including "10" and "010.0" as numbers. As numbers, a value such as "1,200" takes no part, and derives nothing.
+- The list may be empty, and none of the variables need be in the head.
+- A step's `Inference` has its `choice` with the values filled in.
+
+A rule is refused if it has two choices, or if its choice has a term that isn't a variable of one of its `when` conditions.
+
+**A recursive rule may have a choice, unless its own results could bring a better value.** Keeping a value needs a better one to be absent, so such a rule would depend on its own negation. It's refused if a condition that depends on its head has an unlisted variable that's the chosen one, or is linked to that through other conditions, absences or comparisons by unlisted variables. Take `held(y) if held(x), sold(x, y, d)`. With the greatest d for each x, it follows each latest sale, and is accepted. For each y it's refused, since a new `held(x)` could bring a later sale to y. There, derive all the candidates first, and choose among them in a rule for another relation.
+
 ## Calls
 | Call | What it does |
 |-|-|
 | `Relation(name, arity).of(terms)` | Makes a pattern. A term is `:variable(name)`, `:value(text)` or `:anything`. |
 | `Comparison(left, operator, right, way)` | Makes a comparison of two terms. The way is `:as_text` or `:as_numbers`, and may be left out. |
 | `Rule(name, head).when(…).unless(…).provided(…)` | Builds a rule, with any number of each kind of condition. |
-| `Program(rules)` | Checks and compiles rules. It refuses a rule that depends on its own negation, or whose head, `unless` or comparison has a variable that no `when` has. |
+| `rule.choosing(extreme, variable, for_each, way)` | Gives a rule its choice. The extreme is `:greatest` or `:least`, and the way may be left out. |
+| `Program(rules)` | Checks and compiles rules. It refuses a rule that depends on its own negation, or whose head, `unless`, comparison or choice has a variable that no `when` has. |
 | `program.listing()` | Returns the bytecode as text. A run on more than a few facts may order the loops differently. |
 | `facts.add(relation, values)` | Adds a given fact. |
 | `program.run(facts)` | Derives everything that follows, and returns a Solution. |
@@ -126,6 +182,7 @@ The code is in engine/, and the lemmas for its longer proofs are in engine/proof
 - **Helpers.** If some conditions use a variable that the rest of their rule doesn't, and one of them has all their variables, they're split off and derived as a hidden relation (helpers.stet). So "in a town that has a disputed parcel" is worked out once for each town, and not for each of its parcels.
 - **Running.** Each rule becomes bytecode with a loop for each `when` (compiler.stet, bytecode.stet). A register machine runs it, with a column of values in each register (machine.stet). A recursive rule's outer loop reads only the facts from the round before (worker.stet), and its inner loops seek in sorted indexes (sorted_index.stet).
 - **Comparing.** A comparison within one condition is its filter, and a complete relation's facts that pass are copied before any loop reads them (selection.stet). As text, `=` between variables is a join, and `<`, `<=`, `>` or `>=` between conditions is a seek for a range in an inner loop's index (nest.stet). Any other is a test in the loop (comparing.stet, number.stet).
+- **Choosing.** A rule with a choice gets a helper that has the choice's variables in its head, and reads only the helper's winners (contest.stet). They're found in one pass once the helper is complete, or among each round's new facts if the rule is recursive. Long numbers are read and ranked once for the whole run (numerals.stet).
 - **Slices.** If recursion passes a column on unchanged, as descent does the ancestor, each range of its values is derived by itself, in one core's cache (pivots.stet, slicing.stet). Otherwise the stratum's rounds run on one core.
 - **Storing.** A complete relation is sorted, and packed into a few bytes a fact (sorted_table.stet, block.stet). Each fact keeps its rule and the values that the rule's head leaves out, and `why` finds its premises from those (derivation.stet).
 
@@ -177,6 +234,18 @@ A comparison with a written value costs a complete relation one pass or one sort
 
 A helper reads all the rows that pass its filters, even if the rest of its rule needs only a range of them.
 
+test/choices.stet times rules that choose among a million facts, beside the same rules with the choice's variables in their heads:
+
+| Workload, as numbers | Rows visited | Time | With them in the head |
+|-|-|-|-|
+| The largest parcel in each of ten districts | 1 million | 0.08 s | 0.07 s |
+| The largest of all | 1 million | 0.11 s | 0.07 s |
+| Each is alone in its group, so all win | 2 million | 0.11 s | 0.07 s |
+| The greater of two numbers of a million digits, 500,000 times | 2.5 million | 0.08 s | 0.06 s |
+| A recursive chain of 250,000 choices | 1 million | 0.23 s | 0.23 s |
+
+A choice takes about that rule's memory too, since the ways that lost are kept. If that rule would be one of the slow kinds, so is the choice. Finding the next entry after each, for one, tries all the later ones.
+
 ## How sure it is
 Parts of the engine are proved, and the whole is tested. That you get exactly the facts that follow isn't proved, since the machine, its indexes and most of the compiler have no claims. `stet prove --list-claims` lists the claims. They don't rule out a panic, or say that a run ends.
 
@@ -194,7 +263,9 @@ Parts of the engine are proved, and the whole is tested. That you get exactly th
 | **Comparing two values gives the right answer from those two alone:** by their bytes as text, and as numbers by their exact values, however long, or else not at all if either isn't a number. | That's the function that questions call. That a question gives it the right values, and that rules get the same answers from columns of numbered values, is only tested. |
 | **A comparison is refused exactly if a side is `:anything`, has no value, or is a written value that should be a number and isn't.** | That each rule's and question's comparisons go through that check, and the sentence, is only tested. |
 | **Sharing a rule's comparisons among its conditions loses none,** but for one that says that something equals itself as text. **Narrowing sorted rows by `<`, `<=`, `>` or `>=` leaves just those that pass.** | That variables that are equal as text become one, that each comparison is then applied to the right columns, and that a derivation shows the right values, is only tested. |
-| **Rules that depend on their own negation are never accepted.** | It rests on the third check too. That they get a `Problem` and not a panic, and that other rules are accepted, is only tested. |
+| **Among the rows that it's given, a choice passes one over only for a strictly better one with the same listed values, or because it isn't a number when it has to be.** If each group's rows are together, it passes over all of those. Numbers count by their exact values, however long. | Text counts by its symbol. That symbols are in the order of their texts, that a choice is given all of a group's rows together, even in a recursive rule, and that the rule then reads just the winners, is only tested. |
+| **A choice's helper has all of its rule's conditions,** and the variables of the choice and the head. **A rule's choices are refused exactly if there are several, or a term isn't a variable that a `when` has.** | That each rule goes through that check, the sentences, which recursive choices are refused, and what a derivation shows, is only tested. |
+| **Rules that depend on their own negation through an `unless` are never accepted.** | It rests on the third check too. That they get a `Problem` and not a panic, and that other rules are accepted, is only tested. |
 | **A recursive rule's windows join each combination of facts exactly once** if it includes a fact from the last round, and otherwise not at all. Each recursive condition drives a routine that's in its stratum's plan, and whose loops carry those windows. An inner loop is handed the index runs for just its window's rows. | That each loop reads its own condition, that the worker runs each routine on the last round's facts with its indexes up to date, that a run's index has those rows, and that the machine follows the bytecode, is only tested. |
 
 ### Checked at run time
@@ -213,8 +284,9 @@ On random rules and facts, against a brute-force model (tests/agreement.tests):
 - Rules are refused for negation only if one does depend on its own.
 - Every fact has a derivation whose steps all check.
 - All of that holds with comparisons, which the model makes in its own way. Each that a derivation shows is true, and a question's drop just the answers that a rule's would.
+- It holds with choices too, in recursive rules as well. No way of meeting the rule from the final facts beats a choice that a derivation shows.
 
-tests/effort.tests limits the rows visited by random rules whose conditions make a tree, and whose head's variables are all in one of them, with and without comparisons with values. It also limits them for some ranges and searches. tests/printing.tests checks that no name or value adds a line to what's printed.
+tests/effort.tests limits the rows visited by random rules whose conditions make a tree, and whose head's variables are all in one of them, with and without comparisons with values. It also limits them for some ranges and searches, and for choices. tests/printing.tests checks that no name or value adds a line to what's printed.
 
 Larger inputs, long rules and relations of up to seven columns are compared with a plain evaluator. The limits near 2^32 are only tested with lowered limits.
 
@@ -222,4 +294,5 @@ The scripts in test/ run at full size, on real threads:
 - registry.stet checks every answer that it asks for, and millions.stet checks counts and a sample of derivations.
 - deeds.stet checks each of 500,000 facts of four values and all that follows from them, and asks for as many long names that aren't there.
 - comparisons.stet checks counts and rows visited, with the conditions in every order.
+- choices.stet checks counts, answers and rows visited. It prints its times, and doesn't check them.
 - cores.stet checks that the work, the order of `each` and a sample of derivations are the same on one, two, three and all cores. It's skipped on a machine that has only one.
