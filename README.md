@@ -250,23 +250,47 @@ A choice takes about that rule's memory too, since the ways that lost are kept. 
 Parts of the engine are proved, and the whole is tested. That you get exactly the facts that follow isn't proved, since the machine, its indexes and most of the compiler have no claims. `stet prove --list-claims` lists the claims. They don't rule out a panic, or say that a run ends.
 
 ### Proved
-| What's proved | Where that stops |
+Each proof is about one step of a run, and what that step does with what it's given. That the steps are put together properly is only tested. In particular, these are only tested:
+- that your rules keep their conditions, comparisons and choices when they're turned into the engine's own form, and that every rule and question goes through the checks that refuse a bad one
+- that each value gets one number as it's loaded, and that those numbers are in the order of the texts, which comparisons and choices as text rely on in a rule
+- that the machine follows the bytecode, and runs rounds until nothing is new
+- that a question returns the stored facts that match it, each once
+- what a derivation shows, and the sentence in a refusal.
+
+"How it works" explains strata, helpers and slices. The numbered checks are listed under "Checked at run time".
+
+**Facts**
+
+| What's proved | What's only tested |
 |-|-|
-| **No fact is stored twice** in a complete relation. | It rests on the first two checks below. That no text gets two numbers, and that `count`, `each` and `find` go over each row once, is only tested. |
-| **While a relation is derived, a fact is dropped as a repeat only if it is one,** whether the grid or the hash set is asked. If they're used, no fact is new twice. | That they're used for every recursive stratum, and that each fact keeps the right rule and witnesses, is only tested. |
-| **Sorting a block and dropping its repeats loses no fact,** and makes none up. | Dealing rows into blocks, copying a table into another order, and that a given fact wins over a derived copy, is only tested. |
-| **Packing changes no value,** whether it's read alone or in a range. Looking a fact up in a table finds it exactly if it's stored. | Seeking in an inner loop's index, and turning rows into a question's answer, is only tested. |
-| **A name in a question or a rule is never given another name's number,** whatever its size. When a queue of loaded values is stored, each goes to the row and column that it was queued for. | Queuing a fact's values, numbering them as they're loaded, sorting the numbers by text, finding every known name, and how a question uses the number, is only tested. |
-| **The slices cover each value once.** A stratum is only sliced by a column that all its recursive conditions share with their heads, so a slice needs no fact from another. | That a slice starts from all of its own rows, and that the slices' facts are all collected, is only tested. |
-| **No stratum starts before the relations that it needs to be absent have been derived,** or those that it reads from another, and none is left out. | It rests on the third check below. That a rule keeps all its conditions when its names become numbers, and that a stratum's rounds go on until nothing is new, is only tested. |
-| **Splitting a helper from a rule loses no condition or comparison,** and the helper passes on each variable that its `when` conditions share with the rest. | That the two parts replace the rule, that its derivations are put back together, and that it saves work, is only tested. |
-| **Comparing two values gives the right answer from those two alone:** by their bytes as text, and as numbers by their exact values, however long, or else not at all if either isn't a number. | That's the function that questions call. That a question gives it the right values, and that rules get the same answers from columns of numbered values, is only tested. |
-| **A comparison is refused exactly if a side is `:anything`, has no value, or is a written value that should be a number and isn't.** | That each rule's and question's comparisons go through that check, and the sentence, is only tested. |
-| **Sharing a rule's comparisons among its conditions loses none,** but for one that says that something equals itself as text. **Narrowing sorted rows by `<`, `<=`, `>` or `>=` leaves just those that pass.** | That variables that are equal as text become one, that each comparison is then applied to the right columns, and that a derivation shows the right values, is only tested. |
-| **Among the rows that it's given, a choice passes one over only for a strictly better one with the same listed values, or because it isn't a number when it has to be.** If each group's rows are together, it passes over all of those. Numbers count by their exact values, however long. | Text counts by its symbol. That symbols are in the order of their texts, that a choice is given all of a group's rows together, even in a recursive rule, and that the rule then reads just the winners, is only tested. |
-| **A choice's helper has all of its rule's conditions,** and the variables of the choice and the head. **A rule's choices are refused exactly if there are several, or a term isn't a variable that a `when` has.** | That each rule goes through that check, the sentences, which recursive choices are refused, and what a derivation shows, is only tested. |
-| **Rules that depend on their own negation through an `unless` are never accepted.** | It rests on the third check too. That they get a `Problem` and not a panic, and that other rules are accepted, is only tested. |
-| **A recursive rule's windows join each combination of facts exactly once** if it includes a fact from the last round, and otherwise not at all. Each recursive condition drives a routine that's in its stratum's plan, and whose loops carry those windows. An inner loop is handed the index runs for just its window's rows. | That each loop reads its own condition, that the worker runs each routine on the last round's facts with its indexes up to date, that a run's index has those rows, and that the machine follows the bytecode, is only tested. |
+| **No fact is stored twice** in a complete relation. This rests on checks 1 and 2. | |
+| **While a relation is derived, a fact is dropped as a repeat only if it is one.** Where repeats are looked for, no fact is new twice. | That they're looked for in every recursive stratum. |
+| **Sorting a block of facts and dropping its repeats loses no fact,** and makes none up. | Dividing a relation into blocks, sorting it by other columns, and that a given fact wins over a derived copy. |
+| **Packing facts changes no value,** and looking up a whole fact finds it exactly if it's stored. | The lookups that a rule's loops make. |
+| **A value written in a question or a rule is never mistaken for another,** however long it is. | That every value that was loaded is found. |
+| **When a batch of loaded values is stored, each goes to the row and column that it was queued for.** | Queuing them. |
+
+**Rules**
+
+| What's proved | What's only tested |
+|-|-|
+| **Rules that depend on their own negation through an `unless` are never accepted.** This rests on check 3. | That they get a `Problem` and not a panic, and that other rules are accepted. |
+| **No stratum starts until all that it needs to be absent, or reads from another, has been derived,** and none is left out. This rests on check 3. | |
+| **A round of a recursive rule is planned to try each combination of facts once** if one of them is from the last round, and otherwise not at all. | That the round follows that plan, with indexes that have the right facts. |
+| **Each value is in exactly one slice,** and a fact is in the same slice as the facts of its stratum that it follows from. | That a slice starts from all of its own facts, and that every slice's results are kept. |
+| **Splitting a helper from a rule loses no condition or comparison,** and the helper passes on each variable that its `when` conditions share with the rest. | That the two parts then take the rule's place, and that this saves work. |
+
+**Comparisons and choices**
+
+| What's proved | What's only tested |
+|-|-|
+| **In a question, comparing two values gives the right answer from those two alone.** Text goes by its bytes. Numbers go by their exact values, however long, and nothing holds if either isn't a number. | That a rule's comparisons, which use other code, give the same answers. |
+| **A comparison is refused exactly if** a side is `:anything`, has no value, or is a written value that should be a number and isn't. | |
+| **Sharing a rule's comparisons among its conditions loses none,** except one that says that something equals itself as text. | That `=` as text becomes a join, and that each comparison is made on the right columns. |
+| **Seeking a range by `<`, `<=`, `>` or `>=` finds just the rows that pass,** if they're sorted. | That they are sorted. |
+| **Among the candidates that it's given, a choice passes one over only for a strictly better one with the same listed values,** or because it isn't a number when it has to be. It passes over all of those, if candidates with the same listed values come together. Numbers go by their exact values, however long. | That it's given the candidates together, with the best among them, even in a recursive rule. That the rule then derives facts from just the winners. |
+| **The helper that finds a choice's candidates has all of the rule's conditions,** and the variables of the choice and the head. | That it and the rest of the rule then take the rule's place. |
+| **A rule's choice is refused as malformed exactly if** there's more than one, or a term isn't a variable of a `when`. | That a recursive rule is refused if it could change its own choice, and that others are accepted. |
 
 ### Checked at run time
 A check that failed would panic, and not give a wrong answer.
