@@ -61,3 +61,54 @@ README.md or NOTES.md names each of these, so they aren't counted as bugs, but t
 - **Two other slow kinds are as README.md says.** "A parcel with a larger one in its district", as
   numbers, visits 72 million rows for 40,000 parcels, in 0.8 s. A thousand rules that each pick one
   district from a million areas take 4.5 s, where one choice for each district takes 0.08 s.
+
+## 2027-01-07, at 33036ad
+I found no new bug. The code hasn't changed since the review above, so its bug is still open.
+
+### What I tried
+This time it was mostly large inputs, rules without a choice, loading, and the calls around a run.
+All of it was from another project that had added the package, on four cores.
+- 550 random programs on 3,000 to 710,000 facts, against an evaluator written for this review. They
+  had mutual recursion, absences, comparisons, choices, repeated facts, up to four columns, and
+  values that most facts share. Every relation, question and sampled derivation agreed.
+- 56 of those had no choice, and were also run on one core, and at a1497db, before there were
+  choices. Their answers, derivations, order of `each` and visits were the same, and the two versions
+  took about the same time.
+- Rows visited by about 24,000 random rules whose conditions make a tree, with and without a range,
+  and by 31,000 with rings or wider heads, in four orders each. The few trees that were slow searched
+  their own recursive relation. Order made a large difference only to such rules, and to two rings.
+- A million names in each of nine patterns, 400 columns, a derivation of two million steps, a chain
+  of 10,000 parcels, a ring of 5,000, and a split or a merger of a million. Programs of 80,000 rules
+  took about a second, except when each joined its own two relations for one head. That took 4 s for
+  20,000 rules, and I stopped it at 40 s for 80,000.
+- Facts, programs and solutions as constants, facts that were copied or added to after a run or a
+  refusal, eight runs at once, a run after one that was stopped, and README.md's three examples.
+
+### For the owner to decide
+README.md, NOTES.md or the demo's rules allow each of these, but they could hurt a clerk.
+- **A misspelled relation in the facts is ignored, with no warning.** With the demo's rules and
+  parcel(Farm), noted(Farm, mortgage) and relased(Farm, mortgage), the mortgage is still in force.
+  Only a question's spelling is checked.
+- **So is a name that only looks the same.** A mortgage noted on "Farm " with a trailing space isn't
+  in force on "Farm", and the same goes for "Pré" with its accent encoded the other way. A byte order
+  mark or a zero-width space is printed unescaped, so a derivation doesn't show it.
+- **In the demo, a parcel that keeps its name through a change stops existing.** With
+  split(Farm, Farm) and split(Farm, Plot), Farm's right of way is in force on Plot alone. If Farm is
+  split in two and the pieces are merged back into Farm, it's in force nowhere.
+- **In the demo, a release also cancels a later note with the same text.** If Plot is released from
+  Farm's "mortgage", and then has a "mortgage" of its own, none is in force. Each note needs its own
+  name.
+- **A recursive rule with a range can take minutes, even when its first example is enough.**
+  `late(b) if late(a), entry(a, o), entry(b, o), a < b`, from the first entry in each of ten offices,
+  takes 2 s for 100,000 entries and 34 s for 400,000. With another relation as its head, it finds as
+  many facts in 0.03 s.
+- **"Owners who have land in two towns" is a ring, though it doesn't look like one.**
+  `r(o) if owns(o, p), owns(o, q), town(p, t), town(q, u), t < u` visits 1.2 billion rows in 8.5 s for
+  200,000 parcels, if one owner has a fifth of them. Deriving each owner's towns first takes 0.05 s
+  for 400,000.
+- **One more rule can take nine times the memory.** The demo's two rules for `descends`, on 200 chains
+  of 500 parcels, take 0.4 s and 0.12 GB. Adding a rule with no conditions for descends("a", "b")
+  makes that 1.9 s and 1.2 GB. README.md says only that such a stratum runs on one core.
+
+A caller can limit a slow run's time with `tasks.isolated` and a CPU limit, which README.md doesn't
+mention. I tried that on a small one, and it stopped on time.
