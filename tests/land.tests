@@ -1,6 +1,7 @@
 // The demo's rules, on histories in which names are kept and used again.
 
 import fixpoint { Facts, Program, Relation, Solution }
+import random
 
 import ../demo/land
 
@@ -55,4 +56,53 @@ test "parcels that lead only to each other are untraced" {
     solved(["split Farm A", "split Farm B", "merged A Farm", "merged B Farm", "noted Farm way"])
   expect solution.count(land.present) == 0
   expect facts_of(solution, untraced) == ["A", "B", "Farm"]
+}
+
+// One parcel that went into another.
+data Change { is_split: Bool, from: Int, to: Int }
+
+const parcel_count = 5
+
+// There are so few names that they're often kept, and often come back.
+fn random_changes(edit rng: random.Rng) -> List<Change> {
+  List.filled_by(rng.below(9), _ => Change {
+    is_split: rng.chance(0.5),
+    from: rng.below(parcel_count),
+    to: rng.below(parcel_count),
+  })
+}
+
+// Each parcel has a note of its own, which has its name.
+fn solved_history(changes: [Change]) -> Solution {
+  solved(
+    changes.map(it => "{if it.is_split { "split" } else { "merged" }} {it.from} {it.to}")
+      + List.filled_by(parcel_count, parcel => "noted {parcel} {parcel}")
+  )
+}
+
+test "no parcel or note drops out of any history unless it's listed as untraced" (seed: u64) {
+  var rng = random.new(seed)
+  var solution = solved_history(random_changes(edit rng))
+  for number in 0..parcel_count {
+    name = "{number}"
+    has_heir = solution.find(land.present_heir.of([:anything, :value(name)])).size > 0
+    is_traced = solution.has(land.present, [name]) or has_heir
+    expect (solution.find(land.in_force.of([:anything, :value(name)])).size > 0) == is_traced
+    expect solution.has(untraced, [name]) == not is_traced
+  }
+}
+
+test "a parcel is present unless it's split without keeping its name, or merged into another" (
+  seed: u64,
+) {
+  var rng = random.new(seed)
+  changes = random_changes(edit rng)
+  solution = solved_history(changes)
+  for number in 0..parcel_count {
+    own = changes.filter(it => it.from == number)
+    pieces = own.filter(it => it.is_split).map(it => it.to)
+    is_replaced = (pieces.size > 0 and not pieces.has(number))
+      or own.any(it => not it.is_split and it.to != number)
+    expect solution.has(land.present, ["{number}"]) == not is_replaced
+  }
 }
