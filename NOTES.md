@@ -23,6 +23,7 @@
 10. A choice passes a value over only for a strictly better one with the same listed values, or
     because it isn't a number when it has to be.
 11. Rules without a choice keep their answers, derivations and speed.
+12. In the demo, each recorded parcel is present, has a present heir, or is listed as untraced.
 
 ## Other rules
 - Every value is a text, and facts are the same only if their bytes are. So "P-07" and "p-7" are
@@ -67,3 +68,5 @@
   Values are numbered in batches, so that failure may come from a later `add`, or from the run.
 - In the demo, a note passes to every piece of a split and to the result of a merger, and stops at a
   parcel that it's released from.
+- In the demo, only a parcel that's recorded in `parcel` can be present or untraced. One that keeps
+  its name descends from itself, and is its own present heir while it's present.

@@ -41,6 +41,13 @@ Yard
 
 demo/ is a fuller registry, with notes that are inherited and released. Its rules are in demo/land.stet. Build it with `stet build demo/main.stet -o tmp/demo`, and run `tmp/demo`.
 
+In the demo, a parcel is replaced only if it's split and isn't one of its own pieces, or is merged into another parcel. Every other is present. A parcel that isn't present and has no present heir is listed in `untraced`.
+
+The demo's records have no dates, so **a name that's used again can mislead,** whether it's a parcel's or a note's:
+- If Farm is split in two and the pieces are merged back into Farm, all three count as replaced. They're untraced, and their notes are in force nowhere. If there was a third piece, that's their heir, and the new Farm is missing without being listed.
+- A parcel that keeps its name passes all of its notes to all of its pieces, even a note that came after the split.
+- A release also cancels a later note of the same name on that parcel. Give each note its own name.
+
 ## Comparisons
 A rule or a question may compare two variables or values, by `:equal`, `:unequal`, `:less`, `:at_most`, `:greater` or `:at_least`. Each comparison is made in one of two ways:
 - **As text,** which is the default. That's the byte order that answers are sorted in, and it suits dates such as 1990-05-01. There's no calendar, and "10" is less than "9".
@@ -311,6 +318,8 @@ On random rules and facts, against a brute-force model (tests/agreement.tests):
 - It holds with choices too, in recursive rules as well. No way of meeting the rule from the final facts beats a choice that a derivation shows.
 
 tests/effort.tests limits the rows visited by random rules whose conditions make a tree, and whose head's variables are all in one of them, with and without comparisons with values. It also limits them for some ranges and searches, and for choices. tests/printing.tests checks that no name or value adds a line to what's printed.
+
+tests/land.tests checks on random histories that each of the demo's parcels is present, has a present heir or is untraced.
 
 Larger inputs, long rules and relations of up to seven columns are compared with a plain evaluator. The limits near 2^32 are only tested with lowered limits.
 

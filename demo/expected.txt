@@ -9,6 +9,8 @@ Notes in force:
   Wharf: right of way
   Wharf: water rights
 
+Untraced parcels: none
+
 Why Wharf has the right of way:
 1. noted("Old Farm", "right of way"): given
 2. bears("Old Farm", "right of way"): own note, from 1 and no released("Old Farm", "right of way")
@@ -22,7 +24,7 @@ Why Wharf has the right of way:
 10. became("Riverside", "Wharf"): by a split, from 9
 11. bears("Wharf", "right of way"): inherited note, from 8 and 10 and no released("Wharf", "right of way")
 12. parcel("Wharf"): given
-13. present("Wharf"): never replaced, from 12 and no became("Wharf", _)
+13. present("Wharf"): never replaced, from 12 and no replaced("Wharf")
 14. in_force("Wharf", "right of way"): note in force, from 11 and 13
 
 Refused: the rule "own note" depends on its own negation, through released, in_force, bears

@@ -1,6 +1,6 @@
 // A land registry's relations and rules.
 
-import fixpoint { Relation, Rule, Term }
+import fixpoint { Comparison, Relation, Rule, Term }
 
 // What the clerks record.
 pub const parcel = Relation("parcel", 1)
@@ -12,8 +12,10 @@ pub const released = Relation("released", 2)  // A parcel, and a note that was l
 // What the rules derive.
 pub const became = Relation("became", 2)
 pub const descends = Relation("descends", 2)  // A parcel, and an older one.
+pub const replaced = Relation("replaced", 1)
 pub const present = Relation("present", 1)
 pub const present_heir = Relation("present_heir", 2)  // A present parcel, and an older one.
+pub const untraced = Relation("untraced", 1)          // A parcel that leads to no present one.
 pub const bears = Relation("bears", 2)                // A parcel of any age, and a note.
 pub const in_force = Relation("in_force", 2)          // A present parcel, and a note.
 
@@ -31,12 +33,20 @@ pub fn rules() -> List<Rule> {
     Rule("further descent", descends.of([child, ancestor]))
       .when(descends.of([parent, ancestor]))
       .when(became.of([parent, child])),
-    Rule("never replaced", present.of([land]))
-      .when(parcel.of([land]))
-      .unless(became.of([land, :anything])),
+    Rule("split into others", replaced.of([land]))
+      .when(split.of([land, :anything]))
+      .unless(split.of([land, land])),
+    Rule("merged into another", replaced.of([parent]))
+      .when(merged.of([parent, child]))
+      .provided(Comparison(parent, :unequal, child)),
+    Rule("never replaced", present.of([land])).when(parcel.of([land])).unless(replaced.of([land])),
     Rule("present heir", present_heir.of([land, ancestor]))
       .when(descends.of([land, ancestor]))
       .when(present.of([land])),
+    Rule("no present heir", untraced.of([land]))
+      .when(parcel.of([land]))
+      .unless(present.of([land]))
+      .unless(present_heir.of([:anything, land])),
     Rule("own note", bears.of([land, note]))
       .when(noted.of([land, note]))
       .unless(released.of([land, note])),

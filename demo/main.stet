@@ -37,6 +37,11 @@ fn main() {
     Console.print("  {entry[0]}: {entry[1]}")
   }
 
+  untraced = solution.find(land.untraced.of([:anything])).flatten()
+  Console.print(
+    "\nUntraced parcels: {if untraced.is_empty() { "none" } else { untraced.join(", ") }}"
+  )
+
   if solution.why(land.in_force, ["Wharf", "right of way"]) is some(derivation) {
     Console.print("\nWhy Wharf has the right of way:\n{derivation}")
   }

@@ -22,6 +22,7 @@ fn main() {
   var solution = Program(land.rules() + [clerks_rule()]).run(facts)
   watch.lap += Clock.monotonic() - start
   watch.report("derived {solution.work.derived.with_commas()} facts")
+  check("untraced", 0, solution.count(land.untraced))
   check("kept_in_town", registry.change_count(), solution.count(kept_in_town))
 
   descents = ask_for_heirs(edit solution, registry, edit rng, edit watch)

@@ -5,8 +5,6 @@ import random
 
 import ../demo/land
 
-const untraced = Relation("untraced", 1)
-
 // Each line is a record such as "split Farm Plot". Every parcel that's named is recorded as one.
 fn solved(lines: [Text]) -> Solution {
   var facts = Facts()
@@ -33,14 +31,14 @@ test "a parcel that's one of its own pieces is still present" {
   expect facts_of(solution, land.present) == ["Farm", "Plot"]
   expect facts_of(solution, land.present_heir) == ["Farm Farm", "Plot Farm"]
   expect facts_of(solution, land.in_force) == ["Farm way", "Plot way"]
-  expect solution.count(untraced) == 0
+  expect solution.count(land.untraced) == 0
 }
 
 test "a parcel that kept its name through a split is replaced by a merger into another" {
   solution = solved(kept_name + ["merged Farm Estate"])
   expect facts_of(solution, land.present) == ["Estate", "Plot"]
   expect facts_of(solution, land.in_force) == ["Estate way", "Plot way"]
-  expect solution.count(untraced) == 0
+  expect solution.count(land.untraced) == 0
 }
 
 test "a parcel that another is merged into is still present, with the notes of both" {
@@ -48,14 +46,14 @@ test "a parcel that another is merged into is still present, with the notes of b
     solved(["merged Farm Farm", "merged Strip Farm", "noted Farm way", "noted Strip water"])
   expect facts_of(solution, land.present) == ["Farm"]
   expect facts_of(solution, land.in_force) == ["Farm water", "Farm way"]
-  expect solution.count(untraced) == 0
+  expect solution.count(land.untraced) == 0
 }
 
 test "parcels that lead only to each other are untraced" {
   solution =
     solved(["split Farm A", "split Farm B", "merged A Farm", "merged B Farm", "noted Farm way"])
   expect solution.count(land.present) == 0
-  expect facts_of(solution, untraced) == ["A", "B", "Farm"]
+  expect facts_of(solution, land.untraced) == ["A", "B", "Farm"]
 }
 
 // One parcel that went into another.
@@ -88,7 +86,7 @@ test "no parcel or note drops out of any history unless it's listed as untraced"
     has_heir = solution.find(land.present_heir.of([:anything, :value(name)])).size > 0
     is_traced = solution.has(land.present, [name]) or has_heir
     expect (solution.find(land.in_force.of([:anything, :value(name)])).size > 0) == is_traced
-    expect solution.has(untraced, [name]) == not is_traced
+    expect solution.has(land.untraced, [name]) == not is_traced
   }
 }
 
