@@ -77,7 +77,18 @@ fn last_reads(plans: [Plan]) -> List<List<Size>> {
 
 // Derives everything that follows from the facts. It fails if they give one of the rules' relations
 // a different arity.
-pub fn Program.run(self, take facts: Facts) -> Solution fails Problem { evaluate(self, facts) }
+pub fn Program.run(self, take facts: Facts) -> Solution fails Problem {
+  // No facts are accepted that the rules would ignore.
+  claim if succeeds {
+    every name: Text {
+      if (old facts).schema.has(name) {
+        any rule in @rules { rule.mentions(name) }
+      }
+    }
+  }
+
+  evaluate(self, facts)
+}
 
 // Returns the bytecode as text, for a person to read. A run on more than a few facts compiles each
 // stratum again, and may put its loops in another order.

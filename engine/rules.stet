@@ -80,6 +80,12 @@ pub fn Rule.choosing(
   self
 }
 
+pub spec fn Rule.mentions(self, name: Text) -> Bool {
+  @head.relation.name == name
+    or (any atom in @present { atom.relation.name == name })
+    or any atom in @absent { atom.relation.name == name }
+}
+
 Term is Shown {
   fn text(self) -> Text {
     match self {

@@ -38,5 +38,7 @@ pub fn Schema.find(self, relation: Relation) -> Size? fails Problem {
   number
 }
 
+pub fn Schema.has(self, name: Text) -> Bool { @numbers.has(name) }
+
 // Returns the number of a relation that has been added.
 pub fn Schema.number(self, relation: Relation) -> Size { @numbers[relation.name] }
