@@ -24,6 +24,7 @@
     because it isn't a number when it has to be.
 11. Rules without a choice keep their answers, derivations and speed.
 12. In the demo, each recorded parcel is present, has a present heir, or is listed as untraced.
+13. A run never accepts facts that no rule mentions unless I've allowed their relation.
 
 ## Other rules
 - Every value is a text, and facts are the same only if their bytes are. So "P-07" and "p-7" are
@@ -50,6 +51,10 @@
 - Giving a fact twice is the same as giving it once, though each copy takes memory until the run.
 - A relation that rules mention and nothing supplies is empty. A question about one that neither
   rules nor facts mention is refused, since it's probably misspelled.
+- A relation is allowed by its name, whatever arity it's listed with, and for just those facts. One
+  that's allowed and has no facts is still unknown to a question.
+- Facts that give a rule's relation another arity are refused for that, before any relation is for
+  not being mentioned.
 - Rules are refused by relation, not by value: `a("x") unless a("y")` depends on its own negation.
 - A head can't have `:anything`. In an `unless`, it means that no value at all may be there.
 - A rule's name is only a label, and two rules may share one.

@@ -173,7 +173,8 @@ A rule is refused if it has two choices, or if its choice has a term that isn't 
 | `Program(rules)` | Checks and compiles rules. It refuses a rule that depends on its own negation, or whose head, `unless`, comparison or choice has a variable that no `when` has. |
 | `program.listing()` | Returns the bytecode as text. A run on more than a few facts may order the loops differently. |
 | `facts.add(relation, values)` | Adds a given fact. |
-| `program.run(facts)` | Derives everything that follows, and returns a Solution. |
+| `facts.allow(relations)` | Lets these relations have facts though no rule mentions them. Questions find those facts as usual. |
+| `program.run(facts)` | Derives everything that follows, and returns a Solution. It refuses facts under a relation that no rule mentions, unless that's allowed. |
 | `solution.has(relation, values)`, `count(relation)` | Tests for a fact, or counts a relation's. |
 | `solution.find(pattern, comparisons)` | Returns the matching facts, sorted. The comparisons may be left out. The first question about a set of columns may sort the relation by them. |
 | `solution.each(relation, visit)` | Visits a relation's facts without copying them. |
@@ -181,6 +182,12 @@ A rule is refused if it has two choices, or if its choice has a term that isn't 
 | `solution.work` | Counts the run's rounds, the rows that its loops visited, its matches and its derived facts. |
 
 A refusal is a `Problem`, which prints as a sentence.
+
+### Misspellings
+A release that's recorded under "relased" stops the run: `there are facts under "relased", which no rule mentions`. Of several such relations, it names the first by bytes. These mistakes still go unnoticed:
+- **A relation that's misspelled in a rule,** if the right name has no facts, is allowed, or is in another rule or condition too. The misspelled one is just empty, so `not relased(l, n)` always holds. If it's a rule's head, its results go under the wrong name.
+- **Facts under the wrong relation,** if a rule mentions that one or it's allowed.
+- **A misspelled value.** A note on "Farm " with a trailing space isn't on "Farm", and nor is one on "farm".
 
 ## How it works
 The code is in engine/, and the lemmas for its longer proofs are in engine/proofs/.
@@ -282,6 +289,7 @@ Each proof is about one step of a run, and what that step does with what it's gi
 | What's proved | What's only tested |
 |-|-|
 | **Rules that depend on their own negation through an `unless` are never accepted.** This rests on check 3. | That they get a `Problem` and not a panic, and that other rules are accepted. |
+| **A run never accepts facts under a relation that no rule mentions,** unless it's allowed, and that check refuses no others. | That `add` and `allow` note each relation that they're given, and that the refusal names the first. |
 | **No stratum starts until all that it needs to be absent, or reads from another, has been derived,** and none is left out. This rests on check 3. | |
 | **A round of a recursive rule is planned to try each combination of facts once** if one of them is from the last round, and otherwise not at all. | That the round follows that plan, with indexes that have the right facts. |
 | **Each value is in exactly one slice,** and a fact is in the same slice as the facts of its stratum that it follows from. | That a slice starts from all of its own facts, and that every slice's results are kept. |

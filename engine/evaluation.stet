@@ -55,9 +55,17 @@ pub fn evaluate(program: Program, take facts: Facts, pace: Pace = Pace {}) -> So
     }
   }
 
+  // It runs only on relations that the rules mention or the caller allows.
+  claim if succeeds {
+    every name: Text {
+      if (old facts).schema.has(name) { program.schema.has(name) or (old facts).allowed.has(name) }
+    }
+  }
+
   // The bytecode has the program's numbers for relations, so the given rows move to those.
   var schema = copy program.schema
   numbers = facts.schema.relations.map(relation => schema.add(relation))
+  facts.check_mentioned(program.schema)
   constants = program.book.constants.keys()
   var (symbols, given) = facts.numbered(constants)
   var rows = List.filled(schema.relations.size, List<Rows>())

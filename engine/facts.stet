@@ -13,6 +13,8 @@ import ./validation { check_arity }
 
 pub type Facts {
   internal schema: Schema = Schema(),
+  // The names of the relations that needn't be in any rule.
+  internal readonly allowed: Set<Text> = Set(),
   interner: Interner = Interner(),
   given: List<Given> = [],
   // The relation that last had each hash of a short name, which saves looking it up in the schema.
@@ -39,6 +41,21 @@ pub fn Facts.add(edit self, relation: Relation, values: [Str]) fails Problem {
   edit given = @given[number]
   for value in values { given.tickets.push(@interner.enqueue(value)) }
   given.queued += 1
+}
+
+// Lets these relations have facts though no rule mentions them. Only their names count.
+pub fn Facts.allow(edit self, relations: [Relation]) {
+  for relation in relations { @allowed.add(relation.name) }
+}
+
+// Refuses facts that the rules would ignore, since their relation is probably misspelled.
+internal fn Facts.check_mentioned(self, by_rules: Schema) fails Problem {
+  claim succeeds == every name: Text {
+    if @schema.has(name) { by_rules.has(name) or @allowed.has(name) }
+  }
+
+  ignored = @schema.names().filter(name => not by_rules.has(name) and not @allowed.has(name))
+  if ignored.min() is some(name) { fail :unmentioned_relation(name) }
 }
 
 inline fn Facts.recent_number(self, relation: Relation) -> Size? {

@@ -50,6 +50,8 @@ test "a helper's facts can't be given, asked about or counted" {
   facts.add(Relation("b", 1), ["p"])
   var with_namesake = facts
   with_namesake.add(namesake, [])
+  expect program.run(with_namesake) fails :unmentioned_relation(_)
+  with_namesake.allow([namesake])
   expect program.run(with_namesake).count(Relation("a", 1)) == 0
 
   facts.add(Relation("c", 1), ["q"])

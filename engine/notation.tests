@@ -10,12 +10,14 @@ import ./program { Program }
 import ./rules { Atom, Comparison, Relation, Rule, Term }
 import ./solution { Solution }
 
-// Runs rules on facts such as "edge a b".
+// Runs rules on facts such as "edge a b", which the rules needn't mention.
 pub fn solve(rules: [Str], given: [Str]) -> Solution {
   var facts = Facts()
   for text in given {
     words = text.words().list()
-    facts.add(Relation(words[0], words.size - 1), words[1..])
+    relation = Relation(words[0], words.size - 1)
+    facts.add(relation, words[1..])
+    facts.allow([relation])
   }
 
   Program(rules.map(rule)).run(facts)

@@ -1,6 +1,6 @@
 // The reasons that the package refuses rules, facts and questions.
 
-import ./printing { on_one_line }
+import ./printing { on_one_line, quoted }
 
 pub type Problem =
   | wrong_arity(ArityMismatch)
@@ -15,6 +15,9 @@ pub type Problem =
   // A question named a relation that no rule or fact does. It's probably misspelled, and "no facts"
   // would be a misleading answer.
   | unknown_relation(Text)
+  // There are facts under a relation that no rule mentions, and that wasn't allowed. It's probably
+  // misspelled, and the rules would ignore them.
+  | unmentioned_relation(Text)
   // Facts and values are numbered in 32 bits.
   | too_large
 
@@ -50,6 +53,7 @@ Problem is Shown {
         "the rule \"{it.rule}\" depends on its own negation, through {it.path.join(", ")}"
       :choice_cycle(it) => "the rule \"{it.rule}\" could change its own choice, and so depends on its own negation, through {it.path.join(", ")}"
       :unknown_relation(name) => "no rule or fact mentions {name}"
+      :unmentioned_relation(name) => "there are facts under {quoted(name)}, which no rule mentions"
       :too_large => "there are too many facts or values to number in 32 bits"
     }
 

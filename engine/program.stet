@@ -19,13 +19,14 @@ import ./validation { check_rule }
 pub type Program {
   rules: List<Rule>,
   internal readonly book: Rulebook,
-  internal schema: Schema,
+  internal readonly schema: Schema,
   // One for each stratum.
   internal readonly plans: List<Plan>,
   // For each stratum, the relations that it reads and no later one does.
   internal last_read_by: List<List<Size>>,
 }
   claim is_schedule(@plans, @book)
+  claim @schema.is_for(@rules)
 
 // Fails if a rule is malformed, or depends on its own negation.
 pub fn Program.new(rules: [Rule]) -> Program fails Problem {
@@ -76,12 +77,12 @@ fn last_reads(plans: [Plan]) -> List<List<Size>> {
 }
 
 // Derives everything that follows from the facts. It fails if they give one of the rules' relations
-// a different arity.
+// a different arity, or have a relation that no rule mentions and that they don't allow.
 pub fn Program.run(self, take facts: Facts) -> Solution fails Problem {
-  // No facts are accepted that the rules would ignore.
+  // No facts are accepted that the rules would ignore, unless the caller has allowed them.
   claim if succeeds {
     every name: Text {
-      if (old facts).schema.has(name) {
+      if (old facts).schema.has(name) and not (old facts).allowed.has(name) {
         any rule in @rules { rule.mentions(name) }
       }
     }

@@ -38,6 +38,7 @@ fn printed(name: Str) -> List<Text> {
   var texts: List<Text> = ["{rule}", program.listing(), "{derivation}"]
   _ = solution.count(Relation("unknown {name}", 1)) catch problem { texts.push("{problem}") }
   _ = solution.has(given, []) catch problem { texts.push("{problem}") }
+  _ = Program([]).run(facts) catch problem { texts.push("{problem}") }
   for side in [variable, Term.value("not {name}")] {
     comparison = Comparison(side, :less, :value("1"), :as_numbers)
     _ = solution.find(given.of([value]), [comparison]) catch problem { texts.push("{problem}") }

@@ -197,10 +197,13 @@ pub fn wide_sample(edit rng: Rng) -> Sample {
   Sample { rules, given }
 }
 
+// A sample's rules needn't mention all of its relations.
 pub fn Sample.facts(self) -> Facts {
   var facts = Facts()
   for fact in @given {
-    facts.add(Relation(fact[0], fact.size - 1), fact[1..].map(value => value[..]))
+    relation = Relation(fact[0], fact.size - 1)
+    facts.add(relation, fact[1..].map(value => value[..]))
+    facts.allow([relation])
   }
 
   facts
