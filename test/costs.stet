@@ -1,0 +1,164 @@
+// Runs some rules beside others that should cost about as much, each in a process of its own. It
+// fails if an answer is wrong, or if the first take too much more memory or processor time.
+
+import exec
+import fixpoint { Atom, Facts, Program, Relation, Rule, Solution, Term, Way }
+import unix { Process }
+
+// A run that seems too costly is tried again, since other scripts share the machine.
+const attempts = 3
+
+// The rules have to give `count` facts of the last one's relation, and `sample` among them.
+data Trial {
+  name: Text,
+  records: Records,
+  rules: List<Rule>,
+  count: Int,
+  sample: List<Text> = [],
+  // The rules that it's measured against, and how many times their costs it may take.
+  yardstick: List<Rule>,
+  time_limit: F64 = 3.0,
+  memory_limit: F64 = 2.0,
+}
+
+// Parcels in ten towns with half as many residents, or in chains of 500.
+type Records = residents(Int) | chains(Int)
+
+data Cost { ms: Int, processor_ms: Int, megabytes: Int }
+data Wrong { what: Text }
+
+fn main() {
+  all = choice_trials()
+  if Env.args() is [number, side] {
+    return run(all[number.to_int() else panic("it's a number")], is_yardstick: side == "yardstick")
+  }
+
+  for number, trial in all { compare(number, trial) }
+}
+
+fn choice_trials() -> List<Trial> {
+  told = rule("told o p", ["lives o t", "town p t", "area p a"])
+  heir = rule("heir p o", ["descends p o", "town o t", "area o a"])
+  [
+    choice_trial(:residents(40_000), told, "t", :as_numbers, 20_000, ["O0 P39020", "O3 P23993"]),
+    choice_trial(:residents(40_000), told, "t", :as_text, 20_000),
+    choice_trial(:chains(100_000), heir, "t", :as_numbers, 2136),
+  ]
+}
+
+// It's measured against the same rule with the choice's variables in its head.
+fn choice_trial(
+  records: Records,
+  plain: Rule,
+  listed: Str,
+  way: Way,
+  count: Int,
+  sample: [Text] = [],
+) -> Trial {
+  (for_each, area) = (listed.words().map(term), term("a"))
+  choosing = plain.choosing(:greatest, area, for_each, way)
+  terms = Set.of(plain.head.terms + for_each + [area]).keys()
+  first = if records is :chains(_) { descent() } else { [] }
+  Trial {
+    name: "{choosing}",
+    records,
+    rules: first + [choosing],
+    count,
+    sample,
+    yardstick: first + [Rule { ..plain, head: Relation("wide", terms.size).of(terms) }],
+  }
+}
+
+fn descent() -> List<Rule> {
+  [rule("descends c p", ["became p c"]), rule("descends c o", ["descends p o", "became p c"])]
+}
+
+fn compare(number: Int, trial: Trial) {
+  for _ in 0..attempts {
+    (cost, usual) = (measured(number, "rules"), measured(number, "yardstick"))
+    Console.print("{trial.name}: {cost}, against {usual}")
+    if F64(cost.processor_ms) <= trial.time_limit * F64(usual.processor_ms)
+        and F64(cost.megabytes) <= trial.memory_limit * F64(usual.megabytes) {
+      return
+    }
+  }
+
+  fail Wrong { what: "the cost of {trial.name}" }
+}
+
+fn measured(number: Int, side: Str) -> Cost {
+  :ok(program) = Process.program_path() else panic("a script has a file")
+  output = exec.output(exec.any_command([program, "{number}", side]), timeout: 5m)
+  figures = output.words().map(word => word.to_int() else panic("it prints numbers"))
+  Cost { ms: figures[0], processor_ms: figures[1], megabytes: figures[2] }
+}
+
+// Prints what the run cost, for `measured` to read.
+fn run(trial: Trial, is_yardstick: Bool) {
+  facts = trial.records.facts()
+  (start, (before, _)) = (Clock.monotonic(), usage())
+  solution = Program(if is_yardstick { trial.yardstick } else { trial.rules }).run(facts)
+  (time, (after, peak)) = (Clock.monotonic() - start, usage())
+  if not is_yardstick { check(trial, solution) }
+  Console.print("{time.ms()} {(after - before) / 1000} {peak >> 20}")
+}
+
+// Returns the microseconds of processor time so far, and the most bytes of memory.
+fn usage() -> (Int, Int) {
+  :ok(user, system, peak) = Process.resource_usage() else panic("a process has a usage")
+  (user + system, peak)
+}
+
+fn check(trial: Trial, solution: Solution) {
+  relation = trial.rules[trial.rules.size - 1].head.relation
+  if solution.count(relation) != trial.count {
+    fail Wrong { what: "the count of {trial.name}, {solution.count(relation)}" }
+  }
+
+  for fact in trial.sample {
+    if solution.why(relation, fact.words().list()) is none { fail Wrong { what: fact } }
+  }
+}
+
+fn Records.facts(self) -> Facts {
+  var facts = Facts()
+  match self {
+    :residents(count) => for n in 0..count {
+      add_parcel(edit facts, n, town: n % 10)
+      if n < count / 2 { add(edit facts, "lives", ["O{n}", "T{n % 10}"]) }
+    }
+    :chains(count) => for n in 0..count {
+      add_parcel(edit facts, n, town: n / 500 % 10)
+      if n % 500 != 499 { add(edit facts, "became", ["P{n}", "P{n + 1}"]) }
+    }
+  }
+
+  facts
+}
+
+fn add_parcel(edit facts: Facts, number: Int, town: Int) {
+  add(edit facts, "town", ["P{number}", "T{town}"])
+  add(edit facts, "area", ["P{number}", "{number * 7919 % 1_000_003}"])
+}
+
+fn add(edit facts: Facts, name: Str, values: [Str]) {
+  facts.add(Relation(name, values.size), values)
+}
+
+// The rule is named by its head.
+fn rule(head: Str, conditions: [Str]) -> Rule {
+  Rule { name: head, head: atom(head), present: conditions.map(atom) }
+}
+
+fn atom(text: Str) -> Atom {
+  words = text.words().list()
+  Relation(words[0], words.size - 1).of(words[1..].map(term))
+}
+
+fn term(word: Str) -> Term { :variable(word) }
+
+Cost is Shown {
+  fn text(self) -> Text {
+    "{@ms} ms ({@processor_ms} on all cores) and {@megabytes} MB"
+  }
+}
