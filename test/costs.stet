@@ -8,12 +8,12 @@ import unix { Process }
 // A run that seems too costly is tried again, since other scripts share the machine.
 const attempts = 3
 
-// The rules have to give `count` facts of the last one's relation, and `sample` among them.
+// The last rule's relation has to have `count` facts, if that's known, and `sample` among them.
 data Trial {
   name: Text,
   records: Records,
   rules: List<Rule>,
-  count: Int,
+  count: Int?,
   sample: List<Text> = [],
   // The rules that it's measured against, and how many times their costs it may take.
   yardstick: List<Rule>,
@@ -33,17 +33,30 @@ fn main() {
     return run(all[number.to_int() else panic("it's a number")], is_yardstick: side == "yardstick")
   }
 
-  for number, trial in all { compare(number, trial) }
+  var failures = 0
+  for number, trial in all { failures += Int(not is_cheap(number, trial)) }
+  if failures > 0 {
+    fail Wrong { what: "the costs of {failures} of {all.size} trials" }
+  }
 }
 
 fn choice_trials() -> List<Trial> {
   told = rule("told o p", ["lives o t", "town p t", "area p a"])
   heir = rule("heir p o", ["descends p o", "town o t", "area o a"])
-  [
+  var trials: List<Trial> = [
     choice_trial(:residents(40_000), told, "t", :as_numbers, 20_000, ["O0 P39020", "O3 P23993"]),
     choice_trial(:residents(40_000), told, "t", :as_text, 20_000),
     choice_trial(:chains(100_000), heir, "t", :as_numbers, 2136),
   ]
+
+  // A choice is as cheap whatever it lists, be it one group, a few, or one for each way.
+  for (records, plain) in [(Records.residents(20_000), told), (Records.chains(40_000), heir)] {
+    for listed in ["", "t", "o", "p", "t o", "t p", "o p", "p a"] {
+      trials.push(choice_trial(records, plain, listed, :as_numbers))
+    }
+  }
+
+  trials
 }
 
 // It's measured against the same rule with the choice's variables in its head.
@@ -52,38 +65,40 @@ fn choice_trial(
   plain: Rule,
   listed: Str,
   way: Way,
-  count: Int,
+  count: Int? = none,
   sample: [Text] = [],
 ) -> Trial {
   (for_each, area) = (listed.words().map(term), term("a"))
   choosing = plain.choosing(:greatest, area, for_each, way)
   terms = Set.of(plain.head.terms + for_each + [area]).keys()
+  wide = Relation("wide", terms.size).of(terms)
   first = if records is :chains(_) { descent() } else { [] }
-  Trial {
-    name: "{choosing}",
-    records,
-    rules: first + [choosing],
-    count,
-    sample,
-    yardstick: first + [Rule { ..plain, head: Relation("wide", terms.size).of(terms) }],
+  var yardstick = first + [Rule { ..plain, head: wide }]
+
+  // If the list settles the area, every way wins, and the rule's own facts are as many again.
+  if plain.present.last()?.terms.any(it => for_each.has(it)) == true {
+    yardstick.push(Rule("all win", plain.head).when(wide))
   }
+
+  Trial { name: "{choosing}", records, rules: first + [choosing], count, sample, yardstick }
 }
 
 fn descent() -> List<Rule> {
   [rule("descends c p", ["became p c"]), rule("descends c o", ["descends p o", "became p c"])]
 }
 
-fn compare(number: Int, trial: Trial) {
+fn is_cheap(number: Int, trial: Trial) -> Bool {
   for _ in 0..attempts {
     (cost, usual) = (measured(number, "rules"), measured(number, "yardstick"))
     Console.print("{trial.name}: {cost}, against {usual}")
     if F64(cost.processor_ms) <= trial.time_limit * F64(usual.processor_ms)
         and F64(cost.megabytes) <= trial.memory_limit * F64(usual.megabytes) {
-      return
+      return true
     }
   }
 
-  fail Wrong { what: "the cost of {trial.name}" }
+  Console.print("TOO COSTLY: {trial.name}")
+  false
 }
 
 fn measured(number: Int, side: Str) -> Cost {
@@ -111,7 +126,7 @@ fn usage() -> (Int, Int) {
 
 fn check(trial: Trial, solution: Solution) {
   relation = trial.rules[trial.rules.size - 1].head.relation
-  if solution.count(relation) != trial.count {
+  if trial.count is some(count) and solution.count(relation) != count {
     fail Wrong { what: "the count of {trial.name}, {solution.count(relation)}" }
   }
 
