@@ -63,7 +63,7 @@
 - `work.matches` and `work.visits` depend on how the loops were ordered, and so on the facts as well
   as the rules. They and `work.rounds` include the work of a rule's helpers, which the listing shows.
   `work.derived` doesn't, and no question or derivation has a helper's facts.
-- `work.visits` leaves out sorting, indexing, filtering a complete relation, and the pass in which a
+- `work.visits` leaves out sorting, indexing, filtering a complete relation, and the passes in which a
   choice compares its values. A rule with a choice always has a helper, which finds those values.
 - `find` sorts by the bytes of each value in turn, so "P-10" comes before "P-9".
 - In anything that's printed, line breaks, other control characters and marks that reorder text are

@@ -196,7 +196,7 @@ The code is in engine/, and the lemmas for its longer proofs are in engine/proof
 - **Helpers.** If some conditions use a variable that the rest of their rule doesn't, and one of them has all their variables, they're split off and derived as a hidden relation (helpers.stet). So "in a town that has a disputed parcel" is worked out once for each town, and not for each of its parcels.
 - **Running.** Each rule becomes bytecode with a loop for each `when` (compiler.stet, bytecode.stet). A register machine runs it, with a column of values in each register (machine.stet). A recursive rule's outer loop reads only the facts from the round before (worker.stet), and its inner loops seek in sorted indexes (sorted_index.stet).
 - **Comparing.** A comparison within one condition is its filter, and a complete relation's facts that pass are copied before any loop reads them (selection.stet). As text, `=` between variables is a join, and `<`, `<=`, `>` or `>=` between conditions is a seek for a range in an inner loop's index (nest.stet). Any other is a test in the loop (comparing.stet, number.stet).
-- **Choosing.** A rule with a choice gets a helper that has the choice's variables in its head, and reads only the helper's winners (contest.stet). They're found in one pass once the helper is complete, or among each round's new facts if the rule is recursive. Long numbers are read and ranked once for the whole run (numerals.stet).
+- **Choosing.** A rule with a choice gets a helper that has the choice's variables in its head, and reads only the helper's winners (contest.stet). Its losers are dropped a block at a time once it's complete (winners.stet), or passed over among each round's new facts if the rule is recursive. Long numbers are read and ranked once for the whole run, and so are short ones for a helper that has many facts for each value (numerals.stet).
 - **Slices.** If recursion passes a column on unchanged, as descent does the ancestor, each range of its values is derived by itself, in one core's cache (pivots.stet, slicing.stet). Otherwise the stratum's rounds run on one core.
 - **Storing.** A complete relation is sorted, and packed into a few bytes a fact (sorted_table.stet, block.stet). Each fact keeps its rule and the values that the rule's head leaves out, and `why` finds its premises from those (derivation.stet).
 
@@ -253,12 +253,23 @@ test/choices.stet times rules that choose among a million facts, beside the same
 | Workload, as numbers | Rows visited | Time | With them in the head |
 |-|-|-|-|
 | The largest parcel in each of ten districts | 1 million | 0.08 s | 0.07 s |
-| The largest of all | 1 million | 0.11 s | 0.07 s |
+| The largest of all | 1 million | 0.09 s | 0.07 s |
 | Each is alone in its group, so all win | 2 million | 0.11 s | 0.07 s |
 | The greater of two numbers of a million digits, 500,000 times | 2.5 million | 0.08 s | 0.06 s |
 | A recursive chain of 250,000 choices | 1 million | 0.23 s | 0.23 s |
 
-A choice takes about that rule's memory too, since the ways that lost are kept. If that rule would be one of the slow kinds, so is the choice. Finding the next entry after each, for one, tries all the later ones.
+test/costs.stet does the same for rules that have far more ways than facts:
+
+| Workload, as numbers | Ways | Cost | With them in the head |
+|-|-|-|-|
+| Tell each of 20,000 residents the largest parcel in their town | 80 million | 0.6 s, 0.31 GB | 0.4 s, 0.31 GB |
+| The heirs of each town's largest parcel | 25 million | 0.55 s, 0.32 GB | 0.45 s, 0.32 GB |
+
+A choice finds all of its ways before it drops those that lost, so it takes about that rule's memory, and from one to two times its time. Two kinds cost more:
+- If most of the ways win, deriving the head from them costs what a second rule would.
+- If there are millions of groups with only a few ways each, it can take two and a half times the time, and twice the memory.
+
+If that rule would be one of the slow kinds, so is the choice. Finding the next entry after each, for one, tries all the later ones.
 
 ## How sure it is
 Parts of the engine are proved, and the whole is tested. That you get exactly the facts that follow isn't proved, since the machine, its indexes and most of the compiler have no claims. `stet prove --list-claims` lists the claims. They don't rule out a panic, or say that a run ends.
@@ -303,7 +314,7 @@ Each proof is about one step of a run, and what that step does with what it's gi
 | **A comparison is refused exactly if** a side is `:anything`, has no value, or is a written value that should be a number and isn't. | |
 | **Sharing a rule's comparisons among its conditions loses none,** except one that says that something equals itself as text. | That `=` as text becomes a join, and that each comparison is made on the right columns. |
 | **Seeking a range by `<`, `<=`, `>` or `>=` finds just the rows that pass,** if they're sorted. | That they are sorted. |
-| **Among the candidates that it's given, a choice passes one over only for a strictly better one with the same listed values,** or because it isn't a number when it has to be. It passes over all of those, if candidates with the same listed values come together. Numbers go by their exact values, however long. | That it's given the candidates together, with the best among them, even in a recursive rule. That the rule then derives facts from just the winners. |
+| **Among the candidates that it's given, a choice passes one over only for a strictly better one with the same listed values,** or because it isn't a number when it has to be. It passes over all of those, if candidates with the same listed values come together. Numbers go by their exact values, however long. | That it's given the candidates together, with the best among them, even in a recursive rule. That when they're judged in parts, just the winners of the whole are kept. That the rule then derives facts from just the winners. |
 | **The helper that finds a choice's candidates has all of the rule's conditions,** and the variables of the choice and the head. | That it and the rest of the rule then take the rule's place. |
 | **A rule's choice is refused as malformed exactly if** there's more than one, or a term isn't a variable of a `when`. | That a recursive rule is refused if it could change its own choice, and that others are accepted. |
 
@@ -336,4 +347,5 @@ The scripts in test/ run at full size, on real threads:
 - deeds.stet checks each of 500,000 facts of four values and all that follows from them, and asks for as many long names that aren't there.
 - comparisons.stet checks counts and rows visited, with the conditions in every order.
 - choices.stet checks counts, answers and rows visited. It prints its times, and doesn't check them.
+- costs.stet fails if a choice takes over three times the processor time, or twice the memory, of having its variables in the head. It tries each kind of list.
 - cores.stet checks that the work, the order of `each` and a sample of derivations are the same on one, two, three and all cores. It's skipped on a machine that has only one.

@@ -211,6 +211,19 @@ pub fn Block.read(self, column: Size, start: Size, edit out: [u32]) {
   join_bits(u32(@lowest() + (first << @buckets.shift)), @buckets.shift, lows, edit out)
 }
 
+pub fn Block.column(self, column: Size) -> List<u32> {
+  var values = List.filled(@size, u32(0))
+  @read(column, 0, edit values)
+  values
+}
+
+// Returns the rows that have these numbers, with all of their columns.
+pub fn Block.picked(self, numbers: [u32]) -> Rows {
+  var rows = Rows { size: @size, columns: List.filled_by(@columns.size, column => @column(column)) }
+  rows.pick(numbers)
+  rows
+}
+
 simd fn join_bits(base: u32, shift: Shift, lows: [u32], edit numbers: [u32]) {
   claim every at, value in numbers {
     value == base + ((old numbers)[at] << shift) + (lows.get(at) else 0)

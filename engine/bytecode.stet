@@ -81,9 +81,7 @@ pub data Shape {
   contest: Contest? = none,
 }
 
-pub fn Shape.selection(self) -> Selection {
-  Selection { relation: @relation, filters: @filters, contest: @contest }
-}
+pub fn Shape.selection(self) -> Selection { Selection { relation: @relation, filters: @filters } }
 
 // An outer loop scans. An inner one uses an index, and reads all of it if it has no key.
 pub type Access = scan | keyed | whole

@@ -1,9 +1,8 @@
 // Each complete relation's table, and the copies and indexes of it that have been needed.
 
 import ./bytecode { Shape }
-import ./numerals { Numerals }
 import ./problem { Problem }
-import ./selection { Selection, winners_in }
+import ./selection { Selection }
 import ./sorted_index { SortedIndex }
 import ./sorted_table { SortedTable }
 import ./symbols { Symbols }
@@ -39,15 +38,10 @@ pub fn Catalog.sort_by(edit self, relation: Size, order: [Size]) -> Size fails P
 }
 
 // Copies the facts that a selection keeps, if it drops any and that hasn't been done.
-pub fn Catalog.select(edit self, selection: Selection, constants: [u32], numerals: Numerals)
+pub fn Catalog.select(edit self, selection: Selection, constants: [u32], symbols: Symbols)
     fails Problem {
   if selection.is_whole() or @selections.has(selection) { return }
-  table = if selection.contest is some(contest) {
-    winners_in(@main(selection.relation), contest, numerals)
-  } else {
-    @filtered(selection, constants, numerals.symbols)
-  }
-
+  table = @filtered(selection, constants, symbols)
   @tables.push([table])
   @selections.add(selection)
 }
@@ -99,8 +93,7 @@ pub fn Catalog.release(edit self, relation: Size) {
   @indexes.retain(it => it.shape.relation != relation)
 }
 
-// Removes a relation's given facts. It has no table until it has been derived, and `set_main`
-// called.
+// Removes a relation's facts. It has no table until `set_main` is called.
 pub fn Catalog.take_in_order(edit self, relation: Size, order: [Size]) -> SortedTable
     fails Problem {
   table = @tables[relation].remove(0)

@@ -61,7 +61,7 @@ pub fn sample_of(table: SortedTable) -> List<Int> {
 
 // Returns how many rows share the key of a typical row. That's more than the rows of a typical key
 // if a few keys have most of them, and those are the keys that a join mostly meets.
-fn sampled_fanout(table: SortedTable, key: [Size]) -> F64 {
+pub fn sampled_fanout(table: SortedTable, key: [Size]) -> F64 {
   (size, rows) = (table.size(), sample_of(table))
   if rows.size < 2 { return 1.0 }
 

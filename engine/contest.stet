@@ -15,8 +15,8 @@ internal fn Extreme.among(self, value: Str, listed: [Text], way: Way) -> Text {
   "{value} is {@name}{way.suffix()}{group}"
 }
 
-// A value that takes part. It has a numeral if the contest is as numbers.
-type Entry { symbol: u32, numeral: Numeral? }
+// A value that takes part. It's compared by its numeral if it has one, and otherwise by its rank.
+type Entry { symbol: u32, rank: u32 = 0, numeral: Numeral? = none }
 
 // Returns the rows that win, with their columns in `order`. A group's rows have to be together.
 internal fn Contest.winning_rows(self, take rows: Rows, order: [Size], numerals: Numerals) -> Rows {
@@ -25,7 +25,7 @@ internal fn Contest.winning_rows(self, take rows: Rows, order: [Size], numerals:
 }
 
 // Returns the positions of the rows that no other in their group beats.
-fn Contest.winners(self, rows: Rows, numerals: Numerals) -> List<u32> {
+internal fn Contest.winners(self, rows: Rows, numerals: Numerals) -> List<u32> {
   require rows.is_even(), @group_size < rows.columns.size
 
   // A row is passed over only for a strictly better one in its group, or for not being a number.
@@ -103,11 +103,26 @@ fn Contest.add_best(self, values: [u32], start: Size, numerals: Numerals, edit w
   }
 }
 
+// Whether a value can't win in a group that has another.
+internal inline fn Contest.loses(self, symbol: u32, other: u32, numerals: Numerals) -> Bool {
+  claim result == (not @takes_part(symbol, numerals) or @is_better(other, symbol, numerals))
+
+  own = @entry(symbol, numerals) else return true
+  rival = @entry(other, numerals) else return false
+  proof entries_compare_by_merit(self, rival, own, numerals)
+  @beats(rival, own)
+}
+
 inline fn Contest.entry(self, symbol: u32, numerals: Numerals) -> Entry? {
   claim (result is not none) == @takes_part(symbol, numerals)
   claim if result is some(it) { it.symbol == symbol and @is_entry(it, numerals) }
 
-  if @way is :as_text { return Entry { symbol, numeral: none } }
+  // Symbols are in the order of their texts.
+  if @way is :as_text { return Entry { symbol, rank: symbol } }
+  if numerals.ranks is some(ranks) {
+    return if ranks[symbol] > 0 { Entry { symbol, rank: ranks[symbol] } } else { none }
+  }
+
   Entry { symbol, numeral: try numerals.get(symbol) }
 }
 
@@ -115,12 +130,11 @@ inline fn Contest.beats(self, entry: Entry, other: Entry) -> Bool {
   if @extreme is :greatest { other.is_below(entry) } else { entry.is_below(other) }
 }
 
-// Symbols are in the order of their texts.
 inline fn Entry.is_below(self, other: Entry) -> Bool {
   if @numeral is some(own) and other.numeral is some(numeral) {
     own.is_below(numeral)
   } else {
-    @symbol < other.symbol
+    @rank < other.rank
   }
 }
 
@@ -173,10 +187,11 @@ spec fn are_grouped(rows: Rows, group_size: Int) -> Bool {
 }
 
 spec fn Contest.is_entry(self, entry: Entry, numerals: Numerals) -> Bool {
-  if entry.numeral is some(it) {
-    @way == :as_numbers and numerals.is_numeral_for(entry.symbol, it)
+  if @way == :as_text { return entry.numeral is none and entry.rank == entry.symbol }
+  if numerals.ranks is some(ranks) {
+    entry.numeral is none and entry.rank > 0 and ranks.get(entry.symbol) == entry.rank
   } else {
-    @way == :as_text
+    entry.numeral is some(it) and numerals.is_numeral_for(entry.symbol, it)
   }
 }
 

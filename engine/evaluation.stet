@@ -13,6 +13,7 @@ import ./rows { Rows }
 import ./schedule { derives, is_derived, waits_for }
 import ./solution { Solution }
 import ./sorted_table { SortedTable }
+import ./winners { winners_in }
 import ./worker { Job, Pace }
 import ./workspace { Inputs }
 
@@ -112,10 +113,17 @@ pub fn evaluate(program: Program, take facts: Facts, pace: Pace = Pace {}) -> So
   }
 }
 
-// Any plan for the same stratum has the same selections.
+// Any plan for the same stratum has the same selections and contests. A contest's helper is read by
+// nothing else, so it needn't keep its losers.
 fn Evaluation.select(edit self, plan: Plan) fails Problem {
   for shape in plan.shapes {
-    if shape.member is none { @catalog.select(shape.selection(), @constants, @numerals) }
+    if shape.member is not none { continue }
+    if shape.contest is some(contest) {
+      candidates = @catalog.take_in_order(shape.relation, @orders[shape.relation])
+      @catalog.set_main(shape.relation, winners_in(candidates, contest, @numerals, @pace))
+    }
+
+    @catalog.select(shape.selection(), @constants, @numerals.symbols)
   }
 }
 

@@ -10,8 +10,14 @@ const longest_reread = 100
 const most_places = 1 << 56
 
 // A long number may be in a million rows, so it's read just once, and ranked among the others.
-pub type Numerals { pub readonly symbols: read Symbols, long: Map<u32, Numeral>? }
+pub type Numerals {
+  pub readonly symbols: read Symbols,
+  long: Map<u32, Numeral>?,
+  // If all the numbers have been ranked, each symbol has its rank from 1 here, or else 0.
+  pub readonly ranks: List<u32>? = none,
+}
   claim if @long is some(long) { has_long_numbers(long, @symbols) and are_ranked(long) }
+  claim if @ranks is some(ranks) { are_ranks(ranks, @symbols) }
 
 // A long one's rank is how many long ones are below it.
 pub type Numeral { number: Number, rank: Size? = none }
@@ -19,15 +25,28 @@ pub type Numeral { number: Number, rank: Size? = none }
 data Found { symbol: u32, number: Number }
 
 pub fn Numerals.new(symbols: read Symbols) -> Numerals {
-  var found = long_numbers(symbols)
+  var found = numbers_over(longest_reread, symbols)
   sort_by_worth(edit found)
   Numerals { symbols, long: ranked(found) }
 }
 
-fn long_numbers(symbols: read Symbols) -> List<Found> {
+// For when even the short numbers are each in many rows.
+pub fn Numerals.ranking_all(symbols: read Symbols) -> Numerals {
+  var found = numbers_over(0, symbols)
+  sort_by_worth(edit found)
+  all = ranked(found)
+  ranks = List.filled_by(symbols.size(), symbol => {
+    if all.get(u32(symbol))?.rank is some(rank) { u32(rank + 1) } else { 0 }
+  })
+
+  Numerals { symbols, long: none, ranks }
+}
+
+// Returns the numbers whose texts have more than this many bytes.
+fn numbers_over(size: Size, symbols: read Symbols) -> List<Found> {
   claim every it in result { is_read_from(it.number, symbols.spelled(it.symbol)) }
   claim every symbol in 0..symbols.size() {
-    if is_long_number(symbols.spelled(symbol)) {
+    if symbols.spelled(symbol).size > size and is_number(symbols.spelled(symbol)) {
       any it in result { it.symbol == symbol }
     }
   }
@@ -35,7 +54,7 @@ fn long_numbers(symbols: read Symbols) -> List<Found> {
   var found = List<Found>()
   for symbol in 0..symbols.size() {
     text = symbols.bytes(symbol)
-    if text.size > longest_reread and Number.of(text) is some(number) {
+    if text.size > size and Number.of(text) is some(number) {
       found.push(Found { symbol: u32(symbol), number })
     }
   }
@@ -155,6 +174,19 @@ spec fn are_ranked(long: Map<u32, Numeral>) -> Bool {
         and (own < rank) == (worth(left.number) < worth(right.number))
     }
   }
+}
+
+spec fn are_ranks(ranks: [u32], symbols: Symbols) -> Bool {
+  (every symbol, rank in ranks { (rank > 0) == is_number(symbols.spelled(symbol)) })
+    and every left, own in ranks {
+      every right, rank in ranks {
+        if own > 0 and rank > 0 {
+          (own < rank)
+            == (value_of(symbols.spelled(left), most_places)
+              < value_of(symbols.spelled(right), most_places))
+        }
+      }
+    }
 }
 
 spec fn is_in_order(found: [Found]) -> Bool {

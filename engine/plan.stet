@@ -12,6 +12,11 @@ import ./routes { Probe, Route, loop_order, route_from, sorting_cost }
 const unsliced_penalty = 4.0
 const unsliced_recursion_penalty = 50.0
 
+// A choice's listed variables come first in its helper, so they'd win any tie for the pivot. But
+// one with only a few values makes slices that are far too large, so this has it lose.
+const few_values = 64.0
+const few_values_penalty = 1.01
+
 // How a group of relations is derived. The routines in `once` read none of the group, and those in
 // `each_round` are driven by the group's latest facts.
 pub data Plan {
@@ -32,7 +37,7 @@ pub data Member { relation: Size, order: List<Size>, witness_count: Size }
 type Pivots = List<Size>?
 
 // A rule that runs once, with a route from each of its conditions.
-data Starter { member: Size, clause: read Clause, routes: List<Route> }
+data Starter { member: Size, clause: read Clause, routes: List<Route>, has_choice: Bool }
 
 // `orders` says how each relation's columns are stored, and is given the members' orders.
 pub fn Plan.new(
@@ -83,7 +88,12 @@ pub fn Plan.new(
       } else {
         routes =
           List.filled_by(clause.present.size, outer => route_from(clause, outer, orders, fanout))
-        starters.push(Starter { member, clause, routes })
+        starters.push(Starter {
+          member,
+          clause,
+          routes,
+          has_choice: book.criteria.has(clause.rule),
+        })
       }
     }
   }
@@ -188,6 +198,10 @@ fn Starter.best_start(
     if goal.operands[orders[goal.relation][0]] != :variable(pivot) {
       start.sorted_by = column
       start.cost += fanout(Probe { goal }) * sorting_cost
+    }
+
+    if @has_choice and fanout(Probe { goal, key: [column] }) * few_values > fanout(Probe { goal }) {
+      start.cost *= few_values_penalty
     }
 
     starts.push(start)

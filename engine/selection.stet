@@ -1,13 +1,10 @@
-// Copies the facts of a complete relation that pass a condition's filters, or win its contest.
+// Copies the facts of a complete relation that pass a condition's filters.
 //
 // The condition's loops read that copy, and are planned by its size. So a filter is the same to a
 // rule as having fewer facts, and no search has to step over rows that fail one.
 
-import ./catalog { begins_with, order_from }
 import ./census { sample_of }
 import ./clause { Constraint, Goal, Operand }
-import ./contest { Contest }
-import ./numerals { Numerals }
 import ./problem { Problem }
 import ./rows { Rows, Span }
 import ./sharing { map_numbers }
@@ -19,8 +16,7 @@ import ./symbols { Symbols }
 const narrow_ratio = 8
 
 // A variable in these filters is the number of a column, so conditions that are alike share a copy.
-// One that has a contest has no filters.
-pub data Selection { relation: Size, filters: List<Constraint> = [], contest: Contest? = none }
+pub data Selection { relation: Size, filters: List<Constraint> = [] }
 
 pub fn Selection.of(goal: Goal) -> Selection {
   filters = goal.filters.map(it => Constraint {
@@ -29,11 +25,11 @@ pub fn Selection.of(goal: Goal) -> Selection {
     right: column_for(it.right, goal),
   })
 
-  Selection { relation: goal.relation, filters, contest: goal.contest }
+  Selection { relation: goal.relation, filters }
 }
 
 // Whether it's the relation itself, and needs no copy.
-pub inline fn Selection.is_whole(self) -> Bool { @filters.is_empty() and @contest is none }
+pub inline fn Selection.is_whole(self) -> Bool { @filters.is_empty() }
 
 fn column_for(operand: Operand, goal: Goal) -> Operand {
   if operand is not :variable(_) { return operand }
@@ -88,34 +84,6 @@ pub fn Selection.copy_from(
   })
 
   SortedTable.of(order, chunks)
-}
-
-// Returns the facts that win a contest, stored in the table's order.
-pub fn winners_in(table: SortedTable, contest: Contest, numerals: Numerals) -> SortedTable
-    fails Problem {
-  columns = order_from([], table.order.size)
-  chunks = if begins_with(table.order, columns[..contest.group_size]) {
-    winners_by_block(table, contest, numerals, table.order)
-  } else {
-    winners_by_block(table.reordered(columns), contest, numerals, table.order)
-  }
-
-  SortedTable.of(table.order, chunks)
-}
-
-// The table begins with the group's columns, so no group is in two blocks, unless there are none.
-fn winners_by_block(
-  table: SortedTable,
-  contest: Contest,
-  numerals: Numerals,
-  order: [Size],
-) -> List<Rows> {
-  bounds: List<Int> = if contest.group_size > 0 { table.first_rows } else { [0, table.size()] }
-  map_numbers(bounds.size - 1, table.size(), number => {
-    span = Span { start: bounds[number], end: bounds[number + 1] }
-    columns = List.filled_by(order.size, column => table.column(table.place_of(column), span))
-    contest.winning_rows(Rows { size: span.size(), columns }, order, numerals)
-  })
 }
 
 fn side_of(operand: Operand, rows: Rows, order: [Size], constants: [u32]) -> List<u32> {

@@ -198,6 +198,33 @@ pub fn SortedTable.reordered(self, order: [Size]) -> SortedTable fails Problem {
   SortedTable.of(order, chunks)
 }
 
+// Keeps the rows that `choose` lists, given each block and the number of its first row.
+pub fn SortedTable.filtered(take self, choose: pure fn(Block, Int) -> List<u32>) -> SortedTable
+    fails Problem {
+  (order, size, first_rows) = (copy @order, @size(), copy @first_rows)
+  var blocks = List<Block?>()
+  for block in take @blocks { blocks.push(block) }
+  each_item(edit blocks, size, (number, edit block) => {
+    some(whole) = block else panic("each is visited once")
+    kept = choose(whole, first_rows[number])
+    if kept.size == whole.size { return }
+    if kept.is_empty() {
+      block = none
+      return
+    }
+
+    var rows = whole.picked(kept)
+    block = sorted_block(order.size, edit rows)
+  })
+
+  var left = List<Block>()
+  for block in take blocks {
+    if take block is some(it) { left.push(it) }
+  }
+
+  SortedTable(order, left)
+}
+
 // Returns where a row has one of the relation's columns.
 pub fn SortedTable.place_of(self, column: Size) -> Size {
   @order.find(column) else panic("an order has every column")

@@ -24,6 +24,12 @@ pub data Pace {
   first_step: Size where it > 0 = 256,
   // A stratum is planned for its facts if it reads a relation that has more than this many.
   small_size: Size = 32,
+  // How many of a choice's candidates a core collects before it sorts them, to drop the losers.
+  leader_limit: Size where it > 0 = 1 << 18,
+  // That's only worth doing if a typical group has this many.
+  large_group: F64 = 16.0,
+  // With this many candidates for each symbol, it pays to rank all the numbers first.
+  rows_worth_ranking: Size = 64,
 }
 
 pub data Job {

@@ -49,6 +49,10 @@ fn choice_trials() -> List<Trial> {
     choice_trial(:chains(100_000), heir, "t", :as_numbers, 2136),
   ]
 
+  // These ways could as well be stored by their ten towns.
+  largest = rule("largest a o", ["town p t", "lives o t", "area p a"])
+  trials.push(choice_trial(:residents(20_000), largest, "t", :as_numbers, 10_000))
+
   // A choice is as cheap whatever it lists, be it one group, a few, or one for each way.
   for (records, plain) in [(Records.residents(20_000), told), (Records.chains(40_000), heir)] {
     for listed in ["", "t", "o", "p", "t o", "t p", "o p", "p a"] {

@@ -219,6 +219,9 @@ pub fn at_any_pace(it: Sample, edit rng: Rng) -> Solution {
     slice_size: 1 + rng.below(8),
     first_step: 1 + rng.below(4),
     small_size: rng.below(8),
+    leader_limit: 1 + rng.below(4),
+    large_group: pick(edit rng, [0.0, 1000.0]),
+    rows_worth_ranking: rng.below(3),
   }
 
   evaluate(compiled(it.rules, has_helpers: rng.chance(0.5)), it.facts(), pace)

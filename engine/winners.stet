@@ -1,0 +1,210 @@
+// Drops the losers from the complete table of a choice's candidates.
+//
+// That table may be far larger than the facts that it came from, so it's never unpacked as a whole.
+// A candidate's entry is just its group and then its value.
+
+import ./block { Block }
+import ./catalog { order_from }
+import ./census { sampled_fanout }
+import ./contest { Contest }
+import ./cursor { select }
+import ./numerals { Numerals }
+import ./problem { Problem }
+import ./rows { Rows, Span }
+import ./sharing { map_numbers }
+import ./sorted_index { SortedIndex }
+import ./sorted_table { SortedTable, chunk_size }
+import ./spelling { mix }
+import ./worker { Pace }
+
+// Each share remembers every group that it meets, so there are only a few.
+const share_count = 8
+
+// The entries of small groups are sorted in up to this many passes over the table.
+const pass_limit = 4
+
+const buckets_per_row = 4
+
+// How a table's rows compete. `places` says where a row has the columns of its entry.
+data Judge { contest: Contest, places: List<Size>, numerals: read Numerals, pace: Pace }
+
+// Returns the rows that win, with their origins and witnesses.
+pub fn winners_in(
+  take table: SortedTable,
+  contest: Contest,
+  numerals: Numerals,
+  pace: Pace,
+) -> SortedTable fails Problem {
+  ranked = if contest.way is :as_numbers
+      and table.size() >= pace.rows_worth_ranking * numerals.symbols.size() {
+    some(Numerals.ranking_all(numerals.symbols))
+  } else {
+    none
+  }
+
+  // Entries are sorted and sought by their first column, so that's the one with the most values.
+  group = order_from([], contest.group_size)
+  columns = group.sorted_by(column => sampled_fanout(table, [column])) + [contest.group_size]
+  judge = Judge {
+    contest: Contest { ..contest, group_size: max(contest.group_size, 1) },
+    places: columns.map(column => table.place_of(column)),
+    numerals: ranked else numerals,
+    pace,
+  }
+
+  // A table that's sorted by one listed column has the others next, so a block has whole groups.
+  if table.order[0] < contest.group_size { return judge.within_blocks(table) }
+  if group.size > 0 and sampled_fanout(table, group) < pace.large_group {
+    judge.among_small_groups(table)
+  } else {
+    judge.among_large_groups(table)
+  }
+}
+
+fn Judge.within_blocks(self, take table: SortedTable) -> SortedTable fails Problem {
+  table.filtered((block, _) => @contest.winners(@entries_in(block), @numerals))
+}
+
+// A choice that lists nothing gets a column of zeros for its group.
+fn Judge.entries_in(self, block: Block) -> Rows {
+  var columns = @places.map(place => block.column(place))
+  if @places.size == 1 { columns.insert(0, List.filled(block.size, u32(0))) }
+  Rows { size: block.size, columns }
+}
+
+// Returns the judge for a table whose rows begin with their entries.
+fn Judge.of_entries(self) -> Judge {
+  Judge { ..self, places: order_from([], @contest.group_size + 1) }
+}
+
+// Finds each group's best entries, and then looks each row up among those.
+fn Judge.among_large_groups(self, take table: SortedTable) -> SortedTable fails Problem {
+  step = max(table.blocks.size.ceil_div(share_count), 1)
+  leaders = map_numbers(table.blocks.size.ceil_div(step), table.size(), share => {
+    @leaders_in(table.blocks[share * step..].first_items(step))
+  })
+
+  final = @of_entries()
+  best =
+    SortedIndex(final.within_blocks(SortedTable.of(final.places, leaders)), true, buckets_per_row)
+  table.filtered((block, _) => {
+    (starts, ends) = found_in(best, @entries_in(block), @contest.group_size + 1)
+    rows_where(block.size, row => starts[row] < ends[row])
+  })
+}
+
+// Returns the entries in some blocks that are best there, and some that aren't.
+fn Judge.leaders_in(self, blocks: [Block]) -> Rows {
+  var leaders = Rows(@contest.group_size + 1), limit = copy @pace.leader_limit
+  var known: SortedIndex? = none
+
+  // Values often rise with the rows. Out of order, few blocks have a group's best so far.
+  for number in scrambled(blocks.size) {
+    if leaders.size > limit {
+      @thin_out(edit leaders)
+      leaders.sort(leaders.columns.size)
+      leaders.drop_repeats(leaders.columns.size)
+      limit = max(limit, 4 * leaders.size)
+      if leaders.size > 0 { known = SortedIndex.of_rows(leaders, true, buckets_per_row) }
+    }
+
+    var entries = @entries_in(blocks[number])
+    @thin_out(edit entries)
+    if known is some(index) { @drop_outdone(edit entries, index) }
+    leaders.extend(entries, Span { start: 0, end: entries.size })
+  }
+
+  leaders
+}
+
+fn scrambled(count: Size) -> List<Int> {
+  List.filled_by(count, number => number).sorted_by(number => mix(0, u64(number)))
+}
+
+// Drops each entry that its group's first in an index equals or beats.
+fn Judge.drop_outdone(self, edit entries: Rows, known: SortedIndex) {
+  (starts, ends) = found_in(known, entries, @contest.group_size)
+  (values, leading) =
+    (entries.columns[@contest.group_size][..], known.columns[@contest.group_size][..])
+  kept = rows_where(entries.size, row => {
+    if starts[row] == ends[row] { return true }
+    leader = leading[starts[row]]
+    values[row] != leader and not @contest.loses(values[row], leader, @numerals)
+  })
+
+  entries.pick(kept)
+}
+
+// Returns where each entry's first `width` columns start and end in an index.
+fn found_in(index: SortedIndex, entries: Rows, width: Size) -> (List<u32>, List<u32>) {
+  var starts = List.filled(entries.size, u32(0)), ends = copy starts
+  index.seek(width, place => entries.columns[place][..], edit starts, edit ends)
+  (starts, ends)
+}
+
+// Drops each entry that repeats the one before, or that another of them beats.
+fn Judge.thin_out(self, edit entries: Rows) {
+  changes = changes_in(entries, entries.columns.size)
+  if changes.has(0) {
+    entries.pick(rows_where(entries.size, row => changes[row] != 0))
+  }
+
+  entries.sort(@contest.group_size)
+  if changes_in(entries, @contest.group_size).has(0) {
+    entries.pick(@contest.winners(entries, @numerals))
+  }
+}
+
+// Returns 0 for just the rows that agree with the one before in their first `width` columns.
+fn changes_in(rows: Rows, width: Size) -> List<u32> {
+  var changes = List.filled(rows.size, u32(0))
+  changes[0] = 1
+  for column in rows.columns[..width] {
+    (earlier, later) = (column[..rows.size - 1], column[1..rows.size])
+    for row, edit change in changes[1..] { change |= earlier[row] ^ later[row] }
+  }
+
+  changes
+}
+
+// A core would seldom meet a group twice. So all the entries are sorted, with their rows' numbers,
+// a few groups at a time.
+fn Judge.among_small_groups(self, take table: SortedTable) -> SortedTable fails Problem {
+  final = @of_entries()
+  passes = min(table.size().ceil_div(share_count * @pace.leader_limit), pass_limit)
+  var wins = List.filled(table.size(), false)
+  for pass in 0..passes {
+    sorted = SortedTable.of(
+      order_from([], @places.size + 1),
+      @numbered_entries(table, u32(pass), u32(passes)),
+    )
+    winners = map_numbers(sorted.blocks.size, sorted.size(), at => {
+      numbers = sorted.blocks[at].column(@places.size)
+      @contest.winners(final.entries_in(sorted.blocks[at]), @numerals).map(row => numbers[row])
+    })
+
+    for numbers in winners {
+      for number in numbers { wins[number] = true }
+    }
+  }
+
+  table.filtered((block, first_row) => rows_where(block.size, row => wins[first_row + row]))
+}
+
+// Returns the entries of the groups that are in one pass, each followed by its row's number.
+fn Judge.numbered_entries(self, table: SortedTable, pass: u32, passes: u32) -> List<Rows> {
+  map_numbers(table.size().ceil_div(chunk_size), table.size(), number => {
+    span = Span { start: number * chunk_size, end: min((number + 1) * chunk_size, table.size()) }
+    columns = @places.map(place => table.column(place, span))
+    rows = rows_where(span.size(), row => columns[0][row] % passes == pass)
+    var kept = columns.map(column => rows.map(row => column[row]))
+    kept.push(rows.map(row => u32(span.start + row)))
+    Rows { size: rows.size, columns: kept }
+  })
+}
+
+inline fn rows_where(count: Size, passes: fn(Int) -> Bool) -> List<u32> {
+  var rows = List.filled(count, u32(0))
+  rows.truncate(select(count, passes, edit rows))
+  rows
+}
