@@ -28,7 +28,7 @@ data Cost { ms: Int, processor_ms: Int, megabytes: Int }
 data Wrong { what: Text }
 
 fn main() {
-  all = choice_trials()
+  all = choice_trials() + small_rule_trials()
   if Env.args() is [number, side] {
     return run(all[number.to_int() else panic("it's a number")], is_yardstick: side == "yardstick")
   }
@@ -87,6 +87,34 @@ fn choice_trial(
   Trial { name: "{choosing}", records, rules: first + [choosing], count, sample, yardstick }
 }
 
+fn small_rule_trials() -> List<Trial> {
+  crown = rule("descends p 'Crown", ["granted p"])
+  [
+    small_rule_trial(100_000, descent(), [crown], 24_950_500, ["P1 Crown"]),
+    small_rule_trial(100_000, descent(), [rule("descends 'a 'b", [])], 24_950_001, ["a b"]),
+  ]
+}
+
+// Some rules that add little are measured against the run without them.
+fn small_rule_trial(
+  parcels: Int,
+  rules: [Rule],
+  added: [Rule],
+  count: Int,
+  sample: [Text] = [],
+) -> Trial {
+  Trial {
+    name: "adding {added[0]}",
+    records: :chains(parcels),
+    rules: rules + added,
+    count,
+    sample,
+    yardstick: rules,
+    time_limit: 1.5,
+    memory_limit: 1.5,
+  }
+}
+
 fn descent() -> List<Rule> {
   [rule("descends c p", ["became p c"]), rule("descends c o", ["descends p o", "became p c"])]
 }
@@ -114,7 +142,8 @@ fn measured(number: Int, side: Str) -> Cost {
 
 // Prints what the run cost, for `measured` to read.
 fn run(trial: Trial, is_yardstick: Bool) {
-  facts = trial.records.facts()
+  var facts = trial.records.facts()
+  facts.allow([Relation("town", 2), Relation("area", 2), Relation("granted", 1)])
   (start, (before, _)) = (Clock.monotonic(), usage())
   solution = Program(if is_yardstick { trial.yardstick } else { trial.rules }).run(facts)
   (time, (after, peak)) = (Clock.monotonic() - start, usage())
@@ -141,6 +170,7 @@ fn check(trial: Trial, solution: Solution) {
 
 fn Records.facts(self) -> Facts {
   var facts = Facts()
+  add(edit facts, "granted", ["P0"])
   match self {
     :residents(count) => for n in 0..count {
       add_parcel(edit facts, n, town: n % 10)
@@ -174,7 +204,9 @@ fn atom(text: Str) -> Atom {
   Relation(words[0], words.size - 1).of(words[1..].map(term))
 }
 
-fn term(word: Str) -> Term { :variable(word) }
+fn term(word: Str) -> Term {
+  if word.strip_prefix("'") is some(value) { :value(value) } else { :variable(word) }
+}
 
 Cost is Shown {
   fn text(self) -> Text {
