@@ -1,3 +1,5 @@
+import random
+
 import ./notation { is_accepted, rule }
 import ./program { Program }
 import ./schema { Schema }
@@ -67,4 +69,36 @@ test "a rule starts from the far end of a search only if the search would soon s
   )
 
   expect lines[0] == "1 scan c0 all {outer}"
+}
+
+// It doesn't read `d`. Its head may have values, or variables that any of its conditions supply.
+fn starting_rule(edit rng: random.Rng) -> Text {
+  var words: List<Text> = ["crown"], conditions = List<Text>()
+  for number in 0..rng.below(5) {
+    pair = List.filled_by(2, _ => "V{rng.below(4)}")
+    conditions.push("r{number} {pair.join(" ")}")
+    words.append(pair)
+  }
+
+  head = "d {words[rng.below(words.size)]} {words[rng.below(words.size)]}"
+  if conditions.is_empty() { head } else { "{head} if {conditions.join(", ")}" }
+}
+
+test "rules that don't read a recursion never stop it from being sliced, whatever they read" (
+  seed: u64,
+) {
+  var rng = random.new(seed)
+  texts = [Text("d C A if d P A, became P C")].list()
+    + List.filled_by(rng.between(1, 3), _ => starting_rule(edit rng))
+  rules = texts.map(text => rule(text))
+  schema = Schema.of(rules)
+  sizes = schema.relations.map(_ => 10.0.powi(rng.between(2, 7)))
+  shares = schema.relations.map(_ => 0.1.powi(rng.below(8)))
+  var orders = schema.relations.map(relation => order_from([], relation.arity))
+  plan = Plan([0], Rulebook(rules, schema), edit orders, probe => {
+    (size, share) = (sizes[probe.goal.relation], shares[probe.goal.relation])
+    [size, max(size * share, 1.0), 1.0][probe.key.size]
+  })
+
+  expect plan.is_sliced and plan.members[0].order == [1, 0]
 }

@@ -6,7 +6,7 @@ import fixpoint { Atom, Facts, Program, Relation, Rule, Solution, Term, Way }
 import unix { Process }
 
 // A run that seems too costly is tried again, since other scripts share the machine.
-const attempts = 3
+const attempts = 5
 
 // The last rule's relation has to have `count` facts, if that's known, and `sample` among them.
 data Trial {
@@ -92,7 +92,21 @@ fn small_rule_trials() -> List<Trial> {
   [
     small_rule_trial(100_000, descent(), [crown], 24_950_500, ["P1 Crown"]),
     small_rule_trial(100_000, descent(), [rule("descends 'a 'b", [])], 24_950_001, ["a b"]),
-  ]
+  ] + other_small_rule_trials()
+}
+
+// The 40,000 parcels have 9,980,000 descents.
+fn other_small_rule_trials() -> List<Trial> {
+  heirs = descent() + [rule("heir p o", ["descends p o"])]
+  values = List.filled_by(2000, n => rule("descends 'a 'P{20 * n}", []))
+
+  witnessed = rule("descends p o", ["deed p o a b c d"])
+  [
+    (descent(), values, 2000),
+    (descent(), [witnessed].list(), 80),
+    (heirs, [rule("heir 'a 'b", [])].list(), 1),
+    (heirs, [rule("heir p o", ["deed p o a b c d"])].list(), 80),
+  ].map(((rules, added, more)) => small_rule_trial(40_000, rules, added, 9_980_000 + more))
 }
 
 // Some rules that add little are measured against the run without them.
@@ -143,7 +157,12 @@ fn measured(number: Int, side: Str) -> Cost {
 // Prints what the run cost, for `measured` to read.
 fn run(trial: Trial, is_yardstick: Bool) {
   var facts = trial.records.facts()
-  facts.allow([Relation("town", 2), Relation("area", 2), Relation("granted", 1)])
+  facts.allow([
+    Relation("town", 2),
+    Relation("area", 2),
+    Relation("granted", 1),
+    Relation("deed", 6),
+  ])
   (start, (before, _)) = (Clock.monotonic(), usage())
   solution = Program(if is_yardstick { trial.yardstick } else { trial.rules }).run(facts)
   (time, (after, peak)) = (Clock.monotonic() - start, usage())
@@ -179,6 +198,9 @@ fn Records.facts(self) -> Facts {
     :chains(count) => for n in 0..count {
       add_parcel(edit facts, n, town: n / 500 % 10)
       if n % 500 != 499 { add(edit facts, "became", ["P{n}", "P{n + 1}"]) }
+      if n % 500 == 0 {
+        add(edit facts, "deed", ["P{n}", "P{n}", "1900", "Ann", "Bo", "sale"])
+      }
     }
   }
 
