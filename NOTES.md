@@ -1,11 +1,10 @@
 # Notes
 
 ## Open questions
-- What should a choice mean when its rule's own results could bring a better value, as in
-  `best(y, n) if best(x, n), edge(x, y)` with the least n for each y? The ticket doesn't say. Keeping
-  a value needs a better one to be absent, so such a rule depends on its own negation, and may have
-  no consistent answer, or several. Here it's refused, to keep rules 1, 2, 4 and 5. Other recursive
-  rules may have a choice, and README.md says which.
+- Does rule 11 also fix which derivation is kept, when a fact has several that are right? Here it
+  doesn't, for a relation of more than a few facts that has a rule that runs ahead, or for the
+  relations that follow from it. Their facts are found in another order, which is what saves the
+  memory. A given fact is still explained as given, and a rule that runs ahead keeps its turn.
 
 ## Rules that must always hold
 1. I get every fact that follows from my facts and rules, and no other.
@@ -38,6 +37,8 @@
   are looked at.
 - A printed rule has its comparisons after its other conditions, in the order written, and then its
   choice, as in `d is greatest for p`.
+- A rule whose own results could bring a better value for its choice is refused, by its shape and
+  whatever the facts are.
 - A choice's listed values agree only if their bytes do, even when it chooses as numbers.
 - A choice may list a variable twice, or list the one that it chooses by, and then all its ways tie.
 - A rule's choices are checked after its comparisons. Two are refused even if they're the same, and

@@ -171,7 +171,7 @@ A rule is refused if it has two choices, or if its choice has a term that isn't 
 | `Rule(name, head).when(…).unless(…).provided(…)` | Builds a rule, with any number of each kind of condition. |
 | `rule.choosing(extreme, variable, for_each, way)` | Gives a rule its choice. The extreme is `:greatest` or `:least`, and the way may be left out. |
 | `Program(rules)` | Checks and compiles rules. It refuses a rule that depends on its own negation, or whose head, `unless`, comparison or choice has a variable that no `when` has. |
-| `program.listing()` | Returns the bytecode as text. A run on more than a few facts may order the loops differently. |
+| `program.listing()` | Returns the bytecode as text. A run on more than a few facts may order the loops differently, and run some rules ahead. |
 | `facts.add(relation, values)` | Adds a given fact. |
 | `facts.allow(relations)` | Lets these relations have facts though no rule mentions them. Questions find those facts as usual. |
 | `program.run(facts)` | Derives everything that follows, and returns a Solution. It refuses facts under a relation that no rule mentions, unless that's allowed. |
@@ -197,7 +197,7 @@ The code is in engine/, and the lemmas for its longer proofs are in engine/proof
 - **Running.** Each rule becomes bytecode with a loop for each `when` (compiler.stet, bytecode.stet). A register machine runs it, with a column of values in each register (machine.stet). A recursive rule's outer loop reads only the facts from the round before (worker.stet), and its inner loops seek in sorted indexes (sorted_index.stet).
 - **Comparing.** A comparison within one condition is its filter, and a complete relation's facts that pass are copied before any loop reads them (selection.stet). As text, `=` between variables is a join, and `<`, `<=`, `>` or `>=` between conditions is a seek for a range in an inner loop's index (nest.stet). Any other is a test in the loop (comparing.stet, number.stet).
 - **Choosing.** A rule with a choice gets a helper that has the choice's variables in its head, and reads only the helper's winners (contest.stet). Its losers are dropped a block at a time once it's complete (winners.stet), or passed over among each round's new facts if the rule is recursive. Long numbers are read and ranked once for the whole run, and so are short ones for a helper that has many facts for each value (numerals.stet).
-- **Slices.** If recursion passes a column on unchanged, as descent does the ancestor, each range of its values is derived by itself, in one core's cache (pivots.stet, slicing.stet). Otherwise the stratum's rounds run on one core.
+- **Slices.** If recursion passes a column on unchanged, as descent does the ancestor, each range of its values is derived by itself, in one core's cache (pivots.stet, slicing.stet). Otherwise the stratum's rounds run on one core. A rule that reads nothing of its own stratum has no say in that. If it doesn't fit the slices, it runs ahead by itself, and they start from its results as from given facts (starters.stet).
 - **Storing.** A complete relation is sorted, and packed into a few bytes a fact (sorted_table.stet, block.stet). Each fact keeps its rule and the values that the rule's head leaves out, and `why` finds its premises from those (derivation.stet).
 
 ## Speed
@@ -223,6 +223,10 @@ Its peak is 192 MB, which includes its own records and the answers. test/million
 | One search among a million long, unrelated names | 1 million | 0.2 s, after 0.25 s to load |
 | Which of a million parcels are in a city that has a dispute | 250,000 | 0.03 s |
 | The demo's rules on 8 facts | 18 | 19 µs |
+
+**A recursion that runs on one core takes about ten times the memory,** since its facts aren't packed until it ends. For 25 million descents, that's 1.1 GB and 1.6 s, where slices take 0.11 GB and 0.3 s. It happens if no column is passed on unchanged by all of the recursive rules, as with `kin(b, a) if kin(a, b)`, or one that has a written value there. It also happens if nearly all the facts have the same few values in that column, or follow from a few hundred starting facts.
+
+A rule that doesn't depend on its own relation costs about what its own work and giving its results as facts would. So `descends(p, "Crown") if granted(p)` adds almost nothing to those descents. The exception is memory for the values that its head leaves out. If it finds over a quarter of the facts that its stratum starts from, every fact of its relation gets room for them, at up to a few bytes each.
 
 Some rules still take time in the square of their facts. If `work.visits` is far above the number of facts, give part of the rule a relation of its own. The usual causes are:
 - A head whose variables come from opposite ends of a join on a value that many facts share, as in "these two notes are in the same town". Derive each town's notes first.
@@ -267,7 +271,7 @@ test/costs.stet does the same for rules that have far more ways than facts:
 
 A choice finds all of its ways before it drops those that lost, so it takes about that rule's memory, and from one to two times its time. Two kinds cost more:
 - If most of the ways win, deriving the head from them costs what a second rule would.
-- If there are millions of groups with only a few ways each, it can take two and a half times the time, and twice the memory.
+- If there are millions of groups with only a few ways each, it can take two or three times the time and the memory.
 
 If that rule would be one of the slow kinds, so is the choice. Finding the next entry after each, for one, tries all the later ones.
 
@@ -303,7 +307,7 @@ Each proof is about one step of a run, and what that step does with what it's gi
 | **A run never accepts facts under a relation that no rule mentions,** unless it's allowed, and that check refuses no others. | That `add` and `allow` note each relation that they're given, and that the refusal names the first. |
 | **No stratum starts until all that it needs to be absent, or reads from another, has been derived,** and none is left out. This rests on check 3. | |
 | **A round of a recursive rule is planned to try each combination of facts once** if one of them is from the last round, and otherwise not at all. | That the round follows that plan, with indexes that have the right facts. |
-| **Each value is in exactly one slice,** and a fact is in the same slice as the facts of its stratum that it follows from. | That a slice starts from all of its own facts, and that every slice's results are kept. |
+| **Each value is in exactly one slice,** and a fact is in the same slice as the facts of its stratum that it follows from. | That a slice starts from all of its own facts, including those of rules that ran ahead, and that every slice's results are kept. |
 | **Splitting a helper from a rule loses no condition or comparison,** and the helper passes on each variable that its `when` conditions share with the rest. | That the two parts then take the rule's place, and that this saves work. |
 
 **Comparisons and choices**
@@ -347,5 +351,5 @@ The scripts in test/ run at full size, on real threads:
 - deeds.stet checks each of 500,000 facts of four values and all that follows from them, and asks for as many long names that aren't there.
 - comparisons.stet checks counts and rows visited, with the conditions in every order.
 - choices.stet checks counts, answers and rows visited. It prints its times, and doesn't check them.
-- costs.stet fails if a choice takes over three times the processor time, or twice the memory, of having its variables in the head. It tries each kind of list.
+- costs.stet fails if a choice takes over three times the processor time, or twice the memory, of having its variables in the head. It tries each kind of list. It also fails if adding a small rule makes a run take over one and a half times either.
 - cores.stet checks that the work, the order of `each` and a sample of derivations are the same on one, two, three and all cores. It's skipped on a machine that has only one.

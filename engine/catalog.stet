@@ -15,6 +15,8 @@ pub type Catalog {
   // A relation's first table is its main one, which also says how each fact was derived.
   pub readonly tables: List<List<SortedTable>>,
   pub readonly indexes: List<Indexed> = [],
+  // A rule that ran ahead has its witnesses in a table of its own, by its relation and its origin.
+  pub readonly witnessed: Map<(Size, u32), SortedTable> = Map(),
   // While a stratum runs, its filtered copies follow the relations in `tables`, in this order.
   selections: Set<Selection> = Set(),
 }
@@ -102,6 +104,10 @@ pub fn Catalog.take_in_order(edit self, relation: Size, order: [Size]) -> Sorted
 
 pub fn Catalog.set_main(edit self, relation: Size, take table: SortedTable) {
   @tables[relation] = [table]
+}
+
+pub fn Catalog.keep_witnesses(edit self, relation: Size, origin: u32, take table: SortedTable) {
+  @witnessed[(relation, origin)] = table
 }
 
 // Whether an order has these columns first, in any order.

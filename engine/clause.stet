@@ -151,9 +151,15 @@ pub fn Rulebook.as_written(self, relation: Size, at: Size) -> read Clause {
 // origin is this, or else the clause's position among the relation's plus one.
 pub const given_origin = 0
 
-// Returns how many witnesses the rows of a derived relation have room for.
-pub fn Rulebook.witness_count(self, relation: Size) -> Size {
-  @deriving(relation).map(clause => clause.witnesses.size).max() else 0
+// Returns the most witnesses that these clauses have, for each relation that they derive.
+pub fn witness_counts(clauses: [read Clause]) -> Map<Size, Size> {
+  var counts = Map<Size, Size>()
+  for clause in clauses {
+    edit count = counts.get_or_insert(clause.head.relation, 0)
+    count = max(count, clause.witnesses.size)
+  }
+
+  counts
 }
 
 // Whether its `when` conditions give a value to all that needs one.

@@ -7,7 +7,8 @@ test "the variables that a head leaves out are its witnesses, with one for each 
   expect clause.head.operands == [:variable(0), :constant(0)] and clause.witnesses == [1, 2, 3]
   expect clause.present[1].operands == [:variable(1), :variable(0), :variable(3)]
   expect clause.absent[0].operands == [:variable(1), :anything]
-  expect book.witness_count(0) == 3 and book.constants.keys() == ["north", "south"]
+  expect witness_counts(book.deriving(0).map(it => it))[0] == 3
+    and book.constants.keys() == ["north", "south"]
   expect book.deriving(1).is_empty() and book.deriving(9).is_empty()
 }
 

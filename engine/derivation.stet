@@ -102,7 +102,13 @@ fn Tracer.begin(edit self, solution: Solution, key: [u32]) {
     if operand is :variable(it) { @bindings[first_binding + it] = symbols[column] }
   }
 
-  bind_witnesses(solution, clause, block, row, edit @bindings[first_binding..])
+  (home, at) = if solution.catalog.witnessed.get((relation, u32(origin))) is some(table) {
+    table.find(symbols) else panic("its rule derived it")
+  } else {
+    (block, row)
+  }
+
+  bind_witnesses(solution, clause, home, at, edit @bindings[first_binding..])
   @pending.push(Pending { relation, clause: origin - 1, first_binding, premises: [] })
 }
 

@@ -3,10 +3,10 @@
 import ./block { Block }
 import ./catalog { Catalog, order_from }
 import ./census { Census }
-import ./clause { Rulebook }
+import ./clause { Rulebook, given_origin }
 import ./facts { Facts }
 import ./numerals { Numerals }
-import ./plan { Plan }
+import ./plan { Ahead, Plan }
 import ./problem { Problem }
 import ./program { Program }
 import ./rows { Rows }
@@ -14,7 +14,7 @@ import ./schedule { derives, is_derived, waits_for }
 import ./solution { Solution }
 import ./sorted_table { SortedTable }
 import ./winners { winners_in }
-import ./worker { Job, Pace }
+import ./worker { Job, Pace, Stock }
 import ./workspace { Inputs }
 
 // What a run took. A match is one time that a rule's conditions were met, so if there are far more
@@ -130,6 +130,7 @@ fn Evaluation.select(edit self, plan: Plan) fails Problem {
 // Whether a stratum reads so few facts that the program's own plan costs less than making another.
 fn Evaluation.is_small(self, plan: Plan) -> Bool {
   plan.shapes.all(shape => @catalog.main(shape.relation).size() <= @pace.small_size)
+    and plan.members.all(member => @catalog.main(member.relation).size() <= @pace.small_size)
 }
 
 // Plans a stratum again, now that the relations that it reads are known.
@@ -141,13 +142,40 @@ fn Evaluation.replanned(edit self, plan: Plan, book: Rulebook) -> Plan {
   }
 
   relations = plan.members.map(member => member.relation)
-  Plan(relations, book, edit @orders, probe => @census.fanout(@catalog, relations, probe))
+  given = relations.sum(relation => @catalog.main(relation).size())
+  Plan(relations, book, edit @orders, probe => @census.fanout(@catalog, relations, probe), given)
 }
 
 fn Evaluation.complete(edit self, plan: Plan) fails Problem {
+  var stocks = plan.ahead.map(it => @derive_ahead(it, plan.members[it.member].order))
+  given = plan.members.map(member => @catalog.main(member.relation).size())
+  for number, member in plan.members {
+    table = @catalog.take_in_order(member.relation, member.order)
+    stocks.push(Stock { member: number, origin: given_origin, table })
+  }
+
+  for number, table in take @derive(plan, stocks) {
+    member = plan.members[number]
+    if member.relation < @first_helper { @work.derived += table.size() - given[number] }
+    @orders[member.relation] = member.order
+    @catalog.set_main(member.relation, table)
+  }
+}
+
+// Returns a rule's facts in `order`. If it has witnesses, the catalog keeps those.
+fn Evaluation.derive_ahead(edit self, ahead: Ahead, order: [Size]) -> Stock fails Problem {
+  var tables = @derive(ahead.plan, [])
+  own = tables.remove(0)
+  table = if own.order == order { copy own } else { own.reordered(order) }
+  member = ahead.plan.members[0]
+  if member.witness_count > 0 { @catalog.keep_witnesses(member.relation, ahead.origin, own) }
+  Stock { member: ahead.member, origin: ahead.origin, rule: ahead.plan.once[0].rule, table }
+}
+
+// Returns each member's table.
+fn Evaluation.derive(edit self, plan: Plan, stocks: [Stock]) -> List<SortedTable> fails Problem {
   places: List<Size> =
     plan.shapes.map(shape => if shape.member is none { @catalog.prepare(shape) } else { 0 })
-  given = plan.members.map(member => @catalog.take_in_order(member.relation, member.order))
   inputs = Inputs {
     catalog: @catalog,
     shapes: plan.shapes,
@@ -156,16 +184,13 @@ fn Evaluation.complete(edit self, plan: Plan) fails Problem {
     numerals: @numerals,
   }
 
-  var harvests = Job { plan, inputs, given, pace: @pace }.derive_all()
+  var harvests = Job { plan, inputs, stocks, pace: @pace }.derive_all()
   @work.rounds += harvests.map(harvest => harvest.rounds).max() else 0
   @work.visits += harvests.sum(harvest => harvest.visits)
   @work.matches += harvests.sum(harvest => harvest.matches)
-  for number, member in plan.members {
+  List.filled_by(plan.members.size, number => {
     var blocks = List<Block>()
     for edit harvest in harvests { blocks.append(harvest.blocks[number].take()) }
-    table = SortedTable(member.order, blocks)
-    if member.relation < @first_helper { @work.derived += table.size() - given[number].size() }
-    @orders[member.relation] = member.order
-    @catalog.set_main(member.relation, table)
-  }
+    SortedTable(plan.members[number].order, blocks)
+  })
 }

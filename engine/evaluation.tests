@@ -75,3 +75,40 @@ test "a fact with no values appears once, however many rules find it" {
   solution = Program(List.filled(sorted_table.chunk_size + 1, rule("open"))).run(Facts())
   expect solution.count(Relation("open", 0)) == 1
 }
+
+// There are enough facts that the strata are planned for them.
+fn with_chain(texts: [Str], more: [Str]) -> Solution {
+  edges = List.filled_by(300, n => "edge {n} {n + 1}")
+  solve(linear.map(text => text[..]) + texts, edges.map(line => line[..]) + more)
+}
+
+test "a rule that runs ahead of its stratum feeds the recursion, and explains its own facts" {
+  (crown, grant, shown) = each(
+    ("path crown P if granted P", "granted 0", `granted("0")`),
+    ("path crown P if granted P _ _", "granted 0 1900 ann", `granted("0", "1900", "ann")`),
+  )
+
+  solution = with_chain([crown], [grant])
+  expect solution.count(Relation("path", 2)) == 300 * 301 / 2 + 301
+  expect "{try solution.why(Relation("path", 2), ["crown", "1"])}" == """
+    1. {shown}: given
+    2. path("crown", "0"): {crown}, from 1
+    3. edge("0", "1"): given
+    4. path("crown", "1"): {linear[1]}, from 2 and 3
+    """
+}
+
+fn reason_for(solution: Solution, values: [Str]) -> Text {
+  steps = solution.why(Relation("path", 2), values)?.steps else panic("it holds")
+  if steps[steps.size - 1].reason is :derived(inference) { inference.rule } else { "given" }
+}
+
+test "a fact is explained as given, or else by its first rule, whichever of them run ahead" {
+  solution = with_chain(
+    ["path 0 1", "path a b", "path c d", "path X Y if link X Y"],
+    ["path a b", "link c d"],
+  )
+  expect reason_for(solution, ["0", "1"]) == linear[0]
+  expect reason_for(solution, ["a", "b"]) == "given"
+  expect reason_for(solution, ["c", "d"]) == "path c d"
+}

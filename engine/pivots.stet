@@ -2,7 +2,8 @@
 //
 // In `descends(child, old) if descends(parent, old), became(parent, child)`, `old` passes unchanged
 // from the recursive condition to the head. So the facts about one old parcel never depend on those
-// about another, and that column is a pivot. Each range of its values is a slice.
+// about another, and that column is a pivot. Each range of its values is a slice. A rule that reads
+// nothing of the stratum has no say in this, since its facts can be dealt to the slices afterward.
 
 import ./clause { Clause, Goal, Rulebook, Variable }
 
@@ -52,6 +53,7 @@ fn pivots_from(first: Size, relations: [Size], book: Rulebook) -> List<Size>? {
         is_followed(done, relation, pivots, relations)
       }
 
+      if not clause.present.any(goal => members.has(goal.relation)) { continue }
       variable = try pivot_of(clause, pivots[relation])
       spec before = pivots
       for position, goal in clause.present {
@@ -70,19 +72,19 @@ fn pivots_from(first: Size, relations: [Size], book: Rulebook) -> List<Size>? {
   relations.map(relation => pivots[relation])
 }
 
-// Whether each rule of a stratum has a variable in its head's pivot, and the same one in the pivot
-// of each condition that reads the stratum.
+// Whether each condition that reads a stratum has a variable in its pivot, and its rule's head has
+// the same one in its own.
 pub spec fn are_pivots(columns: [Size], relations: [Size], book: Rulebook) -> Bool {
   columns.size == relations.size and every member, relation in relations {
     every clause in book.deriving(relation) {
-      clause.head.operands.get(columns[member]) is some(:variable(it))
-        and every goal in clause.present {
-          every other in 0..relations.size {
-            if goal.relation == relations[other] {
-              goal.operands.get(columns[other]) == :variable(it)
-            }
+      every goal in clause.present {
+        every other in 0..relations.size {
+          if goal.relation == relations[other] {
+            clause.head.operands.get(columns[member]) is some(:variable(it))
+              and goal.operands.get(columns[other]) == :variable(it)
           }
         }
+      }
     }
   }
 }
@@ -93,9 +95,10 @@ spec fn is_followed(
   pivots: Map<Size, Size>,
   relations: [Size],
 ) -> Bool {
-  pivots.get(relation) is some(column)
-    and clause.head.operands.get(column) is some(:variable(it))
-    and every goal in clause.present { has_pivot(goal, it, pivots, relations) }
+  (every goal in clause.present { not relations.has(goal.relation) })
+    or (pivots.get(relation) is some(column)
+      and clause.head.operands.get(column) is some(:variable(it))
+      and every goal in clause.present { has_pivot(goal, it, pivots, relations) })
 }
 
 spec fn has_pivot(

@@ -2,20 +2,13 @@
 
 import ./bytecode { Routine, Shape, Window }
 import ./catalog { order_from }
-import ./clause { Clause, Rulebook }
+import ./clause { Clause, Rulebook, witness_counts }
 import ./compiler { Compiler }
-import ./pivots { are_pivots, pivot_choices, pivot_of }
-import ./routes { Probe, Route, loop_order, route_from, sorting_cost }
-
-// How much slower a rule's loops are with no pivot, since they then get one core and miss its
-// cache. A recursive stratum loses that in all of its rounds, which aren't otherwise counted.
-const unsliced_penalty = 4.0
-const unsliced_recursion_penalty = 50.0
-
-// A choice's listed variables come first in its helper, so they'd win any tie for the pivot. But
-// one with only a few values makes slices that are far too large, so this has it lose.
-const few_values = 64.0
-const few_values_penalty = 1.01
+import ./pivots { are_pivots, pivot_choices }
+import ./routes { Probe, loop_order }
+import ./starters {
+  Starter, are_crowded, unsliced_penalty, unsliced_recursion_penalty, weigh_running_ahead,
+}
 
 // How a group of relations is derived. The routines in `once` read none of the group, and those in
 // `each_round` are driven by the group's latest facts.
@@ -23,6 +16,7 @@ pub data Plan {
   members: List<Member>,
   // Whether each member's first stored column is a pivot, which each outer loop is sorted by.
   is_sliced: Bool = false,
+  ahead: List<Ahead> = [],
   once: List<Routine> = [],
   each_round: List<Routine> = [],
   shapes: List<Shape> = [],
@@ -33,18 +27,21 @@ pub data Plan {
 // One of a stratum's relations, and the order that its columns will be stored in.
 pub data Member { relation: Size, order: List<Size>, witness_count: Size }
 
+// A rule that's derived by itself first. Its stratum then starts from its facts, as from given
+// ones.
+pub data Ahead { member: Size, origin: u32, plan: Plan }
+
 // A column for each member, if the stratum is sliced.
 type Pivots = List<Size>?
 
-// A rule that runs once, with a route from each of its conditions.
-data Starter { member: Size, clause: read Clause, routes: List<Route>, has_choice: Bool }
-
-// `orders` says how each relation's columns are stored, and is given the members' orders.
+// `orders` says how each relation's columns are stored, and is given the members' orders. `given`
+// is how many facts the members start with. Until that's known, no rule runs ahead.
 pub fn Plan.new(
   relations: [Size],
   book: Rulebook,
   edit orders: [List<Size>],
   fanout: fn(Probe) -> F64,
+  given: Size? = none,
 ) -> Plan {
   claim result.members.map(member => member.relation) == relations
 
@@ -86,40 +83,41 @@ pub fn Plan.new(
       if clause.present.any(goal => relations.has(goal.relation)) {
         recursive.push(clause)
       } else {
-        routes =
-          List.filled_by(clause.present.size, outer => route_from(clause, outer, orders, fanout))
-        starters.push(Starter {
-          member,
-          clause,
-          routes,
-          has_choice: book.criteria.has(clause.rule),
-        })
+        starters.push(Starter(member, clause, book, orders, fanout))
       }
     }
   }
 
-  penalty = if recursive.is_empty() { unsliced_penalty } else { unsliced_recursion_penalty }
-  var choices: List<Pivots> = pivot_choices(relations, book).map(pivots => some(pivots))
-  choices.push(none)
-  pivots = choices.min_by(choice => {
-    starters.sum(it => it.best_start(choice, penalty, orders, fanout)?.cost else 0.0)
-  }) else panic("there's always the choice of no pivots")
-
-  members = members_of(relations, pivots, book, orders)
-  for member in members { orders[member.relation] = member.order }
-
-  var compiler = Compiler(relations, orders), once = List<Routine>(), each_round = List<Routine>()
-  for it in starters {
-    all = List<Window>.filled(it.clause.present.size, :all)
-    once.push(
-      if it.best_start(pivots, penalty, orders, fanout) is some(start) {
-        compiler.compile(it.clause, all, it.routes[start.outer].order, start.sorted_by)
-      } else {
-        compiler.compile(it.clause, all, [])
-      }
-    )
+  // A stratum's only source of facts has nothing to gain by running ahead.
+  if given is some(count) and (count > 0 or starters.size + recursive.size > 1) {
+    weigh_running_ahead(edit starters, recursive, count, orders, fanout)
   }
 
+  penalty = if recursive.is_empty() { unsliced_penalty } else { unsliced_recursion_penalty }
+  var choices: List<Pivots> = pivot_choices(relations, book)
+    .filter(pivots => not are_crowded(pivots, starters, given else 0))
+    .map(pivots => some(pivots))
+  choices.push(none)
+  pivots = choices.min_by(choice => {
+    starters.sum(it => it.cost(pivot_for(it, choice), penalty, orders, fanout))
+      + F64(given else 0) * if choice is none { penalty } else { 1.0 }
+  }) else panic("there's always the choice of no pivots")
+
+  var ahead = List<Ahead>(), inside = List<read Starter>()
+  for it in starters {
+    if it.runs_ahead(pivot_for(it, pivots), orders, fanout) {
+      plan = plan_alone(it, edit orders, fanout)
+      ahead.push(Ahead { member: it.member, origin: it.clause.origin, plan })
+    } else {
+      inside.push(it)
+    }
+  }
+
+  members = members_of(relations, pivots, inside.map(it => it.clause) + recursive, orders)
+  for member in members { orders[member.relation] = member.order }
+
+  var compiler = Compiler(relations, orders), each_round = List<Routine>()
+  once = inside.map(it => it.compile(edit compiler, pivot_for(it, pivots), penalty, orders, fanout))
   for at, clause in recursive {
     invariant every done in 0..at {
       any round_routines(_, compiled, group, _) returned routines {
@@ -135,18 +133,41 @@ pub fn Plan.new(
   Plan {
     members,
     is_sliced: pivots is not none,
+    ahead,
     once,
     each_round,
     shapes: compiler.shapes.keys(),
     checks_repeats: not recursive.is_empty()
-      or starters.any(it => not it.clause.witnesses.is_empty()),
+      or inside.any(it => not it.clause.witnesses.is_empty()),
   }
 }
 
+fn pivot_for(starter: Starter, pivots: Pivots) -> Size? { (try pivots)[starter.member] }
+
+// It stores the rule's facts in whatever order suits the rule, and leaves that in `orders`.
+fn plan_alone(starter: Starter, edit orders: [List<Size>], fanout: fn(Probe) -> F64) -> Plan {
+  (relation, witness_count) = (starter.clause.head.relation, starter.clause.witnesses.size)
+  pivot = starter.own_pivot(orders, fanout)
+  orders[relation] =
+    order_from(if pivot is some(it) { [it].list() } else { [] }, orders[relation].size)
+
+  members = [relation]
+  var compiler = Compiler(members, orders)
+  routine = starter.compile(edit compiler, pivot, unsliced_penalty, orders, fanout)
+  Plan {
+    members: [Member { relation, order: orders[relation], witness_count }],
+    is_sliced: pivot is not none,
+    once: [routine],
+    shapes: compiler.shapes.keys(),
+    checks_repeats: witness_count > 0,
+  }
+}
+
+// Their rows have room for the witnesses of these clauses.
 fn members_of(
   relations: [Size],
   pivots: Pivots,
-  book: Rulebook,
+  clauses: [read Clause],
   orders: [List<Size>],
 ) -> List<Member> {
   claim result.map(member => member.relation) == relations
@@ -154,13 +175,14 @@ fn members_of(
     first_columns(result) == columns
   }
 
+  counts = witness_counts(clauses)
   List.filled_by(relations.size, at => Member {
     relation: relations[at],
     order: order_from(
       if pivots is some(it) { it[at..at + 1] } else { [] },
       orders[relations[at]].size,
     ),
-    witness_count: book.witness_count(relations[at]),
+    witness_count: counts.get(relations[at]) else 0,
   })
 }
 
@@ -170,44 +192,6 @@ spec fn is_recursive_in(clause: Clause, relations: [Size]) -> Bool {
 
 spec fn first_columns(members: [Member]) -> [Size] {
   members.map(member => member.order.first() else 0)
-}
-
-// A rule's outer loop, and the column that its table has to be sorted by if it isn't already.
-data Start { outer: Size, sorted_by: Size?, cost: F64 }
-
-// With pivots, the outer loop has to have the head's, so that it can read just one slice. A rule
-// with no conditions has no start.
-fn Starter.best_start(
-  self,
-  pivots: Pivots,
-  penalty: F64,
-  orders: [List<Size>],
-  fanout: fn(Probe) -> F64,
-) -> Start? {
-  var starts = List<Start>()
-  for outer, route in @routes {
-    columns = pivots else {
-      starts.push(Start { outer, sorted_by: none, cost: route.loops * penalty + route.indexes })
-      continue
-    }
-
-    goal = @clause.present[outer]
-    pivot = pivot_of(@clause, columns[@member]) else panic("a pivot is a variable")
-    column = goal.operands.find(:variable(pivot)) else continue
-    var start = Start { outer, sorted_by: none, cost: route.loops + route.indexes }
-    if goal.operands[orders[goal.relation][0]] != :variable(pivot) {
-      start.sorted_by = column
-      start.cost += fanout(Probe { goal }) * sorting_cost
-    }
-
-    if @has_choice and fanout(Probe { goal, key: [column] }) * few_values > fanout(Probe { goal }) {
-      start.cost *= few_values_penalty
-    }
-
-    starts.push(start)
-  }
-
-  try starts.min_by(start => start.cost)
 }
 
 // A recursive rule gets a routine for each condition that can match a new fact.

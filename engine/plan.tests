@@ -88,8 +88,12 @@ test "rules that don't read a recursion never stop it from being sliced, whateve
   seed: u64,
 ) {
   var rng = random.new(seed)
-  texts = [Text("d C A if d P A, became P C")].list()
-    + List.filled_by(rng.between(1, 3), _ => starting_rule(edit rng))
+  var texts = List.filled_by(rng.between(1, 3), _ => starting_rule(edit rng))
+  texts.push("d C A if d P A, became P C")
+
+  // The recursion has many ancestors to start from, which are either given or derived.
+  given = rng.below(2) * 1000
+  if given == 0 { texts.push("d C P if became P C") }
   rules = texts.map(text => rule(text))
   schema = Schema.of(rules)
   sizes = schema.relations.map(_ => 10.0.powi(rng.between(2, 7)))
@@ -98,7 +102,16 @@ test "rules that don't read a recursion never stop it from being sliced, whateve
   plan = Plan([0], Rulebook(rules, schema), edit orders, probe => {
     (size, share) = (sizes[probe.goal.relation], shares[probe.goal.relation])
     [size, max(size * share, 1.0), 1.0][probe.key.size]
-  })
+  }, given)
 
   expect plan.is_sliced and plan.members[0].order == [1, 0]
+}
+
+test "a recursion isn't stored by a column that has just one value" {
+  rules = [rule("d P crown if granted P"), rule("d C A if d P A, became P C")]
+  schema = Schema.of(rules)
+  var orders = schema.relations.map(relation => order_from([], relation.arity))
+  given = each(0, 1000)
+  plan = Plan([0], Rulebook(rules, schema), edit orders, _ => 1000.0, given)
+  expect plan.is_sliced == (given > 0) and plan.ahead.size == Int(given > 0)
 }

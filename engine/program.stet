@@ -92,7 +92,7 @@ pub fn Program.run(self, take facts: Facts) -> Solution fails Problem {
 }
 
 // Returns the bytecode as text, for a person to read. A run on more than a few facts compiles each
-// stratum again, and may put its loops in another order.
+// stratum again, and may put its loops in another order, or run some of its rules ahead.
 pub fn Program.listing(self) -> Text {
   var lines = List<Text>()
   for number, constant in @book.constants.keys() {

@@ -19,8 +19,9 @@ const pass_rate = 0.25
 pub data Probe { goal: read Goal, key: [Size] = [], bounds: [Bound] = [], sources: [Goal] = [] }
 
 // `order` has the positions of the `when` conditions, outermost first. `loops` is the cost of
-// running them, and `indexes` of building what the inner ones need.
-pub data Route { order: List<Size>, loops: F64, indexes: F64 }
+// running them, and `indexes` of building what the inner ones need. `matches` is how many rows get
+// through them all.
+pub data Route { order: List<Size>, loops: F64, indexes: F64, matches: F64 = 0.0 }
 
 // After the outer loop, it always takes the condition that leaves the fewest rows, or one that has
 // all the variables. Ties keep the rule's own order.
@@ -107,6 +108,7 @@ pub fn route_from(
     }
   }
 
+  route.matches = rows
   route
 }
 

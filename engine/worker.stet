@@ -5,7 +5,6 @@
 
 import ./block { Block }
 import ./bytecode { Routine }
-import ./clause { given_origin }
 import ./growing_table { Candidates }
 import ./machine { Machine }
 import ./plan { Plan }
@@ -32,13 +31,14 @@ pub data Pace {
   rows_worth_ranking: Size = 64,
 }
 
-pub data Job {
-  plan: read Plan,
-  inputs: Inputs,
-  // Each member's given facts, in the order that the plan stores it in.
-  given: [SortedTable],
-  pace: Pace,
-}
+pub data Job { plan: read Plan, inputs: Inputs, stocks: [Stock], pace: Pace }
+
+// Facts that a member starts with, in the order that the plan stores it in. They were given, or
+// else derived ahead by the rule at this position.
+pub data Stock { member: Size, origin: u32, rule: Size? = none, table: SortedTable }
+
+// What gives a slice its first facts.
+type Source = stock(read Stock) | routine(read Routine)
 
 // What a worker has derived for some values of the pivot: the blocks of each of the stratum's
 // members, in order. `rounds` is the most that any slice took.
@@ -52,18 +52,35 @@ pub data Harvest {
 
 type Worker { machine: Machine, workspace: Workspace, harvest: Harvest }
 
-// Returns the tables that a stratum starts from.
-fn Job.seeds(self) -> List<read SortedTable> {
-  var seeds = List<read SortedTable>()
-  for table in @given {
-    if table.size() > 0 { seeds.push(table) }
+// A fact is explained by the first source that has it. So the given facts come first, and then the
+// rules in their own order.
+fn Job.sources(self) -> List<Source> {
+  var sources = List<Source>()
+  sources.reserve_exact(@stocks.size + @plan.once.size)
+  for stock in @stocks {
+    if stock.table.size() > 0 { sources.push(:stock(stock)) }
   }
 
-  for routine in @plan.once {
-    if routine.loop_count > 0 { seeds.push(@inputs.table(routine.shapes[0])) }
-  }
+  for routine in @plan.once { sources.push(:routine(routine)) }
+  if @plan.ahead.is_empty() { return sources }
+  sources.sort_by(source => match source {
+    :stock(it) => Int(it.rule else -1)
+    :routine(it) => it.rule
+  })
 
-  seeds
+  sources
+}
+
+// A rule with no conditions starts from no table.
+fn Job.table_of(self, source: Source) -> read SortedTable? {
+  match source {
+    :stock(it) => it.table
+    :routine(it) => if it.loop_count > 0 { @inputs.table(it.shapes[0]) } else { none }
+  }
+}
+
+fn Job.seeds(self, sources: [Source]) -> List<read SortedTable> {
+  sources.filter_map(it => @table_of(it))
 }
 
 // Derives the whole stratum, in shares that are each for one core.
@@ -82,15 +99,16 @@ pub fn Job.derive_all(self) -> List<Harvest> fails Problem {
 
   claim if succeeds and not @plan.is_sliced { result.size == 1 }
 
+  sources = @sources()
   bounds = if @plan.is_sliced {
-    share_bounds(@seeds(), @pace.first_step)
+    share_bounds(@seeds(sources), @pace.first_step)
   } else {
     [all_values.start, all_values.end].list()
   }
 
   // A share may derive any number of facts, so each counts as plenty of work.
   harvests = map_numbers(bounds.size - 1, sharing.parallel_minimum * (bounds.size - 2), share => {
-    @derive(Span { start: bounds[share], end: bounds[share + 1] })
+    @derive(Span { start: bounds[share], end: bounds[share + 1] }, sources)
   })
 
   prove every at, it in harvests {
@@ -101,20 +119,20 @@ pub fn Job.derive_all(self) -> List<Harvest> fails Problem {
 }
 
 // Derives the facts whose pivots have these values. Without a pivot, that has to be all values.
-fn Job.derive(self, values: Span) -> Harvest fails Problem {
+fn Job.derive(self, values: Span, all_sources: [Source]) -> Harvest fails Problem {
   claim if succeeds { result.values == values }
 
   // Each of the values is in one slice, and the slices are taken in order.
   claim if succeeds {
     every value in values.start..values.end {
-      any Worker.derive_slice(_, _, slice) returned _ { slice.start <= value < slice.end }
+      any Worker.derive_slice(_, _, slice, _) returned _ { slice.start <= value < slice.end }
     }
   }
 
-  claim before Worker.derive_slice(_, _, slice) {
+  claim before Worker.derive_slice(_, _, slice, _) {
     values.start <= slice.start < slice.end <= values.end
       and (@plan.is_sliced or slice == values)
-      and every Worker.derive_slice(_, _, earlier) returned _ { earlier.end <= slice.start }
+      and every Worker.derive_slice(_, _, earlier, _) returned _ { earlier.end <= slice.start }
   }
 
   var worker = Worker {
@@ -123,13 +141,16 @@ fn Job.derive(self, values: Span) -> Harvest fails Problem {
     harvest: Harvest { values: proof_only(values), blocks: @plan.members.map(_ => List<Block>()) },
   }
 
-  seeds = @seeds()
+  // There may be thousands of small rules, and most then have nothing for these slices.
+  sources =
+    all_sources.filter(it => values == all_values or @table_of(it)?.rows_in(values).size() != 0)
+  seeds = @seeds(sources)
   var left = copy values, step = @pace.first_step
   while left.size() > 0 {
     invariant @plan.is_sliced or left.start == values.start or left.start == values.end
 
     slice = if @plan.is_sliced { first_slice(seeds, left, step) } else { copy left }
-    found = worker.derive_slice(self, slice)
+    found = worker.derive_slice(self, slice, sources)
     step = (step * @pace.slice_size / max(found, 1)).clamp(1, min(4 * step, 8 * @pace.slice_size))
     left.start = slice.end
   }
@@ -139,19 +160,13 @@ fn Job.derive(self, values: Span) -> Harvest fails Problem {
 }
 
 // Returns how many facts the slice has.
-fn Worker.derive_slice(edit self, job: Job, slice: Span) -> Int fails Problem {
-  for member, table in job.given {
-    @add_given(member, table, table.rows_in(slice), job.pace.lane_limit)
-  }
-
-  for routine in job.plan.once {
-    outer = if routine.loop_count > 0 {
-      job.inputs.table(routine.shapes[0]).rows_in(slice)
-    } else {
-      Span { start: 0, end: 0 }
+fn Worker.derive_slice(edit self, job: Job, slice: Span, sources: [Source]) -> Int fails Problem {
+  for source in sources {
+    rows = job.table_of(source)?.rows_in(slice) else Span { start: 0, end: 0 }
+    match source {
+      :stock(stock) => @add_stock(stock, rows, job.pace.lane_limit)
+      :routine(routine) => @run(routine, rows, job.inputs)
     }
-
-    @run(routine, outer, job.inputs)
   }
 
   @harvest.rounds = max(@harvest.rounds, @run_rounds(job))
@@ -201,19 +216,18 @@ inline fn Worker.run(edit self, routine: Routine, outer: Span, inputs: Inputs) f
   @harvest.matches += @machine.run(routine, outer, inputs, edit @workspace)
 }
 
-fn Worker.add_given(edit self, member: Size, table: SortedTable, rows: Span, lane_limit: Size)
-    fails Problem {
+fn Worker.add_stock(edit self, stock: Stock, rows: Span, lane_limit: Size) fails Problem {
   require lane_limit > 0
 
   for start in rows.start..rows.end by lane_limit {
     count = min(lane_limit, rows.end - start)
-    places: List<Size> = List.filled_by(table.order.size, place => place)
-    lists = places.map(place => table.column(place, Span { start, end: start + count }))
-    @workspace.tables[member].insert(Candidates {
+    places: List<Size> = List.filled_by(stock.table.order.size, place => place)
+    lists = places.map(place => stock.table.column(place, Span { start, end: start + count }))
+    @workspace.tables[stock.member].insert(Candidates {
       lists,
       count,
       values: places,
-      origin: given_origin,
+      origin: stock.origin,
       witnesses: [],
     })
   }

@@ -35,12 +35,14 @@ fn main() {
   }
 }
 
-// The registry's rules are all derived in slices, and kin can't be. Of those with helpers, one
-// has a filter and a range, and two have choices, of which one is made in each round.
+// The registry's rules are all derived in slices, with one rule that runs ahead, and kin can't be.
+// Of those with helpers, one has a filter and a range, and two have choices, of which one is made
+// in each round.
 fn rules() -> List<Rule> {
   (a, b) = (Term.variable("a"), Term.variable("b"))
   land.rules() + [
     clerks_rule(),
+    Rule("from the Crown", land.descends.of([a, :value("Crown")])).when(land.noted.of([a, b])),
     Rule("heirs are kin", kin.of([a, b])).when(land.present_heir.of([a, b])),
     Rule("kin both ways", kin.of([b, a])).when(kin.of([a, b])),
     Rule("in a town with a note", Relation("near_a_note", 1).of([a]))
