@@ -1,6 +1,7 @@
 // Whatever is in the names and values, what's printed has to read as what it stands for.
 
 import fixpoint { Comparison, Facts, Program, Relation, Rule, Term }
+import unicode
 
 const awkward: List<Text> = [
   "\n",
@@ -11,6 +12,7 @@ const awkward: List<Text> = [
   "\u{85}",
   "\u{2028}",
   "\u{202e}",
+  "\u{feff}",
   `\`,
   `"`,
   "n",
@@ -70,4 +72,36 @@ test "no name or value adds a line to what's printed, or steers a terminal" (res
 test "different values print differently" {
   values = awkward + awkward.flat_map(first => awkward.map(second => "{first}{second}"))
   expect Set.of(values.map(value => Term.value(value).text())).size == values.size
+}
+
+test "a mark that doesn't show is escaped, and a question returns it as it was given" {
+  (name, shown) = each(
+    ("\u{feff}Farm", `\u{feff}Farm`),
+    ("Fa\u{200b}rm", `Fa\u{200b}rm`),
+    ("Fa\u{ad}rm", `Fa\u{ad}rm`),
+    ("Pré", "Pré"),
+  )
+
+  (noted, named) = (Relation("noted", 2), Relation(name, 0))
+  var facts = Facts()
+  facts.add(noted, [name, "way"])
+  var solution =
+    Program([Rule(name, named.of([])).when(noted.of([:anything, :anything]))]).run(facts)
+  expect "{try solution.why(noted, [name, "way"])}" == "1. noted(\"{shown}\", \"way\"): given"
+  expect "{try solution.why(named, [])}".ends_with("2. {shown}(): {shown}, from 1")
+  expect solution.find(noted.of([:anything, :anything])) == [[name, "way"]]
+}
+
+test "each format character is escaped wherever a name or a value is printed" {
+  set_time_limit(120s)
+  marks = (try unicode.category_ranges("Cf")).chunks(2)
+    .list()
+    .flat_map(ends => { List.filled_by(ends[1] - ends[0] + 1, at => ends[0] + at) })
+
+  expect marks.size >= 170
+  with_control = printed("a\u{1b}b")
+  for mark in marks {
+    expect printed("a{try Char.of(u32(mark))}b")
+      == with_control.map(text => text.replace(`{1b}`, "\{{mark.hex(1)}}"))
+  }
 }
