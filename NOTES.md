@@ -67,8 +67,10 @@
 - `work.visits` leaves out sorting, indexing, filtering a complete relation, and the passes in which a
   choice compares its values. A rule with a choice always has a helper, which finds those values.
 - `find` sorts by the bytes of each value in turn, so "P-10" comes before "P-9".
-- In anything that's printed, line breaks, other control characters and marks that reorder text are
-  escaped, as `\r` or `\u{1b}`. The values that questions return are as they were given.
+- In anything that's printed, line breaks, other control characters and Unicode's format characters
+  (category Cf) are escaped, as `\r`, `\u{1b}` or `\u{feff}`. The values that questions return are
+  as they were given. So are the names in a bare record, such as a `Relation` or an `Inference`, that
+  a caller prints in Stet's own form.
 - A run has no limit but memory and 32-bit numbering: about 4.2 billion facts in a relation, and as
   many distinct values. Past those counts it fails with `too_large`, if memory lasts that long.
   Values are numbered in batches, so that failure may come from a later `add`, or from the run.

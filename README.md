@@ -187,7 +187,7 @@ A refusal is a `Problem`, which prints as a sentence.
 A release that's recorded under "relased" stops the run: `there are facts under "relased", which no rule mentions`. Of several such relations, it names the first by bytes. These mistakes still go unnoticed:
 - **A relation that's misspelled in a rule,** if the right name has no facts, is allowed, or is in another rule or condition too. The misspelled one is just empty, so `not relased(l, n)` always holds. If it's a rule's head, its results go under the wrong name.
 - **Facts under the wrong relation,** if a rule mentions that one or it's allowed.
-- **A misspelled value.** A note on "Farm " with a trailing space isn't on "Farm", and nor is one on "farm".
+- **A misspelled value.** A note on "Farm " with a trailing space isn't on "Farm", and nor is one on "farm". A derivation shows marks such as a byte order mark or a zero-width space, as in `"\u{feff}Farm"`, but letters that look alike still print alike, as do the two ways to encode "é".
 
 ## How it works
 The code is in engine/, and the lemmas for its longer proofs are in engine/proofs/.
@@ -340,7 +340,7 @@ On random rules and facts, against a brute-force model (tests/agreement.tests):
 - All of that holds with comparisons, which the model makes in its own way. Each that a derivation shows is true, and a question's drop just the answers that a rule's would.
 - It holds with choices too, in recursive rules as well. No way of meeting the rule from the final facts beats a choice that a derivation shows.
 
-tests/effort.tests limits the rows visited by random rules whose conditions make a tree, and whose head's variables are all in one of them, with and without comparisons with values. It also limits them for some ranges and searches, and for choices. tests/printing.tests checks that no name or value adds a line to what's printed.
+tests/effort.tests limits the rows visited by random rules whose conditions make a tree, and whose head's variables are all in one of them, with and without comparisons with values. It also limits them for some ranges and searches, and for choices. tests/printing.tests checks that no name or value adds a line to what's printed, and that each format character is escaped.
 
 tests/land.tests checks on random histories that each of the demo's parcels is present, has a present heir or is untraced.
 
