@@ -13,9 +13,7 @@ pub fn Schema.of(rules: [Rule]) -> Schema fails Problem {
   claim if succeeds { result.is_for(rules) }
 
   var schema = Schema()
-  for at, rule in rules {
-    invariant schema.is_for(rules[..at])
-
+  for rule in rules {
     _ = schema.add(rule.head.relation)
     schema.add_all(rule.present)
     schema.add_all(rule.absent)
