@@ -41,7 +41,7 @@ Yard
 
 demo/ is a fuller registry, with notes that are inherited and released. Its rules are in demo/land.stet. Build it with `stet build demo/main.stet -o tmp/demo`, and run `tmp/demo`.
 
-In the demo, a parcel is replaced only if it's split and isn't one of its own pieces, or is merged into another parcel. Every other is present. A parcel that isn't present and has no present heir is listed in `untraced`.
+In the demo, a parcel is replaced only if it's split and isn't one of its own pieces, or is merged into another parcel. Every other recorded parcel is present. A parcel that isn't present and has no present heir is listed in `untraced`.
 
 The demo's records have no dates, so **a name that's used again can mislead,** whether it's a parcel's or a note's:
 - If Farm is split in two and the pieces are merged back into Farm, all three count as replaced. They're untraced, and their notes are in force nowhere. If there was a third piece, that's their heir, and the new Farm is missing without being listed.
@@ -206,12 +206,12 @@ These are for a four-core virtual machine, and can be a quarter longer when its 
 | Part | Time |
 |-|-|
 | Load 3.7 million facts, in no order | 175 ms |
-| Derive 24.6 million more | 205 ms |
+| Derive 25.6 million more | 240 ms |
 | Find the present heirs of 100,000 parcels | 75 ms |
 | Find the notes in force on 50,000 | 45 ms |
 | Explain 10,000 descents | 40 ms |
 | List all 309,000 notes in force | 10 ms |
-| All of it | 0.55 s, or 1.3 s on one core |
+| All of it | 0.6 s, or 1.4 s on one core |
 
 Its peak is 192 MB, which includes its own records and the answers. test/millions.stet times some other shapes of work:
 
@@ -222,7 +222,7 @@ Its peak is 192 MB, which includes its own records and the answers. test/million
 | A dense graph, where each fact is found 20 times | 1 million | 0.03 s |
 | One search among a million long, unrelated names | 1 million | 0.2 s, after 0.25 s to load |
 | Which of a million parcels are in a city that has a dispute | 250,000 | 0.03 s |
-| The demo's rules on 8 facts | 18 | 19 µs |
+| The demo's rules on 8 facts | 20 | 15 µs |
 
 **A recursion that runs on one core takes about ten times the memory,** since its facts aren't packed until it ends. For 25 million descents, that's 1.1 GB and 1.6 s, where slices take 0.11 GB and 0.3 s. It happens if no column is passed on unchanged by all of the recursive rules, as with `kin(b, a) if kin(a, b)`, or one that has a written value there. It also happens if nearly all the facts have the same few values in that column, or follow from a few hundred starting facts.
 
