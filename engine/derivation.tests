@@ -25,6 +25,17 @@ test "a fact that's both given and derivable is explained as given" {
   expect "{try solution.why(Relation("a", 1), ["p"])}" == `1. a("p"): given`
 }
 
+test "two rules that share a name each explain their own facts" {
+  var facts = Facts()
+  facts.add(Relation("split", 2), ["A", "B"])
+  facts.add(Relation("merged", 2), ["C", "D"])
+  texts = ["gone P if split P _", "gone P if merged P Q, P != Q"]
+  solution = Program(texts.map(text => Rule { ..rule(text), name: "gone" })).run(facts)
+  gone = Relation("gone", 1)
+  expect "{try solution.why(gone, ["A"])}".ends_with(`2. gone("A"): gone, from 1`)
+  expect "{try solution.why(gone, ["C"])}".ends_with(`2. gone("C"): gone, from 1 and "C" != "D"`)
+}
+
 // As a tree, this derivation would have 2^20,000 leaves.
 test "a long derivation that uses each fact twice lists it once" {
   var facts = Facts()

@@ -2,6 +2,7 @@
 
 import fixpoint { BadChoice, Choice, NegationCycle, Program, Relation, Rule, Solution }
 
+import ../demo/land
 import ../engine/notation { atom, rule }
 import ./samples { Sample }
 
@@ -67,6 +68,17 @@ test "a relation's other rules may be recursive, or have choices of their own" {
   ]
 
   expect derived(rules, transfers + ["cut P R"]) == "P Bo, P Cy, Q Ann, R Bo, R Cy"
+}
+
+test "an `unless` finds what neither of a relation's choices kept" {
+  rest = rule("rest P if area T P _, not pick T P")
+  picks =
+    ["greatest", "least"].map(it => rule("pick T P if area T P A, A is {it} as numbers for T"))
+  lines: List<Text> = [
+    "area D1 A 9", "area D1 B 10", "area D1 C 9.5", "area D1 D 1,200", "area D2 E 7",
+  ]
+  expect derived(picks + [rest], lines) == "D1 A, D1 B, D2 E"
+  expect derived([rest].list() + picks, lines) == "C, D"
 }
 
 test "a choice's variables needn't be in the head, and may repeat" {
@@ -173,6 +185,23 @@ test "a rule is refused if its own results could bring a better value" {
   )
 }
 
+test "a rule is refused for its comparisons, then for two choices, and then for a choice's terms" {
+  (more, expected) = each(
+    ("X < Z, W is greatest, Y is least", "a comparison has Z"),
+    ("W is greatest, Y is least", "has more than one choice"),
+    ("W is greatest", "the choice has W"),
+  )
+
+  expect refusal("a X if b X Y, {more}").contains(expected)
+}
+
+test "a later rule is refused for its `unless` before an earlier one is for its choice" {
+  best = Rule { ..rule("mark Y N if mark X N, edge X Y, N is least for Y"), name: "best" }
+  looping = Rule { ..rule("a x if not a y"), name: "loop" }
+  expect Program([best, looping]) fails :negation_cycle(NegationCycle { rule: "loop", path: ["a"] })
+  expect Program([best]) fails :choice_cycle(_)
+}
+
 test "a recursive rule may choose among facts that its recursion only selects" {
   (text, expected) = each(
     ("held Y N if held X N, sold X Y D, D is greatest for X", "a way, c way, d way, e way"),
@@ -187,6 +216,21 @@ test "a recursive rule may choose among facts that its recursion only selects" {
     "sold a b 1", "sold a c 2", "sold b f 3", "sold c d 4", "sold c e 4", "sold d a 5",
   ]
   expect derived([rule(text)], sales + ["held a way"]) == expected
+}
+
+test "a choice that writes a value in its head feeds a large recursion, and explains it" {
+  grant = "descends P 'Crown if granted P D O, not revoked P, D is least as numbers"
+  descent = land.rules().filter(it => it.head.relation == land.descends)
+  lines = List.filled_by(300, n => "became P{n} P{n + 1}")
+    + ["granted P100 1900 Ann", "granted P200 1850 Bo", "granted P0 1800 Cy", "revoked P0"]
+  solution = solved(descent + [Rule { ..rule(grant), name: "first grant" }], lines)
+  expect solution.count(land.descends) == 45_251
+  expect not solution.has(land.descends, ["P100", "Crown"])
+
+  derivation = try solution.why(land.descends, ["P201", "Crown"])
+  expect derivation.steps.size == 4
+  expect "{derivation}".lines()[1]
+    == `2. descends("P200", "Crown"): first grant, from 1 and no revoked("P200") and "1850" is least as numbers`
 }
 
 test "a chain of title can go from each transfer to the next" {

@@ -56,6 +56,42 @@ test "parcels that lead only to each other are untraced" {
   expect facts_of(solution, land.untraced) == ["A", "B", "Farm"]
 }
 
+test "a piece that was never recorded isn't present, so its parent is untraced" {
+  var facts = Facts()
+  facts.add(land.parcel, ["Farm"])
+  facts.add(land.split, ["Farm", "Plot"])
+  facts.add(land.noted, ["Farm", "way"])
+  solution = Program(land.rules()).run(facts)
+  expect solution.count(land.present) == 0 and solution.count(land.in_force) == 0
+  expect facts_of(solution, land.untraced) == ["Farm"]
+  expect facts_of(solution, land.bears) == ["Farm way", "Plot way"]
+}
+
+test "if a name comes back and a third piece is left, that's the heir of them all" {
+  solution = solved([
+    "split Farm A", "split Farm B", "split Farm C", "merged A Farm", "merged B Farm",
+    "noted A water",
+  ])
+  expect facts_of(solution, land.present) == ["C"]
+  expect facts_of(solution, land.present_heir) == ["C A", "C B", "C Farm"]
+  expect facts_of(solution, land.in_force) == ["C water"]
+  expect solution.count(land.untraced) == 0
+}
+
+test "a note that's released on one side of a merger comes through the other" {
+  lines: List<Text> = [
+    "split Farm A", "split Farm B", "merged A Lot", "merged B Lot", "noted Farm way",
+    "released A way",
+  ]
+  solution = solved(lines)
+  expect facts_of(solution, land.in_force) == ["Lot way"]
+
+  steps = (try solution.why(land.bears, ["Lot", "way"])).steps
+  named = steps.flat_map(step => step.fact.values)
+  expect steps.size == 8 and named.has("B") and not named.has("A")
+  expect solved(lines + ["released B way"]).count(land.in_force) == 0
+}
+
 // One parcel that went into another.
 data Change { is_split: Bool, from: Int, to: Int }
 

@@ -1,10 +1,10 @@
 // Facts under a relation that no rule mentions, which is usually a misspelled one.
 
-import fixpoint { Facts, Program, Relation, Rule }
+import fixpoint { Facts, Program, Relation, Rule, Work }
 import random
 
 import ../demo/land
-import ../engine/notation { rule }
+import ../engine/notation { atom, comparison, rule }
 import ./samples { listed, relations, sample }
 
 fn facts_of(lines: [Str]) -> Facts {
@@ -62,6 +62,18 @@ test "relations are allowed by name, before or after their facts, and each call 
   facts.add(Relation("town", 2), ["p", "t"])
   facts.add(Relation("owner", 2), ["p", "o"])
   expect refusal([rule("a X if b X")], facts) == "accepted"
+}
+
+test "a program with no rules does no work, and a relation is allowed for just one set of facts" {
+  (program, area) = (Program([]), Relation("area", 2))
+  lines = ["area Farm 9", "area Farm 9", "area Plot 10"]
+  var facts = facts_of(lines)
+  facts.allow([area])
+  var solution = program.run(facts)
+  expect solution.work == Work { rounds: 0, matches: 0, derived: 0, visits: 0 }
+  expect solution.count(area) == 2
+  expect solution.find(atom("area P A"), [comparison("A > 9 as numbers")]) == [["Plot", "10"]]
+  expect program.run(facts_of(lines)) fails :unmentioned_relation("area")
 }
 
 test "a wrong arity is refused first, and a fact that was refused isn't under any relation" {
