@@ -170,6 +170,11 @@ pub fn Clause.is_valid(self) -> Bool {
   not @head.operands.has(:anything) and needed.all(it => @present.any(goal => goal.mentions(it)))
 }
 
+// Whether one of its `when` conditions is about one of these relations.
+pub fn Clause.reads_any(self, relations: [Size]) -> Bool {
+  @present.any(goal => relations.has(goal.relation))
+}
+
 // Whether a goal has all of the clause's variables.
 pub fn Clause.is_covered_by(self, goal: Goal) -> Bool { @present.all(other => goal.covers(other)) }
 

@@ -143,7 +143,14 @@ fn Evaluation.replanned(edit self, plan: Plan, book: Rulebook) -> Plan {
 
   relations = plan.members.map(member => member.relation)
   given = relations.sum(relation => @catalog.main(relation).size())
-  Plan(relations, book, edit @orders, probe => @census.fanout(@catalog, relations, probe), given)
+  Plan(
+    relations,
+    book,
+    edit @orders,
+    probe => @census.fanout(@catalog, relations, probe),
+    given,
+    may_run_ahead: true,
+  )
 }
 
 fn Evaluation.complete(edit self, plan: Plan) fails Problem {

@@ -6,9 +6,8 @@ import ./clause { Clause, Rulebook, witness_counts }
 import ./compiler { Compiler }
 import ./pivots { are_pivots, pivot_choices }
 import ./routes { Probe, loop_order }
-import ./starters {
-  Starter, are_crowded, unsliced_penalty, unsliced_recursion_penalty, weigh_running_ahead,
-}
+import ./starters { starters_of }
+import ./strategy { Pivots, Placement, Stratum }
 
 // How a group of relations is derived. The routines in `once` read none of the group, and those in
 // `each_round` are driven by the group's latest facts.
@@ -31,17 +30,15 @@ pub data Member { relation: Size, order: List<Size>, witness_count: Size }
 // ones.
 pub data Ahead { member: Size, origin: u32, plan: Plan }
 
-// A column for each member, if the stratum is sliced.
-type Pivots = List<Size>?
-
 // `orders` says how each relation's columns are stored, and is given the members' orders. `given`
-// is how many facts the members start with. Until that's known, no rule runs ahead.
+// is how many facts the members start with.
 pub fn Plan.new(
   relations: [Size],
   book: Rulebook,
   edit orders: [List<Size>],
   fanout: fn(Probe) -> F64,
-  given: Size? = none,
+  given: Size,
+  may_run_ahead: Bool,
 ) -> Plan {
   claim result.members.map(member => member.relation) == relations
 
@@ -61,7 +58,56 @@ pub fn Plan.new(
     }
   }
 
-  var starters = List<Starter>(), recursive = List<read Clause>()
+  recursive = recursive_clauses(relations, book)
+  starters = starters_of(relations, book, orders, fanout)
+  stratum = Stratum { starters, recursive, given, may_run_ahead }
+  strategy = stratum.best_strategy(pivot_choices(relations, book))
+
+  ahead = strategy.placements.filter(it => it.runs_ahead).map(it => Ahead {
+    member: it.starter.member,
+    origin: it.starter.clause.origin,
+    plan: plan_alone(it, edit orders),
+  })
+
+  inside = strategy.placements.filter(it => not it.runs_ahead)
+  members =
+    members_of(relations, strategy.pivots, inside.map(it => it.starter.clause) + recursive, orders)
+  for member in members { orders[member.relation] = member.order }
+
+  var compiler = Compiler(relations, orders), each_round = List<Routine>()
+  once = inside.map(it => it.starter.compile(it.start, edit compiler))
+  for at, clause in recursive {
+    invariant every done in 0..at {
+      any round_routines(_, compiled, group, _) returned routines {
+        compiled == recursive[done]
+          and group == relations
+          and every it in routines { each_round.has(it) }
+      }
+    }
+
+    each_round.append(round_routines(edit compiler, clause, relations, fanout))
+  }
+
+  Plan {
+    members,
+    is_sliced: strategy.pivots is not none,
+    ahead,
+    once,
+    each_round,
+    shapes: compiler.shapes.keys(),
+    checks_repeats: not recursive.is_empty()
+      or inside.any(it => not it.starter.clause.witnesses.is_empty()),
+  }
+}
+
+fn recursive_clauses(relations: [Size], book: Rulebook) -> List<read Clause> {
+  claim every relation in relations {
+    every clause in book.deriving(relation) {
+      if is_recursive_in(clause, relations) { result.has(clause) }
+    }
+  }
+
+  var recursive = List<read Clause>()
   for member, relation in relations {
     invariant every done in relations[..member] {
       every clause in book.deriving(done) {
@@ -80,80 +126,23 @@ pub fn Plan.new(
         if is_recursive_in(other, relations) { recursive.has(other) }
       }
 
-      if clause.present.any(goal => relations.has(goal.relation)) {
-        recursive.push(clause)
-      } else {
-        starters.push(Starter(member, clause, book, orders, fanout))
-      }
+      if clause.reads_any(relations) { recursive.push(clause) }
     }
   }
 
-  // A stratum's only source of facts has nothing to gain by running ahead.
-  if given is some(count) and (count > 0 or starters.size + recursive.size > 1) {
-    weigh_running_ahead(edit starters, recursive, count, orders, fanout)
-  }
-
-  penalty = if recursive.is_empty() { unsliced_penalty } else { unsliced_recursion_penalty }
-  var choices: List<Pivots> = pivot_choices(relations, book)
-    .filter(pivots => not are_crowded(pivots, starters, given else 0))
-    .map(pivots => some(pivots))
-  choices.push(none)
-  pivots = choices.min_by(choice => {
-    starters.sum(it => it.cost(pivot_for(it, choice), penalty, orders, fanout))
-      + F64(given else 0) * if choice is none { penalty } else { 1.0 }
-  }) else panic("there's always the choice of no pivots")
-
-  var ahead = List<Ahead>(), inside = List<read Starter>()
-  for it in starters {
-    if it.runs_ahead(pivot_for(it, pivots), orders, fanout) {
-      plan = plan_alone(it, edit orders, fanout)
-      ahead.push(Ahead { member: it.member, origin: it.clause.origin, plan })
-    } else {
-      inside.push(it)
-    }
-  }
-
-  members = members_of(relations, pivots, inside.map(it => it.clause) + recursive, orders)
-  for member in members { orders[member.relation] = member.order }
-
-  var compiler = Compiler(relations, orders), each_round = List<Routine>()
-  once = inside.map(it => it.compile(edit compiler, pivot_for(it, pivots), penalty, orders, fanout))
-  for at, clause in recursive {
-    invariant every done in 0..at {
-      any round_routines(_, compiled, group, _) returned routines {
-        compiled == recursive[done]
-          and group == relations
-          and every it in routines { each_round.has(it) }
-      }
-    }
-
-    each_round.append(round_routines(edit compiler, clause, relations, fanout))
-  }
-
-  Plan {
-    members,
-    is_sliced: pivots is not none,
-    ahead,
-    once,
-    each_round,
-    shapes: compiler.shapes.keys(),
-    checks_repeats: not recursive.is_empty()
-      or inside.any(it => not it.clause.witnesses.is_empty()),
-  }
+  recursive
 }
 
-fn pivot_for(starter: Starter, pivots: Pivots) -> Size? { (try pivots)[starter.member] }
-
 // It stores the rule's facts in whatever order suits the rule, and leaves that in `orders`.
-fn plan_alone(starter: Starter, edit orders: [List<Size>], fanout: fn(Probe) -> F64) -> Plan {
+fn plan_alone(placement: Placement, edit orders: [List<Size>]) -> Plan {
+  (starter, pivot) = (placement.starter, placement.start.pivot)
   (relation, witness_count) = (starter.clause.head.relation, starter.clause.witnesses.size)
-  pivot = starter.own_pivot(orders, fanout)
   orders[relation] =
     order_from(if pivot is some(it) { [it].list() } else { [] }, orders[relation].size)
 
   members = [relation]
   var compiler = Compiler(members, orders)
-  routine = starter.compile(edit compiler, pivot, unsliced_penalty, orders, fanout)
+  routine = starter.compile(placement.start, edit compiler)
   Plan {
     members: [Member { relation, order: orders[relation], witness_count }],
     is_sliced: pivot is not none,

@@ -39,8 +39,14 @@ fn planned(text: Str, fanout: fn(Size, [Size]) -> F64) -> List<Text> {
   rules = [rule(text)]
   schema = Schema.of(rules)
   var orders = schema.relations.map(relation => order_from([], relation.arity))
-  plan =
-    Plan([0], Rulebook(rules, schema), edit orders, probe => fanout(probe.goal.relation, probe.key))
+  plan = Plan(
+    [0],
+    Rulebook(rules, schema),
+    edit orders,
+    probe => fanout(probe.goal.relation, probe.key),
+    given: 0,
+    may_run_ahead: false,
+  )
   plan.once[0].listing(schema, plan.shapes).filter(line => line.contains(" all "))
 }
 
@@ -102,7 +108,7 @@ test "rules that don't read a recursion never stop it from being sliced, whateve
   plan = Plan([0], Rulebook(rules, schema), edit orders, probe => {
     (size, share) = (sizes[probe.goal.relation], shares[probe.goal.relation])
     [size, max(size * share, 1.0), 1.0][probe.key.size]
-  }, given)
+  }, given, may_run_ahead: true)
 
   expect plan.is_sliced and plan.members[0].order == [1, 0]
 }
@@ -112,6 +118,6 @@ test "a recursion isn't stored by a column that has just one value" {
   schema = Schema.of(rules)
   var orders = schema.relations.map(relation => order_from([], relation.arity))
   given = each(0, 1000)
-  plan = Plan([0], Rulebook(rules, schema), edit orders, _ => 1000.0, given)
+  plan = Plan([0], Rulebook(rules, schema), edit orders, _ => 1000.0, given, may_run_ahead: true)
   expect plan.is_sliced == (given > 0) and plan.ahead.size == Int(given > 0)
 }

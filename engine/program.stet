@@ -60,7 +60,9 @@ pub fn compiled(rules: [Rule], has_helpers: Bool) -> Program fails Problem {
   }
 
   var orders = schema.relations.map(relation => order_from([], relation.arity))
-  plans = strata.map(relations => Plan(relations, book, edit orders, guessed_fanout))
+  plans = strata.map(
+    relations => Plan(relations, book, edit orders, guessed_fanout, given: 0, may_run_ahead: false)
+  )
 
   if not can_run_in_order(plans, book) { panic("the plans are out of order") }
   Program { rules, book, schema, last_read_by: last_reads(plans), plans }
