@@ -11,8 +11,9 @@ import ./selection { Selection }
 
 // What the routines of one stratum share.
 pub type Compiler {
-  members: [Size],
-  // The order that each relation's columns are stored in.
+  // The stratum's relations, each with the order that its columns will be stored in.
+  members: Map<Size, [Size]>,
+  // The order that any other relation's columns are stored in.
   orders: [List<Size>],
   pub readonly shapes: Set<Shape> = Set(),
 }
@@ -30,7 +31,7 @@ type Draft {
   on_empty: Address = halt_address,
 }
 
-pub fn Compiler.new(members: [Size], orders: [List<Size>]) -> Compiler {
+pub fn Compiler.new(take members: Map<Size, [Size]>, orders: [List<Size>]) -> Compiler {
   Compiler { members, orders }
 }
 
@@ -96,13 +97,17 @@ pub fn Compiler.compile(
   }
 }
 
+fn Compiler.order_of(self, relation: Size) -> [Size] {
+  @members.get(relation) else @orders[relation]
+}
+
 fn Compiler.add_emit(self, edit draft: Draft, clause: Clause) {
   claim windows_in(draft.code) == windows_in(old draft.code)
 
   head = clause.head
   output = Output {
-    member: @members.find(head.relation) else panic("a rule's head is in its stratum"),
-    values: @orders[head.relation].map(column => draft.register_for(head.operands[column])),
+    member: @members.position(head.relation) else panic("a rule's head is in its stratum"),
+    values: @order_of(head.relation).map(column => draft.register_for(head.operands[column])),
     origin: clause.origin,
     witnesses: clause.witnesses.map(variable => draft.register_for(:variable(variable))),
   }
@@ -130,7 +135,7 @@ fn Compiler.scan(
   order = if sorted_by is some(column) {
     order_from([column], goal.operands.size)
   } else {
-    copy @orders[goal.relation]
+    copy @order_of(goal.relation)
   }
 
   shape = @shape(goal, order, :scan)
@@ -150,7 +155,7 @@ fn Compiler.lookup(
   claim windows_in(draft.code) == windows_in(old draft.code)
 
   known = goal.known_columns(variable => draft.variables[variable] is not none)
-  stored = @orders[goal.relation]
+  stored = @order_of(goal.relation)
   bounded = bounds.first_items(1).map(bound => bound.column)
   order = if catalog.begins_with(stored, known) and stored[known.size..].starts_with(bounded) {
     copy stored
@@ -169,7 +174,7 @@ fn Compiler.lookup(
 }
 
 fn Compiler.shape(edit self, goal: Goal, order: [Size], access: Access) -> Size {
-  member = @members.find(goal.relation).map(at => Size(at))
+  member = @members.position(goal.relation).map(at => Size(at))
   var shape = Shape { relation: goal.relation, member, order, access, contest: goal.contest }
   if member is none { shape.filters = Selection.of(goal).filters }
   @shapes.add(shape)

@@ -7,7 +7,7 @@ fn listing(text: Str, windows: [Window], order: [Size] = [0, 1, 2, 3]) -> List<T
   rules = [rule(text)]
   schema = Schema.of(rules)
   orders = schema.relations.map(relation => order_from([], relation.arity))
-  var compiler = Compiler([0], orders)
+  var compiler = Compiler(Map.of_pairs([(Size(0), orders[0][..])]), orders)
   routine = compiler.compile(Rulebook(rules, schema).deriving(0)[0], windows, order[..windows.size])
   routine.listing(schema, compiler.shapes.keys())
 }

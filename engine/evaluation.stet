@@ -146,7 +146,7 @@ fn Evaluation.replanned(edit self, plan: Plan, book: Rulebook) -> Plan {
   Plan(
     relations,
     book,
-    edit @orders,
+    @orders,
     probe => @census.fanout(@catalog, relations, probe),
     given,
     may_run_ahead: true,

@@ -41,7 +41,7 @@ fn matches(text: Str, windows: [Window], earlier: Edges, latest: Edges = []) -> 
   orders = schema.relations.map(relation => order_from([], relation.arity))
   relations: List<Size> = if latest.is_empty() { [0] } else { [0, 1] }
   order: List<Size> = if windows.find(:latest) == 1 { [1, 0] } else { [0, 1, 2] }
-  var compiler = Compiler(relations, orders)
+  var compiler = Compiler(Map.of(relations, it => (it, orders[it][..])), orders)
   routine = compiler.compile(clause, windows, order[..windows.size])
 
   members = relations.map(relation => Member {

@@ -30,12 +30,12 @@ pub data Member { relation: Size, order: List<Size>, witness_count: Size }
 // ones.
 pub data Ahead { member: Size, origin: u32, plan: Plan }
 
-// `orders` says how each relation's columns are stored, and is given the members' orders. `given`
-// is how many facts the members start with.
+// `orders` says how each relation's columns are stored so far, and `given` is how many facts the
+// members start with.
 pub fn Plan.new(
   relations: [Size],
   book: Rulebook,
-  edit orders: [List<Size>],
+  orders: [List<Size>],
   fanout: fn(Probe) -> F64,
   given: Size,
   may_run_ahead: Bool,
@@ -63,19 +63,48 @@ pub fn Plan.new(
   stratum = Stratum { starters, recursive, given, may_run_ahead }
   strategy = stratum.best_strategy(pivot_choices(relations, book))
 
-  ahead = strategy.placements.filter(it => it.runs_ahead).map(it => Ahead {
-    member: it.starter.member,
-    origin: it.starter.clause.origin,
-    plan: plan_alone(it, edit orders),
-  })
-
   inside = strategy.placements.filter(it => not it.runs_ahead)
-  members =
-    members_of(relations, strategy.pivots, inside.map(it => it.starter.clause) + recursive, orders)
-  for member in members { orders[member.relation] = member.order }
+  var plan = Plan.of(relations, strategy.pivots, inside, recursive, orders, fanout)
+  plan.ahead = strategy.placements.filter(it => it.runs_ahead).map(it => Ahead(it, orders, fanout))
+  plan
+}
 
-  var compiler = Compiler(relations, orders), each_round = List<Routine>()
-  once = inside.map(it => it.starter.compile(it.start, edit compiler))
+// It's planned as a stratum that has just the one rule.
+fn Ahead.new(placement: Placement, orders: [List<Size>], fanout: fn(Probe) -> F64) -> Ahead {
+  clause = placement.starter.clause
+  pivots = placement.start.pivot.map(column => [column].list())
+  plan = Plan.of([clause.head.relation], pivots, [placement], [], orders, fanout)
+  Ahead { member: placement.starter.member, origin: clause.origin, plan }
+}
+
+// Lays out the members and compiles their rules, once all has been decided.
+fn Plan.of(
+  relations: [Size],
+  pivots: Pivots,
+  placements: [Placement],
+  recursive: [read Clause],
+  orders: [List<Size>],
+  fanout: fn(Probe) -> F64,
+) -> Plan {
+  claim result.members.map(member => member.relation) == relations
+  claim result.is_sliced == (pivots is not none)
+  claim if pivots is some(columns) and columns.size == relations.size {
+    first_columns(result.members) == columns
+  }
+
+  claim every clause in recursive {
+    any round_routines(_, compiled, group, _) returned routines {
+      compiled == clause
+        and group == relations
+        and every it in routines { result.each_round.has(it) }
+    }
+  }
+
+  members =
+    members_of(relations, pivots, placements.map(it => it.starter.clause) + recursive, orders)
+  var compiler = Compiler(Map.of(members, it => (it.relation, it.order[..])), orders)
+  once = placements.map(it => it.starter.compile(it.start, edit compiler))
+  var each_round = List<Routine>()
   for at, clause in recursive {
     invariant every done in 0..at {
       any round_routines(_, compiled, group, _) returned routines {
@@ -90,13 +119,11 @@ pub fn Plan.new(
 
   Plan {
     members,
-    is_sliced: strategy.pivots is not none,
-    ahead,
+    is_sliced: pivots is not none,
     once,
     each_round,
     shapes: compiler.shapes.keys(),
-    checks_repeats: not recursive.is_empty()
-      or inside.any(it => not it.starter.clause.witnesses.is_empty()),
+    checks_repeats: not recursive.is_empty() or members.any(it => it.witness_count > 0),
   }
 }
 
@@ -131,25 +158,6 @@ fn recursive_clauses(relations: [Size], book: Rulebook) -> List<read Clause> {
   }
 
   recursive
-}
-
-// It stores the rule's facts in whatever order suits the rule, and leaves that in `orders`.
-fn plan_alone(placement: Placement, edit orders: [List<Size>]) -> Plan {
-  (starter, pivot) = (placement.starter, placement.start.pivot)
-  (relation, witness_count) = (starter.clause.head.relation, starter.clause.witnesses.size)
-  orders[relation] =
-    order_from(if pivot is some(it) { [it].list() } else { [] }, orders[relation].size)
-
-  members = [relation]
-  var compiler = Compiler(members, orders)
-  routine = starter.compile(placement.start, edit compiler)
-  Plan {
-    members: [Member { relation, order: orders[relation], witness_count }],
-    is_sliced: pivot is not none,
-    once: [routine],
-    shapes: compiler.shapes.keys(),
-    checks_repeats: witness_count > 0,
-  }
 }
 
 // Their rows have room for the witnesses of these clauses.

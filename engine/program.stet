@@ -60,9 +60,12 @@ pub fn compiled(rules: [Rule], has_helpers: Bool) -> Program fails Problem {
   }
 
   var orders = schema.relations.map(relation => order_from([], relation.arity))
-  plans = strata.map(
-    relations => Plan(relations, book, edit orders, guessed_fanout, given: 0, may_run_ahead: false)
-  )
+  plans = strata.map(relations => {
+    // Running ahead only pays for some sizes of relation, and those aren't known yet.
+    plan = Plan(relations, book, orders, guessed_fanout, given: 0, may_run_ahead: false)
+    for member in plan.members { orders[member.relation] = member.order }
+    plan
+  })
 
   if not can_run_in_order(plans, book) { panic("the plans are out of order") }
   Program { rules, book, schema, last_read_by: last_reads(plans), plans }
