@@ -1,4 +1,4 @@
-import ./notation { rule }
+import ../tests/notation { rule }
 
 test "the variables that a head leaves out are its witnesses, with one for each blank" {
   rules = [rule("a X north if b X Y _, b Y X _, not c Y _"), rule("a X X if c X south")]

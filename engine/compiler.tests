@@ -1,5 +1,5 @@
+import ../tests/notation { rule }
 import ./clause { Rulebook }
-import ./notation { rule }
 import ./schema { Schema }
 
 // The loops are in the rule's own order, unless another is given.

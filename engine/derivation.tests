@@ -1,5 +1,6 @@
+import ../tests/notation { named, rule }
+import ../tests/outcomes { solve, solve_rules }
 import ./facts { Facts }
-import ./notation { rule, solve }
 import ./program { Program }
 import ./rules { Rule }
 
@@ -26,11 +27,8 @@ test "a fact that's both given and derivable is explained as given" {
 }
 
 test "two rules that share a name each explain their own facts" {
-  var facts = Facts()
-  facts.add(Relation("split", 2), ["A", "B"])
-  facts.add(Relation("merged", 2), ["C", "D"])
   texts = ["gone P if split P _", "gone P if merged P Q, P != Q"]
-  solution = Program(texts.map(text => Rule { ..rule(text), name: "gone" })).run(facts)
+  solution = solve_rules(texts.map(text => named("gone", text)), ["split A B", "merged C D"])
   gone = Relation("gone", 1)
   expect "{try solution.why(gone, ["A"])}".ends_with(`2. gone("A"): gone, from 1`)
   expect "{try solution.why(gone, ["C"])}".ends_with(`2. gone("C"): gone, from 1 and "C" != "D"`)
@@ -48,7 +46,7 @@ test "a long derivation that uses each fact twice lists it once" {
 test "a carriage return in a value, or a line break in a rule's name, stays inside its step" {
   var facts = Facts()
   facts.add(Relation("split", 2), ["Farm", "Field\r"])
-  gone = Rule { ..rule("gone X if split X _"), name: "by a split\nor a merger" }
+  gone = named("by a split\nor a merger", "gone X if split X _")
   solution = Program([gone]).run(facts)
   expect "{try solution.why(Relation("gone", 1), ["Farm"])}".lines()
     == [`1. split("Farm", "Field\r"): given`, `2. gone("Farm"): by a split\nor a merger, from 1`]

@@ -1,12 +1,7 @@
-import ./notation { rule, solve }
+import ../tests/notation { rule }
+import ../tests/outcomes { answers, solve }
 import ./rules { Relation }
 import ./sorted_table
-
-fn listed(solution: Solution, name: Str, arity: Size) -> List<Text> {
-  var lines = List<Text>()
-  solution.each(Relation(name, arity), values => lines.push(values.join(" ")))
-  lines.sorted()
-}
 
 // A chain of `length` edges.
 fn chain(length: Size) -> Facts {
@@ -22,7 +17,7 @@ test "recursion ends on a cycle, and lists each fact once" {
     ["path X Y if edge X Y", "path X Z if path X Y, edge Y Z"],
     ["edge a b", "edge b a", "edge a b", "edge b c"],
   )
-  expect listed(solution, "path", 2) == ["a a", "a b", "a c", "b a", "b b", "b c"]
+  expect answers(solution, Relation("path", 2)) == ["a a", "a b", "a c", "b a", "b b", "b c"]
   expect solution.count(Relation("edge", 2)) == 3
 }
 
@@ -32,7 +27,7 @@ test "a negation waits for a recursive relation, even if its rule comes first" {
     ["near a", "edge a b", "edge b c", "edge c d", "edge x a"],
   )
 
-  expect listed(solution, "far", 1) == ["x"]
+  expect answers(solution, Relation("far", 1)) == ["x"]
 }
 
 test "two relations can be derived from each other" {
@@ -41,7 +36,8 @@ test "two relations can be derived from each other" {
     ["edge a b", "edge b c", "edge c d"],
   )
 
-  expect listed(solution, "even", 1) == ["a", "c"] and listed(solution, "odd", 1) == ["b", "d"]
+  expect answers(solution, Relation("even", 1)) == ["a", "c"]
+    and answers(solution, Relation("odd", 1)) == ["b", "d"]
 }
 
 test "a relation can have no columns, and a rule can have no conditions" {
@@ -77,9 +73,9 @@ test "a fact with no values appears once, however many rules find it" {
 }
 
 // There are enough facts that the strata are planned for them.
-fn with_chain(texts: [Str], more: [Str]) -> Solution {
+fn with_chain(texts: [Str], more: [Text]) -> Solution {
   edges = List.filled_by(300, n => "edge {n} {n + 1}")
-  solve(linear.map(text => text[..]) + texts, edges.map(line => line[..]) + more)
+  solve(linear.map(text => text[..]) + texts, edges + more)
 }
 
 test "a rule that runs ahead of its stratum feeds the recursion, and explains its own facts" {

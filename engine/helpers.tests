@@ -1,5 +1,6 @@
+import ../tests/notation { rule }
+import ../tests/outcomes { solve }
 import ./facts { Facts }
-import ./notation { rule, solve }
 import ./program { Program }
 
 const at_risk = "at_risk X if town X T, town Y T, disputed Y, not settled Y _"

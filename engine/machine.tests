@@ -1,9 +1,10 @@
+import ../tests/notation { rule }
+import ../tests/outcomes { is_accepted }
 import ./bytecode { Window }
 import ./catalog { Catalog, order_from }
 import ./clause { Rulebook }
 import ./compiler { Compiler }
 import ./interner { Interner }
-import ./notation { is_accepted, rule }
 import ./numerals { Numerals }
 import ./picks { lists_of, rows_of }
 import ./plan { Member, Plan }

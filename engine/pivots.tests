@@ -1,4 +1,4 @@
-import ./notation { rule }
+import ../tests/notation { rule }
 import ./schema { Schema }
 
 fn choices(texts: [Str], relations: [Size]) -> List<List<Size>> {

@@ -1,6 +1,7 @@
 import random
 
-import ./notation { is_accepted, rule }
+import ../tests/notation { rule }
+import ../tests/outcomes { is_accepted }
 import ./program { Program }
 import ./schema { Schema }
 

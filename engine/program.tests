@@ -1,4 +1,4 @@
-import ./notation { rule }
+import ../tests/notation { rule }
 
 test "strata are listed in the order that they run, whatever order the rules came in" {
   program = Program([

@@ -1,5 +1,5 @@
+import ../tests/notation { rule }
 import ./clause { Rulebook }
-import ./notation { rule }
 import ./schema { Schema }
 
 fn guessed_order(text: Str) -> List<Size> {

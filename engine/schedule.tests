@@ -1,4 +1,4 @@
-import ./notation { rule }
+import ../tests/notation { rule }
 import ./program { Program }
 
 fn can_run(texts: [Str], order: [Int]) -> Bool {

@@ -1,4 +1,4 @@
-import ./notation { rule }
+import ../tests/notation { rule }
 import ./problem { ArityMismatch }
 
 test "relations are numbered as they're first mentioned" {

@@ -1,4 +1,5 @@
-import ./notation { atom, solve }
+import ../tests/notation { atom }
+import ../tests/outcomes { solve }
 
 test "a question tells a missing fact from a misspelled relation" {
   solution = solve(["a X if b X, not c X"], ["b p", "other q"])

@@ -1,4 +1,4 @@
-import ./notation { rule }
+import ../tests/notation { rule }
 
 fn strata_of(texts: [Str]) -> Strata {
   rules = texts.map(rule)

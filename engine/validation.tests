@@ -1,4 +1,4 @@
-import ./notation { atom, rule }
+import ../tests/notation { atom, rule }
 
 test "a rule is accepted if its conditions give every variable a value" {
   text = each("a X if b X _", "a X v if not c X _ w, b X", "a v", "a if not b _")

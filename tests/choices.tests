@@ -1,10 +1,10 @@
 // Choices as clerks use them, with answers that were worked out by hand.
 
-import fixpoint { BadChoice, Choice, NegationCycle, Program, Relation, Rule, Solution }
+import fixpoint { BadChoice, Choice, NegationCycle, Program, Relation, Rule }
 
 import ../demo/land
-import ../engine/notation { atom, rule }
-import ./samples { Sample }
+import ./notation { named, rule }
+import ./outcomes { solve_rules }
 
 const transfers: List<Text> = [
   "transfer P Ann 1990-05-01",
@@ -17,20 +17,13 @@ const areas: List<Text> = [
   "area D1 A 9", "area D1 B 10", "area D1 C 010.0", "area D1 D 1,200", "area D2 E unknown",
 ]
 
-fn latest(more: Str) -> Rule {
-  Rule { ..rule("owner P O if transfer P O D, {more}"), name: "latest" }
-}
+fn latest(more: Str) -> Rule { named("latest", "owner P O if transfer P O D, {more}") }
 
 fn largest(choice: Str) -> Rule { rule("largest T P if area T P A, A is {choice}") }
 
-fn solved(rules: [Rule], lines: [Text]) -> Solution {
-  given = lines.map(line => line.words().map(word => Text(word)))
-  Program(rules).run(Sample { rules, given }.facts())
-}
-
 // Returns the facts of the first rule's relation.
 fn derived(rules: [Rule], lines: [Text]) -> Text {
-  var solution = solved(rules, lines)
+  var solution = solve_rules(rules, lines)
   relation = rules[0].head.relation
   found = solution.find(relation.of(List.filled(relation.arity, :anything)))
   found.map(values => values.join(" ")).join(", ")
@@ -110,12 +103,12 @@ test "a printed rule shows its choice last, and a listing shows where it's made"
 }
 
 fn last_step(it: Rule, lines: [Text], values: [Str]) -> Text {
-  derivation = solved([copy it], lines).why(it.head.relation, values) else panic("it holds")
+  derivation = solve_rules([copy it], lines).why(it.head.relation, values) else panic("it holds")
   "{derivation}".cut_last('\n').1 else panic("it has a premise")
 }
 
 test "a derivation shows a choice with its values, and a caller can inspect it" {
-  solution = solved([latest("D is greatest for P")], transfers)
+  solution = solve_rules([latest("D is greatest for P")], transfers)
   derivation = try solution.why(Relation("owner", 2), ["P", "Bo"])
   expect "{derivation}" == """
     1. transfer("P", "Bo", "2003-09-09"): given
@@ -145,12 +138,12 @@ test "a step shows its choice last, and leaves out what it doesn't have" {
 test "a fact is explained by a way that was chosen, and not by one that was passed over" {
   (extreme, date) = each(("greatest", "2010-01-01"), ("least", "1990-05-01"))
   lines = transfers + ["transfer P Ann 2010-01-01", "transfer P Ann 2000-01-01"]
-  solution = solved([latest("D is {extreme} for P")], lines)
+  solution = solve_rules([latest("D is {extreme} for P")], lines)
   expect (try solution.why(Relation("owner", 2), ["P", "Ann"])).steps[0].fact.values[2] == date
 }
 
 fn refusal(text: Str) -> Text {
-  _ = Program([Rule { ..rule(text), name: "best" }]) catch problem { return "{problem}" }
+  _ = Program([named("best", text)]) catch problem { return "{problem}" }
   "accepted"
 }
 
@@ -196,8 +189,8 @@ test "a rule is refused for its comparisons, then for two choices, and then for 
 }
 
 test "a later rule is refused for its `unless` before an earlier one is for its choice" {
-  best = Rule { ..rule("mark Y N if mark X N, edge X Y, N is least for Y"), name: "best" }
-  looping = Rule { ..rule("a x if not a y"), name: "loop" }
+  best = named("best", "mark Y N if mark X N, edge X Y, N is least for Y")
+  looping = named("loop", "a x if not a y")
   expect Program([best, looping]) fails :negation_cycle(NegationCycle { rule: "loop", path: ["a"] })
   expect Program([best]) fails :choice_cycle(_)
 }
@@ -223,7 +216,7 @@ test "a choice that writes a value in its head feeds a large recursion, and expl
   descent = land.rules().filter(it => it.head.relation == land.descends)
   lines = List.filled_by(300, n => "became P{n} P{n + 1}")
     + ["granted P100 1900 Ann", "granted P200 1850 Bo", "granted P0 1800 Cy", "revoked P0"]
-  solution = solved(descent + [Rule { ..rule(grant), name: "first grant" }], lines)
+  solution = solve_rules(descent + [named("first grant", grant)], lines)
   expect solution.count(land.descends) == 45_251
   expect not solution.has(land.descends, ["P100", "Crown"])
 
@@ -234,13 +227,10 @@ test "a choice that writes a value in its head feeds a large recursion, and expl
 }
 
 test "a chain of title can go from each transfer to the next" {
-  next = Rule {
-    ..rule("title P E if title P D, transfer P _ E, D < E, E is least for P D"),
-    name: "next",
-  }
+  next = named("next", "title P E if title P D, transfer P _ E, D < E, E is least for P D")
 
   lines = transfers + ["title P 1900-01-01", "transfer P Di 2010-01-01"]
-  expect "{try solved([next], lines).why(Relation("title", 2), ["P", "2003-09-09"])}" == """
+  expect "{try solve_rules([next], lines).why(Relation("title", 2), ["P", "2003-09-09"])}" == """
     1. title("P", "1900-01-01"): given
     2. transfer("P", "Ann", "1990-05-01"): given
     3. title("P", "1990-05-01"): next, from 1 and 2 and "1900-01-01" < "1990-05-01" and "1990-05-01" is least for "P", "1900-01-01"

@@ -5,7 +5,8 @@ import fixpoint {
 }
 import random
 
-import ../engine/notation { atom, comparison, rule, solve }
+import ./notation { atom, comparison, named, rule }
+import ./outcomes { solve, solve_rules }
 import ./samples { Sample, compared_values, random_comparison }
 import ./model
 
@@ -95,7 +96,7 @@ test "a rule is refused if a side could have no value" {
 }
 
 fn refusal_of_rule(text: Str) -> Text {
-  _ = Program([Rule { ..rule(text), name: "late" }]) catch problem { return "{problem}" }
+  _ = Program([named("late", text)]) catch problem { return "{problem}" }
   "accepted"
 }
 
@@ -115,21 +116,18 @@ test "a rule may compare two written values, and have nothing else" {
 
 fn farm(sign: Str) -> Solution {
   rules = [
-    Rule { ..rule("bears P N D if noted P N D"), name: "own" },
-    Rule { ..rule("bears C N E if bears P N D, cut P C E, D {sign} E"), name: "passed" },
+    named("own", "bears P N D if noted P N D"),
+    named("passed", "bears C N E if bears P N D, cut P C E, D {sign} E"),
   ]
 
-  lines = [
+  solve_rules(rules, [
     "cut Farm Plot 1990-05-01",
     "cut Plot Garden 2001-07-01",
     "noted Farm way 1985-02-11",
     "noted Farm lease 1990-05-01",
     "noted Farm mortgage 1995-03-01",
     "noted Plot drain 1999-01-01",
-  ]
-
-  Program(rules)
-    .run(Sample { rules, given: lines.map(line => line.words().map(it => Text(it))) }.facts())
+  ])
 }
 
 fn found(edit solution: Solution, pattern: Str, comparisons: [Str] = []) -> List<Text> {
@@ -196,10 +194,10 @@ test "charges of the same day are both first" {
 }
 
 test "comparisons are shown last, in the order written" {
-  it = Rule { ..rule("a X if X < 10 as numbers, not c X, b X Y, 1985 < Y"), name: "late" }
+  it = named("late", "a X if X < 10 as numbers, not c X, b X Y, 1985 < Y")
   expect "{it}" == `a(X) if b(X, Y), not c(X), X < "10" as numbers, "1985" < Y`
 
-  solution = Program([it]).run(Sample { rules: [], given: [["b", "9", "1990"]] }.facts())
+  solution = solve_rules([it], ["b 9 1990"])
   expect "{try solution.why(Relation("a", 1), ["9"])}".lines()[1]
     == `2. a("9"): late, from 1 and no c("9") and "9" < "10" as numbers and "1985" < "1990"`
 }

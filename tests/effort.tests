@@ -1,31 +1,27 @@
 // Checks that a run's work is in proportion to its facts, by counting the rows that it visits.
 
-import fixpoint { Comparison, Extreme, Operator, Program, Relation, Rule, Solution, Way }
+import fixpoint { Comparison, Extreme, Operator, Program, Relation, Rule, Way }
 import random
 
-import ../engine/notation { rule }
+import ./notation { rule }
+import ./outcomes { solve, solve_rules }
 import ./samples { Sample, hub_facts, tree_rule }
 
 // Parcels that are dealt between two towns, and some more facts about each.
-fn two_towns(parcel_count: Size, more: fn(Int) -> List<Text>) -> List<List<Text>> {
-  lines = List.filled_by(parcel_count, n => ["town p{n} t{n % 2}"].list() + more(n)).flatten()
-  lines.map(line => line.words().map(word => Text(word)))
-}
-
-fn solved(text: Str, given: [List<Text>]) -> Solution {
-  Program([rule(text)]).run(Sample { rules: [], given }.facts())
+fn two_towns(parcel_count: Size, more: fn(Int) -> List<Text>) -> List<Text> {
+  List.filled_by(parcel_count, n => ["town p{n} t{n % 2}"].list() + more(n)).flatten()
 }
 
 test "a town isn't searched again for each of its parcels" {
   given = two_towns(2000, n => if n % 2 == 0 { ["disputed p{n}"] } else { [] })
-  solution = solved("at_risk X if town X T, town Y T, disputed Y", given)
+  solution = solve(["at_risk X if town X T, town Y T, disputed Y"], given)
   expect solution.count(Relation("at_risk", 1)) == 1000
   expect solution.work.visits <= 5 * given.size
 }
 
 test "a town's parcels aren't listed again for each one that a round found there" {
   given = two_towns(2000, n => if n == 0 { ["flooded p0"] } else { [] })
-  solution = solved("flooded Y if flooded X, town X T, town Y T", given)
+  solution = solve(["flooded Y if flooded X, town X T, town Y T"], given)
   expect solution.count(Relation("flooded", 1)) == 1000
   expect solution.work.visits <= 5 * given.size
 }
@@ -48,14 +44,14 @@ test "a round's facts aren't paired with a whole relation, when a lookup would d
     more
   })
 
-  solution = solved("wet Y if wet X, drains X Y, low Y", given + [["wet", "river"]])
+  solution = solve(["wet Y if wet X, drains X Y, low Y"], given + ["wet river"])
   expect solution.count(Relation("wet", 1)) == 501
   expect solution.work.visits <= 5 * given.size
 }
 
 test "a town's parcels aren't paired before an `unless` drops nearly all of one side" {
   given = two_towns(2000, n => if n > 0 { ["owned p{n}"] } else { [] })
-  solution = solved("may_claim X Y if town X T, town Y T, not owned Y", given)
+  solution = solve(["may_claim X Y if town X T, town Y T, not owned Y"], given)
   expect solution.count(Relation("may_claim", 2)) == 1000
   expect solution.work.visits <= 5 * given.size
 }
@@ -71,7 +67,7 @@ test "a test that drops most of one side is made before the pairing, in any orde
   })
 
   for conditions in ["{side}, {other}", "{other}, {side}"] {
-    work = solved("{head} if {conditions}", given).work
+    work = solve(["{head} if {conditions}"], given).work
     expect work.derived == if other == "owned X" { 599 } else { 300 }
     expect work.visits <= 2 * given.size
   }
@@ -79,21 +75,21 @@ test "a test that drops most of one side is made before the pairing, in any orde
 
 test "two conditions that `=` joins are as quick as two that share a variable" {
   given = two_towns(2000, n => ["owner p{n} o{n}"])
-  solution = solved("lives O T if town X T, owner Y O, X = Y", given)
+  solution = solve(["lives O T if town X T, owner Y O, X = Y"], given)
   expect solution.count(Relation("lives", 2)) == 2000
   expect solution.work.visits <= 5 * given.size
 }
 
 test "a comparison goes into the helper that has its variable" {
   (since, count) = each(("2020-01-01", 1000), ("2019-01-01", 2000))
-  given = two_towns(2000, n => ["disputed p{n} 2019-06-01"]) + [["disputed", "p1998", "2021-06-01"]]
-  solution = solved("at_risk X if town X T, town Y U, disputed Y D, D >= {since}, T = U", given)
+  given = two_towns(2000, n => ["disputed p{n} 2019-06-01"]) + ["disputed p1998 2021-06-01"]
+  solution = solve(["at_risk X if town X T, town Y U, disputed Y D, D >= {since}, T = U"], given)
   expect solution.count(Relation("at_risk", 1)) == count
   expect solution.work.visits <= 5 * given.size
 }
 
 // Each parcel has its own number, and a date that falls as that rises.
-fn dated_parcels(count: Size) -> List<List<Text>> {
+fn dated_parcels(count: Size) -> List<Text> {
   two_towns(count, n => ["dated p{n} d{(count - n).zero_pad(4)} {n}", "next p{n} p{n + 1}"])
 }
 
@@ -108,36 +104,34 @@ test "the rows outside a written range aren't visited" {
     ("a Q if next P Q, dated P D _, D = d0500", 1),
   )
 
-  work = solved(text, dated_parcels(2000)).work
+  work = solve([text], dated_parcels(2000)).work
   expect work.derived == derived and work.visits <= 4 * max(derived, 1)
 }
 
 test "a recursive relation starts from just the rows in range" {
-  rules = [rule("late P D if dated P D _, D < d0005"), rule("late Q D if late P D, next P Q")]
-  work = Program(rules).run(Sample { rules, given: dated_parcels(2000) }.facts()).work
+  rules = ["late P D if dated P D _, D < d0005", "late Q D if late P D, next P Q"]
+  work = solve(rules, dated_parcels(2000)).work
   expect work.derived == 2 + 3 + 4 + 5 and work.visits <= 3 * work.derived
 }
 
 fn entry(number: Int) -> Text { "E{number.zero_pad(7)}" }
 
 // Entries that are dealt to four offices, and filed in volumes of a hundred.
-fn entries(count: Size) -> List<List<Text>> {
-  var given = List<List<Text>>()
+fn entries(count: Size) -> List<Text> {
+  var given = List<Text>()
   for n in 0..count {
-    given.extend([["entry", entry(n)], ["lodged", "office {n % 4}", entry(n)]])
-    if n % 100 == 0 {
-      given.push(["volume", "V{n / 100}", entry(n), entry(n + 99)])
-    }
+    given.extend(["entry {entry(n)}", "lodged office{n % 4} {entry(n)}"])
+    if n % 100 == 0 { given.push("volume V{n / 100} {entry(n)} {entry(n + 99)}") }
   }
 
   given
 }
 
 // Returns the most rows that a rule visits, with its `when` conditions in either order.
-fn most_visits(text: Str, given: [List<Text>], derived: Int) -> Int {
+fn most_visits(text: Str, given: [Text], derived: Int) -> Int {
   var it = rule(text), most = 0
   for _ in 0..2 {
-    work = Program([it]).run(Sample { rules: [], given }.facts()).work
+    work = solve_rules([it], given).work
     expect work.derived == derived
     most = max(most, work.visits)
     it.present.reverse()
@@ -165,7 +159,7 @@ test "a volume reads just its own entries, whichever condition comes first" {
 }
 
 test "a range that a fact gives is sought, even if its relation has to be sorted for that" {
-  given = entries(5000) + [["since", entry(4990)]]
+  given = entries(5000) + ["since {entry(4990)}"]
   expect most_visits("recent E T if since S, lodged T E, E >= S", given, derived: 10) == 1 + 10
 }
 
@@ -174,7 +168,7 @@ test "a range goes before a join only if it leaves fewer rows" {
   (join, width, derived) = each(("town P T", 1, 2000), ("next Q P", 5000, 1999))
   asked = List.filled_by(2000, n => {
     (low, high) = (max(2000 - n - width, 0), 2000 - n + width)
-    ["asked", "p{n}", "t{n % 2}", "d{low.zero_pad(4)}", "d{high.zero_pad(4)}"].list()
+    "asked p{n} t{n % 2} d{low.zero_pad(4)} d{high.zero_pad(4)}"
   })
 
   text = "hit Q T P N if asked Q T L H, {join}, dated P D N, L <= D, D <= H"
@@ -182,7 +176,7 @@ test "a range goes before a join only if it leaves fewer rows" {
 }
 
 test "a range is sought in a relation whose other columns the rule leaves out" {
-  given = entries(5000) + [["since", entry(4990)], ["office", "office 2"]]
+  given = entries(5000) + ["since {entry(4990)}", "office office2"]
   expect most_visits("recent E if since S, lodged _ E, E >= S", given, derived: 10) == 1 + 10
   expect most_visits("recent E if since S, lodged T E, office T, E >= S", given, derived: 3) <= 20
 }
@@ -196,8 +190,8 @@ test "a search doesn't step over the rows that fail another condition" {
     "not late F",
   )
   given = entries(2000)
-    + List.filled_by(2000, n => ["size", entry(n), "{n}"].list())
-    + List.filled_by(1000, n => ["late", entry(1000 + n)].list())
+    + List.filled_by(2000, n => "size {entry(n)} {n}")
+    + List.filled_by(1000, n => "late {entry(1000 + n)}")
   text = "overtaken E if lodged T E, lodged T F, E < F, {more}"
   expect most_visits(text, given, derived: 996) <= 4 * 2000
 }

@@ -4,9 +4,9 @@ import fixpoint { Facts, Program, Relation, Rule, Solution }
 import random { Rng }
 
 import ../demo/land
-import ../engine/notation
 import ./made_up { Registry, clerks_rule }
 import ./model { Assignment, Known }
+import ./notation
 import ./plain
 import ./samples { Sample, at_any_pace, listed, relations, sample, with_choices, with_comparisons }
 

@@ -4,18 +4,8 @@ import fixpoint { Facts, Program, Relation, Rule, Work }
 import random
 
 import ../demo/land
-import ../engine/notation { atom, comparison, rule }
+import ./notation { atom, comparison, facts_of, rule }
 import ./samples { listed, relations, sample }
-
-fn facts_of(lines: [Str]) -> Facts {
-  var facts = Facts()
-  for line in lines {
-    words = line.words().list()
-    facts.add(Relation(words[0], words.size - 1), words[1..])
-  }
-
-  facts
-}
 
 fn refusal(rules: [Rule], take facts: Facts) -> Text {
   _ = Program(rules).run(facts) catch problem { return "{problem}" }
@@ -66,7 +56,7 @@ test "relations are allowed by name, before or after their facts, and each call 
 
 test "a program with no rules does no work, and a relation is allowed for just one set of facts" {
   (program, area) = (Program([]), Relation("area", 2))
-  lines = ["area Farm 9", "area Farm 9", "area Plot 10"]
+  lines: List<Text> = ["area Farm 9", "area Farm 9", "area Plot 10"]
   var facts = facts_of(lines)
   facts.allow([area])
   var solution = program.run(facts)
@@ -96,8 +86,7 @@ test "a run is refused exactly if it has facts that are neither mentioned nor al
   it.rules.truncate(rng.below(5))
   rng.shuffle(edit it.given)
   allowed = relations.filter(_ => rng.chance(0.6))
-  lines = it.given.map(fact => fact.join(" "))
-  var facts = facts_of(lines.map(line => line[..]))
+  var facts = facts_of(it.given.map(fact => fact.join(" ")))
   facts.allow(allowed)
 
   atoms =

@@ -1,27 +1,35 @@
-// A short way for tests to write rules, as in "path X Z if path X Y, edge Y Z, not closed Z".
-// A word that begins with a capital is a variable, and "_" is anything. A comparison is
-// written as "X < 10", or as "X < 10 as numbers". 'E1 is the value E1. A choice is written as
-// "D is greatest for P Q", or as "D is least as numbers".
+// A short way for tests and scripts to write facts and rules.
+//
+// A fact is its relation and then its values, as in "split Farm Plot".
+//
+// A rule is written as "path X Z if path X Y, edge Y Z, not closed Z". A word that begins with a
+// capital is a variable, and "_" is anything. 'E1 is the value E1. A comparison is written as
+// "X < 10", or as "X < 10 as numbers". A choice is written as "D is greatest for P Q", or as
+// "D is least as numbers".
 
-import ./comparing { Operator }
-import ./contest { Extreme }
-import ./facts { Facts }
-import ./program { Program }
-import ./rules { Atom, Comparison, Relation, Rule, Term }
-import ./solution { Solution }
+import fixpoint { Atom, Comparison, Extreme, Facts, Operator, Relation, Rule, Term }
 
-// Runs rules on facts such as "edge a b", which the rules needn't mention.
-pub fn solve(rules: [Str], given: [Str]) -> Solution {
+pub fn facts_of(lines: [Text]) -> Facts {
   var facts = Facts()
-  for text in given {
-    words = text.words().list()
-    relation = Relation(words[0], words.size - 1)
-    facts.add(relation, words[1..])
-    facts.allow([relation])
-  }
-
-  Program(rules.map(rule)).run(facts)
+  for line in lines { add_fact(edit facts, line) }
+  facts
 }
+
+// The same, for facts that the rules needn't mention.
+pub fn allowed_facts_of(lines: [Text]) -> Facts {
+  var facts = facts_of(lines)
+  facts.allow(lines.map(line => relation_of(line.words().list())))
+  facts
+}
+
+pub fn add_fact(edit facts: Facts, line: Str) {
+  words = line.words().list()
+  facts.add(relation_of(words), words[1..])
+}
+
+fn relation_of(words: [Str]) -> Relation { Relation(words[0], words.size - 1) }
+
+pub fn named(name: Str, text: Str) -> Rule { Rule { ..rule(text), name } }
 
 // The rule is named by its text.
 pub fn rule(text: Str) -> Rule {
@@ -43,15 +51,9 @@ pub fn rule(text: Str) -> Rule {
   built
 }
 
-// Whether `Program` would accept a rule. Tests that go around it have to check that themselves.
-pub fn is_accepted(text: Str) -> Bool {
-  _ = Program([rule(text)]) catch _ { return false }
-  true
-}
-
 pub fn atom(text: Str) -> Atom {
   words = text.words().list()
-  Relation(words[0], words.size - 1).of(words[1..].map(term))
+  relation_of(words).of(words[1..].map(term))
 }
 
 pub fn comparison(text: Str) -> Comparison {
