@@ -4,6 +4,7 @@ import fixpoint { Fact, Inference, NegationCycle, Program, Relation, Rule, Solut
 import random
 
 import ./model { Known }
+import ./outcomes { refusal }
 import ./samples {
   Sample, at_any_pace, compared_values, entangled_sample, listed, random_atom, random_comparison,
   relations, sample, values, with_choices, with_comparisons,
@@ -184,15 +185,11 @@ test "rules with comparisons have the model's facts, and derivations that check"
   }
 }
 
-fn refusal(rules: [Rule]) -> Text {
-  _ = Program(rules) catch problem { return "{problem}" }
-  "accepted"
-}
-
 test "comparisons don't change which rules are refused for negation" (seed: u64) {
   var rng = random.new(seed)
   it = sample(edit rng, any_negation: true)
-  expect refusal(with_comparisons(it, edit rng).rules) == refusal(it.rules)
+  comparing = with_comparisons(it, edit rng)
+  expect refusal(() => Program(comparing.rules)) == refusal(() => Program(it.rules))
 }
 
 test "a question's comparisons drop just the answers that a rule's would" (seed: u64) {

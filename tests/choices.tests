@@ -4,7 +4,7 @@ import fixpoint { BadChoice, Choice, NegationCycle, Program, Relation, Rule }
 
 import ../demo/land
 import ./notation { named, rule }
-import ./outcomes { solve_rules }
+import ./outcomes { refusal, solve_rules }
 
 const transfers: List<Text> = [
   "transfer P Ann 1990-05-01",
@@ -142,11 +142,6 @@ test "a fact is explained by a way that was chosen, and not by one that was pass
   expect (try solution.why(Relation("owner", 2), ["P", "Ann"])).steps[0].fact.values[2] == date
 }
 
-fn refusal(text: Str) -> Text {
-  _ = Program([named("best", text)]) catch problem { return "{problem}" }
-  "accepted"
-}
-
 test "a choice is refused if a term isn't a variable that has a value" {
   (choice, term) = each(
     ("Z is greatest for X", "Z"),
@@ -159,17 +154,17 @@ test "a choice is refused if a term isn't a variable that has a value" {
 
   text = "a X if b X Y{each("", ", c _ 5 'P")}, {choice}"
   expect Program([rule(text)]) fails :bad_choice(BadChoice { rule: text, term })
-  expect refusal(text)
+  expect refusal(() => Program([named("best", text)]))
     == "in the rule \"best\", the choice has {term}, which isn't a variable that a condition needing a fact gives a value to"
 }
 
 test "a rule with two choices is refused" {
-  expect refusal("a X if b X Y, Y is greatest, {each("X is least", "Y is greatest")}")
-    == `the rule "best" has more than one choice`
+  best = named("best", "a X if b X Y, Y is greatest, {each("X is least", "Y is greatest")}")
+  expect refusal(() => Program([best])) == `the rule "best" has more than one choice`
 }
 
 test "a rule is refused if its own results could bring a better value" {
-  expect refusal("mark Y N if mark X N, edge X Y, N is least for Y")
+  expect refusal(() => Program([named("best", "mark Y N if mark X N, edge X Y, N is least for Y")]))
     == `the rule "best" could change its own choice, and so depends on its own negation, through mark`
 
   best = "best X if bid X, X is greatest"
@@ -185,13 +180,14 @@ test "a rule is refused for its comparisons, then for two choices, and then for 
     ("W is greatest", "the choice has W"),
   )
 
-  expect refusal("a X if b X Y, {more}").contains(expected)
+  expect refusal(() => Program([named("bad", "a X if b X Y, {more}")])).contains(expected)
 }
 
 test "a later rule is refused for its `unless` before an earlier one is for its choice" {
   best = named("best", "mark Y N if mark X N, edge X Y, N is least for Y")
   looping = named("loop", "a x if not a y")
-  expect Program([best, looping]) fails :negation_cycle(NegationCycle { rule: "loop", path: ["a"] })
+  expect refusal(() => Program([best, looping]))
+    == `the rule "loop" depends on its own negation, through a`
   expect Program([best]) fails :choice_cycle(_)
 }
 

@@ -6,7 +6,7 @@ import fixpoint {
 import random
 
 import ./notation { atom, comparison, named, rule }
-import ./outcomes { solve, solve_rules }
+import ./outcomes { refusal, solve, solve_rules }
 import ./samples { Sample, compared_values, random_comparison }
 import ./model
 
@@ -68,20 +68,18 @@ test "a comparison keeps the values that the model does, whatever else is there"
   }
 }
 
-fn refusal_of_question(pattern: Str, text: Str) -> Text {
-  var solution = solve([], ["b p"])
-  _ = solution.find(atom(pattern), [comparison(text)]) catch problem { return "{problem}" }
-  "accepted"
-}
-
 test "a question is refused if a side could have no value, even if nothing matches it" {
-  expect refusal_of_question(each("b X", "b unknown"), "Y < 5")
-    == "in a question, a comparison has Y, which nothing in the pattern gives a value to"
-  expect refusal_of_question("b _", "5 != _")
-    == "in a question, a comparison has _, which stands for any value"
-  expect refusal_of_question("b X", "X < ten as numbers")
-    == `in a question, a comparison has "ten", which isn't a number`
-  expect refusal_of_question("b X", "X < ten") == "accepted"
+  unbound = "in a question, a comparison has Y, which nothing in the pattern gives a value to"
+  (pattern, text, expected) = each(
+    ("b X", "Y < 5", unbound),
+    ("b unknown", "Y < 5", unbound),
+    ("b _", "5 != _", "in a question, a comparison has _, which stands for any value"),
+    ("b X", "X < ten as numbers", `in a question, a comparison has "ten", which isn't a number`),
+    ("b X", "X < ten", "accepted"),
+  )
+
+  var solution = solve([], ["b p"])
+  expect refusal(() => solution.find(atom(pattern), [comparison(text)])) == expected
 }
 
 test "a rule is refused if a side could have no value" {
@@ -95,16 +93,12 @@ test "a rule is refused if a side could have no value" {
   expect Program([rule(text)]) fails :bad_comparison(BadComparison { rule: text, term, fault })
 }
 
-fn refusal_of_rule(text: Str) -> Text {
-  _ = Program([named("late", text)]) catch problem { return "{problem}" }
-  "accepted"
-}
-
 test "a refusal names the rule and the term" {
-  expect refusal_of_rule("a X if b X, X < Y")
+  expect refusal(() => Program([named("late", "a X if b X, X < Y")]))
     == `in the rule "late", a comparison has Y, which no condition that needs a fact gives a value to`
-  expect refusal_of_rule(each("a Y if b X, Y = X", "a X if b X, not c Y, Y = X"))
-    == `in the rule "late", no condition gives Y a value`
+
+  late = named("late", each("a Y if b X, Y = X", "a X if b X, not c Y, Y = X"))
+  expect refusal(() => Program([late])) == `in the rule "late", no condition gives Y a value`
 }
 
 test "a rule may compare two written values, and have nothing else" {

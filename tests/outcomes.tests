@@ -1,6 +1,6 @@
 // Runs rules for a test, and gives what came of them in a form that's easy to compare.
 
-import fixpoint { Program, Relation, Rule, Solution }
+import fixpoint { Problem, Program, Relation, Rule, Solution }
 
 import ./notation { allowed_facts_of, rule }
 
@@ -18,8 +18,11 @@ pub fn answers(solution: Solution, relation: Relation) -> List<Text> {
   found.sorted()
 }
 
-// Whether `Program` would accept a rule. Tests that go around it have to check that themselves.
-pub fn is_accepted(text: Str) -> Bool {
-  _ = Program([rule(text)]) catch _ { return false }
-  true
+// Returns the sentence that a call is refused with, or else "accepted".
+pub fn refusal<T: Owned>(call: fn() -> T fails Problem) -> Text {
+  _ = call() catch problem { return "{problem}" }
+  "accepted"
 }
+
+// Whether `Program` would accept a rule. Tests that go around it have to check that themselves.
+pub fn is_accepted(text: Str) -> Bool { refusal(() => Program([rule(text)])) == "accepted" }

@@ -5,25 +5,22 @@ import random
 
 import ../demo/land
 import ./notation { atom, comparison, facts_of, rule }
+import ./outcomes { refusal }
 import ./samples { listed, relations, sample }
-
-fn refusal(rules: [Rule], take facts: Facts) -> Text {
-  _ = Program(rules).run(facts) catch problem { return "{problem}" }
-  "accepted"
-}
 
 fn refused_for(name: Str) -> Text { "there are facts under \"{name}\", which no rule mentions" }
 
 test "a misspelled release is refused, and of several relations the first is named" {
   var facts = facts_of(["parcel Farm", "noted Farm mortgage", "relased Farm mortgage"])
-  expect refusal(land.rules(), facts) == refused_for("relased")
+  expect refusal(() => Program(land.rules()).run(facts)) == refused_for("relased")
   facts.add(Relation("area", 2), ["Farm", "9"])
-  expect refusal(land.rules(), facts) == refused_for("area")
+  expect refusal(() => Program(land.rules()).run(facts)) == refused_for("area")
 }
 
 test "a misspelled absence is noticed once there are facts under the right name" {
   rules = [rule("bears L N if noted L N, not relased L N")]
-  expect refusal(rules, facts_of(["noted Farm mortgage", "released Farm mortgage"]))
+  expect refusal(() => Program(rules)
+      .run(facts_of(["noted Farm mortgage", "released Farm mortgage"])))
     == refused_for("released")
   expect Program(rules).run(facts_of(["noted Farm mortgage"])).has(land.bears, ["Farm", "mortgage"])
 }
@@ -35,7 +32,7 @@ test "an allowed relation keeps its facts, and allowing any other changes nothin
     facts_of(["parcel Farm", "noted Farm mortgage", "{release} Farm mortgage", "area Farm 9"])
   facts.allow([area, land.noted, unused])
   if release == "relased" {
-    expect refusal(land.rules(), facts) == refused_for("relased")
+    expect refusal(() => Program(land.rules()).run(facts)) == refused_for("relased")
     return
   }
 
@@ -51,7 +48,7 @@ test "relations are allowed by name, before or after their facts, and each call 
   facts.allow([Relation("owner", 2)])
   facts.add(Relation("town", 2), ["p", "t"])
   facts.add(Relation("owner", 2), ["p", "o"])
-  expect refusal([rule("a X if b X")], facts) == "accepted"
+  expect refusal(() => Program([rule("a X if b X")]).run(facts)) == "accepted"
 }
 
 test "a program with no rules does no work, and a relation is allowed for just one set of facts" {
@@ -67,17 +64,18 @@ test "a program with no rules does no work, and a relation is allowed for just o
 }
 
 test "a wrong arity is refused first, and a fact that was refused isn't under any relation" {
-  expect refusal([rule("a X if b X")], facts_of(["area p 9", "b p q"])) == "b takes 1 value, not 2"
+  expect refusal(() => Program([rule("a X if b X")]).run(facts_of(["area p 9", "b p q"])))
+    == "b takes 1 value, not 2"
 
   var facts = Facts()
   expect facts.add(Relation("area", 2), ["p"]) fails :wrong_arity(_)
-  expect refusal([], facts) == "accepted"
+  expect refusal(() => Program([]).run(facts)) == "accepted"
 }
 
 test "the first by bytes is named, and a space in its name shows" {
   var facts = Facts()
   for name in ["é", "b", "Z ", "a"] { facts.add(Relation(name, 0), []) }
-  expect refusal([], facts) == refused_for("Z ")
+  expect refusal(() => Program([]).run(facts)) == refused_for("Z ")
 }
 
 test "a run is refused exactly if it has facts that are neither mentioned nor allowed" (seed: u64) {
@@ -93,7 +91,7 @@ test "a run is refused exactly if it has facts that are neither mentioned nor al
     it.rules.flat_map(each_rule => [each_rule.head].list() + each_rule.present + each_rule.absent)
   known = (atoms.map(atom => atom.relation) + allowed).map(relation => relation.name)
   if it.given.sorted().first_where(fact => not known.has(fact[0])) is some(fact) {
-    expect refusal(it.rules, facts) == refused_for(fact[0])
+    expect refusal(() => Program(it.rules).run(facts)) == refused_for(fact[0])
   } else {
     expect listed(Program(it.rules).run(facts)) == listed(Program(it.rules).run(it.facts()))
   }
