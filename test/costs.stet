@@ -2,8 +2,10 @@
 // fails if an answer is wrong, or if the first take too much more memory or processor time.
 
 import exec
-import fixpoint { Atom, Facts, Program, Relation, Rule, Solution, Term, Way }
+import fixpoint { Facts, Program, Relation, Rule, Solution, Way }
 import unix { Process }
+
+import ../tests/notation { add_fact, rule, term }
 
 // A run that seems too costly is tried again, since other scripts share the machine.
 const attempts = 5
@@ -41,21 +43,21 @@ fn main() {
 }
 
 fn choice_trials() -> List<Trial> {
-  told = rule("told o p", ["lives o t", "town p t", "area p a"])
-  heir = rule("heir p o", ["descends p o", "town o t", "area o a"])
+  told = rule("told O P if lives O T, town P T, area P A")
+  heir = rule("heir P O if descends P O, town O T, area O A")
   var trials: List<Trial> = [
-    choice_trial(:residents(40_000), told, "t", :as_numbers, 20_000, ["O0 P39020", "O3 P23993"]),
-    choice_trial(:residents(40_000), told, "t", :as_text, 20_000),
-    choice_trial(:chains(100_000), heir, "t", :as_numbers, 2136),
+    choice_trial(:residents(40_000), told, "T", :as_numbers, 20_000, ["O0 P39020", "O3 P23993"]),
+    choice_trial(:residents(40_000), told, "T", :as_text, 20_000),
+    choice_trial(:chains(100_000), heir, "T", :as_numbers, 2136),
   ]
 
   // These ways could as well be stored by their ten towns.
-  largest = rule("largest a o", ["town p t", "lives o t", "area p a"])
-  trials.push(choice_trial(:residents(20_000), largest, "t", :as_numbers, 10_000))
+  largest = rule("largest A O if town P T, lives O T, area P A")
+  trials.push(choice_trial(:residents(20_000), largest, "T", :as_numbers, 10_000))
 
   // A choice is as cheap whatever it lists, be it one group, a few, or one for each way.
   for (records, plain) in [(Records.residents(20_000), told), (Records.chains(40_000), heir)] {
-    for listed in ["", "t", "o", "p", "t o", "t p", "o p", "p a"] {
+    for listed in ["", "T", "O", "P", "T O", "T P", "O P", "P A"] {
       trials.push(choice_trial(records, plain, listed, :as_numbers))
     }
   }
@@ -72,7 +74,7 @@ fn choice_trial(
   count: Int? = none,
   sample: [Text] = [],
 ) -> Trial {
-  (for_each, area) = (listed.words().map(term), term("a"))
+  (for_each, area) = (listed.words().map(term), term("A"))
   choosing = plain.choosing(:greatest, area, for_each, way)
   terms = Set.of(plain.head.terms + for_each + [area]).keys()
   wide = Relation("wide", terms.size).of(terms)
@@ -88,24 +90,24 @@ fn choice_trial(
 }
 
 fn small_rule_trials() -> List<Trial> {
-  crown = rule("descends p 'Crown", ["granted p"])
+  crown = rule("descends P 'Crown if granted P")
   [
     small_rule_trial(100_000, descent(), [crown], 24_950_500, ["P1 Crown"]),
-    small_rule_trial(100_000, descent(), [rule("descends 'a 'b", [])], 24_950_001, ["a b"]),
+    small_rule_trial(100_000, descent(), [rule("descends a b")], 24_950_001, ["a b"]),
   ] + other_small_rule_trials()
 }
 
 // The 40,000 parcels have 9,980,000 descents.
 fn other_small_rule_trials() -> List<Trial> {
-  heirs = descent() + [rule("heir p o", ["descends p o"])]
-  values = List.filled_by(2000, n => rule("descends 'a 'P{20 * n}", []))
+  heirs = descent() + [rule("heir P O if descends P O")]
+  values = List.filled_by(2000, n => rule("descends a 'P{20 * n}"))
 
-  witnessed = rule("descends p o", ["deed p o a b c d"])
+  witnessed = rule("descends P O if deed P O A B C D")
   [
     (descent(), values, 2000),
     (descent(), [witnessed].list(), 80),
-    (heirs, [rule("heir 'a 'b", [])].list(), 1),
-    (heirs, [rule("heir p o", ["deed p o a b c d"])].list(), 80),
+    (heirs, [rule("heir a b")].list(), 1),
+    (heirs, [rule("heir P O if deed P O A B C D")].list(), 80),
   ].map(((rules, added, more)) => small_rule_trial(40_000, rules, added, 9_980_000 + more))
 }
 
@@ -130,7 +132,7 @@ fn small_rule_trial(
 }
 
 fn descent() -> List<Rule> {
-  [rule("descends c p", ["became p c"]), rule("descends c o", ["descends p o", "became p c"])]
+  [rule("descends C P if became P C"), rule("descends C O if descends P O, became P C")]
 }
 
 fn is_cheap(number: Int, trial: Trial) -> Bool {
@@ -189,18 +191,16 @@ fn check(trial: Trial, solution: Solution) {
 
 fn Records.facts(self) -> Facts {
   var facts = Facts()
-  add(edit facts, "granted", ["P0"])
+  add_fact(edit facts, "granted P0")
   match self {
     :residents(count) => for n in 0..count {
       add_parcel(edit facts, n, town: n % 10)
-      if n < count / 2 { add(edit facts, "lives", ["O{n}", "T{n % 10}"]) }
+      if n < count / 2 { add_fact(edit facts, "lives O{n} T{n % 10}") }
     }
     :chains(count) => for n in 0..count {
       add_parcel(edit facts, n, town: n / 500 % 10)
-      if n % 500 != 499 { add(edit facts, "became", ["P{n}", "P{n + 1}"]) }
-      if n % 500 == 0 {
-        add(edit facts, "deed", ["P{n}", "P{n}", "1900", "Ann", "Bo", "sale"])
-      }
+      if n % 500 != 499 { add_fact(edit facts, "became P{n} P{n + 1}") }
+      if n % 500 == 0 { add_fact(edit facts, "deed P{n} P{n} 1900 Ann Bo sale") }
     }
   }
 
@@ -208,26 +208,8 @@ fn Records.facts(self) -> Facts {
 }
 
 fn add_parcel(edit facts: Facts, number: Int, town: Int) {
-  add(edit facts, "town", ["P{number}", "T{town}"])
-  add(edit facts, "area", ["P{number}", "{number * 7919 % 1_000_003}"])
-}
-
-fn add(edit facts: Facts, name: Str, values: [Str]) {
-  facts.add(Relation(name, values.size), values)
-}
-
-// The rule is named by its head.
-fn rule(head: Str, conditions: [Str]) -> Rule {
-  Rule { name: head, head: atom(head), present: conditions.map(atom) }
-}
-
-fn atom(text: Str) -> Atom {
-  words = text.words().list()
-  Relation(words[0], words.size - 1).of(words[1..].map(term))
-}
-
-fn term(word: Str) -> Term {
-  if word.strip_prefix("'") is some(value) { :value(value) } else { :variable(word) }
+  add_fact(edit facts, "town P{number} T{town}")
+  add_fact(edit facts, "area P{number} {number * 7919 % 1_000_003}")
 }
 
 Cost is Shown {

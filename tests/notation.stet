@@ -78,7 +78,7 @@ fn with_choice(take built: Rule, text: Str) -> Rule {
   )
 }
 
-fn term(word: Str) -> Term {
+pub fn term(word: Str) -> Term {
   if word == "_" {
     :anything
   } else if word[0] is 'A'..='Z' {
