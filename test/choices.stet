@@ -3,6 +3,8 @@
 
 import fixpoint { Extreme, Facts, Program, Relation, Rule, Solution, Term, Way }
 
+import ../tests/checks { check }
+
 const area = Relation("area", 3)
 const largest = Relation("largest", 2)
 
@@ -11,8 +13,6 @@ const p = Term.variable("p")
 const a = Term.variable("a")
 
 const million = 1_000_000
-
-data Wrong { what: Text }
 
 fn main() {
   districts()
@@ -113,8 +113,4 @@ fn timed(rules: [Rule], take facts: Facts) -> (Solution, Duration) {
   start = Clock.monotonic()
   solution = Program(rules).run(facts)
   (solution, Clock.monotonic() - start)
-}
-
-fn check(what: Str, is_right: Bool) {
-  if not is_right { fail Wrong { what } }
 }

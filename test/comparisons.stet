@@ -3,6 +3,8 @@
 
 import fixpoint { Comparison, Facts, Operator, Program, Relation, Rule, Solution, Term }
 
+import ../tests/checks { check }
+
 const entry = Relation("entry", 1)
 const volume = Relation("volume", 3)
 const lodged = Relation("lodged", 2)
@@ -18,8 +20,6 @@ const y = Term.variable("y")
 const d = Term.variable("d")
 
 const million = 1_000_000
-
-data Wrong { what: Text }
 
 fn main() {
   volumes()
@@ -130,8 +130,4 @@ fn checked_run(rule: Rule, take facts: Facts, count: Int, visit_limit: Int) -> S
   check("the count of {rule.name}", found == count)
   check("the visits of {rule.name}", visits < visit_limit)
   solution
-}
-
-fn check(what: Str, is_right: Bool) {
-  if not is_right { fail Wrong { what } }
 }

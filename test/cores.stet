@@ -8,12 +8,11 @@ import random
 import sha256 { Sha256 }
 
 import ../demo/land
+import ../tests/checks { check }
 import ../tests/made_up { Registry, clerks_rule }
 
 const kin = Relation("kin", 2)
 const eldest = Relation("eldest", 2)
-
-data Differs { what: Text, cores: Int }
 
 fn main() {
   most = cores.count()
@@ -30,7 +29,7 @@ fn main() {
   for count in Set.of([most, min(most, 3), min(most, 2), 1]) {
     cores.at_most(count)
     for what, digest in observe(lines) {
-      if digest != expected[what] { fail Differs { what, cores: count } }
+      check("{what} on {count} cores", digest == expected[what])
     }
   }
 }

@@ -5,6 +5,7 @@ import exec
 import fixpoint { Facts, Program, Relation, Rule, Solution, Way }
 import unix { Process }
 
+import ../tests/checks { check, check_equal }
 import ../tests/notation { add_fact, rule, term }
 
 // A run that seems too costly is tried again, since other scripts share the machine.
@@ -27,7 +28,6 @@ data Trial {
 type Records = residents(Int) | chains(Int)
 
 data Cost { ms: Int, processor_ms: Int, megabytes: Int }
-data Wrong { what: Text }
 
 fn main() {
   all = choice_trials() + small_rule_trials()
@@ -37,9 +37,7 @@ fn main() {
 
   var failures = 0
   for number, trial in all { failures += Int(not is_cheap(number, trial)) }
-  if failures > 0 {
-    fail Wrong { what: "the costs of {failures} of {all.size} trials" }
-  }
+  check("the costs of {failures} of {all.size} trials", failures == 0)
 }
 
 fn choice_trials() -> List<Trial> {
@@ -168,7 +166,7 @@ fn run(trial: Trial, is_yardstick: Bool) {
   (start, (before, _)) = (Clock.monotonic(), usage())
   solution = Program(if is_yardstick { trial.yardstick } else { trial.rules }).run(facts)
   (time, (after, peak)) = (Clock.monotonic() - start, usage())
-  if not is_yardstick { check(trial, solution) }
+  if not is_yardstick { check_answers(trial, solution) }
   Console.print("{time.ms()} {(after - before) / 1000} {peak >> 20}")
 }
 
@@ -178,14 +176,14 @@ fn usage() -> (Int, Int) {
   (user + system, peak)
 }
 
-fn check(trial: Trial, solution: Solution) {
+fn check_answers(trial: Trial, solution: Solution) {
   relation = trial.rules[trial.rules.size - 1].head.relation
-  if trial.count is some(count) and solution.count(relation) != count {
-    fail Wrong { what: "the count of {trial.name}, {solution.count(relation)}" }
+  if trial.count is some(count) {
+    check_equal("the count of {trial.name}", count, solution.count(relation))
   }
 
   for fact in trial.sample {
-    if solution.why(relation, fact.words().list()) is none { fail Wrong { what: fact } }
+    check(fact, solution.why(relation, fact.words().list()) is not none)
   }
 }
 

@@ -3,6 +3,8 @@
 
 import fixpoint { Facts, Program, Relation, Rule, Solution, Term }
 
+import ../tests/checks { check, check_equal }
+
 // A lot, who sold it, who bought it, and the book that the sale is in.
 const deed = Relation("deed", 4)
 
@@ -12,8 +14,6 @@ const related = Relation("related", 3)
 
 const lot_count = 125_000
 const sales_each = 4
-
-data WrongAnswer { relation: Text, values: List<Text> }
 
 fn main() {
   var facts = Facts()
@@ -30,7 +30,7 @@ fn main() {
   // With these counts, there's no room for a fact that wasn't asked about.
   pairs = lot_count * (sales_each + 1) * sales_each
   for (relation, size) in [(deed, lot_count * sales_each), (passed, pairs / 2), (related, pairs)] {
-    check(solution.count(relation) == size, relation, [])
+    check_equal(relation.name, size, solution.count(relation))
   }
 }
 
@@ -66,12 +66,12 @@ fn check_lot(edit solution: Solution, lot: Int) {
   })
 
   found = solution.find(deed.of([:value(name), :anything, :anything, :anything]))
-  check(found == deeds.sorted(), deed, [name])
+  check(deed.name, found == deeds.sorted(), [name])
   for first in 0..=sales_each {
     for second in 0..=sales_each {
       values: [Str; 3] = [name, owner(lot, first), owner(lot, second)]
-      check(solution.has(passed, values) == (first < second), passed, values)
-      check(solution.has(related, values) == (first != second), related, values)
+      check(passed.name, solution.has(passed, values) == (first < second), values)
+      check(related.name, solution.has(related, values) == (first != second), values)
     }
   }
 
@@ -80,17 +80,13 @@ fn check_lot(edit solution: Solution, lot: Int) {
   values: [Str; 3] = [name, owner(lot, sales_each), owner(lot, 0)]
   steps = solution.why(related, values)?.steps else []
   given = steps.filter(step => step.reason is :given).map(step => step.fact.values)
-  check(given == deeds, related, values)
+  check(related.name, given == deeds, values)
 }
 
 // So many strangers are tried that some have hashes like a real lot's.
 fn check_stranger(edit solution: Solution, number: Int) {
   name = "Parish of Saint Anne, lot {number}"
-  check(solution.find(deed.of([:value(name), :anything, :anything, :anything])) == [], deed, [name])
-}
-
-fn check(holds: Bool, relation: Relation, values: [Str]) {
-  if not holds {
-    fail WrongAnswer { relation: relation.name, values: values.map(value => Text(value)) }
-  }
+  check(deed.name, solution.find(deed.of([:value(name), :anything, :anything, :anything])) == [], [
+    name,
+  ])
 }

@@ -5,6 +5,7 @@ import fixpoint { Facts, Program, Relation, Rule, Solution, Term }
 import random
 
 import ../demo/land
+import ../tests/checks { check_equal }
 
 const edge = Relation("edge", 2)
 const path = Relation("path", 2)
@@ -13,8 +14,6 @@ const reached = Relation("reached", 1)
 const x = Term.variable("x")
 const y = Term.variable("y")
 const z = Term.variable("z")
-
-data WrongCount { what: Text, expected: Int, found: Int }
 
 fn main() {
   registry(towns: 2500, generations: 14)
@@ -41,9 +40,9 @@ fn registry(towns: Size, generations: Size) {
   var solution = timed_run("registry", land.rules(), facts)
 
   expected = history.counts()
-  check("descends", expected.descents, solution.count(land.descends))
-  check("present_heir", expected.heirs, solution.count(land.present_heir))
-  check("in_force", expected.notes, solution.count(land.in_force))
+  check_equal("descends", expected.descents, solution.count(land.descends))
+  check_equal("present_heir", expected.heirs, solution.count(land.present_heir))
+  check_equal("in_force", expected.notes, solution.count(land.in_force))
 
   asked = Clock.monotonic()
   var answers = 0
@@ -52,7 +51,7 @@ fn registry(towns: Size, generations: Size) {
   }
 
   Console.print("registry: listed every parcel's present heirs in {since(asked)}")
-  check("answers", expected.heirs, answers)
+  check_equal("answers", expected.heirs, answers)
   check_derivations(edit solution, history)
 }
 
@@ -65,11 +64,11 @@ fn check_derivations(edit solution: Solution, history: History) {
       var so_far = ancestor
       for step in derivation.steps {
         if step.reason is not :given { continue }
-        check("parent", so_far, number_of(step.fact.values[0]))
+        check_equal("parent", so_far, number_of(step.fact.values[0]))
         so_far = number_of(step.fact.values[1])
       }
 
-      check("heir", number_of(heir[0]), so_far)
+      check_equal("heir", number_of(heir[0]), so_far)
     }
   }
 }
@@ -145,19 +144,19 @@ fn deep_chain(length: Size) {
   facts.add(reached, ["0/0"])
   step = Rule("step", reached.of([y])).when(reached.of([x])).when(edge.of([x, y]))
   solution = timed_run("deep chain", [step], facts)
-  check("reached", length + 1, solution.count(reached))
+  check_equal("reached", length + 1, solution.count(reached))
 
   start = Clock.monotonic()
   steps = solution.why(reached, ["0/{length}"])?.steps.size else 0
   Console.print("deep chain: explained the last fact in {since(start)}")
-  check("steps", 2 * length + 1, steps)
+  check_equal("steps", 2 * length + 1, steps)
 }
 
 // The rule reads its own relation twice, so that relation's indexes grow in every round.
 fn doubling(chain_count: Size, length: Size) {
   join = Rule("join", path.of([x, z])).when(path.of([x, y])).when(path.of([y, z]))
   solution = timed_run("doubling", [first_step(), join], chains(chain_count, length))
-  check("path", chain_count * length * (length + 1) / 2, solution.count(path))
+  check_equal("path", chain_count * length * (length + 1) / 2, solution.count(path))
 }
 
 // Every node reaches every other, and each path is found twenty times.
@@ -168,7 +167,7 @@ fn dense(nodes: Size) {
   }
 
   step = Rule("step", path.of([x, z])).when(path.of([x, y])).when(edge.of([y, z]))
-  check("path", nodes * nodes, timed_run("dense", [first_step(), step], facts).count(path))
+  check_equal("path", nodes * nodes, timed_run("dense", [first_step(), step], facts).count(path))
 }
 
 // The names are long and say nothing of which nodes are near each other, and there's one search.
@@ -185,7 +184,7 @@ fn scattered(nodes: Size) {
 
   Console.print("scattered: loaded {(3 * nodes).with_commas()} edges in {since(start)}")
   step = Rule("step", reached.of([y])).when(reached.of([x])).when(edge.of([x, y]))
-  check("reached", nodes, timed_run("scattered", [step], facts).count(reached))
+  check_equal("reached", nodes, timed_run("scattered", [step], facts).count(reached))
 }
 
 // One walk from each node is enough, though there are millions.
@@ -200,7 +199,7 @@ fn any_walk(nodes: Size, edges_each: Size) {
     .when(edge.of([y, z]))
     .when(edge.of([z, :variable("w")]))
     .when(edge.of([:variable("w"), :anything]))
-  check("reached", nodes, timed_run("any walk", [walk], facts).count(reached))
+  check_equal("reached", nodes, timed_run("any walk", [walk], facts).count(reached))
 }
 
 // Each parcel is in one of four cities, and only the last parcel is disputed.
@@ -215,10 +214,10 @@ fn cities(parcels: Size) {
     .when(in_city.of([y, z]))
     .when(disputed.of([y]))
   solution = timed_run("cities", [at_risk], facts)
-  check("reached", parcels / 4, solution.count(reached))
+  check_equal("reached", parcels / 4, solution.count(reached))
   for number in 3..parcels by 4000 {
     derivation = solution.why(reached, ["P-{number}"]) else panic("its city has a dispute")
-    check("neighbor", parcels - 1, number_of(derivation.steps[1].fact.values[0]))
+    check_equal("neighbor", parcels - 1, number_of(derivation.steps[1].fact.values[0]))
   }
 }
 
@@ -234,7 +233,7 @@ fn tiny(runs: Size) {
     facts.add(land.merged, ["Field", "Wharf"])
     facts.add(land.noted, ["Farm", "right of way"])
     var solution = program.run(facts)
-    check("in_force", 2, solution.find(land.in_force.of([:anything, :anything])).size)
+    check_equal("in_force", 2, solution.find(land.in_force.of([:anything, :anything])).size)
   }
 
   Console.print("tiny: {runs.with_commas()} runs on 8 facts in {since(start)}")
@@ -262,7 +261,3 @@ fn timed_run(name: Str, rules: [Rule], take facts: Facts) -> Solution {
 }
 
 fn since(start: MonotonicTime) -> Text { "{(Clock.monotonic() - start).ms()} ms" }
-
-fn check(what: Str, expected: Int, found: Int) {
-  if found != expected { fail WrongCount { what, expected, found } }
-}

@@ -5,9 +5,8 @@ import fixpoint { Facts, Program, Solution }
 import random { Rng }
 
 import ../demo/land
+import ../tests/checks { check, check_equal }
 import ../tests/made_up { Registry, clerks_rule, kept_in_town }
-
-data WrongAnswer { what: Text, expected: Int, found: Int }
 
 // Adds up the time that's spent in the package, and leaves out making and checking the data.
 type Stopwatch { lap: Duration = 0s, total: Duration = 0s }
@@ -22,8 +21,8 @@ fn main() {
   var solution = Program(land.rules() + [clerks_rule()]).run(facts)
   watch.lap += Clock.monotonic() - start
   watch.report("derived {solution.work.derived.with_commas()} facts")
-  check("untraced", 0, solution.count(land.untraced))
-  check("kept_in_town", registry.change_count(), solution.count(kept_in_town))
+  check_equal("untraced", 0, solution.count(land.untraced))
+  check_equal("kept_in_town", registry.change_count(), solution.count(kept_in_town))
 
   descents = ask_for_heirs(edit solution, registry, edit rng, edit watch)
   ask_for_notes(edit solution, registry, edit rng, edit watch)
@@ -64,7 +63,7 @@ fn ask_for_heirs(
 
     for at, parcel in page {
       heirs = found[at].map(values => made_up.number_of(values[0]))
-      check_all("heirs", registry.present_heirs(parcel), heirs)
+      check_equal("heirs", registry.present_heirs(parcel), heirs)
       descents.push((heirs[rng.below(heirs.size)], parcel))
       answers += heirs.size
     }
@@ -90,7 +89,7 @@ fn ask_for_notes(
 
     for at, parcel in page {
       notes = found[at].map(values => made_up.number_of(values[1]))
-      check_all("notes", registry.notes_on(parcel), notes)
+      check_equal("notes", registry.notes_on(parcel), notes)
       answers += notes.size
     }
   }
@@ -109,13 +108,13 @@ fn explain(solution: Solution, registry: Registry, descents: [(Int, Int)], edit 
     var so_far = ancestor
     for step in derivation.steps {
       if step.reason is not :given { continue }
-      check("parent", so_far, made_up.number_of(step.fact.values[0]))
+      check_equal("parent", so_far, made_up.number_of(step.fact.values[0]))
       child = made_up.number_of(step.fact.values[1])
-      check("is a child", 1, Int(registry.children(so_far).has(child)))
+      check("is a child", registry.children(so_far).has(child))
       so_far = child
     }
 
-    check("heir", heir, so_far)
+    check_equal("heir", heir, so_far)
     steps += derivation.steps.size
   }
 
@@ -129,12 +128,12 @@ fn list_notes(edit solution: Solution, registry: Registry, edit watch: Stopwatch
   var at = 0
   for parcel in registry.parcels_where(parcel => registry.is_present(parcel)) {
     for note in registry.notes_on(parcel) {
-      check_all("listing", [parcel, note], listing[at].map(made_up.number_of))
+      check_equal("listing", [parcel, note], listing[at].map(made_up.number_of))
       at += 1
     }
   }
 
-  check("listing", at, listing.size)
+  check_equal("listing", at, listing.size)
 }
 
 fn Stopwatch.time<T: Owned, E>(edit self, work: fn() -> T fails E) -> T fails E {
@@ -147,13 +146,4 @@ fn Stopwatch.time<T: Owned, E>(edit self, work: fn() -> T fails E) -> T fails E 
 fn Stopwatch.report(edit self, what: Str) {
   Console.print("{@lap.ms()} ms: {what}")
   @total += replace(edit @lap, 0s)
-}
-
-fn check(what: Str, expected: Int, found: Int) {
-  if found != expected { fail WrongAnswer { what, expected, found } }
-}
-
-fn check_all(what: Str, expected: [Int], found: [Int]) {
-  check(what, expected.size, found.size)
-  for at, number in expected { check(what, number, found[at]) }
 }
