@@ -6,6 +6,7 @@ import random
 
 import ../demo/land
 import ../tests/checks { check_equal }
+import ../tests/made_up { Registry }
 
 const edge = Relation("edge", 2)
 const path = Relation("path", 2)
@@ -16,7 +17,7 @@ const y = Term.variable("y")
 const z = Term.variable("z")
 
 fn main() {
-  registry(towns: 2500, generations: 14)
+  land_registry(towns: 2500, generations: 14)
   deep_chain(1_000_000)
   doubling(chain_count: 40_000, length: 16)
   dense(1000)
@@ -26,39 +27,35 @@ fn main() {
   tiny(10_000)
 }
 
-// In each generation, a town's parcels are each split in two, merged with a neighbor or left alone.
-fn registry(towns: Size, generations: Size) {
-  var history = History {}, rng = random.new(1)
-  for _ in 0..towns {
-    var parcels = List.filled_by(32, _ => history.add([]))
-    for _ in 0..generations { parcels = history.next_generation(parcels, edit rng) }
-  }
+fn land_registry(towns: Size, generations: Size) {
+  var rng = random.new(1)
+  registry = Registry(towns, generations, edit rng)
 
   start = Clock.monotonic()
-  facts = history.facts()
-  Console.print("registry: loaded {history.parents.size.with_commas()} parcels in {since(start)}")
+  facts = facts_in(registry)
+  Console.print("registry: loaded {registry.size().with_commas()} parcels in {since(start)}")
   var solution = timed_run("registry", land.rules(), facts)
 
-  expected = history.counts()
+  expected = counts_in(registry)
   check_equal("descends", expected.descents, solution.count(land.descends))
   check_equal("present_heir", expected.heirs, solution.count(land.present_heir))
   check_equal("in_force", expected.notes, solution.count(land.in_force))
 
   asked = Clock.monotonic()
   var answers = 0
-  for number in 0..history.parents.size {
+  for number in 0..registry.size() {
     answers += solution.find(land.present_heir.of([:anything, :value("P-{number}")])).size
   }
 
   Console.print("registry: listed every parcel's present heirs in {since(asked)}")
   check_equal("answers", expected.heirs, answers)
-  check_derivations(edit solution, history)
+  check_derivations(edit solution, registry)
 }
 
 // Only a built program uses threads, so this checks that they keep each fact with its own premises.
 // The given facts in a descent's derivation have to be a line of parents that leads to the heir.
-fn check_derivations(edit solution: Solution, history: History) {
-  for ancestor in 0..history.parents.size by 97 {
+fn check_derivations(edit solution: Solution, registry: Registry) {
+  for ancestor in 0..registry.size() by 97 {
     for heir in solution.find(land.present_heir.of([:anything, :value("P-{ancestor}")])) {
       derivation = solution.why(land.descends, [heir[0], heir[1]]) else panic("an heir descends")
       var so_far = ancestor
@@ -77,36 +74,11 @@ fn number_of(parcel: Str) -> Int {
   parcel.trim_prefix("P-").to_int() else panic("a parcel has a number")
 }
 
-// Parcels are numbered in the order that they were made, and every tenth has a note.
-type History { parents: List<List<Int>> = [] }
-data Counts { descents: Int = 0, heirs: Int = 0, notes: Int = 0 }
-
-fn History.add(edit self, take parents: List<Int>) -> Int {
-  @parents.push(parents)
-  @parents.size - 1
-}
-
-fn History.next_generation(edit self, parcels: [Int], edit rng: random.Rng) -> List<Int> {
-  var next = List<Int>(), at = 0
-  while at < parcels.size {
-    parcel = parcels[at]
-    at += 1
-    match rng.below(5) {
-      0 | 1 => next.extend([@add([parcel]), @add([parcel])])
-      2 | 3 if at < parcels.size => {
-        next.push(@add([parcel, parcels[at]]))
-        at += 1
-      }
-      else => next.push(parcel)
-    }
-  }
-
-  next
-}
-
-fn History.facts(self) -> Facts {
+// Every tenth parcel has a note. The registry's towns and releases are left out.
+fn facts_in(registry: Registry) -> Facts {
   var facts = Facts()
-  for number, parents in @parents {
+  for number in 0..registry.size() {
+    parents = registry.parents(number)
     name = "P-{number}"
     facts.add(land.parcel, [name])
     if number % 10 == 0 { facts.add(land.noted, [name, "note {number}"]) }
@@ -118,17 +90,18 @@ fn History.facts(self) -> Facts {
   facts
 }
 
+data Counts { descents: Int = 0, heirs: Int = 0, notes: Int = 0 }
+
 // Walks back from each parcel, without the package.
-fn History.counts(self) -> Counts {
-  replaced = Set.of(@parents.flatten())
-  var counts = Counts {}, last_seen_from = List.filled(@parents.size, -1)
-  for number in 0..@parents.size {
-    is_present = not replaced.has(number)
+fn counts_in(registry: Registry) -> Counts {
+  var counts = Counts {}, last_seen_from = List.filled(registry.size(), -1)
+  for number in 0..registry.size() {
+    is_present = registry.is_present(number)
     var pending: List<Int> = [number]
     while pending.pop() is some(ancestor) {
       if last_seen_from[ancestor] == number { continue }
       last_seen_from[ancestor] = number
-      pending.extend(@parents[ancestor])
+      pending.extend(registry.parents(ancestor))
       counts.descents += Int(ancestor != number)
       counts.heirs += Int(is_present and ancestor != number)
       counts.notes += Int(is_present and ancestor % 10 == 0)

@@ -151,6 +151,10 @@ pub fn number_of(name: Str) -> Int {
   name.last_bytes(7).to_int() else panic("a name ends in a number")
 }
 
+pub fn Registry.size(self) -> Size { @parcels.size }
+
+pub fn Registry.parents(self, parcel: Int) -> List<Int> { @parcels[parcel].parents.list() }
+
 pub fn Registry.children(self, parcel: Int) -> List<Int> { @parcels[parcel].children.list() }
 
 pub fn Registry.is_present(self, parcel: Int) -> Bool { @parcels[parcel].children.count == 0 }
@@ -167,7 +171,7 @@ pub fn Registry.present_heirs(self, ancestor: Int) -> List<Int> {
 
 // A note is in force if some line of parents leads back to it without passing its release.
 pub fn Registry.notes_on(self, parcel: Int) -> List<Int> {
-  reached(parcel, child => @parcels[child].parents.list()).filter(note => {
+  reached(parcel, child => @parents(child)).filter(note => {
     if note % 10 != 0 { return false }
     lifted = @releases.get(note) else return true
     lifted != parcel
