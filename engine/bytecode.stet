@@ -156,8 +156,8 @@ fn describe_lookup(lookup: Lookup, schema: Schema, shapes: [Shape]) -> Text {
   }
 
   if shape.contest is some(it) {
-    group = List.filled_by(it.group_size, column => "[{column}]")
-    tests.push(it.extreme.among("[{it.group_size}]", group, it.way))
+    group = List.filled_by(it.listed.size, column => "[{column}]")
+    tests.push(it.extreme.among("[{it.listed.size}]", group, it.way))
   }
 
   suffix = if tests.is_empty() { "" } else { " where {tests.join(" and ")}" }

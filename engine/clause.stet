@@ -2,7 +2,7 @@
 
 import ./comparing { Operator, Way }
 import ./contest { Contest }
-import ./rules { Atom, Comparison, Rule, Term }
+import ./rules { Atom, Choice, Comparison, Rule, Term }
 import ./schema { Schema }
 
 pub type Variable = Size
@@ -21,9 +21,6 @@ pub data Goal {
 
 pub data Constraint { left: Operand, operator: Operator, right: Operand, way: Way }
 
-// A rule's choice. The operands are its listed variables, and then the one that it chooses by.
-pub data Criterion { contest: Contest, operands: List<Operand> }
-
 pub data Clause {
   name: Text,
   // The rule's position in the list that was compiled, and the origin of the facts that it derives.
@@ -34,6 +31,8 @@ pub data Clause {
   absent: List<Goal>,
   // The comparisons that are no condition's filter.
   constraints: List<Constraint>,
+  // Its rule's choice, until that's split off into a helper and a goal that reads the winners.
+  contest: Contest?,
   variable_count: Size,
   // The variables that aren't in the head. A fact keeps their values, and so its premises.
   witnesses: List<Variable>,
@@ -45,8 +44,6 @@ pub data Rulebook {
   constants: Set<Text> = Set(),
   // Each rule's comparisons, in the order written.
   comparisons: List<List<Constraint>> = [],
-  // The choice of each rule that has one, by the rule's position.
-  criteria: Map<Size, Criterion> = Map(),
   // The relations from this one on are helpers, each with one clause that was split from a rule.
   first_helper: Size,
   // The clause that each such rule had at first, by the rule's position.
@@ -71,15 +68,7 @@ pub fn Rulebook.new(rules: [Rule], schema: Schema) -> Rulebook {
       way: it.way,
     })
 
-    if rule.choices.first() is some(it) {
-      book.criteria[number] = Criterion {
-        contest: Contest { extreme: it.extreme, way: it.way, group_size: it.for_each.size },
-        operands: (it.for_each + [it.term]).map(
-          term => numbering.operand(term, edit book.constants, is_present: false)
-        ),
-      }
-    }
-
+    contest = rule.choices.first().map(choice => numbering.contest(choice))
     constraints = share_out(comparisons, edit present)
     book.comparisons.push(comparisons)
     witnesses: List<Variable> = List.filled_by(numbering.count - head_count, at => head_count + at)
@@ -91,6 +80,7 @@ pub fn Rulebook.new(rules: [Rule], schema: Schema) -> Rulebook {
       present,
       absent,
       constraints,
+      contest,
       variable_count: numbering.count,
       witnesses,
     })
@@ -142,9 +132,14 @@ pub fn Rulebook.is_helper(self, relation: Size) -> Bool {
   @first_helper <= relation < @clauses.size
 }
 
-// Returns one of a relation's clauses with its rule's own conditions, and no helpers.
-pub fn Rulebook.as_written(self, relation: Size, at: Size) -> read Clause {
-  @written.get(@clauses[relation][at].rule) else @clauses[relation][at]
+// Returns the clause that has a rule's own conditions and choice, given any that was split from it.
+pub fn Rulebook.as_written(self, clause: read Clause) -> read Clause {
+  @written.get(clause.rule) else clause
+}
+
+// Whether any rule chooses as numbers. Those with choices have to have been split.
+pub fn Rulebook.chooses_numbers(self) -> Bool {
+  @written.any((_, clause) => clause.contest?.way == :as_numbers)
 }
 
 // After its values, a row of a derived relation has its origin and then its clause's witnesses. The
@@ -258,6 +253,16 @@ fn Numbering.operand(
     }
     :anything => if is_present { Operand.variable(@fresh()) } else { Operand.anything }
   }
+}
+
+fn Numbering.contest(edit self, choice: Choice) -> Contest {
+  listed = choice.for_each.map(term => @variable(term))
+  Contest { extreme: choice.extreme, way: choice.way, listed, chosen: @variable(choice.term) }
+}
+
+fn Numbering.variable(edit self, term: Term) -> Variable {
+  :variable(name) = term else panic("a valid choice has only variables")
+  @number(name)
 }
 
 fn Numbering.number(edit self, written: Str) -> Variable {

@@ -7,8 +7,10 @@ import ./rows { Rows, is_copy }
 
 pub type Extreme = greatest | least
 
-// Rows that agree in their first `group_size` columns are a group, and compete by the next column.
-pub data Contest { extreme: Extreme, way: Way, group_size: Size }
+// A rule's choice, with numbers in place of its variables' names. Each way of meeting the rule is a
+// candidate, whose row begins with the values of the listed variables and then that of the chosen
+// one. Rows that agree in the listed ones are a group, and compete by the next column.
+pub data Contest { extreme: Extreme, way: Way, listed: List<Size>, chosen: Size }
 
 internal fn Extreme.among(self, value: Str, listed: [Text], way: Way) -> Text {
   group = if listed.is_empty() { "" } else { " for {listed.join(", ")}" }
@@ -26,7 +28,7 @@ internal fn Contest.winning_rows(self, take rows: Rows, order: [Size], numerals:
 
 // Returns the positions of the rows that no other in their group beats.
 internal fn Contest.winners(self, rows: Rows, numerals: Numerals) -> List<u32> {
-  require rows.is_even(), @group_size < rows.columns.size
+  require rows.is_even(), @listed.size < rows.columns.size
 
   // A row is passed over only for a strictly better one in its group, or for not being a number.
   claim every row: u32 {
@@ -34,7 +36,7 @@ internal fn Contest.winners(self, rows: Rows, numerals: Numerals) -> List<u32> {
   }
 
   // And then it always is.
-  claim if are_grouped(rows, @group_size) {
+  claim if are_grouped(rows, @listed.size) {
     every row in result { row < rows.size and @should_win(rows, row, numerals) }
   }
 
@@ -42,13 +44,13 @@ internal fn Contest.winners(self, rows: Rows, numerals: Numerals) -> List<u32> {
   while start < rows.size {
     invariant start == 0
       or start == rows.size
-      or not is_copy(rows, start - 1, rows, start, @group_size)
-    invariant if are_grouped(rows, @group_size) {
+      or not is_copy(rows, start - 1, rows, start, @listed.size)
+    invariant if are_grouped(rows, @listed.size) {
       every row in winners { row < start and @should_win(rows, row, numerals) }
     }
 
-    end = group_end(rows, start, @group_size)
-    @add_best(rows.columns[@group_size][..end], start, numerals, edit winners)
+    end = group_end(rows, start, @listed.size)
+    @add_best(rows.columns[@listed.size][..end], start, numerals, edit winners)
     start = end
   }
 
@@ -140,10 +142,10 @@ inline fn Entry.is_below(self, other: Entry) -> Bool {
 
 // Whether a row takes part, and none with the same listed values has a strictly better one.
 spec fn Contest.should_win(self, rows: Rows, row: Int, numerals: Numerals) -> Bool {
-  own = rows.at(row, @group_size)
+  own = rows.at(row, @listed.size)
   @takes_part(own, numerals) and every other in 0..rows.size {
-    if is_copy(rows, row, rows, other, @group_size) {
-      not @is_better(rows.at(other, @group_size), own, numerals)
+    if is_copy(rows, row, rows, other, @listed.size) {
+      not @is_better(rows.at(other, @listed.size), own, numerals)
     }
   }
 }

@@ -7,7 +7,7 @@ import ./symbols { Symbols }
 
 // Returns the rows that win. Each has a group and a value.
 fn winning(contest: Contest, entries: [(Text, Text)]) -> List<(Text, Text)> {
-  require contest.group_size == 1
+  require contest.listed.size == 1
 
   var interner = Interner()
   for text in entries.flat_map(((group, value)) => [group, value].list()) {
@@ -36,7 +36,7 @@ test "each group keeps all that tie for its best value" {
     (Extreme.least, Way.as_text, "010.0 unknown -1"),
   )
 
-  winners = winning(Contest { extreme, way, group_size: 1 }, entries)
+  winners = winning(Contest { extreme, way, listed: [0], chosen: 1 }, entries)
   expect winners.map(((_, value)) => value).join(" ") == expected
 }
 
@@ -60,7 +60,7 @@ test "a row wins unless a comparison would put it behind another of its group" (
       and not entries.any(((its_group, it)) => its_group == group and better.holds(it, value, way))
   })
 
-  expect winning(Contest { extreme, way, group_size: 1 }, entries) == expected
+  expect winning(Contest { extreme, way, listed: [0], chosen: 1 }, entries) == expected
 }
 
 test "long numbers tie and differ as their values do, whatever order their texts are in" {
@@ -77,6 +77,6 @@ test "long numbers tie and differ as their values do, whatever order their texts
   ]
 
   (extreme, expected) = each((Extreme.greatest, [1, 2, 6]), (Extreme.least, [3, 4, 5]))
-  expect winning(Contest { extreme, way: :as_numbers, group_size: 1 }, entries)
+  expect winning(Contest { extreme, way: :as_numbers, listed: [0], chosen: 1 }, entries)
     == expected.map(row => entries[row])
 }

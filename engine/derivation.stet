@@ -1,7 +1,8 @@
 // Why a fact holds, as steps that a person can check one at a time.
 
 import ./block { Block }
-import ./clause { Clause, Criterion, Goal, Operand, given_origin }
+import ./clause { Clause, Goal, Operand, given_origin }
+import ./contest { Contest }
 import ./printing { on_one_line }
 import ./rules { Atom, Choice, Comparison, Relation, Term }
 import ./slots { Slots }
@@ -52,7 +53,7 @@ internal fn trace_back(solution: Solution, relation: Size, symbols: [u32]) -> De
   tracer.key_starts.reserve(32)
   tracer.begin(solution, [u32(relation)].list() + symbols)
   while tracer.pending.last() is some(top) {
-    clause = solution.book.as_written(top.relation, top.clause)
+    clause = solution.book.as_written(solution.book.clauses[top.relation][top.clause])
     bindings = tracer.bindings[top.first_binding..]
     if clause.present.get(top.premises.size) is some(premise) {
       fill_in(premise, bindings, solution, edit key)
@@ -69,7 +70,7 @@ internal fn trace_back(solution: Solution, relation: Size, symbols: [u32]) -> De
         Comparison(left, it.operator, term_for(it.right, bindings, solution), it.way)
       })
 
-      choice = solution.book.criteria.get(clause.rule).map(it => choice_for(it, bindings, solution))
+      choice = clause.contest.map(it => choice_for(it, bindings, solution))
       done = tracer.pending.pop() else panic("it was the last")
       tracer.bindings.truncate(done.first_binding)
       tracer.finish(solution, key, :derived(Inference {
@@ -182,10 +183,13 @@ fn atom_for(goal: Goal, bindings: [u32], solution: Solution) -> Atom {
   Atom { relation: solution.schema.relations[goal.relation], terms }
 }
 
-fn choice_for(criterion: Criterion, bindings: [u32], solution: Solution) -> Choice {
-  var terms = criterion.operands.map(operand => term_for(operand, bindings, solution))
-  term = terms.remove(criterion.contest.group_size)
-  Choice { extreme: criterion.contest.extreme, term, for_each: terms, way: criterion.contest.way }
+fn choice_for(contest: Contest, bindings: [u32], solution: Solution) -> Choice {
+  Choice {
+    extreme: contest.extreme,
+    term: term_for(:variable(contest.chosen), bindings, solution),
+    for_each: contest.listed.map(it => term_for(:variable(it), bindings, solution)),
+    way: contest.way,
+  }
 }
 
 fn term_for(operand: Operand, bindings: [u32], solution: Solution) -> Term {

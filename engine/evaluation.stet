@@ -73,7 +73,7 @@ pub fn evaluate(program: Program, take facts: Facts, pace: Pace = Pace {}) -> So
   for at, number in numbers { swap(edit rows[number], edit given[at]) }
 
   orders = schema.relations.map(relation => order_from([], relation.arity))
-  chooses_numbers = program.book.criteria.any((_, it) => it.contest.way is :as_numbers)
+  chooses_numbers = program.book.chooses_numbers()
   var evaluation = Evaluation {
     catalog: Catalog(
       List.filled_by(rows.size, number => SortedTable.of(orders[number], rows[number].take()))

@@ -7,21 +7,39 @@
 // A rule with a choice is split too. Its helper has all of its conditions, and the choice's
 // variables in its head, and the rule reads just those of the helper's facts that win.
 
-import ./clause { Clause, Constraint, Criterion, Goal, Operand, Rulebook, Variable }
+import ./clause { Clause, Constraint, Goal, Operand, Rulebook, Variable }
+import ./contest { Contest }
 import ./nest { bounds_on }
 import ./rules { Relation }
 import ./schema { Schema }
 
+// A choice needs its helper, and any other only saves work.
+pub type Purpose = choosing | saving_work
+
 // Splits a stratum's rules, and returns the strata that then have to run, in order. A helper that
 // reads the stratum joins it, and any other goes before it.
-pub fn with_helpers(stratum: [Size], edit book: Rulebook, edit schema: Schema) -> List<List<Size>> {
+pub fn with_helpers(
+  stratum: [Size],
+  purpose: Purpose,
+  edit book: Rulebook,
+  edit schema: Schema,
+) -> List<List<Size>> {
   var earlier = List<List<Size>>(), members = Set.of(stratum)
   for relation in stratum {
     for at in 0..book.clauses[relation].size {
-      while local_variables(book.clauses[relation][at], members) is some(locals) {
-        (helper, rest) = split(book.clauses[relation][at], locals, book.clauses.size)
-        place(helper, edit members, edit earlier)
-        install(helper, rest, edit book, edit schema)
+      loop {
+        number = book.clauses.size
+        (helper, rest) = next_split(book.clauses[relation][at], purpose, members, number) else break
+        if helper.present.any(goal => members.has(goal.relation)) {
+          members.add(number)
+        } else {
+          earlier.push([number])
+        }
+
+        schema.add_hidden(Relation("helper {number}", helper.head.operands.size))
+        whole = replace(edit book.clauses[relation][at], rest)
+        if not book.written.has(whole.rule) { book.written[whole.rule] = whole }
+        book.clauses.push([helper])
       }
     }
   }
@@ -29,70 +47,50 @@ pub fn with_helpers(stratum: [Size], edit book: Rulebook, edit schema: Schema) -
   earlier + [members.keys()]
 }
 
-// The same, for just the helpers that choices need.
-pub fn with_contests(
-  stratum: [Size],
-  edit book: Rulebook,
-  edit schema: Schema,
-) -> List<List<Size>> {
-  var earlier = List<List<Size>>(), members = Set.of(stratum)
-  for relation in stratum {
-    for at in 0..book.clauses[relation].size {
-      clause = book.clauses[relation][at]
-      criterion = book.criteria.get(clause.rule) else continue
-      (helper, rest) = split_for_contest(clause, criterion, book.clauses.size)
-      place(helper, edit members, edit earlier)
-      install(helper, rest, edit book, edit schema)
-    }
-  }
-
-  earlier + [members.keys()]
-}
-
-fn place(helper: Clause, edit members: Set<Size>, edit earlier: List<List<Size>>) {
-  if helper.present.any(goal => members.has(goal.relation)) {
-    members.add(helper.head.relation)
-  } else {
-    earlier.push([helper.head.relation])
+// Returns a helper for the relation `number` and what's left of the clause, if it needs one.
+fn next_split(
+  clause: Clause,
+  purpose: Purpose,
+  stratum: Set<Size>,
+  number: Size,
+) -> (Clause, Clause)? {
+  match purpose {
+    :choosing => split_for_contest(clause, try clause.contest, number)
+    :saving_work => split(clause, try local_variables(clause, stratum), number)
   }
 }
 
-// Puts a helper and the rest of a clause in that clause's place.
-fn install(take helper: Clause, take rest: Clause, edit book: Rulebook, edit schema: Schema) {
-  schema.add_hidden(Relation("helper {helper.head.relation}", helper.head.operands.size))
-  (relation, at) = (rest.head.relation, Int(rest.origin) - 1)
-  whole = replace(edit book.clauses[relation][at], rest)
-  if not book.written.has(whole.rule) { book.written[whole.rule] = whole }
-  book.clauses.push([helper])
-}
-
-// Returns a clause for the relation `number`, whose facts are the entries in a rule's contest, and
-// one that derives the rule's head from the winners.
-fn split_for_contest(clause: Clause, criterion: Criterion, number: Size) -> (Clause, Clause) {
-  // The entries meet all of the rule's conditions, and only the winners derive its head.
+// Returns a clause for the relation `number`, whose facts are the candidates in a rule's contest,
+// and one that derives the rule's head from the winners.
+fn split_for_contest(clause: Clause, contest: Contest, number: Size) -> (Clause, Clause) {
+  // The candidates meet all of the rule's conditions, and only the winners derive its head.
   claim result.0.present == clause.present and result.0.absent == clause.absent
   claim result.0.constraints == clause.constraints and result.1.head == clause.head
-  claim result.1.present == [Goal { ..result.0.head, contest: criterion.contest }]
+  claim result.1.present == [Goal { ..result.0.head, contest }]
 
-  // An entry begins with its group and its value, and has all that the head needs.
-  claim criterion.operands.is_prefix_of(result.0.head.operands)
+  // A candidate begins with its group and its value, and has all that the head needs.
+  claim (contest.listed + [contest.chosen])
+    .map(it => Operand.variable(it))
+    .is_prefix_of(result.0.head.operands)
   claim every it: Variable {
     if clause.head.mentions(it) { result.0.head.mentions(it) }
   }
 
-  var head = Goal { relation: number, operands: criterion.operands }
+  var head = Goal { relation: number, operands: contest.listed.map(it => Operand.variable(it)) }
+  head.operands.push(:variable(contest.chosen))
   for it in clause.head.variables() { head.operands.push_unique(:variable(it)) }
 
   witnesses = clause.witnesses.filter(it => not head.mentions(it))
   rest = Clause {
     ..clause,
-    present: [Goal { ..head, contest: criterion.contest }],
+    present: [Goal { ..head, contest }],
     absent: [],
     constraints: [],
+    contest: none,
     witnesses: clause.witnesses.filter(it => head.mentions(it)),
   }
 
-  (Clause { ..clause, origin: 1, head, witnesses }, rest)
+  (Clause { ..clause, origin: 1, head, contest: none, witnesses }, rest)
 }
 
 // Returns some witnesses that can be dealt with by themselves: one condition has all the variables

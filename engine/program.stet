@@ -4,7 +4,7 @@ import ./catalog { order_from }
 import ./clause { Rulebook }
 import ./evaluation { evaluate }
 import ./facts { Facts }
-import ./helpers { with_contests, with_helpers }
+import ./helpers { with_helpers }
 import ./plan { Plan }
 import ./problem { Problem }
 import ./routes { guessed_fanout }
@@ -54,9 +54,10 @@ pub fn compiled(rules: [Rule], has_helpers: Bool) -> Program fails Problem {
   strata.retain(relations => not relations.is_empty())
 
   var book = Rulebook(rules, schema)
-  strata = strata.flat_map(relations => with_contests(relations, edit book, edit schema))
+  strata = strata.flat_map(relations => with_helpers(relations, :choosing, edit book, edit schema))
   if has_helpers {
-    strata = strata.flat_map(relations => with_helpers(relations, edit book, edit schema))
+    strata =
+      strata.flat_map(relations => with_helpers(relations, :saving_work, edit book, edit schema))
   }
 
   var orders = schema.relations.map(relation => order_from([], relation.arity))

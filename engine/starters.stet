@@ -42,7 +42,7 @@ pub fn starters_of(
   for member, relation in relations {
     for clause in book.deriving(relation) {
       if clause.reads_any(relations) { continue }
-      has_choice = book.criteria.has(clause.rule)
+      has_choice = book.as_written(clause).contest is not none
       routes =
         List.filled_by(clause.present.size, outer => route_from(clause, outer, orders, fanout))
       sliced = List.filled_by(clause.head.operands.size, pivot => {

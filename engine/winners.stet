@@ -43,17 +43,17 @@ pub fn winners_in(
   }
 
   // Entries are sorted and sought by their first column, so that's the one with the most values.
-  group = order_from([], contest.group_size)
-  columns = group.sorted_by(column => sampled_fanout(table, [column])) + [contest.group_size]
+  group = order_from([], contest.listed.size)
+  columns = group.sorted_by(column => sampled_fanout(table, [column])) + [contest.listed.size]
   judge = Judge {
-    contest: Contest { ..contest, group_size: max(contest.group_size, 1) },
+    contest: Contest { ..contest, listed: order_from([], max(contest.listed.size, 1)) },
     places: columns.map(column => table.place_of(column)),
     numerals: ranked else numerals,
     pace,
   }
 
   // A table that's sorted by one listed column has the others next, so a block has whole groups.
-  if table.order[0] < contest.group_size { return judge.within_blocks(table) }
+  if table.order[0] < contest.listed.size { return judge.within_blocks(table) }
   if group.size > 0 and sampled_fanout(table, group) < pace.large_group {
     judge.among_small_groups(table)
   } else {
@@ -74,7 +74,7 @@ fn Judge.entries_in(self, block: Block) -> Rows {
 
 // Returns the judge for a table whose rows begin with their entries.
 fn Judge.of_entries(self) -> Judge {
-  Judge { ..self, places: order_from([], @contest.group_size + 1) }
+  Judge { ..self, places: order_from([], @contest.listed.size + 1) }
 }
 
 // Finds each group's best entries, and then looks each row up among those.
@@ -88,14 +88,14 @@ fn Judge.among_large_groups(self, take table: SortedTable) -> SortedTable fails 
   best =
     SortedIndex(final.within_blocks(SortedTable.of(final.places, leaders)), true, buckets_per_row)
   table.filtered((block, _) => {
-    (starts, ends) = found_in(best, @entries_in(block), @contest.group_size + 1)
+    (starts, ends) = found_in(best, @entries_in(block), @contest.listed.size + 1)
     rows_where(block.size, row => starts[row] < ends[row])
   })
 }
 
 // Returns the entries in some blocks that are best there, and some that aren't.
 fn Judge.leaders_in(self, blocks: [Block]) -> Rows {
-  var leaders = Rows(@contest.group_size + 1), limit = copy @pace.leader_limit
+  var leaders = Rows(@contest.listed.size + 1), limit = copy @pace.leader_limit
   var known: SortedIndex? = none
 
   // Values often rise with the rows. Out of order, few blocks have a group's best so far.
@@ -123,9 +123,9 @@ fn scrambled(count: Size) -> List<Int> {
 
 // Drops each entry that its group's first in an index equals or beats.
 fn Judge.drop_outdone(self, edit entries: Rows, known: SortedIndex) {
-  (starts, ends) = found_in(known, entries, @contest.group_size)
+  (starts, ends) = found_in(known, entries, @contest.listed.size)
   (values, leading) =
-    (entries.columns[@contest.group_size][..], known.columns[@contest.group_size][..])
+    (entries.columns[@contest.listed.size][..], known.columns[@contest.listed.size][..])
   kept = rows_where(entries.size, row => {
     if starts[row] == ends[row] { return true }
     leader = leading[starts[row]]
@@ -149,8 +149,8 @@ fn Judge.thin_out(self, edit entries: Rows) {
     entries.pick(rows_where(entries.size, row => changes[row] != 0))
   }
 
-  entries.sort(@contest.group_size)
-  if changes_in(entries, @contest.group_size).has(0) {
+  entries.sort(@contest.listed.size)
+  if changes_in(entries, @contest.listed.size).has(0) {
     entries.pick(@contest.winners(entries, @numerals))
   }
 }

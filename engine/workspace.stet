@@ -79,7 +79,7 @@ pub fn Workspace.hold_contest(
   })
 
   var rows = Rows { size: latest.size(), columns }
-  rows.sort(contest.group_size)
+  rows.sort(contest.listed.size)
   @winners = contest.winning_rows(rows, order, numerals)
   Span { start: 0, end: @winners.size }
 }
