@@ -18,7 +18,7 @@ internal fn Extreme.among(self, value: Str, listed: [Text], way: Way) -> Text {
 }
 
 // A value that takes part. It's compared by its numeral if it has one, and otherwise by its rank.
-type Entry { symbol: u32, rank: u32 = 0, numeral: Numeral? = none }
+type Score { symbol: u32, rank: u32 = 0, numeral: Numeral? = none }
 
 // Returns the rows that win, with their columns in `order`. A group's rows have to be together.
 internal fn Contest.winning_rows(self, take rows: Rows, order: [Size], numerals: Numerals) -> Rows {
@@ -76,7 +76,7 @@ fn Contest.add_best(self, values: [u32], start: Size, numerals: Numerals, edit w
   }
 
   earlier = winners.size
-  var best: Entry? = none
+  var best: Score? = none
   for row in start..values.size {
     invariant earlier <= winners.size and winners[..earlier] == old winners
 
@@ -86,21 +86,21 @@ fn Contest.add_best(self, values: [u32], start: Size, numerals: Numerals, edit w
     }
 
     invariant if best is some(leader) {
-      @is_entry(leader, numerals) and any it in start..row {
+      @is_score(leader, numerals) and any it in start..row {
         values[it] == leader.symbol and @is_best(values, start, row, it, numerals)
       }
     } else {
       every it in start..row { not @takes_part(values[it], numerals) }
     }
 
-    entry = @entry(values[row], numerals) else continue
+    score = @score(values[row], numerals) else continue
     if best is some(leader) {
-      proof entries_compare_by_merit(self, leader, entry, numerals)
-      if @beats(leader, entry) { continue }
-      if @beats(entry, leader) { winners.truncate(earlier) }
+      proof scores_compare_by_merit(self, leader, score, numerals)
+      if @beats(leader, score) { continue }
+      if @beats(score, leader) { winners.truncate(earlier) }
     }
 
-    best = entry
+    best = score
     winners.push(u32(row))
   }
 }
@@ -109,30 +109,30 @@ fn Contest.add_best(self, values: [u32], start: Size, numerals: Numerals, edit w
 internal inline fn Contest.loses(self, symbol: u32, other: u32, numerals: Numerals) -> Bool {
   claim result == (not @takes_part(symbol, numerals) or @is_better(other, symbol, numerals))
 
-  own = @entry(symbol, numerals) else return true
-  rival = @entry(other, numerals) else return false
-  proof entries_compare_by_merit(self, rival, own, numerals)
+  own = @score(symbol, numerals) else return true
+  rival = @score(other, numerals) else return false
+  proof scores_compare_by_merit(self, rival, own, numerals)
   @beats(rival, own)
 }
 
-inline fn Contest.entry(self, symbol: u32, numerals: Numerals) -> Entry? {
+inline fn Contest.score(self, symbol: u32, numerals: Numerals) -> Score? {
   claim (result is not none) == @takes_part(symbol, numerals)
-  claim if result is some(it) { it.symbol == symbol and @is_entry(it, numerals) }
+  claim if result is some(it) { it.symbol == symbol and @is_score(it, numerals) }
 
   // Symbols are in the order of their texts.
-  if @way is :as_text { return Entry { symbol, rank: symbol } }
+  if @way is :as_text { return Score { symbol, rank: symbol } }
   if numerals.ranks is some(ranks) {
-    return if ranks[symbol] > 0 { Entry { symbol, rank: ranks[symbol] } } else { none }
+    return if ranks[symbol] > 0 { Score { symbol, rank: ranks[symbol] } } else { none }
   }
 
-  Entry { symbol, numeral: try numerals.get(symbol) }
+  Score { symbol, numeral: try numerals.get(symbol) }
 }
 
-inline fn Contest.beats(self, entry: Entry, other: Entry) -> Bool {
-  if @extreme is :greatest { other.is_below(entry) } else { entry.is_below(other) }
+inline fn Contest.beats(self, score: Score, other: Score) -> Bool {
+  if @extreme is :greatest { other.is_below(score) } else { score.is_below(other) }
 }
 
-inline fn Entry.is_below(self, other: Entry) -> Bool {
+inline fn Score.is_below(self, other: Score) -> Bool {
   if @numeral is some(own) and other.numeral is some(numeral) {
     own.is_below(numeral)
   } else {
@@ -188,25 +188,20 @@ spec fn are_grouped(rows: Rows, group_size: Int) -> Bool {
   }
 }
 
-spec fn Contest.is_entry(self, entry: Entry, numerals: Numerals) -> Bool {
-  if @way == :as_text { return entry.numeral is none and entry.rank == entry.symbol }
+spec fn Contest.is_score(self, score: Score, numerals: Numerals) -> Bool {
+  if @way == :as_text { return score.numeral is none and score.rank == score.symbol }
   if numerals.ranks is some(ranks) {
-    entry.numeral is none and entry.rank > 0 and ranks.get(entry.symbol) == entry.rank
+    score.numeral is none and score.rank > 0 and ranks.get(score.symbol) == score.rank
   } else {
-    entry.numeral is some(it) and numerals.is_numeral_for(entry.symbol, it)
+    score.numeral is some(it) and numerals.is_numeral_for(score.symbol, it)
   }
 }
 
-proof fn entries_compare_by_merit(
-  contest: Contest,
-  entry: Entry,
-  other: Entry,
-  numerals: Numerals,
-) {
-  require contest.is_entry(entry, numerals), contest.is_entry(other, numerals)
-  claim contest.beats(entry, other) == contest.is_better(entry.symbol, other.symbol, numerals)
+proof fn scores_compare_by_merit(contest: Contest, score: Score, other: Score, numerals: Numerals) {
+  require contest.is_score(score, numerals), contest.is_score(other, numerals)
+  claim contest.beats(score, other) == contest.is_better(score.symbol, other.symbol, numerals)
 
-  if entry.numeral is some(left) and other.numeral is some(right) {
-    numerals_compare_by_value(numerals, entry.symbol, left, other.symbol, right)
+  if score.numeral is some(left) and other.numeral is some(right) {
+    numerals_compare_by_value(numerals, score.symbol, left, other.symbol, right)
   }
 }

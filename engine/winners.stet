@@ -25,8 +25,8 @@ const pass_limit = 4
 
 const buckets_per_row = 4
 
-// How a table's rows compete. `places` says where a row has the columns of its entry.
-data Judge { contest: Contest, places: List<Size>, numerals: read Numerals, pace: Pace }
+// What's needed to sift one table. `places` says where its rows have the columns of their entries.
+data Sieve { contest: read Contest, places: List<Size>, numerals: read Numerals, pace: Pace }
 
 // Returns the rows that win, with their origins and witnesses.
 pub fn winners_in(
@@ -45,57 +45,57 @@ pub fn winners_in(
   // Entries are sorted and sought by their first column, so that's the one with the most values.
   group = order_from([], contest.listed.size)
   columns = group.sorted_by(column => sampled_fanout(table, [column])) + [contest.listed.size]
-  judge = Judge {
-    contest: Contest { ..contest, listed: order_from([], max(contest.listed.size, 1)) },
-    places: columns.map(column => table.place_of(column)),
-    numerals: ranked else numerals,
-    pace,
-  }
+  places = columns.map(column => table.place_of(column))
+  sieve = Sieve { contest, places, numerals: ranked else numerals, pace }
 
   // A table that's sorted by one listed column has the others next, so a block has whole groups.
-  if table.order[0] < contest.listed.size { return judge.within_blocks(table) }
+  if table.order[0] < contest.listed.size { return sieve.within_blocks(table) }
   if group.size > 0 and sampled_fanout(table, group) < pace.large_group {
-    judge.among_small_groups(table)
+    sieve.among_small_groups(table)
   } else {
-    judge.among_large_groups(table)
+    sieve.among_large_groups(table)
   }
 }
 
-fn Judge.within_blocks(self, take table: SortedTable) -> SortedTable fails Problem {
-  table.filtered((block, _) => @contest.winners(@entries_in(block), @numerals))
+fn Sieve.within_blocks(self, take table: SortedTable) -> SortedTable fails Problem {
+  table.filtered((block, _) => @contest.winners(entries_in(block, @places), @numerals))
 }
 
-// A choice that lists nothing gets a column of zeros for its group.
-fn Judge.entries_in(self, block: Block) -> Rows {
-  var columns = @places.map(place => block.column(place))
-  if @places.size == 1 { columns.insert(0, List.filled(block.size, u32(0))) }
-  Rows { size: block.size, columns }
-}
-
-// Returns the judge for a table whose rows begin with their entries.
-fn Judge.of_entries(self) -> Judge {
-  Judge { ..self, places: order_from([], @contest.listed.size + 1) }
+fn entries_in(block: Block, places: [Size]) -> Rows {
+  Rows { size: block.size, columns: places.map(place => block.column(place)) }
 }
 
 // Finds each group's best entries, and then looks each row up among those.
-fn Judge.among_large_groups(self, take table: SortedTable) -> SortedTable fails Problem {
+fn Sieve.among_large_groups(self, take table: SortedTable) -> SortedTable fails Problem {
   step = max(table.blocks.size.ceil_div(share_count), 1)
   leaders = map_numbers(table.blocks.size.ceil_div(step), table.size(), share => {
     @leaders_in(table.blocks[share * step..].first_items(step))
   })
 
-  final = @of_entries()
-  best =
-    SortedIndex(final.within_blocks(SortedTable.of(final.places, leaders)), true, buckets_per_row)
+  best = SortedIndex(@best_of(leaders), true, buckets_per_row)
   table.filtered((block, _) => {
-    (starts, ends) = found_in(best, @entries_in(block), @contest.listed.size + 1)
+    (starts, ends) = found_in(best, entries_in(block, @places), @places.size)
     rows_where(block.size, row => starts[row] < ends[row])
   })
 }
 
+// Returns the entries that win, given each share's leaders.
+fn Sieve.best_of(self, take leaders: List<Rows>) -> SortedTable fails Problem {
+  places = order_from([], @places.size)
+  if @contest.listed.size > 0 {
+    return Sieve { ..self, places }.within_blocks(SortedTable.of(places, leaders))
+  }
+
+  // With nothing listed there's one group, which a table would divide among its blocks by value.
+  var all = Rows(places.size)
+  for rows in leaders { all.extend(rows, Span { start: 0, end: rows.size }) }
+  all.pick(@contest.winners(all, @numerals))
+  SortedTable.of(places, [all])
+}
+
 // Returns the entries in some blocks that are best there, and some that aren't.
-fn Judge.leaders_in(self, blocks: [Block]) -> Rows {
-  var leaders = Rows(@contest.listed.size + 1), limit = copy @pace.leader_limit
+fn Sieve.leaders_in(self, blocks: [Block]) -> Rows {
+  var leaders = Rows(@places.size), limit = copy @pace.leader_limit
   var known: SortedIndex? = none
 
   // Values often rise with the rows. Out of order, few blocks have a group's best so far.
@@ -108,7 +108,7 @@ fn Judge.leaders_in(self, blocks: [Block]) -> Rows {
       if leaders.size > 0 { known = SortedIndex.of_rows(leaders, true, buckets_per_row) }
     }
 
-    var entries = @entries_in(blocks[number])
+    var entries = entries_in(blocks[number], @places)
     @thin_out(edit entries)
     if known is some(index) { @drop_outdone(edit entries, index) }
     leaders.extend(entries, Span { start: 0, end: entries.size })
@@ -122,7 +122,7 @@ fn scrambled(count: Size) -> List<Int> {
 }
 
 // Drops each entry that its group's first in an index equals or beats.
-fn Judge.drop_outdone(self, edit entries: Rows, known: SortedIndex) {
+fn Sieve.drop_outdone(self, edit entries: Rows, known: SortedIndex) {
   (starts, ends) = found_in(known, entries, @contest.listed.size)
   (values, leading) =
     (entries.columns[@contest.listed.size][..], known.columns[@contest.listed.size][..])
@@ -143,7 +143,7 @@ fn found_in(index: SortedIndex, entries: Rows, width: Size) -> (List<u32>, List<
 }
 
 // Drops each entry that repeats the one before, or that another of them beats.
-fn Judge.thin_out(self, edit entries: Rows) {
+fn Sieve.thin_out(self, edit entries: Rows) {
   changes = changes_in(entries, entries.columns.size)
   if changes.has(0) {
     entries.pick(rows_where(entries.size, row => changes[row] != 0))
@@ -169,8 +169,8 @@ fn changes_in(rows: Rows, width: Size) -> List<u32> {
 
 // A core would seldom meet a group twice. So all the entries are sorted, with their rows' numbers,
 // a few groups at a time.
-fn Judge.among_small_groups(self, take table: SortedTable) -> SortedTable fails Problem {
-  final = @of_entries()
+fn Sieve.among_small_groups(self, take table: SortedTable) -> SortedTable fails Problem {
+  entry_places = order_from([], @places.size)
   passes = min(table.size().ceil_div(share_count * @pace.leader_limit), pass_limit)
   var wins = List.filled(table.size(), false)
   for pass in 0..passes {
@@ -180,7 +180,8 @@ fn Judge.among_small_groups(self, take table: SortedTable) -> SortedTable fails 
     )
     winners = map_numbers(sorted.blocks.size, sorted.size(), at => {
       numbers = sorted.blocks[at].column(@places.size)
-      @contest.winners(final.entries_in(sorted.blocks[at]), @numerals).map(row => numbers[row])
+      entries = entries_in(sorted.blocks[at], entry_places)
+      @contest.winners(entries, @numerals).map(row => numbers[row])
     })
 
     for numbers in winners {
@@ -192,7 +193,7 @@ fn Judge.among_small_groups(self, take table: SortedTable) -> SortedTable fails 
 }
 
 // Returns the entries of the groups that are in one pass, each followed by its row's number.
-fn Judge.numbered_entries(self, table: SortedTable, pass: u32, passes: u32) -> List<Rows> {
+fn Sieve.numbered_entries(self, table: SortedTable, pass: u32, passes: u32) -> List<Rows> {
   map_numbers(table.size().ceil_div(chunk_size), table.size(), number => {
     span = Span { start: number * chunk_size, end: min((number + 1) * chunk_size, table.size()) }
     columns = @places.map(place => table.column(place, span))
