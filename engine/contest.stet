@@ -121,7 +121,7 @@ inline fn Contest.score(self, symbol: u32, numerals: Numerals) -> Score? {
 
   // Symbols are in the order of their texts.
   if @way is :as_text { return Score { symbol, rank: symbol } }
-  if numerals.ranks is some(ranks) {
+  if numerals.ranking is :all(ranks) {
     return if ranks[symbol] > 0 { Score { symbol, rank: ranks[symbol] } } else { none }
   }
 
@@ -190,7 +190,7 @@ spec fn are_grouped(rows: Rows, group_size: Int) -> Bool {
 
 spec fn Contest.is_score(self, score: Score, numerals: Numerals) -> Bool {
   if @way == :as_text { return score.numeral is none and score.rank == score.symbol }
-  if numerals.ranks is some(ranks) {
+  if numerals.ranking is :all(ranks) {
     score.numeral is none and score.rank > 0 and ranks.get(score.symbol) == score.rank
   } else {
     score.numeral is some(it) and numerals.is_numeral_for(score.symbol, it)

@@ -17,7 +17,7 @@ fn winning(contest: Contest, entries: [(Text, Text)]) -> List<(Text, Text)> {
   interner.settle()
   (symbols, _) = Symbols.of(interner)
   rows = entries.map(((group, value)) => [group, value].filter_map(text => symbols.find(text)))
-  contest.winners(rows_of(rows, 2), Numerals(symbols)).map(row => entries[row])
+  contest.winners(rows_of(rows, 2), Numerals.ranking_long(symbols)).map(row => entries[row])
 }
 
 test "each group keeps all that tie for its best value" {

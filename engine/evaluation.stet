@@ -13,6 +13,7 @@ import ./rows { Rows }
 import ./schedule { derives, is_derived, waits_for }
 import ./solution { Solution }
 import ./sorted_table { SortedTable }
+import ./symbols { Symbols }
 import ./winners { winners_in }
 import ./worker { Job, Pace, Stock }
 import ./workspace { Inputs }
@@ -28,6 +29,7 @@ type Evaluation {
   orders: List<List<Size>>,
   census: Census = Census(),
   constants: List<u32>,
+  symbols: read Symbols,
   numerals: Numerals,
   // Helpers' facts aren't counted as derived, since no question finds them.
   first_helper: Size,
@@ -73,14 +75,18 @@ pub fn evaluate(program: Program, take facts: Facts, pace: Pace = Pace {}) -> So
   for at, number in numbers { swap(edit rows[number], edit given[at]) }
 
   orders = schema.relations.map(relation => order_from([], relation.arity))
-  chooses_numbers = program.book.chooses_numbers()
   var evaluation = Evaluation {
     catalog: Catalog(
       List.filled_by(rows.size, number => SortedTable.of(orders[number], rows[number].take()))
     ),
     orders,
     constants: constants.map(text => symbols.find(text) else panic("it was numbered")),
-    numerals: if chooses_numbers { Numerals(symbols) } else { Numerals.unread(symbols) },
+    symbols,
+    numerals: if program.book.chooses_numbers() {
+      Numerals.ranking_long(symbols)
+    } else {
+      Numerals.ranking_nothing(symbols)
+    },
     first_helper: program.book.first_helper,
     pace,
   }
@@ -123,7 +129,7 @@ fn Evaluation.select(edit self, plan: Plan) fails Problem {
       @catalog.set_main(shape.relation, winners_in(candidates, contest, @numerals, @pace))
     }
 
-    @catalog.select(shape.selection(), @constants, @numerals.symbols)
+    @catalog.select(shape.selection(), @constants, @symbols)
   }
 }
 
@@ -188,10 +194,10 @@ fn Evaluation.derive(edit self, plan: Plan, stocks: [Stock]) -> List<SortedTable
     shapes: plan.shapes,
     places,
     constants: @constants,
-    numerals: @numerals,
+    symbols: @symbols,
   }
 
-  var harvests = Job { plan, inputs, stocks, pace: @pace }.derive_all()
+  var harvests = Job { plan, inputs, stocks, numerals: @numerals, pace: @pace }.derive_all()
   @work.rounds += harvests.map(harvest => harvest.rounds).max() else 0
   @work.visits += harvests.sum(harvest => harvest.visits)
   @work.matches += harvests.sum(harvest => harvest.matches)

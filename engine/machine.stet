@@ -173,7 +173,7 @@ fn Machine.passing(edit self, test: Test, inputs: Inputs, workspace: Workspace) 
     }
     :compare(left, operator, right, way) => {
       (lefts, rights) = (@registers[left][..@count], @registers[right][..@count])
-      operator.passing(lefts, rights, way, inputs.numerals.symbols, edit @picked.lanes)
+      operator.passing(lefts, rights, way, inputs.symbols, edit @picked.lanes)
     }
     :absent(lookup) => {
       index = workspace.run_of(inputs, lookup, 0) else panic("what's negated is complete")

@@ -5,7 +5,6 @@ import ./catalog { Catalog, order_from }
 import ./clause { Rulebook }
 import ./compiler { Compiler }
 import ./interner { Interner }
-import ./numerals { Numerals }
 import ./picks { lists_of, rows_of }
 import ./plan { Member, Plan }
 import ./rules { Relation }
@@ -72,7 +71,7 @@ fn matches(text: Str, windows: [Window], earlier: Edges, latest: Edges = []) -> 
   count = machine.run(
     routine,
     outer,
-    Inputs { catalog, shapes: plan.shapes, places, constants, numerals: Numerals(symbols) },
+    Inputs { catalog, shapes: plan.shapes, places, constants, symbols },
     edit workspace,
   )
   expect count == workspace.tables[0].rows.size

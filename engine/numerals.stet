@@ -9,25 +9,32 @@ const longest_reread = 100
 // No text has this many bytes, so every number is a whole one in units of this decimal place.
 const most_places = 1 << 56
 
-// A long number may be in a million rows, so it's read just once, and ranked among the others.
-pub type Numerals {
-  pub readonly symbols: read Symbols,
-  long: Map<u32, Numeral>?,
-  // If all the numbers have been ranked, each symbol has its rank from 1 here, or else 0.
-  pub readonly ranks: List<u32>? = none,
-}
-  claim if @long is some(long) { has_long_numbers(long, @symbols) and are_ranked(long) }
-  claim if @ranks is some(ranks) { are_ranks(ranks, @symbols) }
+pub type Numerals { pub readonly symbols: read Symbols, pub readonly ranking: Ranking }
+  claim if @ranking is :long(long) { has_long_numbers(long, @symbols) and are_ranked(long) }
+  claim if @ranking is :all(ranks) { are_ranks(ranks, @symbols) }
+
+// Which numbers have been read ahead, and ranked among each other.
+pub type Ranking =
+  | nothing
+  | long(Map<u32, Numeral>)
+  // Each symbol has its rank from 1 here, or 0 if it isn't a number.
+  | all(List<u32>)
 
 // A long one's rank is how many long ones are below it.
 pub type Numeral { number: Number, rank: Size? = none }
 
 data Found { symbol: u32, number: Number }
 
-pub fn Numerals.new(symbols: read Symbols) -> Numerals {
+// For a run that reads no symbol as a number, and so needn't pay for a pass over them.
+pub fn Numerals.ranking_nothing(symbols: read Symbols) -> Numerals {
+  Numerals { symbols, ranking: :nothing }
+}
+
+// A long number may be in a million rows, so this reads it just once.
+pub fn Numerals.ranking_long(symbols: read Symbols) -> Numerals {
   var found = numbers_over(longest_reread, symbols)
   sort_by_worth(edit found)
-  Numerals { symbols, long: ranked(found) }
+  Numerals { symbols, ranking: :long(ranked(found)) }
 }
 
 // For when even the short numbers are each in many rows.
@@ -39,7 +46,7 @@ pub fn Numerals.ranking_all(symbols: read Symbols) -> Numerals {
     if all.get(u32(symbol))?.rank is some(rank) { u32(rank + 1) } else { 0 }
   })
 
-  Numerals { symbols, long: none, ranks }
+  Numerals { symbols, ranking: :all(ranks) }
 }
 
 // Returns the numbers whose texts have more than this many bytes.
@@ -104,15 +111,12 @@ fn ranked(found: [Found]) -> Map<u32, Numeral> {
   long
 }
 
-// For a run that reads no symbol as a number, and so needn't pay for a pass over them.
-pub fn Numerals.unread(symbols: read Symbols) -> Numerals { Numerals { symbols, long: none } }
-
 pub inline fn Numerals.get(self, symbol: u32) -> Numeral? {
   claim (result is not none) == is_number(@symbols.spelled(symbol))
   claim if result is some(it) { @is_numeral_for(symbol, it) }
 
   text = @symbols.bytes(symbol)
-  if text.size > longest_reread and @long is some(long) { return try long.get(symbol) }
+  if text.size > longest_reread and @ranking is :long(long) { return try long.get(symbol) }
   Numeral { number: try Number.of(text) }
 }
 
@@ -146,7 +150,7 @@ pub spec fn Numerals.value(self, symbol: u32) -> Int {
 pub spec fn Numerals.is_numeral_for(self, symbol: u32, numeral: Numeral) -> Bool {
   is_read_from(numeral.number, @symbols.spelled(symbol))
     and (numeral.rank is none
-      or (@long is some(long) and long.get(symbol) is some(it) and identical(it, numeral)))
+      or (@ranking is :long(long) and long.get(symbol) is some(it) and identical(it, numeral)))
 }
 
 spec fn worth(number: Number) -> Int { number.value(most_places) }

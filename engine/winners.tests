@@ -70,6 +70,6 @@ test "a table keeps just the rows that none beats, however it's stored and at an
   contest = Contest { extreme, way, listed: order_from([], size), chosen: size }
   for (large_group, rows_worth_ranking) in [(0.0, 0), (0.0, 1000), (1000.0, 0), (1000.0, 1000)] {
     pace = Pace { leader_limit: 1 + rng.below(8), large_group, rows_worth_ranking }
-    expect rows_in(winners_in(table, contest, Numerals(symbols), pace)) == expected
+    expect rows_in(winners_in(table, contest, Numerals.ranking_long(symbols), pace)) == expected
   }
 }

@@ -7,6 +7,7 @@ import ./block { Block }
 import ./bytecode { Routine }
 import ./growing_table { Candidates }
 import ./machine { Machine }
+import ./numerals { Numerals }
 import ./plan { Plan }
 import ./problem { Problem }
 import ./rows { Span }
@@ -31,7 +32,13 @@ pub data Pace {
   rows_worth_ranking: Size = 64,
 }
 
-pub data Job { plan: read Plan, inputs: Inputs, stocks: [Stock], pace: Pace }
+pub data Job {
+  plan: read Plan,
+  inputs: Inputs,
+  stocks: [Stock],
+  numerals: read Numerals,
+  pace: Pace,
+}
 
 // Facts that a member starts with, in the order that the plan stores it in. They were given, or
 // else derived ahead by the rule at this position.
@@ -200,7 +207,7 @@ fn Worker.run_rounds(edit self, job: Job) -> Int fails Problem {
       if latest.size() == 0 { continue }
       had_input = true
       if shape.contest is some(contest) {
-        latest = @workspace.hold_contest(contest, driver, shape.order, job.inputs.numerals)
+        latest = @workspace.hold_contest(contest, driver, shape.order, job.numerals)
       }
 
       @run(routine, latest, job.inputs)

@@ -11,6 +11,7 @@ import ./problem { Problem }
 import ./rows { Rows, Span }
 import ./sorted_index { SortedIndex }
 import ./sorted_table { SortedTable }
+import ./symbols { Symbols }
 
 // The relations that a stratum reads and that are complete. Each shape has its place in the
 // catalog.
@@ -19,7 +20,7 @@ pub data Inputs {
   shapes: [Shape],
   places: [Size],
   constants: [u32],
-  numerals: read Numerals,
+  symbols: read Symbols,
 }
 
 // The relations that a stratum derives. It has a table for each member, and an index for each
