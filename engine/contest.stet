@@ -20,13 +20,8 @@ internal fn Extreme.among(self, value: Str, listed: [Text], way: Way) -> Text {
 // A value that takes part. It's compared by its numeral if it has one, and otherwise by its rank.
 type Score { symbol: u32, rank: u32 = 0, numeral: Numeral? = none }
 
-// Returns the rows that win, with their columns in `order`. A group's rows have to be together.
-internal fn Contest.winning_rows(self, take rows: Rows, order: [Size], numerals: Numerals) -> Rows {
-  rows.pick(@winners(rows, numerals))
-  Rows { size: rows.size, columns: order.map(column => rows.columns[column].take()) }
-}
-
-// Returns the positions of the rows that no other in their group beats.
+// Returns the positions of the rows that no other in their group beats. A group's rows have to be
+// together.
 internal fn Contest.winners(self, rows: Rows, numerals: Numerals) -> List<u32> {
   require rows.is_even(), @listed.size < rows.columns.size
 

@@ -98,7 +98,9 @@ pub fn evaluate(program: Program, take facts: Facts, pace: Pace = Pace {}) -> So
       }
     }
 
-    evaluation.select(plan)
+    // Any plan for this stratum has the same contests and selections.
+    evaluation.drop_losers(plan)
+    evaluation.copy_selections(plan)
     if evaluation.is_small(plan) {
       evaluation.complete(plan)
     } else {
@@ -119,17 +121,20 @@ pub fn evaluate(program: Program, take facts: Facts, pace: Pace = Pace {}) -> So
   }
 }
 
-// Any plan for the same stratum has the same selections and contests. A contest's helper is read by
-// nothing else, so it needn't keep its losers.
-fn Evaluation.select(edit self, plan: Plan) fails Problem {
+// Leaves just the winners in each complete table of candidates that a plan reads. Nothing else
+// reads such a table.
+fn Evaluation.drop_losers(edit self, plan: Plan) fails Problem {
   for shape in plan.shapes {
-    if shape.member is not none { continue }
-    if shape.contest is some(contest) {
+    if shape.member is none and shape.contest is some(contest) {
       candidates = @catalog.take_in_order(shape.relation, @orders[shape.relation])
       @catalog.set_main(shape.relation, winners_in(candidates, contest, @numerals, @pace))
     }
+  }
+}
 
-    @catalog.select(shape.selection(), @constants, @symbols)
+fn Evaluation.copy_selections(edit self, plan: Plan) fails Problem {
+  for shape in plan.shapes {
+    if shape.member is none { @catalog.select(shape.selection(), @constants, @symbols) }
   }
 }
 

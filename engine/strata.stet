@@ -82,8 +82,12 @@ fn first_cycle(
 }
 
 // Returns the `when` conditions where one more fact could bring a better value for a rule's choice.
-// Those have the chosen variable, or one that's linked to it by variables that aren't listed. Any
-// other condition treats all of a group's values alike, so it may be recursive.
+// Those have the chosen variable, or one that's linked to it by variables that aren't listed.
+//
+// This is why a recursive choice is safe. `stratify` has these conditions complete before the rule
+// runs, so only the others can be recursive, and those treat all of a group's values alike. A round
+// that finds any of the group's values therefore finds the best too. So each round's candidates can
+// compete by themselves, and no later round beats a winner that has already been used.
 fn rivals_of(rule: Rule) -> List<Atom> {
   choice = rule.choices.first() else return []
   if choice.for_each.has(choice.term) { return [] }

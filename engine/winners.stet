@@ -1,7 +1,7 @@
-// Drops the losers from the complete table of a choice's candidates.
+// Finds the winners among a choice's candidates, once they're complete or else in each round.
 //
-// That table may be far larger than the facts that it came from, so it's never unpacked as a whole.
-// A candidate's entry is just its group and then its value.
+// A complete table of them may be far larger than the facts that it came from, so it's never
+// unpacked as a whole. It's sifted by entries, each of which is just a candidate's group and value.
 
 import ./block { Block }
 import ./catalog { order_from }
@@ -28,7 +28,27 @@ const buckets_per_row = 4
 // What's needed to sift one table. `places` says where its rows have the columns of their entries.
 data Sieve { contest: read Contest, places: List<Size>, numerals: read Numerals, pace: Pace }
 
-// Returns the rows that win, with their origins and witnesses.
+// Returns the winners among the rows that a round found, whose columns are in `order`. No later
+// round can beat them, for the reason that `rivals_of` in strata.stet gives.
+pub fn winners_of_round(
+  stored: Rows,
+  latest: Span,
+  order: [Size],
+  contest: Contest,
+  numerals: Numerals,
+) -> Rows {
+  columns = List.filled_by(order.size, column => {
+    place = order.find(column) else panic("an order has every column")
+    copy stored.columns[place][latest.start..latest.end]
+  })
+
+  var rows = Rows { size: latest.size(), columns }
+  rows.sort(contest.listed.size)
+  rows.pick(contest.winners(rows, numerals))
+  Rows { size: rows.size, columns: order.map(column => rows.columns[column].take()) }
+}
+
+// Returns the rows of a complete table that win, with their origins and witnesses.
 pub fn winners_in(
   take table: SortedTable,
   contest: Contest,

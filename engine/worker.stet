@@ -14,6 +14,7 @@ import ./rows { Span }
 import ./sharing { map_numbers }
 import ./slicing { all_values, first_slice, share_bounds }
 import ./sorted_table { SortedTable, blocks_of }
+import ./winners { winners_of_round }
 import ./workspace { Inputs, Workspace }
 
 // How much is done at once. It's enough that starting costs little, and stays in a core's cache.
@@ -207,7 +208,9 @@ fn Worker.run_rounds(edit self, job: Job) -> Int fails Problem {
       if latest.size() == 0 { continue }
       had_input = true
       if shape.contest is some(contest) {
-        latest = @workspace.hold_contest(contest, driver, shape.order, job.numerals)
+        rows = @workspace.tables[driver].rows
+        @workspace.winners = winners_of_round(rows, latest, shape.order, contest, job.numerals)
+        latest = Span { start: 0, end: @workspace.winners.size }
       }
 
       @run(routine, latest, job.inputs)

@@ -4,8 +4,6 @@ import ./bytecode { Lookup, Shape }
 import ./catalog { Catalog }
 import ./growing_index { GrowingIndex, runs_keep_rounds_apart }
 import ./growing_table { GrowingTable }
-import ./contest { Contest }
-import ./numerals { Numerals }
 import ./plan { Plan }
 import ./problem { Problem }
 import ./rows { Rows, Span }
@@ -59,30 +57,6 @@ pub inline fn Workspace.prepare(edit self, number: Size, shape: Shape) fails Pro
   if shape.member is some(member) and shape.access is not :scan {
     @indexes[number].catch_up(@tables[member].rows, @tables[member].latest)
   }
-}
-
-// Finds the winners among a member's latest rows, which are stored in `order`, and returns where
-// they are in `winners`.
-//
-// No later round can beat them. A choice's recursive conditions treat all of a group's values alike
-// (strata.stet), so a round that finds any of those values finds the best too.
-pub fn Workspace.hold_contest(
-  edit self,
-  contest: Contest,
-  member: Size,
-  order: [Size],
-  numerals: Numerals,
-) -> Span {
-  (stored, latest) = (@tables[member].rows, @tables[member].latest)
-  columns = List.filled_by(order.size, column => {
-    place = order.find(column) else panic("an order has every column")
-    copy stored.columns[place][latest.start..latest.end]
-  })
-
-  var rows = Rows { size: latest.size(), columns }
-  rows.sort(contest.listed.size)
-  @winners = contest.winning_rows(rows, order, numerals)
-  Span { start: 0, end: @winners.size }
 }
 
 // Returns one of the sorted runs that a lookup sees. A complete relation has just one.
