@@ -7,6 +7,7 @@
 import ./clause { Constraint, Operand }
 import ./comparing { Operator, Way }
 import ./contest { Contest }
+import ./origin { Origin }
 import ./printing { on_one_line }
 import ./schema { Schema }
 import ./selection { Selection }
@@ -87,7 +88,7 @@ pub fn Shape.selection(self) -> Selection { Selection { relation: @relation, fil
 pub type Access = scan | keyed | whole
 
 // The values are in the order that the stratum's member is stored in.
-pub data Output { member: Size, values: List<Register>, origin: u32, witnesses: List<Register> }
+pub data Output { member: Size, values: List<Register>, origin: Origin, witnesses: List<Register> }
 
 pub data Routine {
   // The rule's position in the list that was compiled, and the relation that this derives for it.

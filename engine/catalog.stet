@@ -1,6 +1,7 @@
 // Each complete relation's table, and the copies and indexes of it that have been needed.
 
 import ./bytecode { Shape }
+import ./origin { Origin }
 import ./problem { Problem }
 import ./selection { Selection }
 import ./sorted_index { SortedIndex }
@@ -16,7 +17,7 @@ pub type Catalog {
   pub readonly tables: List<List<SortedTable>>,
   pub readonly indexes: List<Indexed> = [],
   // A rule that ran ahead has its witnesses in a table of its own, by its relation and its origin.
-  pub readonly witnessed: Map<(Size, u32), SortedTable> = Map(),
+  pub readonly witnessed: Map<(Size, Origin), SortedTable> = Map(),
   // While a stratum runs, its filtered copies follow the relations in `tables`, in this order.
   selections: Set<Selection> = Set(),
 }
@@ -106,7 +107,7 @@ pub fn Catalog.set_main(edit self, relation: Size, take table: SortedTable) {
   @tables[relation] = [table]
 }
 
-pub fn Catalog.keep_witnesses(edit self, relation: Size, origin: u32, take table: SortedTable) {
+pub fn Catalog.keep_witnesses(edit self, relation: Size, origin: Origin, take table: SortedTable) {
   @witnessed[(relation, origin)] = table
 }
 

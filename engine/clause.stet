@@ -2,6 +2,7 @@
 
 import ./comparing { Operator, Way }
 import ./contest { Contest }
+import ./origin { Origin }
 import ./rules { Atom, Choice, Comparison, Rule, Term }
 import ./schema { Schema }
 
@@ -25,7 +26,7 @@ pub data Clause {
   name: Text,
   // The rule's position in the list that was compiled, and the origin of the facts that it derives.
   rule: Size,
-  origin: u32,
+  origin: Origin,
   head: Goal,
   present: List<Goal>,
   absent: List<Goal>,
@@ -75,7 +76,7 @@ pub fn Rulebook.new(rules: [Rule], schema: Schema) -> Rulebook {
     book.clauses[head.relation].push(Clause {
       name: rule.name,
       rule: number,
-      origin: u32(book.clauses[head.relation].size + 1),
+      origin: Origin.of_clause(book.clauses[head.relation].size),
       head,
       present,
       absent,
@@ -128,6 +129,11 @@ pub fn Rulebook.deriving(self, relation: Size) -> [Clause] {
   if relation < @clauses.size { @clauses[relation] } else { [] }
 }
 
+// Returns the clause that derived a relation's fact, or none if it was given.
+pub fn Rulebook.clause_for(self, relation: Size, origin: Origin) -> read Clause? {
+  @clauses[relation][try origin.clause()]
+}
+
 pub fn Rulebook.is_helper(self, relation: Size) -> Bool {
   @first_helper <= relation < @clauses.size
 }
@@ -141,10 +147,6 @@ pub fn Rulebook.as_written(self, clause: read Clause) -> read Clause {
 pub fn Rulebook.chooses_numbers(self) -> Bool {
   @written.any((_, clause) => clause.contest?.way == :as_numbers)
 }
-
-// After its values, a row of a derived relation has its origin and then its clause's witnesses. The
-// origin is this, or else the clause's position among the relation's plus one.
-pub const given_origin = 0
 
 // Returns the most witnesses that these clauses have, for each relation that they derive.
 pub fn witness_counts(clauses: [read Clause]) -> Map<Size, Size> {

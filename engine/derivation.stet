@@ -1,8 +1,9 @@
 // Why a fact holds, as steps that a person can check one at a time.
 
 import ./block { Block }
-import ./clause { Clause, Goal, Operand, given_origin }
+import ./clause { Clause, Goal, Operand }
 import ./contest { Contest }
+import ./origin { Origin, origin_place, witness_place }
 import ./printing { on_one_line }
 import ./rules { Atom, Choice, Comparison, Relation, Term }
 import ./slots { Slots }
@@ -42,7 +43,8 @@ type Tracer {
   bindings: List<u32> = [],
 }
 
-type Pending { relation: Size, clause: Size, first_binding: Size, premises: List<Size> }
+// Its clause is as the rule was written, with no helpers.
+type Pending { clause: read Clause, first_binding: Size, premises: List<Size> }
 
 // Follows the recorded witnesses back from a fact that holds. It ends because a premise is older
 // than what it supports.
@@ -53,7 +55,7 @@ internal fn trace_back(solution: Solution, relation: Size, symbols: [u32]) -> De
   tracer.key_starts.reserve(32)
   tracer.begin(solution, [u32(relation)].list() + symbols)
   while tracer.pending.last() is some(top) {
-    clause = solution.book.as_written(solution.book.clauses[top.relation][top.clause])
+    clause = top.clause
     bindings = tracer.bindings[top.first_binding..]
     if clause.present.get(top.premises.size) is some(premise) {
       fill_in(premise, bindings, solution, edit key)
@@ -87,30 +89,30 @@ internal fn trace_back(solution: Solution, relation: Size, symbols: [u32]) -> De
 }
 
 // Adds a given fact's step, or makes a derived one pending.
-fn Tracer.begin(edit self, solution: Solution, key: [u32]) {
+fn Tracer.begin(edit self, solution: read Solution, key: [u32]) {
+  from solution
+
   (relation, symbols) = (Int(key[0]), key[1..])
-  clauses = solution.book.deriving(relation)
-  if clauses.is_empty() { return @finish(solution, key, :given) }
+  if solution.book.deriving(relation).is_empty() { return @finish(solution, key, :given) }
 
   (block, row) = solution.catalog.main(relation).find(symbols) else panic("a premise holds")
-  origin = Int(block.value(row, symbols.size))
-  if origin == given_origin { return @finish(solution, key, :given) }
+  origin = Origin { code: block.value(row, origin_place(symbols.size)) }
+  clause = solution.book.clause_for(relation, origin) else return @finish(solution, key, :given)
 
-  clause = clauses[origin - 1]
   first_binding = @bindings.size
   @bindings.grow_by(clause.variable_count, 0)
   for column, operand in clause.head.operands {
     if operand is :variable(it) { @bindings[first_binding + it] = symbols[column] }
   }
 
-  (home, at) = if solution.catalog.witnessed.get((relation, u32(origin))) is some(table) {
+  (home, at) = if solution.catalog.witnessed.get((relation, origin)) is some(table) {
     table.find(symbols) else panic("its rule derived it")
   } else {
     (block, row)
   }
 
   bind_witnesses(solution, clause, home, at, edit @bindings[first_binding..])
-  @pending.push(Pending { relation, clause: origin - 1, first_binding, premises: [] })
+  @pending.push(Pending { clause: solution.book.as_written(clause), first_binding, premises: [] })
 }
 
 // A fact's row has some of its rule's witnesses, and the helpers' facts that it rests on have the
@@ -123,7 +125,7 @@ fn bind_witnesses(
   edit bindings: [u32],
 ) {
   for at, witness in clause.witnesses {
-    bindings[witness] = block.value(row, clause.head.operands.size + 1 + at)
+    bindings[witness] = block.value(row, witness_place(clause.head.operands.size, at))
     solution.symbols.prefetch(bindings[witness])
   }
 

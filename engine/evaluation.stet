@@ -3,9 +3,10 @@
 import ./block { Block }
 import ./catalog { Catalog, order_from }
 import ./census { Census }
-import ./clause { Rulebook, given_origin }
+import ./clause { Rulebook }
 import ./facts { Facts }
 import ./numerals { Numerals }
+import ./origin { Origin }
 import ./plan { Ahead, Plan }
 import ./problem { Problem }
 import ./program { Program }
@@ -169,7 +170,7 @@ fn Evaluation.complete(edit self, plan: Plan) fails Problem {
   given = plan.members.map(member => @catalog.main(member.relation).size())
   for number, member in plan.members {
     table = @catalog.take_in_order(member.relation, member.order)
-    stocks.push(Stock { member: number, origin: given_origin, table })
+    stocks.push(Stock { member: number, origin: Origin.given(), table })
   }
 
   for number, table in take @derive(plan, stocks) {

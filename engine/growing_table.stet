@@ -3,6 +3,7 @@
 // Rows are never moved, so the facts that one round found are just a range of them.
 
 import ./keys { are_distinct, fresh_keys_are_enough, includes, with_fresh }
+import ./origin { Origin, part_at, row_width }
 import ./problem { Problem }
 import ./row_set { RowSet }
 import ./rows { Rows, Span, gather }
@@ -10,7 +11,7 @@ import ./sorted_table { max_rows }
 
 pub type GrowingTable {
   arity: Size,
-  // Each has its values, its origin and its witnesses.
+  // They're laid out as origin.stet says.
   pub readonly rows: Rows,
   pub readonly latest: Span = Span { start: 0, end: 0 },
   // If not, repeats are left for sorting to drop.
@@ -28,12 +29,13 @@ pub data Candidates {
   lists: [List<u32>],
   count: Size,
   values: [Size],
-  origin: u32,
+  origin: Origin,
   witnesses: [Size],
 }
 
 pub fn GrowingTable.new(arity: Size, witness_count: Size, checks_repeats: Bool) -> GrowingTable {
-  GrowingTable { arity, rows: Rows(arity + 1 + witness_count), checks_repeats, seen: RowSet(arity) }
+  rows = Rows(row_width(arity, witness_count))
+  GrowingTable { arity, rows, checks_repeats, seen: RowSet(arity) }
 }
 
 // Makes the rows that were added since the last call the latest.
@@ -102,7 +104,7 @@ inline fn append(
     }
 
     list = new.list_for(place) else {
-      column.grow_by(count, new.origin)
+      column.grow_by(count, new.origin.code)
       continue
     }
 
@@ -123,8 +125,11 @@ inline fn append(
 // Returns the list that fills a column, or none if the origin does. A witness that the rule doesn't
 // have repeats a value, since a close one packs best.
 inline fn Candidates.list_for(self, place: Int) -> Size? {
-  if place <= @values.size { return try @values.get(place) }
-  @witnesses.get(place - @values.size - 1) else try @values.last()
+  match part_at(place, @values.size) {
+    :value(at) => @values[at]
+    :origin => none
+    :witness(at) => @witnesses.get(at) else try @values.last()
+  }
 }
 
 pub spec fn Candidates.value(self, lane: Int, place: Int) -> u32 {

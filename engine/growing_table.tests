@@ -8,7 +8,10 @@ import ./spelling { mix }
 fn GrowingTable.add(edit self, rows: [List<u32>], limit: Size = max_rows) {
   values: List<Size> = List.filled_by(@arity, place => place)
   lists = rows_of(rows, @arity + 1).columns
-  @insert(Candidates { lists, count: rows.size, values, origin: 9, witnesses: [@arity] }, limit)
+  @insert(
+    Candidates { lists, count: rows.size, values, origin: Origin { code: 9 }, witnesses: [@arity] },
+    limit,
+  )
 }
 
 test "a table behaves like a list that skips what it already has" (batches: List<List<[Pick; 3]>>) {

@@ -10,8 +10,12 @@
 import ./clause { Clause, Constraint, Goal, Operand, Rulebook, Variable }
 import ./contest { Contest }
 import ./nest { bounds_on }
+import ./origin { Origin }
 import ./rules { Relation }
 import ./schema { Schema }
+
+// A helper's relation has just the one clause.
+const helper_origin = Origin.of_clause(0)
 
 // A choice needs its helper, and any other only saves work.
 pub type Purpose = choosing | saving_work
@@ -90,7 +94,7 @@ fn split_for_contest(clause: Clause, contest: Contest, number: Size) -> (Clause,
     witnesses: clause.witnesses.filter(it => head.mentions(it)),
   }
 
-  (Clause { ..clause, origin: 1, head, contest: none, witnesses }, rest)
+  (Clause { ..clause, origin: helper_origin, head, contest: none, witnesses }, rest)
 }
 
 // Returns some witnesses that can be dealt with by themselves: one condition has all the variables
@@ -175,7 +179,7 @@ fn split(clause: Clause, locals: [Variable], number: Size) -> (Clause, Clause) {
   head =
     head_for(number, present, [clause.head].list() + present_left + absent_left, constraints_left)
   witnesses = locals.filter(it => not head.mentions(it))
-  helper = Clause { ..clause, origin: 1, head, present, absent, constraints, witnesses }
+  helper = Clause { ..clause, origin: helper_origin, head, present, absent, constraints, witnesses }
   rest = Clause {
     ..clause,
     present: [head].list() + present_left,

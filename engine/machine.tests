@@ -5,6 +5,7 @@ import ./catalog { Catalog, order_from }
 import ./clause { Rulebook }
 import ./compiler { Compiler }
 import ./interner { Interner }
+import ./origin { Origin }
 import ./picks { lists_of, rows_of }
 import ./plan { Member, Plan }
 import ./rules { Relation }
@@ -20,7 +21,7 @@ fn Workspace.add_edges(edit self, edges: Edges) {
     lists,
     count: edges.size,
     values: [0, 1],
-    origin: 0,
+    origin: Origin.given(),
     witnesses: [],
   })
 }

@@ -4,6 +4,7 @@ import ./bytecode { Routine, Shape, Window }
 import ./catalog { order_from }
 import ./clause { Clause, Rulebook, witness_counts }
 import ./compiler { Compiler }
+import ./origin { Origin }
 import ./pivots { are_pivots, pivot_choices }
 import ./routes { Probe, loop_order }
 import ./starters { starters_of }
@@ -28,7 +29,7 @@ pub data Member { relation: Size, order: List<Size>, witness_count: Size }
 
 // A rule that's derived by itself first. Its stratum then starts from its facts, as from given
 // ones.
-pub data Ahead { member: Size, origin: u32, plan: Plan }
+pub data Ahead { member: Size, origin: Origin, plan: Plan }
 
 // `orders` says how each relation's columns are stored so far, and `given` is how many facts the
 // members start with.

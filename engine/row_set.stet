@@ -7,6 +7,7 @@ import ./growing_table { Candidates }
 import ./keys {
   Keys, are_fresh, fresh_keys_are_enough, includes, is_new, new_means_not_yet_added, with_fresh,
 }
+import ./origin { Origin }
 import ./rows { Rows }
 import ./spelling { mix }
 
@@ -97,7 +98,7 @@ fn RowSet.hash_all(edit self, rows: Rows, arity: Size) {
     lists: rows.columns,
     count: rows.size,
     values: places[..arity],
-    origin: 0,
+    origin: Origin.given(),
     witnesses: [],
   }
 

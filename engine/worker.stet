@@ -8,6 +8,7 @@ import ./bytecode { Routine }
 import ./growing_table { Candidates }
 import ./machine { Machine }
 import ./numerals { Numerals }
+import ./origin { Origin }
 import ./plan { Plan }
 import ./problem { Problem }
 import ./rows { Span }
@@ -43,7 +44,7 @@ pub data Job {
 
 // Facts that a member starts with, in the order that the plan stores it in. They were given, or
 // else derived ahead by the rule at this position.
-pub data Stock { member: Size, origin: u32, rule: Size? = none, table: SortedTable }
+pub data Stock { member: Size, origin: Origin, rule: Size? = none, table: SortedTable }
 
 // What gives a slice its first facts.
 type Source = stock(read Stock) | routine(read Routine)
