@@ -88,12 +88,13 @@ pub fn Shape.selection(self) -> Selection { Selection { relation: @relation, fil
 pub type Access = scan | keyed | whole
 
 // The values are in the order that the stratum's member is stored in.
-pub data Output { member: Size, values: List<Register>, origin: Origin, witnesses: List<Register> }
+pub data Output { member: Size, values: List<Register>, witnesses: List<Register> }
 
 pub data Routine {
   // The rule's position in the list that was compiled, and the relation that this derives for it.
   rule: Size,
   head: Size,
+  origin: Origin,
   code: List<Op>,
   // The shapes that it reads. The first is its outer loop's, if it has one.
   shapes: List<Size>,

@@ -90,6 +90,7 @@ pub fn Compiler.compile(
   Routine {
     rule: clause.rule,
     head: clause.head.relation,
+    origin: clause.origin,
     code: draft.code,
     shapes: draft.shapes,
     register_count: draft.register_count,
@@ -108,7 +109,6 @@ fn Compiler.add_emit(self, edit draft: Draft, clause: Clause) {
   output = Output {
     member: @members.position(head.relation) else panic("a rule's head is in its stratum"),
     values: @order_of(head.relation).map(column => draft.register_for(head.operands[column])),
-    origin: clause.origin,
     witnesses: clause.witnesses.map(variable => draft.register_for(:variable(variable))),
   }
 

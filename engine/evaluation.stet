@@ -188,7 +188,7 @@ fn Evaluation.derive_ahead(edit self, ahead: Ahead, order: [Size]) -> Stock fail
   table = if own.order == order { copy own } else { own.reordered(order) }
   member = ahead.plan.members[0]
   if member.witness_count > 0 { @catalog.keep_witnesses(member.relation, ahead.origin, own) }
-  Stock { member: ahead.member, origin: ahead.origin, rule: ahead.plan.once[0].rule, table }
+  Stock { member: ahead.member, origin: ahead.origin, table }
 }
 
 // Returns each member's table.

@@ -79,7 +79,7 @@ pub fn Machine.run(
           lists: @registers,
           count: @count,
           values: output.values,
-          origin: output.origin,
+          origin: routine.origin,
           witnesses: output.witnesses,
         })
 

@@ -43,8 +43,8 @@ pub data Job {
 }
 
 // Facts that a member starts with, in the order that the plan stores it in. They were given, or
-// else derived ahead by the rule at this position.
-pub data Stock { member: Size, origin: Origin, rule: Size? = none, table: SortedTable }
+// else derived by a rule that ran ahead.
+pub data Stock { member: Size, origin: Origin, table: SortedTable }
 
 // What gives a slice its first facts.
 type Source = stock(read Stock) | routine(read Routine)
@@ -61,8 +61,8 @@ pub data Harvest {
 
 type Worker { machine: Machine, workspace: Workspace, harvest: Harvest }
 
-// A fact is explained by the first source that has it. So the given facts come first, and then the
-// rules in their own order.
+// A fact is explained by the first source that has it. So a member's given facts come first, and
+// then its rules in their own order.
 fn Job.sources(self) -> List<Source> {
   var sources = List<Source>()
   sources.reserve_exact(@stocks.size + @plan.once.size)
@@ -73,8 +73,8 @@ fn Job.sources(self) -> List<Source> {
   for routine in @plan.once { sources.push(:routine(routine)) }
   if @plan.ahead.is_empty() { return sources }
   sources.sort_by(source => match source {
-    :stock(it) => Int(it.rule else -1)
-    :routine(it) => it.rule
+    :stock(it) => it.origin
+    :routine(it) => it.origin
   })
 
   sources
