@@ -2,15 +2,14 @@
 
 import ./catalog { Catalog }
 import ./clause { Goal }
+import ./hashing { mix }
 import ./nest { Bound }
 import ./routes { Probe, guessed_fanout, guessed_share }
-import ./rows { Span }
+import ./rows { Span, all_values }
 import ./selection { Selection }
 import ./sharing { map_numbers }
 import ./sorted_index { rows_within }
 import ./sorted_table { SortedTable }
-import ./slicing { all_values }
-import ./spelling { mix }
 
 // In a million rows, this many can tell a key that has one row from one that has a few.
 const sample_limit = 2048

@@ -1,9 +1,7 @@
 // What it means for a comparison of two values to hold.
 
-import ./cursor { select }
 import ./number { Number, is_number, numbers_compare_by_value, value_of }
-import ./rows { Span }
-import ./slicing { all_values }
+import ./rows { Span, all_values, select }
 import ./symbols { Symbols }
 
 // Each says whether it holds when the left side is below the right, level with it, or above it.

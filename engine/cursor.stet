@@ -79,17 +79,6 @@ pub fn Cursor.pick_some(
   expand(edit @starts, @stops, edit @lane, limit, edit picked.lanes, edit picked.rows)
 }
 
-// Lists the lanes that pass, and returns how many there are.
-pub inline fn select(count: Size, passes: fn(Int) -> Bool, edit lanes: [u32]) -> Size {
-  var kept = 0
-  for lane in 0..count {
-    lanes[kept] = u32(lane)
-    kept += Int(passes(lane))
-  }
-
-  kept
-}
-
 inline fn for_lanes(edit list: List<u32>, count: Size) {
   list.grow_to(count, 0)
   list.truncate(count)

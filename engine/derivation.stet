@@ -3,12 +3,12 @@
 import ./block { Block }
 import ./clause { Clause, Goal, Operand }
 import ./contest { Contest }
+import ./hashing { mix }
 import ./origin { Origin, origin_place, witness_place }
 import ./printing { on_one_line }
 import ./rules { Atom, Choice, Comparison, Relation, Term }
 import ./slots { Slots }
 import ./solution { Solution }
-import ./spelling { mix }
 
 // The last step is the fact that was asked about. It's a list and not a tree, since a fact may be
 // used many times, and a tree could then be exponentially larger.

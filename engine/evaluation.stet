@@ -7,6 +7,7 @@ import ./clause { Rulebook }
 import ./facts { Facts }
 import ./numerals { Numerals }
 import ./origin { Origin }
+import ./pace { Pace }
 import ./plan { Ahead, Plan }
 import ./problem { Problem }
 import ./program { Program }
@@ -16,7 +17,7 @@ import ./solution { Solution }
 import ./sorted_table { SortedTable }
 import ./symbols { Symbols }
 import ./winners { winners_in }
-import ./worker { Job, Pace, Stock }
+import ./worker { Job, Stock }
 import ./workspace { Inputs }
 
 // What a run took. A match is one time that a rule's conditions were met, so if there are far more

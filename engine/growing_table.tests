@@ -1,8 +1,8 @@
 import random
 
+import ./hashing { mix }
 import ./picks { Pick, lists_of, rows_of, symbols_of }
 import ./row_set { tag_mask }
-import ./spelling { mix }
 
 // Each row has its values, and then one witness.
 fn GrowingTable.add(edit self, rows: [List<u32>], limit: Size = max_rows) {

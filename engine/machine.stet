@@ -1,10 +1,10 @@
 // The register machine.
 
 import ./bytecode { Lookup, Loop, Output, Register, Routine, Search, Test, start_address }
-import ./cursor { Cursor, Picked, select, spare_lanes }
+import ./cursor { Cursor, Picked, spare_lanes }
 import ./growing_table { Candidates }
 import ./problem { Problem }
-import ./rows { Span, gather }
+import ./rows { Span, gather, select }
 import ./sorted_index { SortedIndex, limit }
 import ./workspace { Inputs, Workspace }
 

@@ -4,12 +4,12 @@ part proofs/row_set
 
 import ./grid { Grid, Pairs }
 import ./growing_table { Candidates }
+import ./hashing { mix }
 import ./keys {
   Keys, are_fresh, fresh_keys_are_enough, includes, is_new, new_means_not_yet_added, with_fresh,
 }
 import ./origin { Origin }
 import ./rows { Rows }
-import ./spelling { mix }
 
 // How many candidates ahead of its use a slot is fetched from memory.
 const lookahead = 16

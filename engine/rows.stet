@@ -11,6 +11,8 @@ pub data Rows { columns: List<List<u32>>, size: Size = 0 }
 // A range of rows or of values.
 pub data Span { start: Int, end: Int }
 
+pub const all_values = Span { start: 0, end: 1 << 32 }
+
 // What some values take: each is `lowest` plus a number of this many bits.
 pub data Extent { lowest: u32, bits: Int where 0 <= it <= 32 }
 
@@ -273,6 +275,18 @@ pub simd fn ends_of(values: [u32]) -> (u32, u32) {
   }
 
   (lowest, highest)
+}
+
+// Lists the places below `count` that pass, for `gather` or `Rows.pick`, and returns how many there
+// are.
+pub inline fn select(count: Size, passes: fn(Int) -> Bool, edit places: [u32]) -> Size {
+  var kept = 0
+  for place in 0..count {
+    places[kept] = u32(place)
+    kept += Int(passes(place))
+  }
+
+  kept
 }
 
 pub simd fn gather(values: [u32], places: [u32], edit out: [u32]) {

@@ -6,9 +6,8 @@
 import ./census { sample_of }
 import ./clause { Constraint, Goal, Operand }
 import ./problem { Problem }
-import ./rows { Rows, Span }
+import ./rows { Rows, Span, all_values }
 import ./sharing { map_numbers }
-import ./slicing { all_values }
 import ./sorted_table { SortedTable, chunk_size }
 import ./symbols { Symbols }
 

@@ -1,10 +1,8 @@
 // Cuts the values of a stratum's pivot into ranges, by the rows of the tables that it starts from.
 // The cuts depend only on the facts, and not on how many cores there are.
 
-import ./rows { Span }
+import ./rows { Span, all_values }
 import ./sorted_table { SortedTable }
-
-pub const all_values = Span { start: 0, end: 1 << 32 }
 
 // There are enough shares that the cores finish at about the same time.
 const share_count = 64

@@ -3,6 +3,8 @@
 // A short text is padded with zeros, and has its size in the last byte. A longer one is kept in a
 // list of bytes, and its spelling says where.
 
+import ./hashing { folded_product, mix }
+
 pub type Spelling = [u8; 16]
 
 pub const longest_short = 15
@@ -89,10 +91,3 @@ pub fn hash_of_long(bytes: [u8]) -> u64 {
 }
 
 pub inline fn shard_of(hash: u64) -> Int { Int(hash & (shard_count - 1)) }
-
-pub inline fn mix(hash: u64, word: u64) -> u64 {
-  folded_product(hash.rotate_left(23) ^ word ^ 0x2d35_8dcc_aa6c_78a5, 0x9e37_79b9_7f4a_7c15)
-}
-
-// Folds the two halves of a full product together, so that every bit of each factor counts.
-inline fn folded_product(left: u64, right: u64) -> u64 { (left *% right) ^ left.mul_high(right) }

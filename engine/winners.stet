@@ -7,15 +7,14 @@ import ./block { Block }
 import ./catalog { order_from }
 import ./census { sampled_fanout }
 import ./contest { Contest }
-import ./cursor { select }
+import ./hashing { mix }
 import ./numerals { Numerals }
+import ./pace { Pace }
 import ./problem { Problem }
-import ./rows { Rows, Span }
+import ./rows { Rows, Span, select }
 import ./sharing { map_numbers }
 import ./sorted_index { SortedIndex }
 import ./sorted_table { SortedTable, chunk_size }
-import ./spelling { mix }
-import ./worker { Pace }
 
 // Each share remembers every group that it meets, so there are only a few.
 const share_count = 8

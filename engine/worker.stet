@@ -9,30 +9,15 @@ import ./growing_table { Candidates }
 import ./machine { Machine }
 import ./numerals { Numerals }
 import ./origin { Origin }
+import ./pace { Pace }
 import ./plan { Plan }
 import ./problem { Problem }
-import ./rows { Span }
+import ./rows { Span, all_values }
 import ./sharing { map_numbers }
-import ./slicing { all_values, first_slice, share_bounds }
+import ./slicing { first_slice, share_bounds }
 import ./sorted_table { SortedTable, blocks_of }
 import ./winners { winners_of_round }
 import ./workspace { Inputs, Workspace }
-
-// How much is done at once. It's enough that starting costs little, and stays in a core's cache.
-pub data Pace {
-  lane_limit: Size where it > 0 = 1024,
-  // About how many facts a slice should derive, and how many rows the first one starts from.
-  slice_size: Size where it > 0 = 4096,
-  first_step: Size where it > 0 = 256,
-  // A stratum is planned for its facts if it reads a relation that has more than this many.
-  small_size: Size = 32,
-  // How many of a choice's candidates a core collects before it sorts them, to drop the losers.
-  leader_limit: Size where it > 0 = 1 << 18,
-  // That's only worth doing if a typical group has this many.
-  large_group: F64 = 16.0,
-  // With this many candidates for each symbol, it pays to rank all the numbers first.
-  rows_worth_ranking: Size = 64,
-}
 
 pub data Job {
   plan: read Plan,

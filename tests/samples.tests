@@ -6,8 +6,8 @@ import fixpoint {
 import random { Rng }
 
 import ../engine/evaluation { evaluate }
+import ../engine/pace { Pace }
 import ../engine/program { compiled }
-import ../engine/worker { Pace }
 import ./model { Known }
 
 pub const values: List<Text> = ["p", "q", "r", "s"]
