@@ -1,6 +1,7 @@
 // Each complete relation's table, and the copies and indexes of it that have been needed.
 
 import ./bytecode { Shape }
+import ./orders { order_from }
 import ./origin { Origin }
 import ./problem { Problem }
 import ./selection { Selection }
@@ -109,18 +110,4 @@ pub fn Catalog.set_main(edit self, relation: Size, take table: SortedTable) {
 
 pub fn Catalog.keep_witnesses(edit self, relation: Size, origin: Origin, take table: SortedTable) {
   @witnessed[(relation, origin)] = table
-}
-
-// Whether an order has these columns first, in any order.
-pub fn begins_with(order: [Size], columns: [Size]) -> Bool {
-  order[..columns.size].all(column => columns.has(column))
-}
-
-// Returns the order that has some columns first, and then the rest as they are in the relation.
-pub fn order_from(first: [Size], arity: Size) -> List<Size> {
-  claim first.is_prefix_of(result)
-
-  var order = copy first
-  for column in 0..arity { order.push_unique(column) }
-  order
 }

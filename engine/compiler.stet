@@ -4,9 +4,9 @@ import ./bytecode {
   Access, Address, Lookup, Loop, Move, Op, Output, Register, Routine, Search, Shape, Test, Window,
   halt_address, windows_in,
 }
-import ./catalog { order_from }
 import ./clause { Clause, Constraint, Goal, Operand, Variable }
 import ./nest { Bound, Level, levels_of }
+import ./orders { begins_with, order_from }
 import ./selection { Selection }
 
 // What the routines of one stratum share.
@@ -157,7 +157,7 @@ fn Compiler.lookup(
   known = goal.known_columns(variable => draft.variables[variable] is not none)
   stored = @order_of(goal.relation)
   bounded = bounds.first_items(1).map(bound => bound.column)
-  order = if catalog.begins_with(stored, known) and stored[known.size..].starts_with(bounded) {
+  order = if begins_with(stored, known) and stored[known.size..].starts_with(bounded) {
     copy stored
   } else {
     order_from(known + bounded, stored.size)

@@ -1,12 +1,13 @@
 import ../tests/notation { rule }
 import ./clause { Rulebook }
+import ./orders { plain_order }
 import ./schema { Schema }
 
 // The loops are in the rule's own order, unless another is given.
 fn listing(text: Str, windows: [Window], order: [Size] = [0, 1, 2, 3]) -> List<Text> {
   rules = [rule(text)]
   schema = Schema.of(rules)
-  orders = schema.relations.map(relation => order_from([], relation.arity))
+  orders = schema.relations.map(relation => plain_order(relation.arity))
   var compiler = Compiler(Map.of_pairs([(Size(0), orders[0][..])]), orders)
   routine = compiler.compile(Rulebook(rules, schema).deriving(0)[0], windows, order[..windows.size])
   routine.listing(schema, compiler.shapes.keys())

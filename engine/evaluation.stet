@@ -1,11 +1,12 @@
 // Runs a program's strata in order, each to its end.
 
 import ./block { Block }
-import ./catalog { Catalog, order_from }
+import ./catalog { Catalog }
 import ./census { Census }
 import ./clause { Rulebook }
 import ./facts { Facts }
 import ./numerals { Numerals }
+import ./orders { plain_order }
 import ./origin { Origin }
 import ./pace { Pace }
 import ./plan { Ahead, Plan }
@@ -76,7 +77,7 @@ pub fn evaluate(program: Program, take facts: Facts, pace: Pace = Pace {}) -> So
   var rows = List.filled(schema.relations.size, List<Rows>())
   for at, number in numbers { swap(edit rows[number], edit given[at]) }
 
-  orders = schema.relations.map(relation => order_from([], relation.arity))
+  orders = schema.relations.map(relation => plain_order(relation.arity))
   var evaluation = Evaluation {
     catalog: Catalog(
       List.filled_by(rows.size, number => SortedTable.of(orders[number], rows[number].take()))

@@ -1,10 +1,11 @@
 import ../tests/notation { rule }
 import ../tests/outcomes { is_accepted }
 import ./bytecode { Window }
-import ./catalog { Catalog, order_from }
+import ./catalog { Catalog }
 import ./clause { Rulebook }
 import ./compiler { Compiler }
 import ./interner { Interner }
+import ./orders { plain_order }
 import ./origin { Origin }
 import ./picks { lists_of, rows_of }
 import ./plan { Member, Plan }
@@ -39,7 +40,7 @@ fn matches(text: Str, windows: [Window], earlier: Edges, latest: Edges = []) -> 
   book = Rulebook(rules, schema)
   clause = book.deriving(0)[0]
   constants = book.constants.map(_ => u32(0))
-  orders = schema.relations.map(relation => order_from([], relation.arity))
+  orders = schema.relations.map(relation => plain_order(relation.arity))
   relations: List<Size> = if latest.is_empty() { [0] } else { [0, 1] }
   order: List<Size> = if windows.find(:latest) == 1 { [1, 0] } else { [0, 1, 2] }
   var compiler = Compiler(Map.of(relations, it => (it, orders[it][..])), orders)

@@ -1,9 +1,9 @@
 // Compiles the rules of one stratum into routines.
 
 import ./bytecode { Routine, Shape, Window }
-import ./catalog { order_from }
 import ./clause { Clause, Rulebook, witness_counts }
 import ./compiler { Compiler }
+import ./orders { order_from }
 import ./origin { Origin }
 import ./pivots { are_pivots, pivot_choices }
 import ./routes { Probe, loop_order }

@@ -2,6 +2,7 @@ import random
 
 import ../tests/notation { rule }
 import ../tests/outcomes { is_accepted }
+import ./orders { plain_order }
 import ./program { Program }
 import ./schema { Schema }
 
@@ -39,7 +40,7 @@ fn planned(text: Str, fanout: fn(Size, [Size]) -> F64) -> List<Text> {
 
   rules = [rule(text)]
   schema = Schema.of(rules)
-  orders = schema.relations.map(relation => order_from([], relation.arity))
+  orders = schema.relations.map(relation => plain_order(relation.arity))
   plan = Plan(
     [0],
     Rulebook(rules, schema),
@@ -105,7 +106,7 @@ test "rules that don't read a recursion never stop it from being sliced, whateve
   schema = Schema.of(rules)
   sizes = schema.relations.map(_ => 10.0.powi(rng.between(2, 7)))
   shares = schema.relations.map(_ => 0.1.powi(rng.below(8)))
-  orders = schema.relations.map(relation => order_from([], relation.arity))
+  orders = schema.relations.map(relation => plain_order(relation.arity))
   plan = Plan([0], Rulebook(rules, schema), orders, probe => {
     (size, share) = (sizes[probe.goal.relation], shares[probe.goal.relation])
     [size, max(size * share, 1.0), 1.0][probe.key.size]
@@ -117,7 +118,7 @@ test "rules that don't read a recursion never stop it from being sliced, whateve
 test "a recursion isn't stored by a column that has just one value" {
   rules = [rule("d P crown if granted P"), rule("d C A if d P A, became P C")]
   schema = Schema.of(rules)
-  orders = schema.relations.map(relation => order_from([], relation.arity))
+  orders = schema.relations.map(relation => plain_order(relation.arity))
   given = each(0, 1000)
   plan = Plan([0], Rulebook(rules, schema), orders, _ => 1000.0, given, may_run_ahead: true)
   expect plan.is_sliced == (given > 0) and plan.ahead.size == Int(given > 0)

@@ -1,10 +1,10 @@
 // Compiles a list of rules into plans, in the order that they have to run.
 
-import ./catalog { order_from }
 import ./clause { Rulebook }
 import ./evaluation { evaluate }
 import ./facts { Facts }
 import ./helpers { with_helpers }
+import ./orders { plain_order }
 import ./plan { Plan }
 import ./problem { Problem }
 import ./routes { guessed_fanout }
@@ -60,7 +60,7 @@ pub fn compiled(rules: [Rule], has_helpers: Bool) -> Program fails Problem {
       strata.flat_map(relations => with_helpers(relations, :saving_work, edit book, edit schema))
   }
 
-  var orders = schema.relations.map(relation => order_from([], relation.arity))
+  var orders = schema.relations.map(relation => plain_order(relation.arity))
   plans = strata.map(relations => {
     // Running ahead only pays for some sizes of relation, and those aren't known yet.
     plan = Plan(relations, book, orders, guessed_fanout, given: 0, may_run_ahead: false)

@@ -2,9 +2,9 @@
 //
 // The estimates come from `fanout`, which says about how many of a condition's rows a probe finds.
 
-import ./catalog { begins_with }
 import ./clause { Clause, Goal, Variable }
 import ./nest { Bound, Level, bounds_on, levels_of, side_count }
+import ./orders { begins_with }
 
 // What it costs to index a row that's already in order, and to sort one, against 1 to visit it.
 const indexing_cost = 0.5

@@ -5,6 +5,7 @@
 
 import ./census { sample_of }
 import ./clause { Constraint, Goal, Operand }
+import ./orders { place_in }
 import ./problem { Problem }
 import ./rows { Rows, Span, all_values }
 import ./sharing { map_numbers }
@@ -87,7 +88,7 @@ pub fn Selection.copy_from(
 
 fn side_of(operand: Operand, rows: Rows, order: [Size], constants: [u32]) -> List<u32> {
   match operand {
-    :variable(column) => rows.columns[order.find(column) else panic("an order has every column")]
+    :variable(column) => rows.columns[place_in(order, column)]
     :constant(number) => List.filled(rows.size, constants[number])
     :anything => panic("a valid comparison has no blank")
   }

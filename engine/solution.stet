@@ -1,10 +1,11 @@
 // The final facts of a run, and the questions that can be asked of them.
 
 import ./block { Block }
-import ./catalog { Catalog, order_from }
+import ./catalog { Catalog }
 import ./clause { Rulebook }
 import ./derivation { Derivation, trace_back }
 import ./evaluation { Work }
+import ./orders { order_from, plain_order }
 import ./problem { Problem }
 import ./rows { Span }
 import ./rules { Atom, Comparison, Relation, Term }
@@ -187,8 +188,7 @@ fn suits(order: [Size], terms: [Term], key_size: Size) -> Bool {
 }
 
 fn order_for(terms: [Term]) -> List<Size> {
-  columns: List<Size> = List.filled_by(terms.size, column => column)
-  order_from(columns.filter(column => terms[column] is :value(_)), terms.size)
+  order_from(plain_order(terms.size).filter(column => terms[column] is :value(_)), terms.size)
 }
 
 // Pairs each column whose variable has come before with the first that has it.

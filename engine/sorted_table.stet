@@ -2,6 +2,7 @@
 
 import ./block { Block }
 import ./directory { Buckets }
+import ./orders { place_in, plain_order }
 import ./problem { Problem }
 import ./rows {
   Rows, Span, ascending_rows_differ, ends_of, has_all, has_all_is_transitive, is_copy,
@@ -64,7 +65,7 @@ pub fn SortedTable.of(order: [Size], take chunks: List<Rows>) -> SortedTable fai
 pub fn blocks_of(edit rows: Rows, arity: Size) -> List<Block> fails Problem {
   if rows.size == 0 { return [] }
   if rows.size <= chunk_size { return [sorted_block(arity, edit rows)] }
-  columns: List<Size> = List.filled_by(rows.columns.size, column => column)
+  columns = plain_order(rows.columns.size)
   chunks = chunks_of(rows, Span { start: 0, end: rows.size }, columns)
   rows = Rows(columns.size)
   sorted_blocks(arity, chunks)
@@ -226,9 +227,7 @@ pub fn SortedTable.filtered(take self, choose: pure fn(Block, Int) -> List<u32>)
 }
 
 // Returns where a row has one of the relation's columns.
-pub fn SortedTable.place_of(self, column: Size) -> Size {
-  @order.find(column) else panic("an order has every column")
-}
+pub fn SortedTable.place_of(self, column: Size) -> Size { place_in(@order, column) }
 
 fn SortedTable.block_with(self, row: Int) -> Int {
   @first_rows.partition_point(first => first <= row) - 1

@@ -4,11 +4,11 @@
 // unpacked as a whole. It's sifted by entries, each of which is just a candidate's group and value.
 
 import ./block { Block }
-import ./catalog { order_from }
 import ./census { sampled_fanout }
 import ./contest { Contest }
 import ./hashing { mix }
 import ./numerals { Numerals }
+import ./orders { place_in, plain_order }
 import ./pace { Pace }
 import ./problem { Problem }
 import ./rows { Rows, Span, select }
@@ -37,8 +37,7 @@ pub fn winners_of_round(
   numerals: Numerals,
 ) -> Rows {
   columns = List.filled_by(order.size, column => {
-    place = order.find(column) else panic("an order has every column")
-    copy stored.columns[place][latest.start..latest.end]
+    copy stored.columns[place_in(order, column)][latest.start..latest.end]
   })
 
   var rows = Rows { size: latest.size(), columns }
@@ -62,7 +61,7 @@ pub fn winners_in(
   }
 
   // Entries are sorted and sought by their first column, so that's the one with the most values.
-  group = order_from([], contest.listed.size)
+  group = plain_order(contest.listed.size)
   columns = group.sorted_by(column => sampled_fanout(table, [column])) + [contest.listed.size]
   places = columns.map(column => table.place_of(column))
   sieve = Sieve { contest, places, numerals: ranked else numerals, pace }
@@ -100,7 +99,7 @@ fn Sieve.among_large_groups(self, take table: SortedTable) -> SortedTable fails 
 
 // Returns the entries that win, given each share's leaders.
 fn Sieve.best_of(self, take leaders: List<Rows>) -> SortedTable fails Problem {
-  places = order_from([], @places.size)
+  places = plain_order(@places.size)
   if @contest.listed.size > 0 {
     return Sieve { ..self, places }.within_blocks(SortedTable.of(places, leaders))
   }
@@ -189,12 +188,12 @@ fn changes_in(rows: Rows, width: Size) -> List<u32> {
 // A core would seldom meet a group twice. So all the entries are sorted, with their rows' numbers,
 // a few groups at a time.
 fn Sieve.among_small_groups(self, take table: SortedTable) -> SortedTable fails Problem {
-  entry_places = order_from([], @places.size)
+  entry_places = plain_order(@places.size)
   passes = min(table.size().ceil_div(share_count * @pace.leader_limit), pass_limit)
   var wins = List.filled(table.size(), false)
   for pass in 0..passes {
     sorted = SortedTable.of(
-      order_from([], @places.size + 1),
+      plain_order(@places.size + 1),
       @numbered_entries(table, u32(pass), u32(passes)),
     )
     winners = map_numbers(sorted.blocks.size, sorted.size(), at => {

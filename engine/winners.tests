@@ -3,6 +3,7 @@ import random
 import ./comparing { Operator, Way }
 import ./contest { Extreme }
 import ./interner { Interner }
+import ./orders { order_from }
 import ./picks { rows_of }
 import ./sorted_table { blocks_of }
 import ./symbols { Symbols }
@@ -42,7 +43,7 @@ fn table_of(rows: [List<u32>], order: [Size]) -> SortedTable {
 }
 
 fn rows_in(table: SortedTable) -> List<List<u32>> {
-  places = order_from([], 4).map(column => table.place_of(column)) + [4]
+  places = plain_order(4).map(column => table.place_of(column)) + [4]
   List.filled_by(table.size(), row => places.map(place => table.value(row, place)))
 }
 
@@ -67,7 +68,7 @@ test "a table keeps just the rows that none beats, however it's stored and at an
     })
   })
 
-  contest = Contest { extreme, way, listed: order_from([], size), chosen: size }
+  contest = Contest { extreme, way, listed: plain_order(size), chosen: size }
   for (large_group, rows_worth_ranking) in [(0.0, 0), (0.0, 1000), (1000.0, 0), (1000.0, 1000)] {
     pace = Pace { leader_limit: 1 + rng.below(8), large_group, rows_worth_ranking }
     expect rows_in(winners_in(table, contest, Numerals.ranking_long(symbols), pace)) == expected

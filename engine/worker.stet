@@ -8,6 +8,7 @@ import ./bytecode { Routine }
 import ./growing_table { Candidates }
 import ./machine { Machine }
 import ./numerals { Numerals }
+import ./orders { plain_order }
 import ./origin { Origin }
 import ./pace { Pace }
 import ./plan { Plan }
@@ -217,7 +218,7 @@ fn Worker.add_stock(edit self, stock: Stock, rows: Span, lane_limit: Size) fails
 
   for start in rows.start..rows.end by lane_limit {
     count = min(lane_limit, rows.end - start)
-    places: List<Size> = List.filled_by(stock.table.order.size, place => place)
+    places = plain_order(stock.table.order.size)
     lists = places.map(place => stock.table.column(place, Span { start, end: start + count }))
     @workspace.tables[stock.member].insert(Candidates {
       lists,

@@ -4,6 +4,7 @@ import ./bytecode { Lookup, Shape }
 import ./catalog { Catalog }
 import ./growing_index { GrowingIndex, runs_keep_rounds_apart }
 import ./growing_table { GrowingTable }
+import ./orders { place_in }
 import ./plan { Plan }
 import ./problem { Problem }
 import ./rows { Rows, Span }
@@ -39,9 +40,7 @@ pub fn Workspace.new(plan: Plan) -> Workspace {
     plan.members.map(it => GrowingTable(it.order.size, it.witness_count, plan.checks_repeats))
   indexes = plan.shapes.map(shape => {
     member = shape.member else return GrowingIndex([], false)
-    stored = plan.members[member].order
-    places: List<Size> =
-      shape.order.map(column => stored.find(column) else panic("an order has every column"))
+    places = shape.order.map(column => place_in(plan.members[member].order, column))
     GrowingIndex(places, shape.access is :keyed)
   })
 
