@@ -3,11 +3,11 @@
 // The condition's loops read that copy, and are planned by its size. So a filter is the same to a
 // rule as having fewer facts, and no search has to step over rows that fail one.
 
-import ./census { sample_of }
 import ./clause { Constraint, Goal, Operand }
 import ./orders { place_in }
 import ./problem { Problem }
 import ./rows { Rows, Span, all_values }
+import ./sampling { sample_of }
 import ./sharing { map_numbers }
 import ./sorted_table { SortedTable, chunk_size }
 import ./symbols { Symbols }

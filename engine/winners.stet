@@ -4,7 +4,6 @@
 // unpacked as a whole. It's sifted by entries, each of which is just a candidate's group and value.
 
 import ./block { Block }
-import ./census { sampled_fanout }
 import ./contest { Contest }
 import ./hashing { mix }
 import ./numerals { Numerals }
@@ -12,6 +11,7 @@ import ./orders { place_in, plain_order }
 import ./pace { Pace }
 import ./problem { Problem }
 import ./rows { Rows, Span, select }
+import ./sampling { sampled_fanout }
 import ./sharing { map_numbers }
 import ./sorted_index { SortedIndex }
 import ./sorted_table { SortedTable, chunk_size }
