@@ -1,7 +1,7 @@
 import ../tests/notation { rule }
 import ../tests/outcomes { answers, solve }
+import ./chunks { chunk_size }
 import ./rules { Relation }
-import ./sorted_table
 
 // A chain of `length` edges.
 fn chain(length: Size) -> Facts {
@@ -68,7 +68,7 @@ test "facts can't give one of the rules' relations another arity" {
 
 // Its rows begin with the rule that found them, and there are too many to be sorted as one block.
 test "a fact with no values appears once, however many rules find it" {
-  solution = Program(List.filled(sorted_table.chunk_size + 1, rule("open"))).run(Facts())
+  solution = Program(List.filled(chunk_size + 1, rule("open"))).run(Facts())
   expect solution.count(Relation("open", 0)) == 1
 }
 

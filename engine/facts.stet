@@ -1,12 +1,12 @@
 // The facts that a run starts from. Repeats are kept until then, when sorting finds them for free.
 
+import ./chunks { chunk_size }
 import ./interner { Interner }
 import ./problem { Problem }
 import ./rows { Rows, gather }
 import ./rules { Relation }
 import ./schema { Schema }
 import ./sharing { each_item }
-import ./sorted_table { chunk_size }
 import ./spelling { Words }
 import ./symbols { Symbols }
 import ./validation { check_arity }

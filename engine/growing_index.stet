@@ -4,10 +4,11 @@
 // the index is a few sorted runs, each for a range of rows. The last round's rows are a run by
 // themselves, and of the others each is over twice as long as the next.
 
+import ./chunks { chunks_of }
 import ./problem { Problem }
 import ./rows { Rows, Span }
 import ./sorted_index { SortedIndex }
-import ./sorted_table { SortedTable, chunks_of }
+import ./sorted_table { SortedTable }
 
 // A run is soon replaced, so its directory is kept quick to build.
 const buckets_per_row = 4

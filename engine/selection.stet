@@ -3,13 +3,13 @@
 // The condition's loops read that copy, and are planned by its size. So a filter is the same to a
 // rule as having fewer facts, and no search has to step over rows that fail one.
 
+import ./chunks { map_chunks }
 import ./clause { Constraint, Goal, Operand }
 import ./orders { place_in }
 import ./problem { Problem }
 import ./rows { Rows, Span, all_values }
 import ./sampling { sample_of }
-import ./sharing { map_numbers }
-import ./sorted_table { SortedTable, chunk_size }
+import ./sorted_table { SortedTable }
 import ./symbols { Symbols }
 
 // A relation is sorted to find a range that has fewer than one in this many of its rows.
@@ -59,14 +59,8 @@ pub fn Selection.copy_from(
   symbols: Symbols,
 ) -> SortedTable fails Problem {
   range = table.rows_in(@values_in(table.order[0], constants))
-  chunks = map_numbers(range.size().ceil_div(chunk_size), range.size(), number => {
-    start = range.start + number * chunk_size
-    span = Span { start, end: min(start + chunk_size, range.end) }
-    var rows = Rows {
-      size: span.size(),
-      columns: order.map(column => table.column(table.place_of(column), span)),
-    }
-
+  chunks = map_chunks(range, span => {
+    var rows = table.unpacked(span, order)
     for it in @filters {
       var lanes = List.filled(rows.size, u32(0))
       lefts = side_of(it.left, rows, order, constants)

@@ -1,6 +1,7 @@
 // The facts of a complete relation, each kept once, sorted and packed.
 
 import ./block { Block }
+import ./chunks { chunk_size, chunks_of, map_chunks }
 import ./directory { Buckets }
 import ./orders { place_in, plain_order }
 import ./problem { Problem }
@@ -15,8 +16,7 @@ pub const max_rows = 0xffff_ffff
 // Rows are dealt into blocks of about this many, which a core can sort in its cache.
 const block_size = 1024
 
-// How many rows a core deals at once, and the most piles that it deals them into.
-pub const chunk_size = 1 << 15
+// The most piles that a chunk's rows are dealt into.
 const pile_limit = 1024
 
 // A row has the relation's columns in `order`, and then any others that its owner keeps. Rows that
@@ -99,16 +99,9 @@ fn sorted_blocks(arity: Size, take chunks: List<Rows>) -> List<Block> fails Prob
   blocks
 }
 
-// Copies some columns of a range of rows, in pieces for `SortedTable.of`.
-pub fn chunks_of(rows: Rows, range: Span, columns: [Size]) -> List<Rows> {
-  map_numbers(range.size().ceil_div(chunk_size), range.size(), number => {
-    start = range.start + number * chunk_size
-    size = min(chunk_size, range.end - start)
-    Rows { size, columns: columns.map(column => copy rows.columns[column][start..start + size]) }
-  })
-}
-
 pub fn SortedTable.size(self) -> Size { @first_rows[@blocks.size] }
+
+pub fn SortedTable.all_rows(self) -> Span { Span { start: 0, end: @size() } }
 
 // Returns the only block that could have rows with this first value.
 pub inline fn SortedTable.block_for(self, value: u32) -> read Block? {
@@ -189,14 +182,14 @@ pub fn SortedTable.column(self, column: Size, rows: Span) -> List<u32> {
   values
 }
 
+// Returns some rows with just these of the relation's columns.
+pub fn SortedTable.unpacked(self, rows: Span, columns: [Size]) -> Rows {
+  Rows { size: rows.size(), columns: columns.map(column => @column(@place_of(column), rows)) }
+}
+
 // Returns the same facts, sorted by their columns in another order, and with no other columns.
 pub fn SortedTable.reordered(self, order: [Size]) -> SortedTable fails Problem {
-  chunks = map_numbers(@size().ceil_div(chunk_size), @size(), number => {
-    rows = Span { start: number * chunk_size, end: min((number + 1) * chunk_size, @size()) }
-    Rows { size: rows.size(), columns: order.map(column => @column(@place_of(column), rows)) }
-  })
-
-  SortedTable.of(order, chunks)
+  SortedTable.of(order, map_chunks(@all_rows(), rows => @unpacked(rows, order)))
 }
 
 // Keeps the rows that `choose` lists, given each block and the number of its first row.

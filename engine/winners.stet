@@ -4,6 +4,7 @@
 // unpacked as a whole. It's sifted by entries, each of which is just a candidate's group and value.
 
 import ./block { Block }
+import ./chunks { map_chunks }
 import ./contest { Contest }
 import ./hashing { mix }
 import ./numerals { Numerals }
@@ -14,7 +15,7 @@ import ./rows { Rows, Span, select }
 import ./sampling { sampled_fanout }
 import ./sharing { map_numbers }
 import ./sorted_index { SortedIndex }
-import ./sorted_table { SortedTable, chunk_size }
+import ./sorted_table { SortedTable }
 
 // Each share remembers every group that it meets, so there are only a few.
 const share_count = 8
@@ -212,8 +213,7 @@ fn Sieve.among_small_groups(self, take table: SortedTable) -> SortedTable fails 
 
 // Returns the entries of the groups that are in one pass, each followed by its row's number.
 fn Sieve.numbered_entries(self, table: SortedTable, pass: u32, passes: u32) -> List<Rows> {
-  map_numbers(table.size().ceil_div(chunk_size), table.size(), number => {
-    span = Span { start: number * chunk_size, end: min((number + 1) * chunk_size, table.size()) }
+  map_chunks(table.all_rows(), span => {
     columns = @places.map(place => table.column(place, span))
     rows = rows_where(span.size(), row => columns[0][row] % passes == pass)
     var kept = columns.map(column => rows.map(row => column[row]))
