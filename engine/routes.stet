@@ -23,6 +23,9 @@ pub data Probe { goal: read Goal, key: [Size] = [], bounds: [Bound] = [], source
 // through them all.
 pub data Route { order: List<Size>, loops: F64, indexes: F64, matches: F64 = 0.0 }
 
+// What it costs in all, if its loops are `penalty` times as slow as they could be.
+pub fn Route.cost(self, penalty: F64 = 1.0) -> F64 { @loops * penalty + @indexes }
+
 // After the outer loop, it always takes the condition that leaves the fewest rows, or one that has
 // all the variables. Ties keep the rule's own order.
 pub fn loop_order(clause: Clause, outer: Size, fanout: fn(Probe) -> F64) -> List<Size> {

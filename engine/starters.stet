@@ -71,7 +71,7 @@ fn sliced_start(
   for outer, route in routes {
     goal = clause.present[outer]
     column = goal.operands.find(:variable(variable)) else continue
-    var start = Start { pivot, outer, cost: route.loops + route.indexes }
+    var start = Start { pivot, outer, cost: route.cost() }
     if goal.operands[orders[goal.relation][0]] != :variable(variable) {
       start.sorted_by = column
       start.cost += fanout(Probe { goal }) * sorting_cost
@@ -89,10 +89,9 @@ fn sliced_start(
 
 // Returns the cheapest start with no pivot, if that makes the loops `penalty` times as slow.
 pub fn Starter.unsliced(self, penalty: F64) -> Start {
-  starts = @routes.map(it => Start { outer: it.order[0], cost: it.loops * penalty + it.indexes })
-
   // A rule with no conditions counts as reading one row.
-  starts.min_by(start => start.cost) else Start { outer: none, cost: penalty }
+  route = @routes.min_by(it => it.cost(penalty)) else return Start { outer: none, cost: penalty }
+  Start { outer: route.order[0], cost: route.cost(penalty) }
 }
 
 // About how many times its conditions are met.

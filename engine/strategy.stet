@@ -48,9 +48,10 @@ pub fn Stratum.best_strategy(self, pivot_choices: [List<Size>]) -> Strategy {
   claim if result.pivots is some(pivots) { pivot_choices.has(pivots) }
 
   policies = @ahead_policies()
-  var strategies = pivot_choices
-    .filter(pivots => not @is_crowded(pivots))
-    .filter_map(pivots => @strategy_with(pivots, policies))
+  var strategies = pivot_choices.filter_map(pivots => {
+    if @is_crowded(pivots) { none } else { @strategy_with(pivots, policies) }
+  })
+
   strategies.push(@strategy_with(none, policies) else panic("any rule can run with no pivot"))
   strategies.swap_remove(strategies.find_min_by(it => it.cost) else panic("one was just added"))
 }
