@@ -46,6 +46,7 @@
 
 ### Answers
 - A relation may have both given and derived facts. A fact that's both is explained as given.
+- A choice may list a variable twice. If it lists the one that it chooses by, each group's ways tie.
 - If a fact has several derivations, which one is kept can depend on the order of rules and facts,
   but not on the number of cores. The same goes for the order in which `each` visits facts.
 - `work.matches` and `work.visits` depend on how the loops were ordered, and so on the facts as well
