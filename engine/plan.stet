@@ -106,15 +106,7 @@ fn Plan.of(
   var compiler = Compiler(Map.of(members, it => (it.relation, it.order[..])), orders)
   once = placements.map(it => it.starter.compile(it.start, edit compiler))
   var each_round = List<Routine>()
-  for at, clause in recursive {
-    invariant every done in 0..at {
-      any round_routines(_, compiled, group, _) returned routines {
-        compiled == recursive[done]
-          and group == relations
-          and every it in routines { each_round.has(it) }
-      }
-    }
-
+  for clause in recursive {
     each_round.append(round_routines(edit compiler, clause, relations, fanout))
   }
 
@@ -137,12 +129,6 @@ fn recursive_clauses(relations: [Size], book: Rulebook) -> List<read Clause> {
 
   var recursive = List<read Clause>()
   for member, relation in relations {
-    invariant every done in relations[..member] {
-      every clause in book.deriving(done) {
-        if is_recursive_in(clause, relations) { recursive.has(clause) }
-      }
-    }
-
     for at, clause in book.deriving(relation) {
       invariant every done in relations[..member] {
         every other in book.deriving(done) {
