@@ -1,5 +1,5 @@
 import ../tests/notation { rule }
-import ../tests/outcomes { is_accepted }
+import ../tests/outcomes { accepted }
 import ./bytecode { Window }
 import ./catalog { Catalog }
 import ./clause { Rulebook }
@@ -31,9 +31,10 @@ fn Workspace.add_edges(edit self, edges: Edges) {
 // rows `earlier` came before the rows `latest`, and the edge (2, 99) was found in the current
 // round. With no `latest`, the relation is complete.
 fn matches(text: Str, windows: [Window], earlier: Edges, latest: Edges = []) -> List<List<u32>> {
-  require is_accepted(text), rule(text).present.size == windows.size
-  require (rule(text).present + rule(text).absent).all(atom => atom.relation == Relation("edge", 2))
-  require rule(text).head.relation.name != "edge"
+  require accepted(text) is some(it)
+    and it.present.size == windows.size
+    and (it.present + it.absent).all(atom => atom.relation == Relation("edge", 2))
+    and it.head.relation.name != "edge"
 
   rules = [rule(text)]
   schema = Schema.of(rules)

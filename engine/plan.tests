@@ -1,7 +1,7 @@
 import random
 
 import ../tests/notation { rule }
-import ../tests/outcomes { is_accepted }
+import ../tests/outcomes { accepted }
 import ./orders { plain_order }
 import ./program { Program }
 import ./schema { Schema }
@@ -35,8 +35,7 @@ fn fanout_in_towns(relation: Size, key: [Size]) -> F64 {
 }
 
 fn planned(text: Str, fanout: fn(Size, [Size]) -> F64) -> List<Text> {
-  require is_accepted(text),
-    rule(text).present.all(atom => atom.relation != rule(text).head.relation)
+  require accepted(text) is some(it) and it.present.all(atom => atom.relation != it.head.relation)
 
   rules = [rule(text)]
   schema = Schema.of(rules)

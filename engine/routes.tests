@@ -3,7 +3,7 @@ import ./clause { Rulebook }
 import ./schema { Schema }
 
 fn guessed_order(text: Str) -> List<Size> {
-  require not rule(text).present.is_empty()
+  require (rule(text).present.size > 0) catch _ { false }
 
   rules = [rule(text)]
   schema = Schema.of(rules)

@@ -7,7 +7,9 @@
 // "X < 10", or as "X < 10 as numbers". A choice is written as "D is greatest for P Q", or as
 // "D is least as numbers".
 
-import fixpoint { Atom, Comparison, Extreme, Facts, Operator, Relation, Rule, Term }
+import fixpoint { Atom, Comparison, Extreme, Facts, Operator, Relation, Rule, Term, Way }
+
+pub data Unreadable { text: Text }
 
 pub fn facts_of(lines: [Text]) -> Facts {
   var facts = Facts()
@@ -18,16 +20,18 @@ pub fn facts_of(lines: [Text]) -> Facts {
 // The same, for facts that the rules needn't mention.
 pub fn allowed_facts_of(lines: [Text]) -> Facts {
   var facts = facts_of(lines)
-  facts.allow(lines.map(line => relation_of(line.words().list())))
+  facts.allow(lines.map(line => relation_of(line)))
   facts
 }
 
 pub fn add_fact(edit facts: Facts, line: Str) {
-  words = line.words().list()
-  facts.add(relation_of(words), words[1..])
+  facts.add(relation_of(line), line.words().list()[1..])
 }
 
-fn relation_of(words: [Str]) -> Relation { Relation(words[0], words.size - 1) }
+fn relation_of(text: Str) -> Relation {
+  name = text.words().first() else fail Unreadable { text }
+  Relation(name, text.words().count() - 1)
+}
 
 pub fn named(name: Str, text: Str) -> Rule { Rule { ..rule(text), name } }
 
@@ -51,37 +55,31 @@ pub fn rule(text: Str) -> Rule {
   built
 }
 
-pub fn atom(text: Str) -> Atom {
-  words = text.words().list()
-  relation_of(words).of(words[1..].map(term))
-}
+pub fn atom(text: Str) -> Atom { relation_of(text).of(text.words().list()[1..].map(term)) }
 
 pub fn comparison(text: Str) -> Comparison {
   words = text.words().list()
-  operator = Operator.all.first_where(it => it.sign == words[1]) else panic("there's no such sign")
-  Comparison(
-    term(words[0]),
-    operator,
-    term(words[2]),
-    if words.size > 3 { :as_numbers } else { :as_text },
-  )
+  [left, sign, right, ..] = words else fail Unreadable { text }
+  operator = Operator.all.first_where(it => it.sign == sign) else fail Unreadable { text }
+  Comparison(term(left), operator, term(right), way_of(text))
 }
 
 fn with_choice(take built: Rule, text: Str) -> Rule {
   (chosen, listed) = text.cut_text(" for ")
   words = chosen.words().list()
-  built.choosing(
-    Extreme.from_name(words[2]) else panic("there's no such extreme"),
-    term(words[0]),
-    for_each: (listed else "").words().map(term),
-    if words.size > 3 { :as_numbers } else { :as_text },
-  )
+  [variable, "is", name, ..] = words else fail Unreadable { text }
+  extreme = Extreme.from_name(name) else fail Unreadable { text }
+  built.choosing(extreme, term(variable), (listed else "").words().map(term), way_of(chosen))
+}
+
+fn way_of(text: Str) -> Way {
+  if text.ends_with(" as numbers") { :as_numbers } else { :as_text }
 }
 
 pub fn term(word: Str) -> Term {
   if word == "_" {
     :anything
-  } else if word[0] is 'A'..='Z' {
+  } else if word.get(0) is some('A'..='Z') {
     :variable(word)
   } else {
     :value(word.trim_prefix("'"))

@@ -2,7 +2,7 @@
 
 import fixpoint { Problem, Program, Relation, Rule, Solution }
 
-import ./notation { allowed_facts_of, rule }
+import ./notation { Unreadable, allowed_facts_of, rule }
 
 // Runs rules on facts that they needn't mention. Both are written in the tests' notation.
 pub fn solve(rules: [Str], lines: [Text]) -> Solution { solve_rules(rules.map(rule), lines) }
@@ -19,10 +19,15 @@ pub fn answers(solution: Solution, relation: Relation) -> List<Text> {
 }
 
 // Returns the sentence that a call is refused with, or else "accepted".
-pub fn refusal<T: Owned>(call: fn() -> T fails Problem) -> Text {
-  _ = call() catch problem { return "{problem}" }
+pub fn refusal<T: Owned>(call: fn() -> T fails Problem | Unreadable) -> Text {
+  _ = call() catch Problem(problem) { return "{problem}" }
   "accepted"
 }
 
-// Whether `Program` would accept a rule. Tests that go around it have to check that themselves.
-pub fn is_accepted(text: Str) -> Bool { refusal(() => Program([rule(text)])) == "accepted" }
+// Returns a rule if `Program` would accept it. Tests that go around it have to check that
+// themselves.
+pub fn accepted(text: Str) -> Rule? {
+  it = rule(text) catch _ { return none }
+  _ = Program([it]) catch _ { return none }
+  it
+}
